@@ -1,0 +1,2 @@
+.team-cards { display: grid; grid-template-columns: repeat(auto-fill, minmax(17rem, 1fr)); gap: 1rem; padding: 0; list-style: none }
+.team-cards > li { display: flex; flex-direction: column; gap: 0.5rem; margin: 0; overflow-wrap: anywhere }
