@@ -27,10 +27,12 @@ body { background: var(--cream) }
     radial-gradient(circle at 18px 0, #e8690b 5.5px, transparent 6px) 0 0 / 24px 7px;
 }
 .brand { font-family: var(--font-heading); font-size: 1.15rem }
-.me { display: flex; align-items: center; gap: 0.5rem; color: inherit; text-decoration: none }
+.me { height: auto; padding: 0.15rem 0.4rem }
+.slim { max-width: 30rem }
 
 .welcome { display: flex; flex-wrap: wrap; place-content: center; align-items: center; gap: 2rem 5rem; min-height: 100dvh; padding: 1.5rem }
 .welcome > :first-child { display: grid; gap: 1rem; max-width: 26rem }
+.welcome > :first-child > * { margin: 0 }
 .welcome h1 { font-size: 2.4rem; line-height: 1.1 }
 .welcome h1 + p { font-size: 1.1rem; color: var(--muted-foreground) }
 

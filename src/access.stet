@@ -2,19 +2,27 @@
 // themselves.
 import calls
 import server/backend { Tx, User }
+import ../share/weeks { Week }
 import ./roles
+import ./state { State }
 
-// Who is asking. Only this module can make one, so an export can't ask as someone else.
-pub check Viewer { pub readonly id: Text, pub readonly is_coordinator: Bool }
+// Who is asking, and when. Only this module can make one, so an export can't ask as someone else.
+pub check Viewer {
+  pub readonly id: Text,
+  pub readonly is_coordinator: Bool,
+  pub readonly this_week: Week,
+}
 
 // The viewer of a query.
-pub fn viewer(user: User) -> Viewer {
-  Viewer { id: user.id, is_coordinator: roles.is_coordinator(user.role) }
+pub fn viewer(db: State, user: User, now: Moment) -> Viewer {
+  viewer_with(db, user.id, user.role, now)
 }
 
 // The viewer of a mutation. It's made from the same facts that `State.rules` judges by.
-pub fn actor(tx: Tx) -> Viewer {
-  Viewer { id: tx.user_id, is_coordinator: roles.is_coordinator(tx.role) }
+pub fn actor(db: State, tx: Tx) -> Viewer { viewer_with(db, tx.user_id, tx.role, tx.now) }
+
+fn viewer_with(db: State, id: Str, rank: Int, now: Moment) -> Viewer {
+  Viewer { id, is_coordinator: roles.is_coordinator(rank), this_week: db.calendar.week_at(now) }
 }
 
 // `action` finishes the sentence "Only the coordinator can".

@@ -1,6 +1,6 @@
 // Joining, signing in, and a user's own account.
 import calls
-import server/backend { Password, Session, User }
+import server/backend { Now, Password, Session, User }
 import ../share/joining { anyone_may_join }
 import ./access
 import ./account_mail
@@ -11,10 +11,15 @@ pub type UserName = state.UserName
 pub fn name_of(db: State, user_id: Str) -> Text { db.names.get(user_id) else "" }
 
 // What the frame around every screen shows.
-pub data Me { name: Text, is_coordinator: Bool }
+pub data Me { name: Text, is_coordinator: Bool, should_set_clock: Bool }
 
-export query me(user: User, db: State) -> Me {
-  Me { name: name_of(db, user.id), is_coordinator: access.viewer(user).is_coordinator }
+export query me(user: User, db: State, now: Now) -> Me {
+  viewer = access.viewer(db, user, now)
+  Me {
+    name: name_of(db, viewer.id),
+    is_coordinator: viewer.is_coordinator,
+    should_set_clock: viewer.is_coordinator and db.calendar.zone_name is none,
+  }
 }
 
 // The page calls this twice: the first call mails a code, and the second brings it. Without that, a

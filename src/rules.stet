@@ -9,8 +9,14 @@ pub State is saved_state.Stored {
 
   fn rules(before: State, after: State, edit tx: saved_state.Tx) {
     // A new table won't compile until it's listed here.
-    State { names, teams } = after
+    State { calendar, names, teams } = after
     by_coordinator = roles.is_coordinator(tx.role)
+
+    kept_calendar = tx.keeps_rule(
+      "only the coordinator sets the temple's clock",
+      by_coordinator or calendar == before.calendar,
+    )
+    proved require kept_calendar
 
     only_own_name = names.all_changes(before.names, (person_id, _, _) => person_id == tx.user_id)
     tx.guard_rule("only the coordinator names someone else", by_coordinator or only_own_name)

@@ -31,3 +31,9 @@ test "only the coordinator sets up teams" {
   expect broken_rule("meera", db => db.teams.put(id, team_named("Lamps")))
     == "only the coordinator sets up teams"
 }
+
+test "only the coordinator sets the temple's clock" {
+  expect broken_rule("coordinator", db => db.calendar.zone_name = "Asia/Kolkata") is none
+  expect broken_rule("meera", db => db.calendar.zone_name = "Asia/Kolkata")
+    == "only the coordinator sets the temple's clock"
+}

@@ -5,6 +5,7 @@ import unicode
 import server/members
 import server/saved_state
 import server/store
+import ./calendar { Calendar }
 import ./roles
 import ./roles { Role }
 
@@ -32,6 +33,8 @@ pub TeamIndexes is store.Indexes<Text, Team> {
 // ## The whole store
 
 pub type State {
+  pub calendar: Calendar = Calendar {},
+
   // By account id. Show these to others, and not email addresses.
   pub names: store.Table<Text, UserName> = store.Table(),
   pub teams: store.Table<Text, Team, store.InMemory, TeamIndexes> = store.Table(),

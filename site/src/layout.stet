@@ -3,8 +3,9 @@ import avatar { Avatar }
 import icons { Icon }
 import router
 import widgets/dialog
+import widgets/menus
 import widgets/toasts
-import ../../src/account
+import ../../src/account { Me }
 import ./sign_in { SignInAgain }
 
 // Goes around every screen, including the sign-in form.
@@ -39,16 +40,33 @@ pub view Shell(children: view()) in Layout {
           <NavLink section="people" label="People" icon={icons.contact}/>
         }
       </nav>
-      <div class="row">
-        <a class="me" href="/account" aria-label="Your account">
-          <Avatar name={@me.name}/>
-          <span class="wide-only">{@me.name}</span>
-        </a>
-        <button class="ghost small" on.click={Server.sign_out("/")}>"Sign out"</button>
-      </div>
+      <div class="row"><AccountMenu me={@me}/></div>
     </header>
-    <main class="flow">children()</main>
+    <main class="flow">
+      if @me.should_set_clock and router.segments() != ["clock"] {
+        <p class="alert">
+          "Weeks begin at midnight UTC for now. "
+          <a href="/clock">"Set the temple's clock"</a>
+        </p>
+      }
+      children()
+    </main>
   </div>
+}
+
+view AccountMenu(me: Me) {
+  <menus.Menu class="ghost me" aria-label="Your menu">
+    view label() {
+      <Avatar name={me.name}/>
+      <span class="wide-only">{me.name}</span>
+      <Icon name={icons.chevron_down}/>
+    }
+    <menus.MenuLink href="/account">"Your account"</menus.MenuLink>
+    if me.is_coordinator {
+      <menus.MenuLink href="/clock">"The temple's clock"</menus.MenuLink>
+    }
+    <menus.MenuItem on.click={Server.sign_out("/")}>"Sign out"</menus.MenuItem>
+  </menus.Menu>
 }
 
 view NavLink(section: Str, label: Str, icon: icons.Drawing) {
