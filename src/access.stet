@@ -4,7 +4,7 @@ import calls
 import server/backend { Tx, User }
 import ../share/weeks { Week }
 import ./roles
-import ./state { State }
+import ./state { State, Team }
 
 // Who is asking, and when. Only this module can make one, so an export can't ask as someone else.
 pub check Viewer {
@@ -28,4 +28,35 @@ fn viewer_with(db: State, id: Str, rank: Int, now: Moment) -> Viewer {
 // `action` finishes the sentence "Only the coordinator can".
 pub fn Viewer.check_coordinator(self, action: Str) {
   if not @is_coordinator { fail calls.forbidden("Only the coordinator can {action}.") }
+}
+
+// ## Teams
+
+// Anyone may see a team's name and purpose.
+pub fn open_team(db: State, team_id: Str) -> Team {
+  db.teams.get(team_id) else fail calls.not_found("That team has been closed.")
+}
+
+// Whether the viewer may write to a team, and change who is on it.
+pub fn may_run(db: State, viewer: Viewer, team_id: Str) -> Bool {
+  viewer.is_coordinator or db.leads(team_id, viewer.id)
+}
+
+pub fn may_see_roster(db: State, viewer: Viewer, team_id: Str) -> Bool {
+  viewer.is_coordinator or db.serves_on(team_id, viewer.id)
+}
+
+pub fn team_to_run(db: State, viewer: Viewer, team_id: Str) -> Team {
+  team = open_team(db, team_id)
+  if not may_run(db, viewer, team_id) {
+    fail calls.forbidden("Only this team's leaders and the coordinator can do that.")
+  }
+
+  team
+}
+
+pub fn team_to_visit(db: State, viewer: Viewer, team_id: Str) -> Team {
+  team = open_team(db, team_id)
+  if not may_see_roster(db, viewer, team_id) { fail calls.forbidden("You aren't on this team.") }
+  team
 }

@@ -4,6 +4,8 @@ import server/two_worlds
 import ./account { joined, signed_in }
 import ./main { play }
 import ./people { invited }
+import ./temple { add_team, person }
+import ./roster
 
 // This fails if a user can see or change what's another's, or use what's only for the coordinator.
 // It finds each export by itself. What the app is meant to share is listed here.
@@ -13,6 +15,11 @@ test "each route keeps users apart" with scenarios {
     :shared("/_calls/account/join"),
     :shared("/_calls/reset/*"),
     :shared("/_calls/teams/list"),
+
+    // Anyone may ask to join any team, and a leader may add anyone to theirs.
+    :shared("/_calls/roster/ask_to_join"),
+    :shared_reply("/_calls/roster/candidates"),
+    :shared_input("/_calls/roster/add", "person_ids"),
   ])
 }
 
@@ -31,16 +38,23 @@ test "only the coordinator can tell what a member's email address is" with scena
   })
 }
 
-// This is called for each of two users, on one server.
+// This is called for each of two users, on one server. Each leads a team of their own.
 fn set_up_users(name: Str) -> Customer {
-  (user, signed_out, coordinator) = (joined(name), joined("old-{name}"), signed_in("coordinator"))
+  (leader, volunteer, leaver) = (person(name), person("helper-{name}"), person("left-{name}"))
+  (signed_out, coordinator) = (joined("old-{name}"), signed_in("coordinator"))
   expect signed_out.post("/_calls/sign_out", "").status() == 204
-  (leaver, leaver_id) = invited("left-{name}", :coordinator)
+  team = add_team("{name}'s team", leader, [volunteer, leaver])
+  coordinator.send(Server.roster.set_leader(team, leaver.id, true))
   Customer {
-    people: [user],
+    people: [leader.client, volunteer.client],
     staff: [copy coordinator],  // They may see every user's data.
-    staff_only: ["/_calls/people/*", "/_calls/clock/*", "/_calls/teams/add"],
+    staff_only: [
+      "/_calls/clock/*",
+      "/_calls/people/*",
+      "/_calls/roster/set_leader",
+      "/_calls/teams/add",
+    ],
     refused: [(signed_out, "/_calls/account/me")],
-    leavers: [(leaver, coordinator.new_call(Server.people.set_disabled(leaver_id, true)))],
+    leavers: [(leaver.client, coordinator.new_call(Server.people.set_disabled(leaver.id, true)))],
   }
 }

@@ -1,9 +1,13 @@
 // These tests break each rule on purpose. The mutations never do, so nothing else would notice if a
 // rule were weakened or removed.
 
+// Meera leads the kitchen, where Anu serves, and Ravi leads the garlands.
 fn sample_state() -> State {
   var sample = State {}
   sample.teams.insert("kitchen", team_named("Kitchen"))
+  sample.places.insert(("kitchen", "meera"), :leader)
+  sample.places.insert(("kitchen", "anu"), :volunteer)
+  sample.places.insert(("garlands", "ravi"), :leader)
   sample
 }
 
@@ -36,4 +40,22 @@ test "only the coordinator sets the temple's clock" {
   expect broken_rule("coordinator", db => db.calendar.zone_name = "Asia/Kolkata") is none
   expect broken_rule("meera", db => db.calendar.zone_name = "Asia/Kolkata")
     == "only the coordinator sets the temple's clock"
+}
+
+const roster_rule =
+  "only its leader puts someone on a team, and only the coordinator chooses leaders"
+
+test "only its leader puts someone on a team" {
+  place = ("kitchen", "bala")
+  expect broken_rule("meera", db => db.places.put(place, :volunteer)) is none
+  expect broken_rule("bala", db => db.places.put(place, :asking)) is none
+  expect broken_rule(each("bala", "anu", "ravi"), db => db.places.put(place, :volunteer))
+    == roster_rule
+  expect broken_rule("ravi", db => db.places.remove(("kitchen", "anu"))) == roster_rule
+}
+
+test "only the coordinator chooses leaders" {
+  place = ("kitchen", "anu")
+  expect broken_rule("coordinator", db => db.places.put(place, :leader)) is none
+  expect broken_rule(each("anu", "meera"), db => db.places.put(place, :leader)) == roster_rule
 }

@@ -1,4 +1,5 @@
 // What the server saves. rules.stet has the rules that every change has to follow.
+part places
 part rules
 
 import unicode
@@ -30,6 +31,15 @@ pub TeamIndexes is store.Indexes<Text, Team> {
   }
 }
 
+// Someone who is still asking to join isn't on the team.
+pub type Standing = asking | volunteer | leader
+
+pub data PlaceIndexes { person: store.Index<Text> }
+
+pub PlaceIndexes is store.Indexes<(Text, Text), Standing> {
+  fn add_keys(edit self, key: (Text, Text), _standing: Standing) { @person.add(key.1) }
+}
+
 // ## The whole store
 
 pub type State {
@@ -38,6 +48,9 @@ pub type State {
   // By account id. Show these to others, and not email addresses.
   pub names: store.Table<Text, UserName> = store.Table(),
   pub teams: store.Table<Text, Team, store.InMemory, TeamIndexes> = store.Table(),
+
+  // By team and person.
+  pub places: store.Table<(Text, Text), Standing, store.InMemory, PlaceIndexes> = store.Table(),
 }
 
 pub State is store.Tables

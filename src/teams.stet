@@ -3,6 +3,7 @@ import calls
 import unicode
 import server/backend { Now, Tx, User }
 import ./access
+import ./account
 import ./state { State, Team }
 
 pub type TeamDetails = state.TeamDetails
@@ -17,6 +18,38 @@ export query list(user: User, db: State, now: Now) -> TeamList {
     .map(row => { TeamCard { id: row.key(), details: row.value().details } })
 
   TeamList { teams, may_add: access.viewer(db, user, now).is_coordinator }
+}
+
+pub data Member { key id: Text, name: Text, is_leader: Bool }
+
+// `asking` is empty unless the viewer may run the team.
+pub data TeamPage {
+  id: Text,
+  details: TeamDetails,
+  members: List<Member>,
+  asking: List<Member>,
+  may_run: Bool,
+}
+
+export query one(user: User, db: State, now: Now, id: Text) -> TeamPage {
+  viewer = access.viewer(db, user, now)
+  team = access.team_to_visit(db, viewer, id)
+  may_run = access.may_run(db, viewer, id)
+  TeamPage {
+    id,
+    details: team.details,
+    members: db.people_on(id).map(person_id => member(db, id, person_id)),
+    asking: if may_run {
+      db.asking_to_join(id).map(person_id => member(db, id, person_id))
+    } else {
+      []
+    },
+    may_run,
+  }
+}
+
+fn member(db: State, team_id: Str, id: Str) -> Member {
+  Member { id, name: account.name_of(db, id), is_leader: db.leads(team_id, id) }
 }
 
 // Returns the new team's id.

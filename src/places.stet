@@ -1,0 +1,28 @@
+// Looks up who is on which team.
+part of state
+
+pub fn State.leads(self, team_id: Str, person_id: Str) -> Bool {
+  @places.get((team_id, person_id)) is some(:leader)
+}
+
+pub fn State.serves_on(self, team_id: Str, person_id: Str) -> Bool {
+  @places.get((team_id, person_id)) is some(:volunteer | :leader)
+}
+
+// The ids of a team's volunteers and leaders.
+pub fn State.people_on(self, team_id: Str) -> List<Text> {
+  @places.all().under(team_id).keys().map(key => key.1).filter(id => @serves_on(team_id, id))
+}
+
+pub fn State.asking_to_join(self, team_id: Str) -> List<Text> {
+  @places.all().under(team_id).keys().map(key => key.1).filter(id => not @serves_on(team_id, id))
+}
+
+pub fn State.teams_of(self, person_id: Str) -> List<Text> {
+  places = @places.all_with_key(it => it.person, person_id).keys()
+  places.map(key => key.0).filter(team_id => @serves_on(team_id, person_id))
+}
+
+pub fn State.team_names(self, team_ids: [Text]) -> List<Text> {
+  team_ids.filter_map(id => @teams.get(id)?.details.name).sorted()
+}

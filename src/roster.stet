@@ -1,0 +1,73 @@
+// Who is on each team: joining, leaving and leading.
+import calls
+import server/backend { Now, Tx, User }
+import ./access
+import ./account
+import ./state { database, State }
+
+// `teams` names those that they're on already, which tells apart two people with the same name.
+pub data Candidate { key id: Text, name: Text, teams: List<Text> }
+
+// The people who could be added to a team. Accounts aren't in State, so this can't just take `db`.
+export query candidates(user: User, now: Now, team_id: Text) -> List<Candidate> {
+  db = database.state()
+  _ = access.team_to_run(db, access.viewer(db, user, now), team_id)
+  database.members()
+    .list().items
+    .filter(member => not member.disabled and not db.serves_on(team_id, member.id))
+    .map(member => Candidate {
+      id: member.id,
+      name: account.name_of(db, member.id),
+      teams: db.team_names(db.teams_of(member.id)),
+    })
+}
+
+// This also accepts anyone who has asked to join.
+export mutation add(edit db: State, edit tx: Tx, team_id: Text, person_ids: List<Text>) {
+  _ = access.team_to_run(db, access.actor(db, tx), team_id)
+  if person_ids.is_empty() { fail calls.invalid("Choose someone to add.") }
+
+  for person_id in person_ids {
+    if tx.members.get(person_id)?.disabled != false {
+      fail calls.invalid("{account.name_of(db, person_id)} no longer has an account.")
+    }
+
+    if not db.serves_on(team_id, person_id) { db.places.put((team_id, person_id), :volunteer) }
+  }
+}
+
+export mutation ask_to_join(edit db: State, edit tx: Tx, team_id: Text) {
+  _ = access.open_team(db, team_id)
+  place = (team_id, tx.user_id)
+  if not db.places.has(place) { db.places.insert(place, :asking) }
+}
+
+// This also takes back a request to join.
+export mutation leave(edit db: State, edit tx: Tx, team_id: Text) {
+  db.places.remove((team_id, tx.user_id))
+}
+
+// This also turns down a request to join.
+export mutation remove(edit db: State, edit tx: Tx, team_id: Text, person_id: Text) {
+  viewer = access.actor(db, tx)
+  _ = access.team_to_run(db, viewer, team_id)
+  if db.leads(team_id, person_id) { viewer.check_coordinator("remove a team's leader") }
+  db.places.remove((team_id, person_id))
+}
+
+export mutation set_leader(
+  edit db: State,
+  edit tx: Tx,
+  team_id: Text,
+  person_id: Text,
+  is_leader: Bool,
+) {
+  access.actor(db, tx).check_coordinator("choose a team's leaders")
+  if not db.serves_on(team_id, person_id) { fail calls.invalid("They're no longer on this team.") }
+  db.places.put((team_id, person_id), if is_leader { :leader } else { :volunteer })
+}
+
+// For someone whose account is going.
+pub fn remove_from_all_teams(edit db: State, person_id: Str) {
+  for place in db.places.all_with_key(it => it.person, person_id).keys() { db.places.remove(place) }
+}

@@ -1,0 +1,69 @@
+import server/scenarios { TestClient }
+import ./main { play }
+import ./people
+import ./teams
+import ./temple { person, small_temple }
+
+with scenarios
+
+fn names_on(team_id: Str, viewer: TestClient) -> List<Text> {
+  viewer.send(Server.teams.one(team_id)).members.map(it => it.name).sorted()
+}
+
+test "a leader adds and removes their own team's volunteers, and nobody else's" {
+  play(() => {
+    temple = small_temple()
+    meera = temple.meera.client
+    meera.send(Server.roster.add(temple.kitchen, [temple.devi.id]))
+    meera.send(Server.roster.remove(temple.kitchen, temple.bala.id))
+    expect names_on(temple.kitchen, meera) == ["Anu", "Devi", "Meera"]
+
+    for outsider in [copy meera, temple.anu.client] {
+      expect outsider.send(Server.roster.add(temple.garlands, [temple.bala.id])) fails e
+        and e.message == "Only this team's leaders and the coordinator can do that."
+      expect outsider.send(Server.roster.remove(temple.garlands, temple.devi.id)) fails e
+        and e.kind is :forbidden
+      expect outsider.send(Server.roster.candidates(temple.garlands)) fails e
+        and e.kind is :forbidden
+    }
+  })
+}
+
+test "only the coordinator chooses and removes leaders" {
+  play(() => {
+    temple = small_temple()
+    promote_anu = Server.roster.set_leader(temple.kitchen, temple.anu.id, true)
+    expect temple.meera.client.send(promote_anu) fails e and e.kind is :forbidden
+    temple.office.client.send(promote_anu)
+    expect temple.anu.client.send(Server.roster.remove(temple.kitchen, temple.meera.id)) fails e
+      and e.message == "Only the coordinator can remove a team's leader."
+
+    // Adding someone who is there already, as from an old screen, doesn't demote them.
+    temple.anu.client.send(Server.roster.add(temple.kitchen, [temple.meera.id]))
+    expect temple.meera.client.send(Server.teams.one(temple.kitchen)).may_run
+  })
+}
+
+test "asking to join shows a newcomer nothing until they're accepted" {
+  play(() => {
+    (temple, gita) = (small_temple(), person("Gita"))
+    gita.client.send(Server.roster.ask_to_join(temple.kitchen))
+    expect names_on(temple.kitchen, gita.client) fails e and e.kind is :forbidden
+    expect temple.anu.client.send(Server.teams.one(temple.kitchen)).asking.is_empty()
+    temple.meera.client.send(Server.roster.add(temple.kitchen, [gita.id]))
+    expect names_on(temple.kitchen, gita.client) == ["Anu", "Bala", "Gita", "Meera"]
+  })
+}
+
+test "someone who is disabled leaves their teams, and can't be added to one" {
+  play(() => {
+    temple = small_temple()
+    meera = temple.meera.client
+    temple.office.client.send(Server.people.set_disabled(temple.anu.id, true))
+    expect names_on(temple.kitchen, meera) == ["Bala", "Meera"]
+    expect meera.send(Server.roster.candidates(temple.kitchen)).map(it => it.name)
+      == ["Coordinator", "Ravi", "Devi"]
+    expect meera.send(Server.roster.add(temple.kitchen, [temple.anu.id])) fails e
+      and e.message == "Anu no longer has an account."
+  })
+}

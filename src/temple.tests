@@ -1,0 +1,47 @@
+// Helpers with which scenes set up a temple.
+import server/scenarios { TestClient }
+import ./account { signed_in }
+import ./people { id_of, invited }
+import ./roster
+import ./teams { TeamDetails }
+
+pub data Person { id: Text, client: TestClient }
+
+pub fn person(name: Str) -> Person {
+  (client, id) = invited(name)
+  Person { id, client }
+}
+
+pub fn coordinator() -> Person {
+  Person { id: id_of("coordinator"), client: signed_in("coordinator") }
+}
+
+// Returns the new team's id.
+pub fn add_team(name: Str, leader: Person, volunteers: [Person], purpose: Str = "") -> Text {
+  office = signed_in("coordinator")
+  id = office.send(Server.teams.add(TeamDetails { name, purpose }))
+  office.send(Server.roster.add(id, [leader.id] + volunteers.map(it => it.id)))
+  office.send(Server.roster.set_leader(id, leader.id, true))
+  id
+}
+
+// Meera leads the kitchen, and Ravi the garlands. Anu serves on both teams, Bala only in the
+// kitchen, and Devi only on the garlands.
+pub data Temple {
+  office: Person,
+  meera: Person,
+  ravi: Person,
+  anu: Person,
+  bala: Person,
+  devi: Person,
+  kitchen: Text,
+  garlands: Text,
+}
+
+pub fn small_temple() -> Temple {
+  (meera, ravi) = (person("Meera"), person("Ravi"))
+  (anu, bala, devi) = (person("Anu"), person("Bala"), person("Devi"))
+  kitchen = add_team("Kitchen", meera, [anu, bala])
+  garlands = add_team("Garlands", ravi, [anu, devi])
+  Temple { office: coordinator(), meera, ravi, anu, bala, devi, kitchen, garlands }
+}
