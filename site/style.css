@@ -28,6 +28,9 @@ body { background: var(--cream) }
 }
 .brand { font-family: var(--font-heading); font-size: 1.15rem }
 .me { height: auto; padding: 0.15rem 0.4rem }
+.person { display: inline-flex; align-items: center; gap: 0.55rem; max-width: 100% }
+.person .name { overflow: hidden; text-overflow: ellipsis }
+.person .avatar, .me .avatar { width: 1.9rem; height: 1.9rem; font-size: 0.7rem }
 .slim { max-width: 30rem }
 
 .welcome { display: flex; flex-wrap: wrap; place-content: center; align-items: center; gap: 2rem 5rem; min-height: 100dvh; padding: 1.5rem }

@@ -46,6 +46,10 @@ pub fn may_see_roster(db: State, viewer: Viewer, team_id: Str) -> Bool {
   viewer.is_coordinator or db.serves_on(team_id, viewer.id)
 }
 
+pub fn join_requests(db: State, viewer: Viewer, team_id: Str) -> List<Text> {
+  if may_run(db, viewer, team_id) { db.asking_to_join(team_id) } else { [] }
+}
+
 pub fn team_to_run(db: State, viewer: Viewer, team_id: Str) -> Team {
   team = open_team(db, team_id)
   if not may_run(db, viewer, team_id) {

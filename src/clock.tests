@@ -7,13 +7,13 @@ with scenarios
 
 test "the coordinator sets the temple's clock" with test_tabs {
   play(() => {
-    tab = signed_in("coordinator").open_tab("/")
+    tab = signed_in("coordinator").open_tab("/teams")
     tab.click("Set the temple's clock")
     expect tab.is_visible("Monday 1 March, 09:00")
     tab.type("Time zone", "Asia/Kolkata")
     tab.click("Set the clock")
     expect tab.is_visible("Monday 1 March, 14:30")
-    tab.visit("/")
+    tab.visit("/teams")
     expect not tab.is_visible("Set the temple's clock")
   })
 }

@@ -1,15 +1,17 @@
-import test_tabs { css }
-import server/scenarios
+import test_tabs { css, role }
+import server/scenarios { wait }
 import ./account { joined, signed_in }
 import ./main { play }
+import ./temple { person, small_temple }
 
 with scenarios
 
 test "the coordinator adds teams, which are listed by name" with test_tabs {
   play(() => {
-    tab = signed_in("coordinator").open_tab("/")
+    tab = signed_in("coordinator").open_tab("/teams")
     expect tab.is_visible("No teams have been set up yet.")
     for name in ["Shoe counter", "garlands", "Kitchen", "KITCHEN"] {
+      tab.visit("/teams")
       tab.click("New team")
       tab.type("Name", name)
       tab.click("Add team")
@@ -24,8 +26,51 @@ test "the coordinator adds teams, which are listed by name" with test_tabs {
 test "a volunteer can't add a team" with test_tabs {
   play(() => {
     anu = joined("anu")
-    expect not anu.open_tab("/").is_visible("New team")
+    expect not anu.open_tab("/teams").is_visible("New team")
     expect anu.send(Server.teams.add(TeamDetails { name: "Kitchen" })) fails e
       and e.message == "Only the coordinator can add a team."
+  })
+}
+
+test "a newcomer asks to join, is accepted, and later leaves" with test_tabs {
+  play(() => {
+    temple = small_temple()
+    gita = person("Gita").client.open_tab("/teams")
+    gita.click("Ask to join Kitchen")
+    expect gita.is_visible("You've asked") and not gita.is_visible("Open Kitchen")
+
+    meera = temple.meera.client.open_tab("/teams")
+    expect meera.texts(css(".summary")) == ["3 people, led by Meera"]
+    expect meera.is_visible("1 asking to join")
+    meera.click("Open Kitchen")
+    meera.click("Accept Gita")
+    expect meera.texts(css("td .name")) == ["Anu", "Bala", "Gita", "Meera"]
+
+    wait(3s)
+    gita.click("Open Kitchen")
+    expect gita.is_visible("4 people") and not gita.is_visible("Add to team")
+    gita.click("Leave team")
+    gita.click("Leave")
+    expect gita.is_visible("Ask to join Kitchen")
+  })
+}
+
+test "the coordinator adds someone by name, makes them a leader, and removes another"
+    with test_tabs {
+  play(() => {
+    temple = small_temple()
+    tab = temple.office.client.open_tab("/teams/{temple.kitchen}")
+    tab.type("People to add", "dev")
+    expect tab.has_text(role(:option), "Garlands")
+    tab.click(role(:option))
+    tab.click("Add to team")
+    tab.click("Actions for Devi")
+    tab.click("Make a leader")
+    tab.click("Actions for Bala")
+    tab.click("Take off the team")
+    expect tab.texts(css("td .name")) == ["Anu", "Devi", "Meera"]
+    tab.click("Teams")
+    expect tab.texts(css(".summary"))
+      == ["3 people, led by Ravi", "3 people, led by Meera and Devi"]
   })
 }

@@ -8,6 +8,7 @@ import ./clock_screen
 import ./people_screen
 import ./reset_screens
 import ./sign_in { Welcome }
+import ./team_screen
 import ./teams_screen
 
 // The page's settings, which an ordinary app leaves as they are.

@@ -35,7 +35,7 @@ pub view Shell(children: view()) in Layout {
     <header>
       <a class="brand" href="/"><Icon name={icons.flame}/>"Three Notices"</a>
       <nav>
-        <NavLink section="" label="Teams" icon={icons.users}/>
+        <NavLink section="teams" label="Teams" icon={icons.users}/>
         if @me.is_coordinator {
           <NavLink section="people" label="People" icon={icons.contact}/>
         }
@@ -75,6 +75,13 @@ view NavLink(section: Str, label: Str, icon: icons.Drawing) {
   <a href="/{section}" aria-current={if @is_current { "page" }}>
     <Icon name={icon}/>{label}
   </a>
+}
+
+// `children` are any badges that go after the name.
+pub view PersonName(name: Str, children: view()) {
+  <span class="person">
+    <Avatar name={name} aria-hidden="true"/><span class="name">{name}</span>children()
+  </span>
 }
 
 // An input and its label. If what's typed is refused, Stet puts the reason after the label, inside

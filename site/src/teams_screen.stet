@@ -1,10 +1,13 @@
 // All of the temple's teams.
 import icons { Icon }
+import locale
+import router
 import widgets/dialog
+import ../../src/roster
 import ../../src/teams { TeamCard }
 import ./layout { Field, Shell }
 
-view TeamsScreen() at "/" in Shell {
+view TeamsScreen() at "/teams" in Shell {
   live list = await Server.teams.list()
   var is_adding = false
 
@@ -27,9 +30,50 @@ view TeamsScreen() at "/" in Shell {
 }
 
 view TeamTile(team: TeamCard) {
+  live name = team.details.name
+
   <li class="card">
-    <h2>{team.details.name}</h2>
+    <div class="row">
+      <h2>{@name}</h2>
+      match team.my_standing {
+        some(:leader) => <span class="badge primary end">"You lead"</span>
+        some(:volunteer) => <span class="badge success end">"You serve"</span>
+        some(:asking) => <span class="badge end">"You've asked"</span>
+        none => {}
+      }
+    </div>
     <p class="muted">{team.details.purpose}</p>
+    <div class="row foot">
+      if team.roster is some(people) {
+        <a class="button" href="/teams/{team.id}" aria-label="Open {@name}">"Open"</a>
+        <small class="muted summary">
+          "{people.size.with_noun("person", "people")}, "
+          if people.leaders.is_empty() {
+            "no leader yet"
+          } else {
+            "led by {locale.list(people.leaders)}"
+          }
+        </small>
+        if people.asking > 0 {
+          <span class="badge warning">"{people.asking} asking to join"</span>
+        }
+      } else if team.my_standing is none {
+        <button
+          aria-label="Ask to join {@name}"
+          on.click={await Server.roster.ask_to_join(team.id)}
+        >
+          "Ask to join"
+        </button>
+      } else {
+        <button
+          class="ghost"
+          aria-label="Stop asking to join {@name}"
+          on.click={await Server.roster.leave(team.id)}
+        >
+          "Never mind"
+        </button>
+      }
+    </div>
   </li>
 }
 
@@ -37,8 +81,8 @@ view NewTeamDialog(on.close) {
   <dialog.Dialog aria-label="New team" on.close={on.close()}>
     <form
       on.submit={
-        _ = await Server.teams.add(form)
-        on.close()
+        id = await Server.teams.add(form)
+        router.push("/teams/{id}")
       }
     >
       <h2>"New team"</h2>
