@@ -9,6 +9,14 @@ pub fn State.serves_on(self, team_id: Str, person_id: Str) -> Bool {
   @places.get((team_id, person_id)) is some(:volunteer | :leader)
 }
 
+pub fn State.leads_all(self, team_ids: [Text], person_id: Str) -> Bool {
+  team_ids.all(team_id => @leads(team_id, person_id))
+}
+
+pub fn State.serves_on_any(self, team_ids: [Text], person_id: Str) -> Bool {
+  team_ids.any(team_id => @serves_on(team_id, person_id))
+}
+
 // The ids of a team's volunteers and leaders.
 pub fn State.people_on(self, team_id: Str) -> List<Text> {
   @places.all().under(team_id).keys().map(key => key.1).filter(id => @serves_on(team_id, id))

@@ -9,8 +9,81 @@ pub State is saved_state.Stored {
 
   fn rules(before: State, after: State, edit tx: saved_state.Tx) {
     // A new table won't compile until it's listed here.
-    State { calendar, names, teams, places } = after
+    State { calendar, names, teams, places, notices, duties } = after
     by_coordinator = roles.is_coordinator(tx.role)
+    this_week = before.calendar.week_at(tx.now)
+
+    // ## The limit
+
+    // Changes take effect one at a time, so this holds when two leaders post at once.
+    within_limit = duties.all_changes(before.duties, (key, was, now) => {
+      duty = now else return true
+      was?.week == duty.week
+        or after.load(key.1, duty.week) <= weekly_limit
+        or (by_coordinator and notices.get(key.0)?.status == :granted(duty.week))
+    })
+
+    kept_limit =
+      tx.keeps_rule("only the coordinator's exception takes anyone past the limit", within_limit)
+    proved require kept_limit
+
+    still_counts = duties.all_changes(before.duties, (_, was, now) => {
+      duty = was else return true
+      duty.week > this_week or now?.week == duty.week
+    })
+
+    kept_counting = tx.keeps_rule("a notice that has gone out counts for good", still_counts)
+    proved require kept_counting
+
+    not_backdated = duties.all_new_values(before.duties, it => it.week, week => week >= this_week)
+    kept_dates = tx.keeps_rule("nobody is given a notice in a week that has ended", not_backdated)
+    proved require kept_dates
+
+    // ## Notices
+
+    by_its_leader = notices.all_changes(before.notices, (_, was, now) => {
+      (if was is some(notice) { before.leads_all(notice.team_ids, tx.user_id) } else { true })
+        and (if now is some(notice) { before.leads_all(notice.team_ids, tx.user_id) } else { true })
+    })
+
+    kept_authors = tx.keeps_rule(
+      "only a leader of all its teams posts or changes a notice",
+      by_coordinator or by_its_leader,
+    )
+    proved require kept_authors
+
+    never_rewritten = notices.all_changes(before.notices, (_, was, now) => {
+      notice = was else return true
+      not notice.has_gone_out(this_week) or now == Notice { ..notice, is_withdrawn: true }
+    })
+
+    kept_words = tx.keeps_rule("a notice that has gone out can only be withdrawn", never_rewritten)
+    proved require kept_words
+
+    none_answered = notices.all_new_values(
+      before.notices,
+      it => it.status,
+      status => status is not (:granted(_) | :declined),
+    )
+    kept_answers =
+      tx.keeps_rule("only the coordinator answers a request", by_coordinator or none_answered)
+    proved require kept_answers
+
+    own_acknowledgments = duties.all_changes(before.duties, (key, was, now) => {
+      if was is some(duty) and duty.week <= this_week and duty.acknowledged_at is not none {
+        return now == was
+      }
+
+      now?.acknowledged_at is none or key.1 == tx.user_id
+    })
+
+    kept_acknowledgments = tx.keeps_rule(
+      "only I can acknowledge my notices, and nobody can undo that",
+      own_acknowledgments,
+    )
+    proved require kept_acknowledgments
+
+    // ## People and teams
 
     kept_calendar = tx.keeps_rule(
       "only the coordinator sets the temple's clock",

@@ -1,14 +1,39 @@
 // These tests break each rule on purpose. The mutations never do, so nothing else would notice if a
 // rule were weakened or removed.
 
-// Meera leads the kitchen, where Anu serves, and Ravi leads the garlands.
+import server/private_rows { Private }
+import ../share/weeks
+import ./notice { Status, Words }
+
+const this_week = 10
+
+// Meera leads the kitchen, where Anu serves, and Ravi leads the garlands. Anu has three notices
+// this week, of which she has acknowledged "a", and one is scheduled for her next week.
 fn sample_state() -> State {
   var sample = State {}
   sample.teams.insert("kitchen", team_named("Kitchen"))
   sample.places.insert(("kitchen", "meera"), :leader)
   sample.places.insert(("kitchen", "anu"), :volunteer)
   sample.places.insert(("garlands", "ravi"), :leader)
+  for id in ["a", "b", "c"] { give_anu(edit sample, id, :required(this_week)) }
+  give_anu(edit sample, "later", :required(this_week + 1))
+  acknowledge(edit sample, "a", Moment.epoch())
   sample
+}
+
+fn notice_to(team_ids: List<Text>, status: Status) -> Notice {
+  words = Private("meera", Words { title: "Aprons", body: "" })
+  Notice { author_id: "meera", team_ids, words, status, posted_at: Moment.epoch() }
+}
+
+// Saves a notice for Anu, with none of the mutations' checks.
+fn give_anu(edit db: State, id: Str, status: Status) {
+  db.notices.put(id, notice_to(["kitchen"], status))
+  db.duties.put((id, "anu"), Duty { week: status.week() else never })
+}
+
+fn acknowledge(edit db: State, id: Str, at: Moment?) {
+  _ = db.duties.update((id, "anu"), duty => duty.acknowledged_at = at)
 }
 
 fn team_named(name: TeamName) -> Team { Team { details: TeamDetails { name } } }
@@ -17,10 +42,70 @@ fn team_named(name: TeamName) -> Team { Team { details: TeamDetails { name } } }
 fn broken_rule(who: Str, make_edit: fn(edit State)) -> Text? {
   role: Role = if who == "coordinator" { :coordinator } else { :volunteer }
   before = sample_state()
-  var after = copy before, tx = saved_state.fake_tx(who, Moment.epoch(), role.rank())
+  var after = copy before
+  var tx = saved_state.fake_tx(who, weeks.monday(this_week).start_of_day(), role.rank())
   make_edit(edit after)
   saved_state.run_rules(before, after, edit tx)
   tx.broken_rule.map(error => "{error.text()}")
+}
+
+test "only the coordinator's exception takes anyone past the limit" {
+  rule = "only the coordinator's exception takes anyone past the limit"
+  expect broken_rule("meera", db => give_anu(edit db, "d", :required(this_week + 1))) is none
+  expect broken_rule("coordinator", db => give_anu(edit db, "d", :granted(this_week))) is none
+  expect broken_rule("meera", db => give_anu(edit db, "d", :granted(this_week))) == rule
+
+  // The fourth may be a new notice, or one that's moved from another week.
+  (who, id) = (each("meera", "coordinator"), each("d", "later"))
+  expect broken_rule(who, db => give_anu(edit db, id, :required(this_week))) == rule
+}
+
+test "a notice that has gone out counts for good" {
+  rule = "a notice that has gone out counts for good"
+  who = each("meera", "coordinator")
+  expect broken_rule(who, db => db.duties.remove(("later", "anu"))) is none
+  expect broken_rule(who, db => db.duties.remove(("b", "anu"))) == rule
+  expect broken_rule(who, db => give_anu(edit db, "b", :required(this_week + 1))) == rule
+}
+
+test "nobody is given a notice in a week that has ended" {
+  expect broken_rule("coordinator", db => give_anu(edit db, "d", :required(this_week - 1)))
+    == "nobody is given a notice in a week that has ended"
+}
+
+test "only a leader of all its teams posts or changes a notice" {
+  rule = "only a leader of all its teams posts or changes a notice"
+  to_both = notice_to(["kitchen", "garlands"], :optional(this_week))
+  to_garlands = notice_to(["garlands"], :optional(this_week))
+  expect broken_rule("coordinator", db => db.notices.put("d", to_both)) is none
+  expect broken_rule("ravi", db => db.notices.put("d", to_garlands)) is none
+  expect broken_rule(each("meera", "anu"), db => db.notices.put("d", to_both)) == rule
+  expect broken_rule("ravi", db => db.notices.put("later", to_garlands)) == rule
+  expect broken_rule("ravi", db => db.notices.remove("later")) == rule
+}
+
+test "a notice that has gone out can only be withdrawn" {
+  rule = "a notice that has gone out can only be withdrawn"
+  (who, words) = (each("meera", "coordinator"), Private("meera", Words { title: "Pots", body: "" }))
+  expect broken_rule(who, db => _ = db.notices.update("later", it => it.words = words)) is none
+  expect broken_rule(who, db => _ = db.notices.update("a", it => it.is_withdrawn = true)) is none
+  expect broken_rule(who, db => _ = db.notices.update("a", it => it.words = words)) == rule
+  expect broken_rule(who, db => db.notices.remove("a")) == rule
+}
+
+test "only the coordinator answers a request" {
+  answered = notice_to(["kitchen"], each(Status.declined, Status.granted(this_week)))
+  expect broken_rule("coordinator", db => db.notices.put("d", answered)) is none
+  expect broken_rule("meera", db => db.notices.put("d", answered))
+    == "only the coordinator answers a request"
+}
+
+test "only I can acknowledge my notices, and nobody can undo that" {
+  rule = "only I can acknowledge my notices, and nobody can undo that"
+  expect broken_rule("anu", db => acknowledge(edit db, "b", Moment.epoch())) is none
+  expect broken_rule(each("meera", "coordinator"), db => acknowledge(edit db, "b", Moment.epoch()))
+    == rule
+  expect broken_rule(each("anu", "coordinator"), db => acknowledge(edit db, "a", none)) == rule
 }
 
 test "only the coordinator names someone else" {

@@ -6,7 +6,10 @@ import unicode
 import server/members
 import server/saved_state
 import server/store
+import ../share/limit { weekly_limit }
+import ../share/weeks { Week }
 import ./calendar { Calendar }
+import ./notice { Duty, DutyIndexes, DutyKey, Notice, NoticeIndexes }
 import ./roles
 import ./roles { Role }
 
@@ -51,9 +54,17 @@ pub type State {
 
   // By team and person.
   pub places: store.Table<(Text, Text), Standing, store.InMemory, PlaceIndexes> = store.Table(),
+
+  pub notices: store.Table<Text, Notice, store.InMemory, NoticeIndexes> = store.Table(),
+  pub duties: store.Table<DutyKey, Duty, store.InMemory, DutyIndexes> = store.Table(),
 }
 
 pub State is store.Tables
+
+// How many required notices someone has in a week, whether or not they've gone out yet.
+pub fn State.load(self, person_id: Str, week: Week) -> Int {
+  @duties.count_by(it => it.load, (person_id, week))
+}
 
 pub const database = saved_state.Database<State>.new()
 

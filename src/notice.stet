@@ -1,0 +1,68 @@
+// A notice as it's saved, and each person's duty to acknowledge one.
+import server/private_rows { Private }
+import server/store
+import ../share/weeks { Week }
+
+pub type Title = Text
+  where not it.is_blank() and it.char_count() <= 100, "Give it a title of up to 100 characters."
+
+pub type Body = Text where it.char_count() <= 4_000, "Keep the message to 4,000 characters."
+pub type TeamIds = List<Text> where not it.is_empty(), "Choose at least one team."
+
+pub data Words { title: Title, body: Body }
+
+// A notice goes out when its week begins, so nothing has to be done to publish a scheduled one.
+pub type Status =
+  | required(Week)
+  | optional(Week)
+  | awaiting       // Its author has asked for an exception.
+  | declined
+  | granted(Week)  // It's required, and the coordinator has let it go past the limit.
+
+pub fn Status.week(self) -> Week? {
+  match self {
+    :required(week) | :optional(week) | :granted(week) => week
+    :awaiting | :declined => none
+  }
+}
+
+pub fn Status.is_required_in(self, week: Week) -> Bool {
+  self == :required(week) or self == :granted(week)
+}
+
+pub data Notice {
+  author_id: Text,
+  team_ids: TeamIds,
+  words: Private<Words>,  // Only access.words can open these.
+  status: Status,
+  posted_at: Moment,
+  is_withdrawn: Bool = false,
+}
+
+pub fn Notice.has_gone_out(self, this_week: Week) -> Bool {
+  @status.week() is some(week) and week <= this_week
+}
+
+pub data NoticeIndexes { week: store.Index<Week> }
+
+pub NoticeIndexes is store.Indexes<Text, Notice> {
+  fn add_keys(edit self, _id: Text, notice: Notice) {
+    if notice.status.week() is some(week) { @week.add(week) }
+  }
+}
+
+// A duty's key is its notice and its person, with no team in it. So someone who is on several of a
+// notice's teams can only have one.
+pub type DutyKey = (Text, Text)
+
+pub data Duty { week: Week, acknowledged_at: Moment? = none }
+
+// `load` is by person and week, and is what the limit counts.
+pub data DutyIndexes { load: store.Index<(Text, Week)>, unanswered: store.Index<Text> }
+
+pub DutyIndexes is store.Indexes<DutyKey, Duty> {
+  fn add_keys(edit self, key: DutyKey, duty: Duty) {
+    @load.add((key.1, duty.week))
+    if duty.acknowledged_at is none { @unanswered.add(key.1) }
+  }
+}
