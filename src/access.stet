@@ -3,6 +3,7 @@
 import calls
 import server/backend { Tx, User }
 import ../share/weeks { Week }
+import ./notice { TeamIds }
 import ./roles
 import ./state { State, Team }
 
@@ -63,4 +64,19 @@ pub fn team_to_visit(db: State, viewer: Viewer, team_id: Str) -> Team {
   team = open_team(db, team_id)
   if not may_see_roster(db, viewer, team_id) { fail calls.forbidden("You aren't on this team.") }
   team
+}
+
+// Returns the teams without repeats, if the viewer may write to every one of them.
+pub fn teams_to_write_to(db: State, viewer: Viewer, asked_for: [Text]) -> TeamIds {
+  team_ids = TeamIds.of(Set.of(asked_for).keys()) else fail calls.invalid("Choose a team.")
+  for team_id in team_ids { _ = open_team(db, team_id) }
+  if not viewer.is_coordinator and not db.leads_all(team_ids, viewer.id) {
+    fail calls.forbidden("You can only post to teams that you lead.")
+  }
+
+  team_ids
+}
+
+pub fn not_a_leader() -> calls.CallError {
+  calls.forbidden("Notices are posted by a team's leaders, and you don't have a team to post to.")
 }

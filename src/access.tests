@@ -4,7 +4,7 @@ import server/two_worlds
 import ./account { joined, signed_in }
 import ./main { play }
 import ./people { invited }
-import ./temple { add_team, person }
+import ./temple { add_team, person, required }
 import ./roster
 
 // This fails if a user can see or change what's another's, or use what's only for the coordinator.
@@ -45,6 +45,7 @@ fn set_up_users(name: Str) -> Customer {
   expect signed_out.post("/_calls/sign_out", "").status() == 204
   team = add_team("{name}'s team", leader, [volunteer, leaver])
   coordinator.send(Server.roster.set_leader(team, leaver.id, true))
+  _ = leader.client.send(required([team], "{name}'s notice"))
   Customer {
     people: [leader.client, volunteer.client],
     staff: [copy coordinator],  // They may see every user's data.

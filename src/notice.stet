@@ -15,7 +15,7 @@ pub data Words { title: Title, body: Body }
 pub type Status =
   | required(Week)
   | optional(Week)
-  | awaiting       // Its author has asked for an exception.
+  | awaiting  // Its author has asked for an exception.
   | declined
   | granted(Week)  // It's required, and the coordinator has let it go past the limit.
 

@@ -4,7 +4,9 @@ import server/http
 import ./account
 import ./account_mail
 import ./clock
+import ./outlook
 import ./people
+import ./posting
 import ./reset
 import ./roster
 import ./state { database }
@@ -21,7 +23,9 @@ pub fn config() -> http.Config {
 pub fn add(edit router: backend.Router) {
   account.add_routes(edit router)
   clock.add_routes(edit router)
+  outlook.add_routes(edit router)
   people.add_routes(edit router)
+  posting.add_routes(edit router)
   reset.add_routes(edit router)
   roster.add_routes(edit router)
   teams.add_routes(edit router)

@@ -1,9 +1,16 @@
 // Helpers with which scenes set up a temple.
+import calls { ExportCall }
 import server/scenarios { TestClient }
+import ../share/weeks { Week }
 import ./account { signed_in }
 import ./people { id_of, invited }
+import ./notice { Title }
+import ./posting { Posting }
 import ./roster
 import ./teams { TeamDetails }
+
+// Every scene starts on Monday, March 1, 2027, which is in this week.
+pub const first_week = 2983
 
 pub data Person { id: Text, client: TestClient }
 
@@ -44,4 +51,15 @@ pub fn small_temple() -> Temple {
   kitchen = add_team("Kitchen", meera, [anu, bala])
   garlands = add_team("Garlands", ravi, [anu, devi])
   Temple { office: coordinator(), meera, ravi, anu, bala, devi, kitchen, garlands }
+}
+
+pub fn required(team_ids: List<Text>, title: Title, week: Week = first_week) -> ExportCall<Text> {
+  Server.posting.post(Posting { team_ids, title, kind: :required, week })
+}
+
+// Posts `count` required notices.
+pub fn fill(leader: Person, team_ids: List<Text>, count: Int, week: Week = first_week) {
+  for number in 1..=count {
+    _ = leader.client.send(required(team_ids, "Notice {number}", week))
+  }
 }

@@ -1,0 +1,77 @@
+// Posting a notice, for this week or a later one.
+import calls { CallError }
+import server/backend { Tx }
+import server/private_rows { Private }
+import ../share/limit { weekly_limit, weeks_ahead }
+import ../share/weeks
+import ../share/weeks { Week }
+import ./access
+import ./access { Viewer }
+import ./account
+import ./notice { Body, Notice, Status, TeamIds, Title, Words }
+import ./room
+import ./state { State }
+
+pub type Kind = required | optional
+
+// What a leader fills in.
+pub data Posting { team_ids: TeamIds, title: Title, body: Body = "", kind: Kind, week: Week }
+
+// Returns the notice's id.
+export mutation post(edit db: State, edit tx: Tx, posting: Posting) -> Text {
+  id = tx.new_id()
+  save(edit db, access.actor(db, tx), id, posting, tx.now)
+  id
+}
+
+fn save(edit db: State, viewer: Viewer, id: Str, posting: Posting, now: Moment) {
+  team_ids = access.teams_to_write_to(db, viewer, posting.team_ids)
+  status = status_for(posting, viewer.this_week)
+  words = Private(viewer.id, Words { title: posting.title, body: posting.body })
+  db.notices.put(id, Notice { author_id: viewer.id, team_ids, words, status, posted_at: now })
+  if status is :required(week) {
+    give_to_all(edit db, id, room.audience(db, team_ids, viewer.id), week, viewer.this_week)
+  }
+}
+
+fn status_for(posting: Posting, this_week: Week) -> Status {
+  if posting.week < this_week { fail calls.invalid("That week has ended. Choose another.") }
+  if posting.week > room.last_week_to_schedule(this_week) {
+    fail calls.invalid("A notice can be scheduled up to {weeks_ahead} weeks ahead.")
+  }
+
+  match posting.kind {
+    :required => :required(posting.week)
+    :optional => :optional(posting.week)
+  }
+}
+
+// A required notice goes to everyone or to nobody, since failing undoes the whole change.
+fn give_to_all(edit db: State, id: Str, people: [Text], week: Week, this_week: Week) {
+  for person_id in people {
+    if not room.give_if_room(edit db, id, person_id, week) {
+      fail no_room(db, id, people, week, this_week)
+    }
+  }
+}
+
+fn no_room(db: State, id: Str, people: [Text], week: Week, this_week: Week) -> CallError {
+  names = room.full_in(db, id, people, week).map(person_id => account.name_of(db, person_id))
+  advice = match room.first_week_with_room(db, id, people, this_week) {
+    some(free_week) => "Everyone has room {weeks.phrase(free_week, this_week)}."
+    none => "There's no week yet when everyone has room."
+  }
+
+  already = "already {if names.size == 1 { "has" } else { "have" }} {weekly_limit} required notices"
+  when = weeks.phrase(week, this_week)
+  calls.invalid("Not posted: {some_of(names)} {already} {when}. {advice}").with_code("no_room")
+}
+
+fn some_of(names: [Text]) -> Text {
+  match names.sorted() {
+    [only] => only
+    [first, second] => "{first} and {second}"
+    [first, ..] => "{first} and {names.size - 1} others"
+    [] => "someone"
+  }
+}

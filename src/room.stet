@@ -1,0 +1,49 @@
+// Who a notice is for, and who has room for it. This is the one place that gives out duties.
+import ../share/limit { weekly_limit, weeks_ahead }
+import ../share/weeks { Week }
+import ./notice { Duty }
+import ./state { State }
+
+// Everyone on any of these teams. An author doesn't have to acknowledge their own notice.
+pub fn audience(db: State, team_ids: [Text], author_id: Str) -> List<Text> {
+  var people = Set<Text>()
+  for team_id in team_ids {
+    for person_id in db.people_on(team_id) {
+      if person_id != author_id { people.add(person_id) }
+    }
+  }
+
+  people.keys()
+}
+
+// How many required notices someone has in a week, besides this one. A notice that's being changed
+// mustn't be in its own way.
+pub fn load_besides(db: State, notice_id: Str, person_id: Str, week: Week) -> Int {
+  load = db.load(person_id, week)
+  if db.duties.get((notice_id, person_id))?.week == week { load - 1 } else { load }
+}
+
+// Those of `people` who have no room for this notice in that week.
+pub fn full_in(db: State, notice_id: Str, people: [Text], week: Week) -> List<Text> {
+  people.filter(person_id => load_besides(db, notice_id, person_id, week) >= weekly_limit)
+}
+
+// Returns none if somebody is full in every week that a notice can be scheduled for.
+pub fn first_week_with_room(db: State, notice_id: Str, people: [Text], this_week: Week) -> Week? {
+  for week in this_week..=last_week_to_schedule(this_week) {
+    if full_in(db, notice_id, people, week).is_empty() { return week }
+  }
+
+  none
+}
+
+pub fn last_week_to_schedule(this_week: Week) -> Week {
+  Week.of(this_week + weeks_ahead) else this_week
+}
+
+// Asks someone to acknowledge a notice, and returns true, unless their week is full.
+pub fn give_if_room(edit db: State, notice_id: Str, person_id: Str, week: Week) -> Bool {
+  if db.load(person_id, week) >= weekly_limit { return false }
+  db.duties.put((notice_id, person_id), Duty { week })
+  true
+}
