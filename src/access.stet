@@ -2,8 +2,9 @@
 // themselves.
 import calls
 import server/backend { Tx, User }
+import server/private_rows
 import ../share/weeks { Week }
-import ./notice { TeamIds }
+import ./notice { Duty, Notice, TeamIds, Words }
 import ./roles
 import ./state { State, Team }
 
@@ -68,6 +69,8 @@ pub fn team_to_visit(db: State, viewer: Viewer, team_id: Str) -> Team {
 
 // Returns the teams without repeats, if the viewer may write to every one of them.
 pub fn teams_to_write_to(db: State, viewer: Viewer, asked_for: [Text]) -> TeamIds {
+  claim if succeeds { viewer.is_coordinator or db.leads_all(result, viewer.id) }
+
   team_ids = TeamIds.of(Set.of(asked_for).keys()) else fail calls.invalid("Choose a team.")
   for team_id in team_ids { _ = open_team(db, team_id) }
   if not viewer.is_coordinator and not db.leads_all(team_ids, viewer.id) {
@@ -79,4 +82,49 @@ pub fn teams_to_write_to(db: State, viewer: Viewer, asked_for: [Text]) -> TeamId
 
 pub fn not_a_leader() -> calls.CallError {
   calls.forbidden("Notices are posted by a team's leaders, and you don't have a team to post to.")
+}
+
+// ## Notices
+
+// Whether the viewer may change or withdraw a notice.
+pub fn may_manage(db: State, viewer: Viewer, notice: Notice) -> Bool {
+  viewer.is_coordinator or db.leads_all(notice.team_ids, viewer.id)
+}
+
+// The leader of just one of its teams can follow a notice too, once it has a week.
+pub fn may_follow(db: State, viewer: Viewer, notice: Notice) -> Bool {
+  may_manage(db, viewer, notice)
+    or (notice.status.week() is not none
+      and notice.team_ids.any(team_id => db.leads(team_id, viewer.id)))
+}
+
+// Someone who leaves a team keeps the notices that they were asked to acknowledge.
+pub fn is_on_board(db: State, viewer: Viewer, id: Str, notice: Notice) -> Bool {
+  notice.has_gone_out(viewer.this_week)
+    and (db.duties.has((id, viewer.id)) or db.serves_on_any(notice.team_ids, viewer.id))
+}
+
+// Returns none if the viewer may not read this notice. There's no other way to its words.
+pub fn words(db: State, viewer: Viewer, id: Str, notice: Notice) -> Words? {
+  // Someone who has nothing to do with a notice can't read it.
+  claim if result is not none and not viewer.is_coordinator {
+    db.duties.has((id, viewer.id)) or db.serves_on_any(notice.team_ids, viewer.id)
+  }
+
+  // Only leaders can read it before it has gone out.
+  claim if result is not none and not viewer.is_coordinator {
+    notice.has_gone_out(viewer.this_week)
+      or any team_id in notice.team_ids { db.leads(team_id, viewer.id) }
+  }
+
+  if not may_follow(db, viewer, notice) and not is_on_board(db, viewer, id, notice) { return none }
+  notice.words.read(private_rows.read_as(notice.words.owner))
+}
+
+pub fn own_duty(db: State, viewer: Viewer, notice_id: Str) -> Duty {
+  if db.duties.get((notice_id, viewer.id)) is some(duty) and duty.week <= viewer.this_week {
+    return duty
+  }
+
+  fail calls.not_found("You haven't been asked to acknowledge that notice.")
 }

@@ -28,7 +28,7 @@ fn save(edit db: State, viewer: Viewer, id: Str, posting: Posting, now: Moment) 
   team_ids = access.teams_to_write_to(db, viewer, posting.team_ids)
   status = status_for(posting, viewer.this_week)
   words = Private(viewer.id, Words { title: posting.title, body: posting.body })
-  db.notices.put(id, Notice { author_id: viewer.id, team_ids, words, status, posted_at: now })
+  db.notices.insert(id, Notice { author_id: viewer.id, team_ids, words, status, posted_at: now })
   if status is :required(week) {
     give_to_all(edit db, id, room.audience(db, team_ids, viewer.id), week, viewer.this_week)
   }

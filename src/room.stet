@@ -44,6 +44,6 @@ pub fn last_week_to_schedule(this_week: Week) -> Week {
 // Asks someone to acknowledge a notice, and returns true, unless their week is full.
 pub fn give_if_room(edit db: State, notice_id: Str, person_id: Str, week: Week) -> Bool {
   if db.load(person_id, week) >= weekly_limit { return false }
-  db.duties.put((notice_id, person_id), Duty { week })
+  db.duties.insert((notice_id, person_id), Duty { week })
   true
 }

@@ -35,6 +35,7 @@ pub view Shell(children: view()) in Layout {
     <header>
       <a class="brand" href="/"><Icon name={icons.flame}/>"Three Notices"</a>
       <nav>
+        <NavLink section="" label="Board" icon={icons.pin}/>
         <NavLink section="teams" label="Teams" icon={icons.users}/>
         if @me.is_coordinator {
           <NavLink section="people" label="People" icon={icons.contact}/>
