@@ -32,6 +32,8 @@ body { background: var(--cream) }
 .person .name { overflow: hidden; text-overflow: ellipsis }
 .person .avatar, .me .avatar { width: 1.9rem; height: 1.9rem; font-size: 0.7rem }
 .message { max-width: 42rem; white-space: pre-wrap; overflow-wrap: anywhere; line-height: 1.55 }
+.columns.top { align-items: start }
+h1 { overflow-wrap: anywhere }
 .slim { max-width: 30rem }
 
 .welcome { display: flex; flex-wrap: wrap; place-content: center; align-items: center; gap: 2rem 5rem; min-height: 100dvh; padding: 1.5rem }

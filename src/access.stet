@@ -44,6 +44,11 @@ pub fn may_run(db: State, viewer: Viewer, team_id: Str) -> Bool {
   viewer.is_coordinator or db.leads(team_id, viewer.id)
 }
 
+// Whether the viewer may run any team at all.
+pub fn is_leader(db: State, viewer: Viewer) -> Bool {
+  viewer.is_coordinator or db.teams_of(viewer.id).any(team_id => db.leads(team_id, viewer.id))
+}
+
 pub fn may_see_roster(db: State, viewer: Viewer, team_id: Str) -> Bool {
   viewer.is_coordinator or db.serves_on(team_id, viewer.id)
 }
@@ -119,6 +124,19 @@ pub fn words(db: State, viewer: Viewer, id: Str, notice: Notice) -> Words? {
 
   if not may_follow(db, viewer, notice) and not is_on_board(db, viewer, id, notice) { return none }
   notice.words.read(private_rows.read_as(notice.words.owner))
+}
+
+pub fn notice_to_follow(db: State, viewer: Viewer, id: Str) -> Notice {
+  if db.notices.get(id) is some(notice) and may_follow(db, viewer, notice) { return notice }
+  fail calls.not_found("That notice has been withdrawn, or isn't for a team that you lead.")
+}
+
+// A notice's duties, with each person's id. The leader of just some of its teams gets only theirs.
+pub fn duties_to_follow(db: State, viewer: Viewer, id: Str, notice: Notice) -> List<(Text, Duty)> {
+  duties = db.duties.all().under(id).to_list().map(((key, duty)) => (key.1, duty))
+  if may_manage(db, viewer, notice) { return duties }
+  own_teams = notice.team_ids.filter(team_id => db.leads(team_id, viewer.id))
+  duties.filter(((person_id, _)) => db.serves_on_any(own_teams, person_id))
 }
 
 pub fn own_duty(db: State, viewer: Viewer, notice_id: Str) -> Duty {

@@ -13,12 +13,13 @@ pub fn name_of(db: State, user_id: Str) -> Text {
 }
 
 // What the frame around every screen shows.
-pub data Me { name: Text, is_coordinator: Bool, should_set_clock: Bool }
+pub data Me { name: Text, is_leader: Bool, is_coordinator: Bool, should_set_clock: Bool }
 
 export query me(user: User, db: State, now: Now) -> Me {
   viewer = access.viewer(db, user, now)
   Me {
     name: name_of(db, viewer.id),
+    is_leader: access.is_leader(db, viewer),
     is_coordinator: viewer.is_coordinator,
     should_set_clock: viewer.is_coordinator and db.calendar.zone_name is none,
   }

@@ -6,6 +6,8 @@ import ./layout { Layout }
 import ./account_screen
 import ./board_screen
 import ./clock_screen
+import ./notice_screen
+import ./notices_screen
 import ./people_screen
 import ./reset_screens
 import ./sign_in { Welcome }

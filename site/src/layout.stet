@@ -36,6 +36,9 @@ pub view Shell(children: view()) in Layout {
       <a class="brand" href="/"><Icon name={icons.flame}/>"Three Notices"</a>
       <nav>
         <NavLink section="" label="Board" icon={icons.pin}/>
+        if @me.is_leader {
+          <NavLink section="notices" label="Notices" icon={icons.megaphone}/>
+        }
         <NavLink section="teams" label="Teams" icon={icons.users}/>
         if @me.is_coordinator {
           <NavLink section="people" label="People" icon={icons.contact}/>

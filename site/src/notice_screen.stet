@@ -1,0 +1,69 @@
+// One notice as a leader sees it, with who has acknowledged it.
+import locale
+import extra/data_table
+import ../../share/weeks
+import ../../src/tracking { NoticePage }
+import ./layout { PersonName, Shell }
+import ./notices_screen { Progress, StageBadges }
+
+view NoticeScreen(id: Text) at "/notices/{id}" in Shell {
+  live page = await Server.tracking.one(id)
+  live notice = @page.summary
+
+  <title>{@notice.title}</title>
+  <header>
+    <hgroup><h1>{@notice.title}</h1><p>"{@notice.author}, to {@notice.teams}"</p></hgroup>
+  </header>
+  <div class="columns top">
+    <div class="card stack">
+      <div class="row">
+        <StageBadges notice={@notice}/>
+        <span class="when muted">{timing(@page)}</span>
+      </div>
+      if not @page.body.is_blank() { <p class="message">{@page.body}</p> }
+    </div>
+    if @notice.week is not none and not @notice.is_optional { <Receipts page={@page}/> }
+  </div>
+}
+
+fn timing(page: NoticePage) -> Text {
+  week = page.summary.week else return "Volunteers haven't seen it."
+  match page.summary.stage {
+    :scheduled => "It goes out on Monday {weeks.day_label(weeks.monday(week))}."
+    else => "It went out {weeks.phrase(week, page.this_week)}."
+  }
+}
+
+view Receipts(page: NoticePage) {
+  live columns = [
+    data_table.column("name", "Name"),
+    data_table.column("acknowledged_at", "Acknowledged"),
+  ]
+  live table = data_table.table(page.receipts, receipt => receipt.id, @columns)
+
+  <div class="card stack">
+    <div class="row">
+      <h2>
+        if page.may_manage { "Who it's for" } else { "On your teams" }
+      </h2>
+      <span class="end"><Progress notice={page.summary}/></span>
+    </div>
+    <data_table.Table
+      table={@table}
+      label="Acknowledgments"
+      empty="Nobody has been asked."
+      cards={false}
+    >
+      view cell(receipt, field) {
+        if field == "name" {
+          <PersonName name={receipt.name}/>
+        } else if receipt.acknowledged_at is some(at) {
+          <span class="status success">{locale.date_time(at)}</span>
+        } else if page.summary.stage is :out {
+          <span class="status warning">"Not yet"</span>
+        }
+      }
+    </data_table.Table>
+    if @table.page_count > 1 { <data_table.Footer table={@table}/> }
+  </div>
+}

@@ -1,0 +1,111 @@
+// What leaders see of the notices to their teams: where each stands, and who has acknowledged it.
+import calls
+import fields
+import server/backend { Now, User }
+import ../share/weeks { Week }
+import ./access
+import ./access { Viewer }
+import ./account
+import ./notice { Notice }
+import ./state { State }
+
+pub type Stage = awaiting | declined | scheduled | out | withdrawn
+
+pub fn stage_of(notice: Notice, this_week: Week) -> Stage {
+  if notice.is_withdrawn { return :withdrawn }
+  match notice.status {
+    :awaiting => :awaiting
+    :declined => :declined
+    else => if notice.has_gone_out(this_week) { :out } else { :scheduled }
+  }
+}
+
+// The two counts cover only the people whose acknowledgments the viewer may see.
+pub data Summary {
+  key id: Text,
+  title: Text,
+  teams: Text,
+  author: Text,
+  stage: Stage,
+  week: Week?,
+  is_optional: Bool,
+  is_urgent: Bool,
+  asked: Int,
+  acknowledged: Int,
+}
+
+pub Summary is fields.Fields
+
+// `earlier` is what to pass as `before` for older notices, if there are any.
+pub data NoticeList { this_week: Week, notices: List<Summary>, earlier: Week? }
+
+const weeks_at_a_time = 8
+
+// Lists the newest first. With no `before`, that begins with those that haven't gone out.
+export query list(user: User, db: State, now: Now, before: Week?) -> NoticeList {
+  viewer = access.viewer(db, user, now)
+  if not access.is_leader(db, viewer) { fail access.not_a_leader() }
+
+  oldest: Week = max(0, (before else viewer.this_week) - weeks_at_a_time)
+  ids = db.notices.all_by(it => it.week).from(oldest).before(before).reversed().keys()
+  has_earlier = db.notices.all_by(it => it.week).before(oldest).count() > 0
+  NoticeList {
+    this_week: viewer.this_week,
+    notices: ids.filter_map(id => summary(db, viewer, id)),
+    earlier: if has_earlier { oldest } else { none },
+  }
+}
+
+// Returns none if the viewer may not follow this notice.
+fn summary(db: State, viewer: Viewer, id: Str) -> Summary? {
+  notice = try db.notices.get(id)
+  if not access.may_follow(db, viewer, notice) { return none }
+  duties = access.duties_to_follow(db, viewer, id, notice)
+  Summary {
+    id,
+    title: (try access.words(db, viewer, id, notice)).title,
+    teams: db.team_names(notice.team_ids).join(", "),
+    author: account.name_of(db, notice.author_id),
+    stage: stage_of(notice, viewer.this_week),
+    week: notice.status.week(),
+    is_optional: notice.status is :optional(_),
+    is_urgent: notice.status is :granted(_),
+    asked: duties.size,
+    acknowledged: duties.count(((_, duty)) => duty.acknowledged_at is not none),
+  }
+}
+
+pub data Receipt { key id: Text, name: Text, acknowledged_at: Moment? }
+
+pub Receipt is fields.Fields
+
+pub data NoticePage {
+  summary: Summary,
+  body: Text,
+  this_week: Week,
+  receipts: List<Receipt>,
+  may_manage: Bool,
+}
+
+export query one(user: User, db: State, now: Now, id: Text) -> NoticePage {
+  viewer = access.viewer(db, user, now)
+  notice = access.notice_to_follow(db, viewer, id)
+  NoticePage {
+    summary: summary(db, viewer, id) else fail calls.not_found(),
+    body: access.words(db, viewer, id, notice)?.body else fail calls.not_found(),
+    this_week: viewer.this_week,
+    receipts: receipts(db, viewer, id, notice),
+    may_manage: access.may_manage(db, viewer, notice),
+  }
+}
+
+// Those who still have to acknowledge it come first.
+fn receipts(db: State, viewer: Viewer, id: Str, notice: Notice) -> List<Receipt> {
+  access.duties_to_follow(db, viewer, id, notice)
+    .map(((person_id, duty)) => Receipt {
+      id: person_id,
+      name: account.name_of(db, person_id),
+      acknowledged_at: duty.acknowledged_at,
+    })
+    .sorted_by(receipt => (receipt.acknowledged_at is not none, receipt.name.lower_ascii()))
+}
