@@ -8,6 +8,7 @@
   --kumkum: light-dark(#c1121f, #f4606c);
   --clay: light-dark(#9a3d12, #cf7440);
   --leaf: light-dark(#4d7c2a, #7fae54);
+  --chosen: color-mix(in srgb, var(--primary) 8%, var(--card));
   --cream: light-dark(#fdf8ef, #191411);
   --font-heading: "Iowan Old Style", "Palatino Linotype", Palatino, Georgia, serif;
   --font-size: 16px;

@@ -4,7 +4,7 @@ import calls
 import server/backend { Tx, User }
 import server/private_rows
 import ../share/weeks { Week }
-import ./notice { Duty, Notice, TeamIds, Words }
+import ./notice { Duty, Notice, Words }
 import ./roles
 import ./state { State, Team }
 
@@ -73,10 +73,10 @@ pub fn team_to_visit(db: State, viewer: Viewer, team_id: Str) -> Team {
 }
 
 // Returns the teams without repeats, if the viewer may write to every one of them.
-pub fn teams_to_write_to(db: State, viewer: Viewer, asked_for: [Text]) -> TeamIds {
+pub fn teams_to_write_to(db: State, viewer: Viewer, asked_for: [Text]) -> List<Text> {
   claim if succeeds { viewer.is_coordinator or db.leads_all(result, viewer.id) }
 
-  team_ids = TeamIds.of(Set.of(asked_for).keys()) else fail calls.invalid("Choose a team.")
+  team_ids = Set.of(asked_for).keys()
   for team_id in team_ids { _ = open_team(db, team_id) }
   if not viewer.is_coordinator and not db.leads_all(team_ids, viewer.id) {
     fail calls.forbidden("You can only post to teams that you lead.")

@@ -6,6 +6,7 @@ import ./layout { Layout }
 import ./account_screen
 import ./board_screen
 import ./clock_screen
+import ./compose_screen
 import ./notice_screen
 import ./notices_screen
 import ./people_screen

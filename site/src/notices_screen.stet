@@ -1,4 +1,5 @@
 // A leader's list of the notices to their teams.
+import icons { Icon }
 import extra/data_table
 import ../../share/weeks
 import ../../share/weeks { Week }
@@ -21,6 +22,7 @@ view NoticesScreen(before: Week? = none) at "/notices" in Shell {
       <h1>"Notices"</h1>
       <p>"What your teams have been sent, and what's still to go out."</p>
     </hgroup>
+    <a class="button primary" href="/notices/new"><Icon name={icons.plus}/>"New notice"</a>
   </header>
   <div class="card stack">
     if not @list.notices.is_empty() { <div class="row"><data_table.Search table={@table}/></div> }

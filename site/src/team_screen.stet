@@ -18,6 +18,11 @@ view TeamScreen(id: Text) at "/teams/{id}" in Shell {
     if @team.members.any(member => member.is_me) {
       <button class="ghost" on.click={await leave(@team)}>"Leave team"</button>
     }
+    if @team.may_run {
+      <a class="button primary" href="/notices/new?team={id}">
+        <Icon name={icons.plus}/>"New notice"
+      </a>
+    }
   </header>
   if not @team.asking.is_empty() {
     <div class="card stack">

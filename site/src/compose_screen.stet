@@ -1,0 +1,104 @@
+// Where a leader writes a notice.
+import calls
+import drafts
+import editing { Draft }
+import router
+import ../../share/weeks
+import ../../src/outlook { Choices, Outlook }
+import ../../src/posting { Posting }
+import ./layout { Field, Shell }
+import ./room_panel { RoomPanel }
+
+// `team` is one to start with, as from that team's screen.
+view NewNoticeScreen(team: Text? = none) at "/notices/new" in Shell {
+  live choices = await Server.outlook.choices()
+  var draft = Draft<Posting>.blank().preset((edit new) => {
+    team_ids = first_teams(@choices, team)
+    if not team_ids.is_empty() { new.team_ids.set(team_ids) }
+    new.kind.set(:required)
+    new.week.set(@choices.this_week)
+  })
+
+  <title>"New notice"</title>
+  <h1>"New notice"</h1>
+  <form
+    edits={edit @draft}
+    key={1}
+    on.submit={
+      id = await Server.posting.post(form)
+      router.push("/notices/{id}")
+    }
+  >
+    <drafts.Autosave name="new notice"/>
+    <Composer draft={edit @draft} choices={@choices} on.cancel={router.push("/notices")}/>
+  </form>
+}
+
+fn first_teams(choices: Choices, wanted_id: Text?) -> List<Text> {
+  ids = choices.teams.map(team => team.id)
+  if ids.size == 1 { ids } else { ids.filter(id => id == wanted_id) }
+}
+
+view Composer(edit draft: Draft<Posting>, choices: Choices, on.cancel) {
+  live team_ids = @draft.team_ids.value() else []
+  live latest = Server.outlook.for_teams(@team_ids)
+  live kept = calls.keep_previous(@latest)
+  live outlook = if @team_ids.is_empty() { none } else { @kept.value }
+
+  // The form may have been open since last week, or been brought back from an old draft.
+  task leave_ended_week {
+    run while (@draft.week.value() else choices.this_week) < choices.this_week
+
+    @draft.week.set(choices.this_week)
+  }
+
+  <div class="composer">
+    <div class="card stack">
+      <fieldset name="team_ids">
+        <legend>"To"</legend>
+        <div class="chips">
+          for team in choices.teams {
+            <label>
+              <input type="checkbox" value={team.id} checked={edit @draft.team_ids}/>{team.name}
+            </label>
+          }
+        </div>
+        if @outlook is some(known) { <p class="reach muted">{reach(known)}</p> }
+      </fieldset>
+      <Field label="Title" value={edit @draft.title} autocomplete="off"/>
+      <div><label>"Message" <textarea value={edit @draft.body}></textarea></label></div>
+    </div>
+    <div class="card stack">
+      <RoomPanel draft={edit @draft} outlook={@outlook} this_week={choices.this_week}/>
+      if @team_ids.is_empty() { <p class="alert">"Choose a team to see who has room."</p> }
+      if @latest.failure is some(refusal) { <p class="alert danger">{refusal.message}</p> }
+      <footer>
+        <button type="button" class="ghost" on.click={on.cancel()}>"Cancel"</button>
+        <button class="primary" disabled={is_blocked(@draft, @outlook)}>
+          {send_label(@draft, choices)}
+        </button>
+      </footer>
+    </div>
+  </div>
+}
+
+fn reach(outlook: Outlook) -> Text {
+  people = outlook.people.with_noun("person", "people")
+  match outlook.on_several_teams {
+    0 => "It will reach {people}."
+    1 => "It will reach {people}. One is on several of these teams, and gets it just once."
+    else => "It will reach {people}. {outlook.on_several_teams} are on several of these teams, and get it just once."
+  }
+}
+
+// The server decides, since someone may fill up after this is drawn.
+fn is_blocked(draft: Draft<Posting>, outlook: Outlook?) -> Bool {
+  known = outlook else return false
+  draft.kind.value() == :required
+    and known.weeks.any(it => it.week == draft.week.value() and not it.full.is_empty())
+}
+
+fn send_label(draft: Draft<Posting>, choices: Choices) -> Text {
+  week = draft.week.value() else choices.this_week
+  if week <= choices.this_week { "Post now" } else { "Schedule for {weeks.dates(week)}" }
+}

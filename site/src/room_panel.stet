@@ -1,0 +1,110 @@
+// The half of a notice's form that shows who has room, and offers ways round a full week.
+import editing { Draft }
+import icons { Icon }
+import ../../share/limit { weekly_limit }
+import ../../share/weeks
+import ../../share/weeks { Week }
+import ../../src/outlook { FullPerson, Outlook, WeekOutlook }
+import ../../src/posting { Kind, Posting }
+import ./lamps { Lamps }
+import ./layout { PersonName }
+
+table describe(kind: Kind) -> (Str, Str) {
+  :required => ("Required", "Everyone has to acknowledge it, and it's one of their three.")
+  :optional => ("Optional", "It goes on their board to read, and doesn't count.")
+}
+
+pub view RoomPanel(edit draft: Draft<Posting>, outlook: Outlook?, this_week: Week) {
+  <fieldset name="kind">
+    <legend>"Kind of notice"</legend>
+    for kind in Kind.all {
+      (label, hint) = describe(kind)
+      <label class="kind">
+        <input type="radio" aria-label={label} value={kind} checked={edit @draft.kind}/>
+        <span>{label}<small>{hint}</small></span>
+      </label>
+    }
+  </fieldset>
+
+  known = outlook else return
+
+  <WeekPicker draft={edit @draft} outlook={known} this_week={this_week}/>
+
+  chosen = known.weeks.first_where(it => it.week == @draft.week.value()) else return
+
+  if @draft.kind.value() == :required {
+    <Verdict draft={edit @draft} outlook={known} chosen={chosen} this_week={this_week}/>
+  }
+}
+
+const weeks_at_first = 6
+
+view WeekPicker(edit draft: Draft<Posting>, outlook: Outlook, this_week: Week) {
+  var wants_all = false
+  live shows_all = @wants_all or (@draft.week.value() else this_week) >= this_week + weeks_at_first
+
+  <fieldset name="week">
+    <legend>"Week"</legend>
+    <div class="weeks" class.uncounted={@draft.kind.value() == :optional}>
+      for it in outlook.weeks if @shows_all or it.week < this_week + weeks_at_first {
+        <label class="week" class.full={not it.full.is_empty()}>
+          <input
+            type="radio"
+            aria-label={weeks.dates(it.week)}
+            value="{it.week}"
+            checked={edit @draft.week}
+          />
+          <span>
+            if it.week == this_week { "This week" } else { {weeks.dates(it.week)} }
+          </span>
+          <small>
+            if it.full.is_empty() { "All have room" } else { "{it.full.size} full" }
+          </small>
+        </label>
+      }
+    </div>
+    if not @shows_all {
+      <button type="button" class="link" on.click={@wants_all = true}>"Show later weeks"</button>
+    }
+  </fieldset>
+}
+
+view Verdict(edit draft: Draft<Posting>, outlook: Outlook, chosen: WeekOutlook, this_week: Week) {
+  when = weeks.phrase(chosen.week, this_week)
+
+  if chosen.full.is_empty() {
+    <p class="alert success" role="status">"Everyone has room {when}."</p>
+    return
+  }
+
+  <div class="no-room" role="status">
+    <h3>
+      "{chosen.full.size} of {outlook.people} already "
+      "{if chosen.full.size == 1 { "has" } else { "have" }} {weekly_limit} notices {when}"
+    </h3>
+    <FullPeople people={chosen.full}/>
+    if outlook.first_with_room is some(week) {
+      <p class="first-room">
+        "The first week when everyone has room is " <strong>{weeks.dates(week)}</strong> "."
+      </p>
+    } else {
+      <p class="first-room">"Somebody is full in every week of the next six months."</p>
+    }
+    <div class="row">
+      if outlook.first_with_room is some(week) {
+        <button type="button" on.click={@draft.week.set(week)}>
+          <Icon name={icons.calendar_check}/>"Use that week"
+        </button>
+      }
+      <button type="button" on.click={@draft.kind.set(:optional)}>"Make it optional"</button>
+    </div>
+  </div>
+}
+
+pub view FullPeople(people: [FullPerson]) {
+  <ul class="full-people">
+    for person in people {
+      <li><PersonName name={person.name}/><Lamps count={person.load}/></li>
+    }
+  </ul>
+}

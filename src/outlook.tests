@@ -1,0 +1,125 @@
+// The form for a notice, as leaders use it.
+import test_tabs { BrowserTab, css }
+import server/scenarios { wait }
+import ./board
+import ./main { play }
+import ./temple { Person, Temple, fill, first_week, small_temple }
+
+with scenarios, test_tabs
+
+pub fn start_notice(leader: Person, title: Str) -> BrowserTab {
+  tab = leader.client.open_tab("/notices")
+  tab.click("New notice")
+  tab.type("Title", title)
+  tab
+}
+
+// Ravi has filled Anu's first two weeks, and Bala has room throughout.
+pub fn with_anu_full() -> Temple {
+  temple = small_temple()
+  for week in first_week..first_week + 2 { fill(temple.ravi, [temple.garlands], 3, week) }
+  temple
+}
+
+test "a leader posts a notice when everyone has room" {
+  play(() => {
+    temple = small_temple()
+    tab = start_notice(temple.meera, "Aprons")
+    tab.type("Message", "Bring a clean one.")
+    expect tab.is_visible("It will reach 2 people.")
+      and tab.is_visible("Everyone has room this week.")
+    tab.click("Post now")
+    expect tab.is_visible("It went out this week.") and tab.texts(css(".count")) == ["0 of 2"]
+    expect temple.bala.client.send(Server.board.mine(none)).waiting[0].body == "Bring a clean one."
+
+    tab.visit("/notices/new")
+    expect tab.value("Title") == ""
+  })
+}
+
+test "a leader sees who is full and the first week with room, and schedules it then" {
+  play(() => {
+    tab = start_notice(with_anu_full().meera, "Aprons")
+    expect tab.texts(css(".week small"))
+      == ["1 full", "1 full", "All have room", "All have room", "All have room", "All have room"]
+    expect tab.is_visible("1 of 2 already has 3 notices this week")
+    expect tab.texts(css(".full-people .name")) == ["Anu"]
+    expect tab.texts(css(".first-room")) == ["The first week when everyone has room is 15–21 Mar."]
+    expect tab.is_disabled("Post now")
+
+    tab.click("8–14 Mar")
+    expect tab.is_visible("1 of 2 already has 3 notices next week")
+    tab.click("Use that week")
+    tab.click("Schedule for 15–21 Mar")
+    expect tab.is_visible("It goes out on Monday 15 Mar.")
+  })
+}
+
+test "a leader makes a notice optional instead" {
+  play(() => {
+    temple = with_anu_full()
+    tab = start_notice(temple.meera, "Aprons")
+    tab.click("Make it optional")
+    tab.click("Post now")
+    board = temple.anu.client.send(Server.board.mine(none))
+    expect board.optional.map(it => it.title) == ["Aprons"] and board.load == 3
+  })
+}
+
+test "of two leaders who both see room for one more, the second is told, and keeps their words" {
+  play(() => {
+    temple = small_temple()
+    fill(temple.ravi, [temple.garlands], 2)
+    (meera, ravi) = (start_notice(temple.meera, "Aprons"), start_notice(temple.ravi, "Jasmine"))
+
+    // Meera's page would follow Ravi's notice at once. So she clicks first, and he overtakes her.
+    meera.set_network(:late_request(2s))
+    meera.click("Post now")
+    ravi.click("Post now")
+    wait(10s)
+    expect ravi.is_visible("It went out this week.")
+    expect meera.is_visible(
+      "Not posted: Anu already has 3 required notices this week. Everyone has room next week."
+    )
+    expect meera.value("Title") == "Aprons" and meera.texts(css(".full-people .name")) == ["Anu"]
+  })
+}
+
+test "the coordinator chooses several teams, and is told of mistakes" {
+  play(() => {
+    tab = start_notice(small_temple().office, " ")
+    expect tab.is_visible("Choose a team to see who has room.")
+    tab.click("Post now")
+    expect tab.is_visible("Choose at least one team.")
+    tab.click("Kitchen")
+    tab.click("Garlands")
+    expect tab.is_visible(
+      "It will reach 5 people. One is on several of these teams, and gets it just once."
+    )
+    tab.click("Post now")
+    expect tab.is_visible("Give it a title of up to 100 characters.")
+  })
+}
+
+test "a notice is posted once, whatever the network does" {
+  play(() => {
+    temple = small_temple()
+    tab = start_notice(temple.meera, "Aprons")
+    tab.set_network(each(:lost_request(1), :lost_reply(1), :repeat(5s)))
+    tab.click("Post now")
+    wait(45s)
+    expect temple.anu.client.send(Server.board.mine(none)).load == 1
+  })
+}
+
+test "a form that's left open into a new week moves on to it" {
+  play(() => {
+    temple = small_temple()
+    wait(6 * 24h + 14h + 58m)
+    tab = start_notice(temple.meera, "Aprons")
+    wait(3m)
+    tab.click("Post now")
+    board = temple.anu.client.send(Server.board.mine(none))
+    expect board.week == first_week + 1 and board.load == 1
+  })
+}
