@@ -27,6 +27,7 @@ body { background: var(--cream) }
     radial-gradient(circle at 6px 0, var(--marigold) 5.5px, transparent 6px) 0 0 / 24px 7px,
     radial-gradient(circle at 18px 0, #e8690b 5.5px, transparent 6px) 0 0 / 24px 7px;
 }
+.waiting-count { min-width: 1.3rem; padding: 0 0.35rem; border-radius: 1rem; background: var(--primary); color: var(--primary-foreground); font-size: 0.75rem; line-height: 1.3rem; text-align: center }
 .brand { font-family: var(--font-heading); font-size: 1.15rem }
 .me { height: auto; padding: 0.15rem 0.4rem }
 .person { display: inline-flex; align-items: center; gap: 0.55rem; max-width: 100% }
@@ -35,6 +36,9 @@ body { background: var(--cream) }
 .message { max-width: 42rem; white-space: pre-wrap; overflow-wrap: anywhere; line-height: 1.55 }
 .columns.top { align-items: start }
 h1 { overflow-wrap: anywhere }
+.remark { padding: 0.7rem 0.9rem; border-radius: var(--radius); background: var(--muted) }
+.remark > small { display: block; font-weight: 600; color: var(--muted-foreground) }
+.remark > p { margin: 0 }
 .slim { max-width: 30rem }
 
 .welcome { display: flex; flex-wrap: wrap; place-content: center; align-items: center; gap: 2rem 5rem; min-height: 100dvh; padding: 1.5rem }

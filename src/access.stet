@@ -4,7 +4,7 @@ import calls
 import server/backend { Tx, User }
 import server/private_rows
 import ../share/weeks { Week }
-import ./notice { Duty, Notice, Words }
+import ./notice { Appeal, Duty, Notice, Words }
 import ./roles
 import ./state { State, Team }
 
@@ -124,6 +124,23 @@ pub fn words(db: State, viewer: Viewer, id: Str, notice: Notice) -> Words? {
 
   if not may_follow(db, viewer, notice) and not is_on_board(db, viewer, id, notice) { return none }
   notice.words.read(private_rows.read_as(notice.words.owner))
+}
+
+// Returns none if the notice has no request for an exception, or the viewer may not read it.
+pub fn appeal(db: State, viewer: Viewer, notice: Notice) -> Appeal? {
+  claim if result is not none and not viewer.is_coordinator {
+    every team_id in notice.team_ids { db.places.row((team_id, viewer.id)) == :leader }
+  }
+
+  if not may_manage(db, viewer, notice) { return none }
+  sealed_appeal = try notice.appeal
+  sealed_appeal.read(private_rows.read_as(sealed_appeal.owner))
+}
+
+pub fn notice_to_answer(db: State, viewer: Viewer, id: Str) -> Notice {
+  viewer.check_coordinator("answer a request for an exception")
+  if db.notices.get(id) is some(notice) and notice.status is :awaiting { return notice }
+  fail calls.invalid("That request has already been answered, or taken back.")
 }
 
 pub fn notice_to_follow(db: State, viewer: Viewer, id: Str) -> Notice {

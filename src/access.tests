@@ -4,7 +4,7 @@ import server/two_worlds
 import ./account { joined, signed_in }
 import ./main { play }
 import ./people { invited }
-import ./temple { add_team, person, required }
+import ./temple { add_team, person, required, urgent }
 import ./roster
 
 // This fails if a user can see or change what's another's, or use what's only for the coordinator.
@@ -45,12 +45,14 @@ fn set_up_users(name: Str) -> Customer {
   expect signed_out.post("/_calls/sign_out", "").status() == 204
   team = add_team("{name}'s team", leader, [volunteer, leaver])
   coordinator.send(Server.roster.set_leader(team, leaver.id, true))
-  _ = leader.client.send(required([team], "{name}'s notice"))
+  for _ in 0..3 { _ = leader.client.send(required([team], "{name}'s notice")) }
+  _ = leader.client.send(urgent([team], "{name}'s urgent notice", "{name}'s reason"))
   Customer {
     people: [leader.client, volunteer.client],
     staff: [copy coordinator],  // They may see every user's data.
     staff_only: [
       "/_calls/clock/*",
+      "/_calls/exceptions/*",
       "/_calls/people/*",
       "/_calls/roster/set_leader",
       "/_calls/teams/add",

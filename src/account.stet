@@ -4,6 +4,7 @@ import server/backend { Now, Password, Session, User }
 import ../share/joining { anyone_may_join }
 import ./access
 import ./account_mail
+import ./board
 import ./state { database, State }
 
 pub type UserName = state.UserName
@@ -13,7 +14,14 @@ pub fn name_of(db: State, user_id: Str) -> Text {
 }
 
 // What the frame around every screen shows.
-pub data Me { name: Text, is_leader: Bool, is_coordinator: Bool, should_set_clock: Bool }
+pub data Me {
+  name: Text,
+  is_leader: Bool,
+  is_coordinator: Bool,
+  should_set_clock: Bool,
+  to_acknowledge: Int,
+  to_answer: Int,
+}
 
 export query me(user: User, db: State, now: Now) -> Me {
   viewer = access.viewer(db, user, now)
@@ -22,6 +30,8 @@ export query me(user: User, db: State, now: Now) -> Me {
     is_leader: access.is_leader(db, viewer),
     is_coordinator: viewer.is_coordinator,
     should_set_clock: viewer.is_coordinator and db.calendar.zone_name is none,
+    to_acknowledge: board.waiting_for(db, viewer).size,
+    to_answer: if viewer.is_coordinator { db.notices.all_by(it => it.awaiting).count() } else { 0 },
   }
 }
 

@@ -17,8 +17,9 @@ import ./people
 import ./routes
 import ./state { database }
 
-// Only access.stet can open what a notice says. This doesn't cover a copy of its words.
-claim never uses private_rows.read_as except [access.words]
+// Only access.stet can open what a notice says, or why an exception was asked for. This doesn't
+// cover a copy.
+claim never uses private_rows.read_as except [access.words, access.appeal]
 
 fn main() {
   system.private_file_modes()  // so that this machine's other users can't read what it saves

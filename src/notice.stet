@@ -8,8 +8,13 @@ pub type Title = Text
 
 pub type Body = Text where it.char_count() <= 4_000, "Keep the message to 4,000 characters."
 pub type TeamIds = List<Text> where not it.is_empty(), "Choose at least one team."
+pub type Remark = Text where it.char_count() <= 500, "Keep this to 500 characters."
 
 pub data Words { title: Title, body: Body }
+
+// A request for an exception.
+pub data Appeal { reason: Remark, answer: Answer? = none }
+pub data Answer { coordinator_id: Text, note: Remark }
 
 // A notice goes out when its week begins, so nothing has to be done to publish a scheduled one.
 pub type Status =
@@ -36,6 +41,7 @@ pub data Notice {
   words: Private<Words>,  // Only access.words can open these.
   status: Status,
   posted_at: Moment,
+  appeal: Private<Appeal>? = none,  // Only access.appeal can open this.
   is_withdrawn: Bool = false,
 }
 
@@ -43,11 +49,24 @@ pub fn Notice.has_gone_out(self, this_week: Week) -> Bool {
   @status.week() is some(week) and week <= this_week
 }
 
-pub data NoticeIndexes { week: store.Index<Week> }
+// All but `week` are in the order that the notices were posted.
+pub data NoticeIndexes {
+  week: store.Index<Week>,
+  weekless: store.Index<Moment>,
+  awaiting: store.Index<Moment>,
+  answered: store.Index<Moment>,
+}
 
 pub NoticeIndexes is store.Indexes<Text, Notice> {
   fn add_keys(edit self, _id: Text, notice: Notice) {
-    if notice.status.week() is some(week) { @week.add(week) }
+    if notice.status.week() is some(week) {
+      @week.add(week)
+    } else {
+      @weekless.add(notice.posted_at)
+    }
+
+    if notice.status is :awaiting { @awaiting.add(notice.posted_at) }
+    if notice.status is :granted(_) | :declined { @answered.add(notice.posted_at) }
   }
 }
 

@@ -1,4 +1,4 @@
-// Posting a notice, for this week or a later one.
+// Posting a notice, for this week or a later one, or asking for an exception to post it.
 import calls { CallError }
 import server/backend { Tx }
 import server/private_rows { Private }
@@ -8,14 +8,21 @@ import ../share/weeks { Week }
 import ./access
 import ./access { Viewer }
 import ./account
-import ./notice { Body, Notice, Status, TeamIds, Title, Words }
+import ./notice { Appeal, Body, Notice, Remark, Status, TeamIds, Title, Words }
 import ./room
 import ./state { State }
 
-pub type Kind = required | optional
+pub type Kind = required | optional | exception
 
-// What a leader fills in.
-pub data Posting { team_ids: TeamIds, title: Title, body: Body = "", kind: Kind, week: Week }
+// What a leader fills in. An exception has a `reason`, and the other kinds have a `week`.
+pub data Posting {
+  team_ids: TeamIds,
+  title: Title,
+  body: Body = "",
+  kind: Kind,
+  week: Week,
+  reason: Remark = "",
+}
 
 // Returns the notice's id.
 export mutation post(edit db: State, edit tx: Tx, posting: Posting) -> Text {
@@ -26,23 +33,41 @@ export mutation post(edit db: State, edit tx: Tx, posting: Posting) -> Text {
 
 fn save(edit db: State, viewer: Viewer, id: Str, posting: Posting, now: Moment) {
   team_ids = access.teams_to_write_to(db, viewer, posting.team_ids)
+  people = room.audience(db, team_ids, viewer.id)
   status = status_for(posting, viewer.this_week)
   words = Private(viewer.id, Words { title: posting.title, body: posting.body })
-  db.notices.insert(id, Notice { author_id: viewer.id, team_ids, words, status, posted_at: now })
-  if status is :required(week) {
-    give_to_all(edit db, id, room.audience(db, team_ids, viewer.id), week, viewer.this_week)
+  var notice = Notice { author_id: viewer.id, team_ids, words, status, posted_at: now }
+  if status is :awaiting {
+    check_exception_is_needed(db, id, people, viewer.this_week)
+    notice.appeal = Private(viewer.id, Appeal { reason: posting.reason })
   }
+
+  db.notices.insert(id, notice)
+  if status is :required(week) { give_to_all(edit db, id, people, week, viewer.this_week) }
 }
 
 fn status_for(posting: Posting, this_week: Week) -> Status {
-  if posting.week < this_week { fail calls.invalid("That week has ended. Choose another.") }
-  if posting.week > room.last_week_to_schedule(this_week) {
+  match posting.kind {
+    :required => :required(open_week(posting.week, this_week))
+    :optional => :optional(open_week(posting.week, this_week))
+    :exception if posting.reason.is_blank() =>
+      fail calls.invalid("Say why it can't wait.", field: "reason")
+    :exception => :awaiting
+  }
+}
+
+fn open_week(week: Week, this_week: Week) -> Week {
+  if week < this_week { fail calls.invalid("That week has ended. Choose another.") }
+  if week > room.last_week_to_schedule(this_week) {
     fail calls.invalid("A notice can be scheduled up to {weeks_ahead} weeks ahead.")
   }
 
-  match posting.kind {
-    :required => :required(posting.week)
-    :optional => :optional(posting.week)
+  week
+}
+
+fn check_exception_is_needed(db: State, id: Str, people: [Text], this_week: Week) {
+  if room.full_in(db, id, people, this_week).is_empty() {
+    fail calls.invalid("Everyone has room this week, so you can post it as a required notice.")
   }
 }
 

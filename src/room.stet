@@ -47,3 +47,8 @@ pub fn give_if_room(edit db: State, notice_id: Str, person_id: Str, week: Week) 
   db.duties.insert((notice_id, person_id), Duty { week })
   true
 }
+
+// For an exception. `State.rules` refuses this unless the coordinator has granted one.
+pub fn give_regardless(edit db: State, notice_id: Str, person_id: Str, week: Week) {
+  db.duties.insert((notice_id, person_id), Duty { week })
+}

@@ -5,6 +5,7 @@ import ./account
 import ./account_mail
 import ./board
 import ./clock
+import ./exceptions
 import ./outlook
 import ./people
 import ./posting
@@ -26,6 +27,7 @@ pub fn add(edit router: backend.Router) {
   account.add_routes(edit router)
   board.add_routes(edit router)
   clock.add_routes(edit router)
+  exceptions.add_routes(edit router)
   outlook.add_routes(edit router)
   people.add_routes(edit router)
   posting.add_routes(edit router)

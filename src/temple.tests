@@ -4,7 +4,7 @@ import server/scenarios { TestClient }
 import ../share/weeks { Week }
 import ./account { signed_in }
 import ./people { id_of, invited }
-import ./notice { Title }
+import ./notice { Remark, Title }
 import ./posting { Posting }
 import ./roster
 import ./teams { TeamDetails }
@@ -62,4 +62,12 @@ pub fn fill(leader: Person, team_ids: List<Text>, count: Int, week: Week = first
   for number in 1..=count {
     _ = leader.client.send(required(team_ids, "Notice {number}", week))
   }
+}
+
+pub fn urgent(
+  team_ids: List<Text>,
+  title: Title,
+  reason: Remark = "It's unsafe.",
+) -> ExportCall<Text> {
+  Server.posting.post(Posting { team_ids, title, kind: :exception, week: first_week, reason })
 }

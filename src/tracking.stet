@@ -47,7 +47,13 @@ export query list(user: User, db: State, now: Now, before: Week?) -> NoticeList 
   if not access.is_leader(db, viewer) { fail access.not_a_leader() }
 
   oldest: Week = max(0, (before else viewer.this_week) - weeks_at_a_time)
-  ids = db.notices.all_by(it => it.week).from(oldest).before(before).reversed().keys()
+  weekless = if before is none {
+    db.notices.all_by(it => it.weekless).reversed().keys()
+  } else {
+    []
+  }
+
+  ids = weekless + db.notices.all_by(it => it.week).from(oldest).before(before).reversed().keys()
   has_earlier = db.notices.all_by(it => it.week).before(oldest).count() > 0
   NoticeList {
     this_week: viewer.this_week,
@@ -57,7 +63,7 @@ export query list(user: User, db: State, now: Now, before: Week?) -> NoticeList 
 }
 
 // Returns none if the viewer may not follow this notice.
-fn summary(db: State, viewer: Viewer, id: Str) -> Summary? {
+pub fn summary(db: State, viewer: Viewer, id: Str) -> Summary? {
   notice = try db.notices.get(id)
   if not access.may_follow(db, viewer, notice) { return none }
   duties = access.duties_to_follow(db, viewer, id, notice)
@@ -79,10 +85,14 @@ pub data Receipt { key id: Text, name: Text, acknowledged_at: Moment? }
 
 pub Receipt is fields.Fields
 
+// `answered_by` is none until the coordinator has answered.
+pub data Exchange { reason: Text, answered_by: Text?, note: Text }
+
 pub data NoticePage {
   summary: Summary,
   body: Text,
   this_week: Week,
+  exchange: Exchange?,
   receipts: List<Receipt>,
   may_manage: Bool,
 }
@@ -94,6 +104,11 @@ export query one(user: User, db: State, now: Now, id: Text) -> NoticePage {
     summary: summary(db, viewer, id) else fail calls.not_found(),
     body: access.words(db, viewer, id, notice)?.body else fail calls.not_found(),
     this_week: viewer.this_week,
+    exchange: access.appeal(db, viewer, notice).map(appeal => Exchange {
+      reason: appeal.reason,
+      answered_by: appeal.answer.map(answer => account.name_of(db, answer.coordinator_id)),
+      note: appeal.answer?.note else "",
+    }),
     receipts: receipts(db, viewer, id, notice),
     may_manage: access.may_manage(db, viewer, notice),
   }

@@ -7,6 +7,7 @@ import ./account_screen
 import ./board_screen
 import ./clock_screen
 import ./compose_screen
+import ./exceptions_screen
 import ./notice_screen
 import ./notices_screen
 import ./people_screen

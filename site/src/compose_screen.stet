@@ -26,12 +26,21 @@ view NewNoticeScreen(team: Text? = none) at "/notices/new" in Shell {
     key={1}
     on.submit={
       id = await Server.posting.post(form)
-      router.push("/notices/{id}")
+      go_on(id, @draft, @choices)
     }
   >
     <drafts.Autosave name="new notice"/>
     <Composer draft={edit @draft} choices={@choices} on.cancel={router.push("/notices")}/>
   </form>
+}
+
+// Coordinators grant their own exceptions on the same screen as anyone else's.
+fn go_on(id: Str, draft: Draft<Posting>, choices: Choices) {
+  if draft.kind.value() == :exception and choices.is_coordinator {
+    router.push("/exceptions")
+  } else {
+    router.push("/notices/{id}")
+  }
 }
 
 fn first_teams(choices: Choices, wanted_id: Text?) -> List<Text> {
@@ -94,11 +103,19 @@ fn reach(outlook: Outlook) -> Text {
 // The server decides, since someone may fill up after this is drawn.
 fn is_blocked(draft: Draft<Posting>, outlook: Outlook?) -> Bool {
   known = outlook else return false
-  draft.kind.value() == :required
-    and known.weeks.any(it => it.week == draft.week.value() and not it.full.is_empty())
+  match draft.kind.value() {
+    some(:required) =>
+      known.weeks.any(it => it.week == draft.week.value() and not it.full.is_empty())
+    some(:exception) => known.first_with_room == known.weeks.first()?.week
+    else => false
+  }
 }
 
 fn send_label(draft: Draft<Posting>, choices: Choices) -> Text {
+  if draft.kind.value() == :exception {
+    return if choices.is_coordinator { "Review the exception" } else { "Ask the coordinator" }
+  }
+
   week = draft.week.value() else choices.this_week
   if week <= choices.this_week { "Post now" } else { "Schedule for {weeks.dates(week)}" }
 }

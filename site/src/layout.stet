@@ -35,9 +35,17 @@ pub view Shell(children: view()) in Layout {
     <header>
       <a class="brand" href="/"><Icon name={icons.flame}/>"Three Notices"</a>
       <nav>
-        <NavLink section="" label="Board" icon={icons.pin}/>
+        <NavLink section="" label="Board" icon={icons.pin} count={@me.to_acknowledge}/>
         if @me.is_leader {
           <NavLink section="notices" label="Notices" icon={icons.megaphone}/>
+        }
+        if @me.is_coordinator {
+          <NavLink
+            section="exceptions"
+            label="Exceptions"
+            icon={icons.siren}
+            count={@me.to_answer}
+          />
         }
         <NavLink section="teams" label="Teams" icon={icons.users}/>
         if @me.is_coordinator {
@@ -73,11 +81,13 @@ view AccountMenu(me: Me) {
   </menus.Menu>
 }
 
-view NavLink(section: Str, label: Str, icon: icons.Drawing) {
+// `count` is how many things are waiting there.
+view NavLink(section: Str, label: Str, icon: icons.Drawing, count: Int = 0) {
   live is_current = (router.segments().first() else "") == section
 
   <a href="/{section}" aria-current={if @is_current { "page" }}>
     <Icon name={icon}/>{label}
+    if count > 0 { <span class="waiting-count">"{count}"</span> }
   </a>
 }
 

@@ -2,7 +2,7 @@
 import locale
 import extra/data_table
 import ../../share/weeks
-import ../../src/tracking { NoticePage }
+import ../../src/tracking { Exchange, NoticePage, Stage }
 import ./layout { PersonName, Shell }
 import ./notices_screen { Progress, StageBadges }
 
@@ -21,6 +21,9 @@ view NoticeScreen(id: Text) at "/notices/{id}" in Shell {
         <span class="when muted">{timing(@page)}</span>
       </div>
       if not @page.body.is_blank() { <p class="message">{@page.body}</p> }
+      if @page.exchange is some(exchange) {
+        <ExceptionExchange exchange={exchange} stage={@notice.stage}/>
+      }
     </div>
     if @notice.week is not none and not @notice.is_optional { <Receipts page={@page}/> }
   </div>
@@ -31,6 +34,20 @@ fn timing(page: NoticePage) -> Text {
   match page.summary.stage {
     :scheduled => "It goes out on Monday {weeks.day_label(weeks.monday(week))}."
     else => "It went out {weeks.phrase(week, page.this_week)}."
+  }
+}
+
+view ExceptionExchange(exchange: Exchange, stage: Stage) {
+  <div class="remark">
+    <small>"Why it can't wait"</small><p class="message">{exchange.reason}</p>
+  </div>
+  if exchange.answered_by is some(name) {
+    <div class="remark">
+      <small>
+        if stage is :declined { "{name} declined it" } else { "{name} granted the exception" }
+      </small>
+      if not exchange.note.is_blank() { <p class="message">{exchange.note}</p> }
+    </div>
   }
 }
 

@@ -10,8 +10,9 @@ import ./lamps { Lamps }
 import ./layout { PersonName }
 
 table describe(kind: Kind) -> (Str, Str) {
-  :required => ("Required", "Everyone has to acknowledge it, and it's one of their three.")
-  :optional => ("Optional", "It goes on their board to read, and doesn't count.")
+  :required  => ("Required", "Everyone has to acknowledge it, and it's one of their three.")
+  :optional  => ("Optional", "It goes on their board to read, and doesn't count.")
+  :exception => ("Urgent exception", "Goes past the limit this week, if the coordinator agrees.")
 }
 
 pub view RoomPanel(edit draft: Draft<Posting>, outlook: Outlook?, this_week: Week) {
@@ -27,6 +28,11 @@ pub view RoomPanel(edit draft: Draft<Posting>, outlook: Outlook?, this_week: Wee
   </fieldset>
 
   known = outlook else return
+
+  if @draft.kind.value() == :exception {
+    <ExceptionFields draft={edit @draft} full={known.weeks.first()?.full else []}/>
+    return
+  }
 
   <WeekPicker draft={edit @draft} outlook={known} this_week={this_week}/>
 
@@ -97,14 +103,39 @@ view Verdict(edit draft: Draft<Posting>, outlook: Outlook, chosen: WeekOutlook, 
         </button>
       }
       <button type="button" on.click={@draft.kind.set(:optional)}>"Make it optional"</button>
+      <button type="button" on.click={@draft.kind.set(:exception)}>"Ask for an exception"</button>
     </div>
   </div>
 }
 
-pub view FullPeople(people: [FullPerson]) {
+view ExceptionFields(edit draft: Draft<Posting>, full: [FullPerson]) {
+  if full.is_empty() {
+    <p class="alert success" role="status">
+      "Everyone has room this week, so it needs no exception."
+    </p>
+    return
+  }
+
+  <div class="no-room" role="status">
+    <h3>
+      "This would take {full.size.with_noun("person", "people")} past {weekly_limit} this week"
+    </h3>
+    <FullPeople people={full} extra={1}/>
+  </div>
+  <div>
+    <label>
+      "Why can't it wait?"
+      <textarea aria-label="Why can't it wait?" value={edit @draft.reason}></textarea>
+      <small>"Volunteers won't see this."</small>
+    </label>
+  </div>
+}
+
+// `extra` lights that many more lamps, to show what an exception would do.
+pub view FullPeople(people: [FullPerson], extra: Int = 0) {
   <ul class="full-people">
     for person in people {
-      <li><PersonName name={person.name}/><Lamps count={person.load}/></li>
+      <li><PersonName name={person.name}/><Lamps count={person.load + extra}/></li>
     }
   </ul>
 }
