@@ -148,6 +148,24 @@ pub fn notice_to_follow(db: State, viewer: Viewer, id: Str) -> Notice {
   fail calls.not_found("That notice has been withdrawn, or isn't for a team that you lead.")
 }
 
+pub fn notice_to_manage(db: State, viewer: Viewer, id: Str) -> Notice {
+  notice = notice_to_follow(db, viewer, id)
+  if not may_manage(db, viewer, notice) {
+    fail calls.forbidden("That notice is also for a team that you don't lead.")
+  }
+
+  notice
+}
+
+pub fn notice_to_change(db: State, viewer: Viewer, id: Str) -> Notice {
+  notice = notice_to_manage(db, viewer, id)
+  if notice.has_gone_out(viewer.this_week) {
+    fail calls.invalid("That notice has gone out, so it can't be changed.")
+  }
+
+  notice
+}
+
 // A notice's duties, with each person's id. The leader of just some of its teams gets only theirs.
 pub fn duties_to_follow(db: State, viewer: Viewer, id: Str, notice: Notice) -> List<(Text, Duty)> {
   duties = db.duties.all().under(id).to_list().map(((key, duty)) => (key.1, duty))

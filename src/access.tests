@@ -1,10 +1,12 @@
+import calls { Seen }
 import server/access_test { Customer }
-import server/scenarios { anonymous }
+import server/scenarios { TestClient, anonymous }
 import server/two_worlds
 import ./account { joined, signed_in }
 import ./main { play }
 import ./people { invited }
-import ./temple { add_team, person, required, urgent }
+import ./temple { add_team, first_week, person, required, urgent }
+import ./revising { Withdrawal }
 import ./roster
 
 // This fails if a user can see or change what's another's, or use what's only for the coordinator.
@@ -45,8 +47,7 @@ fn set_up_users(name: Str) -> Customer {
   expect signed_out.post("/_calls/sign_out", "").status() == 204
   team = add_team("{name}'s team", leader, [volunteer, leaver])
   coordinator.send(Server.roster.set_leader(team, leaver.id, true))
-  for _ in 0..3 { _ = leader.client.send(required([team], "{name}'s notice")) }
-  _ = leader.client.send(urgent([team], "{name}'s urgent notice", "{name}'s reason"))
+  post_notices(name, leader.client, [team, add_team("{name}'s other team", leader, [])])
   Customer {
     people: [leader.client, volunteer.client],
     staff: [copy coordinator],  // They may see every user's data.
@@ -60,4 +61,13 @@ fn set_up_users(name: Str) -> Customer {
     refused: [(signed_out, "/_calls/account/me")],
     leavers: [(leaver.client, coordinator.new_call(Server.people.set_disabled(leaver.id, true)))],
   }
+}
+
+// Leaves a notice at each stage, for the test to try other people's calls on.
+fn post_notices(name: Str, leader: TestClient, teams: List<Text>) {
+  title: Text = "{name}'s notice"
+  posted = [1, 2, 3].map(_ => leader.send(required(teams, title)))
+  _ = leader.send(required(teams, title, first_week + 1))
+  _ = leader.send(urgent(teams, title, "{name}'s reason"))
+  leader.send(Server.revising.withdraw(Seen.of(Withdrawal { id: posted[0], title, stage: :out })))
 }

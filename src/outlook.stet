@@ -33,11 +33,19 @@ pub data Outlook {
   first_with_room: Week?,
 }
 
-export query for_teams(user: User, db: State, now: Now, team_ids: List<Text>) -> Outlook {
+// `changing` is the id of the notice in the form, unless that's a new one.
+export query for_teams(
+  user: User,
+  db: State,
+  now: Now,
+  team_ids: List<Text>,
+  changing: Text?,
+) -> Outlook {
   viewer = access.viewer(db, user, now)
   teams = access.teams_to_write_to(db, viewer, team_ids)
   people = room.audience(db, teams, viewer.id)
-  notice_id = ""
+  if changing is some(id) { _ = access.notice_to_change(db, viewer, id) }
+  notice_id = changing else ""
   var weeks = List<WeekOutlook>()
   for week in viewer.this_week..=room.last_week_to_schedule(viewer.this_week) {
     weeks.push(WeekOutlook { week, full: full_people(db, notice_id, people, week) })

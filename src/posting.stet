@@ -31,7 +31,8 @@ export mutation post(edit db: State, edit tx: Tx, posting: Posting) -> Text {
   id
 }
 
-fn save(edit db: State, viewer: Viewer, id: Str, posting: Posting, now: Moment) {
+// There mustn't be a notice with this id yet.
+pub fn save(edit db: State, viewer: Viewer, id: Str, posting: Posting, now: Moment) {
   team_ids = access.teams_to_write_to(db, viewer, posting.team_ids)
   people = room.audience(db, team_ids, viewer.id)
   status = status_for(posting, viewer.this_week)

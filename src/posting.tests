@@ -9,7 +9,7 @@ with scenarios
 
 // Who `leader` is told is full, as in "Anu 3".
 fn full_in(leader: Person, team_ids: List<Text>, week: Week) -> List<Text> {
-  weeks = leader.client.send(Server.outlook.for_teams(team_ids)).weeks
+  weeks = leader.client.send(Server.outlook.for_teams(team_ids, none)).weeks
   (weeks.first_where(it => it.week == week) else never).full.map(it => "{it.name} {it.load}")
 }
 
@@ -35,7 +35,7 @@ test "a notice to several teams counts once for someone who is on both" {
   play(() => {
     temple = small_temple()
     both = [temple.kitchen, temple.garlands, temple.kitchen].list()
-    outlook = temple.office.client.send(Server.outlook.for_teams(both))
+    outlook = temple.office.client.send(Server.outlook.for_teams(both, none))
     expect outlook.people == 5 and outlook.on_several_teams == 1
     fill(temple.office, both, 2)
     expect full_in(temple.office, both, first_week).is_empty()
@@ -54,7 +54,7 @@ test "the first week with room skips each week in which anyone is full" {
     temple = small_temple()
     for ahead in [0, 1, 3] { fill(temple.ravi, [temple.garlands], 3, first_week + ahead) }
     fill(temple.ravi, [temple.garlands], 2, first_week + 2)
-    outlook = Server.outlook.for_teams([temple.kitchen])
+    outlook = Server.outlook.for_teams([temple.kitchen], none)
     expect temple.meera.client.send(outlook).first_with_room == first_week + 2
     fill(temple.meera, [temple.kitchen], 1, first_week + 2)
     expect temple.meera.client.send(outlook).first_with_room == first_week + 4
@@ -66,7 +66,7 @@ test "a leader is told if no week has room" {
     temple = small_temple()
     for ahead in 0..=26 { fill(temple.ravi, [temple.garlands], 3, first_week + ahead) }
     meera = temple.meera.client
-    expect meera.send(Server.outlook.for_teams([temple.kitchen])).first_with_room is none
+    expect meera.send(Server.outlook.for_teams([temple.kitchen], none)).first_with_room is none
     expect meera.send(required([temple.kitchen], "Pots")) fails e
       and e.message.ends_with("There's no week yet when everyone has room.")
   })
@@ -139,7 +139,8 @@ test "only someone who leads every team can post to them, or see who is full" {
     both = [temple.kitchen, temple.garlands].list()
     for outsider in [temple.meera, temple.anu, person("Stranger")] {
       expect outsider.client.send(required(both, "Hello")) fails e and e.kind is :forbidden
-      expect outsider.client.send(Server.outlook.for_teams(both)) fails e and e.kind is :forbidden
+      expect outsider.client.send(Server.outlook.for_teams(both, none)) fails e
+        and e.kind is :forbidden
     }
 
     expect anonymous().send(required(both, "Hello")) fails e and e.kind is :signed_out

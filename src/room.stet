@@ -1,7 +1,7 @@
 // Who a notice is for, and who has room for it. This is the one place that gives out duties.
 import ../share/limit { weekly_limit, weeks_ahead }
 import ../share/weeks { Week }
-import ./notice { Duty }
+import ./notice { Duty, DutyKey }
 import ./state { State }
 
 // Everyone on any of these teams. An author doesn't have to acknowledge their own notice.
@@ -51,4 +51,9 @@ pub fn give_if_room(edit db: State, notice_id: Str, person_id: Str, week: Week) 
 // For an exception. `State.rules` refuses this unless the coordinator has granted one.
 pub fn give_regardless(edit db: State, notice_id: Str, person_id: Str, week: Week) {
   db.duties.insert((notice_id, person_id), Duty { week })
+}
+
+// Gives someone their room back, unless the notice has gone out to them.
+pub fn release(edit db: State, key: DutyKey, this_week: Week) {
+  if db.duties.get(key) is some(duty) and duty.week > this_week { db.duties.remove(key) }
 }

@@ -10,6 +10,7 @@ import ./outlook
 import ./people
 import ./posting
 import ./reset
+import ./revising
 import ./roster
 import ./state { database }
 import ./teams
@@ -32,6 +33,7 @@ pub fn add(edit router: backend.Router) {
   people.add_routes(edit router)
   posting.add_routes(edit router)
   reset.add_routes(edit router)
+  revising.add_routes(edit router)
   roster.add_routes(edit router)
   teams.add_routes(edit router)
   tracking.add_routes(edit router)

@@ -1,4 +1,4 @@
-// Where a leader writes a notice.
+// Where a leader writes a notice, or changes one that hasn't gone out.
 import calls
 import drafts
 import editing { Draft }
@@ -6,6 +6,7 @@ import router
 import ../../share/weeks
 import ../../src/outlook { Choices, Outlook }
 import ../../src/posting { Posting }
+import ../../src/revising
 import ./layout { Field, Shell }
 import ./room_panel { RoomPanel }
 
@@ -34,6 +35,30 @@ view NewNoticeScreen(team: Text? = none) at "/notices/new" in Shell {
   </form>
 }
 
+view ChangeNoticeScreen(id: Text) at "/notices/{id}/change" in Shell {
+  live choices = await Server.outlook.choices()
+  live posted = await Server.revising.as_posted(id)
+  var draft = Draft.of(@posted)
+
+  <title>"Change a notice"</title>
+  <h1>"Change a notice"</h1>
+  <form
+    edits={edit @draft}
+    key={id}
+    on.submit={
+      await Server.revising.revise(id, form)
+      go_on(id, @draft, @choices)
+    }
+  >
+    <Composer
+      draft={edit @draft}
+      choices={@choices}
+      changing={id}
+      on.cancel={router.push("/notices/{id}")}
+    />
+  </form>
+}
+
 // Coordinators grant their own exceptions on the same screen as anyone else's.
 fn go_on(id: Str, draft: Draft<Posting>, choices: Choices) {
   if draft.kind.value() == :exception and choices.is_coordinator {
@@ -48,9 +73,9 @@ fn first_teams(choices: Choices, wanted_id: Text?) -> List<Text> {
   if ids.size == 1 { ids } else { ids.filter(id => id == wanted_id) }
 }
 
-view Composer(edit draft: Draft<Posting>, choices: Choices, on.cancel) {
+view Composer(edit draft: Draft<Posting>, choices: Choices, changing: Text? = none, on.cancel) {
   live team_ids = @draft.team_ids.value() else []
-  live latest = Server.outlook.for_teams(@team_ids)
+  live latest = Server.outlook.for_teams(@team_ids, changing)
   live kept = calls.keep_previous(@latest)
   live outlook = if @team_ids.is_empty() { none } else { @kept.value }
 

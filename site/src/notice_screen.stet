@@ -1,8 +1,12 @@
 // One notice as a leader sees it, with who has acknowledged it.
+import calls
 import locale
+import router
 import extra/data_table
+import widgets/dialog
 import ../../share/weeks
-import ../../src/tracking { Exchange, NoticePage, Stage }
+import ../../src/revising { Withdrawal }
+import ../../src/tracking { Exchange, NoticePage, Stage, Summary }
 import ./layout { PersonName, Shell }
 import ./notices_screen { Progress, StageBadges }
 
@@ -13,6 +17,7 @@ view NoticeScreen(id: Text) at "/notices/{id}" in Shell {
   <title>{@notice.title}</title>
   <header>
     <hgroup><h1>{@notice.title}</h1><p>"{@notice.author}, to {@notice.teams}"</p></hgroup>
+    if @page.may_manage and @notice.stage is not :withdrawn { <Actions notice={@notice}/> }
   </header>
   <div class="columns top">
     <div class="card stack">
@@ -27,6 +32,35 @@ view NoticeScreen(id: Text) at "/notices/{id}" in Shell {
     </div>
     if @notice.week is not none and not @notice.is_optional { <Receipts page={@page}/> }
   </div>
+}
+
+view Actions(notice: Summary) {
+  live decision =
+    calls.deciding_on(Withdrawal { id: notice.id, title: notice.title, stage: notice.stage })
+
+  fn withdraw() {
+    is_sure = await dialog.confirm(
+      "Withdraw “{notice.title}”?",
+      detail: effect_of_withdrawing(notice),
+      accept: "Withdraw it",
+      is_destructive: true,
+    )
+    if not is_sure { return }
+    is_erased = notice.stage is not :out
+    await Server.revising.withdraw(@decision.seen)
+    if is_erased { router.replace("/notices") }
+  }
+
+  <button class="ghost" on.click={await withdraw()}>"Withdraw"</button>
+  if notice.stage is not :out {
+    <a class="button primary" href="/notices/{notice.id}/change">"Change"</a>
+  }
+}
+
+fn effect_of_withdrawing(notice: Summary) -> Str {
+  if notice.stage is not :out { return "No volunteer has seen it, so it will be deleted." }
+  if notice.is_optional { return "It will be marked as withdrawn on everyone's board." }
+  "Nobody will have to acknowledge it. It has gone out, so it still counts as one of their three."
 }
 
 fn timing(page: NoticePage) -> Text {

@@ -1,0 +1,69 @@
+// Changing a notice before it goes out, and withdrawing one at any time.
+import calls { Edit, Seen }
+import server/backend { Now, Tx, User }
+import ./access
+import ./access { Viewer }
+import ./notice { Notice, TeamIds }
+import ./posting
+import ./posting { Kind, Posting }
+import ./room
+import ./state { State }
+import ./tracking
+import ./tracking { Stage }
+
+// A notice as its form shows it.
+export query as_posted(user: User, db: State, now: Now, id: Text) -> Posting {
+  posting_for(db, access.viewer(db, user, now), id)
+}
+
+// The notice is posted afresh, in the name of whoever changed it, so it needs room as a new one
+// would.
+export mutation revise(edit db: State, edit tx: Tx, id: Text, change: Edit<Posting>) -> Posting {
+  viewer = access.actor(db, tx)
+  revised = change.over(posting_for(db, viewer, id))
+  erase(edit db, viewer, id)
+  posting.save(edit db, viewer, id, revised, tx.now)
+  revised
+}
+
+fn posting_for(db: State, viewer: Viewer, id: Str) -> Posting {
+  notice = access.notice_to_change(db, viewer, id)
+  words = access.words(db, viewer, id, notice) else fail calls.not_found()
+  Posting {
+    team_ids: notice.team_ids,
+    title: words.title,
+    body: words.body,
+    kind: kind_of(notice),
+    week: notice.status.week() else viewer.this_week,
+    reason: access.appeal(db, viewer, notice)?.reason else "",
+  }
+}
+
+fn kind_of(notice: Notice) -> Kind {
+  match notice.status {
+    :required(_) => :required
+    :optional(_) => :optional
+    :awaiting | :declined | :granted(_) => :exception
+  }
+}
+
+// What withdrawing does depends on the stage, so the page says which one it showed.
+pub data Withdrawal { id: Text, title: Text, stage: Stage }
+
+// A notice that has gone out stays on record, and still counts. Any other goes without trace.
+export mutation withdraw(edit db: State, edit tx: Tx, seen: Seen<Withdrawal>) {
+  (viewer, id) = (access.actor(db, tx), seen.value.id)
+  notice = access.notice_to_manage(db, viewer, id)
+  title = access.words(db, viewer, id, notice)?.title else fail calls.not_found()
+  seen.check_unchanged(Withdrawal { id, title, stage: tracking.stage_of(notice, viewer.this_week) })
+  if notice.has_gone_out(viewer.this_week) {
+    db.notices.put(id, Notice { ..notice, is_withdrawn: true })
+  } else {
+    erase(edit db, viewer, id)
+  }
+}
+
+fn erase(edit db: State, viewer: Viewer, id: Str) {
+  db.notices.remove(id)
+  for key in db.duties.all().under(id).keys() { room.release(edit db, key, viewer.this_week) }
+}

@@ -1,0 +1,154 @@
+import test_tabs { css }
+import server/scenarios { wait }
+import ./board
+import ./exceptions { first_request }
+import ./main { play }
+import ./outlook { with_anu_full }
+import ./temple { Person, fill, first_week, required, small_temple, urgent }
+
+with scenarios
+
+fn withdrawing(id: Str, title: Str, stage: Stage) -> calls.ExportCall<()> {
+  Server.revising.withdraw(Seen.of(Withdrawal { id, title, stage }))
+}
+
+fn change(leader: Person, id: Str, make_edit: fn(edit Posting)) {
+  was = leader.client.send(Server.revising.as_posted(id))
+  var now = copy was
+  make_edit(edit now)
+  _ = leader.client.send(Server.revising.revise(id, Edit.of(was, now)))
+}
+
+test "a scheduled notice can be reworded, and isn't in its own way" with test_tabs {
+  play(() => {
+    temple = small_temple()
+    fill(temple.meera, [temple.kitchen], 2, first_week + 1)
+    id = temple.meera.client.send(required([temple.kitchen], "Aprns", first_week + 1))
+    tab = temple.meera.client.open_tab("/notices/{id}")
+    tab.click("Change")
+    expect tab.is_visible("Everyone has room next week.")
+    tab.type("Title", "Aprons")
+    tab.click("Schedule for 8–14 Mar")
+    expect tab.texts(css("h1")) == ["Aprons"] and tab.texts(css(".count")) == ["2 will be asked"]
+    expect temple.meera.client.send(required([temple.kitchen], "More", first_week + 1)) fails e
+      and e.code == "no_room"
+  })
+}
+
+test "a declined request can be posted as optional, or scheduled" with test_tabs {
+  play(() => {
+    temple = with_anu_full()
+    id = temple.meera.client.send(urgent([temple.kitchen], "Aprons"))
+    temple.office.client.send(Server.exceptions.decline(first_request(temple), ""))
+    tab = temple.meera.client.open_tab("/notices/{id}")
+    tab.click("Change")
+    if each(true, false) {
+      tab.click("Optional")
+      tab.click("Post now")
+      expect tab.texts(css("main .badge")) == ["Posted", "Optional"]
+    } else {
+      tab.click("Required")
+      tab.click("Use that week")
+      tab.click("Schedule for 15–21 Mar")
+      expect tab.texts(css("main .badge")) == ["Scheduled"]
+    }
+  })
+}
+
+test "moving a notice frees its week, and can't take anyone past three" {
+  play(() => {
+    temple = with_anu_full()
+    fill(temple.meera, [temple.kitchen], 2, first_week + 2)
+    id = temple.meera.client.send(required([temple.kitchen], "Aprons", first_week + 2))
+    outlook = Server.outlook.for_teams([temple.kitchen], none)
+    expect change(temple.meera, id, it => it.week = first_week + 1) fails e and e.code == "no_room"
+    expect temple.meera.client.send(outlook).first_with_room == first_week + 3
+    change(temple.meera, id, it => it.week = first_week + 5)
+    expect temple.meera.client.send(outlook).first_with_room == first_week + 2
+  })
+}
+
+test "withdrawing a scheduled notice gives its room back" with test_tabs {
+  play(() => {
+    temple = small_temple()
+    fill(temple.meera, [temple.kitchen], 2, first_week + 1)
+    id = temple.meera.client.send(required([temple.kitchen], "Aprons", first_week + 1))
+    tab = temple.meera.client.open_tab("/notices/{id}")
+    tab.click("Withdraw")
+    tab.click("Withdraw it")
+    expect tab.texts(css(".title")) == ["Notice 2", "Notice 1"]
+    fill(temple.meera, [temple.kitchen], 1, first_week + 1)
+  })
+}
+
+test "a notice that has gone out can't be changed, and still counts if it's withdrawn"
+    with test_tabs {
+  play(() => {
+    temple = small_temple()
+    fill(temple.meera, [temple.kitchen], 2)
+    id = temple.meera.client.send(required([temple.kitchen], "Aprons"))
+    expect change(temple.meera, id, it => it.title = "Pots") fails e
+      and e.message.contains("has gone out")
+    tab = temple.meera.client.open_tab("/notices/{id}")
+    expect tab.count(css("a", text: "Change")) == 0
+    tab.click("Withdraw")
+    tab.click("Withdraw it")
+    expect tab.texts(css("main .badge")) == ["Withdrawn"]
+
+    anu = temple.anu.client.open_tab("/")
+    expect anu.texts(css(".waiting h3")) == ["Notice 1", "Notice 2"]
+    expect anu.texts(css(".withdrawn h3")) == ["Aprons"]
+    expect temple.anu.client.send(Server.board.acknowledge(id)) fails e
+      and e.message.contains("has been withdrawn")
+    expect temple.meera.client.send(required([temple.kitchen], "Pots")) fails e
+      and e.code == "no_room"
+  })
+}
+
+test "a screen from before a notice went out can't change or erase it" {
+  play(() => {
+    temple = small_temple()
+    meera = temple.meera.client
+    id = meera.send(required([temple.kitchen], "Aprons", first_week + 1))
+    was = meera.send(Server.revising.as_posted(id))
+    wait(7 * 24h)
+    expect meera.send(Server.revising.revise(id, Edit.of(was, Posting {
+      ..was,
+      title: "Pots",
+    }))) fails e and e.message == "That notice has gone out, so it can't be changed."
+
+    expect meera.send(withdrawing(id, "Aprons", :scheduled)) fails e
+      and e.code == "changed_elsewhere"
+  })
+}
+
+test "the coordinator can't grant a request that has been reworded or taken back" {
+  play(() => {
+    temple = with_anu_full()
+    id = temple.meera.client.send(urgent([temple.kitchen], "Gas leak"))
+    granting = Server.exceptions.grant(first_request(temple), "")
+    change(temple.meera, id, it => it.title = "New aprons")
+    expect temple.office.client.send(granting) fails e and e.code == "changed_elsewhere"
+    temple.meera.client.send(withdrawing(id, "New aprons", :awaiting))
+    expect temple.office.client.send(granting) fails e and e.message.contains("taken back")
+  })
+}
+
+test "only a leader of all its teams can change or withdraw a notice" {
+  play(() => {
+    temple = small_temple()
+    both = [temple.kitchen, temple.garlands].list()
+    id = temple.office.client.send(required(both, "Fire drill", first_week + 1))
+    was = temple.office.client.send(Server.revising.as_posted(id))
+    taking_over = Edit.of(was, Posting { ..was, team_ids: [temple.kitchen] })
+    for (other, kind) in [
+      (temple.meera, calls.CallErrorKind.forbidden),
+      (temple.anu, calls.CallErrorKind.not_found),
+    ] {
+      expect other.client.send(Server.revising.revise(id, taking_over)) fails e and e.kind == kind
+      expect other.client.send(withdrawing(id, "Fire drill", :scheduled)) fails e and e.kind == kind
+    }
+
+    expect not temple.meera.client.send(Server.tracking.one(id)).may_manage
+  })
+}
