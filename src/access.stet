@@ -166,11 +166,15 @@ pub fn notice_to_change(db: State, viewer: Viewer, id: Str) -> Notice {
   notice
 }
 
+pub fn teams_to_follow(db: State, viewer: Viewer, notice: Notice) -> List<Text> {
+  notice.team_ids.filter(team_id => may_run(db, viewer, team_id))
+}
+
 // A notice's duties, with each person's id. The leader of just some of its teams gets only theirs.
 pub fn duties_to_follow(db: State, viewer: Viewer, id: Str, notice: Notice) -> List<(Text, Duty)> {
   duties = db.duties.all().under(id).to_list().map(((key, duty)) => (key.1, duty))
   if may_manage(db, viewer, notice) { return duties }
-  own_teams = notice.team_ids.filter(team_id => db.leads(team_id, viewer.id))
+  own_teams = teams_to_follow(db, viewer, notice)
   duties.filter(((person_id, _)) => db.serves_on_any(own_teams, person_id))
 }
 

@@ -70,7 +70,7 @@ Invitation is backend.Change {
 export mutation withdraw(staff: Staff, edit db: State, edit tx: Tx, id: Text) {
   members.withdraw_invitation(edit tx, id, members.as_staff(staff), database)
   db.names.remove(id)
-  roster.remove_from_all_teams(edit db, id)
+  roster.remove_from_all_teams(edit db, id, db.calendar.week_at(tx.now))
 }
 
 export mutation set_role(staff: Staff, edit _db: State, edit tx: Tx, id: Text, role: Role) {
@@ -87,7 +87,7 @@ export mutation set_disabled(
 ) {
   if is_disabled {
     members.disable(edit tx, id, members.as_staff(staff), database)
-    roster.remove_from_all_teams(edit db, id)
+    roster.remove_from_all_teams(edit db, id, db.calendar.week_at(tx.now))
   } else {
     members.enable(edit tx, id, members.as_staff(staff), database)
   }

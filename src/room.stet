@@ -57,3 +57,23 @@ pub fn give_regardless(edit db: State, notice_id: Str, person_id: Str, week: Wee
 pub fn release(edit db: State, key: DutyKey, this_week: Week) {
   if db.duties.get(key) is some(duty) and duty.week > this_week { db.duties.remove(key) }
 }
+
+// Brings someone's scheduled notices into line with their teams, after they join or leave one.
+// Joining never takes them past the limit: a notice that they have no room for is just theirs to
+// read.
+pub fn follow_teams(edit db: State, person_id: Str, this_week: Week) {
+  scheduled = db.notices.all_by(it => it.week).after(this_week).to_list()
+  for (id, notice) in scheduled {
+    if not db.serves_on_any(notice.team_ids, person_id) {
+      release(edit db, (id, person_id), this_week)
+    }
+  }
+
+  for (id, notice) in scheduled {
+    :required(week) = notice.status else continue
+    is_owed = notice.author_id != person_id and db.serves_on_any(notice.team_ids, person_id)
+    if is_owed and week > this_week and not db.duties.has((id, person_id)) {
+      _ = give_if_room(edit db, id, person_id, week)
+    }
+  }
+}

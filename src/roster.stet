@@ -1,8 +1,10 @@
 // Who is on each team: joining, leaving and leading.
 import calls
 import server/backend { Now, Tx, User }
+import ../share/weeks { Week }
 import ./access
 import ./account
+import ./room
 import ./state { database, State }
 
 // `teams` names those that they're on already, which tells apart two people with the same name.
@@ -24,7 +26,8 @@ export query candidates(user: User, now: Now, team_id: Text) -> List<Candidate> 
 
 // This also accepts anyone who has asked to join.
 export mutation add(edit db: State, edit tx: Tx, team_id: Text, person_ids: List<Text>) {
-  _ = access.team_to_run(db, access.actor(db, tx), team_id)
+  viewer = access.actor(db, tx)
+  _ = access.team_to_run(db, viewer, team_id)
   if person_ids.is_empty() { fail calls.invalid("Choose someone to add.") }
 
   for person_id in person_ids {
@@ -32,7 +35,9 @@ export mutation add(edit db: State, edit tx: Tx, team_id: Text, person_ids: List
       fail calls.invalid("{account.name_of(db, person_id)} no longer has an account.")
     }
 
-    if not db.serves_on(team_id, person_id) { db.places.put((team_id, person_id), :volunteer) }
+    if db.serves_on(team_id, person_id) { continue }
+    db.places.put((team_id, person_id), :volunteer)
+    room.follow_teams(edit db, person_id, viewer.this_week)
   }
 }
 
@@ -44,7 +49,8 @@ export mutation ask_to_join(edit db: State, edit tx: Tx, team_id: Text) {
 
 // This also takes back a request to join.
 export mutation leave(edit db: State, edit tx: Tx, team_id: Text) {
-  db.places.remove((team_id, tx.user_id))
+  viewer = access.actor(db, tx)
+  take_off(edit db, team_id, viewer.id, viewer.this_week)
 }
 
 // This also turns down a request to join.
@@ -52,7 +58,7 @@ export mutation remove(edit db: State, edit tx: Tx, team_id: Text, person_id: Te
   viewer = access.actor(db, tx)
   _ = access.team_to_run(db, viewer, team_id)
   if db.leads(team_id, person_id) { viewer.check_coordinator("remove a team's leader") }
-  db.places.remove((team_id, person_id))
+  take_off(edit db, team_id, person_id, viewer.this_week)
 }
 
 export mutation set_leader(
@@ -68,6 +74,14 @@ export mutation set_leader(
 }
 
 // For someone whose account is going.
-pub fn remove_from_all_teams(edit db: State, person_id: Str) {
-  for place in db.places.all_with_key(it => it.person, person_id).keys() { db.places.remove(place) }
+pub fn remove_from_all_teams(edit db: State, person_id: Str, this_week: Week) {
+  for place in db.places.all_with_key(it => it.person, person_id).keys() {
+    take_off(edit db, place.0, person_id, this_week)
+  }
+}
+
+pub fn take_off(edit db: State, team_id: Str, person_id: Str, this_week: Week) {
+  if not db.places.has((team_id, person_id)) { return }
+  db.places.remove((team_id, person_id))
+  room.follow_teams(edit db, person_id, this_week)
 }

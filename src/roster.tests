@@ -1,8 +1,10 @@
-import server/scenarios { TestClient }
+import test_tabs { css }
+import server/scenarios { TestClient, wait }
+import ./board
 import ./main { play }
 import ./people
 import ./teams
-import ./temple { person, small_temple }
+import ./temple { Person, fill, first_week, person, required, small_temple }
 
 with scenarios
 
@@ -65,5 +67,70 @@ test "someone who is disabled leaves their teams, and can't be added to one" {
       == ["Coordinator", "Ravi", "Devi"]
     expect meera.send(Server.roster.add(temple.kitchen, [temple.anu.id])) fails e
       and e.message == "Anu no longer has an account."
+  })
+}
+
+// ## Notices that were posted before someone joined or left
+
+fn titles_waiting_for(someone: Person) -> List<Text> {
+  someone.client.send(Server.board.mine(none)).waiting.map(it => it.title)
+}
+
+test "a newcomer is given their team's scheduled notices, as far as they have room" with test_tabs {
+  play(() => {
+    temple = small_temple()
+    meera = temple.meera.client
+    fill(temple.ravi, [temple.garlands], 2, first_week + 1)
+    meera.send(Server.roster.remove(temple.kitchen, temple.anu.id))
+    _ = meera.send(required([temple.kitchen], "Already out"))
+    _ = meera.send(required([temple.kitchen], "Pots", first_week + 1))
+    pans = meera.send(required([temple.kitchen], "Pans", first_week + 1))
+    meera.send(Server.roster.add(temple.kitchen, [temple.devi.id]))
+    expect meera.open_tab("/notices/{pans}").texts(css(".not-asked"))
+      == ["Devi joined too late, or with no room, and can read it without acknowledging."]
+
+    board = temple.devi.client.send(Server.board.mine(none))
+    expect board.load == 0 and board.optional.map(it => it.title) == ["Already out"]
+  })
+}
+
+test "joining a team never takes someone past three, even if the coordinator adds them" {
+  play(() => {
+    temple = small_temple()
+    temple.meera.client.send(Server.roster.remove(temple.kitchen, temple.anu.id))
+    fill(temple.ravi, [temple.garlands], 2, first_week + 1)
+    for title in ["Pots", "Pans"] {
+      _ = temple.meera.client.send(required([temple.kitchen], title, first_week + 1))
+    }
+
+    temple.office.client.send(Server.roster.add(temple.kitchen, [temple.devi.id]))
+    wait(7 * 24h)
+    expect titles_waiting_for(temple.devi) == ["Notice 1", "Notice 2", "Pots"]
+    expect temple.devi.client.send(Server.board.mine(none)).optional.map(it => it.title) == ["Pans"]
+  })
+}
+
+test "someone who leaves keeps what has gone out, and what's for another of their teams" {
+  play(() => {
+    temple = small_temple()
+    both = [temple.kitchen, temple.garlands].list()
+    _ = temple.meera.client.send(required([temple.kitchen], "Already out"))
+    _ = temple.meera.client.send(required([temple.kitchen], "Pots", first_week + 1))
+    _ = temple.office.client.send(required(both, "Fire drill", first_week + 1))
+    temple.anu.client.send(Server.roster.leave(temple.kitchen))
+    wait(7 * 24h)
+    expect titles_waiting_for(temple.anu) == ["Already out", "Fire drill"]
+  })
+}
+
+test "taking someone off a team and back on doesn't make room for a fourth" {
+  play(() => {
+    temple = small_temple()
+    meera = temple.meera.client
+    fill(temple.ravi, [temple.garlands], 3)
+    meera.send(Server.roster.remove(temple.kitchen, temple.anu.id))
+    _ = meera.send(required([temple.kitchen], "Fourth"))
+    meera.send(Server.roster.add(temple.kitchen, [temple.anu.id]))
+    expect titles_waiting_for(temple.anu) == ["Notice 1", "Notice 2", "Notice 3"]
   })
 }

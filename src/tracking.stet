@@ -7,6 +7,7 @@ import ./access
 import ./access { Viewer }
 import ./account
 import ./notice { Notice }
+import ./room
 import ./state { State }
 
 pub type Stage = awaiting | declined | scheduled | out | withdrawn
@@ -94,6 +95,7 @@ pub data NoticePage {
   this_week: Week,
   exchange: Exchange?,
   receipts: List<Receipt>,
+  not_asked: List<Text>,  // Those who joined one of its teams too late, or with no room for it.
   may_manage: Bool,
 }
 
@@ -110,6 +112,7 @@ export query one(user: User, db: State, now: Now, id: Text) -> NoticePage {
       note: appeal.answer?.note else "",
     }),
     receipts: receipts(db, viewer, id, notice),
+    not_asked: not_asked(db, viewer, id, notice),
     may_manage: access.may_manage(db, viewer, notice),
   }
 }
@@ -123,4 +126,12 @@ fn receipts(db: State, viewer: Viewer, id: Str, notice: Notice) -> List<Receipt>
       acknowledged_at: duty.acknowledged_at,
     })
     .sorted_by(receipt => (receipt.acknowledged_at is not none, receipt.name.lower_ascii()))
+}
+
+fn not_asked(db: State, viewer: Viewer, id: Str, notice: Notice) -> List<Text> {
+  if notice.status is not (:required(_) | :granted(_)) { return [] }
+  room.audience(db, access.teams_to_follow(db, viewer, notice), notice.author_id)
+    .filter(person_id => not db.duties.has((id, person_id)))
+    .map(person_id => account.name_of(db, person_id))
+    .sorted()
 }

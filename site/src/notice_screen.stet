@@ -116,5 +116,10 @@ view Receipts(page: NoticePage) {
       }
     </data_table.Table>
     if @table.page_count > 1 { <data_table.Footer table={@table}/> }
+    if not page.not_asked.is_empty() {
+      <p class="not-asked muted">
+        "{locale.list(page.not_asked)} joined too late, or with no room, and can read it without acknowledging."
+      </p>
+    }
   </div>
 }
