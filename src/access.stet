@@ -36,7 +36,8 @@ pub fn Viewer.check_coordinator(self, action: Str) {
 
 // Anyone may see a team's name and purpose.
 pub fn open_team(db: State, team_id: Str) -> Team {
-  db.teams.get(team_id) else fail calls.not_found("That team has been closed.")
+  if db.teams.get(team_id) is some(team) and not team.is_closed { return team }
+  fail calls.not_found("That team has been closed.")
 }
 
 // Whether the viewer may write to a team, and change who is on it.
@@ -51,6 +52,12 @@ pub fn is_leader(db: State, viewer: Viewer) -> Bool {
 
 pub fn may_see_roster(db: State, viewer: Viewer, team_id: Str) -> Bool {
   viewer.is_coordinator or db.serves_on(team_id, viewer.id)
+}
+
+// How many required notices someone has in each of these weeks. That's only for their leaders.
+pub fn loads(db: State, viewer: Viewer, team_id: Str, person_id: Str, weeks: [Week]) -> List<Int> {
+  if not may_run(db, viewer, team_id) or not db.serves_on(team_id, person_id) { return [] }
+  weeks.map(week => db.load(person_id, week))
 }
 
 pub fn join_requests(db: State, viewer: Viewer, team_id: Str) -> List<Text> {

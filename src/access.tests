@@ -57,6 +57,8 @@ fn set_up_users(name: Str) -> Customer {
       "/_calls/people/*",
       "/_calls/roster/set_leader",
       "/_calls/teams/add",
+      "/_calls/teams/close",
+      "/_calls/teams/describe",
     ],
     refused: [(signed_out, "/_calls/account/me")],
     leavers: [(leaver.client, coordinator.new_call(Server.people.set_disabled(leaver.id, true)))],

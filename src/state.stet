@@ -25,12 +25,16 @@ pub type TeamName = Text
 pub type TeamPurpose = Text where it.char_count() <= 200, "Keep this to 200 characters."
 
 pub data TeamDetails { name: TeamName, purpose: TeamPurpose = "" }
-pub data Team { details: TeamDetails }
+
+// A closed team is kept, so that its old notices can name it.
+pub data Team { details: TeamDetails, is_closed: Bool = false }
+
+// Only the open teams are in this index.
 pub data TeamIndexes { name: store.Index<Text> }
 
 pub TeamIndexes is store.Indexes<Text, Team> {
   fn add_keys(edit self, _id: Text, team: Team) {
-    @name.add_unique(unicode.name_key(team.details.name))
+    if not team.is_closed { @name.add_unique(unicode.name_key(team.details.name)) }
   }
 }
 

@@ -1,11 +1,13 @@
 // The temple's teams, which the coordinator sets up.
-import calls
+import calls { Edit, Seen }
 import fields
 import unicode
 import server/backend { Now, Tx, User }
+import ../share/weeks { Week }
 import ./access
 import ./access { Viewer }
 import ./account
+import ./roster
 import ./state { State, Team }
 
 pub type TeamDetails = state.TeamDetails
@@ -47,13 +49,15 @@ fn summary(db: State, viewer: Viewer, team_id: Str) -> RosterSummary? {
   }
 }
 
-pub data Member { key id: Text, name: Text, is_leader: Bool, is_me: Bool }
+// `loads` has a count for each of the page's `weeks`, and is empty unless the viewer runs the team.
+pub data Member { key id: Text, name: Text, is_leader: Bool, is_me: Bool, loads: List<Int> }
 
 pub Member is fields.Fields
 
 pub data TeamPage {
   id: Text,
   details: TeamDetails,
+  weeks: List<Week>,
   members: List<Member>,
   asking: List<Member>,
   may_run: Bool,
@@ -65,6 +69,7 @@ export query one(user: User, db: State, now: Now, id: Text) -> TeamPage {
   TeamPage {
     id,
     details: access.team_to_visit(db, viewer, id).details,
+    weeks: coming_weeks(viewer),
     members: db.people_on(id).map(person_id => member(db, viewer, id, person_id)),
     asking: access.join_requests(db, viewer, id)
       .map(person_id => member(db, viewer, id, person_id)),
@@ -79,7 +84,12 @@ fn member(db: State, viewer: Viewer, team_id: Str, id: Str) -> Member {
     name: account.name_of(db, id),
     is_leader: db.leads(team_id, id),
     is_me: id == viewer.id,
+    loads: access.loads(db, viewer, team_id, id, coming_weeks(viewer)),
   }
+}
+
+fn coming_weeks(viewer: Viewer) -> List<Week> {
+  [0, 1, 2, 3].filter_map(ahead => Week.of(viewer.this_week + ahead))
 }
 
 // Returns the new team's id.
@@ -89,6 +99,44 @@ export mutation add(edit db: State, edit tx: Tx, details: TeamDetails) -> Text {
   check_name_is_free(db, id, details.name)
   db.teams.insert(id, Team { details })
   id
+}
+
+export mutation describe(
+  edit db: State,
+  edit tx: Tx,
+  id: Text,
+  change: Edit<TeamDetails>,
+) -> TeamDetails {
+  access.actor(db, tx).check_coordinator("rename a team")
+  details = change.over(access.open_team(db, id).details)
+  check_name_is_free(db, id, details.name)
+  db.teams.put(id, Team { details })
+  details
+}
+
+// For a team whose work is done, as after a festival.
+export mutation close(edit db: State, edit tx: Tx, id: Text, seen: Seen<TeamDetails>) {
+  viewer = access.actor(db, tx)
+  viewer.check_coordinator("close a team")
+  team = access.open_team(db, id)
+  seen.check_unchanged(team.details)
+  if has_notices_to_come(db, id, viewer.this_week) {
+    fail calls.invalid(
+      "This team has notices that haven't gone out. Withdraw or change those first."
+    )
+  }
+
+  for key in db.places.all().under(id).keys() {
+    roster.take_off(edit db, id, key.1, viewer.this_week)
+  }
+
+  db.teams.put(id, Team { ..team, is_closed: true })
+}
+
+fn has_notices_to_come(db: State, team_id: Str, this_week: Week) -> Bool {
+  scheduled = db.notices.all_by(it => it.week).after(this_week).values()
+  weekless = db.notices.all_by(it => it.weekless).values()
+  (scheduled + weekless).any(notice => notice.team_ids.has(team_id))
 }
 
 fn check_name_is_free(db: State, team_id: Str, name: Str) {

@@ -2,7 +2,7 @@ import test_tabs { css, role }
 import server/scenarios { wait }
 import ./account { joined, signed_in }
 import ./main { play }
-import ./temple { person, small_temple }
+import ./temple { fill, first_week, person, required, small_temple }
 
 with scenarios
 
@@ -72,5 +72,63 @@ test "the coordinator adds someone by name, makes them a leader, and removes ano
     tab.click("Teams")
     expect tab.texts(css(".summary"))
       == ["3 people, led by Ravi", "3 people, led by Meera and Devi"]
+  })
+}
+
+test "a leader sees how full each volunteer's coming weeks are, and a volunteer doesn't"
+    with test_tabs {
+  play(() => {
+    temple = small_temple()
+    fill(temple.meera, [temple.kitchen], 1)
+    fill(temple.ravi, [temple.garlands], 2)
+    fill(temple.ravi, [temple.garlands], 2, first_week + 3)
+    tab = temple.meera.client.open_tab("/teams/{temple.kitchen}")
+    expect tab.texts(css("th"))[1..5] == ["This week", "8–14 Mar", "15–21 Mar", "22–28 Mar"]
+    lit = [1, 2, 3].map(row => {
+      [2, 3, 4, 5].map(column => tab.count(css("tr:nth-child({row}) td:nth-child({column}) .lit")))
+    })
+
+    expect tab.texts(css("td .name")) == ["Anu", "Bala", "Meera"]
+    expect lit == [[3, 0, 0, 2], [1, 0, 0, 0], [0, 0, 0, 0]]
+    expect temple.bala.client.send(Server.teams.one(temple.kitchen)).members
+      .all(it => it.loads.is_empty())
+  })
+}
+
+test "the coordinator renames a team, and then closes it" with test_tabs {
+  play(() => {
+    temple = small_temple()
+    fill(temple.meera, [temple.kitchen], 1)
+    tab = temple.office.client.open_tab("/teams/{temple.kitchen}")
+    tab.click("Edit team")
+    tab.type("Name", "garlands")
+    tab.click("Save")
+    expect tab.is_visible("There's already a team with that name.")
+    tab.type("Name", "Prasadam")
+    tab.click("Save")
+    expect tab.texts(css("h1")) == ["Prasadam"]
+
+    tab.click("Edit team")
+    tab.click("Close team")
+    tab.click("Close it")
+    expect tab.texts(css("li h2")) == ["Garlands"]
+    bala = temple.bala.client.open_tab("/")
+    expect bala.texts(css(".byline")) == ["Meera, to Prasadam"]
+      and bala.count(css(".my-teams")) == 0
+    expect temple.office.client.send(required([temple.kitchen], "Pots")) fails e
+      and e.message == "That team has been closed."
+  })
+}
+
+test "a team isn't renamed or closed by its leader, nor closed while it has a notice to come" {
+  play(() => {
+    temple = small_temple()
+    (meera, details) = (temple.meera.client, TeamDetails { name: "Kitchen" })
+    closing = Server.teams.close(temple.kitchen, Seen.of(details))
+    renaming = Server.teams.describe(temple.kitchen, Edit.of(details, TeamDetails { name: "Mine" }))
+    expect meera.send(closing) fails e and e.kind is :forbidden
+    expect meera.send(renaming) fails e and e.kind is :forbidden
+    fill(temple.meera, [temple.kitchen], 1, first_week + 1)
+    expect temple.office.client.send(closing) fails e and e.message.contains("haven't gone out")
   })
 }

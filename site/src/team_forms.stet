@@ -1,7 +1,52 @@
 // The forms on a team's screen.
+import calls
+import editing { Draft }
+import router
 import text_search
 import widgets/combobox { MultiSelect, Option }
+import widgets/dialog
 import ../../src/roster { Candidate }
+import ../../src/teams { TeamDetails }
+import ./layout { Field }
+
+pub view EditTeamDialog(id: Str, details: TeamDetails, on.close) {
+  var draft = Draft.of(details)
+  live decision = calls.deciding_on(details)
+
+  fn close_team() {
+    is_sure = await dialog.confirm(
+      "Close {details.name}?",
+      detail: "Everyone will be taken off it. Its old notices are kept. This can't be undone.",
+      accept: "Close it",
+      is_destructive: true,
+    )
+    if not is_sure { return }
+    await Server.teams.close(id, @decision.seen)
+    router.replace("/teams")
+  }
+
+  <dialog.Dialog aria-label="Edit team" on.close={on.close()}>
+    <form
+      edits={edit @draft}
+      key={id}
+      on.submit={
+        await Server.teams.describe(id, form)
+        on.close()
+      }
+    >
+      <h2>"Edit team"</h2>
+      <Field label="Name" value={edit @draft.name} required autofocus/>
+      <Field label="What it does" value={edit @draft.purpose}/>
+      <footer>
+        <button type="button" class="ghost danger close-team" on.click={await close_team()}>
+          "Close team"
+        </button>
+        <button type="button" on.click={on.close()}>"Cancel"</button>
+        <button class="primary">"Save"</button>
+      </footer>
+    </form>
+  </dialog.Dialog>
+}
 
 pub view AddPeopleForm(team_id: Str) {
   live candidates = Server.roster.candidates(team_id)

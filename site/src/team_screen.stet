@@ -4,19 +4,25 @@ import router
 import extra/data_table
 import widgets/dialog
 import widgets/menus
+import ../../share/weeks
 import ../../src/roster
 import ../../src/teams { Member, TeamPage }
+import ./lamps { Lamps }
 import ./layout { PersonName, Shell }
-import ./team_forms { AddPeopleForm }
+import ./team_forms { AddPeopleForm, EditTeamDialog }
 
 view TeamScreen(id: Text) at "/teams/{id}" in Shell {
   live team = await Server.teams.one(id)
+  var is_editing = false
 
   <title>{@team.details.name}</title>
   <header>
     <hgroup><h1>{@team.details.name}</h1><p>{@team.details.purpose}</p></hgroup>
     if @team.members.any(member => member.is_me) {
       <button class="ghost" on.click={await leave(@team)}>"Leave team"</button>
+    }
+    if @team.may_set_up {
+      <button class="ghost" on.click={@is_editing = true}>"Edit team"</button>
     }
     if @team.may_run {
       <a class="button primary" href="/notices/new?team={id}">
@@ -36,7 +42,15 @@ view TeamScreen(id: Text) at "/teams/{id}" in Shell {
     <h2>{@team.members.size.with_noun("person", "people")}</h2>
     if @team.may_run { <AddPeopleForm team_id={id}/> }
     <MemberTable team={@team}/>
+    if @team.may_run and not @team.members.is_empty() {
+      <small class="muted">
+        "A lamp is lit for each required notice that someone has, from any team."
+      </small>
+    }
   </div>
+  if @is_editing {
+    <EditTeamDialog id={id} details={@team.details} on.close={@is_editing = false}/>
+  }
 }
 
 fn leave(team: TeamPage) {
@@ -82,16 +96,24 @@ view MemberTable(team: TeamPage) {
             if member.is_leader { <span class="badge primary">"Leader"</span> }
           </PersonName>
         }
-        else => <MemberMenu team={team} member={member}/>
+        "actions" => <MemberMenu team={team} member={member}/>
+        else => if member.loads.get(field.to_int() else -1) is some(load) { <Lamps count={load}/> }
       }
     }
   </data_table.Table>
   if @table.page_count > 1 { <data_table.Footer table={@table}/> }
 }
 
+// A week's column has its position in `team.weeks` as its field.
 fn columns_for(team: TeamPage) -> List<data_table.Column> {
   var columns: List<data_table.Column> = [data_table.column("name", "Name")]
-  if team.may_run { columns.push(data_table.actions_column("Actions")) }
+  if not team.may_run { return columns }
+  for position, week in team.weeks {
+    label: Text = if position == 0 { "This week" } else { weeks.dates(week) }
+    columns.push(data_table.column("{position}", label, has_data: false))
+  }
+
+  columns.push(data_table.actions_column("Actions"))
   columns
 }
 
