@@ -1,5 +1,5 @@
 // Joining, signing in, and a user's own account.
-import calls
+import calls { Edit }
 import server/backend { Now, Password, Session, User }
 import ../share/joining { anyone_may_join }
 import ./access
@@ -9,13 +9,13 @@ import ./state { database, State }
 
 pub type UserName = state.UserName
 
-pub fn name_of(db: State, user_id: Str) -> Text {
+pub fn name_of(db: State, user_id: Str) -> UserName {
   db.names.get(user_id) else "Someone who has left"
 }
 
 // What the frame around every screen shows.
 pub data Me {
-  name: Text,
+  name: UserName,
   is_leader: Bool,
   is_coordinator: Bool,
   should_set_clock: Bool,
@@ -33,6 +33,12 @@ export query me(user: User, db: State, now: Now) -> Me {
     to_acknowledge: board.waiting_for(db, viewer).size,
     to_answer: if viewer.is_coordinator { db.notices.all_by(it => it.awaiting).count() } else { 0 },
   }
+}
+
+export mutation rename(user: User, edit db: State, change: Edit<UserName>) -> UserName {
+  name = change.over(name_of(db, user.id))
+  db.names.put(user.id, name)
+  name
 }
 
 // The page calls this twice: the first call mails a code, and the second brings it. Without that, a

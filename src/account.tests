@@ -82,3 +82,13 @@ test "nobody joins without the code that was mailed to their address" with scena
     expect anonymous().send(Server.account.sign_in("bo@example.com", "a-password")) fails _
   })
 }
+
+test "someone changes their own name" with scenarios, test_tabs {
+  play(() => {
+    tab = signed_in("coordinator").open_tab("/account")
+    tab.type("Your name", "Lakshmi")
+    tab.click("Change name")
+    tab.click("Board")
+    expect tab.is_visible("Namaste, Lakshmi")
+  })
+}

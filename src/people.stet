@@ -3,7 +3,8 @@
 //
 // Nothing here sets a password or an address, since whoever can do that can sign in as anyone, and
 // read what's private to them. People choose their own passwords, by a link that's mailed to them.
-import server/backend { After, Staff, Tx }
+import fields
+import server/backend { After, Now, Staff, Tx }
 import server/members
 import server/password_reset
 import ./account
@@ -31,17 +32,25 @@ pub data Person {
   name: Text,
   email: Text,
   role: Role,
+  teams: Text,
+  load: Int,  // this week's
   is_invited: Bool,
   is_disabled: Bool,
   may_change: Bool,
 }
 
-export query list(staff: Staff) -> List<Person> {
+pub Person is fields.Fields
+
+export query list(staff: Staff, now: Now) -> List<Person> {
+  db = database.state()
+  this_week = db.calendar.week_at(now)
   database.members().list().items.map(member => Person {
     id: member.id,
-    name: account.name_of(database.state(), member.id),
+    name: account.name_of(db, member.id),
     email: member.name,
     role: roles.with_rank(member.role),
+    teams: db.team_names(db.teams_of(member.id)).join(", "),
+    load: db.load(member.id, this_week),
     is_invited: member.invited,
     is_disabled: member.disabled,
     may_change: member.id != staff.id,

@@ -1,10 +1,11 @@
-import test_tabs { open_tab }
+import test_tabs { css }
 import server/scenarios { TestClient, anonymous, checkpoint }
 import ./account { address_of, mailed_code, signed_in }
 import ./main { play }
 import ./people
 import ./reset
 import ./roles { Role }
+import ./temple { fill, small_temple }
 
 // Returns someone whom the coordinator has invited, and their account's id.
 pub fn invited(name: Str, role: Role = :volunteer) -> (TestClient, Text) {
@@ -23,6 +24,7 @@ test "the coordinator invites another, demotes them, and disables them" with sce
   play(() => {
     (office, since) = (signed_in("coordinator").open_tab("/account"), checkpoint())
     office.click("People")
+    office.click("Invite someone")
     office.type("Their name", "ann")
     office.type("Their email", "ann@example.com")
     office.type("Their role", "coordinator")
@@ -31,9 +33,12 @@ test "the coordinator invites another, demotes them, and disables them" with sce
 
     ann = signed_in("ann")
     expect ann.send(Server.people.list()).size == 2
-    office.click("Make ann@example.com volunteer")
+    office.click("Actions for ann@example.com")
+    office.click("Make a volunteer")
     expect ann.send(Server.people.list()) fails e and e.kind is :forbidden
-    office.click("Disable ann@example.com")
+    office.click("Actions for ann@example.com")
+    office.click("Disable account")
+    office.click("Disable")
     expect ann.send(Server.people.list()) fails e and e.kind is :signed_out
   })
 }
@@ -57,5 +62,18 @@ test "a coordinator can disable another, even the first, but not themselves" wit
     ann.send(Server.people.set_disabled(id_of("coordinator"), true))
     expect first.send(Server.people.list()) fails e and e.kind is :signed_out
     expect ann.send(Server.people.set_disabled(ann_id, true)) fails e and e.kind is :forbidden
+  })
+}
+
+test "the coordinator sees everyone's teams, and how full their week is" with scenarios, test_tabs {
+  play(() => {
+    temple = small_temple()
+    fill(temple.meera, [temple.kitchen], 1)
+    fill(temple.ravi, [temple.garlands], 2)
+    tab = temple.office.client.open_tab("/people")
+    expect tab.texts(css("td .name")) == ["Anu", "Bala", "Coordinator", "Devi", "Meera", "Ravi"]
+    expect tab.has_text(css("tr:nth-child(1) td:nth-child(3)"), "Garlands, Kitchen")
+    lit = [1, 2, 3, 4, 5, 6].map(row => tab.count(css("tr:nth-child({row}) .lit")))
+    expect lit == [3, 1, 0, 2, 0, 0]
   })
 }

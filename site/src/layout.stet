@@ -35,21 +35,16 @@ pub view Shell(children: view()) in Layout {
     <header>
       <a class="brand" href="/"><Icon name={icons.flame}/>"Three Notices"</a>
       <nav>
-        <NavLink section="" label="Board" icon={icons.pin} count={@me.to_acknowledge}/>
+        <NavLink to="/" label="Board" icon={icons.pin} count={@me.to_acknowledge}/>
         if @me.is_leader {
-          <NavLink section="notices" label="Notices" icon={icons.megaphone}/>
+          <NavLink to="/notices" label="Notices" icon={icons.megaphone}/>
         }
         if @me.is_coordinator {
-          <NavLink
-            section="exceptions"
-            label="Exceptions"
-            icon={icons.siren}
-            count={@me.to_answer}
-          />
+          <NavLink to="/exceptions" label="Exceptions" icon={icons.siren} count={@me.to_answer}/>
         }
-        <NavLink section="teams" label="Teams" icon={icons.users}/>
+        <NavLink to="/teams" label="Teams" icon={icons.users}/>
         if @me.is_coordinator {
-          <NavLink section="people" label="People" icon={icons.contact}/>
+          <NavLink to="/people" label="People" icon={icons.contact}/>
         }
       </nav>
       <div class="row"><AccountMenu me={@me}/></div>
@@ -82,10 +77,10 @@ view AccountMenu(me: Me) {
 }
 
 // `count` is how many things are waiting there.
-view NavLink(section: Str, label: Str, icon: icons.Drawing, count: Int = 0) {
-  live is_current = (router.segments().first() else "") == section
+view NavLink(to: Href, label: Str, icon: icons.Drawing, count: Int = 0) {
+  live is_current = "/{router.segments().first() else ""}" == "{to}"
 
-  <a href="/{section}" aria-current={if @is_current { "page" }}>
+  <a href={to} aria-current={if @is_current { "page" }}>
     <Icon name={icon}/>{label}
     if count > 0 { <span class="waiting-count">"{count}"</span> }
   </a>
