@@ -28,13 +28,18 @@ body { background: var(--cream) }
     radial-gradient(circle at 18px 0, #e8690b 5.5px, transparent 6px) 0 0 / 24px 7px;
 }
 .waiting-count { min-width: 1.3rem; padding: 0 0.35rem; border-radius: 1rem; background: var(--primary); color: var(--primary-foreground); font-size: 0.75rem; line-height: 1.3rem; text-align: center }
+@media (width < 48rem) {
+  .shell nav a { position: relative }
+  .waiting-count { position: absolute; inset-block-start: 0.1rem; inset-inline-start: calc(50% + 0.5rem); scale: 0.85 }
+}
 .brand { font-family: var(--font-heading); font-size: 1.15rem }
 .me { height: auto; padding: 0.15rem 0.4rem }
-.person { display: inline-flex; align-items: center; gap: 0.55rem; max-width: 100% }
+.person { display: inline-flex; align-items: center; gap: 0.55rem; min-width: 0; max-width: 100% }
 .person .name { overflow: hidden; text-overflow: ellipsis }
 .person .avatar, .me .avatar { width: 1.9rem; height: 1.9rem; font-size: 0.7rem }
 .message { max-width: 42rem; white-space: pre-wrap; overflow-wrap: anywhere; line-height: 1.55 }
 .columns.top { align-items: start }
+.empty.card { padding-block: 3rem }
 h1 { overflow-wrap: anywhere }
 .remark { padding: 0.7rem 0.9rem; border-radius: var(--radius); background: var(--muted) }
 .remark > small { display: block; font-weight: 600; color: var(--muted-foreground) }

@@ -42,13 +42,13 @@ test "a leader sees who is full and the first week with room, and schedules it t
     tab = start_notice(with_anu_full().meera, "Aprons")
     expect tab.texts(css(".week small"))
       == ["1 full", "1 full", "All have room", "All have room", "All have room", "All have room"]
-    expect tab.is_visible("1 of 2 already has 3 notices this week")
+    expect tab.is_visible("1 of 2 is already full this week")
     expect tab.texts(css(".full-people .name")) == ["Anu"]
     expect tab.texts(css(".first-room")) == ["The first week when everyone has room is 15–21 Mar."]
     expect tab.is_disabled("Post now")
 
     tab.click("8–14 Mar")
-    expect tab.is_visible("1 of 2 already has 3 notices next week")
+    expect tab.is_visible("1 of 2 is already full next week")
     tab.click("Use that week")
     tab.click("Schedule for 15–21 Mar")
     expect tab.is_visible("It goes out on Monday 15 Mar.")
@@ -79,7 +79,7 @@ test "of two leaders who both see room for one more, the second is told, and kee
     wait(10s)
     expect ravi.is_visible("It went out this week.")
     expect meera.is_visible(
-      "Not posted: Anu already has 3 required notices this week. Everyone has room next week."
+      "Not posted: Anu is already full this week. Everyone has room next week."
     )
     expect meera.value("Title") == "Aprons" and meera.texts(css(".full-people .name")) == ["Anu"]
   })
@@ -121,5 +121,17 @@ test "a form that's left open into a new week moves on to it" {
     tab.click("Post now")
     board = temple.anu.client.send(Server.board.mine(none))
     expect board.week == first_week + 1 and board.load == 1
+  })
+}
+
+test "a half-written notice survives a reload, and is dropped by Cancel" {
+  play(() => {
+    tab = start_notice(small_temple().meera, "Aprons")
+    wait(2s)
+    tab.reload()
+    expect tab.value("Title") == "Aprons"
+    tab.click("Cancel")
+    tab.click("New notice")
+    expect tab.value("Title") == ""
   })
 }

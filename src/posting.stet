@@ -2,7 +2,7 @@
 import calls { CallError }
 import server/backend { Tx }
 import server/private_rows { Private }
-import ../share/limit { weekly_limit, weeks_ahead }
+import ../share/limit { weeks_ahead }
 import ../share/weeks
 import ../share/weeks { Week }
 import ./access
@@ -88,9 +88,10 @@ fn no_room(db: State, id: Str, people: [Text], week: Week, this_week: Week) -> C
     none => "There's no week yet when everyone has room."
   }
 
-  already = "already {if names.size == 1 { "has" } else { "have" }} {weekly_limit} required notices"
+  verb = if names.size == 1 { "is" } else { "are" }
   when = weeks.phrase(week, this_week)
-  calls.invalid("Not posted: {some_of(names)} {already} {when}. {advice}").with_code("no_room")
+  calls.invalid("Not posted: {some_of(names)} {verb} already full {when}. {advice}")
+    .with_code("no_room")
 }
 
 fn some_of(names: [Text]) -> Text {

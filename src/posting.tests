@@ -19,8 +19,7 @@ test "notices from different teams add up, and a fourth is refused for everyone"
     fill(temple.ravi, [temple.garlands], 2)
     fill(temple.meera, [temple.kitchen], 1)
     expect temple.meera.client.send(required([temple.kitchen], "Fourth")) fails e
-      and e.message
-        == "Not posted: Anu already has 3 required notices this week. Everyone has room next week."
+      and e.message == "Not posted: Anu is already full this week. Everyone has room next week."
 
     // Bala had room, but wasn't given the notice that was refused.
     temple.meera.client.send(Server.roster.remove(temple.kitchen, temple.anu.id))
@@ -45,7 +44,7 @@ test "a notice to several teams counts once for someone who is on both" {
 
     // Even the coordinator can't go past the limit just by posting.
     expect temple.office.client.send(required(both, "Fourth")) fails e
-      and e.message.contains("Anu and 4 others already have 3")
+      and e.message.contains("Anu and 4 others are already full")
   })
 }
 
@@ -99,7 +98,7 @@ test "of leaders who post at once, only as many succeed as there's room for" {
       })
 
       expect replies.count(reply => reply.status() == 200) == 2
-      expect replies.count(reply => reply.contains("already ha")) == 4
+      expect replies.count(reply => reply.contains("already full")) == 4
       expect full_in(temple.meera, [temple.kitchen], first_week).has("Anu 3")
     })
   })

@@ -27,9 +27,10 @@ test "a leader sees where each of their notices stands, and who is still to answ
     expect tab.texts(css(".count")) == ["2 will be asked", "1 of 2"]
     expect tab.has_text(css("tr", showing: "Holi"), "15–21 Mar")
 
+    wait(10m)
     tab.click("Aprons")
     expect tab.texts(css("td .name")) == ["Bala", "Anu"]
-    expect tab.texts(css("td .status")) == ["Not yet", "Mar 1, 2027, 9:00 AM"]
+    expect tab.texts(css("td .status")) == ["Not yet", "10 minutes ago"]
     expect tab.is_visible("It went out this week.")
   })
 }

@@ -12,16 +12,18 @@ view BoardScreen(week: Week? = none) at "/" in Shell {
   live board = await Server.board.mine(week)
 
   <title>"Your board"</title>
-  <hgroup>
-    <h1>"Namaste, {@board.my_name}"</h1>
-    <p>
-      match @board.waiting.size {
-        0 => "Nothing is waiting for you."
-        1 => "One notice is waiting for you to acknowledge it."
-        else => "{@board.waiting.size} notices are waiting for you to acknowledge them."
-      }
-    </p>
-  </hgroup>
+  <header>
+    <hgroup>
+      <h1>"Namaste, {@board.my_name}"</h1>
+      <p>
+        match @board.waiting.size {
+          0 => "Nothing is waiting for you."
+          1 => "One notice is waiting for you to acknowledge it."
+          else => "{@board.waiting.size} notices are waiting for you to acknowledge them."
+        }
+      </p>
+    </hgroup>
+  </header>
   <div class="board">
     <WeekPanel board={@board}/>
     <div class="notices">

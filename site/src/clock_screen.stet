@@ -9,10 +9,12 @@ view ClockScreen() at "/clock" in Shell {
   var draft = Draft.of(@clock.zone_name)
 
   <title>"The temple's clock"</title>
-  <hgroup>
-    <h1>"The temple's clock"</h1>
-    <p>"Everyone's week starts afresh at midnight between Sunday and Monday, by this clock."</p>
-  </hgroup>
+  <header>
+    <hgroup>
+      <h1>"The temple's clock"</h1>
+      <p>"Everyone's week starts afresh at midnight between Sunday and Monday, by this clock."</p>
+    </hgroup>
+  </header>
   <form
     class="card slim"
     edits={edit @draft}

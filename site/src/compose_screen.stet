@@ -107,7 +107,16 @@ view Composer(edit draft: Draft<Posting>, choices: Choices, changing: Text? = no
       if @team_ids.is_empty() { <p class="alert">"Choose a team to see who has room."</p> }
       if @latest.failure is some(refusal) { <p class="alert danger">{refusal.message}</p> }
       <footer>
-        <button type="button" class="ghost" on.click={on.cancel()}>"Cancel"</button>
+        <button
+          type="button"
+          class="ghost"
+          on.click={
+            form.reset()
+            on.cancel()
+          }
+        >
+          "Cancel"
+        </button>
         <button class="primary" disabled={is_blocked(@draft, @outlook)}>
           {send_label(@draft, choices)}
         </button>

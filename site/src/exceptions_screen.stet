@@ -13,10 +13,12 @@ view ExceptionsScreen() at "/exceptions" in Shell {
   live requests = await Server.exceptions.list()
 
   <title>"Exceptions"</title>
-  <hgroup>
-    <h1>"Exceptions"</h1>
-    <p>"Only you can take anyone past {weekly_limit} required notices in a week."</p>
-  </hgroup>
+  <header>
+    <hgroup>
+      <h1>"Exceptions"</h1>
+      <p>"Only you can take anyone past {weekly_limit} required notices in a week."</p>
+    </hgroup>
+  </header>
   if @requests.waiting.is_empty() { <p class="empty card">"Nobody is waiting for an answer."</p> }
   for request in @requests.waiting { <RequestCard request={request}/> }
   if not @requests.answered.is_empty() {

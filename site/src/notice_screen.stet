@@ -4,6 +4,7 @@ import locale
 import router
 import extra/data_table
 import widgets/dialog
+import widgets/relative_time { RelativeTime }
 import ../../share/weeks
 import ../../src/revising { Withdrawal }
 import ../../src/tracking { Exchange, NoticePage, Stage, Summary }
@@ -51,7 +52,7 @@ view Actions(notice: Summary) {
     if is_erased { router.replace("/notices") }
   }
 
-  <button class="ghost" on.click={await withdraw()}>"Withdraw"</button>
+  <button on.click={await withdraw()}>"Withdraw"</button>
   if notice.stage is not :out {
     <a class="button primary" href="/notices/{notice.id}/change">"Change"</a>
   }
@@ -87,8 +88,8 @@ view ExceptionExchange(exchange: Exchange, stage: Stage) {
 
 view Receipts(page: NoticePage) {
   live columns = [
-    data_table.column("name", "Name"),
-    data_table.column("acknowledged_at", "Acknowledged"),
+    data_table.column("name", "Name", cell_class: "wrap"),
+    data_table.column("acknowledged_at", "When"),
   ]
   live table = data_table.table(page.receipts, receipt => receipt.id, @columns)
 
@@ -109,7 +110,7 @@ view Receipts(page: NoticePage) {
         if field == "name" {
           <PersonName name={receipt.name}/>
         } else if receipt.acknowledged_at is some(at) {
-          <span class="status success">{locale.date_time(at)}</span>
+          <span class="status success"><RelativeTime at={at} is_past={true}/></span>
         } else if page.summary.stage is :out {
           <span class="status warning">"Not yet"</span>
         }

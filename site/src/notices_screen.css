@@ -1,4 +1,4 @@
 .title { display: block; font-weight: 600; overflow-wrap: anywhere }
 .badges { display: inline-flex; flex-wrap: wrap; gap: 0.3rem }
 .count { display: inline-flex; align-items: center; gap: 0.6rem; white-space: nowrap }
-progress { width: 6rem; accent-color: var(--leaf); --primary: var(--leaf) }
+progress { width: 6rem }

@@ -1,6 +1,5 @@
 // The half of a notice's form that shows who has room, and offers ways round a full week.
 import editing { Draft }
-import icons { Icon }
 import ../../share/limit { weekly_limit }
 import ../../share/weeks
 import ../../share/weeks { Week }
@@ -85,8 +84,8 @@ view Verdict(edit draft: Draft<Posting>, outlook: Outlook, chosen: WeekOutlook, 
 
   <div class="no-room" role="status">
     <h3>
-      "{chosen.full.size} of {outlook.people} already "
-      "{if chosen.full.size == 1 { "has" } else { "have" }} {weekly_limit} notices {when}"
+      "{chosen.full.size} of {outlook.people} "
+      "{if chosen.full.size == 1 { "is" } else { "are" }} already full {when}"
     </h3>
     <FullPeople people={chosen.full}/>
     if outlook.first_with_room is some(week) {
@@ -98,9 +97,7 @@ view Verdict(edit draft: Draft<Posting>, outlook: Outlook, chosen: WeekOutlook, 
     }
     <div class="row">
       if outlook.first_with_room is some(week) {
-        <button type="button" on.click={@draft.week.set(week)}>
-          <Icon name={icons.calendar_check}/>"Use that week"
-        </button>
+        <button type="button" on.click={@draft.week.set(week)}>"Use that week"</button>
       }
       <button type="button" on.click={@draft.kind.set(:optional)}>"Make it optional"</button>
       <button type="button" on.click={@draft.kind.set(:exception)}>"Ask for an exception"</button>

@@ -43,17 +43,19 @@ view TeamTile(team: TeamCard) {
       }
     </div>
     <p class="muted">{team.details.purpose}</p>
+    if team.roster is some(people) {
+      <small class="summary">
+        "{people.size.with_noun("person", "people")}, "
+        if people.leaders.is_empty() {
+          "no leader yet"
+        } else {
+          "led by {locale.list(people.leaders)}"
+        }
+      </small>
+    }
     <div class="row foot">
       if team.roster is some(people) {
         <a class="button" href="/teams/{team.id}" aria-label="Open {@name}">"Open"</a>
-        <small class="muted summary">
-          "{people.size.with_noun("person", "people")}, "
-          if people.leaders.is_empty() {
-            "no leader yet"
-          } else {
-            "led by {locale.list(people.leaders)}"
-          }
-        </small>
         if people.asking > 0 {
           <span class="badge warning">"{people.asking} asking to join"</span>
         }
