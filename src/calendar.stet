@@ -26,6 +26,11 @@ pub fn Calendar.moved_to(self, zone_name: Str, now: Moment) -> Calendar? {
   Calendar { zone_name: Text(zone_name), earliest_week: @week_at(now) }
 }
 
+// When a scheduled notice is mailed, so that nobody's phone wakes them at midnight.
+pub fn Calendar.monday_morning(self, week: Week) -> Moment {
+  @zone().start_of_day(weeks.monday(week)) + 7h
+}
+
 pub fn Calendar.zone(self) -> Zone {
   tzdata.load(@zone_name else "UTC") else panic("a zone is only saved if it loads")
 }

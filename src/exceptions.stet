@@ -7,6 +7,7 @@ import ../share/weeks { Week }
 import ./access
 import ./access { Viewer }
 import ./account
+import ./letters
 import ./notice { Answer, Appeal, Notice, Remark, Status }
 import ./outlook
 import ./outlook { FullPerson }
@@ -67,10 +68,13 @@ export mutation grant(edit db: State, edit tx: Tx, seen: Seen<Request>, note: Re
   for person_id in room.audience(db, notice.team_ids, notice.author_id) {
     room.give_regardless(edit db, seen.value.id, person_id, viewer.this_week)
   }
+
+  letters.announce(edit db, seen.value.id, tx.now)
 }
 
 export mutation decline(edit db: State, edit tx: Tx, seen: Seen<Request>, note: Remark) {
   _ = answer(edit db, access.actor(db, tx), seen, :declined, note)
+  letters.announce(edit db, seen.value.id, tx.now)
 }
 
 // Saves the answer, and returns the notice as it was.

@@ -8,6 +8,7 @@ import ../share/weeks { Week }
 import ./access
 import ./access { Viewer }
 import ./account
+import ./letters
 import ./notice { Appeal, Body, Notice, Remark, Status, TeamIds, Title, Words }
 import ./room
 import ./state { State }
@@ -44,6 +45,7 @@ pub fn save(edit db: State, viewer: Viewer, id: Str, posting: Posting, now: Mome
   }
 
   db.notices.insert(id, notice)
+  letters.announce(edit db, id, now)
   if status is :required(week) { give_to_all(edit db, id, people, week, viewer.this_week) }
 }
 

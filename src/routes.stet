@@ -6,6 +6,7 @@ import ./account_mail
 import ./board
 import ./clock
 import ./exceptions
+import ./letters
 import ./outlook
 import ./people
 import ./posting
@@ -40,6 +41,8 @@ pub fn add(edit router: backend.Router) {
   backend.add_sign_out(edit router, database)
   router.background(() => account_mail.send_codes(database))
   router.background(() => account_mail.send_links(database))
+  router.background(() => letters.queue_when_due())
+  router.background(() => letters.send_queued())
 }
 
 // Says who sent each request.

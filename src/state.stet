@@ -49,6 +49,12 @@ pub PlaceIndexes is store.Indexes<(Text, Text), Standing> {
 
 // ## The whole store
 
+pub data AnnouncementIndexes { due: store.Due }
+
+pub AnnouncementIndexes is store.Indexes<Text, Moment> {
+  fn add_keys(edit self, _notice_id: Text, at: Moment) { @due.add(at) }
+}
+
 pub type State {
   pub calendar: Calendar = Calendar {},
 
@@ -61,6 +67,9 @@ pub type State {
 
   pub notices: store.Table<Text, Notice, store.InMemory, NoticeIndexes> = store.Table(),
   pub duties: store.Table<DutyKey, Duty, store.InMemory, DutyIndexes> = store.Table(),
+
+  // When to send the email about a notice, by its id.
+  pub announcements: store.Table<Text, Moment, store.InMemory, AnnouncementIndexes> = store.Table(),
 }
 
 pub State is store.Tables

@@ -1,0 +1,109 @@
+// The email that tells people to look at the board. A volunteer gets one for each required notice,
+// so the limit holds for their inbox too. No email has a notice's words in it.
+import error
+import json { Json }
+import smtp
+import server/backend { Tx }
+import server/jobs
+import server/mail
+import ./account
+import ./account_mail
+import ./mail_settings { Mailer }
+import ./notice { Notice }
+import ./roles
+import ./state { database, State }
+
+type Topic = to_acknowledge | to_answer | answered
+
+data Letter { person_id: Text, notice_id: Text, topic: Topic }
+
+Letter is Json { is_saved = true }
+
+data Letters {}
+
+Letters is jobs.Queue {
+  name = "letters"
+  Value = Letter
+}
+
+// Call this whenever a notice is posted, changed or answered.
+pub fn announce(edit db: State, notice_id: Str, now: Moment) {
+  db.announcements.put(notice_id, now)
+}
+
+// Queues each announcement's letters when it's due, until the server stops.
+pub fn queue_when_due() {
+  jobs.when_due(database, db => db.announcements.times(it => it.due), queue_letters)
+}
+
+fn queue_letters(edit db: State, edit tx: Tx, notice_id: Str) {
+  db.announcements.remove(notice_id)
+  notice = db.notices.get(notice_id) else return
+  if notice.status.week() is some(week) and not notice.has_gone_out(db.calendar.week_at(tx.now)) {
+    db.announcements.put(notice_id, max(db.calendar.monday_morning(week), tx.now + 1h))
+    return
+  }
+
+  for (person_id, topic) in readers(db, tx, notice_id, notice) {
+    Letters {}.add(edit tx, notice_id, Letter { person_id, notice_id, topic })
+  }
+}
+
+fn readers(db: State, tx: Tx, notice_id: Str, notice: Notice) -> List<(Text, Topic)> {
+  var found = db.duties.all().under(notice_id).keys().map(key => (key.1, Topic.to_acknowledge))
+  if notice.status is :granted(_) | :declined { found.push((notice.author_id, :answered)) }
+  if notice.status is :awaiting {
+    for member in tx.members.list().items {
+      if roles.is_coordinator(member.role) and member.id != notice.author_id {
+        found.push((member.id, :to_answer))
+      }
+    }
+  }
+
+  found
+}
+
+// Sends the queued letters until the server stops. account_mail logs what's wrong with the
+// settings.
+pub fn send_queued() {
+  (mailer, site_url) = account_mail.read_settings() catch _ { return }
+  Letters {}.run_calls(database, :one_peer, job => send(mailer, site_url, job.value))
+}
+
+// If this fails, it's called again later.
+fn send(mailer: Mailer, site_url: Href, letter: Letter) {
+  member = database.members().get(letter.person_id) else return
+  if member.disabled { return }
+  (subject, text) = compose(database.state(), site_url, letter) else return
+  address = smtp.Address.parse_international(member.name)
+    else fail jobs.give_up(error.other("a member's address can't be mailed"))
+  message = smtp.Mail {
+    sender: smtp.Mailbox { name: "Three Notices a Week", address: mailer.sender },
+    to: [smtp.Mailbox { name: "", address }],
+    subject,
+    text,
+  }
+
+  jobs.require_sent(mail.try_send_smtp(mailer.relay, "", message))
+}
+
+// Returns the subject and the text, or none if the notice has been withdrawn meanwhile.
+fn compose(db: State, site_url: Href, letter: Letter) -> (Text, Text)? {
+  notice = try db.notices.get(letter.notice_id)
+  if notice.is_withdrawn { return none }
+  author = account.name_of(db, notice.author_id)
+  match letter.topic {
+    :to_acknowledge => (
+      if notice.status is :granted(_) { "An urgent notice for you" } else { "A notice for you" },
+      "{author} has posted a notice. Please read and acknowledge it:\n\n{site_url}\n",
+    )
+    :to_answer => {
+      link: Href = "{site_url}/exceptions"
+      ("A request for an exception", "{author} has asked for an urgent exception:\n\n{link}\n")
+    }
+    :answered => {
+      link: Href = "{site_url}/notices/{letter.notice_id}"
+      ("Your request for an exception", "The coordinator has answered your request:\n\n{link}\n")
+    }
+  }
+}

@@ -1,0 +1,77 @@
+import calls { Seen }
+import server/scenarios { Checkpoint, checkpoint, kill, start, wait }
+import ./account { address_of }
+import ./exceptions { first_request }
+import ./main { play }
+import ./outlook { with_anu_full }
+import ./posting { Posting }
+import ./revising { Withdrawal }
+import ./temple { first_week, required, small_temple, urgent }
+
+with scenarios
+
+// The first line of each mail to someone.
+fn mail_to(name: Str, since: Checkpoint) -> List<Text> {
+  since.outgoing_calls("MAIL {address_of(name)}").map(call => call.body.lines()[0])
+}
+
+const from_meera = "Meera has posted a notice. Please read and acknowledge it:"
+
+test "a required notice is mailed once to each person, and an optional one isn't" {
+  play(() => {
+    (temple, since) = (small_temple(), checkpoint())
+    _ = temple.office.client.send(required([temple.kitchen, temple.garlands], "Fire drill"))
+    tip = Posting { team_ids: [temple.kitchen], title: "Tip", kind: :optional, week: first_week }
+    _ = temple.meera.client.send(Server.posting.post(tip))
+    wait(1h)
+    names = ["Anu", "Bala", "Devi", "Meera", "Ravi", "Coordinator"]
+    expect names.map(name => mail_to(name, since).size) == [1, 1, 1, 1, 1, 0]
+    expect not since.outgoing_calls("MAIL").any(call => call.contains("Fire drill"))
+  })
+}
+
+test "a scheduled notice is mailed on its Monday morning, even after a restart, unless it's withdrawn" {
+  play(() => {
+    (temple, since) = (small_temple(), checkpoint())
+    meera = temple.meera.client
+    _ = meera.send(required([temple.kitchen], "Pots", first_week + 1))
+    id = meera.send(required([temple.kitchen], "Pans", first_week + 1))
+    wait(24h)
+    meera.send(Server.revising.withdraw(Seen.of(Withdrawal {
+      id,
+      title: "Pans",
+      stage: :scheduled,
+    })))
+
+    kill()
+    start([])
+    wait(5 * 24h + 21h + 50m)
+    expect mail_to("Anu", since).is_empty()
+    wait(20m)
+    expect mail_to("Anu", since) == [from_meera]
+  })
+}
+
+test "the coordinator is told of a request, and its leader of the answer" {
+  play(() => {
+    temple = with_anu_full()
+    wait(1m)
+    since = checkpoint()
+    _ = temple.meera.client.send(urgent([temple.kitchen], "Gas leak"))
+    wait(1m)
+    expect mail_to("Coordinator", since) == ["Meera has asked for an urgent exception:"]
+    expect mail_to("Anu", since).is_empty()
+
+    (seen, is_granted) = (first_request(temple), each(true, false))
+    temple.office.client.send(
+      if is_granted {
+        Server.exceptions.grant(seen, "")
+      } else {
+        Server.exceptions.decline(seen, "")
+      }
+    )
+    wait(1m)
+    expect mail_to("Meera", since) == ["The coordinator has answered your request:"]
+    expect mail_to("Anu", since).join("") == if is_granted { from_meera } else { "" }
+  })
+}
