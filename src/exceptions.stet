@@ -7,8 +7,9 @@ import ../share/weeks { Week }
 import ./access
 import ./access { Viewer }
 import ./account
+import ./duties
 import ./letters
-import ./notice { Answer, Appeal, Notice, Remark, Status }
+import ./notice { Answer, Appeal, Notice, Remark }
 import ./outlook
 import ./outlook { FullPerson }
 import ./room
@@ -25,7 +26,7 @@ pub data Request {
   teams: List<Text>,
   author: Text,
   asked_at: Moment,
-  reason: Text,
+  reason: Remark,
   week: Week,
   full: List<FullPerson>,
 }
@@ -63,34 +64,25 @@ fn request(db: State, viewer: Viewer, id: Str, notice: Notice) -> Request {
 }
 
 export mutation grant(edit db: State, edit tx: Tx, seen: Seen<Request>, note: Remark) {
-  viewer = access.actor(db, tx)
-  notice = answer(edit db, viewer, seen, :granted(viewer.this_week), note)
-  for person_id in room.audience(db, notice.team_ids, notice.author_id) {
-    room.give_regardless(edit db, seen.value.id, person_id, viewer.this_week)
-  }
-
-  letters.announce(edit db, seen.value.id, tx.now)
+  (viewer, id) = (access.actor(db, tx), seen.value.id)
+  notice = with_answer(db, viewer, seen, note)
+  db.notices.put(id, Notice { ..notice, status: :granted(viewer.this_week) })
+  people = room.audience(db, notice.team_ids, notice.author_id)
+  duties.give_regardless(edit db, id, people, viewer.this_week)
+  letters.announce(edit db, id, tx.now)
 }
 
 export mutation decline(edit db: State, edit tx: Tx, seen: Seen<Request>, note: Remark) {
-  _ = answer(edit db, access.actor(db, tx), seen, :declined, note)
+  notice = with_answer(db, access.actor(db, tx), seen, note)
+  db.notices.put(seen.value.id, Notice { ..notice, status: :declined })
   letters.announce(edit db, seen.value.id, tx.now)
 }
 
-// Saves the answer, and returns the notice as it was.
-fn answer(
-  edit db: State,
-  viewer: Viewer,
-  seen: Seen<Request>,
-  status: Status,
-  note: Remark,
-) -> Notice {
-  id = seen.value.id
-  notice = access.notice_to_answer(db, viewer, id)
-  current = request(db, viewer, id, notice)
+// Returns the notice with the viewer's note on it, if its request is still as they saw it.
+fn with_answer(db: State, viewer: Viewer, seen: Seen<Request>, note: Remark) -> Notice {
+  notice = access.notice_to_answer(db, viewer, seen.value.id)
+  current = request(db, viewer, seen.value.id, notice)
   seen.check_unchanged(current)
-  reason = Remark.of(current.reason) else panic("it was saved as one")
-  appeal = Appeal { reason, answer: Answer { coordinator_id: viewer.id, note } }
-  db.notices.put(id, Notice { ..notice, status, appeal: Private(notice.author_id, appeal) })
-  notice
+  appeal = Appeal { reason: current.reason, answer: Answer { coordinator_id: viewer.id, note } }
+  Notice { ..notice, appeal: Private(notice.author_id, appeal) }
 }

@@ -19,6 +19,8 @@ pub fn State.serves_on_any(self, team_ids: [Text], person_id: Str) -> Bool {
 
 // The ids of a team's volunteers and leaders.
 pub fn State.people_on(self, team_id: Str) -> List<Text> {
+  claim every person_id: Text { result.has(person_id) == @serves_on(team_id, person_id) }
+
   @places.all().under(team_id).keys().map(key => key.1).filter(id => @serves_on(team_id, id))
 }
 

@@ -8,6 +8,7 @@ import ../share/weeks { Week }
 import ./access
 import ./access { Viewer }
 import ./account
+import ./duties
 import ./letters
 import ./notice { Appeal, Body, Notice, Remark, Status, TeamIds, Title, Words }
 import ./room
@@ -46,7 +47,9 @@ pub fn save(edit db: State, viewer: Viewer, id: Str, posting: Posting, now: Mome
 
   db.notices.insert(id, notice)
   letters.announce(edit db, id, now)
-  if status is :required(week) { give_to_all(edit db, id, people, week, viewer.this_week) }
+  if status is :required(week) and not duties.give_to_all(edit db, id, people, week) {
+    fail no_room(db, id, people, week, viewer.this_week)
+  }
 }
 
 fn status_for(posting: Posting, this_week: Week) -> Status {
@@ -71,15 +74,6 @@ fn open_week(week: Week, this_week: Week) -> Week {
 fn check_exception_is_needed(db: State, id: Str, people: [Text], this_week: Week) {
   if room.full_in(db, id, people, this_week).is_empty() {
     fail calls.invalid("Everyone has room this week, so you can post it as a required notice.")
-  }
-}
-
-// A required notice goes to everyone or to nobody, since failing undoes the whole change.
-fn give_to_all(edit db: State, id: Str, people: [Text], week: Week, this_week: Week) {
-  for person_id in people {
-    if not room.give_if_room(edit db, id, person_id, week) {
-      fail no_room(db, id, people, week, this_week)
-    }
   }
 }
 

@@ -3,10 +3,10 @@ import calls { Edit, Seen }
 import server/backend { Now, Tx, User }
 import ./access
 import ./access { Viewer }
+import ./duties
 import ./notice { Notice, TeamIds }
 import ./posting
 import ./posting { Kind, Posting }
-import ./room
 import ./state { State }
 import ./tracking
 import ./tracking { Stage }
@@ -65,5 +65,5 @@ export mutation withdraw(edit db: State, edit tx: Tx, seen: Seen<Withdrawal>) {
 
 fn erase(edit db: State, viewer: Viewer, id: Str) {
   db.notices.remove(id)
-  for key in db.duties.all().under(id).keys() { room.release(edit db, key, viewer.this_week) }
+  for key in db.duties.all().under(id).keys() { duties.release(edit db, key, viewer.this_week) }
 }

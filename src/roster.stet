@@ -4,7 +4,7 @@ import server/backend { Now, Tx, User }
 import ../share/weeks { Week }
 import ./access
 import ./account
-import ./room
+import ./duties
 import ./state { database, State }
 
 // `teams` names those that they're on already, which tells apart two people with the same name.
@@ -31,13 +31,16 @@ export mutation add(edit db: State, edit tx: Tx, team_id: Text, person_ids: List
   if person_ids.is_empty() { fail calls.invalid("Choose someone to add.") }
 
   for person_id in person_ids {
+    invariant duties.stays_within_limit(old db, db)
+    invariant duties.only_gives_scheduled(old db, db, viewer.this_week)
+
     if tx.members.get(person_id)?.disabled != false {
       fail calls.invalid("{account.name_of(db, person_id)} no longer has an account.")
     }
 
     if db.serves_on(team_id, person_id) { continue }
     db.places.put((team_id, person_id), :volunteer)
-    room.follow_teams(edit db, person_id, viewer.this_week)
+    duties.catch_up(edit db, team_id, person_id, viewer.this_week)
   }
 }
 
@@ -81,7 +84,6 @@ pub fn remove_from_all_teams(edit db: State, person_id: Str, this_week: Week) {
 }
 
 pub fn take_off(edit db: State, team_id: Str, person_id: Str, this_week: Week) {
-  if not db.places.has((team_id, person_id)) { return }
   db.places.remove((team_id, person_id))
-  room.follow_teams(edit db, person_id, this_week)
+  duties.let_off(edit db, person_id, this_week)
 }

@@ -39,6 +39,15 @@ pub State is saved_state.Stored {
     kept_dates = tx.keeps_rule("nobody is given a notice in a week that has ended", not_backdated)
     proved require kept_dates
 
+    // Otherwise a notice could go out in one week, and be counted in an emptier one.
+    in_its_week = duties.all_changes(before.duties, (key, was, now) => {
+      duty = now else return true
+      was?.week == duty.week or notices.get(key.0)?.status.is_required_in(duty.week) == true
+    })
+
+    kept_weeks = tx.keeps_rule("a notice is counted in the week that it goes out", in_its_week)
+    proved require kept_weeks
+
     // ## Notices
 
     by_its_leader = notices.all_changes(before.notices, (_, was, now) => {

@@ -73,6 +73,13 @@ test "nobody is given a notice in a week that has ended" {
     == "nobody is given a notice in a week that has ended"
 }
 
+test "a notice is counted in the week that it goes out" {
+  expect broken_rule("meera", db => db.duties.put(("a", "bala"), Duty { week: this_week })) is none
+  id = each("a", "no such notice")
+  expect broken_rule("meera", db => db.duties.put((id, "bala"), Duty { week: this_week + 1 }))
+    == "a notice is counted in the week that it goes out"
+}
+
 test "only a leader of all its teams posts or changes a notice" {
   rule = "only a leader of all its teams posts or changes a notice"
   to_both = notice_to(["kitchen", "garlands"], :optional(this_week))

@@ -79,6 +79,28 @@ pub fn State.load(self, person_id: Str, week: Week) -> Int {
   @duties.count_by(it => it.load, (person_id, week))
 }
 
+// The rules and the code both count with `load`, so only this would notice a mistake in it.
+pub proof fn load_counts_every_duty(db: State, person_id: Str, week: Week) {
+  spec counted = db.duties.rows_with(it => it.load, (person_id, week))
+  claim db.load(person_id, week) == min(counted.size(), 1 << 50)
+  claim if db.load(person_id, week) returns _ {
+    every key: DutyKey {
+      counted.has(key) == (key.1 == person_id and db.duties.row(key)?.week == week)
+    }
+  }
+}
+
+// The notices for later weeks, with their ids, soonest first.
+pub fn State.scheduled_notices(self, this_week: Week) -> List<(Text, Notice)> {
+  claim every (id, notice) in result {
+    identical(@notices.row(id), some(notice))
+      and notice.status.week() is some(week)
+      and week > this_week
+  }
+
+  @notices.all_by(it => it.week).after(this_week).to_list()
+}
+
 pub const database = saved_state.Database<State>.new()
 
 // People sign in with an email address that they've shown is theirs. Their session is in a cookie.

@@ -134,9 +134,9 @@ export mutation close(edit db: State, edit tx: Tx, id: Text, seen: Seen<TeamDeta
 }
 
 fn has_notices_to_come(db: State, team_id: Str, this_week: Week) -> Bool {
-  scheduled = db.notices.all_by(it => it.week).after(this_week).values()
-  weekless = db.notices.all_by(it => it.weekless).values()
-  (scheduled + weekless).any(notice => notice.team_ids.has(team_id))
+  scheduled = db.scheduled_notices(this_week)
+  weekless = db.notices.all_by(it => it.weekless).to_list()
+  (scheduled + weekless).any(((_, notice)) => notice.team_ids.has(team_id))
 }
 
 fn check_name_is_free(db: State, team_id: Str, name: Str) {

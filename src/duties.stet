@@ -1,0 +1,112 @@
+// The one place where people are given duties, or let off them.
+import ../share/limit { weekly_limit }
+import ../share/weeks { Week }
+import ./notice { Duty, DutyKey }
+import ./state { State }
+
+// Asks each of `people` to acknowledge a notice. It returns false as soon as it comes to someone
+// who is full, and the caller then has to fail, so that the notice goes to everyone or to nobody.
+pub fn give_to_all(edit db: State, notice_id: Str, people: [Text], week: Week) -> Bool {
+  claim stays_within_limit(old db, db) and only_gives(old db, db, notice_id, week)
+  claim if result {
+    every person_id in people { db.duties.has((notice_id, person_id)) }
+  }
+
+  for done, person_id in people {
+    invariant stays_within_limit(old db, db) and only_gives(old db, db, notice_id, week)
+    invariant every earlier in people[..done] { db.duties.has((notice_id, earlier)) }
+
+    if not give_if_room(edit db, notice_id, person_id, week) { return false }
+  }
+
+  true
+}
+
+fn give_if_room(edit db: State, notice_id: Str, person_id: Str, week: Week) -> Bool {
+  if db.load(person_id, week) >= weekly_limit { return false }
+  db.duties.insert((notice_id, person_id), Duty { week })
+  true
+}
+
+// For an exception. `State.rules` refuses this unless the coordinator has granted one.
+pub fn give_regardless(edit db: State, notice_id: Str, people: [Text], week: Week) {
+  for person_id in people {
+    invariant only_gives(old db, db, notice_id, week)
+
+    db.duties.insert((notice_id, person_id), Duty { week })
+  }
+}
+
+// Gives someone their room back, unless the notice has gone out to them.
+pub fn release(edit db: State, key: DutyKey, this_week: Week) {
+  if db.duties.get(key) is some(duty) and duty.week > this_week { db.duties.remove(key) }
+}
+
+// Gives a team's newcomer its scheduled notices. One that they have no room for is just theirs to
+// read.
+pub fn catch_up(edit db: State, team_id: Str, person_id: Str, this_week: Week) {
+  claim stays_within_limit(old db, db) and only_gives_scheduled(old db, db, this_week)
+
+  for (id, notice) in db.scheduled_notices(this_week) {
+    invariant stays_within_limit(old db, db) and only_gives_scheduled(old db, db, this_week)
+
+    :required(week) = notice.status else continue
+    is_for_them = notice.team_ids.has(team_id) and notice.author_id != person_id
+    if is_for_them and not db.duties.has((id, person_id)) {
+      _ = give_if_room(edit db, id, person_id, week)
+    }
+  }
+}
+
+// Lets someone who has left a team off its scheduled notices, unless they're also for another of
+// theirs.
+pub fn let_off(edit db: State, person_id: Str, this_week: Week) {
+  for (id, notice) in db.scheduled_notices(this_week) {
+    if not db.serves_on_any(notice.team_ids, person_id) {
+      release(edit db, (id, person_id), this_week)
+    }
+  }
+}
+
+// ## For the proofs
+
+// Whether a change has left everyone with no more than three, or no more than they had, and has
+// given nothing new to anyone who is past three.
+pub spec fn stays_within_limit(before: State, after: State) -> Bool {
+  nobody_went_past = every person_id: Text, week: Week {
+    duty_count(after, person_id, week) <= max(3, duty_count(before, person_id, week))
+  }
+
+  new_ones_fit = every key: DutyKey {
+    if after.duties.row(key) is some(duty) and before.duties.row(key)?.week != duty.week {
+      duty_count(after, key.1, duty.week) <= 3
+    }
+  }
+
+  nobody_went_past and new_ones_fit
+}
+
+spec fn duty_count(db: State, person_id: Str, week: Week) -> Int {
+  db.duties.rows_with(it => it.load, (person_id, week)).size()
+}
+
+// Whether a change has done nothing to the duties but add some for this notice and week.
+spec fn only_gives(before: State, after: State, notice_id: Str, week: Week) -> Bool {
+  every key: DutyKey {
+    after.duties.row(key) == before.duties.row(key)
+      or (key.0 == notice_id
+        and before.duties.row(key) is none
+        and after.duties.row(key) == Duty { week })
+  }
+}
+
+// Whether a change has done nothing to the duties but add some for notices that are scheduled.
+pub spec fn only_gives_scheduled(before: State, after: State, this_week: Week) -> Bool {
+  every key: DutyKey {
+    after.duties.row(key) == before.duties.row(key)
+      or (before.duties.row(key) is none
+        and before.notices.row(key.0)?.status is some(:required(week))
+        and week > this_week
+        and after.duties.row(key) == Duty { week })
+  }
+}
