@@ -3,9 +3,11 @@ import server/access_test { Customer }
 import server/scenarios { TestClient, anonymous }
 import server/two_worlds
 import ./account { joined, signed_in }
+import ./exceptions { first_request }
 import ./main { play }
+import ./outlook { with_anu_full }
 import ./people { invited }
-import ./temple { add_team, first_week, person, required, urgent }
+import ./temple { add_team, first_week, person, required, small_temple, urgent }
 import ./revising { Withdrawal }
 import ./roster
 
@@ -40,6 +42,48 @@ test "only the coordinator can tell what a member's email address is" with scena
   })
 }
 
+test "another team can tell how many notices there are, but not what they say" with scenarios {
+  set_time_limit(5m)
+  two_worlds.run(play, worlds => {
+    temple = small_temple()
+    _ = worlds.secretly_either(
+      owner: temple.meera.client,
+      outsiders: [temple.ravi.client, temple.devi.client, anonymous()],
+      () => temple.meera.client.post_call(required([temple.kitchen], "Aprons")),
+      () => temple.meera.client.post_call(required([temple.kitchen], "Knives")),
+    )
+  })
+}
+
+test "volunteers can't read a notice before its week" with scenarios {
+  set_time_limit(5m)
+  two_worlds.run(play, worlds => {
+    temple = small_temple()
+    _ = worlds.secretly_either(
+      owner: temple.meera.client,
+      outsiders: [temple.anu.client],
+      () => temple.meera.client.post_call(required([temple.kitchen], "Aprons", first_week + 1)),
+      () => temple.meera.client.post_call(required([temple.kitchen], "Knives", first_week + 1)),
+    )
+  })
+}
+
+test "the reason for an exception is hidden from its readers, and from the leader of just one team"
+    with scenarios {
+  set_time_limit(5m)
+  two_worlds.run(play, worlds => {
+    temple = with_anu_full()
+    (office, both) = (temple.office.client, [temple.kitchen, temple.garlands].list())
+    _ = worlds.secretly_either(
+      owner: office,
+      outsiders: [temple.meera.client, temple.anu.client],
+      () => office.post_call(urgent(both, "Rota", "Bala is unwell.")),
+      () => office.post_call(urgent(both, "Rota", "Devi is unwell.")),
+    )
+    office.send(Server.exceptions.grant(first_request(temple), ""))
+  })
+}
+
 // This is called for each of two users, on one server. Each leads a team of their own.
 fn set_up_users(name: Str) -> Customer {
   (leader, volunteer, leaver) = (person(name), person("helper-{name}"), person("left-{name}"))
@@ -47,7 +91,7 @@ fn set_up_users(name: Str) -> Customer {
   expect signed_out.post("/_calls/sign_out", "").status() == 204
   team = add_team("{name}'s team", leader, [volunteer, leaver])
   coordinator.send(Server.roster.set_leader(team, leaver.id, true))
-  post_notices(name, leader.client, [team, add_team("{name}'s other team", leader, [])])
+  post_notices(name, leader.client, [team, add_team("{name}'s other team", leader, [volunteer])])
   Customer {
     people: [leader.client, volunteer.client],
     staff: [copy coordinator],  // They may see every user's data.

@@ -1,0 +1,156 @@
+// Plays generated weeks at the temple, on the real server and on a plain model of the brief.
+import calls { Seen }
+import random
+import server/scenarios { wait }
+import ./board
+import ./exceptions { first_request }
+import ./main { play }
+import ./revising { Withdrawal }
+import ./roster
+import ./temple { Person, Temple, first_week, required, small_temple, urgent }
+import ./tracking
+
+type Audience = kitchen | garlands | both
+type Volunteer = anu | bala | devi
+
+type Step =
+  | post(to: Audience, weeks_ahead: Int)
+  | grant(to: Audience)
+  | withdraw(which: Int)
+  | join_or_leave(who: Volunteer, is_kitchen: Bool)
+  | next_week
+
+// Drawn lists are mostly short, and it takes many steps to fill a week, so these come from a seed.
+fn steps_from(seed: u64) -> List<Step> {
+  var rng = random.new(seed), steps = List<Step>()
+  for _ in 0..60 {
+    to = Audience.all[rng.below(3)]
+    steps.push(match rng.below(20) {
+      0..=9 => :post(to, rng.below(2))
+      10..=11 => :grant(to)
+      12..=14 => :withdraw(rng.below(100))
+      15..=18 => :join_or_leave(Volunteer.all[rng.below(3)], rng.below(2) == 0)
+      else => :next_week
+    })
+  }
+
+  steps
+}
+
+// `people` are those who have to acknowledge it.
+data Posted { id: Text, teams: List<Text>, author: Text, week: Int, people: Set<Text> }
+
+// `places` has each team's id with each of its people's.
+data Model { this_week: Int = first_week, places: Set<(Text, Text)>, posted: List<Posted> = [] }
+
+fn Model.load(self, person_id: Str, week: Int) -> Int {
+  @posted.count(it => it.week == week and it.people.has(person_id))
+}
+
+fn Model.reach(self, teams: [Text], author: Str) -> Set<Text> {
+  Set.of(@places.keys().filter(place => teams.has(place.0) and place.1 != author).map(it => it.1))
+}
+
+fn sender(temple: Temple, to: Audience) -> (Person, List<Text>) {
+  match to {
+    :kitchen => (temple.meera, [temple.kitchen])
+    :garlands => (temple.ravi, [temple.garlands])
+    :both => (temple.office, [temple.kitchen, temple.garlands])
+  }
+}
+
+// An ordinary notice is accepted exactly when everyone has room, and an exception when they don't.
+fn Model.post(edit self, temple: Temple, to: Audience, week: Int, is_urgent: Bool) {
+  (author, teams) = sender(temple, to)
+  people = @reach(teams, author.id)
+  should_work = people.keys().all(id => @load(id, week) < 3) != is_urgent
+  posting = if is_urgent { urgent(teams, "Notice") } else { required(teams, "Notice", week) }
+  if not should_work {
+    expect author.client.send(posting) fails e and e.kind is :invalid
+    return
+  }
+
+  id = author.client.send(posting)
+  if is_urgent {
+    temple.office.client.send(Server.exceptions.grant(first_request(temple), ""))
+  }
+
+  @posted.push(Posted { id, teams, author: author.id, week, people })
+}
+
+fn Model.withdraw(edit self, temple: Temple, which: Int) {
+  if @posted.is_empty() { return }
+  position = which % @posted.size
+  shown = temple.office.client.send(Server.tracking.one(@posted[position].id)).summary
+  seen = Seen.of(Withdrawal { id: shown.id, title: shown.title, stage: shown.stage })
+  temple.office.client.send(Server.revising.withdraw(seen))
+  if @posted[position].week > @this_week { _ = @posted.remove(position) }
+}
+
+fn Model.join(edit self, temple: Temple, team: Str, who: Str) {
+  temple.office.client.send(Server.roster.add(team, [who]))
+  @places.add((team, who))
+  for i in 0..@posted.size {
+    notice = copy @posted[i]
+    if notice.week > @this_week and notice.teams.has(team) and @load(who, notice.week) < 3 {
+      @posted[i].people.add(who)
+    }
+  }
+}
+
+fn Model.leave(edit self, temple: Temple, team: Str, who: Str) {
+  temple.office.client.send(Server.roster.remove(team, who))
+  @places.swap_remove((team, who))
+  for i in 0..@posted.size {
+    notice = copy @posted[i]
+    if notice.week > @this_week and not @reach(notice.teams, notice.author).has(who) {
+      @posted[i].people.swap_remove(who)
+    }
+  }
+}
+
+fn Model.apply(edit self, temple: Temple, step: Step) {
+  match step {
+    :post(to, ahead) => @post(temple, to, @this_week + ahead, false)
+    :grant(to) => @post(temple, to, @this_week, true)
+    :withdraw(which) => @withdraw(temple, which)
+    :join_or_leave(who, is_kitchen) => {
+      id = [temple.anu.id, temple.bala.id, temple.devi.id][Int(who)]
+      team = if is_kitchen { temple.kitchen } else { temple.garlands }
+      if @places.has((team, id)) { @leave(temple, team, id) } else { @join(temple, team, id) }
+    }
+    :next_week if @this_week == first_week + 4 => {}  // Everyone's session ends after 30 days.
+    :next_week => {
+      wait(7 * 24h)
+      @this_week += 1
+    }
+  }
+}
+
+// This goes by the cards on the board, and not by the count that the server keeps.
+fn Model.check_board(self, someone: Person) {
+  board = someone.client.send(Server.board.mine(none))
+  cards = board.waiting.filter(card => card.week == board.week) + board.settled
+  expect cards.count(card => not card.is_urgent) <= 3
+
+  expected = @posted.filter(it => it.week == @this_week and it.people.has(someone.id))
+  expect cards.map(card => card.id).sorted() == expected.map(it => it.id).sorted()
+  expect board.load == expected.size
+}
+
+test "everyone's board matches a plain model, and has at most three ordinary notices" (seed: u64)
+    with scenarios {
+  set_time_limit(5m)
+  play(() => {
+    temple = small_temple()
+    kitchen = [temple.meera, temple.anu, temple.bala].map(it => (temple.kitchen, it.id))
+    garlands = [temple.ravi, temple.anu, temple.devi].map(it => (temple.garlands, it.id))
+    var model = Model { places: Set.of(kitchen + garlands) }
+    for step in steps_from(seed) {
+      model.apply(temple, step)
+      for someone in [temple.meera, temple.ravi, temple.anu, temple.bala, temple.devi] {
+        model.check_board(someone)
+      }
+    }
+  })
+}
