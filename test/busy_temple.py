@@ -1,0 +1,136 @@
+#!/usr/bin/env python3
+"""Runs the built server at the size of a large temple, on real cores and a real disk.
+
+Twelve leaders share 300 volunteers, and all post at once until every week that can be scheduled is
+full. Nobody may end up past three, and the screens that count the most have to stay quick.
+"""
+import json
+import os
+import re
+import subprocess
+import time
+import urllib.error
+import urllib.request
+import uuid
+from collections import Counter
+from concurrent.futures import ThreadPoolExecutor
+
+VOLUNTEERS, TEAMS, PASSWORD = 300, 12, "marigolds-and-jasmine"
+
+
+def send(cookie, export, **arguments):
+    headers = {"Content-Type": "application/json", "Idempotency-Key": uuid.uuid4().hex, "Cookie": cookie}
+    request = urllib.request.Request(f"{os.environ['URL']}/_calls/{export}", json.dumps(arguments).encode(), headers)
+    return urllib.request.urlopen(request, timeout=30)
+
+
+def call(cookie, export, **arguments):
+    with send(cookie, export, **arguments) as reply:
+        return json.load(reply)
+
+
+def sign_in(email):
+    with send("", "account/sign_in", email=email, password=PASSWORD) as reply:
+        return reply.headers["Set-Cookie"].split(";")[0]
+
+
+def wait_for(find):
+    for _ in range(300):
+        if found := find():
+            return found
+        time.sleep(0.1)
+    raise TimeoutError(open("log").read()[-2000:])
+
+
+def is_up():
+    try:
+        return urllib.request.urlopen(f"{os.environ['URL']}/healthz", timeout=5)
+    except OSError:
+        return False
+
+
+def invite(office, name):
+    call(office, "people/invite", name=name, email=f"{name}@example.com", role="volunteer")
+
+
+def add_leader(office, name):
+    """Invites someone, and accepts with the link that the server prints in place of mailing it."""
+    def links():
+        return list(dict.fromkeys(re.findall(r"/reset#([\w-]+)", open("log").read())))
+
+    earlier = len(links())
+    invite(office, name)
+    call("", "reset/set_password", code=wait_for(lambda: links()[earlier:])[0], password=PASSWORD)
+    return sign_in(f"{name}@example.com")
+
+
+def set_up(office):
+    """Returns each leader's cookie with their team's id. Every volunteer is on three teams."""
+    cookies = [add_leader(office, f"leader{team}") for team in range(TEAMS)]
+    for number in range(VOLUNTEERS):
+        invite(office, f"volunteer{number}")
+    ids = {person["name"]: person["id"] for person in call(office, "people/list")}
+
+    leaders = []
+    for team, cookie in enumerate(cookies):
+        team_id = call(office, "teams/add", details={"name": f"Team {team}", "purpose": ""})
+        people = [ids[f"volunteer{n}"] for n in range(VOLUNTEERS) if (team - n) % TEAMS in (0, 1, 5)]
+        call(office, "roster/add", team_id=team_id, person_ids=people + [ids[f"leader{team}"]])
+        call(office, "roster/set_leader", team_id=team_id, person_id=ids[f"leader{team}"], is_leader=True)
+        leaders.append((cookie, team_id))
+    return leaders
+
+
+def post_until_refused(cookie, team_id, week):
+    posting = {"team_ids": [team_id], "title": "Rota", "body": "x" * 4000, "kind": "required", "week": week}
+    posted = []
+    while len(posted) <= 3:
+        try:
+            posted.append(call(cookie, "posting/post", posting=posting))
+        except urllib.error.HTTPError as refusal:
+            assert json.load(refusal)["code"] == "no_room"
+            break
+    return posted
+
+
+def check_week(office, leaders, week):
+    with ThreadPoolExecutor(TEAMS) as pool:
+        posted = sum(pool.map(lambda leader: post_until_refused(*leader, week), leaders), [])
+    asked = Counter(receipt["id"] for id in posted for receipt in call(office, "tracking/one", id=id)["receipts"])
+    assert max(asked.values()) == 3, f"someone has {max(asked.values())} notices in week {week}"
+
+
+def timed(cookie, export, **arguments):
+    began = time.monotonic()
+    result = call(cookie, export, **arguments)
+    seconds = time.monotonic() - began
+    print(f"{export}: {seconds * 1000:.0f} ms")
+    assert seconds < 5, f"{export} is too slow"
+    return result
+
+
+def main():
+    wait_for(is_up)
+    office = sign_in("office@example.com")
+    leaders = set_up(office)
+    this_week = call(office, "outlook/choices")["this_week"]
+
+    # This begins with next week, in case this one ends while it runs.
+    for week in range(this_week + 1, this_week + 27):
+        check_week(office, leaders, week)
+
+    outlook = timed(office, "outlook/for_teams", team_ids=[team_id for _, team_id in leaders], changing=None)
+    assert outlook["people"] == VOLUNTEERS + TEAMS and outlook["on_several_teams"] == VOLUNTEERS
+    timed(office, "tracking/list", before=None)
+    timed(office, "people/list")
+    timed(leaders[0][0], "teams/one", id=leaders[0][1])
+
+
+settings = {"ADMIN_EMAIL": "office@example.com", "ADMIN_PASSWORD": PASSWORD, "SMTP": "log"}
+with open("log", "w") as log:
+    server = subprocess.Popen([os.environ["PROGRAM"]], env=os.environ | settings, stdout=log, stderr=log)
+try:
+    main()
+finally:
+    server.terminate()
+    server.wait()
