@@ -13,7 +13,8 @@ pub fn name_of(db: State, user_id: Str) -> UserName {
   db.names.get(user_id) else "Someone who has left"
 }
 
-// What the frame around every screen shows.
+// What the frame around every screen shows. The counts are of the notices, the requests for an
+// exception and the people asking to join that are waiting for this person.
 pub data Me {
   name: UserName,
   is_leader: Bool,
@@ -21,6 +22,7 @@ pub data Me {
   should_set_clock: Bool,
   to_acknowledge: Int,
   to_answer: Int,
+  to_accept: Int,
 }
 
 export query me(user: User, db: State, now: Now) -> Me {
@@ -32,6 +34,7 @@ export query me(user: User, db: State, now: Now) -> Me {
     should_set_clock: viewer.is_coordinator and db.calendar.zone_name is none,
     to_acknowledge: board.waiting_for(db, viewer).size,
     to_answer: if viewer.is_coordinator { db.notices.all_by(it => it.awaiting).count() } else { 0 },
+    to_accept: db.teams_of(viewer.id).sum(id => access.join_requests(db, viewer, id).size),
   }
 }
 

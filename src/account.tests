@@ -92,3 +92,12 @@ test "someone changes their own name" with scenarios, test_tabs {
     expect tab.is_visible("Namaste, Lakshmi")
   })
 }
+
+test "a visitor creates an account on the page, and arrives at their board"
+    with scenarios, test_tabs {
+  play(() => {
+    tab = open_tab("/")
+    join_by_form(tab, "ann")
+    expect tab.is_visible("Namaste, ann")
+  })
+}

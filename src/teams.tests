@@ -41,7 +41,8 @@ test "a newcomer asks to join, is accepted, and later leaves" with test_tabs {
 
     meera = temple.meera.client.open_tab("/teams")
     expect meera.texts(css(".summary")) == ["3 people, led by Meera"]
-    expect meera.is_visible("1 asking to join")
+    expect meera.is_visible("1 asking to join") and meera.texts(css(".waiting-count")) == ["1"]
+    expect temple.anu.client.open_tab("/").count(css(".waiting-count")) == 0
     meera.click("Open Kitchen")
     meera.click("Accept Gita")
     expect meera.texts(css("td .name")) == ["Anu", "Bala", "Gita", "Meera"]

@@ -42,7 +42,7 @@ pub view Shell(children: view()) in Layout {
         if @me.is_coordinator {
           <NavLink to="/exceptions" label="Exceptions" icon={icons.siren} count={@me.to_answer}/>
         }
-        <NavLink to="/teams" label="Teams" icon={icons.users}/>
+        <NavLink to="/teams" label="Teams" icon={icons.users} count={@me.to_accept}/>
         if @me.is_coordinator {
           <NavLink to="/people" label="People" icon={icons.contact}/>
         }
