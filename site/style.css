@@ -46,6 +46,10 @@ h1 { overflow-wrap: anywhere }
 .remark > p { margin: 0 }
 .slim { max-width: 30rem }
 
+.clock-reminder { max-width: none; margin-bottom: 1.5rem }
+.refusal { display: grid; justify-items: center; gap: 1.5rem; max-width: 36rem; margin: 4rem auto; padding-inline: 1rem; text-align: center }
+.refusal h1 { margin: 0; font-size: 1.6rem }
+
 .welcome { display: flex; flex-wrap: wrap; place-content: center; align-items: center; gap: 2rem 5rem; min-height: 100dvh; padding: 1.5rem }
 .welcome > :first-child { display: grid; gap: 1rem; max-width: 26rem }
 .welcome > :first-child > * { margin: 0 }

@@ -50,6 +50,10 @@ pub fn is_leader(db: State, viewer: Viewer) -> Bool {
   viewer.is_coordinator or db.teams_of(viewer.id).any(team_id => db.leads(team_id, viewer.id))
 }
 
+pub fn check_is_leader(db: State, viewer: Viewer) {
+  if not is_leader(db, viewer) { fail calls.forbidden("That's only for a team's leaders.") }
+}
+
 pub fn may_see_roster(db: State, viewer: Viewer, team_id: Str) -> Bool {
   viewer.is_coordinator or db.serves_on(team_id, viewer.id)
 }
@@ -90,10 +94,6 @@ pub fn teams_to_write_to(db: State, viewer: Viewer, asked_for: [Text]) -> List<T
   }
 
   team_ids
-}
-
-pub fn not_a_leader() -> calls.CallError {
-  calls.forbidden("Notices are posted by a team's leaders, and you don't have a team to post to.")
 }
 
 // ## Notices

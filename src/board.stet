@@ -9,7 +9,7 @@ import ./notice { Duty, Notice }
 import ./state { State }
 
 // What a notice asks of the viewer.
-pub type Asked = nothing | waiting | acknowledged(at: Moment) | withdrawn
+pub type Asked = nothing | own | waiting | acknowledged(at: Moment) | withdrawn
 
 pub data Card {
   key id: Text,
@@ -84,12 +84,13 @@ fn card(db: State, viewer: Viewer, id: Str) -> Card? {
     teams: db.team_names(notice.team_ids),
     week: try notice.status.week(),
     is_urgent: notice.status is :granted(_),
-    asked: asked_of(notice, db.duties.get((id, viewer.id))),
+    asked: asked_of(viewer, notice, db.duties.get((id, viewer.id))),
   }
 }
 
-fn asked_of(notice: Notice, duty: Duty?) -> Asked {
+fn asked_of(viewer: Viewer, notice: Notice, duty: Duty?) -> Asked {
   if notice.is_withdrawn { return :withdrawn }
+  if notice.author_id == viewer.id { return :own }
   mine = duty else return :nothing
   if mine.acknowledged_at is some(at) { :acknowledged(at) } else { :waiting }
 }

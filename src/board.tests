@@ -79,6 +79,8 @@ test "nobody acknowledges a notice that wasn't asked of them, and its author isn
       expect other.client.send(Server.board.acknowledge(id)) fails e and e.kind is :not_found
       expect other.client.send(Server.board.mine(none)).load == 0
     }
+
+    expect temple.meera.client.send(Server.board.mine(none)).optional[0].asked is :own
   })
 }
 

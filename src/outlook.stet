@@ -1,4 +1,5 @@
 // What a leader sees before posting: who is full in each week, and when everyone has room.
+import calls
 import server/backend { Now, User }
 import ../share/weeks { Week }
 import ./access
@@ -17,7 +18,7 @@ export query choices(user: User, db: State, now: Now) -> Choices {
     .to_list()
     .filter(((id, _)) => access.may_run(db, viewer, id))
     .map(((id, team)) => TeamChoice { id, name: team.details.name })
-  if teams.is_empty() { fail access.not_a_leader() }
+  if teams.is_empty() { fail calls.invalid("There are no teams to post to yet.") }
 
   Choices { teams, this_week: viewer.this_week, is_coordinator: viewer.is_coordinator }
 }

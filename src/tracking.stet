@@ -45,7 +45,7 @@ const weeks_at_a_time = 8
 // Lists the newest first. With no `before`, that begins with those that haven't gone out.
 export query list(user: User, db: State, now: Now, before: Week?) -> NoticeList {
   viewer = access.viewer(db, user, now)
-  if not access.is_leader(db, viewer) { fail access.not_a_leader() }
+  access.check_is_leader(db, viewer)
 
   oldest: Week = max(0, (before else viewer.this_week) - weeks_at_a_time)
   weekless = if before is none {

@@ -17,7 +17,7 @@ view BoardScreen(week: Week? = none) at "/" in Shell {
       <h1>"Namaste, {@board.my_name}"</h1>
       <p>
         match @board.waiting.size {
-          0 => "Nothing is waiting for you."
+          0 => "You have nothing to acknowledge."
           1 => "One notice is waiting for you to acknowledge it."
           else => "{@board.waiting.size} notices are waiting for you to acknowledge them."
         }
@@ -114,6 +114,7 @@ view NoticeCard(card: Card, board: Board) {
         "You acknowledged this on {locale.date_time(at)}"
       </p>
       :withdrawn => <p class="status">"This notice has been withdrawn."</p>
+      :own => <p class="status">"You posted this."</p>
       :nothing => {}
     }
   </article>

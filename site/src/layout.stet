@@ -51,7 +51,7 @@ pub view Shell(children: view()) in Layout {
     </header>
     <main class="flow">
       if @me.should_set_clock and router.segments() != ["clock"] {
-        <p class="alert">
+        <p class="alert warning clock-reminder">
           "Weeks begin at midnight UTC for now. "
           <a href="/clock">"Set the temple's clock"</a>
         </p>
