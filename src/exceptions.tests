@@ -66,6 +66,20 @@ test "a request that's declined reaches nobody, and its leader reads why" with t
   })
 }
 
+test "the coordinator's own exception takes the same second look as anyone's" with test_tabs {
+  play(() => {
+    temple = with_anu_full()
+    tab = start_notice(temple.office, "Closed today")
+    tab.click("Kitchen")
+    tab.click("Urgent exception")
+    tab.type("Why can't it wait?", "Snow.")
+    tab.click("Review the exception")
+    expect tab.texts(css(".full-people .name")) == ["Anu"] and load_of(temple.anu) == 3
+    tab.click("Grant Closed today")
+    expect load_of(temple.anu) == 4
+  })
+}
+
 test "nobody but the coordinator sees or answers requests" {
   play(() => {
     temple = with_anu_full()

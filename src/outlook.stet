@@ -13,6 +13,7 @@ pub data Choices { teams: List<TeamChoice>, this_week: Week, is_coordinator: Boo
 // The teams that the viewer may write to, by name.
 export query choices(user: User, db: State, now: Now) -> Choices {
   viewer = access.viewer(db, user, now)
+  access.check_is_leader(db, viewer)
   teams = db.teams
     .all_by(it => it.name)
     .to_list()

@@ -101,6 +101,25 @@ test "the coordinator chooses several teams, and is told of mistakes" {
   })
 }
 
+test "a volunteer who opens the form is told that it isn't for them" {
+  play(() => {
+    tab = small_temple().anu.client.open_tab("/notices/new")
+    expect tab.texts(css("h1")) == ["That's only for a team's leaders."]
+  })
+}
+
+test "a form shows six weeks at first, and later ones on request" {
+  play(() => {
+    tab = start_notice(small_temple().meera, "Navaratri")
+    expect tab.count(css(".week")) == 6
+    tab.click("Show later weeks")
+    expect tab.count(css(".week")) == 27
+    tab.click("30 Aug – 5 Sep")
+    tab.click("Schedule for 30 Aug – 5 Sep")
+    expect tab.is_visible("It goes out on Monday 30 Aug.")
+  })
+}
+
 test "a notice is posted once, whatever the network does" {
   play(() => {
     temple = small_temple()
