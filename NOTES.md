@@ -11,13 +11,15 @@ The brief is silent on these. Each says what the app does for now.
 3. **Does withdrawing a notice give the room back?** Only if it hadn't gone out. Otherwise a leader
    could post, withdraw and post again without end.
 4. **Is there just one coordinator?** The first can appoint others, as cover. Each has the same powers.
+5. **Does an exception use up one of the three?** Yes, for those who had room, since it's still a
+   required notice.
 
 ## Rules that always hold
 1. Only the coordinator can take anyone past three required notices in a week, even when two
    leaders post at once. The coordinator can only do it by granting an exception, and never by accident.
 2. A notice counts once for a person, however many of its teams they're on.
 3. Once a notice has gone out to someone, it counts toward their week for good.
-4. Nobody is given a notice in a week that has ended.
+4. Nobody is given a notice in a week that has ended, and a notice counts in the week that it goes out.
 5. A notice that has gone out is never rewritten, so what I acknowledged is what it still says.
 6. Only I can acknowledge my notices, and nobody can undo that.
 7. Only someone who leads all of a notice's teams, or the coordinator, can post, change or withdraw it.
@@ -30,8 +32,24 @@ The brief is silent on these. Each says what the app does for now.
 | A visitor | Only the sign-in form | Create an account |
 | Anyone with an account | The teams' names and descriptions | Ask to join a team |
 | A volunteer | The notices that have gone out to them or to their teams, and who is on those teams | Acknowledge their own notices, and leave a team |
-| A team's leader | Everyone's name. How many required notices each of their volunteers has in a week, but not what other teams' notices say. Their team's scheduled notices, and which of their volunteers have acknowledged each | Add and remove their team's volunteers. Post, schedule, change and withdraw its notices, and ask for an exception |
+| A team's leader | Everyone's name and teams. How many required notices each of their volunteers has in a week, but not what other teams' notices say. Their team's scheduled notices, and which of their volunteers have acknowledged each | Add and remove their team's volunteers. Post, schedule, change and withdraw its notices, and ask for an exception |
 | The coordinator | Everything, including email addresses | All that a leader may, for every team. Grant or decline an exception, set up teams, and invite or disable people |
 
 The reason for an exception, and the answer, are only for the coordinator and those who lead all of
 the notice's teams.
+
+## Other rules that people will notice
+- A required notice goes to everyone on its teams or to nobody. One full person holds it up.
+- A notice's author isn't asked to acknowledge it, and it isn't one of their three.
+- A notice can be scheduled up to 26 weeks ahead. It takes its room at once, and appears on its Monday at midnight.
+- An unacknowledged notice stays on the board in later weeks, but counts only in its own.
+- A request for an exception takes no room while it waits, and goes out in the week that it's granted. It can't be made while everyone has room.
+- If who would go past three changes while the coordinator is deciding, they have to look again.
+- Changing a notice posts it afresh, in the name of whoever changed it, so everyone on its teams needs room again.
+- A withdrawn notice that had gone out shows volunteers only its title. One that hadn't is deleted.
+- Someone who joins a team is given its scheduled notices as far as they have room. The rest, and all that have gone out already, are theirs to read but not to acknowledge.
+- Someone who leaves a team is let off its scheduled notices, and keeps those that had gone out to them.
+- Disabling an account takes the person off their teams. Enabling it doesn't put them back.
+- A team can't be closed while it has a notice that hasn't gone out. Two open teams can't share a name.
+- The temple's clock is on UTC until the coordinator sets it. Changing it never brings back a week that has ended.
+- Each required notice is emailed once to each person who has to acknowledge it, and a scheduled one at 7 on its Monday morning. The coordinator is emailed each request, and its author the answer. An email has a link, and never the notice's words.
