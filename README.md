@@ -49,8 +49,8 @@ things is only tested.
   exception opens only for the coordinator and leaders of all its teams. No other code can open either.
 
 The proofs take the store's and the sign-in library's word. They share a few small helpers with the
-code, which are only tested: which week it is, whether a notice has gone out, and who is a leader
-or a coordinator.
+code, which are only tested: which week it is, whether a notice has gone out, and who is on a team,
+leads it or is a coordinator.
 
 ## What's only tested
 - That a notice is accepted whenever everyone has room, and what joining, leaving and withdrawing do
