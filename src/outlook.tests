@@ -2,8 +2,9 @@
 import test_tabs { BrowserTab, css }
 import server/scenarios { wait }
 import ./board
+import ./exceptions { first_request }
 import ./main { play }
-import ./temple { Person, Temple, fill, first_week, small_temple }
+import ./temple { Person, Temple, fill, first_week, small_temple, urgent }
 
 with scenarios, test_tabs
 
@@ -30,7 +31,8 @@ test "a leader posts a notice when everyone has room" {
       and tab.is_visible("Everyone has room this week.")
     tab.click("Post now")
     expect tab.is_visible("It went out this week.") and tab.texts(css(".count")) == ["0 of 2"]
-    expect temple.bala.client.send(Server.board.mine(none)).waiting[0].body == "Bring a clean one."
+    expect tab.texts(css(".message")) == ["Bring a clean one."]
+    expect temple.bala.client.open_tab("/").texts(css(".message")) == ["Bring a clean one."]
 
     tab.visit("/notices/new")
     expect tab.value("Title") == ""
@@ -52,6 +54,21 @@ test "a leader sees who is full and the first week with room, and schedules it t
     tab.click("Use that week")
     tab.click("Schedule for 15–21 Mar")
     expect tab.is_visible("It goes out on Monday 15 Mar.")
+  })
+}
+
+test "each week counts its own full people, and lamps show an earlier exception" {
+  play(() => {
+    temple = with_anu_full()
+    fill(temple.meera, [temple.kitchen], 3, first_week + 2)
+    _ = temple.ravi.client.send(urgent([temple.garlands], "Frost"))
+    temple.office.client.send(Server.exceptions.grant(first_request(temple), ""))
+    tab = start_notice(temple.meera, "Aprons")
+    expect tab.texts(css(".week small"))[..4] == ["1 full", "1 full", "2 full", "All have room"]
+    expect tab.count(css(".full-people .lit")) == 4
+    tab.click("15–21 Mar")
+    expect tab.is_visible("2 of 2 are already full in the week of 15 Mar")
+    expect tab.texts(css(".full-people .name")) == ["Anu", "Bala"]
   })
 }
 

@@ -1,5 +1,5 @@
 import test_tabs { css }
-import server/scenarios { wait }
+import server/scenarios { checkpoint, set_peer, wait }
 import ./board
 import ./exceptions { first_request }
 import ./main { play }
@@ -150,5 +150,28 @@ test "only a leader of all its teams can change or withdraw a notice" {
     }
 
     expect not temple.meera.client.send(Server.tracking.one(id)).may_manage
+  })
+}
+
+test "a notice that's withdrawn at once is neither shown nor mailed to volunteers" {
+  play(() => {
+    temple = small_temple()
+    set_peer("smtp", :down)
+    mistake = Posting {
+      team_ids: [temple.kitchen],
+      title: "Oops",
+      body: "The safe's code",
+      kind: :required,
+      week: first_week,
+    }
+
+    id = temple.meera.client.send(Server.posting.post(mistake))
+    wait(5s)
+    temple.meera.client.send(withdrawing(id, "Oops", :out))
+    since = checkpoint()
+    set_peer("smtp", :ok)
+    wait(1h)
+    expect since.outgoing_calls("MAIL").is_empty()
+    expect temple.anu.client.send(Server.board.mine(none)).settled.map(it => it.body) == [""]
   })
 }

@@ -5,6 +5,7 @@ import ./main { play }
 import ./people
 import ./teams
 import ./temple { Person, fill, first_week, person, required, small_temple }
+import ./tracking
 
 with scenarios
 
@@ -132,5 +133,28 @@ test "taking someone off a team and back on doesn't make room for a fourth" {
     _ = meera.send(required([temple.kitchen], "Fourth"))
     meera.send(Server.roster.add(temple.kitchen, [temple.anu.id]))
     expect titles_waiting_for(temple.anu) == ["Notice 1", "Notice 2", "Notice 3"]
+  })
+}
+
+test "someone who joins a team isn't given a notice that they wrote" {
+  play(() => {
+    temple = small_temple()
+    id = temple.office.client.send(required([temple.kitchen], "Pots", first_week + 1))
+    temple.office.client.send(Server.roster.add(temple.kitchen, [temple.office.id]))
+    expect temple.office.client.send(Server.tracking.one(id)).receipts.map(it => it.name)
+      == ["Anu", "Bala", "Meera"]
+  })
+}
+
+test "withdrawing an invitation takes the person off their teams" {
+  play(() => {
+    temple = small_temple()
+    office = temple.office.client
+    office.send(Server.people.invite("Gita", "gita@example.com", :volunteer))
+    gita = people.id_of("Gita")
+    office.send(Server.roster.add(temple.kitchen, [gita]))
+    expect names_on(temple.kitchen, office) == ["Anu", "Bala", "Gita", "Meera"]
+    office.send(Server.people.withdraw(gita))
+    expect names_on(temple.kitchen, office) == ["Anu", "Bala", "Meera"]
   })
 }

@@ -2,7 +2,7 @@ import test_tabs { css, role }
 import server/scenarios { wait }
 import ./account { joined, signed_in }
 import ./main { play }
-import ./temple { fill, first_week, person, required, small_temple }
+import ./temple { fill, first_week, person, required, small_temple, urgent }
 
 with scenarios
 
@@ -129,7 +129,10 @@ test "a team isn't renamed or closed by its leader, nor closed while it has a no
     renaming = Server.teams.describe(temple.kitchen, Edit.of(details, TeamDetails { name: "Mine" }))
     expect meera.send(closing) fails e and e.kind is :forbidden
     expect meera.send(renaming) fails e and e.kind is :forbidden
-    fill(temple.meera, [temple.kitchen], 1, first_week + 1)
+    fill(temple.meera, [temple.kitchen], 3)
+    _ = meera.send(
+      each(required([temple.kitchen], "Pots", first_week + 1), urgent([temple.kitchen], "Gas"))
+    )
     expect temple.office.client.send(closing) fails e and e.message.contains("haven't gone out")
   })
 }

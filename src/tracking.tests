@@ -25,6 +25,8 @@ test "a leader sees where each of their notices stands, and who is still to answ
     expect tab.texts(css(".title")) == ["Holi", "Recipe", "Aprons"]
     expect tab.texts(css("td .badge")) == ["Scheduled", "Posted", "Optional", "Posted"]
     expect tab.texts(css(".count")) == ["2 will be asked", "1 of 2"]
+    expect tab.attribute(css("progress"), "max") == "2"
+      and tab.count(css("progress[value='1']")) == 1
     expect tab.has_text(css("tr", showing: "Holi"), "15–21 Mar")
 
     wait(10m)
