@@ -10,6 +10,11 @@ const last_week = 400_000
 const days_to_thursday = 3
 
 pub fn containing(date: time.Date) -> Week {
+  // Every Monday begins a new week, and no other day does. Day 4 was Monday, January 5, 1970.
+  claim if 0 <= date.day_number() <= 7 * last_week {
+    date.monday().day_number() == 4 + 7 * (result - 1)
+  }
+
   (date.day_number() + days_to_thursday).floor_div(7).clamp(0, last_week)
 }
 

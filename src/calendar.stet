@@ -13,7 +13,12 @@ pub data Calendar {
 }
 
 pub fn Calendar.week_at(self, now: Moment) -> Week {
+  // The rules and the code both ask this, so only these claims would notice a mistake in it.
   claim result >= @earliest_week
+  claim if tzdata.load(@zone_name else "UTC") is some(temple_zone) {
+    local_week = weeks.containing(temple_zone.to_local(now).date)
+    result == if local_week < @earliest_week { @earliest_week } else { local_week }
+  }
 
   max(@earliest_week, weeks.containing(@zone().to_local(now).date))
 }

@@ -22,3 +22,17 @@ test "moving the clock west doesn't bring back a week that has ended" {
   expect dates_at(moved, early_on_monday) == "8–14 Mar"
   expect dates_at(moved, "2027-03-15T01:00:00Z") == "8–14 Mar"
 }
+
+// The rules take it that weeks only go forward. A zone that put its clocks back from just after
+// midnight on a Monday would bring back a week that had ended, so this watches for one.
+test "no zone's change of clocks brings back a week that has ended" {
+  for zone_name in tzdata.names() {
+    calendar = Calendar { zone_name }
+    temple_zone = calendar.zone()
+    var at = moment("2027-01-01T00:00:00Z")
+    while temple_zone.next_change(at) is some(change) and change < moment("2040-01-01T00:00:00Z") {
+      expect calendar.week_at(change) >= calendar.week_at(change - 1ms)
+      at = change
+    }
+  }
+}

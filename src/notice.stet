@@ -24,7 +24,13 @@ pub type Status =
   | declined
   | granted(Week)  // It's required, and the coordinator has let it go past the limit.
 
+// The rules and the code share this and the next two functions, so each has a claim of its own.
 pub fn Status.week(self) -> Week? {
+  claim every week: Week {
+    (result == week)
+      == (self == :required(week) or self == :optional(week) or self == :granted(week))
+  }
+
   match self {
     :required(week) | :optional(week) | :granted(week) => week
     :awaiting | :declined => none
@@ -32,6 +38,8 @@ pub fn Status.week(self) -> Week? {
 }
 
 pub fn Status.is_required_in(self, week: Week) -> Bool {
+  claim result == (@week() == week and self is not :optional(_))
+
   self == :required(week) or self == :granted(week)
 }
 
@@ -46,6 +54,11 @@ pub data Notice {
 }
 
 pub fn Notice.has_gone_out(self, this_week: Week) -> Bool {
+  claim result == match @status {
+    :awaiting | :declined => false
+    :required(week) | :optional(week) | :granted(week) => week < this_week + 1
+  }
+
   @status.week() is some(week) and week <= this_week
 }
 

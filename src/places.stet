@@ -1,19 +1,28 @@
-// Looks up who is on which team.
+// Looks up who is on which team. The rules and the code both ask these functions, so only their own
+// claims would notice a mistake in one.
 part of state
 
 pub fn State.leads(self, team_id: Str, person_id: Str) -> Bool {
+  claim result == (@places.row((team_id, person_id)) == :leader)
+
   @places.get((team_id, person_id)) is some(:leader)
 }
 
 pub fn State.serves_on(self, team_id: Str, person_id: Str) -> Bool {
+  claim result == (@places.row((team_id, person_id)) is some(standing) and standing != :asking)
+
   @places.get((team_id, person_id)) is some(:volunteer | :leader)
 }
 
 pub fn State.leads_all(self, team_ids: [Text], person_id: Str) -> Bool {
+  claim result == every team_id in team_ids { @places.row((team_id, person_id)) == :leader }
+
   team_ids.all(team_id => @leads(team_id, person_id))
 }
 
 pub fn State.serves_on_any(self, team_ids: [Text], person_id: Str) -> Bool {
+  claim result == any team_id in team_ids { @serves_on(team_id, person_id) }
+
   team_ids.any(team_id => @serves_on(team_id, person_id))
 }
 

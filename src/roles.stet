@@ -14,3 +14,9 @@ pub fn is_coordinator(rank: Int) -> Bool { rank >= Role.coordinator.rank() }
 pub fn with_rank(rank: Int) -> Role {
   if is_coordinator(rank) { :coordinator } else { :volunteer }
 }
+
+// The rules and the code both ask `is_coordinator`, so only this would notice a mistake in it.
+pub proof fn only_a_coordinator_counts_as_one(role: Role) {
+  claim is_coordinator(role.rank()) == (role == :coordinator)
+  claim not is_coordinator(0)  // A job has this rank, and so does a new account.
+}

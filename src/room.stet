@@ -20,6 +20,8 @@ pub fn audience(db: State, team_ids: [Text], author_id: Str) -> List<Text> {
 // How many required notices someone has in a week, besides this one. A notice that's being changed
 // mustn't be in its own way.
 pub fn load_besides(db: State, notice_id: Str, person_id: Str, week: Week) -> Int {
+  claim is_count_of(result, other_duties(db, notice_id, person_id, week))
+
   load = db.load(person_id, week)
   if db.duties.get((notice_id, person_id))?.week == week { load - 1 } else { load }
 }
@@ -28,7 +30,7 @@ pub fn load_besides(db: State, notice_id: Str, person_id: Str, week: Week) -> In
 pub fn full_in(db: State, notice_id: Str, people: [Text], week: Week) -> List<Text> {
   claim every person_id: Text {
     result.has(person_id)
-      == (people.has(person_id) and load_besides(db, notice_id, person_id, week) >= 3)
+      == (people.has(person_id) and other_duties(db, notice_id, person_id, week) >= 3)
   }
 
   people.filter(person_id => load_besides(db, notice_id, person_id, week) >= weekly_limit)
@@ -56,9 +58,19 @@ pub fn first_week_with_room(db: State, notice_id: Str, people: [Text], this_week
 }
 
 spec fn has_room_for_all(db: State, notice_id: Str, people: [Text], week: Week) -> Bool {
-  every person_id in people { load_besides(db, notice_id, person_id, week) < 3 }
+  every person_id in people { other_duties(db, notice_id, person_id, week) < 3 }
 }
 
 pub fn last_week_to_schedule(this_week: Week) -> Week {
   Week.of(this_week + weeks_ahead) else this_week
+}
+
+// Counts the saved duties themselves. `load_counts_every_duty` shows which rows these are.
+pub spec fn other_duties(db: State, notice_id: Str, person_id: Str, week: Week) -> Int {
+  db.duties.rows_with(it => it.load, (person_id, week)).without((notice_id, person_id)).size()
+}
+
+// The store stops counting at 2^50, so a count is only known to be exact below that.
+pub spec fn is_count_of(shown: Int, actual: Int) -> Bool {
+  min(shown, 1 << 49) == min(actual, 1 << 49)
 }
