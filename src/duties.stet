@@ -37,8 +37,30 @@ pub fn give_regardless(edit db: State, notice_id: Str, people: [Text], week: Wee
   }
 }
 
-// Gives someone their room back, unless the notice has gone out to them.
-pub fn release(edit db: State, key: DutyKey, this_week: Week) {
+// Gives everyone their room back, unless the notice has gone out to them.
+pub fn release_all(edit db: State, notice_id: Str, this_week: Week) {
+  claim only_releases(old db, db, this_week)
+  claim every key: DutyKey {
+    if key.0 == notice_id {
+      not is_scheduled(db, key, this_week)
+    } else {
+      db.duties.row(key) == (old db).duties.row(key)
+    }
+  }
+
+  keys = db.duties.all().under(notice_id).keys()
+  for done, key in keys {
+    invariant only_releases(old db, db, this_week)
+    invariant every earlier in keys[..done] { not is_scheduled(db, earlier, this_week) }
+    invariant every other: DutyKey {
+      other.0 == notice_id or db.duties.row(other) == (old db).duties.row(other)
+    }
+
+    release(edit db, key, this_week)
+  }
+}
+
+fn release(edit db: State, key: DutyKey, this_week: Week) {
   if db.duties.get(key) is some(duty) and duty.week > this_week { db.duties.remove(key) }
 }
 
@@ -108,5 +130,17 @@ pub spec fn only_gives_scheduled(before: State, after: State, this_week: Week) -
         and before.notices.row(key.0)?.status is some(:required(week))
         and week > this_week
         and after.duties.row(key) == Duty { week })
+  }
+}
+
+spec fn is_scheduled(db: State, key: DutyKey, this_week: Week) -> Bool {
+  db.duties.row(key) is some(duty) and duty.week > this_week
+}
+
+// Whether a change has done nothing to the duties but remove some that hadn't gone out.
+pub spec fn only_releases(before: State, after: State, this_week: Week) -> Bool {
+  every key: DutyKey {
+    after.duties.row(key) == before.duties.row(key)
+      or (after.duties.row(key) is none and is_scheduled(before, key, this_week))
   }
 }

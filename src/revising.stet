@@ -65,5 +65,5 @@ export mutation withdraw(edit db: State, edit tx: Tx, seen: Seen<Withdrawal>) {
 
 fn erase(edit db: State, viewer: Viewer, id: Str) {
   db.notices.remove(id)
-  for key in db.duties.all().under(id).keys() { duties.release(edit db, key, viewer.this_week) }
+  duties.release_all(edit db, id, viewer.this_week)
 }

@@ -48,6 +48,11 @@ pub State is saved_state.Stored {
     kept_weeks = tx.keeps_rule("a notice is counted in the week that it goes out", in_its_week)
     proved require kept_weeks
 
+    // `invariants` would refuse a change that broke this. Here it's proved that none does.
+    if not tx.skips_proof {
+      proved require if before.is_valid() { after.is_valid() }
+    }
+
     // ## Notices
 
     by_its_leader = notices.all_changes(before.notices, (_, was, now) => {
@@ -117,7 +122,39 @@ pub State is saved_state.Stored {
     )
     proved require kept_rosters
   }
+
+  // The limit counts duties, but a board shows notices. So the two have to stay in step, whichever
+  // of them is changed. A new release tests this on all the saved rows before it starts.
+  fn invariants(before: State, after: State, edit checks: saved_state.Checks) {
+    duties_fit = after.duties.all_changes(before.duties, (key, _, now) => {
+      duty = now else return true
+      after.requires_in(key.0, duty.week)
+    })
+
+    notices_fit = after.notices.all_changes(before.notices, (id, _, _) => {
+      after.duties.all().under(id).values().all(duty => after.requires_in(id, duty.week))
+    })
+
+    checks.guard_rule("a duty is in the week of its required notice", duties_fit and notices_fit)
+    proved require if before.is_valid() and checks.have_passed() { after.is_valid() }
+  }
 }
+
+fn State.requires_in(self, notice_id: Str, week: Week) -> Bool {
+  @notices.get(notice_id) is some(notice) and notice.status.is_required_in(week)
+}
+
+// Every duty is for a required notice, and is counted in the week that the notice goes out.
+pub spec fn State.is_valid(self) -> Bool {
+  every key: DutyKey {
+    if @duties.row(key) is some(duty) {
+      @notices.row(key.0) is some(notice)
+        and (notice.status == :required(duty.week) or notice.status == :granted(duty.week))
+    }
+  }
+}
+
+pub proof fn a_new_temple_is_valid() { claim State {}.is_valid() }
 
 // How someone who isn't the coordinator may change a place on a team. The first row that fits wins.
 table may_change_place(was: Standing?, now: Standing?, is_own: Bool, by_leader: Bool) -> Bool {

@@ -80,6 +80,18 @@ test "a notice is counted in the week that it goes out" {
     == "a notice is counted in the week that it goes out"
 }
 
+test "a notice that's moved, made optional or deleted can't leave its duties behind" {
+  rule = "a duty is in the week of its required notice"
+  who = each("meera", "coordinator")
+  expect broken_rule(who, db => give_anu(edit db, "later", :required(this_week + 2))) is none
+  expect broken_rule(who, db => db.notices.remove("later")) == rule
+
+  // The first of these would be a fourth on Anu's board, while her count said three.
+  status =
+    each(Status.required(this_week), :required(this_week + 2), :optional(this_week + 1), :awaiting)
+  expect broken_rule(who, db => _ = db.notices.update("later", it => it.status = status)) == rule
+}
+
 test "only a leader of all its teams posts or changes a notice" {
   rule = "only a leader of all its teams posts or changes a notice"
   to_both = notice_to(["kitchen", "garlands"], :optional(this_week))
