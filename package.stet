@@ -9,6 +9,8 @@ limits src/main.stet
   may edit ($DATA or data) including $MORE_DATA
   // A change that called this would be left out of the proofs in src/rules.stet.
   nobody may use saved_state.Tx.skip_proof
+  // Granting a request is the only way past the limit.
+  only src/exceptions may use src/duties.give_regardless
 
 // The sites that the page may load from or send to. It checks each address against this as it runs (stet doc NEEDS, Pages).
 limits site

@@ -15,12 +15,15 @@ pub State is saved_state.Stored {
 
     // ## The limit
 
-    // Changes take effect one at a time, so this holds when two leaders post at once.
+    // Changes take effect one at a time, so this holds when two leaders post at once. An exception
+    // only covers the change that grants it.
     within_limit = duties.all_changes(before.duties, (key, was, now) => {
       duty = now else return true
       was?.week == duty.week
         or after.load(key.1, duty.week) <= weekly_limit
-        or (by_coordinator and notices.get(key.0)?.status == :granted(duty.week))
+        or (by_coordinator
+          and before.notices.get(key.0)?.status == :awaiting
+          and notices.get(key.0)?.status == :granted(duty.week))
     })
 
     kept_limit =
@@ -74,14 +77,24 @@ pub State is saved_state.Stored {
     kept_words = tx.keeps_rule("a notice that has gone out can only be withdrawn", never_rewritten)
     proved require kept_words
 
-    none_answered = notices.all_new_values(
-      before.notices,
-      it => it.status,
-      status => status is not (:granted(_) | :declined),
-    )
+    // Nor can a leader leave an answer standing, and change what it was an answer to.
+    none_answered = notices.all_changes(before.notices, (_, was, now) => {
+      now?.status is not some(:granted(_) | :declined) or is_withdrawal(was, now)
+    })
+
     kept_answers =
       tx.keeps_rule("only the coordinator answers a request", by_coordinator or none_answered)
     proved require kept_answers
+
+    // One that was granted for a later week could be sent to other teams before it went out.
+    granted_on_request = notices.all_changes(before.notices, (_, was, now) => {
+      some(:granted(week)) = now?.status else return true
+      (was?.status == :awaiting and week == this_week) or is_withdrawal(was, now)
+    })
+
+    kept_grants =
+      tx.keeps_rule("an exception is granted on request, and goes out at once", granted_on_request)
+    proved require kept_grants
 
     own_acknowledgments = duties.all_changes(before.duties, (key, was, now) => {
       if was is some(duty) and duty.week <= this_week and duty.acknowledged_at is not none {
@@ -138,6 +151,11 @@ pub State is saved_state.Stored {
     checks.guard_rule("a duty is in the week of its required notice", duties_fit and notices_fit)
     proved require if before.is_valid() and checks.have_passed() { after.is_valid() }
   }
+}
+
+// Whether a change to a notice does nothing but withdraw it.
+fn is_withdrawal(was: Notice?, now: Notice?) -> Bool {
+  was is some(notice) and now == Notice { ..notice, is_withdrawn: true }
 }
 
 fn State.requires_in(self, notice_id: Str, week: Week) -> Bool {

@@ -8,7 +8,8 @@ import ./notice { Status, Words }
 const this_week = 10
 
 // Meera leads the kitchen, where Anu serves, and Ravi leads the garlands. Anu has three notices
-// this week, of which she has acknowledged "a", and one is scheduled for her next week.
+// this week, of which she has acknowledged "a", and one is scheduled for her next week. Meera's
+// "request" is waiting for the coordinator.
 fn sample_state() -> State {
   var sample = State {}
   sample.teams.insert("kitchen", team_named("Kitchen"))
@@ -17,6 +18,7 @@ fn sample_state() -> State {
   sample.places.insert(("garlands", "ravi"), :leader)
   for id in ["a", "b", "c"] { give_anu(edit sample, id, :required(this_week)) }
   give_anu(edit sample, "later", :required(this_week + 1))
+  sample.notices.insert("request", notice_to(["kitchen"], :awaiting))
   acknowledge(edit sample, "a", Moment.epoch())
   sample
 }
@@ -40,8 +42,14 @@ fn team_named(name: TeamName) -> Team { Team { details: TeamDetails { name } } }
 
 // Returns the name of the rule that stops `who` from making this edit, or none if they may.
 fn broken_rule(who: Str, make_edit: fn(edit State)) -> Text? {
+  broken_rule_after(_ => {}, who, make_edit)
+}
+
+// The same, once `prepare` has made its own edit in an earlier change.
+fn broken_rule_after(prepare: fn(edit State), who: Str, make_edit: fn(edit State)) -> Text? {
   role: Role = if who == "coordinator" { :coordinator } else { :volunteer }
-  before = sample_state()
+  var before = sample_state()
+  prepare(edit before)
   var after = copy before
   var tx = saved_state.fake_tx(who, weeks.monday(this_week).start_of_day(), role.rank())
   make_edit(edit after)
@@ -52,12 +60,34 @@ fn broken_rule(who: Str, make_edit: fn(edit State)) -> Text? {
 test "only the coordinator's exception takes anyone past the limit" {
   rule = "only the coordinator's exception takes anyone past the limit"
   expect broken_rule("meera", db => give_anu(edit db, "d", :required(this_week + 1))) is none
-  expect broken_rule("coordinator", db => give_anu(edit db, "d", :granted(this_week))) is none
-  expect broken_rule("meera", db => give_anu(edit db, "d", :granted(this_week))) == rule
+  expect broken_rule("coordinator", db => give_anu(edit db, "request", :granted(this_week))) is none
+  expect broken_rule("meera", db => give_anu(edit db, "request", :granted(this_week))) == rule
+  expect broken_rule(
+    each("meera", "coordinator"),
+    db => give_anu(edit db, "d", :granted(this_week)),
+  ) == rule
 
   // The fourth may be a new notice, or one that's moved from another week.
   (who, id) = (each("meera", "coordinator"), each("d", "later"))
   expect broken_rule(who, db => give_anu(edit db, id, :required(this_week))) == rule
+}
+
+test "an exception that was granted earlier takes nobody else past the limit" {
+  expect broken_rule_after(
+    db => db.notices.put("request", notice_to(["kitchen"], :granted(this_week))),
+    "coordinator",
+    db => db.duties.put(("request", "anu"), Duty { week: this_week }),
+  ) == "only the coordinator's exception takes anyone past the limit"
+}
+
+test "an exception is granted on request, and goes out at once" {
+  rule = "an exception is granted on request, and goes out at once"
+  expect broken_rule("coordinator", db => give_anu(edit db, "request", :granted(this_week + 1)))
+    == rule
+  expect broken_rule(
+    "coordinator",
+    db => db.notices.put("d", notice_to(["empty"], :granted(this_week))),
+  ) == rule
 }
 
 test "a notice that has gone out counts for good" {
@@ -114,9 +144,22 @@ test "a notice that has gone out can only be withdrawn" {
 
 test "only the coordinator answers a request" {
   answered = notice_to(["kitchen"], each(Status.declined, Status.granted(this_week)))
-  expect broken_rule("coordinator", db => db.notices.put("d", answered)) is none
-  expect broken_rule("meera", db => db.notices.put("d", answered))
+  expect broken_rule("coordinator", db => db.notices.put("request", answered)) is none
+  expect broken_rule("meera", db => db.notices.put(each("request", "d"), answered))
     == "only the coordinator answers a request"
+}
+
+test "a leader can ask again, but can't reword a request under its answer" {
+  declined = notice_to(["kitchen"], :declined)
+  reworded = Notice { ..declined, words: Private("meera", Words { title: "Pots", body: "" }) }
+  status = each(Status.awaiting, :declined)
+  broken = broken_rule_after(
+    db => db.notices.put("request", declined),
+    "meera",
+    db => db.notices.put("request", Notice { ..reworded, status }),
+  )
+
+  expect broken == if status is :declined { "only the coordinator answers a request" } else { none }
 }
 
 test "only I can acknowledge my notices, and nobody can undo that" {
