@@ -7,13 +7,13 @@ import ./state { State }
 // Asks each of `people` to acknowledge a notice. It returns false as soon as it comes to someone
 // who is full, and the caller then has to fail, so that the notice goes to everyone or to nobody.
 pub fn give_to_all(edit db: State, notice_id: Str, people: [Text], week: Week) -> Bool {
-  claim stays_within_limit(old db, db) and only_gives(old db, db, notice_id, week)
+  claim stays_within_limit(old db, db) and only_gives(old db, db, notice_id, people, week)
   claim if result {
     every person_id in people { db.duties.has((notice_id, person_id)) }
   }
 
   for done, person_id in people {
-    invariant stays_within_limit(old db, db) and only_gives(old db, db, notice_id, week)
+    invariant stays_within_limit(old db, db) and only_gives(old db, db, notice_id, people, week)
     invariant every earlier in people[..done] { db.duties.has((notice_id, earlier)) }
 
     if not give_if_room(edit db, notice_id, person_id, week) { return false }
@@ -30,8 +30,10 @@ fn give_if_room(edit db: State, notice_id: Str, person_id: Str, week: Week) -> B
 
 // For an exception. `State.rules` refuses this unless the coordinator has granted one.
 pub fn give_regardless(edit db: State, notice_id: Str, people: [Text], week: Week) {
+  claim only_gives(old db, db, notice_id, people, week)
+
   for person_id in people {
-    invariant only_gives(old db, db, notice_id, week)
+    invariant only_gives(old db, db, notice_id, people, week)
 
     db.duties.insert((notice_id, person_id), Duty { week })
   }
@@ -67,6 +69,7 @@ fn release(edit db: State, key: DutyKey, this_week: Week) {
 // Gives a team's newcomer its scheduled notices. One that they have no room for is just theirs to
 // read.
 pub fn catch_up(edit db: State, team_id: Str, person_id: Str, this_week: Week) {
+  proved require db.serves_on(team_id, person_id)
   claim stays_within_limit(old db, db) and only_gives_scheduled(old db, db, this_week)
 
   for (id, notice) in db.scheduled_notices(this_week) {
@@ -83,7 +86,11 @@ pub fn catch_up(edit db: State, team_id: Str, person_id: Str, this_week: Week) {
 // Lets someone who has left a team off its scheduled notices, unless they're also for another of
 // theirs.
 pub fn let_off(edit db: State, person_id: Str, this_week: Week) {
+  claim only_lets_off(old db, db, this_week)
+
   for (id, notice) in db.scheduled_notices(this_week) {
+    invariant only_lets_off(old db, db, this_week)
+
     if not db.serves_on_any(notice.team_ids, person_id) {
       release(edit db, (id, person_id), this_week)
     }
@@ -112,23 +119,31 @@ spec fn duty_count(db: State, person_id: Str, week: Week) -> Int {
   db.duties.rows_with(it => it.load, (person_id, week)).size()
 }
 
-// Whether a change has done nothing to the duties but add some for this notice and week.
-spec fn only_gives(before: State, after: State, notice_id: Str, week: Week) -> Bool {
+// Whether a change has done nothing to the duties but add some for this notice, people and week.
+spec fn only_gives(
+  before: State,
+  after: State,
+  notice_id: Str,
+  people: [Text],
+  week: Week,
+) -> Bool {
   every key: DutyKey {
     after.duties.row(key) == before.duties.row(key)
       or (key.0 == notice_id
+        and people.has(key.1)
         and before.duties.row(key) is none
         and after.duties.row(key) == Duty { week })
   }
 }
 
-// Whether a change has done nothing to the duties but add some for notices that are scheduled.
+// Whether a change has done nothing to the duties but give scheduled notices to their teams.
 pub spec fn only_gives_scheduled(before: State, after: State, this_week: Week) -> Bool {
   every key: DutyKey {
     after.duties.row(key) == before.duties.row(key)
       or (before.duties.row(key) is none
         and before.notices.row(key.0)?.status is some(:required(week))
         and week > this_week
+        and after.asks(key.0, key.1)
         and after.duties.row(key) == Duty { week })
   }
 }
@@ -142,5 +157,12 @@ pub spec fn only_releases(before: State, after: State, this_week: Week) -> Bool 
   every key: DutyKey {
     after.duties.row(key) == before.duties.row(key)
       or (after.duties.row(key) is none and is_scheduled(before, key, this_week))
+  }
+}
+
+// The same, and each of those was for someone who is no longer on any of its notice's teams.
+pub spec fn only_lets_off(before: State, after: State, this_week: Week) -> Bool {
+  only_releases(before, after, this_week) and every key: DutyKey {
+    after.duties.row(key) == before.duties.row(key) or not after.asks(key.0, key.1)
   }
 }

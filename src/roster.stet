@@ -33,6 +33,7 @@ export mutation add(edit db: State, edit tx: Tx, team_id: Text, person_ids: List
   for person_id in person_ids {
     invariant duties.stays_within_limit(old db, db)
     invariant duties.only_gives_scheduled(old db, db, viewer.this_week)
+    invariant only_adds_volunteers(old db, db, team_id)
 
     if tx.members.get(person_id)?.disabled != false {
       fail calls.invalid("{account.name_of(db, person_id)} no longer has an account.")
@@ -78,7 +79,11 @@ export mutation set_leader(
 
 // For someone whose account is going.
 pub fn remove_from_all_teams(edit db: State, person_id: Str, this_week: Week) {
+  claim duties.only_lets_off(old db, db, this_week)
+
   for place in db.places.all_with_key(it => it.person, person_id).keys() {
+    invariant duties.only_lets_off(old db, db, this_week)
+
     take_off(edit db, place.0, person_id, this_week)
   }
 }
@@ -86,4 +91,15 @@ pub fn remove_from_all_teams(edit db: State, person_id: Str, this_week: Week) {
 pub fn take_off(edit db: State, team_id: Str, person_id: Str, this_week: Week) {
   db.places.remove((team_id, person_id))
   duties.let_off(edit db, person_id, this_week)
+}
+
+// ## For the proofs
+
+spec fn only_adds_volunteers(before: State, after: State, team_id: Str) -> Bool {
+  every place: (Text, Text) {
+    after.places.row(place) == before.places.row(place)
+      or (place.0 == team_id
+        and not before.serves_on(place.0, place.1)
+        and after.places.row(place) == :volunteer)
+  }
 }

@@ -56,6 +56,31 @@ pub State is saved_state.Stored {
       proved require if before.is_valid() { after.is_valid() }
     }
 
+    // ## Who has to acknowledge a notice
+
+    // A duty uses up someone's week, and opens the notice's words to them.
+    only_its_teams = duties.all_changes(before.duties, (key, was, now) => {
+      duty = now else return true
+      was?.week == duty.week or after.asks(key.0, key.1)
+    })
+
+    kept_teams_only = tx.keeps_rule("a notice is only given to people on its teams", only_its_teams)
+    proved require kept_teams_only
+
+    not_too_late = duties.all_changes(before.duties, (key, was, _) => {
+      was is not none or before.notices.get(key.0)?.has_gone_out(this_week) != true
+    })
+
+    kept_latecomers = tx.keeps_rule("nobody is added to a notice that has gone out", not_too_late)
+    proved require kept_latecomers
+
+    nobody_dropped = duties.all_changes(before.duties, (key, _, now) => {
+      now is not none or not after.asks(key.0, key.1)
+    })
+
+    kept_duties = tx.keeps_rule("nobody is let off a notice that's still for them", nobody_dropped)
+    proved require kept_duties
+
     // ## Notices
 
     by_its_leader = notices.all_changes(before.notices, (_, was, now) => {
@@ -156,6 +181,14 @@ pub State is saved_state.Stored {
 // Whether a change to a notice does nothing but withdraw it.
 fn is_withdrawal(was: Notice?, now: Notice?) -> Bool {
   was is some(notice) and now == Notice { ..notice, is_withdrawn: true }
+}
+
+// Whether a notice is required, and this person is on one of its teams and didn't write it.
+pub fn State.asks(self, notice_id: Str, person_id: Str) -> Bool {
+  @notices.get(notice_id) is some(notice)
+    and notice.status is :required(_) | :granted(_)
+    and notice.author_id != person_id
+    and @serves_on_any(notice.team_ids, person_id)
 }
 
 fn State.requires_in(self, notice_id: Str, week: Week) -> Bool {

@@ -34,6 +34,17 @@ fn give_anu(edit db: State, id: Str, status: Status) {
   db.duties.put((id, "anu"), Duty { week: status.week() else never })
 }
 
+// Puts Bala in the kitchen, and gives him one notice.
+fn add_bala(edit db: State, id: Str, week: Week) {
+  db.places.put(("kitchen", "bala"), :volunteer)
+  db.duties.put((id, "bala"), Duty { week })
+}
+
+fn let_anu_leave(edit db: State) {
+  db.places.remove(("kitchen", "anu"))
+  db.duties.remove(("later", "anu"))
+}
+
 fn acknowledge(edit db: State, id: Str, at: Moment?) {
   _ = db.duties.update((id, "anu"), duty => duty.acknowledged_at = at)
 }
@@ -93,7 +104,7 @@ test "an exception is granted on request, and goes out at once" {
 test "a notice that has gone out counts for good" {
   rule = "a notice that has gone out counts for good"
   who = each("meera", "coordinator")
-  expect broken_rule(who, db => db.duties.remove(("later", "anu"))) is none
+  expect broken_rule(who, db => let_anu_leave(edit db)) is none
   expect broken_rule(who, db => db.duties.remove(("b", "anu"))) == rule
   expect broken_rule(who, db => give_anu(edit db, "b", :required(this_week + 1))) == rule
 }
@@ -104,10 +115,42 @@ test "nobody is given a notice in a week that has ended" {
 }
 
 test "a notice is counted in the week that it goes out" {
-  expect broken_rule("meera", db => db.duties.put(("a", "bala"), Duty { week: this_week })) is none
+  expect broken_rule("meera", db => add_bala(edit db, "later", this_week + 1)) is none
   id = each("a", "no such notice")
-  expect broken_rule("meera", db => db.duties.put((id, "bala"), Duty { week: this_week + 1 }))
+  expect broken_rule("meera", db => add_bala(edit db, id, this_week + 1))
     == "a notice is counted in the week that it goes out"
+}
+
+test "a notice is only given to people on its teams" {
+  // Ravi is on another team, Bala has only asked to join, and Meera wrote it.
+  key = ("later", each("ravi", "bala", "meera", "stranger"))
+  expect broken_rule_after(
+    db => db.places.put(("kitchen", "bala"), :asking),
+    each("ravi", "meera", "coordinator"),
+    db => db.duties.put(key, Duty { week: this_week + 1 }),
+  ) == "a notice is only given to people on its teams"
+}
+
+test "nobody is added to a notice that has gone out" {
+  expect broken_rule(each("meera", "coordinator"), db => add_bala(edit db, "a", this_week))
+    == "nobody is added to a notice that has gone out"
+}
+
+test "nobody is let off a notice that's still for them" {
+  rule = "nobody is let off a notice that's still for them"
+  who = each("anu", "meera", "coordinator")
+  expect broken_rule(who, db => let_anu_leave(edit db)) is none
+  expect broken_rule(each(who, "ravi"), db => db.duties.remove(("later", "anu"))) == rule
+
+  // She leaves one of its teams, but is still on the other.
+  expect broken_rule_after(
+    db => {
+      db.places.put(("garlands", "anu"), :volunteer)
+      _ = db.notices.update("later", it => it.team_ids = ["kitchen", "garlands"])
+    },
+    who,
+    db => let_anu_leave(edit db),
+  ) == rule
 }
 
 test "a notice that's moved, made optional or deleted can't leave its duties behind" {

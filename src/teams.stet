@@ -7,6 +7,7 @@ import ../share/weeks { Week }
 import ./access
 import ./access { Viewer }
 import ./account
+import ./duties
 import ./roster
 import ./state { State, Team }
 
@@ -127,6 +128,8 @@ export mutation close(edit db: State, edit tx: Tx, id: Text, seen: Seen<TeamDeta
   }
 
   for key in db.places.all().under(id).keys() {
+    invariant duties.only_lets_off(old db, db, viewer.this_week)
+
     roster.take_off(edit db, id, key.1, viewer.this_week)
   }
 
