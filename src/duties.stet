@@ -31,9 +31,11 @@ fn give_if_room(edit db: State, notice_id: Str, person_id: Str, week: Week) -> B
 // For an exception. `State.rules` refuses this unless the coordinator has granted one.
 pub fn give_regardless(edit db: State, notice_id: Str, people: [Text], week: Week) {
   claim only_gives(old db, db, notice_id, people, week)
+  claim every person_id in people { db.duties.has((notice_id, person_id)) }
 
-  for person_id in people {
+  for done, person_id in people {
     invariant only_gives(old db, db, notice_id, people, week)
+    invariant every earlier in people[..done] { db.duties.has((notice_id, earlier)) }
 
     db.duties.insert((notice_id, person_id), Duty { week })
   }

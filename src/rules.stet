@@ -81,6 +81,21 @@ pub State is saved_state.Stored {
     kept_duties = tx.keeps_rule("nobody is let off a notice that's still for them", nobody_dropped)
     proved require kept_duties
 
+    // Those rules look at the duties that have changed. This one notices any that should have.
+    reaches_its_teams = notices.all_changes(before.notices, (id, was, now) => {
+      now?.status is not some(:required(_) | :granted(_))
+        or is_withdrawal(was, now)
+        or after.is_given_to_just_its_teams(id)
+    })
+
+    tx.guard_rule(
+      "a required notice goes to just the people on its teams, and to all",
+      reaches_its_teams,
+    )
+    if not tx.skips_proof {
+      proved require if before.is_valid() { reaches_its_teams }
+    }
+
     // ## Notices
 
     by_its_leader = notices.all_changes(before.notices, (_, was, now) => {
@@ -189,6 +204,19 @@ pub fn State.asks(self, notice_id: Str, person_id: Str) -> Bool {
     and notice.status is :required(_) | :granted(_)
     and notice.author_id != person_id
     and @serves_on_any(notice.team_ids, person_id)
+}
+
+// Whether everyone whom a notice asks has a duty for it, and nobody else has.
+fn State.is_given_to_just_its_teams(self, notice_id: Str) -> Bool {
+  claim result == every person_id: Text {
+    @duties.has((notice_id, person_id)) == @asks(notice_id, person_id)
+  }
+
+  given = @duties.all().under(notice_id).keys()
+  team_ids: List<Text> = @notices.get(notice_id)?.team_ids else []
+  people = team_ids.flat_map(team_id => @people_on(team_id))
+  given.all(key => @asks(notice_id, key.1))
+    and people.all(id => @duties.has((notice_id, id)) or not @asks(notice_id, id))
 }
 
 fn State.requires_in(self, notice_id: Str, week: Week) -> Bool {

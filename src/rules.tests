@@ -3,7 +3,7 @@
 
 import server/private_rows { Private }
 import ../share/weeks
-import ./notice { Status, Words }
+import ./notice { Status, TeamIds, Words }
 
 const this_week = 10
 
@@ -131,6 +131,22 @@ test "a notice is only given to people on its teams" {
   ) == "a notice is only given to people on its teams"
 }
 
+test "a required notice goes to just the people on its teams, and to all" {
+  rule = "a required notice goes to just the people on its teams, and to all"
+  who = each("meera", "coordinator")
+
+  // Anu is full, and is just left out.
+  expect broken_rule(who, db => db.notices.put("d", notice_to(["kitchen"], :required(this_week))))
+    == rule
+
+  // It gains a team whose leader isn't given it, or loses the one that Anu is on.
+  team_ids: TeamIds = each(["kitchen", "garlands"], ["empty"])
+  expect broken_rule(
+    "coordinator",
+    db => _ = db.notices.update("later", it => it.team_ids = team_ids),
+  ) == rule
+}
+
 test "nobody is added to a notice that has gone out" {
   expect broken_rule(each("meera", "coordinator"), db => add_bala(edit db, "a", this_week))
     == "nobody is added to a notice that has gone out"
@@ -186,10 +202,18 @@ test "a notice that has gone out can only be withdrawn" {
 }
 
 test "only the coordinator answers a request" {
+  // With Anu gone, there's nobody to give it to, so the limit has nothing to say.
   answered = notice_to(["kitchen"], each(Status.declined, Status.granted(this_week)))
-  expect broken_rule("coordinator", db => db.notices.put("request", answered)) is none
-  expect broken_rule("meera", db => db.notices.put(each("request", "d"), answered))
-    == "only the coordinator answers a request"
+  expect broken_rule_after(
+    db => let_anu_leave(edit db),
+    "coordinator",
+    db => db.notices.put("request", answered),
+  ) is none
+  expect broken_rule_after(
+    db => let_anu_leave(edit db),
+    "meera",
+    db => db.notices.put(each("request", "d"), answered),
+  ) == "only the coordinator answers a request"
 }
 
 test "a leader can ask again, but can't reword a request under its answer" {
