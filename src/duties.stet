@@ -73,9 +73,16 @@ fn release(edit db: State, key: DutyKey, this_week: Week) {
 pub fn catch_up(edit db: State, team_id: Str, person_id: Str, this_week: Week) {
   proved require db.serves_on(team_id, person_id)
   claim stays_within_limit(old db, db) and only_gives_scheduled(old db, db, this_week)
+  claim no_count_falls(old db, db)
+  claim every id: Text { not db.is_owed(id, team_id, person_id, this_week) }
 
-  for (id, notice) in db.scheduled_notices(this_week) {
+  scheduled = db.scheduled_notices(this_week)
+  for done, (id, notice) in scheduled {
     invariant stays_within_limit(old db, db) and only_gives_scheduled(old db, db, this_week)
+    invariant no_count_falls(old db, db)
+    invariant every earlier in scheduled[..done] {
+      not db.is_owed(earlier.0, team_id, person_id, this_week)
+    }
 
     :required(week) = notice.status else continue
     is_for_them = notice.team_ids.has(team_id) and notice.author_id != person_id
@@ -89,9 +96,14 @@ pub fn catch_up(edit db: State, team_id: Str, person_id: Str, this_week: Week) {
 // theirs.
 pub fn let_off(edit db: State, person_id: Str, this_week: Week) {
   claim only_lets_off(old db, db, this_week)
+  claim every id: Text { db.is_let_off_from(id, person_id, this_week) }
 
-  for (id, notice) in db.scheduled_notices(this_week) {
+  scheduled = db.scheduled_notices(this_week)
+  for done, (id, notice) in scheduled {
     invariant only_lets_off(old db, db, this_week)
+    invariant every earlier in scheduled[..done] {
+      db.is_let_off_from(earlier.0, person_id, this_week)
+    }
 
     if not db.serves_on_any(notice.team_ids, person_id) {
       release(edit db, (id, person_id), this_week)
@@ -105,20 +117,22 @@ pub fn let_off(edit db: State, person_id: Str, this_week: Week) {
 // given nothing new to anyone who is past three.
 pub spec fn stays_within_limit(before: State, after: State) -> Bool {
   nobody_went_past = every person_id: Text, week: Week {
-    duty_count(after, person_id, week) <= max(3, duty_count(before, person_id, week))
+    after.duty_count(person_id, week) <= max(3, before.duty_count(person_id, week))
   }
 
   new_ones_fit = every key: DutyKey {
     if after.duties.row(key) is some(duty) and before.duties.row(key)?.week != duty.week {
-      duty_count(after, key.1, duty.week) <= 3
+      after.duty_count(key.1, duty.week) <= 3
     }
   }
 
   nobody_went_past and new_ones_fit
 }
 
-spec fn duty_count(db: State, person_id: Str, week: Week) -> Int {
-  db.duties.rows_with(it => it.load, (person_id, week)).size()
+spec fn no_count_falls(before: State, after: State) -> Bool {
+  every person_id: Text, week: Week {
+    after.duty_count(person_id, week) >= before.duty_count(person_id, week)
+  }
 }
 
 // Whether a change has done nothing to the duties but add some for this notice, people and week.

@@ -34,6 +34,11 @@ export mutation add(edit db: State, edit tx: Tx, team_id: Text, person_ids: List
     invariant duties.stays_within_limit(old db, db)
     invariant duties.only_gives_scheduled(old db, db, viewer.this_week)
     invariant only_adds_volunteers(old db, db, team_id)
+    invariant every newcomer: Text, id: Text {
+      if db.serves_on(team_id, newcomer) and not (old db).serves_on(team_id, newcomer) {
+        not db.is_owed(id, team_id, newcomer, viewer.this_week)
+      }
+    }
 
     if tx.members.get(person_id)?.disabled != false {
       fail calls.invalid("{account.name_of(db, person_id)} no longer has an account.")
@@ -79,10 +84,10 @@ export mutation set_leader(
 
 // For someone whose account is going.
 pub fn remove_from_all_teams(edit db: State, person_id: Str, this_week: Week) {
-  claim duties.only_lets_off(old db, db, this_week)
+  claim lets_off_leavers(old db, db, this_week)
 
   for place in db.places.all_with_key(it => it.person, person_id).keys() {
-    invariant duties.only_lets_off(old db, db, this_week)
+    invariant lets_off_leavers(old db, db, this_week)
 
     take_off(edit db, place.0, person_id, this_week)
   }
@@ -101,5 +106,14 @@ spec fn only_adds_volunteers(before: State, after: State, team_id: Str) -> Bool 
       or (place.0 == team_id
         and not before.serves_on(place.0, place.1)
         and after.places.row(place) == :volunteer)
+  }
+}
+
+// Whether those who have left a team have been let off its scheduled notices, and no other duty has
+// changed.
+pub spec fn lets_off_leavers(before: State, after: State, this_week: Week) -> Bool {
+  duties.only_lets_off(before, after, this_week) and every place: (Text, Text), id: Text {
+    after.places.row(place) == before.places.row(place)
+      or (after.places.row(place) is none and after.is_let_off_from(id, place.1, this_week))
   }
 }

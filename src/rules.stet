@@ -96,6 +96,26 @@ pub State is saved_state.Stored {
       proved require if before.is_valid() { reaches_its_teams }
     }
 
+    leavers_let_off = places.all_changes(before.places, (key, _, _) => {
+      has_left = before.serves_on(key.0, key.1) and not after.serves_on(key.0, key.1)
+      not has_left or after.is_let_off(key.1, this_week)
+    })
+
+    kept_leavers =
+      tx.keeps_rule("someone who leaves is let off a team's scheduled notices", leavers_let_off)
+    proved require kept_leavers
+
+    newcomers_caught_up = places.all_changes(before.places, (key, _, _) => {
+      has_joined = after.serves_on(key.0, key.1) and not before.serves_on(key.0, key.1)
+      not has_joined or after.is_caught_up(key.0, key.1, this_week)
+    })
+
+    kept_newcomers = tx.keeps_rule(
+      "someone who joins is given a team's scheduled notices, as far as they have room",
+      newcomers_caught_up,
+    )
+    proved require kept_newcomers
+
     // ## Notices
 
     by_its_leader = notices.all_changes(before.notices, (_, was, now) => {
@@ -196,27 +216,6 @@ pub State is saved_state.Stored {
 // Whether a change to a notice does nothing but withdraw it.
 fn is_withdrawal(was: Notice?, now: Notice?) -> Bool {
   was is some(notice) and now == Notice { ..notice, is_withdrawn: true }
-}
-
-// Whether a notice is required, and this person is on one of its teams and didn't write it.
-pub fn State.asks(self, notice_id: Str, person_id: Str) -> Bool {
-  @notices.get(notice_id) is some(notice)
-    and notice.status is :required(_) | :granted(_)
-    and notice.author_id != person_id
-    and @serves_on_any(notice.team_ids, person_id)
-}
-
-// Whether everyone whom a notice asks has a duty for it, and nobody else has.
-fn State.is_given_to_just_its_teams(self, notice_id: Str) -> Bool {
-  claim result == every person_id: Text {
-    @duties.has((notice_id, person_id)) == @asks(notice_id, person_id)
-  }
-
-  given = @duties.all().under(notice_id).keys()
-  team_ids: List<Text> = @notices.get(notice_id)?.team_ids else []
-  people = team_ids.flat_map(team_id => @people_on(team_id))
-  given.all(key => @asks(notice_id, key.1))
-    and people.all(id => @duties.has((notice_id, id)) or not @asks(notice_id, id))
 }
 
 fn State.requires_in(self, notice_id: Str, week: Week) -> Bool {

@@ -169,6 +169,26 @@ test "nobody is let off a notice that's still for them" {
   ) == rule
 }
 
+test "someone who leaves is let off a team's scheduled notices" {
+  expect broken_rule(each("anu", "meera"), db => db.places.remove(("kitchen", "anu")))
+    == "someone who leaves is let off a team's scheduled notices"
+}
+
+test "someone who joins is given a team's scheduled notices, as far as they have room" {
+  expect broken_rule("meera", db => db.places.put(("kitchen", "bala"), :volunteer))
+    == "someone who joins is given a team's scheduled notices, as far as they have room"
+
+  // Anu left, and her week was filled before she came back.
+  expect broken_rule_after(
+    db => {
+      let_anu_leave(edit db)
+      for id in ["d", "e", "f"] { give_anu(edit db, id, :required(this_week + 1)) }
+    },
+    "meera",
+    db => db.places.put(("kitchen", "anu"), :volunteer),
+  ) is none
+}
+
 test "a notice that's moved, made optional or deleted can't leave its duties behind" {
   rule = "a duty is in the week of its required notice"
   who = each("meera", "coordinator")
@@ -261,11 +281,11 @@ const roster_rule =
 
 test "only its leader puts someone on a team" {
   place = ("kitchen", "bala")
-  expect broken_rule("meera", db => db.places.put(place, :volunteer)) is none
+  expect broken_rule("meera", db => add_bala(edit db, "later", this_week + 1)) is none
   expect broken_rule("bala", db => db.places.put(place, :asking)) is none
-  expect broken_rule(each("bala", "anu", "ravi"), db => db.places.put(place, :volunteer))
+  expect broken_rule(each("bala", "anu", "ravi"), db => add_bala(edit db, "later", this_week + 1))
     == roster_rule
-  expect broken_rule("ravi", db => db.places.remove(("kitchen", "anu"))) == roster_rule
+  expect broken_rule("ravi", db => let_anu_leave(edit db)) == roster_rule
 }
 
 test "only the coordinator chooses leaders" {

@@ -1,4 +1,5 @@
 // What the server saves. rules.stet has the rules that every change has to follow.
+part owed
 part places
 part rules
 
@@ -79,6 +80,10 @@ pub fn State.load(self, person_id: Str, week: Week) -> Int {
   @duties.count_by(it => it.load, (person_id, week))
 }
 
+pub spec fn State.duty_count(self, person_id: Str, week: Week) -> Int {
+  @duties.rows_with(it => it.load, (person_id, week)).size()
+}
+
 // The rules and the code both count with `load`, so only this would notice a mistake in it.
 pub proof fn load_counts_every_duty(db: State, person_id: Str, week: Week) {
   spec counted = db.duties.rows_with(it => it.load, (person_id, week))
@@ -96,6 +101,14 @@ pub fn State.scheduled_notices(self, this_week: Week) -> List<(Text, Notice)> {
     identical(@notices.row(id), some(notice))
       and notice.status.week() is some(week)
       and week > this_week
+  }
+
+  claim every id: Text {
+    if @notices.row(id) is some(notice)
+        and notice.status.week() is some(week)
+        and week > this_week {
+      any entry in result { entry.0 == id }
+    }
   }
 
   @notices.all_by(it => it.week).after(this_week).to_list()

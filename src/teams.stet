@@ -7,7 +7,6 @@ import ../share/weeks { Week }
 import ./access
 import ./access { Viewer }
 import ./account
-import ./duties
 import ./roster
 import ./state { State, Team }
 
@@ -128,7 +127,7 @@ export mutation close(edit db: State, edit tx: Tx, id: Text, seen: Seen<TeamDeta
   }
 
   for key in db.places.all().under(id).keys() {
-    invariant duties.only_lets_off(old db, db, viewer.this_week)
+    invariant roster.lets_off_leavers(old db, db, viewer.this_week)
 
     roster.take_off(edit db, id, key.1, viewer.this_week)
   }

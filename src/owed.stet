@@ -1,0 +1,66 @@
+// Who ought to have a duty for which notice. rules.stet judges every change by these, so the code
+// that gives out duties mustn't call them, or one slip would be on both sides.
+part of state
+
+// Whether a notice is required, and this person is on one of its teams and didn't write it.
+pub fn State.asks(self, notice_id: Str, person_id: Str) -> Bool {
+  @notices.get(notice_id) is some(notice)
+    and notice.status is :required(_) | :granted(_)
+    and notice.author_id != person_id
+    and @serves_on_any(notice.team_ids, person_id)
+}
+
+// Whether everyone whom a notice asks has a duty for it, and nobody else has.
+fn State.is_given_to_just_its_teams(self, notice_id: Str) -> Bool {
+  claim result == every person_id: Text {
+    @duties.has((notice_id, person_id)) == @asks(notice_id, person_id)
+  }
+
+  given = @duties.all().under(notice_id).keys()
+  team_ids: List<Text> = @notices.get(notice_id)?.team_ids else []
+  people = team_ids.flat_map(team_id => @people_on(team_id))
+  given.all(key => @asks(notice_id, key.1))
+    and people.all(id => @duties.has((notice_id, id)) or not @asks(notice_id, id))
+}
+
+fn State.is_let_off(self, person_id: Str, this_week: Week) -> Bool {
+  claim result == every id: Text { @is_let_off_from(id, person_id, this_week) }
+
+  @scheduled_notices(this_week).all(((id, _)) => @is_let_off_from(id, person_id, this_week))
+}
+
+// False if someone has a duty for a scheduled notice, and is on none of its teams.
+pub fn State.is_let_off_from(self, notice_id: Str, person_id: Str, this_week: Week) -> Bool {
+  duty = @duties.get((notice_id, person_id)) else return true
+  notice = @notices.get(notice_id) else return true
+  duty.week <= this_week
+    or notice.status.week() != duty.week
+    or @serves_on_any(notice.team_ids, person_id)
+}
+
+fn State.is_caught_up(self, team_id: Str, person_id: Str, this_week: Week) -> Bool {
+  claim result == every id: Text { not @is_owed(id, team_id, person_id, this_week) }
+
+  @scheduled_notices(this_week).all(((id, notice)) => {
+    :required(week) = notice.status else return true
+    is_theirs = notice.team_ids.has(team_id) and notice.author_id != person_id
+    not is_theirs or @duties.has((id, person_id)) or @load(person_id, week) >= weekly_limit
+  })
+}
+
+// Whether someone hasn't been given this team's scheduled notice, though they have room for it.
+pub spec fn State.is_owed(
+  self,
+  notice_id: Str,
+  team_id: Str,
+  person_id: Str,
+  this_week: Week,
+) -> Bool {
+  @notices.row(notice_id) is some(notice)
+    and notice.status is :required(week)
+    and week > this_week
+    and notice.team_ids.has(team_id)
+    and notice.author_id != person_id
+    and @duties.row((notice_id, person_id)) is none
+    and @duty_count(person_id, week) < 3
+}
