@@ -129,6 +129,16 @@ pub State is saved_state.Stored {
     )
     proved require kept_authors
 
+    // An author isn't asked to acknowledge, so naming a full person as one would get round them.
+    in_own_name = notices.all_changes(before.notices, (_, was, now) => {
+      notice = now else return true
+      notice.author_id == tx.user_id
+        or (was?.author_id == notice.author_id and was?.words == notice.words)
+    })
+
+    kept_names = tx.keeps_rule("a notice is in the name of whoever worded it", in_own_name)
+    proved require kept_names
+
     never_rewritten = notices.all_changes(before.notices, (_, was, now) => {
       notice = was else return true
       not notice.has_gone_out(this_week) or now == Notice { ..notice, is_withdrawn: true }
@@ -170,6 +180,15 @@ pub State is saved_state.Stored {
     )
     proved require kept_acknowledgments
 
+    // Until then it can be rewritten, and wouldn't still say what was acknowledged.
+    none_early = duties.all_changes(before.duties, (_, _, now) => {
+      duty = now else return true
+      duty.acknowledged_at is none or duty.week <= this_week
+    })
+
+    kept_order = tx.keeps_rule("a notice is only acknowledged once it has gone out", none_early)
+    proved require kept_order
+
     // ## People and teams
 
     kept_calendar = tx.keeps_rule(
@@ -177,6 +196,14 @@ pub State is saved_state.Stored {
       by_coordinator or calendar == before.calendar,
     )
     proved require kept_calendar
+
+    // Going back would reopen notices that have gone out, and skipping would give everyone new
+    // room.
+    weeks_in_order = calendar == before.calendar
+      or (calendar.week_at(tx.now) >= this_week and calendar.earliest_week <= this_week)
+    kept_week_order =
+      tx.keeps_rule("setting the clock neither brings back a week nor skips one", weeks_in_order)
+    proved require kept_week_order
 
     only_own_name = names.all_changes(before.names, (person_id, _, _) => person_id == tx.user_id)
     tx.guard_rule("only the coordinator names someone else", by_coordinator or only_own_name)

@@ -23,9 +23,9 @@ fn sample_state() -> State {
   sample
 }
 
-fn notice_to(team_ids: List<Text>, status: Status) -> Notice {
-  words = Private("meera", Words { title: "Aprons", body: "" })
-  Notice { author_id: "meera", team_ids, words, status, posted_at: Moment.epoch() }
+fn notice_to(team_ids: List<Text>, status: Status, author_id: Text = "meera") -> Notice {
+  words = Private(author_id, Words { title: "Aprons", body: "" })
+  Notice { author_id, team_ids, words, status, posted_at: Moment.epoch() }
 }
 
 // Saves a notice for Anu, with none of the mutations' checks.
@@ -43,6 +43,11 @@ fn add_bala(edit db: State, id: Str, week: Week) {
 fn let_anu_leave(edit db: State) {
   db.places.remove(("kitchen", "anu"))
   db.duties.remove(("later", "anu"))
+}
+
+fn reword(edit db: State, id: Str, author_id: Text) {
+  words = Private(author_id, Words { title: "Pots", body: "" })
+  _ = db.notices.update(id, notice => notice = Notice { ..notice, author_id, words })
 }
 
 fn acknowledge(edit db: State, id: Str, at: Moment?) {
@@ -97,7 +102,7 @@ test "an exception is granted on request, and goes out at once" {
     == rule
   expect broken_rule(
     "coordinator",
-    db => db.notices.put("d", notice_to(["empty"], :granted(this_week))),
+    db => db.notices.put("d", notice_to(["empty"], :granted(this_week), author_id: "coordinator")),
   ) == rule
 }
 
@@ -203,21 +208,44 @@ test "a notice that's moved, made optional or deleted can't leave its duties beh
 
 test "only a leader of all its teams posts or changes a notice" {
   rule = "only a leader of all its teams posts or changes a notice"
-  to_both = notice_to(["kitchen", "garlands"], :optional(this_week))
-  to_garlands = notice_to(["garlands"], :optional(this_week))
-  expect broken_rule("coordinator", db => db.notices.put("d", to_both)) is none
+  who = each("coordinator", "meera", "anu")
+  to_both = notice_to(["kitchen", "garlands"], :optional(this_week), author_id: who)
+  to_garlands = notice_to(["garlands"], :optional(this_week), author_id: "ravi")
+  expect broken_rule(who, db => db.notices.put("d", to_both))
+    == if who == "coordinator" { none } else { rule }
   expect broken_rule("ravi", db => db.notices.put("d", to_garlands)) is none
-  expect broken_rule(each("meera", "anu"), db => db.notices.put("d", to_both)) == rule
   expect broken_rule("ravi", db => db.notices.put("later", to_garlands)) == rule
   expect broken_rule("ravi", db => db.notices.remove("later")) == rule
 }
 
+test "a notice is in the name of whoever worded it" {
+  rule = "a notice is in the name of whoever worded it"
+  as_anu = notice_to(["kitchen"], :required(this_week), author_id: "anu")
+  expect broken_rule_after(
+    db => db.places.remove(("kitchen", "meera")),
+    "coordinator",
+    db => db.notices.put("d", as_anu),
+  ) == rule
+
+  expect broken_rule("meera", db => reword(edit db, "later", "meera")) is none
+  expect broken_rule("coordinator", db => reword(edit db, "later", "meera")) == rule
+}
+
+// If the coordinator became the author, Meera would have to be given it, so she leaves first.
+fn broken_by_rewording(who: Str, id: Str) -> Text? {
+  broken_rule_after(
+    db => if who == "coordinator" { db.places.remove(("kitchen", "meera")) },
+    who,
+    db => reword(edit db, id, who),
+  )
+}
+
 test "a notice that has gone out can only be withdrawn" {
   rule = "a notice that has gone out can only be withdrawn"
-  (who, words) = (each("meera", "coordinator"), Private("meera", Words { title: "Pots", body: "" }))
-  expect broken_rule(who, db => _ = db.notices.update("later", it => it.words = words)) is none
+  who = each("meera", "coordinator")
+  expect broken_by_rewording(who, "later") is none
   expect broken_rule(who, db => _ = db.notices.update("a", it => it.is_withdrawn = true)) is none
-  expect broken_rule(who, db => _ = db.notices.update("a", it => it.words = words)) == rule
+  expect broken_by_rewording(who, "a") == rule
   expect broken_rule(who, db => db.notices.remove("a")) == rule
 }
 
@@ -257,6 +285,11 @@ test "only I can acknowledge my notices, and nobody can undo that" {
   expect broken_rule(each("anu", "coordinator"), db => acknowledge(edit db, "a", none)) == rule
 }
 
+test "a notice is only acknowledged once it has gone out" {
+  expect broken_rule("anu", db => acknowledge(edit db, "later", Moment.epoch()))
+    == "a notice is only acknowledged once it has gone out"
+}
+
 test "only the coordinator names someone else" {
   expect broken_rule(each("anu", "coordinator"), db => db.names.put("anu", "Anu")) is none
   expect broken_rule("ravi", db => db.names.put("anu", "Anu"))
@@ -274,6 +307,18 @@ test "only the coordinator sets the temple's clock" {
   expect broken_rule("coordinator", db => db.calendar.zone_name = "Asia/Kolkata") is none
   expect broken_rule("meera", db => db.calendar.zone_name = "Asia/Kolkata")
     == "only the coordinator sets the temple's clock"
+}
+
+test "setting the clock neither brings back a week nor skips one" {
+  // It has just become Monday on UTC, so it's still Sunday in Los Angeles.
+  earliest_week: Week = each(0, this_week, this_week + 1)
+  west = Calendar { zone_name: "America/Los_Angeles", earliest_week }
+  expect broken_rule("coordinator", db => db.calendar = west)
+    == if earliest_week == this_week {
+      none
+    } else {
+      "setting the clock neither brings back a week nor skips one"
+    }
 }
 
 const roster_rule =
