@@ -54,6 +54,10 @@ pub State is saved_state.Stored {
     // `invariants` would refuse a change that broke this. Here it's proved that none does.
     if not tx.skips_proof {
       proved require if before.is_valid() { after.is_valid() }
+
+      // What the rules above are for, in harm.stet's words.
+      proof four_notices_count_as_four(after)
+      proved require if before.is_valid() { not brings_an_ordinary_fourth(before, after) }
     }
 
     // ## Who has to acknowledge a notice

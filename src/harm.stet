@@ -1,0 +1,52 @@
+// The harm that the app is there to prevent, as a volunteer would put it: "I've been asked to
+// acknowledge a fourth notice this week, and the coordinator made no exception." It's stated by the
+// notices themselves, with no count, no index and no duty's week, so it shares no slip with the
+// limit's rule. rules.stet proves it of every change.
+part of state
+
+spec fn brings_an_ordinary_fourth(before: State, after: State) -> Bool {
+  any person_id: Text, week: Week, id: Text {
+    after.has_ordinary(person_id, week, id)
+      and not before.has_ordinary(person_id, week, id)
+      and after.has_three_besides(person_id, week, id)
+      // The prover can't tell that counting has the memory.
+      and after.load(person_id, week) returns _
+  }
+}
+
+spec fn State.has_ordinary(self, person_id: Str, week: Week, notice_id: Str) -> Bool {
+  @notices.row(notice_id)?.status == :required(week)
+    and @duties.row((notice_id, person_id)) is not none
+}
+
+spec fn State.has_any(self, person_id: Str, week: Week, notice_id: Str) -> Bool {
+  @notices.row(notice_id)?.status.week() == week and @duties.row((notice_id, person_id)) is not none
+}
+
+spec fn State.has_three_besides(self, person_id: Str, week: Week, notice_id: Str) -> Bool {
+  any a: Text, b: Text, c: Text { @has_four(person_id, week, notice_id, a, b, c) }
+}
+
+spec fn State.has_four(self, person_id: Str, week: Week, a: Str, b: Str, c: Str, d: Str) -> Bool {
+  all_differ = a != b and a != c and a != d and b != c and b != d and c != d
+  all_differ
+    and @has_any(person_id, week, a)
+    and @has_any(person_id, week, b)
+    and @has_any(person_id, week, c)
+    and @has_any(person_id, week, d)
+}
+
+proof fn four_notices_count_as_four(db: State) {
+  claim every person_id: Text, week: Week, a: Text, b: Text, c: Text, d: Text {
+    if db.is_valid()
+        and db.has_four(person_id, week, a, b, c, d)
+        and db.load(person_id, week) returns load {
+      load >= 4
+    }
+  } by {
+    load_counts_every_duty(db, person_id, week)
+    spec counted = db.duties.rows_with(it => it.load, (person_id, week))
+    spec last_two = counted.without((a, person_id)).without((b, person_id))
+    prove last_two.without((c, person_id)).without((d, person_id)).size() == counted.size() - 4
+  }
+}
