@@ -86,6 +86,9 @@ pub fn team_to_visit(db: State, viewer: Viewer, team_id: Str) -> Team {
 // Returns the teams without repeats, if the viewer may write to every one of them.
 pub fn teams_to_write_to(db: State, viewer: Viewer, asked_for: [Text]) -> List<Text> {
   claim if succeeds { viewer.is_coordinator or db.leads_all(result, viewer.id) }
+  claim if succeeds {
+    every team_id: Text { result.has(team_id) == asked_for.has(team_id) }
+  }
 
   team_ids = Set.of(asked_for).keys()
   for team_id in team_ids { _ = open_team(db, team_id) }

@@ -40,7 +40,8 @@ pub fn full_in(db: State, notice_id: Str, people: [Text], week: Week) -> List<Te
 pub fn first_week_with_room(db: State, notice_id: Str, people: [Text], this_week: Week) -> Week? {
   // Everyone has room in the week that's offered, and somebody has none in each week before it.
   claim if result is some(week) {
-    this_week <= week <= this_week + 26 and has_room_for_all(db, notice_id, people, week)
+    this_week <= week <= min(this_week + 26, last_week_to_schedule(this_week))
+      and has_room_for_all(db, notice_id, people, week)
   }
 
   claim every week: Week {
@@ -57,11 +58,13 @@ pub fn first_week_with_room(db: State, notice_id: Str, people: [Text], this_week
   none
 }
 
-spec fn has_room_for_all(db: State, notice_id: Str, people: [Text], week: Week) -> Bool {
+pub spec fn has_room_for_all(db: State, notice_id: Str, people: [Text], week: Week) -> Bool {
   every person_id in people { other_duties(db, notice_id, person_id, week) < 3 }
 }
 
 pub fn last_week_to_schedule(this_week: Week) -> Week {
+  claim if this_week < 399_000 { result == this_week + 26 }  // That's until the year 9616.
+
   Week.of(this_week + weeks_ahead) else this_week
 }
 
