@@ -86,6 +86,11 @@ pub fn team_to_visit(db: State, viewer: Viewer, team_id: Str) -> Team {
 // Returns the teams without repeats, if the viewer may write to every one of them.
 pub fn teams_to_write_to(db: State, viewer: Viewer, asked_for: [Text]) -> List<Text> {
   claim if succeeds { viewer.is_coordinator or db.leads_all(result, viewer.id) }
+  claim succeeds == every team_id in asked_for {
+    db.teams.row(team_id)?.is_closed == false
+      and (viewer.is_coordinator or db.leads(team_id, viewer.id))
+  }
+
   claim if succeeds {
     every team_id: Text { result.has(team_id) == asked_for.has(team_id) }
   }

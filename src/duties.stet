@@ -7,13 +7,22 @@ import ./state { State }
 // Asks each of `people` to acknowledge a notice. It returns false as soon as it comes to someone
 // who is full, and the caller then has to fail, so that the notice goes to everyone or to nobody.
 pub fn give_to_all(edit db: State, notice_id: Str, people: [Text], week: Week) -> Bool {
+  proved require people.all_distinct(person_id => person_id)
   claim stays_within_limit(old db, db) and only_gives(old db, db, notice_id, people, week)
   claim if result {
     every person_id in people { db.duties.has((notice_id, person_id)) }
   }
 
+  claim if not result {
+    any person_id in people { (old db).duty_count(person_id, week) >= 3 }
+  }
+
   for done, person_id in people {
     invariant stays_within_limit(old db, db) and only_gives(old db, db, notice_id, people, week)
+    invariant every later in people[done..] {
+      db.duty_count(later, week) == (old db).duty_count(later, week)
+    }
+
     invariant every earlier in people[..done] { db.duties.has((notice_id, earlier)) }
 
     if not give_if_room(edit db, notice_id, person_id, week) { return false }

@@ -9,7 +9,7 @@ import ./access { Viewer }
 import ./account
 import ./duties
 import ./letters
-import ./notice { Answer, Appeal, Notice, Remark }
+import ./notice { Answer, Appeal, DutyKey, Notice, Remark }
 import ./outlook
 import ./outlook { FullPerson }
 import ./room
@@ -64,6 +64,19 @@ fn request(db: State, viewer: Viewer, id: Str, notice: Notice) -> Request {
 }
 
 export mutation grant(edit db: State, edit tx: Tx, seen: Seen<Request>, note: Remark) {
+  // It takes nobody past three whose name wasn't among the full on the coordinator's screen.
+  claim if succeeds and (old db).is_valid() {
+    every key: DutyKey {
+      if db.duties.row(key) is some(duty)
+          and (old db).duties.row(key) is none
+          and (old db).duty_count(key.1, duty.week) >= 3 {
+        key.0 == seen.value.id
+          and duty.week == seen.value.week
+          and any person in seen.value.full { person.id == key.1 }
+      }
+    }
+  }
+
   (viewer, id) = (access.actor(db, tx), seen.value.id)
   notice = with_answer(db, viewer, seen, note)
   db.notices.put(id, Notice { ..notice, status: :granted(viewer.this_week) })

@@ -11,6 +11,7 @@ import ./account
 import ./duties
 import ./letters
 import ./notice { Appeal, Body, Notice, Remark, Status, TeamIds, Title, Words }
+import ./roles
 import ./room
 import ./state { State }
 
@@ -28,6 +29,23 @@ pub data Posting {
 
 // Returns the notice's id.
 export mutation post(edit db: State, edit tx: Tx, posting: Posting) -> Text {
+  // A server that refused everything would keep every rule, so this says what it has to accept.
+  claim if may_be_posted(old db, posting, old tx) { succeeds }
+
+  // What's saved is what was asked for.
+  claim if succeeds {
+    db.notices.row(result) is some(notice)
+      and notice.words == Private(tx.user_id, Words { title: posting.title, body: posting.body })
+      and (every team_id: Text {
+        notice.team_ids.has(team_id) == posting.team_ids.has(team_id)
+      })
+      and notice.status == match posting.kind {
+        :required => Status.required(posting.week)
+        :optional => :optional(posting.week)
+        :exception => :awaiting
+      }
+  }
+
   id = tx.new_id()
   save(edit db, access.actor(db, tx), id, posting, tx.now)
   id
@@ -97,4 +115,26 @@ fn some_of(names: [Text]) -> Text {
     [first, ..] => "{first} and {names.size - 1} others"
     [] => "someone"
   }
+}
+
+// ## For the proofs
+
+// Whether this is a required notice for which everyone has room, or an optional one, for a week
+// that can be scheduled, from someone who may write to all of its teams.
+spec fn may_be_posted(db: State, posting: Posting, tx: Tx) -> Bool {
+  this_week = db.calendar.week_at(tx.now)
+  may_write = every team_id in posting.team_ids {
+    db.teams.row(team_id)?.is_closed == false
+      and (roles.is_coordinator(tx.role) or db.leads(team_id, tx.user_id))
+  }
+
+  all_have_room = every person_id: Text {
+    if person_id != tx.user_id and db.serves_on_any(posting.team_ids, person_id) {
+      db.duty_count(person_id, posting.week) < 3
+    }
+  }
+
+  may_write
+    and this_week <= posting.week <= room.last_week_to_schedule(this_week)
+    and (posting.kind is :optional or (posting.kind is :required and all_have_room))
 }

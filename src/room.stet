@@ -13,6 +13,8 @@ pub fn audience(db: State, team_ids: [Text], author_id: Str) -> List<Text> {
     if person_id != author_id and db.serves_on_any(team_ids, person_id) { result.has(person_id) }
   }
 
+  claim result.all_distinct(person_id => person_id)
+
   people = Set.of(team_ids.flat_map(team_id => db.people_on(team_id))).keys()
   people.filter(person_id => person_id != author_id)
 }
