@@ -17,11 +17,19 @@ pub check Viewer {
 
 // The viewer of a query.
 pub fn viewer(db: State, user: User, now: Moment) -> Viewer {
+  claim result.id == user.id and result.is_coordinator == roles.is_coordinator(user.role)
+  claim result.this_week == db.calendar.week_at(now)
+
   viewer_with(db, user.id, user.role, now)
 }
 
 // The viewer of a mutation. It's made from the same facts that `State.rules` judges by.
-pub fn actor(db: State, tx: Tx) -> Viewer { viewer_with(db, tx.user_id, tx.role, tx.now) }
+pub fn actor(db: State, tx: Tx) -> Viewer {
+  claim result.id == tx.user_id and result.is_coordinator == roles.is_coordinator(tx.role)
+  claim result.this_week == db.calendar.week_at(tx.now)
+
+  viewer_with(db, tx.user_id, tx.role, tx.now)
+}
 
 fn viewer_with(db: State, id: Str, rank: Int, now: Moment) -> Viewer {
   Viewer { id, is_coordinator: roles.is_coordinator(rank), this_week: db.calendar.week_at(now) }
@@ -126,6 +134,9 @@ pub fn is_on_board(db: State, viewer: Viewer, id: Str, notice: Notice) -> Bool {
 
 // Returns none if the viewer may not read this notice. There's no other way to its words.
 pub fn words(db: State, viewer: Viewer, id: Str, notice: Notice) -> Words? {
+  // Otherwise a caller could pass it under another's id, or with teams of its own choosing.
+  proved require db.notices.row(id) == notice
+
   // Someone who has nothing to do with a notice can't read it.
   claim if result is not none and not viewer.is_coordinator {
     db.duties.has((id, viewer.id)) or db.serves_on_any(notice.team_ids, viewer.id)
@@ -137,12 +148,20 @@ pub fn words(db: State, viewer: Viewer, id: Str, notice: Notice) -> Words? {
       or any team_id in notice.team_ids { db.leads(team_id, viewer.id) }
   }
 
+  // A request that's waiting, or was declined, is only for those who could have made it.
+  claim if result is not none
+      and not viewer.is_coordinator
+      and notice.status is :awaiting | :declined {
+    db.leads_all(notice.team_ids, viewer.id)
+  }
+
   if not may_follow(db, viewer, notice) and not is_on_board(db, viewer, id, notice) { return none }
   notice.words.read(private_rows.read_as(notice.words.owner))
 }
 
 // Returns none if the notice has no request for an exception, or the viewer may not read it.
 pub fn appeal(db: State, viewer: Viewer, notice: Notice) -> Appeal? {
+  proved require any id: Text { db.notices.row(id) == notice }
   claim if result is not none and not viewer.is_coordinator {
     every team_id in notice.team_ids { db.places.row((team_id, viewer.id)) == :leader }
   }

@@ -6,6 +6,7 @@ import ./access
 import ./access { Viewer }
 import ./account
 import ./notice { Duty, Notice }
+import ./room
 import ./state { State }
 
 // What a notice asks of the viewer.
@@ -38,6 +39,12 @@ pub data Board {
 
 // A later week than this one shows this one, since scheduled notices aren't out yet.
 export query mine(user: User, db: State, now: Now, asked_week: Week?) -> Board {
+  // The count is the one that the limit goes by.
+  claim succeeds and room.is_count_of(result.load, db.duty_count(user.id, result.week))
+  claim if succeeds and db.is_valid() {
+    lists_the_waiting(result.waiting, db, user.id, db.calendar.week_at(now))
+  }
+
   viewer = access.viewer(db, user, now)
   week = min(asked_week else viewer.this_week, viewer.this_week)
   var board = Board {
@@ -63,16 +70,37 @@ export query mine(user: User, db: State, now: Now, asked_week: Week?) -> Board {
 
 // The urgent ones come first, and then the oldest.
 pub fn waiting_for(db: State, viewer: Viewer) -> List<Card> {
-  db.duties
-    .all_with_key(it => it.unanswered, viewer.id)
-    .keys()
-    .filter_map(key => card(db, viewer, key.0))
+  claim if db.is_valid() { lists_the_waiting(result, db, viewer.id, viewer.this_week) }
+
+  keys = db.duties.all_with_key(it => it.unanswered, viewer.id).keys()
+  prove every id: Text {
+    if is_waiting(db, id, viewer.id, viewer.this_week) { keys.has((id, viewer.id)) }
+  }
+
+  cards = keys.filter_map(key => card(db, viewer, key.0))
+  prove if db.is_valid() {
+    every key in keys {
+      if is_waiting(db, key.0, viewer.id, viewer.this_week) {
+        any shown in cards { shown.id == key.0 and shown.asked is :waiting }
+      }
+    }
+  }
+
+  cards
     .filter(shown => shown.asked is :waiting)
     .sorted_by(shown => (not shown.is_urgent, shown.week))
 }
 
 // Returns none unless the notice is on the viewer's board.
 fn card(db: State, viewer: Viewer, id: Str) -> Card? {
+  claim if result is some(shown) {
+    shown.id == id and db.notices.row(id)?.status.week() == shown.week
+  }
+
+  claim if db.is_valid() {
+    (result?.asked is some(:waiting)) == is_waiting(db, id, viewer.id, viewer.this_week)
+  }
+
   notice = try db.notices.get(id)
   if not access.is_on_board(db, viewer, id, notice) { return none }
   words = try access.words(db, viewer, id, notice)
@@ -111,4 +139,32 @@ export mutation acknowledge(edit db: State, edit tx: Tx, id: Text) {
   }
 
   db.duties.put((id, viewer.id), Duty { ..duty, acknowledged_at: tx.now })
+}
+
+// ## For the proofs
+
+// Whether `cards` has each notice that's waiting for this person, under the week that it counts in,
+// and no other.
+spec fn lists_the_waiting(cards: [Card], db: State, person_id: Str, this_week: Week) -> Bool {
+  all_are_waiting = every shown in cards {
+    is_waiting(db, shown.id, person_id, this_week)
+      and db.duties.row((shown.id, person_id))?.week == shown.week
+  }
+
+  none_missed = every id: Text {
+    if is_waiting(db, id, person_id, this_week) {
+      any shown in cards { shown.id == id }
+    }
+  }
+
+  all_are_waiting and none_missed
+}
+
+spec fn is_waiting(db: State, id: Str, person_id: Str, this_week: Week) -> Bool {
+  db.duties.row((id, person_id)) is some(duty)
+    and duty.week <= this_week
+    and duty.acknowledged_at is none
+    and db.notices.row(id) is some(notice)
+    and not notice.is_withdrawn
+    and notice.author_id != person_id
 }

@@ -48,6 +48,8 @@ export query list(user: User, db: State, now: Now) -> Requests {
 
 // An urgent notice goes out in the week that it's granted, however long it has waited.
 fn request(db: State, viewer: Viewer, id: Str, notice: Notice) -> Request {
+  proved require db.notices.row(id) == notice
+
   words = access.words(db, viewer, id, notice) else fail calls.not_found()
   people = room.audience(db, notice.team_ids, notice.author_id)
   Request {
