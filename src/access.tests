@@ -6,10 +6,13 @@ import ./account { joined, signed_in }
 import ./exceptions { first_request }
 import ./main { play }
 import ./outlook { with_anu_full }
-import ./people { invited }
-import ./temple { add_team, first_week, person, required, small_temple, urgent }
+import ./board
+import ./people
+import ./posting { Posting }
+import ./temple { add_team, fill, first_week, person, required, small_temple, urgent }
 import ./revising { Withdrawal }
 import ./roster
+import ./tracking
 
 // This fails if a user can see or change what's another's, or use what's only for the coordinator.
 // It finds each export by itself. What the app is meant to share is listed here.
@@ -32,13 +35,25 @@ test "each route keeps users apart" with scenarios {
 test "only the coordinator can tell what a member's email address is" with scenarios {
   set_time_limit(5m)
   two_worlds.run(play, worlds => {
-    (coordinator, (bo, _)) = (signed_in("coordinator"), invited("bo"))
+    (coordinator, leader) = (signed_in("coordinator"), person("bo"))
+    (bo, team) = (leader.client, add_team("Kitchen", leader, []))
     _ = worlds.secretly_either(
       owner: coordinator,
       outsiders: [bo, anonymous()],
       () => coordinator.post_call(Server.people.invite("Ann", "ann@example.com", :volunteer)),
       () => coordinator.post_call(Server.people.invite("Ann", "amy@example.com", :volunteer)),
     )
+
+    // The test can't make up these calls by itself.
+    ann = coordinator.send(Server.people.list()).first_where(it => it.name == "Ann")?.id else never
+    bo.send(Server.roster.add(team, [ann]))
+    for _ in 0..3 { _ = bo.send(required([team], "Aprons")) }
+    _ = bo.post_call(required([team], "A fourth, whose refusal names Ann"))
+    _ = bo.send(urgent([team], "Gas leak"))
+    request = Seen.of(coordinator.send(Server.exceptions.list()).waiting[0])
+    _ = bo.post_call(Server.exceptions.grant(request, ""))
+    _ = bo.post_call(Server.exceptions.decline(request, ""))
+    _ = bo.post_call(Server.roster.set_leader(team, ann, true))
   })
 }
 
@@ -81,6 +96,96 @@ test "the reason for an exception is hidden from its readers, and from the leade
       () => office.post_call(urgent(both, "Rota", "Devi is unwell.")),
     )
     office.send(Server.exceptions.grant(first_request(temple), ""))
+  })
+}
+
+test "a request is hidden from the volunteers that it's for, and so is its answer" with scenarios {
+  set_time_limit(5m)
+  two_worlds.run(play, worlds => {
+    temple = with_anu_full()
+    (meera, office) = (temple.meera.client, temple.office.client)
+    outsiders = [temple.anu.client, temple.ravi.client]
+    _ = worlds.secretly_either(
+      owner: meera,
+      outsiders: outsiders,
+      () => meera.post_call(urgent([temple.kitchen], "Aprons")),
+      () => meera.post_call(urgent([temple.kitchen], "Knives")),
+    )
+
+    request = first_request(temple)
+    _ = worlds.secretly(
+      owner: office,
+      outsiders: outsiders,
+      () => office.post_call(Server.exceptions.decline(request, "It can wait.")),
+    )
+  })
+}
+
+test "volunteers can't read a withdrawn notice's message" with scenarios {
+  set_time_limit(5m)
+  two_worlds.run(play, worlds => {
+    temple = small_temple()
+    meera = temple.meera.client
+    aprons = Posting {
+      team_ids: [temple.kitchen],
+      title: "Aprons",
+      kind: :required,
+      week: first_week,
+    }
+
+    _ = worlds.secretly_either(
+      owner: meera,
+      outsiders: [temple.anu.client],
+      () => meera.post_call(Server.posting.post(Posting { ..aprons, body: "Bring one." })),
+      () => meera.post_call(Server.posting.post(Posting { ..aprons, body: "Bring two." })),
+    )
+
+    id = meera.send(Server.tracking.list(none)).notices[0].id
+    meera.send(Server.revising.withdraw(Seen.of(Withdrawal { id, title: "Aprons", stage: :out })))
+  })
+}
+
+// Ravi may add Bala to his own team, and is then one of his leaders. NOTES.md asks about that.
+test "only my own leaders can tell whether I've acknowledged a notice" with scenarios {
+  set_time_limit(5m)
+  two_worlds.run(
+    play,
+    worlds => {
+      temple = small_temple()
+      id = temple.office.client.send(required([temple.kitchen, temple.garlands], "Fire drill"))
+      _ = worlds.secretly(
+        owner: temple.meera.client,
+        outsiders: [temple.ravi.client, temple.anu.client],
+        () => temple.bala.client.post_call(Server.board.acknowledge(id)),
+      )
+    },
+    except: ["POST /_calls/roster/add"],
+  )
+}
+
+test "a volunteer can't tell how full a teammate's week is" with scenarios {
+  set_time_limit(5m)
+  two_worlds.run(play, worlds => {
+    temple = small_temple()
+    fill(temple.ravi, [temple.garlands], 2)
+    _ = worlds.secretly(
+      owner: temple.ravi.client,
+      outsiders: [temple.bala.client],
+      () => temple.ravi.client.post_call(required([temple.garlands], "Anu's third")),
+    )
+  })
+}
+
+test "a volunteer can't tell who is on another team" with scenarios {
+  set_time_limit(5m)
+  two_worlds.run(play, worlds => {
+    temple = small_temple()
+    newcomer = person("Gita")
+    _ = worlds.secretly(
+      owner: temple.ravi.client,
+      outsiders: [temple.bala.client, newcomer.client],
+      () => temple.ravi.client.post_call(Server.roster.add(temple.garlands, [temple.meera.id])),
+    )
   })
 }
 
