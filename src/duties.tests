@@ -1,10 +1,13 @@
 // Plays generated weeks at the temple, on the real server and on a plain model of the brief.
-import calls { Seen }
+import calls { Edit, Seen }
 import random
 import server/scenarios { wait }
+import ../share/weeks { Week }
 import ./board
 import ./exceptions { first_request }
 import ./main { play }
+import ./outlook
+import ./posting { Kind, Posting }
 import ./revising { Withdrawal }
 import ./roster
 import ./temple { Person, Temple, first_week, required, small_temple, urgent }
@@ -16,20 +19,24 @@ type Volunteer = anu | bala | devi
 type Step =
   | post(to: Audience, weeks_ahead: Int)
   | grant(to: Audience)
+  | revise(which: Int, to: Audience, weeks_ahead: Int, is_optional: Bool)
   | withdraw(which: Int)
+  | acknowledge(who: Volunteer, which: Int)
   | join_or_leave(who: Volunteer, is_kitchen: Bool)
   | next_week
 
 // Drawn lists are mostly short, and it takes many steps to fill a week, so these come from a seed.
 fn steps_from(seed: u64) -> List<Step> {
   var rng = random.new(seed), steps = List<Step>()
-  for _ in 0..60 {
+  for _ in 0..80 {
     to = Audience.all[rng.below(3)]
-    steps.push(match rng.below(20) {
+    steps.push(match rng.below(26) {
       0..=9 => :post(to, rng.below(2))
       10..=11 => :grant(to)
       12..=14 => :withdraw(rng.below(100))
       15..=18 => :join_or_leave(Volunteer.all[rng.below(3)], rng.below(2) == 0)
+      19..=22 => :revise(rng.below(100), to, rng.below(3), rng.below(4) == 0)
+      23..=24 => :acknowledge(Volunteer.all[rng.below(3)], rng.below(100))
       else => :next_week
     })
   }
@@ -37,8 +44,17 @@ fn steps_from(seed: u64) -> List<Step> {
   steps
 }
 
-// `people` are those who have to acknowledge it.
-data Posted { id: Text, teams: List<Text>, author: Text, week: Int, people: Set<Text> }
+// `people` are those who have to acknowledge it, and `done` those who have.
+data Posted {
+  id: Text,
+  teams: List<Text>,
+  author: Text,
+  week: Int,
+  people: Set<Text>,
+  done: Set<Text> = Set(),
+  is_optional: Bool = false,
+  is_withdrawn: Bool = false,
+}
 
 // `places` has each team's id with each of its people's.
 data Model { this_week: Int = first_week, places: Set<(Text, Text)>, posted: List<Posted> = [] }
@@ -59,9 +75,28 @@ fn sender(temple: Temple, to: Audience) -> (Person, List<Text>) {
   }
 }
 
+fn volunteer(temple: Temple, who: Volunteer) -> Person {
+  [temple.anu, temple.bala, temple.devi][Int(who)]
+}
+
+// Compares the form's first four weeks with the model, which mustn't have the notice being changed.
+fn Model.check_outlook(self, author: Person, teams: List<Text>, changing: Text?) {
+  shown = author.client.send(Server.outlook.for_teams(teams, changing))
+  people = @reach(teams, author.id).keys().sorted()
+  var first_with_room: Int? = none
+  for ahead in reverse 0..4 {
+    full = people.map(id => (id, @load(id, @this_week + ahead))).filter(it => it.1 >= 3)
+    expect shown.weeks[ahead].full.map(it => (it.id, it.load)).sorted() == full
+    if full.is_empty() { first_with_room = @this_week + ahead }
+  }
+
+  expect shown.people == people.size and shown.first_with_room == first_with_room
+}
+
 // An ordinary notice is accepted exactly when everyone has room, and an exception when they don't.
 fn Model.post(edit self, temple: Temple, to: Audience, week: Int, is_urgent: Bool) {
   (author, teams) = sender(temple, to)
+  @check_outlook(author, teams, none)
   people = @reach(teams, author.id)
   should_work = people.keys().all(id => @load(id, week) < 3) != is_urgent
   posting = if is_urgent { urgent(teams, "Notice") } else { required(teams, "Notice", week) }
@@ -78,13 +113,63 @@ fn Model.post(edit self, temple: Temple, to: Audience, week: Int, is_urgent: Boo
   @posted.push(Posted { id, teams, author: author.id, week, people })
 }
 
+// The coordinator gives a scheduled notice other teams, another week or another kind.
+fn Model.revise(
+  edit self,
+  temple: Temple,
+  which: Int,
+  to: Audience,
+  week: Week,
+  is_optional: Bool,
+) {
+  scheduled = @posted.filter(it => it.week > @this_week)
+  if scheduled.is_empty() { return }
+  (id, office, teams) = (scheduled[which % scheduled.size].id, temple.office, sender(temple, to).1)
+  without_it = Model { ..self, posted: @posted.filter(it => it.id != id) }
+  without_it.check_outlook(office, teams, id)
+
+  was = office.client.send(Server.revising.as_posted(id))
+  kind: Kind = if is_optional { :optional } else { :required }
+  revising =
+    Server.revising.revise(id, Edit.of(was, Posting { ..was, team_ids: teams, week, kind }))
+  people = if is_optional { Set<Text>() } else { @reach(teams, office.id) }
+  if people.keys().any(person_id => without_it.load(person_id, week) >= 3) {
+    expect office.client.send(revising) fails e and e.code == "no_room"
+    return
+  }
+
+  _ = office.client.send(revising)
+  @posted = without_it.posted + [Posted { id, teams, author: office.id, week, people, is_optional }]
+
+  // A newcomer is given them in the order that they were first posted.
+  @posted.sort_by(it => it.id)
+}
+
+fn Model.acknowledge(edit self, someone: Person, which: Int) {
+  if @posted.is_empty() { return }
+  edit notice = @posted[which % @posted.size]
+  acknowledging = Server.board.acknowledge(notice.id)
+  if notice.week > @this_week or not notice.people.has(someone.id) {
+    expect someone.client.send(acknowledging) fails e and e.kind is :not_found
+  } else if notice.is_withdrawn and not notice.done.has(someone.id) {
+    expect someone.client.send(acknowledging) fails e and e.kind is :invalid
+  } else {
+    someone.client.send(acknowledging)
+    notice.done.add(someone.id)
+  }
+}
+
 fn Model.withdraw(edit self, temple: Temple, which: Int) {
   if @posted.is_empty() { return }
   position = which % @posted.size
   shown = temple.office.client.send(Server.tracking.one(@posted[position].id)).summary
   seen = Seen.of(Withdrawal { id: shown.id, title: shown.title, stage: shown.stage })
   temple.office.client.send(Server.revising.withdraw(seen))
-  if @posted[position].week > @this_week { _ = @posted.remove(position) }
+  if @posted[position].week > @this_week {
+    _ = @posted.remove(position)
+  } else {
+    @posted[position].is_withdrawn = true
+  }
 }
 
 fn Model.join(edit self, temple: Temple, team: Str, who: Str) {
@@ -92,6 +177,7 @@ fn Model.join(edit self, temple: Temple, team: Str, who: Str) {
   @places.add((team, who))
   for i in 0..@posted.size {
     notice = copy @posted[i]
+    if notice.is_optional { continue }
     if notice.week > @this_week and notice.teams.has(team) and @load(who, notice.week) < 3 {
       @posted[i].people.add(who)
     }
@@ -113,9 +199,12 @@ fn Model.apply(edit self, temple: Temple, step: Step) {
   match step {
     :post(to, ahead) => @post(temple, to, @this_week + ahead, false)
     :grant(to) => @post(temple, to, @this_week, true)
+    :revise(which, to, ahead, is_optional) =>
+      @revise(temple, which, to, @this_week + ahead, is_optional)
     :withdraw(which) => @withdraw(temple, which)
+    :acknowledge(who, which) => @acknowledge(volunteer(temple, who), which)
     :join_or_leave(who, is_kitchen) => {
-      id = [temple.anu.id, temple.bala.id, temple.devi.id][Int(who)]
+      id = volunteer(temple, who).id
       team = if is_kitchen { temple.kitchen } else { temple.garlands }
       if @places.has((team, id)) { @leave(temple, team, id) } else { @join(temple, team, id) }
     }
@@ -136,6 +225,15 @@ fn Model.check_board(self, someone: Person) {
   expected = @posted.filter(it => it.week == @this_week and it.people.has(someone.id))
   expect cards.map(card => card.id).sorted() == expected.map(it => it.id).sorted()
   expect board.load == expected.size
+
+  waiting = @posted.filter(it => {
+    it.week <= @this_week
+      and it.people.has(someone.id)
+      and not it.done.has(someone.id)
+      and not it.is_withdrawn
+  })
+
+  expect board.waiting.map(card => card.id).sorted() == waiting.map(it => it.id).sorted()
 }
 
 test "everyone's board matches a plain model, and has at most three ordinary notices" (seed: u64)
