@@ -1,8 +1,12 @@
+import calls { Edit }
+import tasks
 import test_tabs { css }
 import server/scenarios { TestClient, wait }
 import ./board
 import ./main { play }
 import ./people
+import ./posting { Posting }
+import ./revising
 import ./teams
 import ./temple { Person, fill, first_week, person, required, small_temple }
 import ./tracking
@@ -108,6 +112,32 @@ test "joining a team never takes someone past three, even if the coordinator add
     wait(7 * 24h)
     expect titles_waiting_for(temple.devi) == ["Notice 1", "Notice 2", "Pots"]
     expect temple.devi.client.send(Server.board.mine(none)).optional.map(it => it.title) == ["Pans"]
+  })
+}
+
+test "a last place goes to one notice, when joining, posting and moving a notice all race for it" {
+  play(() => {
+    temple = small_temple()
+    (meera, ravi, next_week) = (temple.meera.client, temple.ravi.client, first_week + 1)
+    ravi.send(Server.roster.remove(temple.garlands, temple.anu.id))
+    fill(temple.ravi, [temple.garlands], 2, next_week)
+    _ = meera.send(required([temple.kitchen], "Pots", next_week))
+    later = ravi.send(required([temple.garlands], "Jasmine", next_week + 1))
+    was = ravi.send(Server.revising.as_posted(later))
+    moving = Server.revising.revise(later, Edit.of(was, Posting { ..was, week: next_week }))
+    simulate(only: [], () => {
+      replies = tasks.map_index(3, i => match i {
+        0 => meera.post_call(Server.roster.add(temple.kitchen, [temple.devi.id]))
+        1 => ravi.post_call(required([temple.garlands], "Roses", next_week))
+        else => ravi.post_call(moving)
+      })
+
+      accepted = replies.map(reply => reply.status() == 200)
+      expect accepted[0] and not (accepted[1] and accepted[2])
+      third = if accepted[1] { "Roses" } else if accepted[2] { "Jasmine" } else { "Pots" }
+      wait(7 * 24h)
+      expect titles_waiting_for(temple.devi) == ["Notice 1", "Notice 2", third]
+    })
   })
 }
 
