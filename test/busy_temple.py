@@ -125,6 +125,12 @@ def main():
     timed(office, "people/list")
     timed(leaders[0][0], "teams/one", id=leaders[0][1])
 
+    # The rules look at every scheduled notice for each person who joins, so this is their longest job.
+    everyone = [person["id"] for person in call(office, "people/list")]
+    timed(office, "roster/add", team_id=leaders[0][1], person_ids=everyone)
+    outlook = call(office, "outlook/for_teams", team_ids=[leaders[0][1]], changing=None)
+    assert max(person["load"] for week in outlook["weeks"] for person in week["full"]) == 3
+
 
 settings = {"ADMIN_EMAIL": "office@example.com", "ADMIN_PASSWORD": PASSWORD, "SMTP": "log"}
 with open("log", "w") as log:
