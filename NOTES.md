@@ -13,19 +13,25 @@ The brief is silent on these. Each says what the app does for now.
 4. **Is there just one coordinator?** The first can appoint others, as cover. Each has the same powers.
 5. **Does an exception use up one of the three?** Yes, for those who had room, since it's still a
    required notice.
+6. **May a leader add someone who hasn't asked to join?** Yes, anyone with an account. The leader then
+   sees that person's weekly counts, and whether they acknowledged the team's earlier notices, and
+   can use up their week. The person can leave again.
 
 ## Rules that always hold
 1. Only the coordinator can take anyone past three required notices in a week, even when two
-   leaders post at once. The coordinator can only do it by granting an exception, and never by accident.
+   leaders post at once. The coordinator can only do it by granting an exception, and never by accident:
+   an exception covers only the people who were shown as full when it was granted.
 2. A notice counts once for a person, however many of its teams they're on.
 3. Once a notice has gone out to someone, it counts toward their week for good.
 4. Nobody is given a notice in a week that has ended, and a notice counts in the week that it goes out.
 5. A notice that has gone out is never rewritten, so what I acknowledged is what it still says.
-6. Only I can acknowledge my notices, and nobody can undo that.
+6. Only I can acknowledge my notices, once they've gone out, and nobody can undo that.
 7. Only someone who leads all of a notice's teams, or the coordinator, can post, change or withdraw it.
 8. Only the coordinator answers a request for an exception.
 9. Only the coordinator sets up teams, chooses their leaders and sets the temple's clock.
 10. Only a team's leader or the coordinator can put someone on it.
+11. A required notice goes to everyone on its teams but its author, or to nobody. Nobody else is given
+    it, and nobody is let off it while it's still for them.
 
 | Who | May see | May do |
 |-|-|-|
@@ -39,7 +45,7 @@ The reason for an exception, and the answer, are only for the coordinator and th
 the notice's teams.
 
 ## Other rules that people will notice
-- A required notice goes to everyone on its teams or to nobody. One full person holds it up.
+- One full person holds up a required notice for everyone.
 - A notice's author isn't asked to acknowledge it, and it isn't one of their three.
 - A notice can be scheduled up to 26 weeks ahead. It takes its room at once, and appears on its Monday at midnight.
 - An unacknowledged notice stays on the board in later weeks, but counts only in its own.

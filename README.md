@@ -24,40 +24,77 @@ one person's obligation to acknowledge one notice, and is what the limit counts.
 site/src/.
 
 ## What's proved
-These hold for every mutation and job. They're also checked on every change as the server runs, and
-changes are saved one at a time, so two leaders can't both take someone's last place.
+**These hold for every mutation and job,** including any that's added later (src/rules.stet). They're
+also checked on every change as the server runs, and changes are saved one at a time, so two leaders
+can't both take someone's last place.
 
-- Nobody is given a fourth required notice in a week, except by the coordinator, for a notice whose
-  exception was granted.
+- Nobody is given a fourth required notice in a week, except by the coordinator, in the very change
+  that grants a waiting request for that notice. src/harm.stet proves it again from the volunteer's
+  side, by the notices and not by the count.
 - A notice counts once for each person. (That's by construction: a duty's key is the notice and the person.)
+- Every duty is for a required notice, and counts in the week that the notice goes out, even if only
+  the notice is changed. A new release also checks that of all the saved rows before it starts.
 - A notice that has gone out to someone counts for good. Nobody is given one in a week that has
-  ended, or in any week but the notice's own.
+  ended, or one that had already gone out.
+- A required notice that's posted, changed or granted is given to everyone on its teams but its
+  author. Nobody else is ever given it, and nobody is let off it while it's still for them.
+- Someone who joins a team is given its scheduled notices as far as they have room. Someone who
+  leaves is let off those that aren't for another of their teams.
 - A notice that has gone out can be withdrawn, and can't otherwise be changed.
-- Only I can acknowledge my notices, and once they've gone out nobody can undo that.
-- Only the coordinator, or a leader of all its teams, posts or changes a notice.
-- Only the coordinator answers requests, sets up teams, appoints leaders and sets the clock. Only
-  they or a team's leader can put someone on it.
+- Only I can acknowledge my notices, only once they've gone out, and nobody can undo that.
+- Only the coordinator, or a leader of all its teams, posts or changes a notice. It's in the name of
+  whoever worded it.
+- Only the coordinator grants or declines a request, and one that's granted goes out that week.
+- Only the coordinator sets up teams, appoints leaders and sets the clock. Only they or a team's
+  leader can put someone on it. Setting the clock never brings back a week that has ended.
 
-These are proved of the functions that decide. That each query and mutation passes them the right
-things is only tested.
+**These are proved of one query or mutation each,** up to the reply that it returns. What the page
+draws from that reply is only tested.
 
-- A notice is for everyone on its teams but its author, and a required one that's accepted is given to them all.
-- The first week with room is the earliest one in which each of those people has fewer than three
-  others. Leaving out the notice that's being changed is only tested.
-- A notice's words open only for the coordinator, people on its teams and people who were given
-  it, and before it has gone out, only for the coordinator and its teams' leaders. The reason for an
-  exception opens only for the coordinator and leaders of all its teams. No other code can open either.
+- Before posting, a leader is shown just the people who are full in each week, with their true
+  counts, leaving out the notice that's being changed. The week that's offered is the first in which
+  nobody is full (src/outlook.stet).
+- A new required notice is accepted whenever everyone has room, and an optional one regardless, if
+  its week can be scheduled, its teams are open and the caller may write to them. A new notice is
+  saved with the words, teams, kind and week that were sent (src/posting.stet).
+- Granting a request takes nobody past three who wasn't listed as full on the request that the
+  coordinator's page sent back (src/exceptions.stet).
+- My board asks me to acknowledge just the notices that have gone out to me, and that I haven't
+  acknowledged and aren't withdrawn. Its count is the one that the limit uses (src/board.stet).
 
-The proofs take the store's and the sign-in library's word. They share a few small helpers with the
-code, which are only tested: which week it is, whether a notice has gone out, and who is on a team,
-leads it or is a coordinator.
+**These are proved of the only two functions that can open** a notice's words, or the reason and
+answer for an exception (src/access.stet). Every caller is proved to pass a notice as it's saved. That
+it passes the real user and time, and sends what it has read to nobody else, is only tested.
+
+- A notice's words open only for the coordinator, people on its teams and people who were given it.
+  Before it has gone out, they open only for the coordinator and its teams' leaders.
+- A request that's waiting or declined, and the reason and answer for any request, open only for the
+  coordinator and leaders of all its teams.
+
+**Where the proofs stop.** The helpers that the claims share with the code each have a claim of their
+own: the counts, which week it is, whether a notice has gone out, and who is on a team, leads it or is
+a coordinator. The proofs take the word of the store, of the sign-in library on who is calling and
+their role, and of the time zone library. They say nothing of a call that panics. They trust the
+server's clock: if that were put back across a Monday's midnight, the new week's notices would count
+as scheduled again, and could be changed.
+
+## What's only checked as it runs
+- That only the coordinator changes someone else's name.
 
 ## What's only tested
-- That a notice is accepted whenever everyone has room, and what joining, leaving and withdrawing do
-  to someone's week. src/duties.tests compares generated weeks with a plain model.
-- Who sees rosters, counts and acknowledgments, and that no reply gives away hidden words (src/access.tests).
-- Everything on the page, the email, stale screens, lost replies, crashes and restarts.
-- Twelve leaders posting at once to 300 volunteers, on the built server (test/busy_temple.py).
+- That changing, withdrawing, acknowledging, joining and leaving are accepted when they should be, and
+  that withdrawing a scheduled notice gives its room back. src/duties.tests compares generated weeks
+  with a plain model.
+- That a request for an exception is accepted just when someone is full, and that only the
+  coordinator writes the note on an answer, gives roles and disables accounts.
+- That no reply gives away hidden words, a withdrawn message, an email address, or someone's count,
+  acknowledgments or teams. src/access.tests plays scenes twice, with a different secret, and compares
+  all that outsiders are sent.
+- That each rule refuses a change that breaks it (src/rules.tests), and that no time zone's change of
+  clocks before 2040 brings back a week.
+- The rest of the board, everything on the page, the email, stale screens, lost replies, crashes and restarts.
+- Races for someone's last place, in a few simulated orders, and twelve leaders posting at once to 300
+  volunteers on the built server (test/busy_temple.py).
 
 ## Stet's parts
 The page uses Stet's look, data_table, combobox, dialog, menus, toasts, avatar, relative_time and

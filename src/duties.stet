@@ -37,7 +37,7 @@ fn give_if_room(edit db: State, notice_id: Str, person_id: Str, week: Week) -> B
   true
 }
 
-// For an exception. `State.rules` refuses this unless the coordinator has granted one.
+// For an exception. `State.rules` refuses this unless the coordinator is granting one.
 pub fn give_regardless(edit db: State, notice_id: Str, people: [Text], week: Week) {
   claim only_gives(old db, db, notice_id, people, week)
   claim every person_id in people { db.duties.has((notice_id, person_id)) }

@@ -9,7 +9,7 @@ spec fn brings_an_ordinary_fourth(before: State, after: State) -> Bool {
     after.has_ordinary(person_id, week, id)
       and not before.has_ordinary(person_id, week, id)
       and after.has_three_besides(person_id, week, id)
-      // The prover can't tell that counting has the memory.
+      // This only supposes that counting doesn't run out of memory.
       and after.load(person_id, week) returns _
   }
 }

@@ -201,8 +201,7 @@ pub State is saved_state.Stored {
     )
     proved require kept_calendar
 
-    // Going back would reopen notices that have gone out, and skipping would give everyone new
-    // room.
+    // Going back would reopen notices that have gone out, and skipping would give new room.
     weeks_in_order = calendar == before.calendar
       or (calendar.week_at(tx.now) >= this_week and calendar.earliest_week <= this_week)
     kept_week_order =
