@@ -64,7 +64,7 @@ draws from that reply is only tested.
 
 **These are proved of the only two functions that can open** a notice's words, or the reason and
 answer for an exception (src/access.stet). Every caller is proved to pass a notice as it's saved. That
-it passes the real user and time, and sends what it has read to nobody else, is only tested.
+it passes the real user, time and data, and sends what it has read to nobody else, is only tested.
 
 - A notice's words open only for the coordinator, people on its teams and people who were given it.
   Before it has gone out, they open only for the coordinator and its teams' leaders.
