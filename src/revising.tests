@@ -1,10 +1,11 @@
 import test_tabs { css }
-import server/scenarios { checkpoint, set_peer, wait }
+import server/scenarios { checkpoint, move_clock, set_peer, wait }
 import ./board
 import ./exceptions { first_request }
 import ./main { play }
 import ./outlook { with_anu_full }
-import ./temple { Person, fill, first_week, required, small_temple, urgent }
+import ./roster
+import ./temple { Person, Temple, fill, first_week, required, small_temple, urgent }
 
 with scenarios
 
@@ -173,5 +174,44 @@ test "a notice that's withdrawn at once is neither shown nor mailed to volunteer
     wait(1h)
     expect since.outgoing_calls("MAIL").is_empty()
     expect temple.anu.client.send(Server.board.mine(none)).settled.map(it => it.body) == [""]
+  })
+}
+
+// ## If the server's clock is put back
+
+// Anu acknowledges Meera's "Pots" at 00:02 on its Monday, and then it's Sunday again.
+fn acknowledged_before_the_clock_went_back() -> (Temple, Text) {
+  temple = small_temple()
+  id = temple.meera.client.send(required([temple.kitchen], "Pots", first_week + 1))
+  wait(6 * 24h + 15h + 2m)
+  temple.anu.client.send(Server.board.acknowledge(id))
+  move_clock(0s - 5m)
+  (temple, id)
+}
+
+test "a notice that someone has acknowledged can't be rewritten, and they keep it if they leave" {
+  play(() => {
+    (temple, id) = acknowledged_before_the_clock_went_back()
+    if each(true, false) {
+      expect change(temple.meera, id, it => it.title = "Knives") fails e
+        and e.message == "That notice has gone out, so it can't be changed."
+    } else {
+      temple.meera.client.send(Server.roster.remove(temple.kitchen, temple.anu.id))
+    }
+
+    wait(10m)
+    expect temple.anu.client.send(Server.board.mine(none)).settled.map(it => it.title) == ["Pots"]
+  })
+}
+
+test "a notice that someone has acknowledged stays on record when it's withdrawn" with test_tabs {
+  play(() => {
+    (temple, id) = acknowledged_before_the_clock_went_back()
+    tab = temple.meera.client.open_tab("/notices/{id}")
+    tab.click("Withdraw")
+    tab.click("Withdraw it")
+    expect tab.texts(css("main .badge")) == ["Withdrawn"] and tab.texts(css(".count")) == ["1 of 2"]
+    wait(10m)
+    expect temple.anu.client.send(Server.board.mine(none)).load == 1
   })
 }
