@@ -143,9 +143,9 @@ pub State is saved_state.Stored {
     kept_names = tx.keeps_rule("a notice is in the name of whoever worded it", in_own_name)
     proved require kept_names
 
-    never_rewritten = notices.all_changes(before.notices, (_, was, now) => {
+    never_rewritten = notices.all_changes(before.notices, (id, was, now) => {
       notice = was else return true
-      not notice.has_gone_out(this_week) or now == Notice { ..notice, is_withdrawn: true }
+      not before.is_final(id, this_week) or now == Notice { ..notice, is_withdrawn: true }
     })
 
     kept_words = tx.keeps_rule("a notice that has gone out can only be withdrawn", never_rewritten)
@@ -171,10 +171,7 @@ pub State is saved_state.Stored {
     proved require kept_grants
 
     own_acknowledgments = duties.all_changes(before.duties, (key, was, now) => {
-      if was is some(duty) and duty.week <= this_week and duty.acknowledged_at is not none {
-        return now == was
-      }
-
+      if was?.acknowledged_at is not none { return now == was }
       now?.acknowledged_at is none or key.1 == tx.user_id
     })
 

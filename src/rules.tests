@@ -285,6 +285,20 @@ test "only I can acknowledge my notices, and nobody can undo that" {
   expect broken_rule(each("anu", "coordinator"), db => acknowledge(edit db, "a", none)) == rule
 }
 
+test "an acknowledgment and its notice are kept, even if the clock says that it isn't out yet" {
+  expect broken_rule_after(
+    db => acknowledge(edit db, "later", Moment.epoch()),
+    each("anu", "meera", "coordinator"),
+    db => let_anu_leave(edit db),
+  ) == "only I can acknowledge my notices, and nobody can undo that"
+
+  expect broken_rule_after(
+    db => acknowledge(edit db, "later", Moment.epoch()),
+    "meera",
+    db => reword(edit db, "later", "meera"),
+  ) == "a notice that has gone out can only be withdrawn"
+}
+
 test "a notice is only acknowledged once it has gone out" {
   expect broken_rule("anu", db => acknowledge(edit db, "later", Moment.epoch()))
     == "a notice is only acknowledged once it has gone out"

@@ -96,6 +96,22 @@ pub proof fn load_counts_every_duty(db: State, person_id: Str, week: Week) {
   }
 }
 
+// Whether a notice has gone out, so that it can no longer be changed or deleted. An acknowledgment
+// shows that it has, even if the server's clock has since been put back.
+pub fn State.is_final(self, notice_id: Str, this_week: Week) -> Bool {
+  spec is_acknowledged = any key: DutyKey {
+    key.0 == notice_id and @duties.row(key)?.acknowledged_at is not none
+  }
+
+  claim result
+    == (@notices.row(notice_id)?.status.week() is some(week)
+      and (week <= this_week or is_acknowledged))
+
+  week = @notices.get(notice_id)?.status.week() else return false
+  if week <= this_week { return true }
+  @duties.all().under(notice_id).keys().any(key => @duties.get(key)?.acknowledged_at is not none)
+}
+
 // The notices for later weeks, with their ids, soonest first.
 pub fn State.scheduled_notices(self, this_week: Week) -> List<(Text, Notice)> {
   claim every (id, notice) in result {
