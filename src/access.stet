@@ -193,7 +193,7 @@ pub fn notice_to_manage(db: State, viewer: Viewer, id: Str) -> Notice {
 
 pub fn notice_to_change(db: State, viewer: Viewer, id: Str) -> Notice {
   notice = notice_to_manage(db, viewer, id)
-  if notice.has_gone_out(viewer.this_week) {
+  if db.is_final(id, viewer.this_week) {
     fail calls.invalid("That notice has gone out, so it can't be changed.")
   }
 

@@ -74,7 +74,8 @@ pub fn release_all(edit db: State, notice_id: Str, this_week: Week) {
 }
 
 fn release(edit db: State, key: DutyKey, this_week: Week) {
-  if db.duties.get(key) is some(duty) and duty.week > this_week { db.duties.remove(key) }
+  duty = db.duties.get(key) else return
+  if duty.week > this_week and duty.acknowledged_at is none { db.duties.remove(key) }
 }
 
 // Gives a team's newcomer its scheduled notices. One that they have no room for is just theirs to
@@ -174,7 +175,7 @@ pub spec fn only_gives_scheduled(before: State, after: State, this_week: Week) -
 }
 
 spec fn is_scheduled(db: State, key: DutyKey, this_week: Week) -> Bool {
-  db.duties.row(key) is some(duty) and duty.week > this_week
+  db.duties.row(key) is some(duty) and duty.week > this_week and duty.acknowledged_at is none
 }
 
 // Whether a change has done nothing to the duties but remove some that hadn't gone out.

@@ -29,11 +29,12 @@ fn State.is_let_off(self, person_id: Str, this_week: Week) -> Bool {
   @scheduled_notices(this_week).all(((id, _)) => @is_let_off_from(id, person_id, this_week))
 }
 
-// False if someone has a duty for a scheduled notice, and is on none of its teams.
+// False if someone has yet to acknowledge a scheduled notice, and is on none of its teams.
 pub fn State.is_let_off_from(self, notice_id: Str, person_id: Str, this_week: Week) -> Bool {
   duty = @duties.get((notice_id, person_id)) else return true
   notice = @notices.get(notice_id) else return true
   duty.week <= this_week
+    or duty.acknowledged_at is not none
     or notice.status.week() != duty.week
     or @serves_on_any(notice.team_ids, person_id)
 }

@@ -55,8 +55,9 @@ export mutation withdraw(edit db: State, edit tx: Tx, seen: Seen<Withdrawal>) {
   (viewer, id) = (access.actor(db, tx), seen.value.id)
   notice = access.notice_to_manage(db, viewer, id)
   title = access.words(db, viewer, id, notice)?.title else fail calls.not_found()
-  seen.check_unchanged(Withdrawal { id, title, stage: tracking.stage_of(notice, viewer.this_week) })
-  if notice.has_gone_out(viewer.this_week) {
+  stage = tracking.stage_of(db, id, notice, viewer.this_week)
+  seen.check_unchanged(Withdrawal { id, title, stage })
+  if db.is_final(id, viewer.this_week) {
     db.notices.put(id, Notice { ..notice, is_withdrawn: true })
   } else {
     erase(edit db, viewer, id)

@@ -12,12 +12,12 @@ import ./state { State }
 
 pub type Stage = awaiting | declined | scheduled | out | withdrawn
 
-pub fn stage_of(notice: Notice, this_week: Week) -> Stage {
+pub fn stage_of(db: State, id: Str, notice: Notice, this_week: Week) -> Stage {
   if notice.is_withdrawn { return :withdrawn }
   match notice.status {
     :awaiting => :awaiting
     :declined => :declined
-    else => if notice.has_gone_out(this_week) { :out } else { :scheduled }
+    else => if db.is_final(id, this_week) { :out } else { :scheduled }
   }
 }
 
@@ -73,7 +73,7 @@ pub fn summary(db: State, viewer: Viewer, id: Str) -> Summary? {
     title: (try access.words(db, viewer, id, notice)).title,
     teams: db.team_names(notice.team_ids).join(", "),
     author: account.name_of(db, notice.author_id),
-    stage: stage_of(notice, viewer.this_week),
+    stage: stage_of(db, id, notice, viewer.this_week),
     week: notice.status.week(),
     is_optional: notice.status is :optional(_),
     is_urgent: notice.status is :granted(_),
