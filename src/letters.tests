@@ -1,6 +1,7 @@
-import calls { Seen }
+import calls { Edit, Seen }
 import server/scenarios { Checkpoint, checkpoint, kill, start, wait }
 import ./account { address_of }
+import ./clock
 import ./exceptions { first_request }
 import ./main { play }
 import ./outlook { with_anu_full }
@@ -46,6 +47,21 @@ test "a scheduled notice is mailed on its Monday morning, even after a restart, 
     kill()
     start([])
     wait(5 * 24h + 21h + 50m)
+    expect mail_to("Anu", since).is_empty()
+    wait(20m)
+    expect mail_to("Anu", since) == [from_meera]
+  })
+}
+
+test "a notice that was scheduled before the clock was set isn't mailed in the night" {
+  play(() => {
+    (temple, since) = (small_temple(), checkpoint())
+    _ = temple.meera.client.send(required([temple.kitchen], "Pots", first_week + 1))
+    wait(1h)
+    _ = temple.office.client.send(Server.clock.set_zone(Edit.of("UTC", "America/New_York")))
+
+    // That's 06:50 on Monday in New York.
+    wait(7 * 24h + 1h + 50m)
     expect mail_to("Anu", since).is_empty()
     wait(20m)
     expect mail_to("Anu", since) == [from_meera]
