@@ -1,5 +1,7 @@
 import calls { Edit, Seen }
+import tzdata
 import server/scenarios { Checkpoint, checkpoint, kill, start, wait }
+import ../share/weeks
 import ./account { address_of }
 import ./clock
 import ./exceptions { first_request }
@@ -64,6 +66,36 @@ test "a notice that was scheduled before the clock was set isn't mailed in the n
     wait(7 * 24h + 1h + 50m)
     expect mail_to("Anu", since).is_empty()
     wait(20m)
+    expect mail_to("Anu", since) == [from_meera]
+  })
+}
+
+// The scene is this many hours old when it's first 07:00 on the next Monday somewhere.
+const hours_until_any_morning = 152
+
+test "a scheduled notice is mailed once, at 7 on its Monday by the temple's clock as it is then" (
+  first_zone: u16,
+  second_zone: u16,
+  hours_before: u8,
+) {
+  set_time_limit(5m)
+  names = tzdata.names()
+  (first, second) = (names[Int(first_zone) % names.size], names[Int(second_zone) % names.size])
+  play(() => {
+    (temple, since) = (small_temple(), checkpoint())
+    _ = temple.office.client.send(Server.clock.set_zone(Edit.of("UTC", first)))
+    _ = temple.meera.client.send(required([temple.kitchen], "Pots", first_week + 1))
+    wait(1h * (hours_until_any_morning - 1 - Int(hours_before) % hours_until_any_morning))
+    _ = temple.office.client.send(Server.clock.set_zone(Edit.of(first, second)))
+
+    seven = (tzdata.load(second) else never).start_of_day(weeks.monday(first_week + 1)) + 7h
+    wait(seven - 1m - Moment.epoch() - Duration.from_ms(checkpoint().at))
+    expect temple.office.client.send(Server.clock.settings()).local_time
+      .starts_with("Monday 8 March, 06:5")
+    expect mail_to("Anu", since).is_empty()
+    wait(2m)
+    expect mail_to("Anu", since) == [from_meera]
+    wait(48h)
     expect mail_to("Anu", since) == [from_meera]
   })
 }
