@@ -3,6 +3,7 @@ import calls { Edit }
 import tzdata
 import server/backend { Now, Tx, User }
 import ./access
+import ./letters
 import ./state { State }
 
 pub data TempleClock { zone_name: Text, local_time: Text, zone_names: List<Text> }
@@ -21,6 +22,7 @@ export mutation set_zone(edit db: State, edit tx: Tx, zone_name: Edit<Text>) -> 
   chosen = zone_name.over(zone_name_in(db))
   db.calendar = db.calendar.moved_to(chosen, tx.now)
     else fail calls.invalid("There's no time zone called “{chosen}”.")
+  letters.follow_the_clock(edit db, tx.now)
   chosen
 }
 

@@ -31,6 +31,15 @@ pub fn announce(edit db: State, notice_id: Str, now: Moment) {
   db.announcements.put(notice_id, now)
 }
 
+// Call this whenever the temple's clock is set, since each Monday morning moves with it.
+pub fn follow_the_clock(edit db: State, now: Moment) {
+  for (notice_id, at) in db.announcements.all().to_list() {
+    if at > now and db.notices.get(notice_id)?.status.week() is some(week) {
+      db.announcements.put(notice_id, db.calendar.monday_morning(week))
+    }
+  }
+}
+
 // Queues each announcement's letters when it's due, until the server stops.
 pub fn queue_when_due() {
   jobs.when_due(database, db => db.announcements.times(it => it.due), queue_letters)
@@ -40,7 +49,7 @@ fn queue_letters(edit db: State, edit tx: Tx, notice_id: Str) {
   db.announcements.remove(notice_id)
   notice = db.notices.get(notice_id) else return
   if notice.status.week() is some(week) and not notice.has_gone_out(db.calendar.week_at(tx.now)) {
-    db.announcements.put(notice_id, max(db.calendar.monday_morning(week), tx.now + 1h))
+    db.announcements.put(notice_id, db.calendar.monday_morning(week))
     return
   }
 
