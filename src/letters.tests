@@ -1,12 +1,14 @@
 import calls { Edit, Seen }
 import tzdata
-import server/scenarios { Checkpoint, checkpoint, kill, start, wait }
+import server/scenarios { Checkpoint, checkpoint, kill, set_peer, start, wait }
 import ../share/weeks
 import ./account { address_of }
+import ./board
 import ./clock
 import ./exceptions { first_request }
 import ./main { play }
 import ./outlook { with_anu_full }
+import ./people
 import ./posting { Posting }
 import ./revising { Withdrawal }
 import ./temple { first_week, required, small_temple, urgent }
@@ -121,5 +123,32 @@ test "the coordinator is told of a request, and its leader of the answer" {
     wait(1m)
     expect mail_to("Meera", since) == ["The coordinator has answered your request:"]
     expect mail_to("Anu", since).join("") == if is_granted { from_meera } else { "" }
+  })
+}
+
+test "someone who has acknowledged a notice before 7 isn't then asked to" {
+  play(() => {
+    (temple, since) = (small_temple(), checkpoint())
+    id = temple.meera.client.send(required([temple.kitchen], "Pots", first_week + 1))
+    wait(6 * 24h + 20h)
+    temple.anu.client.send(Server.board.acknowledge(id))
+    wait(3h)
+    expect mail_to("Anu", since).is_empty() and mail_to("Bala", since) == [from_meera]
+  })
+}
+
+test "someone who is no longer a coordinator isn't told of a request" {
+  play(() => {
+    temple = with_anu_full()
+    temple.office.client.send(Server.people.set_role(temple.bala.id, :coordinator))
+    wait(1m)
+    set_peer("smtp", :down)
+    _ = temple.meera.client.send(urgent([temple.kitchen], "Gas leak"))
+    wait(5s)
+    temple.office.client.send(Server.people.set_role(temple.bala.id, :volunteer))
+    since = checkpoint()
+    set_peer("smtp", :ok)
+    wait(1h)
+    expect mail_to("Bala", since).is_empty() and mail_to("Coordinator", since).size == 1
   })
 }
