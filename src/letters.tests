@@ -9,9 +9,11 @@ import ./exceptions { first_request }
 import ./main { play }
 import ./outlook { with_anu_full }
 import ./people
-import ./posting { Posting }
+import ./posting { Kind, Posting }
 import ./revising { Withdrawal }
-import ./temple { first_week, required, small_temple, urgent }
+import ./roster
+import ./temple { Temple, first_week, required, small_temple, urgent }
+import ./tracking
 
 with scenarios
 
@@ -150,5 +152,71 @@ test "someone who is no longer a coordinator isn't told of a request" {
     set_peer("smtp", :ok)
     wait(1h)
     expect mail_to("Bala", since).is_empty() and mail_to("Coordinator", since).size == 1
+  })
+}
+
+// ## Letters that have to wait
+
+type Event = grant | decline | ask_again | make_optional | acknowledge | demote_bala | demote_meera
+
+// One that no longer makes sense, such as a second answer, does nothing.
+fn happen(temple: Temple, request_id: Str, event: Event) {
+  office = temple.office.client
+  match event {
+    :grant | :decline => {
+      seen = Seen.of(office.send(Server.exceptions.list()).waiting.first() else return)
+      office.send(
+        if event is :grant {
+          Server.exceptions.grant(seen, "")
+        } else {
+          Server.exceptions.decline(seen, "")
+        }
+      )
+    }
+    :ask_again | :make_optional => {
+      was = temple.meera.client.send(Server.revising.as_posted(request_id)) catch _ { return }
+      kind = if event is :ask_again { Kind.exception } else { :optional }
+      _ = temple.meera.client.send(Server.revising.revise(request_id, Edit.of(was, Posting {
+        ..was,
+        kind,
+      })))
+    }
+    :acknowledge => {
+      card = temple.bala.client.send(Server.board.mine(none)).waiting.first() else return
+      temple.bala.client.send(Server.board.acknowledge(card.id))
+    }
+    :demote_bala => office.send(Server.people.set_role(temple.bala.id, :volunteer))
+    :demote_meera => office.send(Server.roster.set_leader(temple.kitchen, temple.meera.id, false))
+  }
+}
+
+test "whatever happens while the mail is down, people get a letter just if its link has something for them" {
+  set_time_limit(5m)
+  events = [each(Event.all), each(Event.all)]
+  play(() => {
+    temple = with_anu_full()
+    (bala, meera) = (temple.bala.client, temple.meera.client)
+    temple.office.client.send(Server.people.set_role(temple.bala.id, :coordinator))
+    wait(1m)
+    set_peer("smtp", :down)
+    id = meera.send(urgent([temple.kitchen], "Gas leak"))
+    for event in events {
+      wait(5s)
+      happen(temple, id, event)
+    }
+
+    since = checkpoint()
+    set_peer("smtp", :ok)
+    wait(1h)
+
+    to_acknowledge = bala.send(Server.board.mine(none)).waiting.size
+    expect mail_to("Bala", since).count(line => line == from_meera) == to_acknowledge
+    has_request = (not bala.send(Server.exceptions.list()).waiting.is_empty()) catch _ { false }
+    expect mail_to("Bala", since).has("Meera has asked for an urgent exception:") == has_request
+    has_answer = (meera.send(Server.tracking.one(id)).exchange?.answered_by is not none) catch _ {
+      false
+    }
+
+    expect mail_to("Meera", since).has("The coordinator has answered your request:") == has_answer
   })
 }
