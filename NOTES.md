@@ -58,4 +58,4 @@ the notice's teams.
 - Disabling an account takes the person off their teams. Enabling it doesn't put them back.
 - A team can't be closed while it has a notice that hasn't gone out. Two open teams can't share a name.
 - The temple's clock is on UTC until the coordinator sets it. Changing it never brings back a week that has ended.
-- Each required notice is emailed once to each person who has to acknowledge it, and a scheduled one at 7 on its Monday morning. The coordinator is emailed each request, and its author the answer. An email has a link, and never the notice's words.
+- Each required notice is emailed once to each person who has to acknowledge it, and a scheduled one at 7 on its Monday morning. The coordinator is emailed each request, and its author the answer. An email has a link, and never the notice's words. It isn't sent if by then the link has nothing for its reader, as when they've already acknowledged the notice.

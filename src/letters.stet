@@ -83,7 +83,7 @@ pub fn send_queued() {
 fn send(mailer: Mailer, site_url: Href, letter: Letter) {
   member = database.members().get(letter.person_id) else return
   if member.disabled { return }
-  (subject, text) = compose(database.state(), site_url, letter) else return
+  (subject, text) = compose(database.state(), site_url, letter, member.role) else return
   address = smtp.Address.parse_international(member.name)
     else fail jobs.give_up(error.other("a member's address can't be mailed"))
   message = smtp.Mail {
@@ -96,10 +96,22 @@ fn send(mailer: Mailer, site_url: Href, letter: Letter) {
   jobs.require_sent(mail.try_send_smtp(mailer.relay, "", message))
 }
 
-// Returns the subject and the text, or none if the notice has been withdrawn meanwhile.
-fn compose(db: State, site_url: Href, letter: Letter) -> (Text, Text)? {
+// A letter may wait for days if the relay is down. `rank` is its reader's role now.
+fn is_still_needed(db: State, letter: Letter, notice: Notice, rank: Int) -> Bool {
+  if notice.is_withdrawn { return false }
+  match letter.topic {
+    :to_acknowledge => db.duties.get((letter.notice_id, letter.person_id)) is some(duty)
+      and duty.acknowledged_at is none
+    :to_answer => notice.status is :awaiting and roles.is_coordinator(rank)
+    :answered => notice.status is :granted(_) | :declined
+      and (roles.is_coordinator(rank) or db.leads_all(notice.team_ids, letter.person_id))
+  }
+}
+
+// Returns the subject and the text, or none if there's no longer anything to tell its reader.
+fn compose(db: State, site_url: Href, letter: Letter, rank: Int) -> (Text, Text)? {
   notice = try db.notices.get(letter.notice_id)
-  if notice.is_withdrawn { return none }
+  if not is_still_needed(db, letter, notice, rank) { return none }
   author = account.name_of(db, notice.author_id)
   match letter.topic {
     :to_acknowledge => (
