@@ -123,6 +123,20 @@ test "a screen from before a notice went out can't change or erase it" {
   })
 }
 
+test "a leader who is withdrawing a notice doesn't delete a message that they haven't seen"
+    with test_tabs {
+  play(() => {
+    temple = small_temple()
+    id = temple.meera.client.send(required([temple.kitchen], "Pots", first_week + 1))
+    tab = temple.meera.client.open_tab("/notices/{id}")
+    tab.click("Withdraw")
+    change(temple.office, id, it => it.body = "The new rota.")
+    wait(2s)
+    tab.click("Withdraw it")
+    expect tab.texts(css(".message")) == ["The new rota."]
+  })
+}
+
 test "the coordinator can't grant a request that has been reworded or taken back" {
   play(() => {
     temple = with_anu_full()
