@@ -5,7 +5,7 @@ import ./exceptions { first_request }
 import ./main { play }
 import ./outlook { with_anu_full }
 import ./roster
-import ./temple { Person, Temple, fill, first_week, required, small_temple, urgent }
+import ./temple { Person, Temple, add_team, fill, first_week, required, small_temple, urgent }
 
 with scenarios
 
@@ -134,6 +134,49 @@ test "a leader who is withdrawing a notice doesn't delete a message that they ha
     wait(2s)
     tab.click("Withdraw it")
     expect tab.texts(css(".message")) == ["The new rota."]
+  })
+}
+
+test "whatever is changed before a withdrawal arrives, the leader has to look again"
+    with test_tabs {
+  (part, is_late) = (each("teams", "title", "body", "kind", "week", "reason"), each(false, true))
+  play(() => {
+    temple = with_anu_full()
+    meera = temple.meera.client
+    lamps = add_team("Lamps", temple.meera, [])
+    id = meera.send(
+      if part == "reason" {
+        urgent([temple.kitchen], "Pots")
+      } else {
+        required([temple.kitchen], "Pots", first_week + 2)
+      }
+    )
+
+    // The change comes while she's being asked to confirm, or overtakes her answer.
+    tab = meera.open_tab("/notices/{id}")
+    tab.click("Withdraw")
+    if is_late {
+      tab.set_network(:late_request(5s))
+      tab.click("Withdraw it")
+    }
+
+    change(temple.office, id, it => match part {
+      "teams" => it.team_ids = [temple.kitchen, lamps]
+      "title" => it.title = "Pans"
+      "body" => it.body = "The new rota."
+      "kind" => it.kind = :optional
+      "week" => it.week = first_week + 3
+      else => it.reason = "It's worse."
+    })
+
+    tab.set_network(:ok)
+    wait(10s)
+    if not is_late { tab.click("Withdraw it") }
+    expect meera.send(Server.tracking.one(id)) succeeds
+
+    tab.click("Withdraw")
+    tab.click("Withdraw it")
+    expect meera.send(Server.tracking.one(id)) fails e and e.kind is :not_found
   })
 }
 
