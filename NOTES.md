@@ -52,7 +52,7 @@ the notice's teams.
 - A request for an exception takes no room while it waits, and goes out in the week that it's granted. It can't be made while everyone has room.
 - If who would go past three changes while the coordinator is deciding, they have to look again.
 - Changing a notice posts it afresh, in the name of whoever changed it, so everyone on its teams needs room again.
-- A withdrawn notice that had gone out shows volunteers only its title. One that hadn't is deleted.
+- A withdrawn notice that had gone out shows volunteers only its title. One that hadn't is deleted. If it was changed while the leader was deciding, they have to look again.
 - Someone who joins a team is given its scheduled notices as far as they have room. The rest, and all that have gone out already, are theirs to read but not to acknowledge.
 - Someone who leaves a team is let off its scheduled notices, and keeps those that had gone out to them.
 - Disabling an account takes the person off their teams. Enabling it doesn't put them back.

@@ -9,7 +9,7 @@ import ./outlook { with_anu_full }
 import ./board
 import ./people
 import ./posting { Posting }
-import ./temple { add_team, fill, first_week, person, required, small_temple, urgent }
+import ./temple { add_team, fill, first_week, person, required, small_temple, urgent, withdrawing }
 import ./revising { Withdrawal }
 import ./roster
 import ./tracking
@@ -140,8 +140,9 @@ test "volunteers can't read a withdrawn notice's message" with scenarios {
       () => meera.post_call(Server.posting.post(Posting { ..aprons, body: "Bring two." })),
     )
 
-    id = meera.send(Server.tracking.list(none)).notices[0].id
-    meera.send(Server.revising.withdraw(Seen.of(Withdrawal { id, title: "Aprons", stage: :out })))
+    shown = copy meera.send(Server.tracking.list(none)).notices[0]
+    seen = Seen.of(Withdrawal { id: shown.id, posted_at: shown.posted_at, stage: :out })
+    meera.send(Server.revising.withdraw(seen))
   })
 }
 
@@ -220,5 +221,5 @@ fn post_notices(name: Str, leader: TestClient, teams: List<Text>) {
   posted = [1, 2, 3].map(_ => leader.send(required(teams, title)))
   _ = leader.send(required(teams, title, first_week + 1))
   _ = leader.send(urgent(teams, title, "{name}'s reason"))
-  leader.send(Server.revising.withdraw(Seen.of(Withdrawal { id: posted[0], title, stage: :out })))
+  leader.send(withdrawing(leader, posted[0]))
 }

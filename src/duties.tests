@@ -8,10 +8,9 @@ import ./exceptions { first_request }
 import ./main { play }
 import ./outlook
 import ./posting { Kind, Posting }
-import ./revising { Withdrawal }
+import ./revising
 import ./roster
-import ./temple { Person, Temple, first_week, required, small_temple, urgent }
-import ./tracking
+import ./temple { Person, Temple, first_week, required, small_temple, urgent, withdrawing }
 
 type Audience = kitchen | garlands | both
 type Volunteer = anu | bala | devi
@@ -162,9 +161,7 @@ fn Model.acknowledge(edit self, someone: Person, which: Int) {
 fn Model.withdraw(edit self, temple: Temple, which: Int) {
   if @posted.is_empty() { return }
   position = which % @posted.size
-  shown = temple.office.client.send(Server.tracking.one(@posted[position].id)).summary
-  seen = Seen.of(Withdrawal { id: shown.id, title: shown.title, stage: shown.stage })
-  temple.office.client.send(Server.revising.withdraw(seen))
+  temple.office.client.send(withdrawing(temple.office.client, @posted[position].id))
   if @posted[position].week > @this_week {
     _ = @posted.remove(position)
   } else {

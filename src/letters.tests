@@ -10,9 +10,9 @@ import ./main { play }
 import ./outlook { with_anu_full }
 import ./people
 import ./posting { Kind, Posting }
-import ./revising { Withdrawal }
+import ./revising
 import ./roster
-import ./temple { Temple, first_week, required, small_temple, urgent }
+import ./temple { Temple, first_week, required, small_temple, urgent, withdrawing }
 import ./tracking
 
 with scenarios
@@ -44,12 +44,7 @@ test "a scheduled notice is mailed on its Monday morning, even after a restart, 
     _ = meera.send(required([temple.kitchen], "Pots", first_week + 1))
     id = meera.send(required([temple.kitchen], "Pans", first_week + 1))
     wait(24h)
-    meera.send(Server.revising.withdraw(Seen.of(Withdrawal {
-      id,
-      title: "Pans",
-      stage: :scheduled,
-    })))
-
+    meera.send(withdrawing(meera, id))
     kill()
     start([])
     wait(5 * 24h + 21h + 50m)

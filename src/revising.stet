@@ -47,16 +47,16 @@ fn kind_of(notice: Notice) -> Kind {
   }
 }
 
-// What withdrawing does depends on the stage, so the page says which one it showed.
-pub data Withdrawal { id: Text, title: Text, stage: Stage }
+// What withdrawing does depends on the stage, so the page says which one it showed. It also says
+// when the notice was posted, which any change to it moves.
+pub data Withdrawal { id: Text, posted_at: Moment, stage: Stage }
 
 // A notice that has gone out stays on record, and still counts. Any other goes without trace.
 export mutation withdraw(edit db: State, edit tx: Tx, seen: Seen<Withdrawal>) {
   (viewer, id) = (access.actor(db, tx), seen.value.id)
   notice = access.notice_to_manage(db, viewer, id)
-  title = access.words(db, viewer, id, notice)?.title else fail calls.not_found()
   stage = tracking.stage_of(db, id, notice, viewer.this_week)
-  seen.check_unchanged(Withdrawal { id, title, stage })
+  seen.check_unchanged(Withdrawal { id, posted_at: notice.posted_at, stage })
   if db.is_final(id, viewer.this_week) {
     db.notices.put(id, Notice { ..notice, is_withdrawn: true })
   } else {

@@ -5,13 +5,11 @@ import ./exceptions { first_request }
 import ./main { play }
 import ./outlook { with_anu_full }
 import ./roster
-import ./temple { Person, Temple, add_team, fill, first_week, required, small_temple, urgent }
+import ./temple {
+  Person, Temple, add_team, fill, first_week, required, small_temple, urgent, withdrawing,
+}
 
 with scenarios
-
-fn withdrawing(id: Str, title: Str, stage: Stage) -> calls.ExportCall<()> {
-  Server.revising.withdraw(Seen.of(Withdrawal { id, title, stage }))
-}
 
 fn change(leader: Person, id: Str, make_edit: fn(edit Posting)) {
   was = leader.client.send(Server.revising.as_posted(id))
@@ -111,15 +109,14 @@ test "a screen from before a notice went out can't change or erase it" {
     temple = small_temple()
     meera = temple.meera.client
     id = meera.send(required([temple.kitchen], "Aprons", first_week + 1))
-    was = meera.send(Server.revising.as_posted(id))
+    (was, erasing) = (meera.send(Server.revising.as_posted(id)), withdrawing(meera, id))
     wait(7 * 24h)
     expect meera.send(Server.revising.revise(id, Edit.of(was, Posting {
       ..was,
       title: "Pots",
     }))) fails e and e.message == "That notice has gone out, so it can't be changed."
 
-    expect meera.send(withdrawing(id, "Aprons", :scheduled)) fails e
-      and e.code == "changed_elsewhere"
+    expect meera.send(erasing) fails e and e.code == "changed_elsewhere"
   })
 }
 
@@ -187,7 +184,7 @@ test "the coordinator can't grant a request that has been reworded or taken back
     granting = Server.exceptions.grant(first_request(temple), "")
     change(temple.meera, id, it => it.title = "New aprons")
     expect temple.office.client.send(granting) fails e and e.code == "changed_elsewhere"
-    temple.meera.client.send(withdrawing(id, "New aprons", :awaiting))
+    temple.meera.client.send(withdrawing(temple.meera.client, id))
     expect temple.office.client.send(granting) fails e and e.message.contains("taken back")
   })
 }
@@ -204,7 +201,7 @@ test "only a leader of all its teams can change or withdraw a notice" {
       (temple.anu, calls.CallErrorKind.not_found),
     ] {
       expect other.client.send(Server.revising.revise(id, taking_over)) fails e and e.kind == kind
-      expect other.client.send(withdrawing(id, "Fire drill", :scheduled)) fails e and e.kind == kind
+      expect other.client.send(withdrawing(temple.office.client, id)) fails e and e.kind == kind
     }
 
     expect not temple.meera.client.send(Server.tracking.one(id)).may_manage
@@ -225,7 +222,7 @@ test "a notice that's withdrawn at once is neither shown nor mailed to volunteer
 
     id = temple.meera.client.send(Server.posting.post(mistake))
     wait(5s)
-    temple.meera.client.send(withdrawing(id, "Oops", :out))
+    temple.meera.client.send(withdrawing(temple.meera.client, id))
     since = checkpoint()
     set_peer("smtp", :ok)
     wait(1h)

@@ -1,13 +1,15 @@
 // Helpers with which scenes set up a temple.
-import calls { ExportCall }
+import calls { ExportCall, Seen }
 import server/scenarios { TestClient }
 import ../share/weeks { Week }
 import ./account { signed_in }
 import ./people { id_of, invited }
 import ./notice { Remark, Title }
 import ./posting { Posting }
+import ./revising { Withdrawal }
 import ./roster
 import ./teams { TeamDetails }
+import ./tracking
 
 // Every scene starts on Monday, March 1, 2027, which is in this week.
 pub const first_week = 2983
@@ -70,4 +72,14 @@ pub fn urgent(
   reason: Remark = "It's unsafe.",
 ) -> ExportCall<Text> {
   Server.posting.post(Posting { team_ids, title, kind: :exception, week: first_week, reason })
+}
+
+// The call that would withdraw a notice, from a screen that `viewer` opens now.
+pub fn withdrawing(viewer: TestClient, id: Str) -> ExportCall<()> {
+  shown = viewer.send(Server.tracking.one(id)).summary
+  Server.revising.withdraw(Seen.of(Withdrawal {
+    id,
+    posted_at: shown.posted_at,
+    stage: shown.stage,
+  }))
 }

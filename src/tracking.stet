@@ -27,6 +27,7 @@ pub data Summary {
   title: Text,
   teams: Text,
   author: Text,
+  posted_at: Moment,  // Changing a notice posts it afresh.
   stage: Stage,
   week: Week?,
   is_optional: Bool,
@@ -73,6 +74,7 @@ pub fn summary(db: State, viewer: Viewer, id: Str) -> Summary? {
     title: (try access.words(db, viewer, id, notice)).title,
     teams: db.team_names(notice.team_ids).join(", "),
     author: account.name_of(db, notice.author_id),
+    posted_at: notice.posted_at,
     stage: stage_of(db, id, notice, viewer.this_week),
     week: notice.status.week(),
     is_optional: notice.status is :optional(_),

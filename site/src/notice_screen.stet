@@ -36,8 +36,11 @@ view NoticeScreen(id: Text) at "/notices/{id}" in Shell {
 }
 
 view Actions(notice: Summary) {
-  live decision =
-    calls.deciding_on(Withdrawal { id: notice.id, title: notice.title, stage: notice.stage })
+  live decision = calls.deciding_on(Withdrawal {
+    id: notice.id,
+    posted_at: notice.posted_at,
+    stage: notice.stage,
+  })
 
   fn withdraw() {
     is_sure = await dialog.confirm(
