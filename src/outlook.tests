@@ -1,10 +1,12 @@
 // The form for a notice, as leaders use it.
+import calls { Seen }
 import test_tabs { BrowserTab, css }
 import server/scenarios { wait }
 import ./board
 import ./exceptions { first_request }
 import ./main { play }
-import ./temple { Person, Temple, fill, first_week, small_temple, urgent }
+import ./teams { TeamDetails }
+import ./temple { Person, Temple, add_team, fill, first_week, small_temple, urgent }
 
 with scenarios, test_tabs
 
@@ -169,5 +171,32 @@ test "a half-written notice survives a reload, and is dropped by Cancel" {
     tab.click("Cancel")
     tab.click("New notice")
     expect tab.value("Title") == ""
+  })
+}
+
+// ## Parts of a draft that are no longer on the screen
+
+test "a notice can still be posted after one of its ticked teams is closed" {
+  play(() => {
+    temple = small_temple()
+    lamps = add_team("Lamps", temple.meera, [temple.devi])
+    tab = start_notice(temple.meera, "Aprons")
+    tab.click("Kitchen")
+    tab.click("Lamps")
+    temple.office.client.send(Server.teams.close(lamps, Seen.of(TeamDetails { name: "Lamps" })))
+    wait(2s)
+    tab.click("Post now")
+    expect tab.is_visible("Meera, to Kitchen")
+  })
+}
+
+test "a reason that's too long doesn't stop a notice that needs none" {
+  play(() => {
+    tab = start_notice(with_anu_full().meera, "Aprons")
+    tab.click("Ask for an exception")
+    tab.type("Why can't it wait?", "x".repeat(501))
+    tab.click("Optional")
+    tab.click("Post now")
+    expect tab.texts(css("main .badge")) == ["Posted", "Optional"]
   })
 }
