@@ -5,6 +5,7 @@ import server/scenarios { wait }
 import ./board
 import ./exceptions { first_request }
 import ./main { play }
+import ./roster
 import ./teams { TeamDetails }
 import ./temple { Person, Temple, add_team, fill, first_week, small_temple, urgent }
 
@@ -198,5 +199,53 @@ test "a reason that's too long doesn't stop a notice that needs none" {
     tab.click("Optional")
     tab.click("Post now")
     expect tab.texts(css("main .badge")) == ["Posted", "Optional"]
+  })
+}
+
+type Loss = closed | replaced | taken_off
+
+test "a form sends just what it shows, whatever was in its draft before" {
+  set_time_limit(5m)
+  (loss, is_reloaded) = (each(Loss.all), each(false, true))
+  (was_only_team, kind) = (each(false, true), each("Required", "Optional", "Urgent exception"))
+  play(() => {
+    temple = with_anu_full()
+    (office, lamps) = (temple.office.client, add_team("Lamps", temple.meera, [temple.anu]))
+    tab = start_notice(temple.meera, "Aprons")
+    tab.click("Lamps")
+    if not was_only_team { tab.click("Kitchen") }
+    tab.click("Ask for an exception")
+    tab.type("Why can't it wait?", "x".repeat(501))
+    tab.click("Required")
+    tab.click("Use that week")
+    wait(2s)
+
+    if is_reloaded { tab.visit("/teams") }
+    office.send(match loss {
+      :closed => Server.teams.close(lamps, Seen.of(TeamDetails { name: "Lamps" }))
+      :replaced => Server.roster.set_leader(lamps, temple.meera.id, false)
+      :taken_off => Server.roster.remove(lamps, temple.meera.id)
+    })
+
+    wait(2s)
+    if is_reloaded {
+      tab.visit("/notices/new")
+      tab.click("Continue here")
+    }
+
+    // A notice never moves to a team that wasn't chosen.
+    expect tab.is_checked("Kitchen") == not was_only_team
+    if was_only_team { tab.click("Kitchen") }
+    tab.click(kind)
+    if kind == "Urgent exception" {
+      expect tab.value("Why can't it wait?") == "x".repeat(501)
+      tab.type("Why can't it wait?", "It's unsafe.")
+      tab.click("Ask the coordinator")
+    } else {
+      tab.click("Schedule for 15–21 Mar")
+    }
+
+    expect tab.texts(css("h1")) == ["Aprons"] and tab.is_visible("Meera, to Kitchen")
+    expect tab.is_visible("It's unsafe.") == (kind == "Urgent exception")
   })
 }
