@@ -48,6 +48,7 @@ the notice's teams.
 - One full person holds up a required notice for everyone.
 - A notice's author isn't asked to acknowledge it, and it isn't one of their three.
 - A notice can be scheduled up to 26 weeks ahead. It takes its room at once, and appears on its Monday at midnight.
+- A team that is closed, or that its leader no longer leads, is dropped from a notice that they're still writing.
 - An unacknowledged notice stays on the board in later weeks, but counts only in its own.
 - A request for an exception takes no room while it waits, and goes out in the week that it's granted. It can't be made while everyone has room.
 - If who would go past three changes while the coordinator is deciding, they have to look again.

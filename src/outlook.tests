@@ -239,6 +239,8 @@ test "a form sends just what it shows, whatever was in its draft before" {
     tab.click(kind)
     if kind == "Urgent exception" {
       expect tab.value("Why can't it wait?") == "x".repeat(501)
+      tab.click("Ask the coordinator")
+      expect tab.texts(css(".field-error")) == ["Keep this to 500 characters."]
       tab.type("Why can't it wait?", "It's unsafe.")
       tab.click("Ask the coordinator")
     } else {

@@ -24,7 +24,7 @@ pub data Posting {
   body: Body = "",
   kind: Kind,
   week: Week,
-  reason: Remark = "",
+  reason: Text = "",  // It's only checked for an exception, since the form hides it otherwise.
 }
 
 // Returns the notice's id.
@@ -59,8 +59,8 @@ pub fn save(edit db: State, viewer: Viewer, id: Str, posting: Posting, now: Mome
   words = Private(viewer.id, Words { title: posting.title, body: posting.body })
   var notice = Notice { author_id: viewer.id, team_ids, words, status, posted_at: now }
   if status is :awaiting {
+    notice.appeal = Private(viewer.id, Appeal { reason: reason_for(posting) })
     check_exception_is_needed(db, id, people, viewer.this_week)
-    notice.appeal = Private(viewer.id, Appeal { reason: posting.reason })
   }
 
   db.notices.insert(id, notice)
@@ -74,10 +74,16 @@ fn status_for(posting: Posting, this_week: Week) -> Status {
   match posting.kind {
     :required => :required(open_week(posting.week, this_week))
     :optional => :optional(open_week(posting.week, this_week))
-    :exception if posting.reason.is_blank() =>
-      fail calls.invalid("Say why it can't wait.", field: "reason")
     :exception => :awaiting
   }
+}
+
+fn reason_for(posting: Posting) -> Remark {
+  if posting.reason.is_blank() {
+    fail calls.invalid("Say why it can't wait.", field: "reason")
+  }
+
+  Remark.of(posting.reason) else fail calls.invalid("Keep this to 500 characters.", field: "reason")
 }
 
 fn open_week(week: Week, this_week: Week) -> Week {

@@ -86,6 +86,13 @@ view Composer(edit draft: Draft<Posting>, choices: Choices, changing: Text? = no
     @draft.week.set(choices.this_week)
   }
 
+  // A team that's closed, or no longer theirs, has no box to untick.
+  task drop_lost_teams {
+    run while not @team_ids.all(id => is_offered(choices, id))
+
+    @draft.team_ids.retain(id => is_offered(choices, id.text()))
+  }
+
   <div class="composer">
     <div class="card stack">
       <fieldset name="team_ids">
@@ -123,6 +130,10 @@ view Composer(edit draft: Draft<Posting>, choices: Choices, changing: Text? = no
       </footer>
     </div>
   </div>
+}
+
+fn is_offered(choices: Choices, team_id: Str) -> Bool {
+  choices.teams.any(team => team.id == team_id)
 }
 
 fn reach(outlook: Outlook) -> Text {
