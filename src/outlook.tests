@@ -251,3 +251,17 @@ test "a form sends just what it shows, whatever was in its draft before" {
     expect tab.is_visible("It's unsafe.") == (kind == "Urgent exception")
   })
 }
+
+test "someone who stops being a leader can still read the notice that they were writing" {
+  play(() => {
+    temple = small_temple()
+    tab = start_notice(temple.meera, "Aprons")
+    tab.type("Message", "Bring a clean one.")
+    wait(2s)
+    tab.close()
+    temple.office.client.send(Server.roster.set_leader(temple.kitchen, temple.meera.id, false))
+    reopened = temple.meera.client.open_tab("/notices/new")
+    expect reopened.is_visible("That's only for a team's leaders.")
+    expect reopened.screen().contains("Bring a clean one.")
+  })
+}
