@@ -1,5 +1,6 @@
 // What the screens share.
 import avatar { Avatar }
+import drafts
 import icons { Icon }
 import router
 import widgets/dialog
@@ -57,6 +58,7 @@ pub view Shell(children: view()) in Layout {
         </p>
       }
       children()
+      <drafts.UnsavedDrafts/>
     </main>
   </div>
 }
