@@ -66,17 +66,25 @@ fn request(db: State, viewer: Viewer, id: Str, notice: Notice) -> Request {
 }
 
 export mutation grant(edit db: State, edit tx: Tx, seen: Seen<Request>, note: Remark) {
-  // It takes nobody past three whose name wasn't among the full on the coordinator's screen.
+  // It gives out no notice but the one on the coordinator's screen, and takes nobody past three whose
+  // name wasn't among the full there.
   claim if succeeds and (old db).is_valid() {
     every key: DutyKey {
-      if db.duties.row(key) is some(duty)
-          and (old db).duties.row(key) is none
-          and (old db).duty_count(key.1, duty.week) >= 3 {
+      if db.duties.row(key) is some(duty) and (old db).duties.row(key) is none {
         key.0 == seen.value.id
           and duty.week == seen.value.week
-          and any person in seen.value.full { person.id == key.1 }
+          and if (old db).duty_count(key.1, duty.week) >= 3 {
+            any person in seen.value.full { person.id == key.1 }
+          }
       }
     }
+  }
+
+  // The notice goes out as it was asked for, and only gains its answer.
+  claim if succeeds {
+    (old db).notices.row(seen.value.id) is some(asked)
+      and db.notices.row(seen.value.id) is some(granted)
+      and granted == Notice { ..asked, status: :granted(seen.value.week), appeal: granted.appeal }
   }
 
   (viewer, id) = (access.actor(db, tx), seen.value.id)

@@ -143,6 +143,15 @@ pub State is saved_state.Stored {
     kept_names = tx.keeps_rule("a notice is in the name of whoever worded it", in_own_name)
     proved require kept_names
 
+    // The rule about duties says nothing of an optional notice, which has none.
+    none_backdated = notices.all_changes(before.notices, (_, was, now) => {
+      week = now?.status.week() else return true
+      week >= this_week or was?.status.week() == week
+    })
+
+    kept_history = tx.keeps_rule("no notice is posted in a week that has ended", none_backdated)
+    proved require kept_history
+
     never_rewritten = notices.all_changes(before.notices, (id, was, now) => {
       notice = was else return true
       not before.is_final(id, this_week) or now == Notice { ..notice, is_withdrawn: true }
@@ -206,7 +215,9 @@ pub State is saved_state.Stored {
     proved require kept_week_order
 
     only_own_name = names.all_changes(before.names, (person_id, _, _) => person_id == tx.user_id)
-    tx.guard_rule("only the coordinator names someone else", by_coordinator or only_own_name)
+    kept_own_names =
+      tx.keeps_rule("only the coordinator names someone else", by_coordinator or only_own_name)
+    proved require kept_own_names
 
     same_teams = teams.all_changes(before.teams, (_, _, _) => false)
     kept_teams = tx.keeps_rule("only the coordinator sets up teams", by_coordinator or same_teams)

@@ -231,6 +231,12 @@ test "a notice is in the name of whoever worded it" {
   expect broken_rule("coordinator", db => reword(edit db, "later", "meera")) == rule
 }
 
+test "no notice is posted in a week that has ended" {
+  week: Week = each(this_week, this_week - 1)
+  expect broken_rule("meera", db => db.notices.put("d", notice_to(["kitchen"], :optional(week))))
+    == if week == this_week { none } else { "no notice is posted in a week that has ended" }
+}
+
 // If the coordinator became the author, Meera would have to be given it, so she leaves first.
 fn broken_by_rewording(who: Str, id: Str) -> Text? {
   broken_rule_after(
