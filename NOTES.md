@@ -15,7 +15,25 @@ The brief is silent on these. Each says what the app does for now.
    required notice.
 6. **May a leader add someone who hasn't asked to join?** Yes, anyone with an account. The leader then
    sees that person's weekly counts, and whether they acknowledged the team's earlier notices, and
-   can use up their week. The person can leave again.
+   can use up their week. The person can leave again. **Please answer this before a release,** since it
+   gets round question 2: one leader can add another team's volunteer, fill all their weeks, and so
+   stop that team's required notices for half a year. The alternative is that a leader can only accept
+   those who ask, and the coordinator adds the rest.
+7. **Is a newcomer given a scheduled notice once they have room for it?** No, only when they join. So
+   someone who joins the kitchen while full, and then leaves the garlands, has an empty week and is
+   never asked to acknowledge the kitchen's notice. Its leader is shown their name, and saving the
+   notice again gives it to them. The alternative is to give it to them as soon as there's room.
+8. **May two people have the same name?** Yes, and anyone can change theirs. A leader sees only the
+   name of someone who asks to join, so a stranger can ask as "Devi", and once accepted reads all
+   that team's notices. A leader can also post as "Coordinator". The alternatives are to allow only
+   invitations, with names that only the coordinator changes, or to show leaders an email address.
+9. **When does a change of clock take effect?** At once. Choosing a zone further east on a Sunday can
+   end the week up to a day early, which sends out the next week's notices and gives everyone new room,
+   and choosing again doesn't undo that. If the server's own date is ahead when a zone is chosen, the
+   temple stays in that week until it really ends. The alternative is to wait for the next Monday.
+10. **Is there a limit on notices that take nobody's room,** such as optional ones? No. Adding 300
+    people to a team takes 0.1 s with 200 long notices scheduled, and 3 s with 2,000. With 10,000 it
+    fails after 10 s, while every other change waits. The alternative is a quota for each team.
 
 ## Rules that always hold
 1. Only the coordinator can take anyone past three required notices in a week, even when two
@@ -23,15 +41,16 @@ The brief is silent on these. Each says what the app does for now.
    an exception covers only the people who were shown as full when it was granted.
 2. A notice counts once for a person, however many of its teams they're on.
 3. Once a notice has gone out to someone, it counts toward their week for good.
-4. Nobody is given a notice in a week that has ended, and a notice counts in the week that it goes out.
-5. A notice that has gone out is never rewritten, so what I acknowledged is what it still says.
+4. No notice is posted in a week that has ended, and a notice counts in the week that it goes out.
+5. A notice that has gone out is never rewritten, so what I acknowledged is what it still says,
+   even if the server's clock is put back.
 6. Only I can acknowledge my notices, once they've gone out, and nobody can undo that.
 7. Only someone who leads all of a notice's teams, or the coordinator, can post, change or withdraw it.
 8. Only the coordinator answers a request for an exception.
 9. Only the coordinator sets up teams, chooses their leaders and sets the temple's clock.
 10. Only a team's leader or the coordinator can put someone on it.
-11. A required notice goes to everyone on its teams but its author, or to nobody. Nobody else is given
-    it, and nobody is let off it while it's still for them.
+11. A required notice goes to everyone who is on its teams when it's posted, but its author, or to
+    nobody. Nobody outside its teams is given it, and nobody is let off it while it's still for them.
 
 | Who | May see | May do |
 |-|-|-|
@@ -48,7 +67,7 @@ the notice's teams.
 - One full person holds up a required notice for everyone.
 - A notice's author isn't asked to acknowledge it, and it isn't one of their three.
 - A notice can be scheduled up to 26 weeks ahead. It takes its room at once, and appears on its Monday at midnight.
-- A team that is closed, or that its leader no longer leads, is dropped from a notice that they're still writing.
+- If a team is closed, or a leader stops leading it, it's dropped from the notice that they're writing.
 - An unacknowledged notice stays on the board in later weeks, but counts only in its own.
 - A request for an exception takes no room while it waits, and goes out in the week that it's granted. It can't be made while everyone has room.
 - If who would go past three changes while the coordinator is deciding, they have to look again.

@@ -34,19 +34,20 @@ can't both take someone's last place.
 - A notice counts once for each person. (That's by construction: a duty's key is the notice and the person.)
 - Every duty is for a required notice, and counts in the week that the notice goes out, even if only
   the notice is changed. A new release also checks that of all the saved rows before it starts.
-- A notice that has gone out to someone counts for good. Nobody is given one in a week that has
-  ended, or one that had already gone out.
+- A notice that has gone out to someone counts for good. No notice of any kind is posted in a week
+  that has ended, and nobody is given one that had already gone out.
 - A required notice that's posted, changed or granted is given to everyone on its teams but its
   author. Nobody else is ever given it, and nobody is let off it while it's still for them.
 - Someone who joins a team is given its scheduled notices as far as they have room. Someone who
   leaves is let off those that aren't for another of their teams.
-- A notice that has gone out can be withdrawn, and can't otherwise be changed.
+- Once a notice has gone out, or anyone has acknowledged it, the only change to it is to withdraw it.
 - Only I can acknowledge my notices, only once they've gone out, and nobody can undo that.
 - Only the coordinator, or a leader of all its teams, posts or changes a notice. It's in the name of
   whoever worded it.
 - Only the coordinator grants or declines a request, and one that's granted goes out that week.
 - Only the coordinator sets up teams, appoints leaders and sets the clock. Only they or a team's
   leader can put someone on it. Setting the clock never brings back a week that has ended.
+- Only the coordinator changes someone else's name.
 
 **These are proved of one query or mutation each,** up to the reply that it returns. What the page
 draws from that reply is only tested.
@@ -58,7 +59,8 @@ draws from that reply is only tested.
   its week can be scheduled, its teams are open and the caller may write to them. A new notice is
   saved with the words, teams, kind and week that were sent (src/posting.stet).
 - Granting a request takes nobody past three who wasn't listed as full on the request that the
-  coordinator's page sent back (src/exceptions.stet).
+  coordinator's page sent back. It gives out just that notice, with its words and teams unchanged
+  (src/exceptions.stet).
 - My board asks me to acknowledge just the notices that have gone out to me, and that I haven't
   acknowledged and aren't withdrawn. Its count is the one that the limit uses (src/board.stet).
 
@@ -76,10 +78,8 @@ own: the counts, which week it is, whether a notice has gone out, and who is on 
 a coordinator. The proofs take the word of the store, of the sign-in library on who is calling and
 their role, and of the time zone library. They say nothing of a call that panics. They trust the
 server's clock: if that were put back across a Monday's midnight, the new week's notices would count
-as scheduled again, and could be changed.
-
-## What's only checked as it runs
-- That only the coordinator changes someone else's name.
+as scheduled again, and those that nobody had acknowledged could be changed or deleted. An
+acknowledgment is kept whatever the clock says, even by someone who then leaves the team.
 
 ## What's only tested
 - That changing, withdrawing, acknowledging, joining and leaving are accepted when they should be, and
@@ -89,15 +89,18 @@ as scheduled again, and could be changed.
   coordinator writes the note on an answer, gives roles and disables accounts.
 - That no reply gives away hidden words, a withdrawn message, an email address, or someone's count,
   acknowledgments or teams. src/access.tests plays scenes twice, with a different secret, and compares
-  all that outsiders are sent.
+  all that outsiders are sent. It leaves out a leader's adding someone to their own team in order to
+  see an acknowledgment, which works (NOTES.md, question 6).
 - That each rule refuses a change that breaks it (src/rules.tests), and that no time zone's change of
   clocks before 2040 brings back a week.
-- The rest of the board, everything on the page, the email, stale screens, lost replies, crashes and restarts.
+- That a scheduled notice is emailed at 7 in any time zone, and that an email is only sent while its
+  link has something for its reader.
+- The rest of the board and the email, everything on the page, stale screens, lost replies, crashes and restarts.
 - Races for someone's last place, in a few simulated orders, and twelve leaders posting at once to 300
   volunteers on the built server (test/busy_temple.py).
 
 ## Stet's parts
-The page uses Stet's look, data_table, combobox, dialog, menus, toasts, avatar, relative_time and
+The page uses Stet's look, data_table, combobox, dialog, drafts, menus, toasts, avatar, relative_time and
 icons. A notice's teams are checkboxes and not a MultiSelect, since a leader has only a few and
 should see them all. The short lists of who is full aren't data tables, since each line is just a
 name and its lamps.
