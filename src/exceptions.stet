@@ -66,8 +66,8 @@ fn request(db: State, viewer: Viewer, id: Str, notice: Notice) -> Request {
 }
 
 export mutation grant(edit db: State, edit tx: Tx, seen: Seen<Request>, note: Remark) {
-  // It gives out no notice but the one on the coordinator's screen, and takes nobody past three whose
-  // name wasn't among the full there.
+  // It gives out no notice but the one on the coordinator's screen, and takes nobody past three
+  // whose name wasn't among the full there.
   claim if succeeds and (old db).is_valid() {
     every key: DutyKey {
       if db.duties.row(key) is some(duty) and (old db).duties.row(key) is none {
