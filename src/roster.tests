@@ -7,8 +7,8 @@ import ./main { play }
 import ./people
 import ./posting { Posting }
 import ./revising
-import ./teams
-import ./temple { Person, fill, first_week, person, required, small_temple }
+import ./teams { Standing }
+import ./temple { Person, add_team, fill, first_week, person, required, small_temple }
 import ./tracking
 
 with scenarios
@@ -72,6 +72,89 @@ test "someone who is disabled leaves their teams, and can't be added to one" {
       == ["Coordinator", "Ravi", "Devi"]
     expect meera.send(Server.roster.add(temple.kitchen, [temple.anu.id])) fails e
       and e.message == "Anu no longer has an account."
+  })
+}
+
+// ## A leader only accepts those who ask
+
+const not_asking = "They aren't asking to join this team."
+
+fn standing_on(team_id: Str, someone: Person) -> Standing? {
+  someone.client.send(Server.teams.list()).teams.first_where(it => it.id == team_id)?.my_standing
+}
+
+test "a leader can't take another team's volunteer and use up his week, but the coordinator can add him" {
+  play(() => {
+    temple = small_temple()
+    (ravi, adding_bala) = (temple.ravi.client, Server.roster.add(temple.garlands, [temple.bala.id]))
+    expect ravi.send(adding_bala) fails e and e.message == not_asking
+    expect ravi.send(Server.roster.candidates(temple.garlands)) fails e and e.kind is :forbidden
+    fill(temple.ravi, [temple.garlands], 3)
+    expect temple.bala.client.send(Server.board.mine(none)).load == 0
+
+    temple.office.client.send(adding_bala)
+    expect standing_on(temple.garlands, temple.bala) == :volunteer
+  })
+}
+
+test "someone who has left has to ask again" {
+  play(() => {
+    temple = small_temple()
+    (ravi, bala) = (temple.ravi.client, temple.bala.client)
+    accepting = Server.roster.add(temple.garlands, [temple.bala.id])
+    bala.send(Server.roster.ask_to_join(temple.garlands))
+    ravi.send(accepting)
+    ravi.send(accepting)
+    expect standing_on(temple.garlands, temple.bala) == :volunteer
+
+    bala.send(Server.roster.leave(temple.garlands))
+    expect ravi.send(accepting) fails e and e.message == not_asking
+    expect standing_on(temple.garlands, temple.bala) is none
+
+    bala.send(Server.roster.ask_to_join(temple.garlands))
+    ravi.send(accepting)
+    expect standing_on(temple.garlands, temple.bala) == :volunteer
+  })
+}
+
+test "a request that has just been taken back can't be accepted from an old screen" with test_tabs {
+  play(() => {
+    temple = small_temple()
+    temple.devi.client.send(Server.roster.ask_to_join(temple.kitchen))
+    meera = temple.meera.client.open_tab("/teams/{temple.kitchen}")
+    meera.set_network(:late_request(5s))
+    meera.click("Accept Devi")
+    temple.devi.client.send(Server.roster.leave(temple.kitchen))
+    meera.set_network(:ok)
+    wait(6s)
+    expect meera.is_visible(not_asking)
+    expect standing_on(temple.kitchen, temple.devi) is none
+  })
+}
+
+test "a request is for one team, and one person who isn't asking stops the whole call" {
+  play(() => {
+    temple = small_temple()
+    (ravi, shoes) = (temple.ravi.client, add_team("Shoe counter", temple.ravi, []))
+    temple.bala.client.send(Server.roster.ask_to_join(shoes))
+    expect ravi.send(Server.roster.add(temple.garlands, [temple.bala.id])) fails e
+      and e.message == not_asking
+
+    both = each([temple.bala.id, temple.meera.id], [temple.meera.id, temple.bala.id])
+    expect ravi.send(Server.roster.add(shoes, both)) fails e and e.message == not_asking
+    expect standing_on(shoes, temple.bala) == :asking and standing_on(shoes, temple.meera) is none
+  })
+}
+
+test "a leader is told how people join, in place of the box for adding them" with test_tabs {
+  play(() => {
+    temple = small_temple()
+    hint = "Volunteers ask to join from the Teams screen, or the coordinator can add them."
+    tabs = [temple.office, temple.meera, temple.anu].map(
+      it => it.client.open_tab("/teams/{temple.kitchen}")
+    )
+    expect tabs.map(tab => tab.is_visible("Add to team")) == [true, false, false]
+    expect tabs.map(tab => tab.is_visible(hint)) == [false, true, false]
   })
 }
 
