@@ -23,10 +23,8 @@ test "each route keeps users apart" with scenarios {
     :shared("/_calls/reset/*"),
     :shared("/_calls/teams/list"),
 
-    // Anyone may ask to join any team, and a leader may add anyone to theirs.
+    // Anyone may ask to join any team.
     :shared("/_calls/roster/ask_to_join"),
-    :shared_reply("/_calls/roster/candidates"),
-    :shared_input("/_calls/roster/add", "person_ids"),
   ])
 }
 
@@ -146,22 +144,17 @@ test "volunteers can't read a withdrawn notice's message" with scenarios {
   })
 }
 
-// Ravi may add Bala to his own team, and is then one of his leaders. NOTES.md asks about that.
 test "only my own leaders can tell whether I've acknowledged a notice" with scenarios {
   set_time_limit(5m)
-  two_worlds.run(
-    play,
-    worlds => {
-      temple = small_temple()
-      id = temple.office.client.send(required([temple.kitchen, temple.garlands], "Fire drill"))
-      _ = worlds.secretly(
-        owner: temple.meera.client,
-        outsiders: [temple.ravi.client, temple.anu.client],
-        () => temple.bala.client.post_call(Server.board.acknowledge(id)),
-      )
-    },
-    except: ["POST /_calls/roster/add"],
-  )
+  two_worlds.run(play, worlds => {
+    temple = small_temple()
+    id = temple.office.client.send(required([temple.kitchen, temple.garlands], "Fire drill"))
+    _ = worlds.secretly(
+      owner: temple.meera.client,
+      outsiders: [temple.ravi.client, temple.anu.client],
+      () => temple.bala.client.post_call(Server.board.acknowledge(id)),
+    )
+  })
 }
 
 test "a volunteer can't tell how full a teammate's week is" with scenarios {
@@ -177,15 +170,16 @@ test "a volunteer can't tell how full a teammate's week is" with scenarios {
   })
 }
 
-test "a volunteer can't tell who is on another team" with scenarios {
+test "neither a volunteer nor a leader can tell who is on another team" with scenarios {
   set_time_limit(5m)
   two_worlds.run(play, worlds => {
     temple = small_temple()
-    newcomer = person("Gita")
+    (newcomer, cook) = (person("Gita"), person("Hari"))
+    _ = add_team("Sweets", cook, [])
     _ = worlds.secretly(
       owner: temple.ravi.client,
-      outsiders: [temple.bala.client, newcomer.client],
-      () => temple.ravi.client.post_call(Server.roster.add(temple.garlands, [temple.meera.id])),
+      outsiders: [temple.bala.client, newcomer.client, cook.client],
+      () => temple.office.client.post_call(Server.roster.add(temple.garlands, [temple.meera.id])),
     )
   })
 }
@@ -205,6 +199,7 @@ fn set_up_users(name: Str) -> Customer {
       "/_calls/clock/*",
       "/_calls/exceptions/*",
       "/_calls/people/*",
+      "/_calls/roster/candidates",
       "/_calls/roster/set_leader",
       "/_calls/teams/add",
       "/_calls/teams/close",

@@ -1,9 +1,20 @@
-// The harm that the app is there to prevent, as a volunteer would put it: "I've been asked to
-// acknowledge a fourth notice this week, and the coordinator made no exception." It's stated by the
-// notices themselves, with no count, no index and no duty's week, so it shares no slip with the
-// limit's rule. rules.stet proves it of every change.
+// The harms that the app is there to prevent, as a volunteer would put them. rules.stet proves that
+// no change does either.
 part of state
 
+// "I'm on a team that I wasn't asking to join." Asking in my name would be a way to do it in two
+// changes, so that counts too.
+spec fn takes_someone_unasked(before: State, after: State, caller_id: Str) -> Bool {
+  any place: (Text, Text) {
+    before.places.row(place) is none
+      and after.places.row(place) is some(standing)
+      and (standing != :asking or place.1 != caller_id)
+  }
+}
+
+// "I've been asked to acknowledge a fourth notice this week, and the coordinator made no
+// exception." It's stated by the notices themselves, with no count, no index and no duty's week, so
+// it shares no slip with the limit's rule.
 spec fn brings_an_ordinary_fourth(before: State, after: State) -> Bool {
   any person_id: Text, week: Week, id: Text {
     after.has_ordinary(person_id, week, id)

@@ -228,10 +228,13 @@ pub State is saved_state.Stored {
     })
 
     kept_rosters = tx.keeps_rule(
-      "only its leader puts someone on a team, and only the coordinator chooses leaders",
+      "a leader only accepts those who ask, and only the coordinator chooses leaders",
       by_coordinator or rosters_in_order,
     )
     proved require kept_rosters
+    if not tx.skips_proof {
+      proved require by_coordinator or not takes_someone_unasked(before, after, tx.user_id)
+    }
   }
 
   // The limit counts duties, but a board shows notices. So the two have to stay in step, whichever
@@ -274,9 +277,10 @@ pub proof fn a_new_temple_is_valid() { claim State {}.is_valid() }
 
 // How someone who isn't the coordinator may change a place on a team. The first row that fits wins.
 table may_change_place(was: Standing?, now: Standing?, is_own: Bool, by_leader: Bool) -> Bool {
-  _             | none          | true | _ => true
-  none          | some(:asking) | true | _ => true
-  some(:leader) | _             | _    | _ => false
-  _             | some(:leader) | _    | _ => false
-  _             | _             | _    | _ => by_leader
+  _             | none             | true | _ => true
+  none          | some(:asking)    | true | _ => true
+  some(:asking) | some(:volunteer) | _    | _ => by_leader
+  some(:leader) | none             | _    | _ => false
+  _             | none             | _    | _ => by_leader
+  _             | _                | _    | _ => false
 }

@@ -120,7 +120,7 @@ test "nobody is given a notice in a week that has ended" {
 }
 
 test "a notice is counted in the week that it goes out" {
-  expect broken_rule("meera", db => add_bala(edit db, "later", this_week + 1)) is none
+  expect broken_rule("coordinator", db => add_bala(edit db, "later", this_week + 1)) is none
   id = each("a", "no such notice")
   expect broken_rule("meera", db => add_bala(edit db, id, this_week + 1))
     == "a notice is counted in the week that it goes out"
@@ -187,6 +187,7 @@ test "someone who joins is given a team's scheduled notices, as far as they have
   expect broken_rule_after(
     db => {
       let_anu_leave(edit db)
+      db.places.put(("kitchen", "anu"), :asking)
       for id in ["d", "e", "f"] { give_anu(edit db, id, :required(this_week + 1)) }
     },
     "meera",
@@ -341,15 +342,29 @@ test "setting the clock neither brings back a week nor skips one" {
     }
 }
 
-const roster_rule =
-  "only its leader puts someone on a team, and only the coordinator chooses leaders"
+const roster_rule = "a leader only accepts those who ask, and only the coordinator chooses leaders"
 
-test "only its leader puts someone on a team" {
+test "only the coordinator puts someone on a team that they aren't asking to join" {
+  (who, team_id) =
+    (each("coordinator", "meera", "bala", "anu", "ravi"), each("kitchen", "garlands"))
+  expect broken_rule(who, db => add_bala(edit db, "later", this_week + 1))
+    == if who == "coordinator" { none } else { roster_rule }
+  expect broken_rule_after(
+    db => db.places.put((team_id, "bala"), :asking),
+    who,
+    db => add_bala(edit db, "later", this_week + 1),
+  )
+    == if who == "coordinator" or (who == "meera" and team_id == "kitchen") {
+      none
+    } else {
+      roster_rule
+    }
+}
+
+test "a leader can't make up a request, nor take someone off another's team" {
   place = ("kitchen", "bala")
-  expect broken_rule("meera", db => add_bala(edit db, "later", this_week + 1)) is none
   expect broken_rule("bala", db => db.places.put(place, :asking)) is none
-  expect broken_rule(each("bala", "anu", "ravi"), db => add_bala(edit db, "later", this_week + 1))
-    == roster_rule
+  expect broken_rule("meera", db => db.places.put(place, :asking)) == roster_rule
   expect broken_rule("ravi", db => let_anu_leave(edit db)) == roster_rule
 }
 
