@@ -13,12 +13,6 @@ The brief is silent on these. Each says what the app does for now.
 4. **Is there just one coordinator?** The first can appoint others, as cover. Each has the same powers.
 5. **Does an exception use up one of the three?** Yes, for those who had room, since it's still a
    required notice.
-6. **May a leader add someone who hasn't asked to join?** Yes, anyone with an account. The leader then
-   sees that person's weekly counts, and whether they acknowledged the team's earlier notices, and
-   can use up their week. The person can leave again. **Please answer this before a release,** since it
-   gets round question 2: one leader can add another team's volunteer, fill all their weeks, and so
-   stop that team's required notices for half a year. The alternative is that a leader can only accept
-   those who ask, and the coordinator adds the rest.
 7. **Is a newcomer given a scheduled notice once they have room for it?** No, only when they join. So
    someone who joins the kitchen while full, and then leaves the garlands, has an empty week and is
    never asked to acknowledge the kitchen's notice. Its leader is shown their name, and saving the
@@ -48,7 +42,8 @@ The brief is silent on these. Each says what the app does for now.
 7. Only someone who leads all of a notice's teams, or the coordinator, can post, change or withdraw it.
 8. Only the coordinator answers a request for an exception.
 9. Only the coordinator sets up teams, chooses their leaders and sets the temple's clock.
-10. Only a team's leader or the coordinator can put someone on it.
+10. Nobody but the coordinator can put me on a team that I'm not asking to join. If I'm asking, its
+    leaders can too.
 11. A required notice goes to everyone who is on its teams when it's posted, but its author, or to
     nobody. Nobody outside its teams is given it, and nobody is let off it while it's still for them.
 
@@ -57,8 +52,8 @@ The brief is silent on these. Each says what the app does for now.
 | A visitor | Only the sign-in form | Create an account |
 | Anyone with an account | The teams' names and descriptions | Ask to join a team |
 | A volunteer | The notices that have gone out to them or to their teams, and who is on those teams | Acknowledge their own notices, and leave a team |
-| A team's leader | Everyone's name and teams. How many required notices each of their volunteers has in a week, but not what other teams' notices say. Their team's scheduled notices, and which of their volunteers have acknowledged each | Add and remove their team's volunteers. Post, schedule, change and withdraw its notices, and ask for an exception |
-| The coordinator | Everything, including email addresses | All that a leader may, for every team. Grant or decline an exception, set up teams, and invite or disable people |
+| A team's leader | Who is asking to join their team. How many required notices each of their volunteers has in a week, but not what other teams' notices say. Their team's scheduled notices, and which of their volunteers have acknowledged each | Accept or turn down those who ask, and take volunteers off their team. Post, schedule, change and withdraw its notices, and ask for an exception |
+| The coordinator | Everything, including email addresses | All that a leader may, for every team. Add anyone to a team, grant or decline an exception, set up teams, and invite or disable people |
 
 The reason for an exception, and the answer, are only for the coordinator and those who lead all of
 the notice's teams.
@@ -73,6 +68,8 @@ the notice's teams.
 - If who would go past three changes while the coordinator is deciding, they have to look again.
 - Changing a notice posts it afresh, in the name of whoever changed it, so everyone on its teams needs room again.
 - A withdrawn notice that had gone out shows volunteers only its title. One that hadn't is deleted. If it was changed while the leader was deciding, they have to look again.
+- A leader can only accept someone who is asking to join that team at that moment. Otherwise the whole call is refused, with "They aren't asking to join this team." Someone who has left, been taken off or been turned down has to ask again. Accepting someone who is already on the team changes nothing.
+- The coordinator's Accept adds someone even if they've just taken their request back, since the coordinator can add anyone.
 - Someone who joins a team is given its scheduled notices as far as they have room. The rest, and all that have gone out already, are theirs to read but not to acknowledge.
 - Someone who leaves a team is let off its scheduled notices, and keeps those that had gone out to them.
 - Disabling an account takes the person off their teams. Enabling it doesn't put them back.

@@ -45,8 +45,9 @@ can't both take someone's last place.
 - Only the coordinator, or a leader of all its teams, posts or changes a notice. It's in the name of
   whoever worded it.
 - Only the coordinator grants or declines a request, and one that's granted goes out that week.
-- Only the coordinator sets up teams, appoints leaders and sets the clock. Only they or a team's
-  leader can put someone on it. Setting the clock never brings back a week that has ended.
+- Nobody but the coordinator can put me on a team that I'm not asking to join, and if I am, only they
+  or its leaders can. src/harm.stet proves the first again from the volunteer's side.
+- Only the coordinator sets up teams, appoints leaders and sets the clock. Setting the clock never brings back a week that has ended.
 - Only the coordinator changes someone else's name.
 
 **These are proved of one query or mutation each,** up to the reply that it returns. What the page
@@ -89,8 +90,7 @@ acknowledgment is kept whatever the clock says, even by someone who then leaves 
   coordinator writes the note on an answer, gives roles and disables accounts.
 - That no reply gives away hidden words, a withdrawn message, an email address, or someone's count,
   acknowledgments or teams. src/access.tests plays scenes twice, with a different secret, and compares
-  all that outsiders are sent. It leaves out a leader's adding someone to their own team in order to
-  see an acknowledgment, which works (NOTES.md, question 6).
+  all that outsiders are sent.
 - That each rule refuses a change that breaks it (src/rules.tests), and that no time zone's change of
   clocks before 2040 brings back a week.
 - That a scheduled notice is emailed at 7 in any time zone, and that an email is only sent while its

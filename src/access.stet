@@ -48,7 +48,7 @@ pub fn open_team(db: State, team_id: Str) -> Team {
   fail calls.not_found("That team has been closed.")
 }
 
-// Whether the viewer may write to a team, and change who is on it.
+// Whether the viewer may write to a team, answer those who ask to join it, and take people off it.
 pub fn may_run(db: State, viewer: Viewer, team_id: Str) -> Bool {
   viewer.is_coordinator or db.leads(team_id, viewer.id)
 }
@@ -83,6 +83,13 @@ pub fn team_to_run(db: State, viewer: Viewer, team_id: Str) -> Team {
   }
 
   team
+}
+
+// A leader can only accept someone who is asking, since a team can use up its volunteers' weeks.
+pub fn check_may_add(db: State, viewer: Viewer, team_id: Str, person_id: Str) {
+  if not viewer.is_coordinator and not db.is_asking(team_id, person_id) {
+    fail calls.invalid("They aren't asking to join this team.")
+  }
 }
 
 pub fn team_to_visit(db: State, viewer: Viewer, team_id: Str) -> Team {

@@ -44,7 +44,8 @@ test "only the coordinator can tell what a member's email address is" with scena
 
     // The test can't make up these calls by itself.
     ann = coordinator.send(Server.people.list()).first_where(it => it.name == "Ann")?.id else never
-    bo.send(Server.roster.add(team, [ann]))
+    _ = bo.post_call(Server.roster.add(team, [ann]))
+    coordinator.send(Server.roster.add(team, [ann]))
     for _ in 0..3 { _ = bo.send(required([team], "Aprons")) }
     _ = bo.post_call(required([team], "A fourth, whose refusal names Ann"))
     _ = bo.send(urgent([team], "Gas leak"))

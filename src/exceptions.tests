@@ -4,8 +4,7 @@ import server/scenarios { wait }
 import ./board
 import ./main { play }
 import ./outlook { start_notice, with_anu_full }
-import ./temple { Person, Temple, fill, first_week, required, small_temple, urgent }
-import ./roster
+import ./temple { Person, Temple, fill, first_week, required, small_temple, take_on, urgent }
 
 with scenarios
 
@@ -99,7 +98,7 @@ test "a grant is refused if it would take someone past three whom the coordinato
     temple = with_anu_full()
     _ = temple.meera.client.send(urgent([temple.kitchen], "Gas leak"))
     seen = first_request(temple)
-    temple.meera.client.send(Server.roster.add(temple.kitchen, [temple.devi.id]))
+    take_on(temple.meera, temple.kitchen, temple.devi)
     expect temple.office.client.send(Server.exceptions.grant(seen, "")) fails e
       and e.code == "changed_elsewhere"
     expect first_request(temple).value.full.map(it => it.name) == ["Anu", "Devi"]

@@ -14,6 +14,12 @@ pub fn State.serves_on(self, team_id: Str, person_id: Str) -> Bool {
   @places.get((team_id, person_id)) is some(:volunteer | :leader)
 }
 
+pub fn State.is_asking(self, team_id: Str, person_id: Str) -> Bool {
+  claim result == (@places.row((team_id, person_id)) == :asking)
+
+  @places.get((team_id, person_id)) is some(:asking)
+}
+
 pub fn State.leads_all(self, team_ids: [Text], person_id: Str) -> Bool {
   claim result == every team_id in team_ids { @places.row((team_id, person_id)) == :leader }
 

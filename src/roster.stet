@@ -13,7 +13,8 @@ pub data Candidate { key id: Text, name: Text, teams: List<Text> }
 // The people who could be added to a team. Accounts aren't in State, so this can't just take `db`.
 export query candidates(user: User, now: Now, team_id: Text) -> List<Candidate> {
   db = database.state()
-  _ = access.team_to_run(db, access.viewer(db, user, now), team_id)
+  access.viewer(db, user, now).check_coordinator("list the people who could be added")
+  _ = access.open_team(db, team_id)
   database.members()
     .list().items
     .filter(member => not member.disabled and not db.serves_on(team_id, member.id))
@@ -24,7 +25,7 @@ export query candidates(user: User, now: Now, team_id: Text) -> List<Candidate> 
     })
 }
 
-// This also accepts anyone who has asked to join.
+// A leader accepts those who are asking to join, and the coordinator adds anyone.
 export mutation add(edit db: State, edit tx: Tx, team_id: Text, person_ids: List<Text>) {
   viewer = access.actor(db, tx)
   _ = access.team_to_run(db, viewer, team_id)
@@ -33,18 +34,21 @@ export mutation add(edit db: State, edit tx: Tx, team_id: Text, person_ids: List
   for person_id in person_ids {
     invariant duties.stays_within_limit(old db, db)
     invariant duties.only_gives_scheduled(old db, db, viewer.this_week)
-    invariant only_adds_volunteers(old db, db, team_id)
+    invariant only_adds_volunteers(old db, db, team_id, viewer.is_coordinator)
     invariant every newcomer: Text, id: Text {
       if db.serves_on(team_id, newcomer) and not (old db).serves_on(team_id, newcomer) {
         not db.is_owed(id, team_id, newcomer, viewer.this_week)
       }
     }
 
+    if db.serves_on(team_id, person_id) { continue }
+
+    // This comes first, since the next refusal has their name in it.
+    access.check_may_add(db, viewer, team_id, person_id)
     if tx.members.get(person_id)?.disabled != false {
       fail calls.invalid("{account.name_of(db, person_id)} no longer has an account.")
     }
 
-    if db.serves_on(team_id, person_id) { continue }
     db.places.put((team_id, person_id), :volunteer)
     duties.catch_up(edit db, team_id, person_id, viewer.this_week)
   }
@@ -100,11 +104,17 @@ pub fn take_off(edit db: State, team_id: Str, person_id: Str, this_week: Week) {
 
 // ## For the proofs
 
-spec fn only_adds_volunteers(before: State, after: State, team_id: Str) -> Bool {
+spec fn only_adds_volunteers(
+  before: State,
+  after: State,
+  team_id: Str,
+  by_coordinator: Bool,
+) -> Bool {
   every place: (Text, Text) {
     after.places.row(place) == before.places.row(place)
       or (place.0 == team_id
         and not before.serves_on(place.0, place.1)
+        and (by_coordinator or before.is_asking(place.0, place.1))
         and after.places.row(place) == :volunteer)
   }
 }

@@ -8,7 +8,7 @@ import ./people
 import ./posting { Posting }
 import ./revising
 import ./teams { Standing }
-import ./temple { Person, add_team, fill, first_week, person, required, small_temple }
+import ./temple { Person, add_team, fill, first_week, person, required, small_temple, take_on }
 import ./tracking
 
 with scenarios
@@ -17,14 +17,15 @@ fn names_on(team_id: Str, viewer: TestClient) -> List<Text> {
   viewer.send(Server.teams.one(team_id)).members.map(it => it.name).sorted()
 }
 
-test "a leader adds and removes their own team's volunteers, and nobody else's" {
+test "a leader accepts and removes their own team's volunteers, and nobody else's" {
   play(() => {
     temple = small_temple()
     meera = temple.meera.client
-    meera.send(Server.roster.add(temple.kitchen, [temple.devi.id]))
+    take_on(temple.meera, temple.kitchen, temple.devi)
     meera.send(Server.roster.remove(temple.kitchen, temple.bala.id))
     expect names_on(temple.kitchen, meera) == ["Anu", "Devi", "Meera"]
 
+    temple.bala.client.send(Server.roster.ask_to_join(temple.garlands))
     for outsider in [copy meera, temple.anu.client] {
       expect outsider.send(Server.roster.add(temple.garlands, [temple.bala.id])) fails e
         and e.message == "Only this team's leaders and the coordinator can do that."
@@ -65,13 +66,14 @@ test "asking to join shows a newcomer nothing until they're accepted" {
 test "someone who is disabled leaves their teams, and can't be added to one" {
   play(() => {
     temple = small_temple()
-    meera = temple.meera.client
-    temple.office.client.send(Server.people.set_disabled(temple.anu.id, true))
+    (meera, office) = (temple.meera.client, temple.office.client)
+    office.send(Server.people.set_disabled(temple.anu.id, true))
     expect names_on(temple.kitchen, meera) == ["Bala", "Meera"]
-    expect meera.send(Server.roster.candidates(temple.kitchen)).map(it => it.name)
+    expect office.send(Server.roster.candidates(temple.kitchen)).map(it => it.name)
       == ["Coordinator", "Ravi", "Devi"]
-    expect meera.send(Server.roster.add(temple.kitchen, [temple.anu.id])) fails e
-      and e.message == "Anu no longer has an account."
+    adding_anu = Server.roster.add(temple.kitchen, [temple.anu.id])
+    expect office.send(adding_anu) fails e and e.message == "Anu no longer has an account."
+    expect meera.send(adding_anu) fails e and e.message == not_asking
   })
 }
 
@@ -132,6 +134,36 @@ test "a request that has just been taken back can't be accepted from an old scre
   })
 }
 
+test "someone who has been taken off or turned down has to ask again" {
+  play(() => {
+    temple = small_temple()
+    (meera, someone) = (temple.meera.client, each(temple.bala, temple.devi))
+    temple.devi.client.send(Server.roster.ask_to_join(temple.kitchen))
+    meera.send(Server.roster.remove(temple.kitchen, someone.id))
+    expect meera.send(Server.roster.add(temple.kitchen, [someone.id])) fails e
+      and e.message == not_asking
+    take_on(temple.meera, temple.kitchen, someone)
+    expect standing_on(temple.kitchen, someone) == :volunteer
+  })
+}
+
+test "someone who takes back a request as it's accepted ends up off the team" {
+  play(() => {
+    (meera, devi) = (person("Meera"), person("Devi"))
+    kitchen = add_team("Kitchen", meera, [])
+    devi.client.send(Server.roster.ask_to_join(kitchen))
+    simulate(only: [], () => {
+      replies = tasks.map_index(2, i => match i {
+        0 => meera.client.post_call(Server.roster.add(kitchen, [devi.id]))
+        else => devi.client.post_call(Server.roster.leave(kitchen))
+      })
+
+      expect replies[0].status() == 200 or replies[0].contains(not_asking)
+      expect standing_on(kitchen, devi) is none
+    })
+  })
+}
+
 test "a request is for one team, and one person who isn't asking stops the whole call" {
   play(() => {
     temple = small_temple()
@@ -173,7 +205,7 @@ test "a newcomer is given their team's scheduled notices, as far as they have ro
     _ = meera.send(required([temple.kitchen], "Already out"))
     _ = meera.send(required([temple.kitchen], "Pots", first_week + 1))
     pans = meera.send(required([temple.kitchen], "Pans", first_week + 1))
-    meera.send(Server.roster.add(temple.kitchen, [temple.devi.id]))
+    take_on(temple.meera, temple.kitchen, temple.devi)
     expect meera.open_tab("/notices/{pans}").texts(css(".not-asked"))
       == ["Devi joined too late, or with no room, and can read it without acknowledging."]
 
@@ -208,6 +240,7 @@ test "a last place goes to one notice, when joining, posting and moving a notice
     later = ravi.send(required([temple.garlands], "Jasmine", next_week + 1))
     was = ravi.send(Server.revising.as_posted(later))
     moving = Server.revising.revise(later, Edit.of(was, Posting { ..was, week: next_week }))
+    temple.devi.client.send(Server.roster.ask_to_join(temple.kitchen))
     simulate(only: [], () => {
       replies = tasks.map_index(3, i => match i {
         0 => meera.post_call(Server.roster.add(temple.kitchen, [temple.devi.id]))
@@ -244,7 +277,7 @@ test "taking someone off a team and back on doesn't make room for a fourth" {
     fill(temple.ravi, [temple.garlands], 3)
     meera.send(Server.roster.remove(temple.kitchen, temple.anu.id))
     _ = meera.send(required([temple.kitchen], "Fourth"))
-    meera.send(Server.roster.add(temple.kitchen, [temple.anu.id]))
+    take_on(temple.meera, temple.kitchen, temple.anu)
     expect titles_waiting_for(temple.anu) == ["Notice 1", "Notice 2", "Notice 3"]
   })
 }

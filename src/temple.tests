@@ -34,6 +34,12 @@ pub fn add_team(name: Str, leader: Person, volunteers: [Person], purpose: Str = 
   id
 }
 
+// The newcomer asks to join, and the leader accepts.
+pub fn take_on(leader: Person, team_id: Str, newcomer: Person) {
+  newcomer.client.send(Server.roster.ask_to_join(team_id))
+  leader.client.send(Server.roster.add(team_id, [newcomer.id]))
+}
+
 // Meera leads the kitchen, and Ravi the garlands. Anu serves on both teams, Bala only in the
 // kitchen, and Devi only on the garlands.
 pub data Temple {

@@ -40,7 +40,13 @@ view TeamScreen(id: Text) at "/teams/{id}" in Shell {
   }
   <div class="card stack">
     <h2>{@team.members.size.with_noun("person", "people")}</h2>
-    if @team.may_run { <AddPeopleForm team_id={id}/> }
+    if @team.may_set_up {
+      <AddPeopleForm team_id={id}/>
+    } else if @team.may_run {
+      <p class="muted">
+        "Volunteers ask to join from the Teams screen, or the coordinator can add them."
+      </p>
+    }
     <MemberTable team={@team}/>
     if @team.may_run and not @team.members.is_empty() {
       <small class="muted">
