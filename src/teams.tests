@@ -1,6 +1,7 @@
 import test_tabs { css, role }
 import server/scenarios { wait }
 import ./account { joined, signed_in }
+import ./roster
 import ./main { play }
 import ./temple { fill, first_week, person, required, small_temple, urgent }
 
@@ -53,6 +54,43 @@ test "a newcomer asks to join, is accepted, and later leaves" with test_tabs {
     gita.click("Leave team")
     gita.click("Leave")
     expect gita.is_visible("Ask to join Kitchen")
+  })
+}
+
+test "two people of the same name who ask to join are told apart by their addresses"
+    with test_tabs {
+  play(() => {
+    (temple, stranger) = (small_temple(), person("stranger"))
+    _ = stranger.client.send(Server.account.rename(Edit.of("stranger", "Devi")))
+    for asker in [temple.devi, stranger] {
+      asker.client.send(Server.roster.ask_to_join(temple.kitchen))
+    }
+
+    address: Text = "/teams/{temple.kitchen}"
+    for reader in [temple.office, temple.meera] {
+      tab = reader.client.open_tab(address)
+      expect tab.texts(css(".list .name")) == ["Devi", "Devi"]
+      expect tab.texts(css(".list small")) == ["devi@example.com", "stranger@example.com"]
+    }
+
+    expect not temple.anu.client.open_tab(address).screen().contains("@example.com")
+
+    meera = temple.meera.client.open_tab(address)
+    meera.click(css(".list > li:nth-child(1) button", text: "Accept"))
+    expect meera.texts(css(".list small")) == ["stranger@example.com"]
+    meera.click("Turn down Devi")
+    expect not meera.screen().contains("@example.com")
+    expect temple.devi.client.send(Server.teams.one(temple.kitchen)).members.size == 4
+    expect stranger.client.send(Server.teams.one(temple.kitchen)) fails e and e.kind is :forbidden
+  })
+}
+
+test "before someone asks to join, they're told who will see their address" with test_tabs {
+  play(() => {
+    bala = small_temple().bala.client.open_tab("/teams")
+    warning = "If you ask, this team's leaders will see your email address."
+    expect bala.has_text(css(".team-cards > li:nth-child(1)"), warning)
+    expect bala.is_visible("Ask to join Garlands") and bala.count(css("small", text: warning)) == 1
   })
 }
 
