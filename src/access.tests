@@ -1,8 +1,8 @@
 import calls { Seen }
 import server/access_test { Customer }
-import server/scenarios { TestClient, anonymous }
+import server/scenarios { Reply, TestClient, anonymous, as_user }
 import server/two_worlds
-import ./account { joined, signed_in }
+import ./account { joined, joining_as, signed_in }
 import ./exceptions { first_request }
 import ./main { play }
 import ./outlook { with_anu_full }
@@ -13,6 +13,7 @@ import ./temple { add_team, fill, first_week, person, required, small_temple, ur
 import ./revising { Withdrawal }
 import ./roster
 import ./tracking
+import ./teams
 
 // This fails if a user can see or change what's another's, or use what's only for the coordinator.
 // It finds each export by itself. What the app is meant to share is listed here.
@@ -30,7 +31,8 @@ test "each route keeps users apart" with scenarios {
 
 // The test above lets a `:shared` route send anything. This one plays a scene twice, changing only
 // a secret, and fails if any route then sends an outsider something different.
-test "only the coordinator can tell what a member's email address is" with scenarios {
+test "only the coordinator can tell the address of someone who isn't asking to join"
+    with scenarios {
   set_time_limit(5m)
   two_worlds.run(play, worlds => {
     (coordinator, leader) = (signed_in("coordinator"), person("bo"))
@@ -54,6 +56,53 @@ test "only the coordinator can tell what a member's email address is" with scena
     _ = bo.post_call(Server.exceptions.decline(request, ""))
     _ = bo.post_call(Server.roster.set_leader(team, ann, true))
   })
+}
+
+type Outcome = waiting | accepted | turned_down
+
+test "my address is hidden from other teams, and from this one's leader once I've been answered"
+    with scenarios {
+  set_time_limit(5m)
+  outcome = each(Outcome.all)
+  two_worlds.run(
+    play,
+    worlds => {
+      (meera, ravi, anu) = (person("Meera"), person("Ravi"), person("Anu"))
+      (kitchen, _) = (add_team("Kitchen", meera, [anu]), add_team("Garlands", ravi, [anu]))
+      office = signed_in("coordinator")
+      outsiders: List<TestClient> = if outcome is :waiting {
+        [ravi.client, anu.client]
+      } else {
+        [meera.client]
+      }
+
+      joining = worlds.secretly_either(
+        owner: office,
+        outsiders: outsiders,
+        () => joining_as("Devi", "devi"),
+        () => joining_as("Devi", "diya"),
+      )
+
+      as_user("Devi").with_login(joining).send(Server.roster.ask_to_join(kitchen))
+      devi_id = copy office.send(Server.teams.one(kitchen)).asking[0].id
+      match outcome {
+        :waiting => {}
+        :accepted => meera.client.send(Server.roster.add(kitchen, [devi_id]))
+        :turned_down => meera.client.send(Server.roster.remove(kitchen, devi_id))
+      }
+
+      // The test can't make up these calls by itself.
+      fill(meera, [kitchen], 3)
+      _ = meera.client.send(urgent([kitchen], "Gas leak"))
+      request = Seen.of(office.send(Server.exceptions.list()).waiting[0])
+      for outsider in outsiders {
+        _ = outsider.post_call(Server.exceptions.grant(request, ""))
+        _ = outsider.post_call(Server.exceptions.decline(request, ""))
+      }
+    },
+    // The outsiders would call these with Devi's own mailed code and password.
+    except: ["POST /_calls/account/join", "POST /_calls/account/sign_in"],
+  )
 }
 
 test "another team can tell how many notices there are, but not what they say" with scenarios {

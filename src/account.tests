@@ -10,15 +10,20 @@ import ./people { invited }
 // the result, or fails as it would on the page. `post_call` returns the whole reply.
 pub fn joined(name: Str) -> TestClient {
   if not anyone_may_join { return invited(name).0 }
+  as_user(name).with_login(joining_as(name, name))
+}
+
+// Creates an account at `address_of(mailbox)`, and returns the reply that signs it in.
+pub fn joining_as(name: Str, mailbox: Str) -> Reply {
   since = checkpoint()
-  _ = post_join(name, none)
-  as_user(name).with_login(post_join(name, mailed_code(name, since)))
+  _ = post_join(name, mailbox, none)
+  post_join(name, mailbox, mailed_code(mailbox, since))
 }
 
 pub fn address_of(name: Str) -> Text { "{name.lower_ascii().replace(" ", ".")}@example.com" }
 
-fn post_join(name: Str, code: Text?) -> Reply {
-  anonymous().post_call(Server.account.join(name, address_of(name), "a-password", code))
+fn post_join(name: Str, mailbox: Str, code: Text?) -> Reply {
+  anonymous().post_call(Server.account.join(name, address_of(mailbox), "a-password", code))
 }
 
 // Returns the code in the newest mail to them, which starts with that or with a link that ends in
@@ -75,10 +80,10 @@ test "signing in takes the right password, which its owner can change" with scen
 test "nobody joins without the code that was mailed to their address" with scenarios {
   play(() => {
     since = checkpoint()
-    _ = post_join("ann", none)
+    _ = post_join("ann", "ann", none)
     code = if anyone_may_join { mailed_code("ann", since) } else { "" }
     refusal = if anyone_may_join { "That code is wrong" } else { "You need an invitation" }
-    expect post_join("bo", code).contains(refusal)
+    expect post_join("bo", "bo", code).contains(refusal)
     expect anonymous().send(Server.account.sign_in("bo@example.com", "a-password")) fails _
   })
 }

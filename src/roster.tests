@@ -1,14 +1,18 @@
 import calls { Edit }
+import random
 import tasks
 import test_tabs { css }
 import server/scenarios { TestClient, wait }
+import ./account { address_of }
 import ./board
 import ./main { play }
 import ./people
 import ./posting { Posting }
 import ./revising
 import ./teams { Standing }
-import ./temple { Person, add_team, fill, first_week, person, required, small_temple, take_on }
+import ./temple {
+  Person, Temple, add_team, fill, first_week, person, required, small_temple, take_on,
+}
 import ./tracking
 
 with scenarios
@@ -187,6 +191,70 @@ test "a leader is told how people join, in place of the box for adding them" wit
     )
     expect tabs.map(tab => tab.is_visible("Add to team")) == [true, false, false]
     expect tabs.map(tab => tab.is_visible(hint)) == [false, true, false]
+  })
+}
+
+// ## Generated comings and goings
+
+// Each has a team's id and a person's, as the key of a place.
+type Places = Map<(Text, Text), Standing>
+
+// Makes one drawn change, on the server and in a plain model of who stands where.
+fn come_or_go(edit places: Places, edit rng: random.Rng, temple: Temple, people: [Person]) {
+  team = [temple.kitchen, temple.garlands][rng.below(2)]
+  (someone, actor) = (people[rng.below(people.size)], people[rng.below(2)])
+  place = (copy team, copy someone.id)
+  (standing, by_leader) = (places.get(place), places.get((team, actor.id)) == :leader)
+  match rng.below(8) {
+    0..=2 => {
+      someone.client.send(Server.roster.ask_to_join(team))
+      if standing is none { places[place] = :asking }
+    }
+    3 => {
+      someone.client.send(Server.roster.leave(team))
+      places.swap_remove(place)
+    }
+    4..=5 => {
+      reply = actor.client.post_call(Server.roster.add(team, [someone.id]))
+      expect (reply.status() == 200) == (by_leader and standing is not none)
+      expect reply.contains(not_asking) == (by_leader and standing is none)
+      if by_leader and standing == :asking { places[place] = :volunteer }
+    }
+    6 => {
+      temple.office.client.send(Server.roster.remove(team, someone.id))
+      places.swap_remove(place)
+    }
+    else => {
+      is_leader = standing != :leader
+      temple.office.client.send(Server.roster.add(team, [someone.id]))
+      temple.office.client.send(Server.roster.set_leader(team, someone.id, is_leader))
+      places[place] = if is_leader { :leader } else { :volunteer }
+    }
+  }
+}
+
+test "a team's page has an address just while its owner is asking, and just for those who run it" (
+  seed: u64,
+) {
+  set_time_limit(5m)
+  play(() => {
+    temple = small_temple()
+    (names, people) = (["Meera", "Ravi", "Devi"], [temple.meera, temple.ravi, temple.devi])
+    var rng = random.new(seed), places = Places()
+    places[(temple.kitchen, temple.meera.id)] = :leader
+    places[(temple.garlands, temple.ravi.id)] = :leader
+    places[(temple.garlands, temple.devi.id)] = :volunteer
+    for _ in 0..20 {
+      come_or_go(edit places, edit rng, temple, people)
+      for team in [temple.kitchen, temple.garlands] {
+        for reader in [temple.office, temple.meera, temple.ravi, temple.devi] {
+          runs_it = reader.id == temple.office.id or places.get((team, reader.id)) == :leader
+          page = reader.client.post_call(Server.teams.one(team))
+          expect names.map(name => page.contains(address_of(name)))
+            == people.map(it => runs_it and places.get((team, it.id)) == :asking)
+        }
+      }
+    }
   })
 }
 

@@ -235,6 +235,14 @@ pub State is saved_state.Stored {
     if not tx.skips_proof {
       proved require by_coordinator or not takes_someone_unasked(before, after, tx.user_id)
     }
+
+    // A request shows its sender's address to the team's leaders, so this binds the coordinator
+    // too.
+    own_requests =
+      places.all_changes(before.places, (key, _, now) => { now != :asking or key.1 == tx.user_id })
+
+    kept_requests = tx.keeps_rule("only I can ask to join a team for myself", own_requests)
+    proved require kept_requests
   }
 
   // The limit counts duties, but a board shows notices. So the two have to stay in step, whichever

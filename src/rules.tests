@@ -373,3 +373,8 @@ test "only the coordinator chooses leaders" {
   expect broken_rule("coordinator", db => db.places.put(place, :leader)) is none
   expect broken_rule(each("anu", "meera"), db => db.places.put(place, :leader)) == roster_rule
 }
+
+test "only I can ask to join a team for myself" {
+  expect broken_rule("coordinator", db => db.places.put(("kitchen", "bala"), :asking))
+    == "only I can ask to join a team for myself"
+}
