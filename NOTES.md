@@ -17,10 +17,6 @@ The brief is silent on these. Each says what the app does for now.
    someone who joins the kitchen while full, and then leaves the garlands, has an empty week and is
    never asked to acknowledge the kitchen's notice. Its leader is shown their name, and saving the
    notice again gives it to them. The alternative is to give it to them as soon as there's room.
-8. **May two people have the same name?** Yes, and anyone can change theirs. A leader sees only the
-   name of someone who asks to join, so a stranger can ask as "Devi", and once accepted reads all
-   that team's notices. A leader can also post as "Coordinator". The alternatives are to allow only
-   invitations, with names that only the coordinator changes, or to show leaders an email address.
 9. **When does a change of clock take effect?** At once. Choosing a zone further east on a Sunday can
    end the week up to a day early, which sends out the next week's notices and gives everyone new room,
    and choosing again doesn't undo that. If the server's own date is ahead when a zone is chosen, the
@@ -46,13 +42,15 @@ The brief is silent on these. Each says what the app does for now.
     leaders can too.
 11. A required notice goes to everyone who is on its teams when it's posted, but its author, or to
     nobody. Nobody outside its teams is given it, and nobody is let off it while it's still for them.
+12. Besides the coordinator, only the leaders of a team that I'm asking to join are shown my email
+    address. Nobody else can ask in my name.
 
 | Who | May see | May do |
 |-|-|-|
 | A visitor | Only the sign-in form | Create an account |
 | Anyone with an account | The teams' names and descriptions | Ask to join a team |
 | A volunteer | The notices that have gone out to them or to their teams, and who is on those teams | Acknowledge their own notices, and leave a team |
-| A team's leader | Who is asking to join their team. How many required notices each of their volunteers has in a week, but not what other teams' notices say. Their team's scheduled notices, and which of their volunteers have acknowledged each | Accept or turn down those who ask, and take volunteers off their team. Post, schedule, change and withdraw its notices, and ask for an exception |
+| A team's leader | The name and email address of anyone who is asking to join their team, for as long as the request waits. How many required notices each of their volunteers has in a week, but not what other teams' notices say. Their team's scheduled notices, and which of their volunteers have acknowledged each | Accept or turn down those who ask, and take volunteers off their team. Post, schedule, change and withdraw its notices, and ask for an exception |
 | The coordinator | Everything, including email addresses | All that a leader may, for every team. Add anyone to a team, grant or decline an exception, set up teams, and invite or disable people |
 
 The reason for an exception, and the answer, are only for the coordinator and those who lead all of
@@ -69,6 +67,7 @@ the notice's teams.
 - Changing a notice posts it afresh, in the name of whoever changed it, so everyone on its teams needs room again.
 - A withdrawn notice that had gone out shows volunteers only its title. One that hadn't is deleted. If it was changed while the leader was deciding, they have to look again.
 - A leader can only accept someone who is asking to join that team at that moment. Otherwise the whole call is refused, with "They aren't asking to join this team." Someone who has left, been taken off or been turned down has to ask again. Accepting someone who is already on the team changes nothing.
+- Anyone can choose and change their own name, and two people may share one. So a request to join shows its sender's email address under their name, and the Teams screen says so before they ask.
 - The coordinator's Accept adds someone even if they've just taken their request back, since the coordinator can add anyone.
 - Someone who joins a team is given its scheduled notices as far as they have room. The rest, and all that have gone out already, are theirs to read but not to acknowledge.
 - Someone who leaves a team is let off its scheduled notices, and keeps those that had gone out to them.

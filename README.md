@@ -46,7 +46,8 @@ can't both take someone's last place.
   whoever worded it.
 - Only the coordinator grants or declines a request, and one that's granted goes out that week.
 - Nobody but the coordinator can put me on a team that I'm not asking to join, and if I am, only they
-  or its leaders can. src/harm.stet proves the first again from the volunteer's side.
+  or its leaders can. src/harm.stet proves the first again from the volunteer's side. Nobody can ask
+  to join in my name, even the coordinator.
 - Only the coordinator sets up teams, appoints leaders and sets the clock. Setting the clock never brings back a week that has ended.
 - Only the coordinator changes someone else's name.
 
@@ -64,6 +65,9 @@ draws from that reply is only tested.
   (src/exceptions.stet).
 - My board asks me to acknowledge just the notices that have gone out to me, and that I haven't
   acknowledged and aren't withdrawn. Its count is the one that the limit uses (src/board.stet).
+- A team's page lists just the people who are asking to join it, each with their own account's email
+  address, and only for its leaders and the coordinator (`page` in src/teams.stet). That the query
+  passes it the real user and data, and that no other reply shows a leader an address, is only tested.
 
 **These are proved of the only two functions that can open** a notice's words, or the reason and
 answer for an exception (src/access.stet). Every caller is proved to pass a notice as it's saved. That
@@ -75,8 +79,8 @@ it passes the real user, time and data, and sends what it has read to nobody els
   coordinator and leaders of all its teams.
 
 **Where the proofs stop.** The helpers that the claims share with the code each have a claim of their
-own: the counts, which week it is, whether a notice has gone out, and who is on a team, leads it or is
-a coordinator. The proofs take the word of the store, of the sign-in library on who is calling and
+own: the counts, which week it is, whether a notice has gone out, and who is on a team, is asking to join
+it, leads it or is a coordinator. The proofs take the word of the store, of the sign-in library on who is calling and
 their role, and of the time zone library. They say nothing of a call that panics. They trust the
 server's clock: if that were put back across a Monday's midnight, the new week's notices would count
 as scheduled again, and those that nobody had acknowledged could be changed or deleted. An
@@ -116,5 +120,5 @@ For a hosting service, run `stet release --verify --target x86_64-linux-gnu` and
 - SMTP is the mail relay's HOST:PORT, and SMTP_LOGIN is user:password@HOST if it needs a login. MAIL_FROM is the sender's address, and SITE_URL is where a mail's links lead. Without them nobody can join or be invited.
 
 Anyone can create an account, under any name, though it shows them only the teams' names until a
-leader accepts them. To allow only invitations, change share/joining.stet. A coordinator can demote or
+leader accepts them, and that leader sees their email address first. To allow only invitations, change share/joining.stet. A coordinator can demote or
 disable any other.

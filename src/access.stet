@@ -2,6 +2,7 @@
 // themselves.
 import calls
 import server/backend { Tx, User }
+import server/members { Members }
 import server/private_rows
 import ../share/weeks { Week }
 import ./notice { Appeal, Duty, Notice, Words }
@@ -74,6 +75,18 @@ pub fn loads(db: State, viewer: Viewer, team_id: Str, person_id: Str, weeks: [We
 
 pub fn join_requests(db: State, viewer: Viewer, team_id: Str) -> List<Text> {
   if may_run(db, viewer, team_id) { db.asking_to_join(team_id) } else { [] }
+}
+
+// Returns none if the viewer may not see this person's email address on this team's page.
+pub fn address(
+  db: State,
+  accounts: Members,
+  viewer: Viewer,
+  team_id: Str,
+  person_id: Str,
+) -> Text? {
+  if not may_run(db, viewer, team_id) or not db.is_asking(team_id, person_id) { return none }
+  accounts.get(person_id)?.name
 }
 
 pub fn team_to_run(db: State, viewer: Viewer, team_id: Str) -> Team {

@@ -40,7 +40,9 @@ pub fn State.people_on(self, team_id: Str) -> List<Text> {
 }
 
 pub fn State.asking_to_join(self, team_id: Str) -> List<Text> {
-  @places.all().under(team_id).keys().map(key => key.1).filter(id => not @serves_on(team_id, id))
+  claim every person_id: Text { result.has(person_id) == @is_asking(team_id, person_id) }
+
+  @places.all().under(team_id).keys().map(key => key.1).filter(id => @is_asking(team_id, id))
 }
 
 pub fn State.teams_of(self, person_id: Str) -> List<Text> {

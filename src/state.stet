@@ -60,7 +60,7 @@ pub AnnouncementIndexes is store.Indexes<Text, Moment> {
 pub type State {
   pub calendar: Calendar = Calendar {},
 
-  // By account id. Show these to others, and not email addresses.
+  // By account id. Show these to others, and not email addresses (but see `access.address`).
   pub names: store.Table<Text, UserName> = store.Table(),
   pub teams: store.Table<Text, Team, store.InMemory, TeamIndexes> = store.Table(),
 

@@ -2,13 +2,14 @@
 import calls { Edit, Seen }
 import fields
 import unicode
-import server/backend { Now, Tx, User }
+import server/backend { Now, Request, Tx, User }
+import server/members { Members }
 import ../share/weeks { Week }
 import ./access
 import ./access { Viewer }
 import ./account
 import ./roster
-import ./state { State, Team }
+import ./state { database, State, Team }
 
 pub type TeamDetails = state.TeamDetails
 
@@ -54,25 +55,54 @@ pub data Member { key id: Text, name: Text, is_leader: Bool, is_me: Bool, loads:
 
 pub Member is fields.Fields
 
+// Anyone can take any name, but they've shown that the address is theirs.
+pub data Asker { key id: Text, name: Text, email: Text }
+
 pub data TeamPage {
   id: Text,
   details: TeamDetails,
   weeks: List<Week>,
   members: List<Member>,
-  asking: List<Member>,
+  asking: List<Asker>,
   may_run: Bool,
   may_set_up: Bool,
 }
 
-export query one(user: User, db: State, now: Now, id: Text) -> TeamPage {
-  viewer = access.viewer(db, user, now)
+// Accounts aren't in State, so this can't just take `db`.
+export query one(request: Request, user: User, now: Now, id: Text) -> TeamPage {
+  accounts = database.members()
+  database.read(request, db => page(db, accounts, access.viewer(db, user, now), id))
+}
+
+fn page(db: State, accounts: Members, viewer: Viewer, id: Str) -> TeamPage {
+  // A leader is only shown the address of someone who is asking to join a team that they lead.
+  claim if succeeds {
+    every asker in result.asking {
+      (viewer.is_coordinator or db.places.row((id, viewer.id)) == :leader)
+        and db.places.row((id, asker.id)) == :asking
+        and accounts.get(asker.id)?.name == asker.email
+    }
+  }
+
+  // Those who run the team are shown every request.
+  claim if succeeds and (viewer.is_coordinator or db.places.row((id, viewer.id)) == :leader) {
+    every person_id: Text {
+      if db.places.row((id, person_id)) == :asking and accounts.get(person_id) is not none {
+        any asker in result.asking { asker.id == person_id }
+      }
+    }
+  }
+
   TeamPage {
     id,
     details: access.team_to_visit(db, viewer, id).details,
     weeks: coming_weeks(viewer),
     members: db.people_on(id).map(person_id => member(db, viewer, id, person_id)),
-    asking: access.join_requests(db, viewer, id)
-      .map(person_id => member(db, viewer, id, person_id)),
+    asking: access.join_requests(db, viewer, id).filter_map(person_id => Asker {
+      id: person_id,
+      name: account.name_of(db, person_id),
+      email: try access.address(db, accounts, viewer, id, person_id),
+    }),
     may_run: access.may_run(db, viewer, id),
     may_set_up: viewer.is_coordinator,
   }

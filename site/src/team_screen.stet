@@ -6,7 +6,7 @@ import widgets/dialog
 import widgets/menus
 import ../../share/weeks
 import ../../src/roster
-import ../../src/teams { Member, TeamPage }
+import ../../src/teams { Asker, Member, TeamPage }
 import ./lamps { Lamps }
 import ./layout { PersonName, Shell }
 import ./team_forms { AddPeopleForm, EditTeamDialog }
@@ -71,11 +71,15 @@ fn leave(team: TeamPage) {
   router.push("/teams")
 }
 
-view AskerRow(team_id: Str, asker: Member) {
-  <li>
-    <div><PersonName name={asker.name}/></div>
+view AskerRow(team_id: Str, asker: Asker) {
+  <li class="asker">
+    <div>
+      <PersonName name={asker.name}/>
+      <small id="address-{asker.id}">{asker.email}</small>
+    </div>
     <button
       aria-label="Accept {asker.name}"
+      aria-describedby="address-{asker.id}"
       on.click={await Server.roster.add(team_id, [asker.id])}
     >
       "Accept"
@@ -83,6 +87,7 @@ view AskerRow(team_id: Str, asker: Member) {
     <button
       class="ghost"
       aria-label="Turn down {asker.name}"
+      aria-describedby="address-{asker.id}"
       on.click={await Server.roster.remove(team_id, asker.id)}
     >
       "Turn down"

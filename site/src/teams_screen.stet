@@ -60,6 +60,7 @@ view TeamTile(team: TeamCard) {
           <span class="badge warning">"{people.asking} asking to join"</span>
         }
       } else if team.my_standing is none {
+        <small class="muted">"If you ask, this team's leaders will see your email address."</small>
         <button
           aria-label="Ask to join {@name}"
           on.click={await Server.roster.ask_to_join(team.id)}
