@@ -207,12 +207,10 @@ pub State is saved_state.Stored {
     )
     proved require kept_calendar
 
-    // Going back would reopen notices that have gone out, and skipping would give new room.
-    weeks_in_order = calendar == before.calendar
-      or (calendar.week_at(tx.now) >= this_week and calendar.earliest_week <= this_week)
-    kept_week_order =
-      tx.keeps_rule("setting the clock neither brings back a week nor skips one", weeks_in_order)
-    proved require kept_week_order
+    // Going back would reopen notices that have gone out, and going on would send next week's.
+    same_week = calendar == before.calendar or calendar.week_at(tx.now) == this_week
+    kept_this_week = tx.keeps_rule("setting the clock never changes which week it is", same_week)
+    proved require kept_this_week
 
     only_own_name = names.all_changes(before.names, (person_id, _, _) => person_id == tx.user_id)
     kept_own_names =

@@ -330,16 +330,21 @@ test "only the coordinator sets the temple's clock" {
     == "only the coordinator sets the temple's clock"
 }
 
-test "setting the clock neither brings back a week nor skips one" {
+test "setting the clock never changes which week it is" {
+  rule = "setting the clock never changes which week it is"
+
   // It has just become Monday on UTC, so it's still Sunday in Los Angeles.
   earliest_week: Week = each(0, this_week, this_week + 1)
   west = Calendar { zone_name: "America/Los_Angeles", earliest_week }
   expect broken_rule("coordinator", db => db.calendar = west)
-    == if earliest_week == this_week {
-      none
-    } else {
-      "setting the clock neither brings back a week nor skips one"
-    }
+    == if earliest_week == this_week { none } else { rule }
+
+  // The temple is there, and is still in the week before.
+  expect broken_rule_after(
+    db => db.calendar.zone_name = "America/Los_Angeles",
+    "coordinator",
+    db => db.calendar.zone_name = "Asia/Kolkata",
+  ) == rule
 }
 
 const roster_rule = "a leader only accepts those who ask, and only the coordinator chooses leaders"
