@@ -17,10 +17,6 @@ The brief is silent on these. Each says what the app does for now.
    someone who joins the kitchen while full, and then leaves the garlands, has an empty week and is
    never asked to acknowledge the kitchen's notice. Its leader is shown their name, and saving the
    notice again gives it to them. The alternative is to give it to them as soon as there's room.
-9. **When does a change of clock take effect?** At once. Choosing a zone further east on a Sunday can
-   end the week up to a day early, which sends out the next week's notices and gives everyone new room,
-   and choosing again doesn't undo that. If the server's own date is ahead when a zone is chosen, the
-   temple stays in that week until it really ends. The alternative is to wait for the next Monday.
 10. **Is there a limit on notices that take nobody's room,** such as optional ones? No. Adding 300
     people to a team takes 0.1 s with 200 long notices scheduled, and 3 s with 2,000. With 10,000 it
     fails after 10 s, while every other change waits. The alternative is a quota for each team.
@@ -44,6 +40,7 @@ The brief is silent on these. Each says what the app does for now.
     nobody. Nobody outside its teams is given it, and nobody is let off it while it's still for them.
 12. Besides the coordinator, only the leaders of a team that I'm asking to join are shown my email
     address. Nobody else can ask in my name.
+13. Setting the clock never changes which week it is at that moment.
 
 | Who | May see | May do |
 |-|-|-|
@@ -73,5 +70,5 @@ the notice's teams.
 - Someone who leaves a team is let off its scheduled notices, and keeps those that had gone out to them.
 - Disabling an account takes the person off their teams. Enabling it doesn't put them back.
 - A team can't be closed while it has a notice that hasn't gone out. Two open teams can't share a name.
-- The temple's clock is on UTC until the coordinator sets it. Changing it never brings back a week that has ended.
+- The temple's clock is on UTC until the coordinator sets it. A zone in which it's already a later week than the temple's is refused, even the first time, with "It's already Monday there. Choose it again once this week has ended at the temple." Any other takes effect at once, so this week then ends at that zone's midnight.
 - Each required notice is emailed once to each person who has to acknowledge it, and a scheduled one at 7 on its Monday morning. The coordinator is emailed each request, and its author the answer. An email has a link, and never the notice's words. It isn't sent if by then the link has nothing for its reader, as when they've already acknowledged the notice.

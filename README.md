@@ -16,6 +16,10 @@ Open http://127.0.0.1:8081, and sign in with those two, as the coordinator. Set 
 add a team, invite some people, and make one of them its leader. `stet run` prints each email in
 place of sending it. The server starts with no settings too, but then has no coordinator.
 
+The clock can't be set to a zone in which it's already a later week than the temple's. That goes for
+the first setting too, and until then the temple is on UTC. So a temple in India that's set up early
+on a Monday has to wait until 05:30 there, when UTC's week ends.
+
     stet prove --thorough             # the proofs
     stet test --thorough --scripts    # the tests, whose scripts need Python 3 and Chromium
 
@@ -48,7 +52,8 @@ can't both take someone's last place.
 - Nobody but the coordinator can put me on a team that I'm not asking to join, and if I am, only they
   or its leaders can. src/harm.stet proves the first again from the volunteer's side. Nobody can ask
   to join in my name, even the coordinator.
-- Only the coordinator sets up teams, appoints leaders and sets the clock. Setting the clock never brings back a week that has ended.
+- Only the coordinator sets up teams, appoints leaders and sets the clock. Setting the clock never
+  changes which week it is at that moment.
 - Only the coordinator changes someone else's name.
 
 **These are proved of one query or mutation each,** up to the reply that it returns. What the page
@@ -97,6 +102,7 @@ acknowledgment is kept whatever the clock says, even by someone who then leaves 
   all that outsiders are sent.
 - That each rule refuses a change that breaks it (src/rules.tests), and that no time zone's change of
   clocks before 2040 brings back a week.
+- That a time zone is accepted unless it's already a later week there.
 - That a scheduled notice is emailed at 7 in any time zone, and that an email is only sent while its
   link has something for its reader.
 - The rest of the board and the email, everything on the page, stale screens, lost replies, crashes and restarts.

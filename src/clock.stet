@@ -20,8 +20,17 @@ export query settings(user: User, db: State, now: Now) -> TempleClock {
 export mutation set_zone(edit db: State, edit tx: Tx, zone_name: Edit<Text>) -> Text {
   access.actor(db, tx).check_coordinator("set the temple's clock")
   chosen = zone_name.over(zone_name_in(db))
-  db.calendar = db.calendar.moved_to(chosen, tx.now)
+  moved = db.calendar.moved_to(chosen, tx.now)
     else fail calls.invalid("There's no time zone called “{chosen}”.")
+
+  // Next week's notices would go out, and choosing again couldn't bring them back.
+  if moved.week_at(tx.now) > db.calendar.week_at(tx.now) {
+    fail calls.invalid(
+      "It's already Monday there. Choose it again once this week has ended at the temple."
+    )
+  }
+
+  db.calendar = moved
   letters.follow_the_clock(edit db, tx.now)
   chosen
 }

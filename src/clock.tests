@@ -1,10 +1,10 @@
 import test_tabs
 import time
-import server/scenarios { TestClient, checkpoint, wait }
+import server/scenarios { TestClient, wait }
 import ./account { joined, signed_in }
 import ./board
 import ./main { play }
-import ./temple { fill, first_week, small_temple }
+import ./temple { fill, first_week, scene_time, small_temple }
 import ./tracking
 
 with scenarios
@@ -37,7 +37,7 @@ const already_monday =
   "It's already Monday there. Choose it again once this week has ended at the temple."
 
 fn wait_until(moment: Str) {
-  wait((time.parse(moment) else never) - Moment.epoch() - Duration.from_ms(checkpoint().at))
+  wait((time.parse(moment) else never) - scene_time())
 }
 
 fn zone_of(office: TestClient) -> Text { office.send(Server.clock.settings()).zone_name }

@@ -12,7 +12,7 @@ import ./people
 import ./posting { Kind, Posting }
 import ./revising
 import ./roster
-import ./temple { Temple, first_week, required, small_temple, urgent, withdrawing }
+import ./temple { Temple, first_week, required, scene_time, small_temple, urgent, withdrawing }
 import ./tracking
 
 with scenarios
@@ -72,6 +72,10 @@ test "a notice that was scheduled before the clock was set isn't mailed in the n
 // The scene is this many hours old when it's first 07:00 on the next Monday somewhere.
 const hours_until_any_morning = 152
 
+fn next_monday_in(zone_name: Str) -> Moment {
+  (tzdata.load(zone_name) else never).start_of_day(weeks.monday(first_week + 1))
+}
+
 test "a scheduled notice is mailed once, at 7 on its Monday by the temple's clock as it is then" (
   first_zone: u16,
   second_zone: u16,
@@ -85,10 +89,12 @@ test "a scheduled notice is mailed once, at 7 on its Monday by the temple's cloc
     _ = temple.office.client.send(Server.clock.set_zone(Edit.of("UTC", first)))
     _ = temple.meera.client.send(required([temple.kitchen], "Pots", first_week + 1))
     wait(1h * (hours_until_any_morning - 1 - Int(hours_before) % hours_until_any_morning))
-    _ = temple.office.client.send(Server.clock.set_zone(Edit.of(first, second)))
+    is_too_soon = next_monday_in(second) <= scene_time() < next_monday_in(first)
+    reply = temple.office.client.post_call(Server.clock.set_zone(Edit.of(first, second)))
+    expect if is_too_soon { reply.contains("already Monday there") } else { reply.status() == 200 }
 
-    seven = (tzdata.load(second) else never).start_of_day(weeks.monday(first_week + 1)) + 7h
-    wait(seven - 1m - Moment.epoch() - Duration.from_ms(checkpoint().at))
+    seven = next_monday_in(if is_too_soon { first } else { second }) + 7h
+    wait(seven - 1m - scene_time())
     expect temple.office.client.send(Server.clock.settings()).local_time
       .starts_with("Monday 8 March, 06:5")
     expect mail_to("Anu", since).is_empty()

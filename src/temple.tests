@@ -1,6 +1,6 @@
 // Helpers with which scenes set up a temple.
 import calls { ExportCall, Seen }
-import server/scenarios { TestClient }
+import server/scenarios { TestClient, checkpoint }
 import ../share/weeks { Week }
 import ./account { signed_in }
 import ./people { id_of, invited }
@@ -13,6 +13,8 @@ import ./tracking
 
 // Every scene starts on Monday, March 1, 2027, which is in this week.
 pub const first_week = 2983
+
+pub fn scene_time() -> Moment { Moment.epoch() + Duration.from_ms(checkpoint().at) }
 
 pub data Person { id: Text, client: TestClient }
 
