@@ -1,25 +1,7 @@
 # Notes
 
 ## Open questions
-The brief is silent on these. Each says what the app does for now.
-
-1. **What is a week?** Monday to Sunday, on the temple's clock, and not any seven days in a row. So
-   someone could get three notices on a Sunday and three more the next day.
-2. **May a leader write to a team that they don't lead?** No, since that would use up the room of
-   another leader's volunteers. A notice for several teams comes from someone who leads them all,
-   or from the coordinator.
-3. **Does withdrawing a notice give the room back?** Only if it hadn't gone out. Otherwise a leader
-   could post, withdraw and post again without end.
-4. **Is there just one coordinator?** The first can appoint others, as cover. Each has the same powers.
-5. **Does an exception use up one of the three?** Yes, for those who had room, since it's still a
-   required notice.
-7. **Is a newcomer given a scheduled notice once they have room for it?** No, only when they join. So
-   someone who joins the kitchen while full, and then leaves the garlands, has an empty week and is
-   never asked to acknowledge the kitchen's notice. Its leader is shown their name, and saving the
-   notice again gives it to them. The alternative is to give it to them as soon as there's room.
-10. **Is there a limit on notices that take nobody's room,** such as optional ones? No. Adding 300
-    people to a team takes 0.1 s with 200 long notices scheduled, and 3 s with 2,000. With 10,000 it
-    fails after 10 s, while every other change waits. The alternative is a quota for each team.
+There are none.
 
 ## Rules that always hold
 1. Only the coordinator can take anyone past three required notices in a week, even when two
@@ -54,21 +36,29 @@ The reason for an exception, and the answer, are only for the coordinator and th
 the notice's teams.
 
 ## Other rules that people will notice
+- A week is Monday to Sunday on the temple's clock, and not any seven days in a row. So someone can get three notices on a Sunday and three more the next day.
+- A leader can't write to a team that they don't lead. A notice for several teams comes from someone who leads them all, or from the coordinator.
+- The first coordinator can appoint others, as cover. Each has the same powers.
 - One full person holds up a required notice for everyone.
 - A notice's author isn't asked to acknowledge it, and it isn't one of their three.
+- There's no quota on notices that take nobody's room, such as optional ones.
 - A notice can be scheduled up to 26 weeks ahead. It takes its room at once, and appears on its Monday at midnight.
 - If a team is closed, or a leader stops leading it, it's dropped from the notice that they're writing.
 - An unacknowledged notice stays on the board in later weeks, but counts only in its own.
 - A request for an exception takes no room while it waits, and goes out in the week that it's granted. It can't be made while everyone has room.
+- An exception uses up one of the three for those who had room, since it's still a required notice.
 - If who would go past three changes while the coordinator is deciding, they have to look again.
 - Changing a notice posts it afresh, in the name of whoever changed it, so everyone on its teams needs room again.
+- Withdrawing a notice gives its room back only if it hadn't gone out.
 - A withdrawn notice that had gone out shows volunteers only its title. One that hadn't is deleted. If it was changed while the leader was deciding, they have to look again.
 - A leader can only accept someone who is asking to join that team at that moment. Otherwise the whole call is refused, with "They aren't asking to join this team." Someone who has left, been taken off or been turned down has to ask again. Accepting someone who is already on the team changes nothing.
 - Anyone can choose and change their own name, and two people may share one. So a request to join shows its sender's email address under their name, and the Teams screen says so before they ask.
 - The coordinator's Accept adds someone even if they've just taken their request back, since the coordinator can add anyone.
 - Someone who joins a team is given its scheduled notices as far as they have room. The rest, and all that have gone out already, are theirs to read but not to acknowledge.
+- A newcomer is given those only as they join, and not if room appears later. The notice's leader is shown their name, and saving it again gives it to them.
 - Someone who leaves a team is let off its scheduled notices, and keeps those that had gone out to them.
 - Disabling an account takes the person off their teams. Enabling it doesn't put them back.
 - A team can't be closed while it has a notice that hasn't gone out. Two open teams can't share a name.
 - The temple's clock is on UTC until the coordinator sets it. A zone in which it's already a later week than the temple's is refused, even the first time, with "It's already Monday there. Choose it again once this week has ended at the temple." Any other takes effect at once, so this week then ends at that zone's midnight.
+- The server's own clock is trusted. If its date is ahead when a zone is chosen, the temple stays in that week until it really ends.
 - Each required notice is emailed once to each person who has to acknowledge it, and a scheduled one at 7 on its Monday morning. The coordinator is emailed each request, and its author the answer. An email has a link, and never the notice's words. It isn't sent if by then the link has nothing for its reader, as when they've already acknowledged the notice.

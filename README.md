@@ -5,7 +5,7 @@ acknowledge, but nobody gets more than three in a week, however many teams they 
 posting, a leader sees who is already full and the first week when everyone has room. They can
 schedule the notice then, make it optional, or ask the coordinator for an urgent exception.
 
-SPEC.md is the brief. NOTES.md has the open questions, the rules, and who may see and do what.
+SPEC.md is the brief. NOTES.md has the rules, and who may see and do what.
 
 ## Starting it
 It's a web page and its server, written in Stet. You need Node 22.15 or later.
