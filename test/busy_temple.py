@@ -35,10 +35,10 @@ def sign_in(email):
 
 
 def wait_for(find):
-    for _ in range(300):
+    for _ in range(3000):
         if found := find():
             return found
-        time.sleep(0.1)
+        time.sleep(0.01)
     raise TimeoutError(open("log").read()[-2000:])
 
 
@@ -53,7 +53,7 @@ def invite(office, name):
     call(office, "people/invite", name=name, email=f"{name}@example.com", role="volunteer")
 
 
-def add_leader(office, name):
+def add_account(office, name):
     """Invites someone, and accepts with the link that the server prints in place of mailing it."""
     def links():
         return list(dict.fromkeys(re.findall(r"/reset#([\w-]+)", open("log").read())))
@@ -66,9 +66,7 @@ def add_leader(office, name):
 
 def set_up(office):
     """Returns each leader's cookie with their team's id. Every volunteer is on three teams."""
-    cookies = [add_leader(office, f"leader{team}") for team in range(TEAMS)]
-    for number in range(VOLUNTEERS):
-        invite(office, f"volunteer{number}")
+    cookies = [add_account(office, f"leader{team}") for team in range(TEAMS)]
     ids = {person["name"]: person["id"] for person in call(office, "people/list")}
 
     leaders = []
@@ -112,6 +110,7 @@ def timed(cookie, export, **arguments):
 def main():
     wait_for(is_up)
     office = sign_in("office@example.com")
+    volunteers = [add_account(office, f"volunteer{number}") for number in range(VOLUNTEERS)]
     leaders = set_up(office)
     this_week = call(office, "outlook/choices")["this_week"]
 
@@ -130,6 +129,15 @@ def main():
     timed(office, "roster/add", team_id=leaders[0][1], person_ids=everyone)
     outlook = call(office, "outlook/for_teams", team_ids=[leaders[0][1]], changing=None)
     assert max(person["load"] for week in outlook["weeks"] for person in week["full"]) == 3
+
+    # Every volunteer asks to join one team, and its leader accepts them all at once.
+    leader, team_id = leaders[1]
+    for volunteer in volunteers:
+        call(volunteer, "roster/ask_to_join", team_id=team_id)
+    asking = timed(leader, "teams/one", id=team_id)["asking"]
+    assert len(asking) == VOLUNTEERS * 3 // 4 and all(it["email"] == f"{it['name']}@example.com" for it in asking)
+    timed(leader, "roster/add", team_id=team_id, person_ids=[it["id"] for it in asking])
+    assert len(call(leader, "teams/one", id=team_id)["members"]) == VOLUNTEERS + 1
 
 
 settings = {"ADMIN_EMAIL": "office@example.com", "ADMIN_PASSWORD": PASSWORD, "SMTP": "log"}
