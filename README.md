@@ -16,16 +16,17 @@ Open http://127.0.0.1:8081, and sign in with those two, as the coordinator. Set 
 add a team, invite some people, and make one of them its leader. `stet run` prints each email in
 place of sending it. The server starts with no settings too, but then has no coordinator.
 
-The clock can't be set to a zone in which it's already a later week than the temple's. That goes for
-the first setting too, and until then the temple is on UTC. So a temple in India that's set up early
-on a Monday has to wait until 05:30 there, when UTC's week ends.
-
     stet prove --thorough             # the proofs
     stet test --thorough --scripts    # the tests, whose scripts need Python 3 and Chromium
 
 Start reading at src/rules.stet, then src/access.stet, src/room.stet and src/duties.stet. A *duty* is
 one person's obligation to acknowledge one notice, and is what the limit counts. The screens are in
 site/src/.
+
+## Setting the clock
+The clock can't be set to a zone in which it's already a later week than the temple's. That goes for
+the first setting too, and until then the temple is on UTC. So a temple in India that's set up early
+on a Monday has to wait until 05:30 there, when UTC's week ends.
 
 ## What's proved
 **These hold for every mutation and job,** including any that's added later (src/rules.stet). They're
@@ -84,12 +85,13 @@ it passes the real user, time and data, and sends what it has read to nobody els
   coordinator and leaders of all its teams.
 
 **Where the proofs stop.** The helpers that the claims share with the code each have a claim of their
-own: the counts, which week it is, whether a notice has gone out, and who is on a team, is asking to join
-it, leads it or is a coordinator. The proofs take the word of the store, of the sign-in library on who is calling and
-their role, and of the time zone library. They say nothing of a call that panics. They trust the
-server's clock: if that were put back across a Monday's midnight, the new week's notices would count
-as scheduled again, and those that nobody had acknowledged could be changed or deleted. An
-acknowledgment is kept whatever the clock says, even by someone who then leaves the team.
+own: the counts, which week it is, whether a notice has gone out, and who is on a team, is asking to
+join it, leads it or is a coordinator. The proofs take the word of the store, of the sign-in library on
+who is calling, their role and each account's address, and of the time zone library. They say nothing
+of a call that panics. They trust the server's clock: if that were put back across a Monday's midnight,
+the new week's notices would count as scheduled again, and those that nobody had acknowledged could be
+changed or deleted. An acknowledgment is kept whatever the clock says, even by someone who then leaves
+the team.
 
 ## What's only tested
 - That changing, withdrawing, acknowledging, joining and leaving are accepted when they should be, and
@@ -126,5 +128,6 @@ For a hosting service, run `stet release --verify --target x86_64-linux-gnu` and
 - SMTP is the mail relay's HOST:PORT, and SMTP_LOGIN is user:password@HOST if it needs a login. MAIL_FROM is the sender's address, and SITE_URL is where a mail's links lead. Without them nobody can join or be invited.
 
 Anyone can create an account, under any name, though it shows them only the teams' names until a
-leader accepts them, and that leader sees their email address first. To allow only invitations, change share/joining.stet. A coordinator can demote or
+leader accepts them. The leader sees their email address first, and has to notice if it only looks
+like someone else's. To allow only invitations, change share/joining.stet. A coordinator can demote or
 disable any other.
