@@ -1,4 +1,4 @@
-import calls { Seen }
+import calls { Edit, Seen }
 import server/access_test { Customer }
 import server/scenarios { Reply, TestClient, anonymous, as_user }
 import server/two_worlds
@@ -96,6 +96,8 @@ test "my address is hidden from other teams, and from this one's leader once I'v
       _ = meera.client.send(urgent([kitchen], "Gas leak"))
       request = Seen.of(office.send(Server.exceptions.list()).waiting[0])
       for outsider in outsiders {
+        name = outsider.send(Server.account.me()).name
+        _ = outsider.send(Server.account.rename(Edit.of(name, "Devi")))
         _ = outsider.post_call(Server.exceptions.grant(request, ""))
         _ = outsider.post_call(Server.exceptions.decline(request, ""))
       }

@@ -36,9 +36,7 @@ test "a volunteer can't set the clock, and nobody can choose a made-up zone" {
 const already_monday =
   "It's already Monday there. Choose it again once this week has ended at the temple."
 
-fn wait_until(moment: Str) {
-  wait((time.parse(moment) else never) - scene_time())
-}
+fn wait_until(moment: Str) { wait((time.parse(moment) else never) - scene_time()) }
 
 fn zone_of(office: TestClient) -> Text { office.send(Server.clock.settings()).zone_name }
 
