@@ -13,8 +13,8 @@ spec fn takes_someone_unasked(before: State, after: State, caller_id: Str) -> Bo
 }
 
 // "I've been asked to acknowledge a fourth notice this week, and the coordinator made no
-// exception." It's stated by the notices themselves, with no count, no index and no duty's week, so
-// it shares no slip with the limit's rule.
+// exception." It's stated by the notices themselves, with no count and no index, so it shares no
+// slip with the limit's rule. Only a staggered notice goes by its duty's week.
 spec fn brings_an_ordinary_fourth(before: State, after: State) -> Bool {
   any person_id: Text, week: Week, id: Text {
     after.has_ordinary(person_id, week, id)
@@ -26,12 +26,18 @@ spec fn brings_an_ordinary_fourth(before: State, after: State) -> Bool {
 }
 
 spec fn State.has_ordinary(self, person_id: Str, week: Week, notice_id: Str) -> Bool {
-  @notices.row(notice_id)?.status == :required(week)
-    and @duties.row((notice_id, person_id)) is not none
+  @notices.row(notice_id)?.status is some(:required(_) | :staggered(_))
+    and @has_any(person_id, week, notice_id)
 }
 
 spec fn State.has_any(self, person_id: Str, week: Week, notice_id: Str) -> Bool {
-  @notices.row(notice_id)?.status.week() == week and @duties.row((notice_id, person_id)) is not none
+  @notices.row(notice_id) is some(notice)
+    and @duties.row((notice_id, person_id)) is some(duty)
+    and if notice.status is :staggered(_) {
+      duty.week == week
+    } else {
+      notice.status.week() == week
+    }
 }
 
 spec fn State.has_three_besides(self, person_id: Str, week: Week, notice_id: Str) -> Bool {

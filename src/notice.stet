@@ -23,24 +23,28 @@ pub type Status =
   | awaiting  // Its author has asked for an exception.
   | declined
   | granted(Week)  // It's required, and the coordinator has let it go past the limit.
+  | staggered(Week)  // It's required, and each person is asked in their first week with room.
 
 // The rules and the code share this and the next two functions, so each has a claim of its own.
 pub fn Status.week(self) -> Week? {
   claim every week: Week {
     (result == week)
-      == (self == :required(week) or self == :optional(week) or self == :granted(week))
+      == (self == :required(week) or self == :optional(week) or self == :granted(week) or self == :staggered(week))
   }
 
   match self {
-    :required(week) | :optional(week) | :granted(week) => week
+    :required(week) | :optional(week) | :granted(week) | :staggered(week) => week
     :awaiting | :declined => none
   }
 }
 
-pub fn Status.is_required_in(self, week: Week) -> Bool {
-  claim result == (@week() == week and self is not :optional(_))
+pub fn Status.may_count_in(self, week: Week) -> Bool {
+  claim result == match self {
+    :staggered(_) => @week() is some(first) and first <= week
+    else => @week() == week and self is not :optional(_)
+  }
 
-  self == :required(week) or self == :granted(week)
+  self == :required(week) or self == :granted(week) or (self is :staggered(first) and first <= week)
 }
 
 pub data Notice {
@@ -56,7 +60,7 @@ pub data Notice {
 pub fn Notice.has_gone_out(self, this_week: Week) -> Bool {
   claim result == match @status {
     :awaiting | :declined => false
-    :required(week) | :optional(week) | :granted(week) => week < this_week + 1
+    :required(week) | :optional(week) | :granted(week) | :staggered(week) => week < this_week + 1
   }
 
   @status.week() is some(week) and week <= this_week
@@ -87,6 +91,7 @@ pub NoticeIndexes is store.Indexes<Text, Notice> {
 // notice's teams can only have one.
 pub type DutyKey = (Text, Text)
 
+// `week` is the notice's, or this person's own if the notice is staggered.
 pub data Duty { week: Week, acknowledged_at: Moment? = none }
 
 // `load` is by person and week, and is what the limit counts.

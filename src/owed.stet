@@ -5,7 +5,7 @@ part of state
 // Whether a notice is required, and this person is on one of its teams and didn't write it.
 pub fn State.asks(self, notice_id: Str, person_id: Str) -> Bool {
   @notices.get(notice_id) is some(notice)
-    and notice.status is :required(_) | :granted(_)
+    and notice.status is :required(_) | :granted(_) | :staggered(_)
     and notice.author_id != person_id
     and @serves_on_any(notice.team_ids, person_id)
 }
@@ -21,6 +21,33 @@ fn State.is_given_to_just_its_teams(self, notice_id: Str) -> Bool {
   people = team_ids.flat_map(team_id => @people_on(team_id))
   given.all(key => @asks(notice_id, key.1))
     and people.all(id => @duties.has((notice_id, id)) or not @asks(notice_id, id))
+}
+
+// False if someone has been given a staggered notice for a week that isn't their first with room,
+// or is too far ahead.
+fn State.is_in_own_week(self, key: DutyKey, this_week: Week) -> Bool {
+  claim result
+    == if @duties.row(key) is some(duty)
+        and @notices.row(key.0)?.status is some(:staggered(first)) {
+          duty.week <= this_week + 26 and @is_full_between(key.1, first, duty.week)
+        }
+
+  duty = @duties.get(key) else return true
+  some(:staggered(first)) = @notices.get(key.0)?.status else return true
+  for week in first..duty.week {
+    invariant @is_full_between(key.1, first, week)
+
+    if @load(key.1, week) < weekly_limit { return false }
+  }
+
+  duty.week <= this_week + weeks_ahead
+}
+
+// Whether someone is full in every week from `first`, and before `end`.
+pub spec fn State.is_full_between(self, person_id: Str, first: Int, end: Int) -> Bool {
+  every week: Week {
+    if first <= week < end { @duty_count(person_id, week) >= 3 }
+  }
 }
 
 fn State.is_let_off(self, person_id: Str, this_week: Week) -> Bool {

@@ -41,7 +41,7 @@ fn posting_for(db: State, viewer: Viewer, id: Str) -> Posting {
 
 fn kind_of(notice: Notice) -> Kind {
   match notice.status {
-    :required(_) => :required
+    :required(_) | :staggered(_) => :required
     :optional(_) => :optional
     :awaiting | :declined | :granted(_) => :exception
   }

@@ -42,14 +42,45 @@ pub State is saved_state.Stored {
     kept_dates = tx.keeps_rule("nobody is given a notice in a week that has ended", not_backdated)
     proved require kept_dates
 
-    // Otherwise a notice could go out in one week, and be counted in an emptier one.
+    // Otherwise a notice could go out in one week, and be counted in an emptier one. Only a
+    // staggered notice may count in a later week, and the next rules say which.
     in_its_week = duties.all_changes(before.duties, (key, was, now) => {
       duty = now else return true
-      was?.week == duty.week or notices.get(key.0)?.status.is_required_in(duty.week) == true
+      was?.week == duty.week or notices.get(key.0)?.status.may_count_in(duty.week) == true
     })
 
     kept_weeks = tx.keeps_rule("a notice is counted in the week that it goes out", in_its_week)
     proved require kept_weeks
+
+    given_first_room = duties.all_changes(before.duties, (key, was, now) => {
+      was?.week == now?.week or after.is_in_own_week(key, this_week)
+    })
+
+    // Posting it afresh works out every week again, even one that comes out the same.
+    posted_in_first_room = notices.all_changes(before.notices, (id, was, now) => {
+      now?.status is not some(:staggered(_))
+        or is_withdrawal(was, now)
+        or duties.all().under(id).keys().all(key => after.is_in_own_week(key, this_week))
+    })
+
+    kept_own_weeks =
+      tx.keeps_rule("a staggered notice is given in my first week with room", given_first_room)
+    proved require kept_own_weeks
+    tx.guard_rule("posting a staggered notice works out everyone's week", posted_in_first_room)
+    if not tx.skips_proof {
+      proved require if before.is_valid() { posted_in_first_room }
+    }
+
+    stays_put = duties.all_changes(before.duties, (key, was, now) => {
+      (some(earlier), some(duty)) = (was, now) else return true
+      if earlier.week == duty.week { return true }
+      some(:staggered(first)) = before.notices.get(key.0)?.status else return true
+      first > this_week and notices.get(key.0)?.posted_at == tx.now
+    })
+
+    kept_in_place =
+      tx.keeps_rule("my own week only moves if the notice is posted afresh", stays_put)
+    proved require kept_in_place
 
     // `invariants` would refuse a change that broke this. Here it's proved that none does.
     if not tx.skips_proof {
@@ -87,7 +118,7 @@ pub State is saved_state.Stored {
 
     // Those rules look at the duties that have changed. This one notices any that should have.
     reaches_its_teams = notices.all_changes(before.notices, (id, was, now) => {
-      now?.status is not some(:required(_) | :granted(_))
+      now?.status is not some(:required(_) | :granted(_) | :staggered(_))
         or is_withdrawal(was, now)
         or after.is_given_to_just_its_teams(id)
     })
@@ -190,7 +221,8 @@ pub State is saved_state.Stored {
     )
     proved require kept_acknowledgments
 
-    // Until then it can be rewritten, and wouldn't still say what was acknowledged.
+    // Until then it can be rewritten, and wouldn't still say what was acknowledged. A staggered one
+    // waits for each person's own week too.
     none_early = duties.all_changes(before.duties, (_, _, now) => {
       duty = now else return true
       duty.acknowledged_at is none or duty.week <= this_week
@@ -266,15 +298,18 @@ fn is_withdrawal(was: Notice?, now: Notice?) -> Bool {
 }
 
 fn State.requires_in(self, notice_id: Str, week: Week) -> Bool {
-  @notices.get(notice_id) is some(notice) and notice.status.is_required_in(week)
+  @notices.get(notice_id) is some(notice) and notice.status.may_count_in(week)
 }
 
-// Every duty is for a required notice, and is counted in the week that the notice goes out.
+// Every duty is for a required notice, and is counted in the week that the notice goes out, or no
+// earlier if it's staggered.
 pub spec fn State.is_valid(self) -> Bool {
   every key: DutyKey {
     if @duties.row(key) is some(duty) {
       @notices.row(key.0) is some(notice)
-        and (notice.status == :required(duty.week) or notice.status == :granted(duty.week))
+        and (notice.status == :required(duty.week)
+          or notice.status == :granted(duty.week)
+          or (notice.status is :staggered(first) and first <= duty.week))
     }
   }
 }

@@ -383,3 +383,69 @@ test "only I can ask to join a team for myself" {
   expect broken_rule("coordinator", db => db.places.put(("kitchen", "bala"), :asking))
     == "only I can ask to join a team for myself"
 }
+
+// ## Staggered notices
+
+// Saves a staggered notice that goes out in `first`, with none of the mutations' checks.
+fn stagger_for_anu(edit db: State, first: Week, her_week: Week) {
+  db.notices.put("s", notice_to(["kitchen"], :staggered(first)))
+  db.duties.put(("s", "anu"), Duty { week: her_week })
+}
+
+fn fill_anu(edit db: State, week: Week) {
+  for number in db.load("anu", week)..3 { give_anu(edit db, "{week}-{number}", :required(week)) }
+}
+
+test "a staggered notice goes to everyone, in their first week with room" {
+  who = "meera"
+  expect broken_rule(who, db => stagger_for_anu(edit db, this_week, this_week + 1)) is none
+  expect broken_rule(who, db => stagger_for_anu(edit db, this_week, this_week))
+    == "only the coordinator's exception takes anyone past the limit"
+  expect broken_rule(who, db => stagger_for_anu(edit db, this_week, this_week + 2))
+    == "a staggered notice is given in my first week with room"
+  expect broken_rule(who, db => stagger_for_anu(edit db, this_week + 2, this_week + 1))
+    == "a notice is counted in the week that it goes out"
+  expect broken_rule(who, db => db.notices.put("s", notice_to(["kitchen"], :staggered(this_week))))
+    == "a required notice goes to just the people on its teams, and to all"
+}
+
+test "nobody's own week is more than 26 weeks ahead" {
+  her_week: Week = this_week + each(26, 27)
+  broken = broken_rule_after(
+    db => for week in this_week..her_week { fill_anu(edit db, week) },
+    "meera",
+    db => stagger_for_anu(edit db, this_week, her_week),
+  )
+
+  rule = "a staggered notice is given in my first week with room"
+  expect broken == if her_week == this_week + 26 { none } else { rule }
+}
+
+test "posting a staggered notice works out everyone's week" {
+  // Anu's week was the first with room when it was posted, but now there's an earlier one.
+  expect broken_rule_after(
+    db => stagger_for_anu(edit db, this_week + 1, this_week + 2),
+    "meera",
+    db => reword(edit db, "s", "meera"),
+  ) == "posting a staggered notice works out everyone's week"
+}
+
+test "my own week only moves if the notice is posted afresh" {
+  (first, is_afresh) = (each(this_week, this_week + 1), each(false, true))
+  broken = broken_rule_after(db => stagger_for_anu(edit db, first, this_week + 2), "meera", db => {
+    db.duties.put(("s", "anu"), Duty { week: this_week + 1 })
+    now = weeks.monday(this_week).start_of_day()
+    if is_afresh { _ = db.notices.update("s", it => it.posted_at = now) }
+  })
+
+  rule = "my own week only moves if the notice is posted afresh"
+  expect broken == if is_afresh and first > this_week { none } else { rule }
+}
+
+test "a staggered notice that has gone out isn't acknowledged before my week" {
+  expect broken_rule_after(
+    db => stagger_for_anu(edit db, this_week, this_week + 1),
+    "anu",
+    db => acknowledge(edit db, "s", Moment.epoch()),
+  ) == "a notice is only acknowledged once it has gone out"
+}

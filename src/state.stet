@@ -8,7 +8,7 @@ import unicode
 import server/members
 import server/saved_state
 import server/store
-import ../share/limit { weekly_limit }
+import ../share/limit { weekly_limit, weeks_ahead }
 import ../share/weeks { Week }
 import ./calendar { Calendar }
 import ./notice { Duty, DutyIndexes, DutyKey, Notice, NoticeIndexes }
