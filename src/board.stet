@@ -10,7 +10,7 @@ import ./room
 import ./state { State }
 
 // What a notice asks of the viewer.
-pub type Asked = nothing | own | waiting | acknowledged(at: Moment) | withdrawn
+pub type Asked = nothing | own | later | waiting | acknowledged(at: Moment) | withdrawn
 
 pub data Card {
   key id: Text,
@@ -18,14 +18,15 @@ pub data Card {
   body: Text,
   author: Text,
   teams: List<Text>,
-  week: Week,
+  week: Week,  // For a staggered notice that the viewer was given, this is their own week.
   is_urgent: Bool,
   asked: Asked,
 }
 
 pub data MyTeam { key id: Text, name: Text }
 
-// `waiting` has every week's unacknowledged notices. The other lists are for `week` alone.
+// `waiting` has every week's unacknowledged notices. `later` has the staggered ones whose week
+// hasn't come, and is empty on an earlier week's board. The other lists are for `week` alone.
 pub data Board {
   my_name: Text,
   my_teams: List<MyTeam>,
@@ -33,6 +34,7 @@ pub data Board {
   week: Week,
   load: Int,
   waiting: List<Card>,
+  later: List<Card>,
   settled: List<Card> = [],
   optional: List<Card> = [],
 }
@@ -54,15 +56,17 @@ export query mine(user: User, db: State, now: Now, asked_week: Week?) -> Board {
     week,
     load: db.load(viewer.id, week),
     waiting: waiting_for(db, viewer),
+    later: if week == viewer.this_week { later_for(db, viewer) } else { [] },
+  }
+
+  for (id, _) in db.duties.all_with_key(it => it.load, (viewer.id, week)).keys().reversed() {
+    shown = card(db, viewer, id) else continue
+    if shown.asked is not :waiting { board.settled.push(shown) }
   }
 
   for id in db.notices.all_with_key(it => it.week, week).keys().reversed() {
-    shown = card(db, viewer, id) else continue
-    if not db.duties.has((id, viewer.id)) {
-      board.optional.push(shown)
-    } else if shown.asked is not :waiting {
-      board.settled.push(shown)
-    }
+    if db.duties.has((id, viewer.id)) { continue }
+    if card(db, viewer, id) is some(shown) { board.optional.push(shown) }
   }
 
   board
@@ -91,10 +95,25 @@ pub fn waiting_for(db: State, viewer: Viewer) -> List<Card> {
     .sorted_by(shown => (not shown.is_urgent, shown.week))
 }
 
+// The soonest come first.
+fn later_for(db: State, viewer: Viewer) -> List<Card> {
+  db.duties
+    .all_with_key(it => it.unanswered, viewer.id)
+    .to_list()
+    .filter(((_, duty)) => duty.week > viewer.this_week)
+    .filter_map(((key, _)) => card(db, viewer, key.0))
+    .sorted_by(shown => shown.week)
+}
+
 // Returns none unless the notice is on the viewer's board.
 fn card(db: State, viewer: Viewer, id: Str) -> Card? {
   claim if result is some(shown) {
-    shown.id == id and db.notices.row(id)?.status.week() == shown.week
+    shown.id == id
+      and if db.duties.row((id, viewer.id)) is some(duty) {
+        duty.week == shown.week
+      } else {
+        db.notices.row(id)?.status.week() == shown.week
+      }
   }
 
   claim if db.is_valid() {
@@ -104,15 +123,16 @@ fn card(db: State, viewer: Viewer, id: Str) -> Card? {
   notice = try db.notices.get(id)
   if not access.is_on_board(db, viewer, id, notice) { return none }
   words = try access.words(db, viewer, id, notice)
+  duty = db.duties.get((id, viewer.id))
   Card {
     id,
     title: words.title,
     body: if notice.is_withdrawn { "" } else { words.body },
     author: account.name_of(db, notice.author_id),
     teams: db.team_names(notice.team_ids),
-    week: try notice.status.week(),
+    week: duty?.week else try notice.status.week(),
     is_urgent: notice.status is :granted(_),
-    asked: asked_of(viewer, notice, db.duties.get((id, viewer.id))),
+    asked: asked_of(viewer, notice, duty),
   }
 }
 
@@ -120,7 +140,8 @@ fn asked_of(viewer: Viewer, notice: Notice, duty: Duty?) -> Asked {
   if notice.is_withdrawn { return :withdrawn }
   if notice.author_id == viewer.id { return :own }
   mine = duty else return :nothing
-  if mine.acknowledged_at is some(at) { :acknowledged(at) } else { :waiting }
+  if mine.acknowledged_at is some(at) { return :acknowledged(at) }
+  if mine.week > viewer.this_week { :later } else { :waiting }
 }
 
 fn my_teams(db: State, viewer: Viewer) -> List<MyTeam> {

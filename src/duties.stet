@@ -2,6 +2,7 @@
 import ../share/limit { weekly_limit }
 import ../share/weeks { Week }
 import ./notice { Duty, DutyKey }
+import ./room
 import ./state { State }
 
 // Asks each of `people` to acknowledge a notice. It returns false as soon as it comes to someone
@@ -35,6 +36,22 @@ fn give_if_room(edit db: State, notice_id: Str, person_id: Str, week: Week) -> B
   if db.load(person_id, week) >= weekly_limit { return false }
   db.duties.insert((notice_id, person_id), Duty { week })
   true
+}
+
+// Gives each of `people` their own week for a staggered notice that goes out in `first`. It returns
+// those who have none, and if there are any, the caller has to fail.
+pub fn stagger(edit db: State, notice_id: Str, people: [Text], first: Week, this_week: Week) -> List<Text> {
+  var weekless = List<Text>()
+  for person_id in people {
+    if not give_own_week(edit db, notice_id, person_id, first, this_week) { weekless.push(person_id) }
+  }
+
+  weekless
+}
+
+fn give_own_week(edit db: State, notice_id: Str, person_id: Str, first: Week, this_week: Week) -> Bool {
+  week = room.own_week(db, person_id, first, this_week) else return false
+  give_if_room(edit db, notice_id, person_id, week)
 }
 
 // For an exception. `State.rules` refuses this unless the coordinator is granting one.

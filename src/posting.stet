@@ -15,7 +15,7 @@ import ./roles
 import ./room
 import ./state { State }
 
-pub type Kind = required | optional | exception
+pub type Kind = required | staggered | optional | exception
 
 // What a leader fills in. An exception has a `reason`, and the other kinds have a `week`.
 pub data Posting {
@@ -41,6 +41,7 @@ export mutation post(edit db: State, edit tx: Tx, posting: Posting) -> Text {
       })
       and notice.status == match posting.kind {
         :required => Status.required(posting.week)
+        :staggered => :staggered(posting.week)
         :optional => :optional(posting.week)
         :exception => :awaiting
       }
@@ -68,11 +69,17 @@ pub fn save(edit db: State, viewer: Viewer, id: Str, posting: Posting, now: Mome
   if status is :required(week) and not duties.give_to_all(edit db, id, people, week) {
     fail no_room(db, id, people, week, viewer.this_week)
   }
+
+  if status is :staggered(week) {
+    weekless = duties.stagger(edit db, id, people, week, viewer.this_week)
+    if not weekless.is_empty() { fail no_week(db, weekless, week, viewer.this_week) }
+  }
 }
 
 fn status_for(posting: Posting, this_week: Week) -> Status {
   match posting.kind {
     :required => :required(open_week(posting.week, this_week))
+    :staggered => :staggered(open_week(posting.week, this_week))
     :optional => :optional(open_week(posting.week, this_week))
     :exception => :awaiting
   }
@@ -102,16 +109,23 @@ fn check_exception_is_needed(db: State, id: Str, people: [Text], this_week: Week
 }
 
 fn no_room(db: State, id: Str, people: [Text], week: Week, this_week: Week) -> CallError {
-  names = room.full_in(db, id, people, week).map(person_id => account.name_of(db, person_id))
   advice = match room.first_week_with_room(db, id, people, this_week) {
     some(free_week) => "Everyone has room {weeks.phrase(free_week, this_week)}."
     none => "There's no week yet when everyone has room."
   }
 
+  already_full(db, room.full_in(db, id, people, week), "{weeks.phrase(week, this_week)}. {advice}")
+}
+
+fn no_week(db: State, weekless: [Text], first: Week, this_week: Week) -> CallError {
+  when = weeks.phrase(first, this_week)
+  already_full(db, weekless, "{when}, and in every later week that can be scheduled.")
+}
+
+fn already_full(db: State, people: [Text], ending: Str) -> CallError {
+  names = people.map(person_id => account.name_of(db, person_id))
   verb = if names.size == 1 { "is" } else { "are" }
-  when = weeks.phrase(week, this_week)
-  calls.invalid("Not posted: {some_of(names)} {verb} already full {when}. {advice}")
-    .with_code("no_room")
+  calls.invalid("Not posted: {some_of(names)} {verb} already full {ending}").with_code("no_room")
 }
 
 fn some_of(names: [Text]) -> Text {

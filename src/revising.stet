@@ -41,7 +41,8 @@ fn posting_for(db: State, viewer: Viewer, id: Str) -> Posting {
 
 fn kind_of(notice: Notice) -> Kind {
   match notice.status {
-    :required(_) | :staggered(_) => :required
+    :required(_) => :required
+    :staggered(_) => :staggered
     :optional(_) => :optional
     :awaiting | :declined | :granted(_) => :exception
   }

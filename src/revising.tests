@@ -11,7 +11,7 @@ import ./temple {
 
 with scenarios
 
-fn change(leader: Person, id: Str, make_edit: fn(edit Posting)) {
+pub fn change(leader: Person, id: Str, make_edit: fn(edit Posting)) {
   was = leader.client.send(Server.revising.as_posted(id))
   var now = copy was
   make_edit(edit now)

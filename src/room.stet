@@ -60,6 +60,26 @@ pub fn first_week_with_room(db: State, notice_id: Str, people: [Text], this_week
   none
 }
 
+// Someone's own week for a staggered notice that goes out in `first`. Returns none if they're full
+// from then on, as far ahead as a notice can be scheduled.
+pub fn own_week(db: State, person_id: Str, first: Week, this_week: Week) -> Week? {
+  claim if result is some(week) {
+    first <= week <= min(this_week + 26, last_week_to_schedule(this_week))
+      and db.duty_count(person_id, week) < 3
+      and db.is_full_between(person_id, first, week)
+  } else {
+    db.is_full_between(person_id, first, last_week_to_schedule(this_week) + 1)
+  }
+
+  for week in first..=last_week_to_schedule(this_week) {
+    invariant db.is_full_between(person_id, first, week)
+
+    if db.load(person_id, week) < weekly_limit { return week }
+  }
+
+  none
+}
+
 pub spec fn has_room_for_all(db: State, notice_id: Str, people: [Text], week: Week) -> Bool {
   every person_id in people { other_duties(db, notice_id, person_id, week) < 3 }
 }

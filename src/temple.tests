@@ -1,6 +1,7 @@
 // Helpers with which scenes set up a temple.
 import calls { ExportCall, Seen }
-import server/scenarios { TestClient, checkpoint }
+import server/scenarios { TestClient, checkpoint, wait }
+import ../share/weeks
 import ../share/weeks { Week }
 import ./account { signed_in }
 import ./people { id_of, invited }
@@ -10,6 +11,11 @@ import ./revising { Withdrawal }
 import ./roster
 import ./teams { TeamDetails }
 import ./tracking
+
+// Waits until this long after the midnight that begins a week, on UTC.
+pub fn wait_until(week: Week, past_midnight: Duration = 0s) {
+  wait(weeks.monday(week).start_of_day() + past_midnight - scene_time())
+}
 
 // Every scene starts on Monday, March 1, 2027, which is in this week.
 pub const first_week = 2983
@@ -65,6 +71,10 @@ pub fn small_temple() -> Temple {
 
 pub fn required(team_ids: List<Text>, title: Title, week: Week = first_week) -> ExportCall<Text> {
   Server.posting.post(Posting { team_ids, title, kind: :required, week })
+}
+
+pub fn staggered(team_ids: List<Text>, title: Title, week: Week = first_week) -> ExportCall<Text> {
+  Server.posting.post(Posting { team_ids, title, kind: :staggered, week })
 }
 
 // Posts `count` required notices.

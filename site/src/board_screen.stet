@@ -28,9 +28,10 @@ view BoardScreen(week: Week? = none) at "/" in Shell {
     <WeekPanel board={@board}/>
     <div class="notices">
       <Pile name="waiting" heading="To acknowledge" cards={@board.waiting} board={@board}/>
+      <Pile name="later" heading="To acknowledge later" cards={@board.later} board={@board}/>
       <Pile name="settled" heading="Nothing more to do" cards={@board.settled} board={@board}/>
       <Pile name="optional" heading="Optional reading" cards={@board.optional} board={@board}/>
-      if @board.waiting.is_empty() and @board.settled.is_empty() and @board.optional.is_empty() {
+      if @board.waiting.is_empty() and @board.later.is_empty() and @board.settled.is_empty() and @board.optional.is_empty() {
         <QuietWeek board={@board}/>
       }
     </div>
@@ -94,7 +95,7 @@ view NoticeCard(card: Card, board: Board) {
     <div class="row">
       <h3>{card.title}</h3>
       if card.is_urgent { <span class="badge danger">"Urgent"</span> }
-      if card.week != board.week {
+      if card.week != board.week and card.asked is not :later {
         <span class="badge warning">"From {weeks.dates(card.week)}"</span>
       }
     </div>
@@ -110,6 +111,9 @@ view NoticeCard(card: Card, board: Board) {
           <Icon name={icons.check}/>"Acknowledge"
         </button>
       }
+      :later => <p class="status">
+        "You'll be asked to acknowledge this in the week of {weeks.day_label(weeks.monday(card.week))}."
+      </p>
       :acknowledged(at) => <p class="status success">
         "You acknowledged this on {locale.date_time(at)}"
       </p>

@@ -10,6 +10,7 @@ import ./layout { PersonName }
 
 table describe(kind: Kind) -> (Str, Str) {
   :required  => ("Required", "Everyone has to acknowledge it, and it's one of their three.")
+  :staggered => ("Staggered", "Required, but each person is asked in their first week with room.")
   :optional  => ("Optional", "It goes on their board to read, and doesn't count.")
   :exception => ("Urgent exception", "Goes past the limit this week, if the coordinator agrees.")
 }

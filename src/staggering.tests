@@ -1,0 +1,171 @@
+// Staggered notices, from posting to acknowledging. The numbered cases are the owner's.
+import calls { Seen }
+import tasks
+import test_tabs { css }
+import server/scenarios { wait }
+import ../share/weeks { Week }
+import ./board
+import ./exceptions { first_request }
+import ./main { play }
+import ./outlook
+import ./revising { change }
+import ./teams
+import ./temple {
+  Person, Temple, fill, first_week, required, small_temple, staggered, urgent, wait_until,
+  withdrawing,
+}
+
+with scenarios, test_tabs
+
+const next_week = first_week + 1
+
+// Someone's counts for this week and the next three, as the coordinator sees them on a team's page.
+fn counts(temple: Temple, team_id: Str, someone: Person) -> List<Int> {
+  members = temple.office.client.send(Server.teams.one(team_id)).members
+  copy (members.first_where(it => it.id == someone.id) else panic("not on the team")).loads
+}
+
+// What someone will be asked to acknowledge later, as in "Aprons 8–14 Mar".
+fn to_come(someone: Person) -> List<Text> {
+  someone.client.send(Server.board.mine(none)).later.map(it => "{it.title} {weeks.dates(it.week)}")
+}
+
+// Ravi fills Anu's week, and Meera posts "Aprons". Returns the notice's id too.
+fn with_aprons() -> (Temple, Text) {
+  temple = small_temple()
+  fill(temple.ravi, [temple.garlands], 3)
+  id = temple.meera.client.send(staggered([temple.kitchen], "Aprons"))
+  (temple, id)
+}
+
+test "case 1: someone who is full reads a notice now, and is asked in their own week" {
+  play(() => {
+    (temple, id) = with_aprons()
+    (anu, bala) = (temple.anu.client.open_tab("/"), temple.bala.client.open_tab("/"))
+    expect bala.texts(css(".tally")) == ["1 of 3 required notices this week"]
+    bala.click("Acknowledge Aprons")
+    expect bala.texts(css(".settled h3")) == ["Aprons"] and not bala.screen().contains("8 Mar")
+
+    expect anu.texts(css("h3")) == ["Notice 1", "Notice 2", "Notice 3", "Aprons"]
+    expect anu.texts(css(".later .status"))
+      == ["You'll be asked to acknowledge this in the week of 8 Mar."]
+    expect anu.count(css(".later button")) == 0 and anu.count(css(".later .badge")) == 0
+    expect anu.texts(css(".tally")) == ["3 of 3 required notices this week"]
+    expect anu.texts(css(".waiting-count")) == ["3"]
+
+    wait_until(next_week, 0s - 1s)
+    expect temple.anu.client.send(Server.board.acknowledge(id)) fails e and e.kind is :not_found
+    wait_until(next_week)
+    expect temple.anu.client.send(Server.board.mine(none)).waiting.size == 4
+    wait(1m)
+    expect anu.texts(css(".tally")) == ["1 of 3 required notices this week"]
+    expect bala.texts(css(".tally")) == ["0 of 3 required notices this week"]
+    expect anu.count(css(".later")) == 0 and anu.count(css("article .badge")) == 3
+
+    // It now belongs to this week, and not to the one in which it went out.
+    anu.click("Acknowledge Aprons")
+    expect anu.texts(css(".settled h3")) == ["Aprons"]
+    anu.click("Earlier week")
+    expect anu.texts(css("h3")) == ["Notice 1", "Notice 2", "Notice 3"]
+  })
+}
+
+test "case 2: each notice takes the first week with room, and stays there" {
+  play(() => {
+    temple = small_temple()
+    (ravi, garlands) = (temple.ravi.client, temple.garlands)
+    for (ahead, count) in [(0, 3), (1, 1), (2, 3)] {
+      fill(temple.ravi, [garlands], count, first_week + ahead)
+    }
+
+    second = ravi.send(required([garlands], "Second", next_week))
+    for title in ["A", "B"] {
+      _ = temple.meera.client.send(staggered([temple.kitchen], title))
+    }
+
+    expect counts(temple, temple.kitchen, temple.bala) == [2, 0, 0, 0]
+    expect to_come(temple.anu) == ["A 8–14 Mar", "B 22–28 Mar"]
+    expect ravi.send(required([garlands], "Third", next_week)) fails e and e.code == "no_room"
+
+    ravi.send(withdrawing(ravi, second))
+    expect counts(temple, garlands, temple.anu) == [3, 2, 3, 1]
+    wait_until(first_week + 2)
+    expect to_come(temple.anu) == ["B 22–28 Mar"]
+    for week in first_week..=first_week + 2 {
+      shown = temple.anu.client.send(Server.board.mine(week))
+      expect not (shown.waiting + shown.settled + shown.optional).any(it => it.title == "B")
+      expect shown.later.size == if week == first_week + 2 { 1 } else { 0 }
+    }
+  })
+}
+
+test "case 3: a staggered notice and an ordinary one can't both take someone's last place" {
+  play(() => {
+    temple = small_temple()
+    fill(temple.ravi, [temple.garlands], 3)
+    fill(temple.ravi, [temple.garlands], 2, next_week)
+    meera_first = each(0, 1)
+    simulate(only: [], () => {
+      replies = tasks.map_index(2, i => {
+        if i == meera_first {
+          temple.meera.client.post_call(staggered([temple.kitchen], "Aprons"))
+        } else {
+          temple.ravi.client.post_call(required([temple.garlands], "Roses", next_week))
+        }
+      })
+
+      expect replies[meera_first].status() == 200
+      if replies[1 - meera_first].status() == 200 {
+        expect to_come(temple.anu) == ["Aprons 15–21 Mar"]
+      } else {
+        expect replies[1 - meera_first].contains("Anu is already full next week")
+        expect to_come(temple.anu) == ["Aprons 8–14 Mar"]
+      }
+
+      expect counts(temple, temple.kitchen, temple.anu)[1] == 3
+    })
+  })
+}
+
+// Ravi fills Anu up to the week of 23 August, and Meera fills the one week that's left.
+fn with_no_week_for_anu() -> Temple {
+  temple = small_temple()
+  for ahead in 0..26 { fill(temple.ravi, [temple.garlands], 3, first_week + ahead) }
+  for title in ["A", "B", "C"] {
+    _ = temple.meera.client.send(staggered([temple.kitchen], title))
+  }
+
+  temple
+}
+
+test "case 7: nothing is posted if someone has no week" {
+  play(() => {
+    temple = with_no_week_for_anu()
+    expect temple.bala.client.send(Server.board.mine(none)).waiting.size == 3
+    expect to_come(temple.anu) == ["A 30 Aug – 5 Sep", "B 30 Aug – 5 Sep", "C 30 Aug – 5 Sep"]
+
+    // The 26 weeks are counted from this one, and not from the notice's.
+    (week, when) = each((first_week, "this week"), (next_week, "next week"))
+    expect temple.meera.client.send(staggered([temple.kitchen], "D", week)) fails e
+      and e.code == "no_room"
+      and e.message
+        == "Not posted: Anu is already full {when}, and in every later week that can be scheduled."
+    expect counts(temple, temple.kitchen, temple.bala) == [3, 0, 0, 0]
+  })
+}
+
+test "case 8: it goes out even if everyone is full, and an exception leaves its weeks alone" {
+  play(() => {
+    temple = small_temple()
+    fill(temple.meera, [temple.kitchen], 3)
+    id = temple.meera.client.send(staggered([temple.kitchen], "Aprons"))
+    expect change(temple.meera, id, it => it.title = "Pots") fails e
+      and e.message.contains("has gone out")
+    _ = temple.meera.client.send(urgent([temple.kitchen], "Gas leak"))
+    temple.office.client.send(Server.exceptions.grant(first_request(temple), ""))
+    for someone in [temple.anu, temple.bala] {
+      expect to_come(someone) == ["Aprons 8–14 Mar"]
+      expect counts(temple, temple.kitchen, someone) == [4, 1, 0, 0]
+    }
+  })
+}
