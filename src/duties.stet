@@ -67,7 +67,7 @@ pub fn give_regardless(edit db: State, notice_id: Str, people: [Text], week: Wee
   }
 }
 
-// Gives everyone their room back, unless the notice has gone out to them.
+// Gives everyone their room back, unless their week for the notice has come.
 pub fn release_all(edit db: State, notice_id: Str, this_week: Week) {
   claim only_releases(old db, db, this_week)
   claim every key: DutyKey {
@@ -92,7 +92,7 @@ pub fn release_all(edit db: State, notice_id: Str, this_week: Week) {
 
 fn release(edit db: State, key: DutyKey, this_week: Week) {
   duty = db.duties.get(key) else return
-  if duty.week > this_week and duty.acknowledged_at is none { db.duties.remove(key) }
+  if duty.is_to_come(this_week) { db.duties.remove(key) }
 }
 
 // Gives a team's newcomer its scheduled notices. One that they have no room for is just theirs to
@@ -119,22 +119,21 @@ pub fn catch_up(edit db: State, team_id: Str, person_id: Str, this_week: Week) {
   }
 }
 
-// Lets someone who has left a team off its scheduled notices, unless they're also for another of
-// theirs.
+// Lets someone who has left a team off the notices that they're still to be asked for, unless those
+// are also for another of their teams.
 pub fn let_off(edit db: State, person_id: Str, this_week: Week) {
   claim only_lets_off(old db, db, this_week)
   claim every id: Text { db.is_let_off_from(id, person_id, this_week) }
 
-  scheduled = db.scheduled_notices(this_week)
-  for done, (id, notice) in scheduled {
+  keys = db.duties.all_with_key(it => it.unanswered, person_id).keys()
+  for done, key in keys {
     invariant only_lets_off(old db, db, this_week)
-    invariant every earlier in scheduled[..done] {
+    invariant every earlier in keys[..done] {
       db.is_let_off_from(earlier.0, person_id, this_week)
     }
 
-    if not db.serves_on_any(notice.team_ids, person_id) {
-      release(edit db, (id, person_id), this_week)
-    }
+    notice = db.notices.get(key.0) else continue
+    if not db.serves_on_any(notice.team_ids, person_id) { release(edit db, key, this_week) }
   }
 }
 
@@ -195,7 +194,7 @@ spec fn is_scheduled(db: State, key: DutyKey, this_week: Week) -> Bool {
   db.duties.row(key) is some(duty) and duty.week > this_week and duty.acknowledged_at is none
 }
 
-// Whether a change has done nothing to the duties but remove some that hadn't gone out.
+// Whether a change has done nothing to the duties but remove some whose week hadn't come.
 pub spec fn only_releases(before: State, after: State, this_week: Week) -> Bool {
   every key: DutyKey {
     after.duties.row(key) == before.duties.row(key)

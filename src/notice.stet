@@ -94,6 +94,14 @@ pub type DutyKey = (Text, Text)
 // `week` is the notice's, or this person's own if the notice is staggered.
 pub data Duty { week: Week, acknowledged_at: Moment? = none }
 
+// Whether its week is still to come. An acknowledgment shows that it came, even if the server's clock
+// has since been put back.
+pub fn Duty.is_to_come(self, this_week: Week) -> Bool {
+  claim result == not (@week <= this_week or @acknowledged_at is some(_))
+
+  @week > this_week and @acknowledged_at is none
+}
+
 // `load` is by person and week, and is what the limit counts.
 pub data DutyIndexes { load: store.Index<(Text, Week)>, unanswered: store.Index<Text> }
 

@@ -2,10 +2,12 @@
 // that gives out duties mustn't call them, or one slip would be on both sides.
 part of state
 
-// Whether a notice is required, and this person is on one of its teams and didn't write it.
+// Whether a notice is required, and this person is on one of its teams and didn't write it. A
+// staggered one asks nobody more once it's withdrawn.
 pub fn State.asks(self, notice_id: Str, person_id: Str) -> Bool {
   @notices.get(notice_id) is some(notice)
     and notice.status is :required(_) | :granted(_) | :staggered(_)
+    and not (notice.status is :staggered(_) and notice.is_withdrawn)
     and notice.author_id != person_id
     and @serves_on_any(notice.team_ids, person_id)
 }
@@ -53,16 +55,16 @@ pub spec fn State.is_full_between(self, person_id: Str, first: Int, end: Int) ->
 fn State.is_let_off(self, person_id: Str, this_week: Week) -> Bool {
   claim result == every id: Text { @is_let_off_from(id, person_id, this_week) }
 
-  @scheduled_notices(this_week).all(((id, _)) => @is_let_off_from(id, person_id, this_week))
+  keys = @duties.all_with_key(it => it.unanswered, person_id).keys()
+  keys.all(key => @is_let_off_from(key.0, person_id, this_week))
 }
 
-// False if someone has yet to acknowledge a scheduled notice, and is on none of its teams.
+// False if someone is to be asked for a notice in a later week, and is on none of its teams.
 pub fn State.is_let_off_from(self, notice_id: Str, person_id: Str, this_week: Week) -> Bool {
   duty = @duties.get((notice_id, person_id)) else return true
   notice = @notices.get(notice_id) else return true
   duty.week <= this_week
     or duty.acknowledged_at is not none
-    or notice.status.week() != duty.week
     or @serves_on_any(notice.team_ids, person_id)
 }
 

@@ -52,7 +52,8 @@ fn kind_of(notice: Notice) -> Kind {
 // when the notice was posted, which any change to it moves.
 pub data Withdrawal { id: Text, posted_at: Moment, stage: Stage }
 
-// A notice that has gone out stays on record, and still counts. Any other goes without trace.
+// A notice that has gone out stays on record, and still counts, except for those whose own week
+// hasn't come. Any other goes without trace.
 export mutation withdraw(edit db: State, edit tx: Tx, seen: Seen<Withdrawal>) {
   (viewer, id) = (access.actor(db, tx), seen.value.id)
   notice = access.notice_to_manage(db, viewer, id)
@@ -60,6 +61,7 @@ export mutation withdraw(edit db: State, edit tx: Tx, seen: Seen<Withdrawal>) {
   seen.check_unchanged(Withdrawal { id, posted_at: notice.posted_at, stage })
   if db.is_final(id, viewer.this_week) {
     db.notices.put(id, Notice { ..notice, is_withdrawn: true })
+    if notice.status is :staggered(_) { duties.release_all(edit db, id, viewer.this_week) }
   } else {
     erase(edit db, viewer, id)
   }

@@ -131,6 +131,18 @@ pub State is saved_state.Stored {
       proved require if before.is_valid() { reaches_its_teams }
     }
 
+    room_given_back = notices.all_changes(before.notices, (id, was, now) => {
+      now?.status is not some(:staggered(_))
+        or not is_withdrawal(was, now)
+        or not after.is_still_to_ask(id, this_week)
+    })
+
+    kept_withdrawals = tx.keeps_rule(
+      "withdrawing a staggered notice lets off those whose week hasn't come",
+      room_given_back,
+    )
+    proved require kept_withdrawals
+
     leavers_let_off = places.all_changes(before.places, (key, _, _) => {
       has_left = before.serves_on(key.0, key.1) and not after.serves_on(key.0, key.1)
       not has_left or after.is_let_off(key.1, this_week)

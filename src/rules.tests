@@ -449,3 +449,39 @@ test "a staggered notice that has gone out isn't acknowledged before my week" {
     db => acknowledge(edit db, "s", Moment.epoch()),
   ) == "a notice is only acknowledged once it has gone out"
 }
+
+fn withdraw(edit db: State, id: Str) { _ = db.notices.update(id, it => it.is_withdrawn = true) }
+
+test "withdrawing a staggered notice lets off just those whose week hasn't come" {
+  (her_week, is_withdrawn, is_let_off, expected) = each(
+    (this_week + 1, true, true, ""),
+    (
+      this_week + 1,
+      true,
+      false,
+      "withdrawing a staggered notice lets off those whose week hasn't come",
+    ),
+    (this_week + 1, false, true, "nobody is let off a notice that's still for them"),
+    (this_week, true, false, ""),
+    (this_week, true, true, "a notice that has gone out counts for good"),
+  )
+
+  broken = broken_rule_after(
+    db => stagger_for_anu(edit db, this_week - 1, her_week),
+    "meera",
+    db => {
+      if is_withdrawn { withdraw(edit db, "s") }
+      if is_let_off { db.duties.remove(("s", "anu")) }
+    },
+  )
+
+  expect (broken else "") == expected
+}
+
+test "someone who leaves before their own week is let off" {
+  expect broken_rule_after(
+    db => stagger_for_anu(edit db, this_week, this_week + 1),
+    "anu",
+    db => let_anu_leave(edit db),
+  ) == "someone who leaves is let off a team's scheduled notices"
+}

@@ -9,7 +9,9 @@ import ./exceptions { first_request }
 import ./main { play }
 import ./outlook
 import ./revising { change }
-import ./teams
+import ./people
+import ./roster
+import ./teams { TeamDetails }
 import ./temple {
   Person, Temple, fill, first_week, required, small_temple, staggered, urgent, wait_until,
   withdrawing,
@@ -124,6 +126,77 @@ test "case 3: a staggered notice and an ordinary one can't both take someone's l
 
       expect counts(temple, temple.kitchen, temple.anu)[1] == 3
     })
+  })
+}
+
+test "case 4: withdrawing gives room back just to those whose week hasn't come" {
+  play(() => {
+    (temple, id) = with_aprons()
+    meera = temple.meera.client
+    expect change(temple.meera, id, it => it.title = "Pots") fails e
+      and e.message.contains("has gone out")
+    is_too_late = each(false, true)
+    wait_until(if is_too_late { next_week } else { first_week }, if is_too_late { 0s } else { 60h })
+    meera.send(withdrawing(meera, id))
+    expect temple.bala.client.send(Server.board.mine(first_week)).load == 1
+    expect to_come(temple.anu).is_empty()
+
+    wait(7 * 24h)
+    board = temple.anu.client.send(Server.board.mine(next_week))
+    expect board.load == if is_too_late { 1 } else { 0 }
+    expect board.waiting.size == 3 and board.settled.size == board.load
+  })
+}
+
+// Ravi fills Anu's and Devi's week, and the coordinator posts to both teams.
+fn with_fire_drill() -> (Temple, Text) {
+  temple = small_temple()
+  fill(temple.ravi, [temple.garlands], 3)
+  id = temple.office.client.send(staggered([temple.kitchen, temple.garlands], "Fire drill"))
+  (temple, id)
+}
+
+test "case 5: someone who leaves all its teams is let off, and just reads it if they come back" {
+  play(() => {
+    (temple, id) = with_fire_drill()
+    (anu, kitchen, garlands) = (temple.anu.client, temple.kitchen, temple.garlands)
+    for someone in [temple.meera, temple.ravi, temple.bala] {
+      expect someone.client.send(Server.board.mine(none)).waiting.map(it => it.id) == [id]
+    }
+
+    for someone in [temple.anu, temple.devi] {
+      expect counts(temple, garlands, someone) == [3, 1, 0, 0]
+    }
+
+    anu.send(Server.roster.leave(kitchen))
+    expect counts(temple, garlands, temple.anu) == [3, 1, 0, 0]
+    anu.send(Server.roster.leave(garlands))
+    temple.office.client.send(Server.roster.add(kitchen, [temple.anu.id]))
+    expect counts(temple, kitchen, temple.anu) == [3, 0, 0, 0]
+    expect anu.send(Server.board.mine(none)).optional.map(it => it.id) == [id]
+
+    wait_until(next_week)
+    expect anu.send(Server.board.acknowledge(id)) fails e and e.kind is :not_found
+  })
+}
+
+test "case 5: a team isn't closed while anyone is still to be asked for one of its notices" {
+  play(() => {
+    (temple, id) = with_fire_drill()
+    office = temple.office.client
+
+    // That leaves only Devi, who isn't in the kitchen.
+    office.send(Server.people.set_disabled(temple.anu.id, true))
+    (team_id, name) = each((temple.garlands, "Garlands"), (temple.kitchen, "Kitchen"))
+    closing = Server.teams.close(team_id, Seen.of(TeamDetails { name }))
+    expect office.send(closing) fails e and e.message.contains("still to be asked")
+    match each("wait", "withdraw", "leave") {
+      "wait" => wait_until(next_week)
+      "withdraw" => office.send(withdrawing(office, id))
+      else => temple.devi.client.send(Server.roster.leave(temple.garlands))
+    }
+
+    office.send(closing)
   })
 }
 

@@ -112,6 +112,15 @@ pub fn State.is_final(self, notice_id: Str, this_week: Week) -> Bool {
   @duties.all().under(notice_id).keys().any(key => @duties.get(key)?.acknowledged_at is not none)
 }
 
+// Whether anyone's week for this notice is still to come.
+pub fn State.is_still_to_ask(self, notice_id: Str, this_week: Week) -> Bool {
+  claim result == any person_id: Text {
+    @duties.row((notice_id, person_id)) is some(duty) and duty.is_to_come(this_week)
+  }
+
+  @duties.all().under(notice_id).keys().any(key => @duties.get(key)?.is_to_come(this_week) == true)
+}
+
 // The notices for later weeks, with their ids, soonest first.
 pub fn State.scheduled_notices(self, this_week: Week) -> List<(Text, Notice)> {
   claim every (id, notice) in result {

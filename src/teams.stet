@@ -146,6 +146,15 @@ export mutation describe(
 
 // For a team whose work is done, as after a festival.
 export mutation close(edit db: State, edit tx: Tx, id: Text, seen: Seen<TeamDetails>) {
+  // Nobody was still to be asked for any of its staggered notices.
+  claim if succeeds {
+    every notice_id: Text {
+      if (old db).notices.row(notice_id) is some(notice) and notice.status is :staggered(_) and notice.team_ids.has(id) {
+        not (old db).is_still_to_ask(notice_id, (old db).calendar.week_at(old tx.now))
+      }
+    }
+  }
+
   viewer = access.actor(db, tx)
   viewer.check_coordinator("close a team")
   team = access.open_team(db, id)
@@ -153,6 +162,12 @@ export mutation close(edit db: State, edit tx: Tx, id: Text, seen: Seen<TeamDeta
   if has_notices_to_come(db, id, viewer.this_week) {
     fail calls.invalid(
       "This team has notices that haven't gone out. Withdraw or change those first."
+    )
+  }
+
+  if has_people_to_ask(db, id, viewer.this_week) {
+    fail calls.invalid(
+      "Someone is still to be asked for one of this team's notices. Withdraw it, or wait for their week."
     )
   }
 
@@ -169,6 +184,12 @@ fn has_notices_to_come(db: State, team_id: Str, this_week: Week) -> Bool {
   scheduled = db.scheduled_notices(this_week)
   weekless = db.notices.all_by(it => it.weekless).to_list()
   (scheduled + weekless).any(((_, notice)) => notice.team_ids.has(team_id))
+}
+
+fn has_people_to_ask(db: State, team_id: Str, this_week: Week) -> Bool {
+  db.notices.all().keys().any(id => {
+    db.notices.get(id) is some(notice) and notice.status is :staggered(_) and notice.team_ids.has(team_id) and db.is_still_to_ask(id, this_week)
+  })
 }
 
 fn check_name_is_free(db: State, team_id: Str, name: Str) {
