@@ -1,7 +1,7 @@
 // The one place where people are given duties, or let off them.
 import ../share/limit { weekly_limit }
 import ../share/weeks { Week }
-import ./notice { Duty, DutyKey }
+import ./notice { Duty, DutyKey, Notice }
 import ./room
 import ./state { State }
 
@@ -96,14 +96,14 @@ fn release(edit db: State, key: DutyKey, this_week: Week) {
 }
 
 // Gives a team's newcomer its scheduled notices. One that they have no room for is just theirs to
-// read.
+// read. The staggered ones come last, since they can take a later week.
 pub fn catch_up(edit db: State, team_id: Str, person_id: Str, this_week: Week) {
   proved require db.serves_on(team_id, person_id)
   claim stays_within_limit(old db, db) and only_gives_scheduled(old db, db, this_week)
   claim no_count_falls(old db, db)
   claim every id: Text { not db.is_owed(id, team_id, person_id, this_week) }
 
-  scheduled = db.scheduled_notices(this_week)
+  scheduled = db.scheduled_notices(this_week).sorted_by(((_, notice)) => turn_of(notice))
   for done, (id, notice) in scheduled {
     invariant stays_within_limit(old db, db) and only_gives_scheduled(old db, db, this_week)
     invariant no_count_falls(old db, db)
@@ -111,12 +111,19 @@ pub fn catch_up(edit db: State, team_id: Str, person_id: Str, this_week: Week) {
       not db.is_owed(earlier.0, team_id, person_id, this_week)
     }
 
-    :required(week) = notice.status else continue
     is_for_them = notice.team_ids.has(team_id) and notice.author_id != person_id
-    if is_for_them and not db.duties.has((id, person_id)) {
-      _ = give_if_room(edit db, id, person_id, week)
+    if not is_for_them or db.duties.has((id, person_id)) { continue }
+    match notice.status {
+      :required(week) => _ = give_if_room(edit db, id, person_id, week)
+      :staggered(first) if not notice.is_withdrawn => _ = give_own_week(edit db, id, person_id, first, this_week)
+      else => {}
     }
   }
+}
+
+// The other kinds all tie, and so stay in the order that they were in.
+fn turn_of(notice: Notice) -> (Week, Moment) {
+  if notice.status is :staggered(first) { (first, notice.posted_at) } else { (0, Moment.epoch()) }
 }
 
 // Lets someone who has left a team off the notices that they're still to be asked for, unless those

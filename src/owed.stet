@@ -28,21 +28,21 @@ fn State.is_given_to_just_its_teams(self, notice_id: Str) -> Bool {
 // False if someone has been given a staggered notice for a week that isn't their first with room,
 // or is too far ahead.
 fn State.is_in_own_week(self, key: DutyKey, this_week: Week) -> Bool {
-  claim result
-    == if @duties.row(key) is some(duty)
-        and @notices.row(key.0)?.status is some(:staggered(first)) {
-          duty.week <= this_week + 26 and @is_full_between(key.1, first, duty.week)
-        }
-
   duty = @duties.get(key) else return true
   some(:staggered(first)) = @notices.get(key.0)?.status else return true
-  for week in first..duty.week {
-    invariant @is_full_between(key.1, first, week)
+  duty.week <= this_week + weeks_ahead and @stays_full(key.1, first, duty.week)
+}
 
-    if @load(key.1, week) < weekly_limit { return false }
+fn State.stays_full(self, person_id: Str, first: Week, end: Int) -> Bool {
+  claim result == @is_full_between(person_id, first, end)
+
+  for number in first..end {
+    invariant @is_full_between(person_id, first, number)
+
+    if Week.of(number) is some(week) and @load(person_id, week) < weekly_limit { return false }
   }
 
-  duty.week <= this_week + weeks_ahead
+  true
 }
 
 // Whether someone is full in every week from `first`, and before `end`.
@@ -72,9 +72,13 @@ fn State.is_caught_up(self, team_id: Str, person_id: Str, this_week: Week) -> Bo
   claim result == every id: Text { not @is_owed(id, team_id, person_id, this_week) }
 
   @scheduled_notices(this_week).all(((id, notice)) => {
-    :required(week) = notice.status else return true
     is_theirs = notice.team_ids.has(team_id) and notice.author_id != person_id
-    not is_theirs or @duties.has((id, person_id)) or @load(person_id, week) >= weekly_limit
+    not is_theirs or @duties.has((id, person_id)) or match notice.status {
+      :required(week) => @load(person_id, week) >= weekly_limit
+      :staggered(first) =>
+        notice.is_withdrawn or @stays_full(person_id, first, this_week + weeks_ahead + 1)
+      else => true
+    }
   })
 }
 
@@ -87,10 +91,14 @@ pub spec fn State.is_owed(
   this_week: Week,
 ) -> Bool {
   @notices.row(notice_id) is some(notice)
-    and notice.status is :required(week)
-    and week > this_week
     and notice.team_ids.has(team_id)
     and notice.author_id != person_id
     and @duties.row((notice_id, person_id)) is none
-    and @duty_count(person_id, week) < 3
+    and match notice.status {
+      :required(week) => week > this_week and @duty_count(person_id, week) < 3
+      :staggered(first) => first > this_week
+        and not notice.is_withdrawn
+        and not @is_full_between(person_id, first, this_week + 27)
+      else => false
+    }
 }

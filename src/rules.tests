@@ -485,3 +485,20 @@ test "someone who leaves before their own week is let off" {
     db => let_anu_leave(edit db),
   ) == "someone who leaves is let off a team's scheduled notices"
 }
+
+test "someone who joins is given their own week for a notice that hasn't gone out" {
+  (first, has_room) = (each(this_week, this_week + 26), each(false, true))
+  broken = broken_rule_after(
+    db => {
+      let_anu_leave(edit db)
+      db.notices.remove("later")
+      db.notices.put("s", notice_to(["kitchen"], :staggered(first)))
+      if not has_room { fill_anu(edit db, this_week + 26) }
+    },
+    "coordinator",
+    db => db.places.put(("kitchen", "anu"), :volunteer),
+  )
+
+  rule = "someone who joins is given a team's scheduled notices, as far as they have room"
+  expect broken == if first > this_week and has_room { rule } else { none }
+}

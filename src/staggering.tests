@@ -4,6 +4,7 @@ import tasks
 import test_tabs { css }
 import server/scenarios { wait }
 import ../share/weeks { Week }
+import ./account { signed_in }
 import ./board
 import ./exceptions { first_request }
 import ./main { play }
@@ -13,7 +14,7 @@ import ./people
 import ./roster
 import ./teams { TeamDetails }
 import ./temple {
-  Person, Temple, fill, first_week, required, small_temple, staggered, urgent, wait_until,
+  Person, Temple, fill, first_week, required, small_temple, staggered, take_on, urgent, wait_until,
   withdrawing,
 }
 
@@ -197,6 +198,67 @@ test "case 5: a team isn't closed while anyone is still to be asked for one of i
     }
 
     office.send(closing)
+  })
+}
+
+test "case 6: a newcomer gets the ordinary notices first, and a change works out the weeks again" {
+  play(() => {
+    temple = small_temple()
+    (meera, devi, kitchen) = (temple.meera.client, temple.devi.client, temple.kitchen)
+    temple.anu.client.send(Server.roster.leave(kitchen))
+    fill(temple.ravi, [temple.garlands], 2, next_week)
+    s = meera.send(staggered([kitchen], "Ss", next_week))
+    r = meera.send(required([kitchen], "R", next_week))
+    take_on(temple.meera, kitchen, temple.devi)
+    expect counts(temple, kitchen, temple.devi) == [0, 3, 1, 0]
+
+    change(temple.meera, s, it => it.title = "S")
+    was = meera.send(Server.revising.as_posted(s))
+    expect change(temple.meera, s, it => it.kind = :required) fails e and e.code == "no_room"
+    expect meera.send(Server.revising.as_posted(s)) == was and was.kind is :staggered
+    change(temple.meera, r, it => it.kind = :staggered)
+    expect counts(temple, kitchen, temple.devi) == [0, 3, 1, 0]
+
+    wait_until(next_week, 0s - 1s)
+    board = devi.send(Server.board.mine(none))
+    expect (board.waiting + board.later + board.settled + board.optional).is_empty()
+    wait_until(next_week)
+    expect devi.send(Server.board.mine(none)).waiting.any(it => it.id == r)
+    expect to_come(temple.devi) == ["S 15–21 Mar"]
+  })
+}
+
+test "a newcomer gets staggered notices by earliest week, and then by when they were last posted" {
+  play(() => {
+    temple = small_temple()
+    (meera, kitchen) = (temple.meera.client, temple.kitchen)
+    temple.anu.client.send(Server.roster.leave(kitchen))
+    for ahead in 1..=3 { fill(temple.ravi, [temple.garlands], 2, first_week + ahead) }
+    _ = meera.send(staggered([kitchen], "C", first_week + 2))
+    b = meera.send(staggered([kitchen], "Bb", next_week))
+    _ = meera.send(staggered([kitchen], "A", next_week))
+    wait(1s)
+    change(temple.meera, b, it => it.title = "B")
+    take_on(temple.meera, kitchen, temple.devi)
+
+    wait_until(next_week)
+    expect to_come(temple.devi) == ["B 15–21 Mar"]
+    wait_until(first_week + 2)
+    expect to_come(temple.devi) == ["C 22–28 Mar"]
+  })
+}
+
+test "a newcomer who has no week just reads it" {
+  play(() => {
+    temple = small_temple()
+    last = first_week + 26
+    temple.anu.client.send(Server.roster.leave(temple.kitchen))
+    fill(temple.ravi, [temple.garlands], 3, last)
+    id = temple.meera.client.send(staggered([temple.kitchen], "Aprons", last))
+    take_on(temple.meera, temple.kitchen, temple.devi)
+    wait_until(last)
+    board = signed_in("Devi").send(Server.board.mine(none))
+    expect board.optional.map(it => it.id) == [id] and board.later.is_empty()
   })
 }
 
