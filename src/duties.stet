@@ -40,16 +40,30 @@ fn give_if_room(edit db: State, notice_id: Str, person_id: Str, week: Week) -> B
 
 // Gives each of `people` their own week for a staggered notice that goes out in `first`. It returns
 // those who have none, and if there are any, the caller has to fail.
-pub fn stagger(edit db: State, notice_id: Str, people: [Text], first: Week, this_week: Week) -> List<Text> {
+pub fn stagger(
+  edit db: State,
+  notice_id: Str,
+  people: [Text],
+  first: Week,
+  this_week: Week,
+) -> List<Text> {
   var weekless = List<Text>()
   for person_id in people {
-    if not give_own_week(edit db, notice_id, person_id, first, this_week) { weekless.push(person_id) }
+    if not give_own_week(edit db, notice_id, person_id, first, this_week) {
+      weekless.push(person_id)
+    }
   }
 
   weekless
 }
 
-fn give_own_week(edit db: State, notice_id: Str, person_id: Str, first: Week, this_week: Week) -> Bool {
+fn give_own_week(
+  edit db: State,
+  notice_id: Str,
+  person_id: Str,
+  first: Week,
+  this_week: Week,
+) -> Bool {
   week = room.own_week(db, person_id, first, this_week) else return false
   give_if_room(edit db, notice_id, person_id, week)
 }
@@ -115,7 +129,8 @@ pub fn catch_up(edit db: State, team_id: Str, person_id: Str, this_week: Week) {
     if not is_for_them or db.duties.has((id, person_id)) { continue }
     match notice.status {
       :required(week) => _ = give_if_room(edit db, id, person_id, week)
-      :staggered(first) if not notice.is_withdrawn => _ = give_own_week(edit db, id, person_id, first, this_week)
+      :staggered(first) if not notice.is_withdrawn =>
+        _ = give_own_week(edit db, id, person_id, first, this_week)
       else => {}
     }
   }
@@ -135,9 +150,7 @@ pub fn let_off(edit db: State, person_id: Str, this_week: Week) {
   keys = db.duties.all_with_key(it => it.unanswered, person_id).keys()
   for done, key in keys {
     invariant only_lets_off(old db, db, this_week)
-    invariant every earlier in keys[..done] {
-      db.is_let_off_from(earlier.0, person_id, this_week)
-    }
+    invariant every earlier in keys[..done] { db.is_let_off_from(earlier.0, person_id, this_week) }
 
     notice = db.notices.get(key.0) else continue
     if not db.serves_on_any(notice.team_ids, person_id) { release(edit db, key, this_week) }

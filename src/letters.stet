@@ -6,6 +6,7 @@ import smtp
 import server/backend { Tx }
 import server/jobs
 import server/mail
+import ../share/weeks { Week }
 import ./account
 import ./account_mail
 import ./mail_settings { Mailer }
@@ -38,6 +39,12 @@ pub fn follow_the_clock(edit db: State, now: Moment) {
       db.announcements.put(notice_id, db.calendar.monday_morning(week))
     }
   }
+
+  for (key, at) in db.later_mailings.all().to_list() {
+    if at > now {
+      db.later_mailings.put(key, db.calendar.monday_morning(key.1))
+    }
+  }
 }
 
 // Queues each announcement's letters when it's due, until the server stops.
@@ -56,10 +63,35 @@ fn queue_letters(edit db: State, edit tx: Tx, notice_id: Str) {
   for (person_id, topic) in readers(db, tx, notice_id, notice) {
     Letters {}.add(edit tx, notice_id, Letter { person_id, notice_id, topic })
   }
+
+  // It has gone out, so nobody will be given any other week.
+  for week in Set.of(db.duties.all().under(notice_id).values().map(duty => duty.week)) {
+    if week != notice.status.week() {
+      db.later_mailings.put((notice_id, week), db.calendar.monday_morning(week))
+    }
+  }
+}
+
+// Queues a staggered notice's letters for each later week when it comes, until the server stops.
+pub fn queue_later_when_due() {
+  jobs.when_due(database, db => db.later_mailings.times(it => it.due), queue_later_letters)
+}
+
+fn queue_later_letters(edit db: State, edit tx: Tx, mailing: (Text, Week)) {
+  db.later_mailings.remove(mailing)
+  (notice_id, week) = mailing
+  for person_id in asked_in(db, notice_id, week) {
+    Letters {}.add(edit tx, notice_id, Letter { person_id, notice_id, topic: :to_acknowledge })
+  }
+}
+
+fn asked_in(db: State, notice_id: Str, week: Week?) -> List<Text> {
+  duties = db.duties.all().under(notice_id).to_list()
+  duties.filter(((_, duty)) => duty.week == week).map(((key, _)) => key.1)
 }
 
 fn readers(db: State, tx: Tx, notice_id: Str, notice: Notice) -> List<(Text, Topic)> {
-  var found = db.duties.all().under(notice_id).keys().map(key => (key.1, Topic.to_acknowledge))
+  var found = asked_in(db, notice_id, notice.status.week()).map(id => (id, Topic.to_acknowledge))
   if notice.status is :granted(_) | :declined { found.push((notice.author_id, :answered)) }
   if notice.status is :awaiting {
     for member in tx.members.list().items {

@@ -2,6 +2,7 @@ import calls { Edit, Seen }
 import tzdata
 import server/scenarios { Checkpoint, checkpoint, kill, set_peer, start, wait }
 import ../share/weeks
+import ../share/weeks { Week }
 import ./account { address_of }
 import ./board
 import ./clock
@@ -12,7 +13,10 @@ import ./people
 import ./posting { Kind, Posting }
 import ./revising
 import ./roster
-import ./temple { Temple, first_week, required, scene_time, small_temple, urgent, withdrawing }
+import ./temple {
+  Temple, first_week, required, scene_time, small_temple, staggered, urgent, wait_until,
+  withdrawing,
+}
 import ./tracking
 
 with scenarios
@@ -153,6 +157,83 @@ test "someone who is no longer a coordinator isn't told of a request" {
     set_peer("smtp", :ok)
     wait(1h)
     expect mail_to("Bala", since).is_empty() and mail_to("Coordinator", since).size == 1
+  })
+}
+
+// ## Staggered notices
+
+// How many letters Anu and Bala have had about Meera's notices.
+fn from_meera_to_anu_and_bala(since: Checkpoint) -> (Int, Int) {
+  (
+    mail_to("Anu", since).count(it => it == from_meera),
+    mail_to("Bala", since).count(it => it == from_meera),
+  )
+}
+
+test "a staggered notice is mailed once to each person, at 7 in their own week, even after a restart" {
+  play(() => {
+    (temple, since) = (with_anu_full(), checkpoint())
+    goes_out: Week = first_week + each(0, 1)
+    _ = temple.meera.client.send(staggered([temple.kitchen], "Aprons", goes_out))
+    wait(1m)
+    expect from_meera_to_anu_and_bala(since) == (0, if goes_out == first_week { 1 } else { 0 })
+    wait_until(first_week + 2, 1h)
+    kill()
+    start([])
+    wait_until(first_week + 2, 7h - 1m)
+    expect from_meera_to_anu_and_bala(since) == (0, 1)
+    wait(2m)
+    expect from_meera_to_anu_and_bala(since) == (1, 1)
+    wait(8 * 24h)
+    expect from_meera_to_anu_and_bala(since) == (1, 1)
+  })
+}
+
+test "a server that was down for weeks mails those whose week it missed, and nobody before 7" {
+  play(() => {
+    (temple, since) = (with_anu_full(), checkpoint())
+    _ = temple.meera.client.send(staggered([temple.kitchen], "Aprons", first_week + 1))
+    wait(1m)
+    kill()
+    wait_until(first_week + 2, 3h)
+    start([])
+    wait(1m)
+    expect from_meera_to_anu_and_bala(since) == (0, 1)
+    wait(4h)
+    expect from_meera_to_anu_and_bala(since) == (1, 1)
+  })
+}
+
+test "someone who is let off a staggered notice before their week is never mailed about it" {
+  play(() => {
+    (temple, since) = (with_anu_full(), checkpoint())
+    meera = temple.meera.client
+    id = meera.send(staggered([temple.kitchen], "Aprons"))
+    wait(48h)
+    if each(true, false) {
+      meera.send(withdrawing(meera, id))
+    } else {
+      meera.send(Server.roster.remove(temple.kitchen, temple.anu.id))
+      temple.office.client.send(Server.roster.add(temple.kitchen, [temple.anu.id]))
+    }
+
+    wait_until(first_week + 3)
+    expect from_meera_to_anu_and_bala(since) == (0, 1)
+  })
+}
+
+test "the mail for someone's own week follows the temple's clock" {
+  play(() => {
+    (temple, since) = (with_anu_full(), checkpoint())
+    _ = temple.meera.client.send(staggered([temple.kitchen], "Aprons"))
+    wait(1h)
+    zone_name = each("America/New_York", "Asia/Kolkata")
+    _ = temple.office.client.send(Server.clock.set_zone(Edit.of("UTC", zone_name)))
+    midnight = (tzdata.load(zone_name) else never).start_of_day(weeks.monday(first_week + 2))
+    wait(midnight + 7h - 1m - scene_time())
+    expect from_meera_to_anu_and_bala(since) == (0, 1)
+    wait(2m)
+    expect from_meera_to_anu_and_bala(since) == (1, 1)
   })
 }
 

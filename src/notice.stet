@@ -22,14 +22,17 @@ pub type Status =
   | optional(Week)
   | awaiting  // Its author has asked for an exception.
   | declined
-  | granted(Week)  // It's required, and the coordinator has let it go past the limit.
+  | granted(Week)    // It's required, and the coordinator has let it go past the limit.
   | staggered(Week)  // It's required, and each person is asked in their first week with room.
 
 // The rules and the code share this and the next two functions, so each has a claim of its own.
 pub fn Status.week(self) -> Week? {
   claim every week: Week {
     (result == week)
-      == (self == :required(week) or self == :optional(week) or self == :granted(week) or self == :staggered(week))
+      == (self == :required(week)
+        or self == :optional(week)
+        or self == :granted(week)
+        or self == :staggered(week))
   }
 
   match self {
@@ -94,10 +97,10 @@ pub type DutyKey = (Text, Text)
 // `week` is the notice's, or this person's own if the notice is staggered.
 pub data Duty { week: Week, acknowledged_at: Moment? = none }
 
-// Whether its week is still to come. An acknowledgment shows that it came, even if the server's clock
-// has since been put back.
+// Whether its week is still to come. An acknowledgment shows that it came, even if the server's
+// clock has since been put back.
 pub fn Duty.is_to_come(self, this_week: Week) -> Bool {
-  claim result == not (@week <= this_week or @acknowledged_at is some(_))
+  claim result == not (@week <= this_week or @acknowledged_at is not none)
 
   @week > this_week and @acknowledged_at is none
 }

@@ -42,6 +42,7 @@ pub fn add(edit router: backend.Router) {
   router.background(() => account_mail.send_codes(database))
   router.background(() => account_mail.send_links(database))
   router.background(() => letters.queue_when_due())
+  router.background(() => letters.queue_later_when_due())
   router.background(() => letters.send_queued())
 }
 

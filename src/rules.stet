@@ -9,7 +9,8 @@ pub State is saved_state.Stored {
 
   fn rules(before: State, after: State, edit tx: saved_state.Tx) {
     // A new table won't compile until it's listed here.
-    State { calendar, names, teams, places, notices, duties, announcements: _ } = after
+    State { calendar, names, teams, places, notices, duties, announcements: _, later_mailings: _ } =
+      after
     by_coordinator = roles.is_coordinator(tx.role)
     this_week = before.calendar.week_at(tx.now)
 

@@ -8,7 +8,6 @@ import ./account { signed_in }
 import ./board
 import ./exceptions { first_request }
 import ./main { play }
-import ./outlook
 import ./revising { change }
 import ./people
 import ./roster

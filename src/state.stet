@@ -57,6 +57,12 @@ pub AnnouncementIndexes is store.Indexes<Text, Moment> {
   fn add_keys(edit self, _notice_id: Text, at: Moment) { @due.add(at) }
 }
 
+pub data LaterMailingIndexes { due: store.Due }
+
+pub LaterMailingIndexes is store.Indexes<(Text, Week), Moment> {
+  fn add_keys(edit self, _key: (Text, Week), at: Moment) { @due.add(at) }
+}
+
 pub type State {
   pub calendar: Calendar = Calendar {},
 
@@ -72,6 +78,11 @@ pub type State {
 
   // When to send the email about a notice, by its id.
   pub announcements: store.Table<Text, Moment, store.InMemory, AnnouncementIndexes> = store.Table(),
+
+  // When to email those who were given a later week for a staggered notice, by its id and that
+  // week.
+  pub later_mailings: store.Table<(Text, Week), Moment, store.InMemory, LaterMailingIndexes> =
+    store.Table(),
 }
 
 pub State is store.Tables

@@ -149,7 +149,9 @@ export mutation close(edit db: State, edit tx: Tx, id: Text, seen: Seen<TeamDeta
   // Nobody was still to be asked for any of its staggered notices.
   claim if succeeds {
     every notice_id: Text {
-      if (old db).notices.row(notice_id) is some(notice) and notice.status is :staggered(_) and notice.team_ids.has(id) {
+      if (old db).notices.row(notice_id) is some(notice)
+          and notice.status is :staggered(_)
+          and notice.team_ids.has(id) {
         not (old db).is_still_to_ask(notice_id, (old db).calendar.week_at(old tx.now))
       }
     }
@@ -188,7 +190,10 @@ fn has_notices_to_come(db: State, team_id: Str, this_week: Week) -> Bool {
 
 fn has_people_to_ask(db: State, team_id: Str, this_week: Week) -> Bool {
   db.notices.all().keys().any(id => {
-    db.notices.get(id) is some(notice) and notice.status is :staggered(_) and notice.team_ids.has(team_id) and db.is_still_to_ask(id, this_week)
+    db.notices.get(id) is some(notice)
+      and notice.status is :staggered(_)
+      and notice.team_ids.has(team_id)
+      and db.is_still_to_ask(id, this_week)
   })
 }
 

@@ -31,7 +31,10 @@ view BoardScreen(week: Week? = none) at "/" in Shell {
       <Pile name="later" heading="To acknowledge later" cards={@board.later} board={@board}/>
       <Pile name="settled" heading="Nothing more to do" cards={@board.settled} board={@board}/>
       <Pile name="optional" heading="Optional reading" cards={@board.optional} board={@board}/>
-      if @board.waiting.is_empty() and @board.later.is_empty() and @board.settled.is_empty() and @board.optional.is_empty() {
+      if @board.waiting.is_empty()
+          and @board.later.is_empty()
+          and @board.settled.is_empty()
+          and @board.optional.is_empty() {
         <QuietWeek board={@board}/>
       }
     </div>
