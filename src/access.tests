@@ -9,7 +9,9 @@ import ./outlook { with_anu_full }
 import ./board
 import ./people
 import ./posting { Posting }
-import ./temple { add_team, fill, first_week, person, required, small_temple, urgent, withdrawing }
+import ./temple {
+  add_team, fill, first_week, person, required, small_temple, staggered, urgent, withdrawing,
+}
 import ./revising { Withdrawal }
 import ./roster
 import ./tracking
@@ -219,6 +221,24 @@ test "a volunteer can't tell how full a teammate's week is" with scenarios {
       outsiders: [temple.bala.client],
       () => temple.ravi.client.post_call(required([temple.garlands], "Anu's third")),
     )
+  })
+}
+
+test "neither a teammate nor another team's leader can tell my own week for a staggered notice"
+    with scenarios {
+  set_time_limit(5m)
+  two_worlds.run(play, worlds => {
+    temple = small_temple()
+    (ravi, gita) = (temple.ravi.client, person("Gita"))
+    (lamps, sweets) =
+      (add_team("Lamps", temple.ravi, [temple.devi]), add_team("Sweets", gita, [temple.bala]))
+    fill(temple.ravi, [lamps], 2)
+    _ = worlds.secretly(
+      owner: ravi,
+      outsiders: [temple.anu.client, gita.client],
+      () => ravi.post_call(required([lamps], "Devi's third")),
+    )
+    _ = temple.office.client.send(staggered([temple.garlands, sweets], "Fire drill"))
   })
 }
 

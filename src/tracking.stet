@@ -6,7 +6,7 @@ import ../share/weeks { Week }
 import ./access
 import ./access { Viewer }
 import ./account
-import ./notice { Notice }
+import ./notice { Duty, Notice }
 import ./room
 import ./state { State }
 
@@ -21,7 +21,8 @@ pub fn stage_of(db: State, id: Str, notice: Notice, this_week: Week) -> Stage {
   }
 }
 
-// The two counts cover only the people whose acknowledgments the viewer may see.
+// The counts cover only the people whose acknowledgments the viewer may see. Those whose week for a
+// staggered notice hasn't come are in `later`, and not in `asked`.
 pub data Summary {
   key id: Text,
   title: Text,
@@ -32,7 +33,9 @@ pub data Summary {
   week: Week?,
   is_optional: Bool,
   is_urgent: Bool,
+  is_staggered: Bool,
   asked: Int,
+  later: Int,
   acknowledged: Int,
 }
 
@@ -69,6 +72,7 @@ pub fn summary(db: State, viewer: Viewer, id: Str) -> Summary? {
   notice = try db.notices.get(id)
   if not access.may_follow(db, viewer, notice) { return none }
   duties = access.duties_to_follow(db, viewer, id, notice)
+  later = duties.count(((_, duty)) => week_to_come(notice, duty, viewer.this_week) is not none)
   Summary {
     id,
     title: (try access.words(db, viewer, id, notice)).title,
@@ -79,12 +83,19 @@ pub fn summary(db: State, viewer: Viewer, id: Str) -> Summary? {
     week: notice.status.week(),
     is_optional: notice.status is :optional(_),
     is_urgent: notice.status is :granted(_),
-    asked: duties.size,
+    is_staggered: notice.status is :staggered(_),
+    asked: duties.size - later,
+    later,
     acknowledged: duties.count(((_, duty)) => duty.acknowledged_at is not none),
   }
 }
 
-pub data Receipt { key id: Text, name: Text, acknowledged_at: Moment? }
+// Someone's own week for a staggered notice, until it comes.
+fn week_to_come(notice: Notice, duty: Duty, this_week: Week) -> Week? {
+  if notice.status is :staggered(_) and duty.is_to_come(this_week) { duty.week } else { none }
+}
+
+pub data Receipt { key id: Text, name: Text, acknowledged_at: Moment?, week_to_come: Week? }
 
 pub Receipt is fields.Fields
 
@@ -119,19 +130,30 @@ export query one(user: User, db: State, now: Now, id: Text) -> NoticePage {
   }
 }
 
-// Those who still have to acknowledge it come first.
+// Those who still have to acknowledge it come first, and then those who will be asked, soonest
+// first.
 fn receipts(db: State, viewer: Viewer, id: Str, notice: Notice) -> List<Receipt> {
   access.duties_to_follow(db, viewer, id, notice)
     .map(((person_id, duty)) => Receipt {
       id: person_id,
       name: account.name_of(db, person_id),
       acknowledged_at: duty.acknowledged_at,
+      week_to_come: week_to_come(notice, duty, viewer.this_week),
     })
-    .sorted_by(receipt => (receipt.acknowledged_at is not none, receipt.name.lower_ascii()))
+    .sorted_by(
+      receipt => (
+        receipt.acknowledged_at is not none,
+        receipt.week_to_come else 0,
+        receipt.name.lower_ascii(),
+      )
+    )
 }
 
 fn not_asked(db: State, viewer: Viewer, id: Str, notice: Notice) -> List<Text> {
-  if notice.status is not (:required(_) | :granted(_)) { return [] }
+  if notice.status is not (:required(_) | :granted(_) | :staggered(_)) { return [] }
+
+  // Those whom the withdrawal let off would be taken for latecomers.
+  if notice.status is :staggered(_) and notice.is_withdrawn { return [] }
   room.audience(db, access.teams_to_follow(db, viewer, notice), notice.author_id)
     .filter(person_id => not db.duties.has((id, person_id)))
     .map(person_id => account.name_of(db, person_id))

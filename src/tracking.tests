@@ -4,7 +4,8 @@ import ./account { signed_in }
 import ./board
 import ./main { play }
 import ./posting { Posting }
-import ./temple { first_week, required, small_temple }
+import ./roster
+import ./temple { fill, first_week, person, required, small_temple, staggered, wait_until }
 
 with scenarios
 
@@ -79,5 +80,69 @@ test "older notices are listed eight weeks at a time, with none missed or repeat
     expect [latest, earlier, earliest].map(list => list.notices.map(it => it.title).join(" "))
       == ["17 9", "8 1", "0"]
     expect earliest.earlier is none
+  })
+}
+
+// ## Staggered notices
+
+test "a leader sees the week of each person who is still to be asked, and counts them apart"
+    with test_tabs {
+  play(() => {
+    temple = small_temple()
+    fill(temple.ravi, [temple.garlands], 3)
+    id = temple.meera.client.send(staggered([temple.kitchen], "Aprons"))
+    tab = temple.meera.client.open_tab("/notices/{id}")
+    expect tab.texts(css("main .badge")) == ["Posted", "Staggered"]
+    expect tab.texts(css("td .name")) == ["Bala", "Anu"]
+    expect tab.texts(css("td .status")) == ["Not yet", "To be asked 8–14 Mar"]
+    temple.bala.client.send(Server.board.acknowledge(id))
+    wait(5s)
+    expect tab.texts(css(".count")) == ["1 of 1, and 1 to be asked later"]
+
+    // The test browser takes a week of polling for a loop.
+    tab.close()
+    wait_until(first_week + 1)
+    reopened = temple.meera.client.open_tab("/notices/{id}")
+    expect reopened.texts(css(".count")) == ["1 of 2"]
+    expect reopened.has_text(css("tr", showing: "Anu"), "Not yet")
+  })
+}
+
+test "a staggered notice that has asked nobody yet shows everyone's week, until it's withdrawn"
+    with test_tabs {
+  play(() => {
+    temple = small_temple()
+    fill(temple.meera, [temple.kitchen], 3)
+    fill(temple.ravi, [temple.garlands], 3, first_week + 1)
+    is_scheduled = each(false, true)
+    week = if is_scheduled { first_week + 1 } else { first_week }
+    id = temple.meera.client.send(staggered([temple.kitchen], "Aprons", week))
+    tab = temple.meera.client.open_tab("/notices/{id}")
+    expect tab.texts(css(".count"))
+      == if is_scheduled { ["2 will be asked"] } else { ["2 to be asked later"] }
+    expect tab.texts(css("td .name")) == ["Bala", "Anu"]
+    expect tab.texts(css("td .status")) == ["To be asked 8–14 Mar", "To be asked 15–21 Mar"]
+
+    tab.click("Withdraw")
+    expect tab.screen().contains("get their room back") == not is_scheduled
+    tab.click("Withdraw it")
+    expect not tab.screen().contains("Anu")
+  })
+}
+
+test "the leader of one of a staggered notice's teams sees only their own volunteers' weeks" {
+  play(() => {
+    temple = small_temple()
+    fill(temple.ravi, [temple.garlands], 3)
+    id = temple.office.client.send(staggered([temple.kitchen, temple.garlands], "Fire drill"))
+    page = temple.ravi.client.send(Server.tracking.one(id))
+    expect page.receipts.map(it => it.name) == ["Ravi", "Anu", "Devi"]
+    expect page.receipts.filter_map(it => it.week_to_come) == [first_week + 1, first_week + 1]
+    expect (page.summary.asked, page.summary.later) == (1, 2)
+    in_kitchen = temple.meera.client.send(Server.tracking.one(id)).summary
+    expect (in_kitchen.asked, in_kitchen.later) == (2, 1)
+
+    temple.office.client.send(Server.roster.add(temple.garlands, [person("Gita").id]))
+    expect temple.ravi.client.send(Server.tracking.one(id)).not_asked == ["Gita"]
   })
 }

@@ -64,6 +64,10 @@ view Actions(notice: Summary) {
 fn effect_of_withdrawing(notice: Summary) -> Str {
   if notice.stage is not :out { return "No volunteer has seen it, so it will be deleted." }
   if notice.is_optional { return "It will be marked as withdrawn on everyone's board." }
+  if notice.is_staggered {
+    return "Nobody will have to acknowledge it. Those whose week hasn't come get their room back. For the rest, it still counts as one of their three."
+  }
+
   "Nobody will have to acknowledge it. It has gone out, so it still counts as one of their three."
 }
 
@@ -114,6 +118,8 @@ view Receipts(page: NoticePage) {
           <PersonName name={receipt.name}/>
         } else if receipt.acknowledged_at is some(at) {
           <span class="status success"><RelativeTime at={at} is_past={true}/></span>
+        } else if receipt.week_to_come is some(week) {
+          <span class="status">"To be asked {weeks.dates(week)}"</span>
         } else if page.summary.stage is :out {
           <span class="status warning">"Not yet"</span>
         }

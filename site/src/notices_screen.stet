@@ -59,17 +59,21 @@ pub view StageBadges(notice: Summary) {
       :withdrawn => <span class="badge">"Withdrawn"</span>
     }
     if notice.is_optional { <span class="badge">"Optional"</span> }
+    if notice.is_staggered { <span class="badge">"Staggered"</span> }
     if notice.is_urgent { <span class="badge danger">"Urgent"</span> }
   </span>
 }
 
 pub view Progress(notice: Summary) {
   if notice.stage is :scheduled and not notice.is_optional {
-    <span class="count muted">"{notice.asked} will be asked"</span>
+    <span class="count muted">"{notice.asked + notice.later} will be asked"</span>
   } else if notice.asked > 0 {
     <span class="count">
       <progress value={notice.acknowledged} max={notice.asked} aria-hidden="true"></progress>
       "{notice.acknowledged} of {notice.asked}"
+      if notice.later > 0 { ", and {notice.later} to be asked later" }
     </span>
+  } else if notice.later > 0 {
+    <span class="count muted">"{notice.later} to be asked later"</span>
   }
 }
