@@ -9,6 +9,7 @@ import ./board
 import ./exceptions { first_request }
 import ./main { play }
 import ./revising { change }
+import ./outlook { start_notice, with_anu_full }
 import ./people
 import ./roster
 import ./teams { TeamDetails }
@@ -55,20 +56,24 @@ test "case 1: someone who is full reads a notice now, and is asked in their own 
     expect anu.texts(css(".tally")) == ["3 of 3 required notices this week"]
     expect anu.texts(css(".waiting-count")) == ["3"]
 
+    // The test browser takes a week of polling for a loop.
+    anu.close()
+    bala.close()
     wait_until(next_week, 0s - 1s)
+    (anu_again, bala_again) = (temple.anu.client.open_tab("/"), temple.bala.client.open_tab("/"))
     expect temple.anu.client.send(Server.board.acknowledge(id)) fails e and e.kind is :not_found
     wait_until(next_week)
     expect temple.anu.client.send(Server.board.mine(none)).waiting.size == 4
     wait(1m)
-    expect anu.texts(css(".tally")) == ["1 of 3 required notices this week"]
-    expect bala.texts(css(".tally")) == ["0 of 3 required notices this week"]
-    expect anu.count(css(".later")) == 0 and anu.count(css("article .badge")) == 3
+    expect anu_again.texts(css(".tally")) == ["1 of 3 required notices this week"]
+    expect bala_again.texts(css(".tally")) == ["0 of 3 required notices this week"]
+    expect anu_again.count(css(".later")) == 0 and anu_again.count(css("article .badge")) == 3
 
     // It now belongs to this week, and not to the one in which it went out.
-    anu.click("Acknowledge Aprons")
-    expect anu.texts(css(".settled h3")) == ["Aprons"]
-    anu.click("Earlier week")
-    expect anu.texts(css("h3")) == ["Notice 1", "Notice 2", "Notice 3"]
+    anu_again.click("Acknowledge Aprons")
+    expect anu_again.texts(css(".settled h3")) == ["Aprons"]
+    anu_again.click("Earlier week")
+    expect anu_again.texts(css("h3")) == ["Notice 1", "Notice 2", "Notice 3"]
   })
 }
 
@@ -301,5 +306,71 @@ test "case 8: it goes out even if everyone is full, and an exception leaves its 
       expect to_come(someone) == ["Aprons 8–14 Mar"]
       expect counts(temple, temple.kitchen, someone) == [4, 1, 0, 0]
     }
+  })
+}
+
+// ## The form
+
+test "case 1: a leader who is held up sees who would be asked later, and staggers the notice" {
+  play(() => {
+    temple = small_temple()
+    fill(temple.ravi, [temple.garlands], 3)
+    expect temple.meera.client.send(required([temple.kitchen], "Aprons")) fails e
+      and e.code == "no_room"
+    tab = start_notice(temple.meera, "Aprons")
+    expect tab.is_disabled("Post now")
+    tab.click("Make it staggered")
+    expect tab.is_checked("Staggered") and tab.is_visible("1 of 2 would be asked later")
+    expect tab.texts(css(".own-weeks .name")) == ["Anu"]
+    expect tab.texts(css(".own-weeks strong")) == ["8–14 Mar"]
+
+    // Her screen is out of date when it arrives, and there's no second look.
+    tab.set_network(:late_request(2s))
+    tab.click("Post now")
+    fill(temple.ravi, [temple.garlands], 3, next_week)
+    tab.set_network(:ok)
+    wait(10s)
+    expect tab.texts(css("td .status")) == ["Not yet", "To be asked 15–21 Mar"]
+  })
+}
+
+test "the form gives each person's first week with room, from the week that's chosen" {
+  play(() => {
+    temple = with_anu_full()
+    fill(temple.ravi, [temple.garlands], 3, first_week + 3)
+    fill(temple.meera, [temple.kitchen], 3, first_week + 4)
+    tab = start_notice(temple.office, "Fire drill")
+    for choice in ["Kitchen", "Garlands", "Staggered"] { tab.click(choice) }
+    expect tab.texts(css(".own-weeks strong")) == ["15–21 Mar", "15–21 Mar"]
+    tab.click("15–21 Mar")
+    expect tab.is_visible("Everyone has room in the week of 15 Mar.")
+    tab.click("22–28 Mar")
+    expect tab.texts(css(".own-weeks .name")) == ["Anu", "Devi"]
+    expect tab.texts(css(".own-weeks strong")) == ["5–11 Apr", "29 Mar – 4 Apr"]
+    tab.click("Schedule for 22–28 Mar")
+    expect tab.texts(css("td .name"))[3..] == ["Devi", "Anu"]
+    expect tab.texts(css("td .status"))[3..]
+      == ["To be asked 29 Mar – 4 Apr", "To be asked 5–11 Apr"]
+  })
+}
+
+test "a staggered notice that's being changed isn't in its own way" {
+  play(() => {
+    temple = with_anu_full()
+    fill(temple.ravi, [temple.garlands], 2, first_week + 2)
+    id = temple.meera.client.send(staggered([temple.kitchen], "Aprons", next_week))
+    tab = temple.meera.client.open_tab("/notices/{id}/change")
+    expect tab.is_checked("Staggered") and tab.texts(css(".own-weeks strong")) == ["15–21 Mar"]
+  })
+}
+
+test "case 7: the form shows who has no week" {
+  play(() => {
+    tab = start_notice(with_no_week_for_anu().meera, "D")
+    tab.click("Staggered")
+    expect tab.is_visible("It can't be posted, since 1 of 2 would have no week")
+    expect tab.texts(css(".own-weeks .name")) == ["Anu", "Bala"]
+    expect tab.texts(css(".own-weeks strong")) == ["No week with room", "8–14 Mar"]
+    expect tab.is_disabled("Post now")
   })
 }

@@ -8,7 +8,7 @@ import ../../src/outlook { Choices, Outlook }
 import ../../src/posting { Posting }
 import ../../src/revising
 import ./layout { Field, Shell }
-import ./room_panel { RoomPanel }
+import ./room_panel { RoomPanel, delays }
 
 // `team` is one to start with, as from that team's screen.
 view NewNoticeScreen(team: Text? = none) at "/notices/new" in Shell {
@@ -151,6 +151,7 @@ fn is_blocked(draft: Draft<Posting>, outlook: Outlook?) -> Bool {
   match draft.kind.value() {
     some(:required) =>
       known.weeks.any(it => it.week == draft.week.value() and not it.full.is_empty())
+    some(:staggered) => known.weeks.any(it => it.week == draft.week.value() and delays(known, it).any(person => person.week is none))
     some(:exception) => known.first_with_room == known.weeks.first()?.week
     else => false
   }

@@ -19,3 +19,5 @@ legend { font-weight: 600 }
 
 .full-people { display: grid; grid-template-columns: minmax(0, 1fr); gap: 0.35rem; max-height: 14rem; margin: 0; padding: 0; overflow-y: auto; list-style: none }
 .full-people li { display: flex; align-items: center; justify-content: space-between; gap: 1rem; margin: 0 }
+.own-weeks li { flex-wrap: wrap; gap: 0 1rem }
+.own-weeks strong { margin-inline-start: auto; white-space: nowrap }

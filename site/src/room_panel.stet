@@ -40,6 +40,8 @@ pub view RoomPanel(edit draft: Draft<Posting>, outlook: Outlook?, this_week: Wee
 
   if @draft.kind.value() == :required {
     <Verdict draft={edit @draft} outlook={known} chosen={chosen} this_week={this_week}/>
+  } else if @draft.kind.value() == :staggered {
+    <OwnWeeks outlook={known} chosen={chosen} this_week={this_week}/>
   }
 }
 
@@ -100,9 +102,50 @@ view Verdict(edit draft: Draft<Posting>, outlook: Outlook, chosen: WeekOutlook, 
       if outlook.first_with_room is some(week) {
         <button type="button" on.click={@draft.week.set(week)}>"Use that week"</button>
       }
+      <button type="button" on.click={@draft.kind.set(:staggered)}>"Make it staggered"</button>
       <button type="button" on.click={@draft.kind.set(:optional)}>"Make it optional"</button>
       <button type="button" on.click={@draft.kind.set(:exception)}>"Ask for an exception"</button>
     </div>
+  </div>
+}
+
+// `week` is none for someone who is full in every week that's left.
+pub data Delay { key id: Text, name: Text, week: Week? }
+
+// Those who are full in the chosen week, each with their first week with room after it.
+pub fn delays(outlook: Outlook, chosen: WeekOutlook) -> List<Delay> {
+  later = outlook.weeks.filter(it => it.week > chosen.week).map(it => (it.week, Set.of(it.full.map(person => person.id))))
+  chosen.full.map(person => Delay {
+    id: person.id,
+    name: person.name,
+    week: later.first_where(((_, full)) => not full.has(person.id))?.0,
+  })
+}
+
+view OwnWeeks(outlook: Outlook, chosen: WeekOutlook, this_week: Week) {
+  live delayed = delays(outlook, chosen)
+  live weekless = @delayed.filter(it => it.week is none)
+
+  if @delayed.is_empty() {
+    <p class="alert success" role="status">"Everyone has room {weeks.phrase(chosen.week, this_week)}."</p>
+    return
+  }
+
+  <div class="no-room" role="status">
+    if @weekless.is_empty() {
+      <h3>"{@delayed.size} of {outlook.people} would be asked later"</h3>
+    } else {
+      <h3>"It can't be posted, since {@weekless.size} of {outlook.people} would have no week"</h3>
+    }
+    <ul class="full-people own-weeks">
+      for person in @weekless + @delayed.filter(it => it.week is not none) {
+        <li>
+          <PersonName name={person.name}/>
+          <strong>if person.week is some(week) { {weeks.dates(week)} } else { "No week with room" }</strong>
+        </li>
+      }
+    </ul>
+    <small>"Everyone can read it once it goes out. The weeks are settled when you post it."</small>
   </div>
 }
 
