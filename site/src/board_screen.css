@@ -18,6 +18,7 @@ h3 { margin: 0; font-family: var(--font-heading); font-size: 1.3rem }
 .waiting article.urgent { border-inline-start-color: var(--kumkum) }
 .withdrawn h3 { color: var(--muted-foreground); text-decoration: line-through }
 .status { font-size: 0.9rem }
+.later .status { white-space: normal }
 
 @media (width < 48rem) {
   .board { grid-template-columns: minmax(0, 1fr) }

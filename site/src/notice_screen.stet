@@ -119,7 +119,7 @@ view Receipts(page: NoticePage) {
         } else if receipt.acknowledged_at is some(at) {
           <span class="status success"><RelativeTime at={at} is_past={true}/></span>
         } else if receipt.week_to_come is some(week) {
-          <span class="status">"To be asked {weeks.dates(week)}"</span>
+          <span class="status to-come">"To be asked {weeks.dates(week)}"</span>
         } else if page.summary.stage is :out {
           <span class="status warning">"Not yet"</span>
         }

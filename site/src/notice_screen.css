@@ -1,0 +1,1 @@
+.status.to-come { white-space: normal }
