@@ -10,15 +10,18 @@ import ./outlook
 import ./posting { Kind, Posting }
 import ./revising
 import ./roster
-import ./temple { Person, Temple, first_week, required, small_temple, urgent, withdrawing }
+import ./temple {
+  Person, Temple, first_week, required, scene_time, small_temple, staggered, urgent, withdrawing,
+}
 
 type Audience = kitchen | garlands | both
 type Volunteer = anu | bala | devi
 
 type Step =
   | post(to: Audience, weeks_ahead: Int)
+  | stagger(to: Audience, weeks_ahead: Int)
   | grant(to: Audience)
-  | revise(which: Int, to: Audience, weeks_ahead: Int, is_optional: Bool)
+  | revise(which: Int, to: Audience, weeks_ahead: Int, kind: Kind)
   | withdraw(which: Int)
   | acknowledge(who: Volunteer, which: Int)
   | join_or_leave(who: Volunteer, is_kitchen: Bool)
@@ -27,15 +30,17 @@ type Step =
 // Drawn lists are mostly short, and it takes many steps to fill a week, so these come from a seed.
 fn steps_from(seed: u64) -> List<Step> {
   var rng = random.new(seed), steps = List<Step>()
-  for _ in 0..80 {
+  kinds: [Kind] = [:required, :required, :required, :optional, :staggered, :staggered]
+  for _ in 0..100 {
     to = Audience.all[rng.below(3)]
-    steps.push(match rng.below(26) {
+    steps.push(match rng.below(31) {
       0..=9 => :post(to, rng.below(2))
       10..=11 => :grant(to)
       12..=14 => :withdraw(rng.below(100))
       15..=18 => :join_or_leave(Volunteer.all[rng.below(3)], rng.below(2) == 0)
-      19..=22 => :revise(rng.below(100), to, rng.below(3), rng.below(4) == 0)
+      19..=22 => :revise(rng.below(100), to, rng.below(3), kinds[rng.below(kinds.size)])
       23..=24 => :acknowledge(Volunteer.all[rng.below(3)], rng.below(100))
+      25..=29 => :stagger(to, rng.below(3))
       else => :next_week
     })
   }
@@ -43,23 +48,44 @@ fn steps_from(seed: u64) -> List<Step> {
   steps
 }
 
-// `people` are those who have to acknowledge it, and `done` those who have.
+// `people` are those who have to acknowledge it, each with their week, and `done` those who have.
 data Posted {
   id: Text,
   teams: List<Text>,
   author: Text,
   week: Int,
-  people: Set<Text>,
+  posted_at: Moment,
+  people: Map<Text, Int>,
   done: Set<Text> = Set(),
-  is_optional: Bool = false,
+  kind: Kind = :required,
   is_withdrawn: Bool = false,
+}
+
+fn Posted.has_asked(self, person_id: Str, this_week: Int) -> Bool {
+  @people.get(person_id) is some(week) and week <= this_week
 }
 
 // `places` has each team's id with each of its people's.
 data Model { this_week: Int = first_week, places: Set<(Text, Text)>, posted: List<Posted> = [] }
 
 fn Model.load(self, person_id: Str, week: Int) -> Int {
-  @posted.count(it => it.week == week and it.people.has(person_id))
+  @posted.count(it => it.people.get(person_id) == week)
+}
+
+fn Model.own_week(self, person_id: Str, first: Int) -> Int? {
+  for week in first..=@this_week + 26 {
+    if @load(person_id, week) < 3 { return week }
+  }
+
+  none
+}
+
+// Who a new notice would be given to, and in which week. These scenes never fill 26 weeks.
+fn Model.weeks_for(self, teams: [Text], author: Str, kind: Kind, week: Int) -> Map<Text, Int> {
+  if kind is :optional { return Map() }
+  Map.of(@reach(teams, author).keys(), id => {
+    (id, if kind is :staggered { @own_week(id, week) else panic("no week") } else { week })
+  })
 }
 
 fn Model.reach(self, teams: [Text], author: Str) -> Set<Text> {
@@ -78,12 +104,12 @@ fn volunteer(temple: Temple, who: Volunteer) -> Person {
   [temple.anu, temple.bala, temple.devi][Int(who)]
 }
 
-// Compares the form's first four weeks with the model, which mustn't have the notice being changed.
+// Compares the form's weeks with the model, which mustn't have the notice being changed.
 fn Model.check_outlook(self, author: Person, teams: List<Text>, changing: Text?) {
   shown = author.client.send(Server.outlook.for_teams(teams, changing))
   people = @reach(teams, author.id).keys().sorted()
   var first_with_room: Int? = none
-  for ahead in reverse 0..4 {
+  for ahead in reverse 0..=26 {
     full = people.map(id => (id, @load(id, @this_week + ahead))).filter(it => it.1 >= 3)
     expect shown.weeks[ahead].full.map(it => (it.id, it.load)).sorted() == full
     if full.is_empty() { first_with_room = @this_week + ahead }
@@ -96,7 +122,7 @@ fn Model.check_outlook(self, author: Person, teams: List<Text>, changing: Text?)
 fn Model.post(edit self, temple: Temple, to: Audience, week: Int, is_urgent: Bool) {
   (author, teams) = sender(temple, to)
   @check_outlook(author, teams, none)
-  people = @reach(teams, author.id)
+  people = @weeks_for(teams, author.id, :required, week)
   should_work = people.keys().all(id => @load(id, week) < 3) != is_urgent
   posting = if is_urgent { urgent(teams, "Notice") } else { required(teams, "Notice", week) }
   if not should_work {
@@ -109,18 +135,26 @@ fn Model.post(edit self, temple: Temple, to: Audience, week: Int, is_urgent: Boo
     temple.office.client.send(Server.exceptions.grant(first_request(temple), ""))
   }
 
-  @posted.push(Posted { id, teams, author: author.id, week, people })
+  @posted.push(Posted { id, teams, author: author.id, week, posted_at: scene_time(), people })
+}
+
+fn Model.stagger(edit self, temple: Temple, to: Audience, week: Int) {
+  (author, teams) = sender(temple, to)
+  people = @weeks_for(teams, author.id, :staggered, week)
+  id = author.client.send(staggered(teams, "Notice", week))
+  @posted.push(Posted {
+    id,
+    teams,
+    author: author.id,
+    week,
+    posted_at: scene_time(),
+    people,
+    kind: :staggered,
+  })
 }
 
 // The coordinator gives a scheduled notice other teams, another week or another kind.
-fn Model.revise(
-  edit self,
-  temple: Temple,
-  which: Int,
-  to: Audience,
-  week: Week,
-  is_optional: Bool,
-) {
+fn Model.revise(edit self, temple: Temple, which: Int, to: Audience, week: Week, kind: Kind) {
   scheduled = @posted.filter(it => it.week > @this_week)
   if scheduled.is_empty() { return }
   (id, office, teams) = (scheduled[which % scheduled.size].id, temple.office, sender(temple, to).1)
@@ -128,19 +162,19 @@ fn Model.revise(
   without_it.check_outlook(office, teams, id)
 
   was = office.client.send(Server.revising.as_posted(id))
-  kind: Kind = if is_optional { :optional } else { :required }
   revising =
     Server.revising.revise(id, Edit.of(was, Posting { ..was, team_ids: teams, week, kind }))
-  people = if is_optional { Set<Text>() } else { @reach(teams, office.id) }
-  if people.keys().any(person_id => without_it.load(person_id, week) >= 3) {
+  people = without_it.weeks_for(teams, office.id, kind, week)
+  if people.any((person_id, theirs) => without_it.load(person_id, theirs) >= 3) {
     expect office.client.send(revising) fails e and e.code == "no_room"
     return
   }
 
   _ = office.client.send(revising)
-  @posted = without_it.posted + [Posted { id, teams, author: office.id, week, people, is_optional }]
+  @posted = without_it.posted
+    + [Posted { id, teams, author: office.id, week, posted_at: scene_time(), people, kind }]
 
-  // A newcomer is given them in the order that they were first posted.
+  // A newcomer is given the ordinary ones in the order that they were first posted.
   @posted.sort_by(it => it.id)
 }
 
@@ -148,7 +182,7 @@ fn Model.acknowledge(edit self, someone: Person, which: Int) {
   if @posted.is_empty() { return }
   edit notice = @posted[which % @posted.size]
   acknowledging = Server.board.acknowledge(notice.id)
-  if notice.week > @this_week or not notice.people.has(someone.id) {
+  if not notice.has_asked(someone.id, @this_week) {
     expect someone.client.send(acknowledging) fails e and e.kind is :not_found
   } else if notice.is_withdrawn and not notice.done.has(someone.id) {
     expect someone.client.send(acknowledging) fails e and e.kind is :invalid
@@ -166,6 +200,8 @@ fn Model.withdraw(edit self, temple: Temple, which: Int) {
     _ = @posted.remove(position)
   } else {
     @posted[position].is_withdrawn = true
+    this_week = @this_week
+    @posted[position].people.retain((_, week) => week <= this_week)
   }
 }
 
@@ -174,9 +210,17 @@ fn Model.join(edit self, temple: Temple, team: Str, who: Str) {
   @places.add((team, who))
   for i in 0..@posted.size {
     notice = copy @posted[i]
-    if notice.is_optional { continue }
+    if notice.kind is not :required { continue }
     if notice.week > @this_week and notice.teams.has(team) and @load(who, notice.week) < 3 {
-      @posted[i].people.add(who)
+      @posted[i].people[who] = notice.week
+    }
+  }
+
+  to_come =
+    @posted.filter(it => it.kind is :staggered and it.week > @this_week and it.teams.has(team))
+  for notice in to_come.sorted_by(it => (it.week, it.posted_at)) {
+    if not notice.people.has(who) and @own_week(who, notice.week) is some(week) {
+      @posted[@posted.find_where(it => it.id == notice.id) else never].people[who] = week
     }
   }
 }
@@ -186,7 +230,7 @@ fn Model.leave(edit self, temple: Temple, team: Str, who: Str) {
   @places.swap_remove((team, who))
   for i in 0..@posted.size {
     notice = copy @posted[i]
-    if notice.week > @this_week and not @reach(notice.teams, notice.author).has(who) {
+    if not notice.has_asked(who, @this_week) and not @reach(notice.teams, notice.author).has(who) {
       @posted[i].people.swap_remove(who)
     }
   }
@@ -195,9 +239,9 @@ fn Model.leave(edit self, temple: Temple, team: Str, who: Str) {
 fn Model.apply(edit self, temple: Temple, step: Step) {
   match step {
     :post(to, ahead) => @post(temple, to, @this_week + ahead, false)
+    :stagger(to, ahead) => @stagger(temple, to, @this_week + ahead)
     :grant(to) => @post(temple, to, @this_week, true)
-    :revise(which, to, ahead, is_optional) =>
-      @revise(temple, which, to, @this_week + ahead, is_optional)
+    :revise(which, to, ahead, kind) => @revise(temple, which, to, @this_week + ahead, kind)
     :withdraw(which) => @withdraw(temple, which)
     :acknowledge(who, which) => @acknowledge(volunteer(temple, who), which)
     :join_or_leave(who, is_kitchen) => {
@@ -219,18 +263,22 @@ fn Model.check_board(self, someone: Person) {
   cards = board.waiting.filter(card => card.week == board.week) + board.settled
   expect cards.count(card => not card.is_urgent) <= 3
 
-  expected = @posted.filter(it => it.week == @this_week and it.people.has(someone.id))
+  expected = @posted.filter(it => it.people.get(someone.id) == @this_week)
   expect cards.map(card => card.id).sorted() == expected.map(it => it.id).sorted()
   expect board.load == expected.size
 
   waiting = @posted.filter(it => {
-    it.week <= @this_week
-      and it.people.has(someone.id)
-      and not it.done.has(someone.id)
-      and not it.is_withdrawn
+    it.has_asked(someone.id, @this_week) and not it.done.has(someone.id) and not it.is_withdrawn
   })
 
   expect board.waiting.map(card => card.id).sorted() == waiting.map(it => it.id).sorted()
+
+  later = @posted.filter(it => it.week <= @this_week).filter_map(it => {
+    week = try it.people.get(someone.id)
+    if week > @this_week { (it.id, week) } else { none }
+  })
+
+  expect board.later.map(card => (card.id, Int(card.week))).sorted() == later.sorted()
 }
 
 test "everyone's board matches a plain model, and has at most three ordinary notices" (seed: u64)
@@ -242,6 +290,7 @@ test "everyone's board matches a plain model, and has at most three ordinary not
     garlands = [temple.ravi, temple.anu, temple.devi].map(it => (temple.garlands, it.id))
     var model = Model { places: Set.of(kitchen + garlands) }
     for step in steps_from(seed) {
+      wait(1s)  // so that no two are posted at the same moment
       model.apply(temple, step)
       for someone in [temple.meera, temple.ravi, temple.anu, temple.bala, temple.devi] {
         model.check_board(someone)
