@@ -47,6 +47,10 @@ export query mine(user: User, db: State, now: Now, asked_week: Week?) -> Board {
     lists_the_waiting(result.waiting, db, user.id, db.calendar.week_at(now))
   }
 
+  claim if succeeds and result.week == result.this_week {
+    lists_the_later(result.later, db, user.id, db.calendar.week_at(now))
+  }
+
   viewer = access.viewer(db, user, now)
   week = min(asked_week else viewer.this_week, viewer.this_week)
   var board = Board {
@@ -97,12 +101,21 @@ pub fn waiting_for(db: State, viewer: Viewer) -> List<Card> {
 
 // The soonest come first.
 fn later_for(db: State, viewer: Viewer) -> List<Card> {
-  db.duties
-    .all_with_key(it => it.unanswered, viewer.id)
-    .to_list()
-    .filter(((_, duty)) => duty.week > viewer.this_week)
-    .filter_map(((key, _)) => card(db, viewer, key.0))
-    .sorted_by(shown => shown.week)
+  claim lists_the_later(result, db, viewer.id, viewer.this_week)
+
+  keys = db.duties.all_with_key(it => it.unanswered, viewer.id).keys()
+  prove every id: Text {
+    if is_for_later(db, id, viewer.id, viewer.this_week) { keys.has((id, viewer.id)) }
+  }
+
+  cards = keys.filter_map(key => card(db, viewer, key.0))
+  prove every key in keys {
+    if is_for_later(db, key.0, viewer.id, viewer.this_week) {
+      any shown in cards { shown.id == key.0 and shown.asked is :later }
+    }
+  }
+
+  cards.filter(shown => shown.asked is :later).sorted_by(shown => shown.week)
 }
 
 // Returns none unless the notice is on the viewer's board.
@@ -119,6 +132,8 @@ fn card(db: State, viewer: Viewer, id: Str) -> Card? {
   claim if db.is_valid() {
     (result?.asked is some(:waiting)) == is_waiting(db, id, viewer.id, viewer.this_week)
   }
+
+  claim (result?.asked is some(:later)) == is_for_later(db, id, viewer.id, viewer.this_week)
 
   notice = try db.notices.get(id)
   if not access.is_on_board(db, viewer, id, notice) { return none }
@@ -186,6 +201,32 @@ spec fn is_waiting(db: State, id: Str, person_id: Str, this_week: Week) -> Bool 
     and duty.week <= this_week
     and duty.acknowledged_at is none
     and db.notices.row(id) is some(notice)
+    and not notice.is_withdrawn
+    and notice.author_id != person_id
+}
+
+// The same for the notices that have gone out before this person's own week.
+spec fn lists_the_later(cards: [Card], db: State, person_id: Str, this_week: Week) -> Bool {
+  all_are_for_later = every shown in cards {
+    is_for_later(db, shown.id, person_id, this_week)
+      and db.duties.row((shown.id, person_id))?.week == shown.week
+  }
+
+  none_missed = every id: Text {
+    if is_for_later(db, id, person_id, this_week) {
+      any shown in cards { shown.id == id }
+    }
+  }
+
+  all_are_for_later and none_missed
+}
+
+spec fn is_for_later(db: State, id: Str, person_id: Str, this_week: Week) -> Bool {
+  db.duties.row((id, person_id)) is some(duty)
+    and duty.week > this_week
+    and duty.acknowledged_at is none
+    and db.notices.row(id) is some(notice)
+    and notice.has_gone_out(this_week)
     and not notice.is_withdrawn
     and notice.author_id != person_id
 }

@@ -47,8 +47,36 @@ pub fn stagger(
   first: Week,
   this_week: Week,
 ) -> List<Text> {
+  proved require people.all_distinct(person_id => person_id)
+  claim stays_within_limit(old db, db)
+    and only_staggers(old db, db, notice_id, people, first, this_week)
+  claim if result.is_empty() {
+    every person_id in people { db.duties.has((notice_id, person_id)) }
+  }
+
+  claim every person_id in result {
+    people.has(person_id) and has_no_week(old db, person_id, first, this_week)
+  }
+
   var weekless = List<Text>()
-  for person_id in people {
+  for done, person_id in people {
+    invariant stays_within_limit(old db, db)
+      and only_staggers(old db, db, notice_id, people, first, this_week)
+    invariant no_count_falls(old db, db)
+    invariant every later in people[done..] {
+      every week: Week {
+        db.duty_count(later, week) == (old db).duty_count(later, week)
+      }
+    }
+
+    invariant if weekless.is_empty() {
+      every earlier in people[..done] { db.duties.has((notice_id, earlier)) }
+    }
+
+    invariant every earlier in weekless {
+      people.has(earlier) and has_no_week(old db, earlier, first, this_week)
+    }
+
     if not give_own_week(edit db, notice_id, person_id, first, this_week) {
       weekless.push(person_id)
     }
@@ -64,6 +92,23 @@ fn give_own_week(
   first: Week,
   this_week: Week,
 ) -> Bool {
+  spec key = (notice_id, person_id)
+  claim stays_within_limit(old db, db) and no_count_falls(old db, db)
+  claim every other: DutyKey {
+    other == key or db.duties.row(other) == (old db).duties.row(other)
+  }
+
+  claim every other: Text, any_week: Week {
+    other == person_id or db.duty_count(other, any_week) == (old db).duty_count(other, any_week)
+  }
+
+  claim if result {
+    (old db).duties.row(key) is none and has_own_week(db, key, first, this_week)
+  } else {
+    db.duties.row(key) == (old db).duties.row(key)
+      and has_no_week(old db, person_id, first, this_week)
+  }
+
   week = room.own_week(db, person_id, first, this_week) else return false
   give_if_room(edit db, notice_id, person_id, week)
 }
@@ -125,14 +170,34 @@ pub fn catch_up(edit db: State, team_id: Str, person_id: Str, this_week: Week) {
       not db.is_owed(earlier.0, team_id, person_id, this_week)
     }
 
-    is_for_them = notice.team_ids.has(team_id) and notice.author_id != person_id
-    if not is_for_them or db.duties.has((id, person_id)) { continue }
-    match notice.status {
-      :required(week) => _ = give_if_room(edit db, id, person_id, week)
-      :staggered(first) if not notice.is_withdrawn =>
-        _ = give_own_week(edit db, id, person_id, first, this_week)
-      else => {}
+    if notice.team_ids.has(team_id) {
+      give_if_owed(edit db, id, notice, team_id, person_id, this_week)
     }
+  }
+}
+
+fn give_if_owed(
+  edit db: State,
+  id: Str,
+  notice: Notice,
+  team_id: Str,
+  person_id: Str,
+  this_week: Week,
+) {
+  proved require identical(db.notices.row(id), some(notice))
+    and notice.status.week() is some(week)
+    and week > this_week
+  proved require notice.team_ids.has(team_id) and db.serves_on(team_id, person_id)
+  claim stays_within_limit(old db, db) and no_count_falls(old db, db)
+  claim only_gives_scheduled(old db, db, this_week)
+  claim not db.is_owed(id, team_id, person_id, this_week)
+
+  if notice.author_id == person_id or db.duties.has((id, person_id)) { return }
+  match notice.status {
+    :required(week) => _ = give_if_room(edit db, id, person_id, week)
+    :staggered(first) if not notice.is_withdrawn =>
+      _ = give_own_week(edit db, id, person_id, first, this_week)
+    else => {}
   }
 }
 
@@ -198,15 +263,48 @@ spec fn only_gives(
   }
 }
 
+// Whether a change has done nothing to the duties but give these people their own week for a
+// notice.
+spec fn only_staggers(
+  before: State,
+  after: State,
+  notice_id: Str,
+  people: [Text],
+  first: Week,
+  this_week: Week,
+) -> Bool {
+  every key: DutyKey {
+    after.duties.row(key) == before.duties.row(key)
+      or (key.0 == notice_id
+        and people.has(key.1)
+        and before.duties.row(key) is none
+        and has_own_week(after, key, first, this_week))
+  }
+}
+
+spec fn has_own_week(db: State, key: DutyKey, first: Week, this_week: Week) -> Bool {
+  db.duties.row(key) is some(duty)
+    and duty.acknowledged_at is none
+    and first <= duty.week <= this_week + 26
+    and db.is_full_between(key.1, first, duty.week)
+}
+
+pub spec fn has_no_week(db: State, person_id: Str, first: Week, this_week: Week) -> Bool {
+  db.is_full_between(person_id, first, room.last_week_to_schedule(this_week) + 1)
+}
+
 // Whether a change has done nothing to the duties but give scheduled notices to their teams.
 pub spec fn only_gives_scheduled(before: State, after: State, this_week: Week) -> Bool {
   every key: DutyKey {
     after.duties.row(key) == before.duties.row(key)
       or (before.duties.row(key) is none
-        and before.notices.row(key.0)?.status is some(:required(week))
-        and week > this_week
         and after.asks(key.0, key.1)
-        and after.duties.row(key) == Duty { week })
+        and match before.notices.row(key.0)?.status {
+          some(:required(week)) => week > this_week and after.duties.row(key) == Duty { week }
+          some(:staggered(first)) =>
+            first > this_week and has_own_week(after, key, first, this_week)
+          else => false
+        })
   }
 }
 

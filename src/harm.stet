@@ -25,6 +25,17 @@ spec fn brings_an_ordinary_fourth(before: State, after: State) -> Bool {
   }
 }
 
+// "I've been asked to acknowledge a notice in a different week from the one that I was told." A
+// volunteer is told their week once the notice has gone out.
+spec fn moves_a_week_that_was_told(before: State, after: State, this_week: Week) -> Bool {
+  any person_id: Text, id: Text, told: Week {
+    before.has_any(person_id, told, id)
+      and before.notices.row(id)?.has_gone_out(this_week) == true
+      and after.duties.row((id, person_id)) is not none
+      and not after.has_any(person_id, told, id)
+  }
+}
+
 spec fn State.has_ordinary(self, person_id: Str, week: Week, notice_id: Str) -> Bool {
   @notices.row(notice_id)?.status is some(:required(_) | :staggered(_))
     and @has_any(person_id, week, notice_id)

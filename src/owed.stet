@@ -25,12 +25,26 @@ fn State.is_given_to_just_its_teams(self, notice_id: Str) -> Bool {
     and people.all(id => @duties.has((notice_id, id)) or not @asks(notice_id, id))
 }
 
+fn State.gives_own_weeks(self, notice_id: Str, this_week: Week) -> Bool {
+  claim result == every key: DutyKey { key.0 != notice_id or @is_first_with_room(key, this_week) }
+
+  @duties.all().under(notice_id).keys().all(key => @is_in_own_week(key, this_week))
+}
+
 // False if someone has been given a staggered notice for a week that isn't their first with room,
 // or is too far ahead.
 fn State.is_in_own_week(self, key: DutyKey, this_week: Week) -> Bool {
+  claim result == @is_first_with_room(key, this_week)
+
   duty = @duties.get(key) else return true
   some(:staggered(first)) = @notices.get(key.0)?.status else return true
   duty.week <= this_week + weeks_ahead and @stays_full(key.1, first, duty.week)
+}
+
+pub spec fn State.is_first_with_room(self, key: DutyKey, this_week: Week) -> Bool {
+  if @duties.row(key) is some(duty) and @notices.row(key.0)?.status is some(:staggered(first)) {
+    duty.week <= this_week + 26 and @is_full_between(key.1, first, duty.week)
+  }
 }
 
 fn State.stays_full(self, person_id: Str, first: Week, end: Int) -> Bool {
@@ -76,7 +90,7 @@ fn State.is_caught_up(self, team_id: Str, person_id: Str, this_week: Week) -> Bo
     not is_theirs or @duties.has((id, person_id)) or match notice.status {
       :required(week) => @load(person_id, week) >= weekly_limit
       :staggered(first) =>
-        notice.is_withdrawn or @stays_full(person_id, first, this_week + weeks_ahead + 1)
+        notice.is_withdrawn or @stays_full(person_id, first, last_week_to_schedule(this_week) + 1)
       else => true
     }
   })
@@ -98,7 +112,7 @@ pub spec fn State.is_owed(
       :required(week) => week > this_week and @duty_count(person_id, week) < 3
       :staggered(first) => first > this_week
         and not notice.is_withdrawn
-        and not @is_full_between(person_id, first, this_week + 27)
+        and not @is_full_between(person_id, first, last_week_to_schedule(this_week) + 1)
       else => false
     }
 }

@@ -10,7 +10,7 @@ import ./access { Viewer }
 import ./account
 import ./duties
 import ./letters
-import ./notice { Appeal, Body, Notice, Remark, Status, TeamIds, Title, Words }
+import ./notice { Appeal, Body, DutyKey, Notice, Remark, Status, TeamIds, Title, Words }
 import ./roles
 import ./room
 import ./state { State }
@@ -30,7 +30,15 @@ pub data Posting {
 // Returns the notice's id.
 export mutation post(edit db: State, edit tx: Tx, posting: Posting) -> Text {
   // A server that refused everything would keep every rule, so this says what it has to accept.
-  claim if may_be_posted(old db, posting, old tx) { succeeds }
+  claim if may_be_posted(
+    old db,
+    posting,
+    old tx.user_id,
+    roles.is_coordinator(old tx.role),
+    (old db).calendar.week_at(old tx.now),
+  ) {
+    succeeds
+  }
 
   // What's saved is what was asked for.
   claim if succeeds {
@@ -54,6 +62,36 @@ export mutation post(edit db: State, edit tx: Tx, posting: Posting) -> Text {
 
 // There mustn't be a notice with this id yet.
 pub fn save(edit db: State, viewer: Viewer, id: Str, posting: Posting, now: Moment) {
+  claim if succeeds {
+    every person_id: Text {
+      if db.asks(id, person_id) { db.duties.has((id, person_id)) }
+    }
+  }
+
+  // Any duty that it adds is for someone whom it asks, in their first week with room.
+  claim if succeeds {
+    every key: DutyKey {
+      db.duties.row(key) == (old db).duties.row(key)
+        or (key.0 == id
+          and (old db).duties.row(key) is none
+          and db.duties.row(key) is some(duty)
+          and duty.acknowledged_at is none
+          and db.asks(id, key.1)
+          and db.fits(id, duty.week)
+          and db.is_first_with_room(key, viewer.this_week))
+    }
+  }
+
+  claim if succeeds {
+    duties.stays_within_limit(old db, db)
+      and (old db).notices.row(id) is none
+      and db.notices.differs_only_at((old db).notices, id)
+  }
+
+  claim if may_be_posted(old db, posting, viewer.id, viewer.is_coordinator, viewer.this_week) {
+    succeeds
+  }
+
   team_ids = access.teams_to_write_to(db, viewer, posting.team_ids)
   people = room.audience(db, team_ids, viewer.id)
   status = status_for(posting, viewer.this_week)
@@ -139,22 +177,38 @@ fn some_of(names: [Text]) -> Text {
 
 // ## For the proofs
 
-// Whether this is a required notice for which everyone has room, or an optional one, for a week
-// that can be scheduled, from someone who may write to all of its teams.
-spec fn may_be_posted(db: State, posting: Posting, tx: Tx) -> Bool {
-  this_week = db.calendar.week_at(tx.now)
+// Whether this is a required notice for which everyone has room, a staggered one for which each has
+// room in some week, or an optional one, for a week that can be scheduled, from someone who may
+// write to all of its teams.
+spec fn may_be_posted(
+  db: State,
+  posting: Posting,
+  author_id: Str,
+  is_coordinator: Bool,
+  this_week: Week,
+) -> Bool {
   may_write = every team_id in posting.team_ids {
-    db.teams.row(team_id)?.is_closed == false
-      and (roles.is_coordinator(tx.role) or db.leads(team_id, tx.user_id))
+    db.teams.row(team_id)?.is_closed == false and (is_coordinator or db.leads(team_id, author_id))
   }
 
   all_have_room = every person_id: Text {
-    if person_id != tx.user_id and db.serves_on_any(posting.team_ids, person_id) {
+    if person_id != author_id and db.serves_on_any(posting.team_ids, person_id) {
       db.duty_count(person_id, posting.week) < 3
+    }
+  }
+
+  each_has_a_week = every person_id: Text {
+    if person_id != author_id and db.serves_on_any(posting.team_ids, person_id) {
+      any week: Week {
+        posting.week <= week <= room.last_week_to_schedule(this_week)
+          and db.duty_count(person_id, week) < 3
+      }
     }
   }
 
   may_write
     and this_week <= posting.week <= room.last_week_to_schedule(this_week)
-    and (posting.kind is :optional or (posting.kind is :required and all_have_room))
+    and (posting.kind is :optional
+      or (posting.kind is :required and all_have_room)
+      or (posting.kind is :staggered and each_has_a_week))
 }

@@ -61,7 +61,7 @@ pub State is saved_state.Stored {
     posted_in_first_room = notices.all_changes(before.notices, (id, was, now) => {
       now?.status is not some(:staggered(_))
         or is_withdrawal(was, now)
-        or duties.all().under(id).keys().all(key => after.is_in_own_week(key, this_week))
+        or after.gives_own_weeks(id, this_week)
     })
 
     kept_own_weeks =
@@ -90,6 +90,9 @@ pub State is saved_state.Stored {
       // What the rules above are for, in harm.stet's words.
       proof four_notices_count_as_four(after)
       proved require if before.is_valid() { not brings_an_ordinary_fourth(before, after) }
+      proved require if before.is_valid() {
+        not moves_a_week_that_was_told(before, after, this_week)
+      }
     }
 
     // ## Who has to acknowledge a notice
@@ -300,6 +303,11 @@ pub State is saved_state.Stored {
       after.duties.all().under(id).values().all(duty => after.requires_in(id, duty.week))
     })
 
+    // These two tests are enough, so the last line only has to show that they're enforced.
+    prove if before.is_valid() and checks.have_passed() and duties_fit and notices_fit {
+      after.is_valid()
+    }
+
     checks.guard_rule("a duty is in the week of its required notice", duties_fit and notices_fit)
     proved require if before.is_valid() and checks.have_passed() { after.is_valid() }
   }
@@ -311,6 +319,8 @@ fn is_withdrawal(was: Notice?, now: Notice?) -> Bool {
 }
 
 fn State.requires_in(self, notice_id: Str, week: Week) -> Bool {
+  claim result == @fits(notice_id, week)
+
   @notices.get(notice_id) is some(notice) and notice.status.may_count_in(week)
 }
 
@@ -318,12 +328,15 @@ fn State.requires_in(self, notice_id: Str, week: Week) -> Bool {
 // earlier if it's staggered.
 pub spec fn State.is_valid(self) -> Bool {
   every key: DutyKey {
-    if @duties.row(key) is some(duty) {
-      @notices.row(key.0) is some(notice)
-        and (notice.status == :required(duty.week)
-          or notice.status == :granted(duty.week)
-          or (notice.status is :staggered(first) and first <= duty.week))
-    }
+    if @duties.row(key) is some(duty) { @fits(key.0, duty.week) }
+  }
+}
+
+pub spec fn State.fits(self, notice_id: Str, week: Week) -> Bool {
+  @notices.row(notice_id) is some(notice) and match notice.status {
+    :required(its_week) | :granted(its_week) => week == its_week
+    :staggered(first) => week >= first
+    else => false
   }
 }
 

@@ -14,6 +14,7 @@ import ./calendar { Calendar }
 import ./notice { Duty, DutyIndexes, DutyKey, Notice, NoticeIndexes }
 import ./roles
 import ./roles { Role }
+import ./room { last_week_to_schedule }
 
 // A form shows the message that follows each `where`.
 pub type UserName = Text

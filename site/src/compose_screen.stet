@@ -151,7 +151,9 @@ fn is_blocked(draft: Draft<Posting>, outlook: Outlook?) -> Bool {
   match draft.kind.value() {
     some(:required) =>
       known.weeks.any(it => it.week == draft.week.value() and not it.full.is_empty())
-    some(:staggered) => known.weeks.any(it => it.week == draft.week.value() and delays(known, it).any(person => person.week is none))
+    some(:staggered) => known.weeks.any(
+      it => it.week == draft.week.value() and delays(known, it).any(person => person.week is none)
+    )
     some(:exception) => known.first_with_room == known.weeks.first()?.week
     else => false
   }

@@ -114,7 +114,9 @@ pub data Delay { key id: Text, name: Text, week: Week? }
 
 // Those who are full in the chosen week, each with their first week with room after it.
 pub fn delays(outlook: Outlook, chosen: WeekOutlook) -> List<Delay> {
-  later = outlook.weeks.filter(it => it.week > chosen.week).map(it => (it.week, Set.of(it.full.map(person => person.id))))
+  later = outlook.weeks
+    .filter(it => it.week > chosen.week)
+    .map(it => (it.week, Set.of(it.full.map(person => person.id))))
   chosen.full.map(person => Delay {
     id: person.id,
     name: person.name,
@@ -127,7 +129,9 @@ view OwnWeeks(outlook: Outlook, chosen: WeekOutlook, this_week: Week) {
   live weekless = @delayed.filter(it => it.week is none)
 
   if @delayed.is_empty() {
-    <p class="alert success" role="status">"Everyone has room {weeks.phrase(chosen.week, this_week)}."</p>
+    <p class="alert success" role="status">
+      "Everyone has room {weeks.phrase(chosen.week, this_week)}."
+    </p>
     return
   }
 
@@ -141,7 +145,9 @@ view OwnWeeks(outlook: Outlook, chosen: WeekOutlook, this_week: Week) {
       for person in @weekless + @delayed.filter(it => it.week is not none) {
         <li>
           <PersonName name={person.name}/>
-          <strong>if person.week is some(week) { {weeks.dates(week)} } else { "No week with room" }</strong>
+          <strong>
+            if person.week is some(week) { {weeks.dates(week)} } else { "No week with room" }
+          </strong>
         </li>
       }
     </ul>
