@@ -287,6 +287,7 @@ fn post_notices(name: Str, leader: TestClient, teams: List<Text>) {
   title: Text = "{name}'s notice"
   posted = [1, 2, 3].map(_ => leader.send(required(teams, title)))
   _ = leader.send(required(teams, title, first_week + 1))
+  _ = leader.send(staggered(teams, title))
   _ = leader.send(urgent(teams, title, "{name}'s reason"))
   leader.send(withdrawing(leader, posted[0]))
 }

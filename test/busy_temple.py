@@ -2,7 +2,8 @@
 """Runs the built server at the size of a large temple, on real cores and a real disk.
 
 Twelve leaders share 300 volunteers, and all post at once until every week that can be scheduled is
-full. Nobody may end up past three, and the screens that count the most have to stay quick.
+full, first with ordinary notices and then with staggered ones. Nobody may end up past three, and
+the screens that count the most have to stay quick.
 """
 import json
 import os
@@ -12,7 +13,7 @@ import time
 import urllib.error
 import urllib.request
 import uuid
-from collections import Counter
+from collections import Counter, defaultdict
 from concurrent.futures import ThreadPoolExecutor
 
 VOLUNTEERS, TEAMS, PASSWORD = 300, 12, "marigolds-and-jasmine"
@@ -79,10 +80,10 @@ def set_up(office):
     return leaders
 
 
-def post_until_refused(cookie, team_id, week):
-    posting = {"team_ids": [team_id], "title": "Rota", "body": "x" * 4000, "kind": "required", "week": week}
+def post_until_refused(cookie, team_id, week, kind="required", most=3):
+    posting = {"team_ids": [team_id], "title": "Rota", "body": "x" * 4000, "kind": kind, "week": week}
     posted = []
-    while len(posted) <= 3:
+    while len(posted) <= most:
         try:
             posted.append(call(cookie, "posting/post", posting=posting))
         except urllib.error.HTTPError as refusal:
@@ -105,6 +106,32 @@ def timed(cookie, export, **arguments):
     print(f"{export}: {seconds * 1000:.0f} ms")
     assert seconds < 5, f"{export} is too slow"
     return result
+
+
+def check_own_weeks(office, posted, first):
+    """Everyone's notices have to fill their weeks in order from `first`, three to a week."""
+    given = defaultdict(list)
+    for id in posted:
+        for receipt in call(office, "tracking/one", id=id)["receipts"]:
+            given[receipt["id"]].append(receipt["week_to_come"])
+    assert all(sorted(weeks) == [first + n // 3 for n in range(len(weeks))] for weeks in given.values())
+    assert max(map(len, given.values())) == 3 * 26
+
+
+def check_staggering(office, leaders, volunteer, this_week):
+    for summary in call(office, "tracking/list", before=None)["notices"]:
+        call(office, "revising/withdraw", seen={key: summary[key] for key in ("id", "posted_at", "stage")})
+
+    first = this_week + 1
+    with ThreadPoolExecutor(TEAMS) as pool:
+        posted = sum(pool.map(lambda leader: post_until_refused(*leader, first, "staggered", 3 * 26), leaders), [])
+    check_own_weeks(office, posted, first)
+
+    timed(office, "tracking/list", before=None)
+    timed(volunteer, "board/mine", asked_week=None)
+    everyone = [person["id"] for person in call(office, "people/list")]
+    timed(office, "roster/add", team_id=leaders[2][1], person_ids=everyone)
+    check_own_weeks(office, posted, first)
 
 
 def main():
@@ -138,6 +165,8 @@ def main():
     assert len(asking) == VOLUNTEERS * 3 // 4 and all(it["email"] == f"{it['name']}@example.com" for it in asking)
     timed(leader, "roster/add", team_id=team_id, person_ids=[it["id"] for it in asking])
     assert len(call(leader, "teams/one", id=team_id)["members"]) == VOLUNTEERS + 1
+
+    check_staggering(office, leaders, volunteers[0], this_week)
 
 
 settings = {"ADMIN_EMAIL": "office@example.com", "ADMIN_PASSWORD": PASSWORD, "SMTP": "log"}
