@@ -73,11 +73,11 @@ the notice's teams.
 
 ## Staggered notices
 - A staggered notice is a required one that goes out in the week that's chosen, even if everyone is full. Each person's own week is their first with room, from the notice's week up to 26 weeks from this one. It takes one of that week's three at once.
-- If anyone has no such week, nothing is posted, and the refusal names them.
+- If anyone has no such week, nothing is posted, and the refusal names them. The form shows them, and can't be sent.
 - The form shows who would be asked later, and in which week. The weeks are settled at the moment of posting, with no second look, and don't move if room appears earlier.
 - Until my week comes, a notice that has gone out is on my current board to read, apart from those to acknowledge, marked as in "You'll be asked to acknowledge this in the week of 8 Mar." At midnight on my Monday it's mine to acknowledge, and my one email goes at 7. From then on it belongs to that week on my board.
 - Its leaders see the week of each person who is still to be asked, in place of "Not yet". Progress counts them apart, as in "1 of 1, and 1 to be asked later", or just "2 to be asked later" if nobody has been asked yet.
 - Until it goes out, it can be changed, also to or from another kind, which works out everyone's week again. After that its words are fixed, even if nobody has been asked yet.
-- Once it's withdrawn, those whose week hadn't come are never asked or emailed. They see its title, as withdrawn, under the week that it went out.
+- Once it's withdrawn, those whose week hadn't come are never asked or emailed. They see its title, as withdrawn, under the week that it went out. Its leaders then see only those who were asked.
 - Someone who leaves before their week is let off, unless they're on another of its teams.
 - Someone who joins before it goes out is given their own week, or just reads it if they have none. They get the team's ordinary scheduled notices first, and then the staggered ones, by earliest week and then earliest posting. Someone who joins afterwards just reads it, even if they had a week before they left.

@@ -3,7 +3,8 @@
 A notice board for a temple's volunteers. Team leaders post notices that volunteers have to
 acknowledge, but nobody gets more than three in a week, however many teams they serve on. Before
 posting, a leader sees who is already full and the first week when everyone has room. They can
-schedule the notice then, make it optional, or ask the coordinator for an urgent exception.
+schedule the notice then, make it optional, or ask the coordinator for an urgent exception. Or they
+can *stagger* it: everyone can read it, and each is asked in their own first week with room.
 
 SPEC.md is the brief. NOTES.md has the rules, and who may see and do what.
 
@@ -20,8 +21,8 @@ place of sending it. The server starts with no settings too, but then has no coo
     stet test --thorough --scripts    # the tests, whose scripts need Python 3 and Chromium
 
 Start reading at src/rules.stet, then src/access.stet, src/room.stet and src/duties.stet. A *duty* is
-one person's obligation to acknowledge one notice, and is what the limit counts. The screens are in
-site/src/.
+one person's obligation to acknowledge one notice, and is what the limit counts. It holds the week
+that it counts in, which for a staggered notice is that person's own. The screens are in site/src/.
 
 ## Setting the clock
 The clock can't be set to a zone in which it's already a later week than the temple's. That goes for
@@ -37,16 +38,23 @@ can't both take someone's last place.
   that grants a waiting request for that notice. src/harm.stet proves it again from the volunteer's
   side, by the notices and not by the count.
 - A notice counts once for each person. (That's by construction: a duty's key is the notice and the person.)
-- Every duty is for a required notice, and counts in the week that the notice goes out, even if only
-  the notice is changed. A new release also checks that of all the saved rows before it starts.
-- A notice that has gone out to someone counts for good. No notice of any kind is posted in a week
+- Every duty is for a required notice, and counts in the week that the notice goes out, or no earlier
+  if it's staggered, even if only the notice is changed. A new release also checks that of all the
+  saved rows before it starts.
+- A staggered notice is a required one, so the limit covers it. I'm given it in a week that's at most
+  26 weeks ahead, and only if I'm full in every week from the notice's until that one. That week only
+  moves if the notice is posted afresh before it goes out. src/harm.stet proves again that it never
+  moves once I've been told it.
+- A notice counts for good once my week for it has come. No notice of any kind is posted in a week
   that has ended, and nobody is given one that had already gone out.
 - A required notice that's posted, changed or granted is given to everyone on its teams but its
   author. Nobody else is ever given it, and nobody is let off it while it's still for them.
-- Someone who joins a team is given its scheduled notices as far as they have room. Someone who
-  leaves is let off those that aren't for another of their teams.
+  Withdrawing a staggered notice lets off just those whose week hasn't come.
+- Someone who joins a team is given its scheduled notices as far as they have room, and a staggered
+  one if they have room in any week that it could take. Someone who leaves is let off those whose week
+  hasn't come, unless they're for another of their teams.
 - Once a notice has gone out, or anyone has acknowledged it, the only change to it is to withdraw it.
-- Only I can acknowledge my notices, only once they've gone out, and nobody can undo that.
+- Only I can acknowledge my notices, only once my week for them has come, and nobody can undo that.
 - Only the coordinator, or a leader of all its teams, posts or changes a notice. It's in the name of
   whoever worded it.
 - Only the coordinator grants or declines a request, and one that's granted goes out that week.
@@ -63,14 +71,18 @@ draws from that reply is only tested.
 - Before posting, a leader is shown just the people who are full in each week, with their true
   counts, leaving out the notice that's being changed. The week that's offered is the first in which
   nobody is full (src/outlook.stet).
-- A new required notice is accepted whenever everyone has room, and an optional one regardless, if
-  its week can be scheduled, its teams are open and the caller may write to them. A new notice is
-  saved with the words, teams, kind and week that were sent (src/posting.stet).
+- A new required notice is accepted whenever everyone has room, a staggered one whenever each has room
+  in some week that it could take, and an optional one regardless, if its week can be scheduled, its
+  teams are open and the caller may write to them. A new notice is saved with the words, teams, kind
+  and week that were sent (src/posting.stet).
 - Granting a request takes nobody past three who wasn't listed as full on the request that the
   coordinator's page sent back. It gives out just that notice, with its words and teams unchanged
   (src/exceptions.stet).
-- My board asks me to acknowledge just the notices that have gone out to me, and that I haven't
-  acknowledged and aren't withdrawn. Its count is the one that the limit uses (src/board.stet).
+- My board asks me to acknowledge just the notices whose week has come for me, and that I haven't
+  acknowledged and aren't withdrawn. This week's board lists apart just those that have gone out
+  before my week, each with that week. Its count is the one that the limit uses (src/board.stet).
+- A team isn't closed while anyone is still to be asked for one of its staggered notices
+  (src/teams.stet).
 - A team's page lists just the people who are asking to join it, each with their own account's email
   address, and only for its leaders and the coordinator (`page` in src/teams.stet). That the query
   passes it the real user and data, and that no other reply shows a leader an address, is only tested.
@@ -85,28 +97,34 @@ it passes the real user, time and data, and sends what it has read to nobody els
   coordinator and leaders of all its teams.
 
 **Where the proofs stop.** The helpers that the claims share with the code each have a claim of their
-own: the counts, which week it is, whether a notice has gone out, and who is on a team, is asking to
-join it, leads it or is a coordinator. The proofs take the word of the store, of the sign-in library on
+own: the counts, which week it is, the last that can be scheduled, whether a notice has gone out or
+someone's week has come, and who is on a team, is asking to join it, leads it or is a coordinator.
+The proofs take the word of the store, of the sign-in library on
 who is calling, their role and each account's address, and of the time zone library. They say nothing
 of a call that panics. They trust the server's clock: if that were put back across a Monday's midnight,
 the new week's notices would count as scheduled again, and those that nobody had acknowledged could be
-changed or deleted. An acknowledgment is kept whatever the clock says, even by someone who then leaves
-the team.
+changed or deleted. Someone whose own week had just begun could be let off a staggered notice too. An
+acknowledgment is kept whatever the clock says, even by someone who then leaves the team.
 
 ## What's only tested
 - That changing, withdrawing, acknowledging, joining and leaving are accepted when they should be, and
   that withdrawing a scheduled notice gives its room back. src/duties.tests compares generated weeks
   with a plain model.
+- The order in which a newcomer is given scheduled notices, with the staggered ones last.
+- The weeks that a staggered notice's form shows, which the page works out from who is full in each
+  week, and the weeks and counts that its leaders see afterwards. src/staggering.tests has most of the
+  owner's cases.
 - That a request for an exception is accepted just when someone is full, and that only the
   coordinator writes the note on an answer, gives roles and disables accounts.
 - That no reply gives away hidden words, a withdrawn message, an email address, or someone's count,
-  acknowledgments or teams. src/access.tests plays scenes twice, with a different secret, and compares
-  all that outsiders are sent.
+  own week, acknowledgments or teams. src/access.tests plays scenes twice, with a different secret, and
+  compares all that outsiders are sent.
 - That each rule refuses a change that breaks it (src/rules.tests), and that no time zone's change of
   clocks before 2040 brings back a week.
 - That a time zone is accepted unless it's already a later week there.
-- That a scheduled notice is emailed at 7 in any time zone, and that an email is only sent while its
-  link has something for its reader.
+- That a scheduled notice is emailed at 7 in any time zone, that a staggered one is emailed once to
+  each person, in their own week, and that an email is only sent while its link has something for its
+  reader.
 - The rest of the board and the email, everything on the page, stale screens, lost replies, crashes and restarts.
 - Races for someone's last place, in a few simulated orders, and twelve leaders posting at once to 300
   volunteers on the built server (test/busy_temple.py).
@@ -114,11 +132,13 @@ the team.
 ## Stet's parts
 The page uses Stet's look, data_table, combobox, dialog, drafts, menus, toasts, avatar, relative_time and
 icons. A notice's teams are checkboxes and not a MultiSelect, since a leader has only a few and
-should see them all. The short lists of who is full aren't data tables, since each line is just a
-name and its lamps.
+should see them all. The short lists of who is full, or would be asked later, aren't data tables,
+since each line is just a name and its lamps or its week.
 
 ## Putting it online
 Stet's pages are experimental. Run `stet accept` whenever the saved types change, and commit saved/.
+A release from before staggered notices refuses data that has them, so take a backup first if you
+may want to go back.
 
 For a hosting service, run `stet release --verify --target x86_64-linux-gnu` and then `stet deploy docker`, which adds a Dockerfile and out/backup. Ship everything in out/, and give it these settings. `stet doc DEPLOY BACKUPS` has the rest.
 - HOST=0.0.0.0 serves other machines, and PORT is 8080 by default. HOSTS lists the names that people call it by, separated by commas, such as notices.example.com or a router's nas.lan or nas.fritz.box. The server refuses any other, apart from an address or a local name such as localhost.
