@@ -1,9 +1,9 @@
 # Notes
 
 ## Open questions
-- A newcomer gets staggered notices for the same week by "earliest posting". Is that when one was
-  first posted, or last changed? Changing a notice posts it afresh, so for now it's when it was last
-  changed. (Ordinary notices go by when they were first posted, as before.)
+- Should Remind email someone whose own week for a staggered notice hasn't come? They're on the list
+  and haven't acknowledged it, and the ticket doesn't skip them. But rule 6 says that they're never
+  asked before that week, so for now they're skipped, and can be reminded once it has come.
 
 ## Rules that always hold
 1. Only the coordinator can take anyone past three required notices in a week, even when two
@@ -31,13 +31,15 @@
 13. Setting the clock never changes which week it is at that moment.
 14. A staggered notice never takes me past three in any week, even when two leaders post at once. I'm
     given it once, in the first week in which I then have room: *my own week*.
+15. I'm reminded of a notice once at most, even when two leaders press at once.
+16. A reminder isn't a notice, and changes nobody's count.
 
 | Who | May see | May do |
 |-|-|-|
 | A visitor | Only the sign-in form | Create an account |
 | Anyone with an account | The teams' names and descriptions | Ask to join a team |
 | A volunteer | The notices that have gone out to them or to their teams, and who is on those teams. Their own week for a staggered notice, but nobody else's | Acknowledge their own notices, and leave a team |
-| A team's leader | The name and email address of anyone who is asking to join their team, for as long as the request waits. How many required notices each of their volunteers has in a week, but not what other teams' notices say. Their team's scheduled notices, which of their volunteers have acknowledged each, and the week of each who is still to be asked | Accept or turn down those who ask, and take volunteers off their team. Post, schedule, change and withdraw its notices, and ask for an exception |
+| A team's leader | The name and email address of anyone who is asking to join their team, for as long as the request waits. How many required notices each of their volunteers has in a week, but not what other teams' notices say. Their team's scheduled notices, which of their volunteers have acknowledged each or been reminded of it, and the week of each who is still to be asked | Accept or turn down those who ask, and take volunteers off their team. Post, schedule, change and withdraw its notices, and ask for an exception. Remind those on their list who haven't acknowledged one |
 | The coordinator | Everything, including email addresses | All that a leader may, for every team. Add anyone to a team, grant or decline an exception, set up teams, and invite or disable people |
 
 The reason for an exception, and the answer, are only for the coordinator and those who lead all of
@@ -80,4 +82,14 @@ the notice's teams.
 - Until it goes out, it can be changed, also to or from another kind, which works out everyone's week again. After that its words are fixed, even if nobody has been asked yet.
 - Once it's withdrawn, those whose week hadn't come are never asked or emailed. They see its title, as withdrawn, under the week that it went out. Its leaders then see only those who were asked.
 - Someone who leaves before their week is let off, unless they're on another of its teams.
-- Someone who joins before it goes out is given their own week, or just reads it if they have none. They get the team's ordinary scheduled notices first, and then the staggered ones, by earliest week and then earliest posting. Someone who joins afterwards just reads it, even if they had a week before they left.
+- Someone who joins before it goes out is given their own week, or just reads it if they have none. They get the team's ordinary scheduled notices first, and then the staggered ones, by earliest week and then by when each was last posted or changed. Someone who joins afterwards just reads it, even if they had a week before they left.
+
+## Reminders
+- A required notice that has gone out and isn't withdrawn has a Remind button beside its list, for whoever can see that list. That includes urgent and staggered notices, and those from earlier weeks. Any other try is refused.
+- It reminds those on the presser's own list who haven't acknowledged the notice. So the leader of just one of its teams reaches only their own people, and only someone who could withdraw it reaches those who have left.
+- It skips the presser, anyone whose account is disabled or gone, anyone whose own week hasn't come, and anyone who has been reminded of that notice by anybody. Being skipped doesn't use up someone's reminder.
+- The page answers "Reminded 1 person.", "Reminded 2 people." or "There's nobody to remind."
+- The email goes at once, even before 7 on a Monday. Its subject is "A reminder", and it says "Meera is waiting for you to acknowledge a notice:", with a link to the board and none of the notice's words. It isn't sent if by then the notice has been acknowledged or withdrawn, or the account disabled.
+- The email waits while the mail relay is down. If the relay may already have taken it, as when the server stops at that moment, it isn't sent again. Someone counts as reminded from the press, whatever becomes of the email.
+- A reminded person's line reads as in "Not yet, reminded 3 Mar" in place of "Not yet", so not once they've acknowledged the notice or it's withdrawn. That's the day of the press, by the temple's clock as it's now set. Their board doesn't show it.
+- On a phone, the list keeps a day or a week's dates on one line.
