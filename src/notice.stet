@@ -114,3 +114,6 @@ pub DutyIndexes is store.Indexes<DutyKey, Duty> {
     if duty.acknowledged_at is none { @unanswered.add(key.1) }
   }
 }
+
+// That someone has been reminded of a notice. It has their duty's key, so there can only be one.
+pub data Reminder { sender_id: Text, at: Moment }

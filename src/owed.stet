@@ -1,5 +1,6 @@
-// Who ought to have a duty for which notice. rules.stet judges every change by these, so the code
-// that gives out duties mustn't call them, or one slip would be on both sides.
+// Who ought to have a duty for which notice, and who may be reminded of it. rules.stet judges every
+// change by these, so the code that gives out duties or reminders mustn't call them, or one slip
+// would be on both sides.
 part of state
 
 // Whether a notice is required, and this person is on one of its teams and didn't write it. A
@@ -115,4 +116,19 @@ pub spec fn State.is_owed(
         and not @is_full_between(person_id, first, last_week_to_schedule(this_week) + 1)
       else => false
     }
+}
+
+// Whether someone has been asked to acknowledge a notice, and still has to.
+pub fn State.is_waiting_on(self, key: DutyKey, this_week: Week) -> Bool {
+  @duties.get(key) is some(duty)
+    and duty.week <= this_week
+    and duty.acknowledged_at is none
+    and @notices.get(key.0)?.is_withdrawn == false
+}
+
+// Whether a leader leads all of a notice's teams, or one of them that this person is on.
+pub fn State.is_on_list_of(self, leader_id: Str, key: DutyKey) -> Bool {
+  notice = @notices.get(key.0) else return false
+  @leads_all(notice.team_ids, leader_id)
+    or notice.team_ids.any(team_id => @leads(team_id, leader_id) and @serves_on(team_id, key.1))
 }

@@ -9,8 +9,18 @@ pub State is saved_state.Stored {
 
   fn rules(before: State, after: State, edit tx: saved_state.Tx) {
     // A new table won't compile until it's listed here.
-    State { calendar, names, teams, places, notices, duties, announcements: _, later_mailings: _ } =
-      after
+    State {
+      calendar,
+      names,
+      teams,
+      places,
+      notices,
+      duties,
+      reminders,
+      announcements: _,
+      later_mailings: _,
+    } = after
+
     by_coordinator = roles.is_coordinator(tx.role)
     this_week = before.calendar.week_at(tx.now)
 
@@ -246,6 +256,41 @@ pub State is saved_state.Stored {
 
     kept_order = tx.keeps_rule("a notice is only acknowledged once it has gone out", none_early)
     proved require kept_order
+
+    // ## Reminders
+
+    only_once = reminders.all_changes(before.reminders, (_, was, _) => was is none)
+    kept_once = tx.keeps_rule("I'm reminded of a notice once at most", only_once)
+    proved require kept_once
+
+    counts_nothing = reminders.all_changes(before.reminders, (_, _, _) => false)
+      or (duties.all_changes(before.duties, (_, _, _) => false)
+        and notices.all_changes(before.notices, (_, _, _) => false))
+    kept_counts =
+      tx.keeps_rule("a reminder isn't a notice, and changes nobody's count", counts_nothing)
+    proved require kept_counts
+
+    // A reminder asks me to acknowledge, so it has to wait for my own week too.
+    only_if_waiting = reminders.all_changes(before.reminders, (key, was, _) => {
+      was is not none or before.is_waiting_on(key, this_week)
+    })
+
+    kept_waiting =
+      tx.keeps_rule("I'm only reminded of a notice that's waiting for me", only_if_waiting)
+    proved require kept_waiting
+
+    from_my_leader = reminders.all_changes(before.reminders, (key, was, now) => {
+      was is not none
+        or (now?.sender_id == tx.user_id
+          and key.1 != tx.user_id
+          and (by_coordinator or before.is_on_list_of(tx.user_id, key)))
+    })
+
+    kept_senders = tx.keeps_rule(
+      "only someone else who has me on their list reminds me, and in their own name",
+      from_my_leader,
+    )
+    proved require kept_senders
 
     // ## People and teams
 

@@ -502,3 +502,72 @@ test "someone who joins is given their own week for a notice that hasn't gone ou
   rule = "someone who joins is given a team's scheduled notices, as far as they have room"
   expect broken == if first > this_week and has_room { rule } else { none }
 }
+
+// ## Reminders
+
+fn remind_anu(edit db: State, id: Str, sender_id: Text, at: Moment = Moment.epoch()) {
+  db.reminders.put((id, "anu"), Reminder { sender_id, at })
+}
+
+test "I'm reminded of a notice once at most" {
+  (who, is_forgotten) = (each("meera", "coordinator"), each(false, true))
+  expect broken_rule_after(
+    db => remind_anu(edit db, "c", "meera"),
+    who,
+    db => remind_anu(edit db, "b", who),
+  ) is none
+  expect broken_rule_after(db => remind_anu(edit db, "b", "meera"), who, db => {
+    remind_anu(edit db, "b", who, at: Moment.epoch() + 1h)
+    if is_forgotten { db.reminders.remove(("b", "anu")) }
+  }) == "I'm reminded of a notice once at most"
+}
+
+test "a reminder isn't a notice, and changes nobody's count" {
+  change = each("gives one", "posts one", "lets her off")
+  expect broken_rule("meera", db => {
+    remind_anu(edit db, "b", "meera")
+    match change {
+      "gives one" => give_anu(edit db, "d", :required(this_week + 1))
+      "posts one" => db.notices.put("d", notice_to(["kitchen"], :optional(this_week)))
+      else => let_anu_leave(edit db)
+    }
+  }) == "a reminder isn't a notice, and changes nobody's count"
+}
+
+test "I'm only reminded of a notice that's waiting for me" {
+  // She has acknowledged "a", "c" is withdrawn, and her week for "s" hasn't come.
+  (who, id) = (each("meera", "coordinator"), each("b", "a", "c", "s", "later", "request", "none"))
+  broken = broken_rule_after(
+    db => {
+      withdraw(edit db, "c")
+      stagger_for_anu(edit db, this_week, this_week + 1)
+    },
+    who,
+    db => remind_anu(edit db, id, who),
+  )
+
+  rule = "I'm only reminded of a notice that's waiting for me"
+  expect broken == if id == "b" { none } else { rule }
+}
+
+const sender_rule = "only someone else who has me on their list reminds me, and in their own name"
+
+test "only someone else who has me on their list reminds me, and in their own name" {
+  who = each("anu", "ravi", "stranger")
+  expect broken_rule(who, db => remind_anu(edit db, "b", who)) == sender_rule
+  expect broken_rule("coordinator", db => remind_anu(edit db, "b", "meera")) == sender_rule
+  expect broken_rule_after(
+    db => db.places.put(("kitchen", "anu"), :leader),
+    "anu",
+    db => remind_anu(edit db, "b", "anu"),
+  ) == sender_rule
+}
+
+test "the leader of one of a notice's teams only reminds the people on it" {
+  who = each("meera", "ravi")
+  expect broken_rule_after(
+    db => _ = db.notices.update("b", it => it.team_ids = ["kitchen", "garlands"]),
+    who,
+    db => remind_anu(edit db, "b", who),
+  ) == if who == "meera" { none } else { sender_rule }
+}

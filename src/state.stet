@@ -11,7 +11,7 @@ import server/store
 import ../share/limit { weekly_limit, weeks_ahead }
 import ../share/weeks { Week }
 import ./calendar { Calendar }
-import ./notice { Duty, DutyIndexes, DutyKey, Notice, NoticeIndexes }
+import ./notice { Duty, DutyIndexes, DutyKey, Notice, NoticeIndexes, Reminder }
 import ./roles
 import ./roles { Role }
 import ./room { last_week_to_schedule }
@@ -76,6 +76,9 @@ pub type State {
 
   pub notices: store.Table<Text, Notice, store.InMemory, NoticeIndexes> = store.Table(),
   pub duties: store.Table<DutyKey, Duty, store.InMemory, DutyIndexes> = store.Table(),
+
+  // These are apart from the duties, so that reminding someone never edits what the limit counts.
+  pub reminders: store.Table<DutyKey, Reminder> = store.Table(),
 
   // When to send the email about a notice, by its id.
   pub announcements: store.Table<Text, Moment, store.InMemory, AnnouncementIndexes> = store.Table(),
