@@ -220,6 +220,15 @@ pub fn notice_to_change(db: State, viewer: Viewer, id: Str) -> Notice {
   notice
 }
 
+// Whoever can see a notice's list may remind the people on it.
+pub fn notice_to_remind_of(db: State, viewer: Viewer, id: Str) -> Notice {
+  notice = notice_to_follow(db, viewer, id)
+  if notice.is_withdrawn { fail calls.invalid("That notice has been withdrawn.") }
+  if notice.status is :optional(_) { fail calls.invalid("Nobody has to acknowledge that notice.") }
+  if not db.is_final(id, viewer.this_week) { fail calls.invalid("That notice hasn't gone out.") }
+  notice
+}
+
 pub fn teams_to_follow(db: State, viewer: Viewer, notice: Notice) -> List<Text> {
   notice.team_ids.filter(team_id => may_run(db, viewer, team_id))
 }

@@ -1,5 +1,5 @@
 // The email that tells people to look at the board. A volunteer gets one for each required notice,
-// so the limit holds for their inbox too. No email has a notice's words in it.
+// and at most one reminder of it. No email has a notice's words in it.
 import error
 import json { Json }
 import smtp
@@ -14,7 +14,7 @@ import ./notice { Notice }
 import ./roles
 import ./state { database, State }
 
-type Topic = to_acknowledge | to_answer | answered
+type Topic = to_acknowledge | to_answer | answered | reminder
 
 data Letter { person_id: Text, notice_id: Text, topic: Topic }
 
@@ -30,6 +30,11 @@ Letters is jobs.Queue {
 // Call this whenever a notice is posted, changed or answered.
 pub fn announce(edit db: State, notice_id: Str, now: Moment) {
   db.announcements.put(notice_id, now)
+}
+
+// Call this in the change that saves the reminder.
+pub fn queue_reminder(edit tx: Tx, notice_id: Str, person_id: Str) {
+  Letters {}.add(edit tx, notice_id, Letter { person_id, notice_id, topic: :reminder })
 }
 
 // Call this whenever the temple's clock is set, since each Monday morning moves with it.
@@ -132,7 +137,7 @@ fn send(mailer: Mailer, site_url: Href, letter: Letter) {
 fn is_still_needed(db: State, letter: Letter, notice: Notice, rank: Int) -> Bool {
   if notice.is_withdrawn { return false }
   match letter.topic {
-    :to_acknowledge => db.duties.get((letter.notice_id, letter.person_id)) is some(duty)
+    :to_acknowledge | :reminder => db.duties.get((letter.notice_id, letter.person_id)) is some(duty)
       and duty.acknowledged_at is none
     :to_answer => notice.status is :awaiting and roles.is_coordinator(rank)
     :answered => notice.status is :granted(_) | :declined
@@ -157,6 +162,11 @@ fn compose(db: State, site_url: Href, letter: Letter, rank: Int) -> (Text, Text)
     :answered => {
       link: Href = "{site_url}/notices/{letter.notice_id}"
       ("Your request for an exception", "The coordinator has answered your request:\n\n{link}\n")
+    }
+    :reminder => {
+      reminder = try db.reminders.get((letter.notice_id, letter.person_id))
+      sender = account.name_of(db, reminder.sender_id)
+      ("A reminder", "{sender} is waiting for you to acknowledge a notice:\n\n{site_url}\n")
     }
   }
 }

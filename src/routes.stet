@@ -10,6 +10,7 @@ import ./letters
 import ./outlook
 import ./people
 import ./posting
+import ./reminding
 import ./reset
 import ./revising
 import ./roster
@@ -33,6 +34,7 @@ pub fn add(edit router: backend.Router) {
   outlook.add_routes(edit router)
   people.add_routes(edit router)
   posting.add_routes(edit router)
+  reminding.add_routes(edit router)
   reset.add_routes(edit router)
   revising.add_routes(edit router)
   roster.add_routes(edit router)

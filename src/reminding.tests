@@ -1,0 +1,216 @@
+// Reminders, from the press to the email. The numbered cases are the owner's.
+import tasks
+import server/scenarios { Checkpoint, OutgoingCall, checkpoint, kill, set_peer, start, wait }
+import ../share/weeks { Week }
+import ./account { address_of }
+import ./board
+import ./exceptions { first_request }
+import ./main { play }
+import ./people
+import ./posting { Posting }
+import ./roster
+import ./temple {
+  Person, Temple, fill, first_week, required, small_temple, staggered, urgent, wait_until,
+  withdrawing,
+}
+
+with scenarios
+
+fn press(someone: Person, id: Str) -> Int { someone.client.send(Server.reminding.remind(id)) }
+
+fn reminders_to(name: Str, since: Checkpoint) -> List<OutgoingCall> {
+  since.outgoing_calls("MAIL {address_of(name)}")
+    .filter(call => call.header("subject") == "A reminder")
+}
+
+// Each reminder that has been mailed, as in "Meera to Anu", in the order of their readers' names.
+fn mailed(since: Checkpoint) -> List<Text> {
+  wait(5s)
+  ["Anu", "Bala", "Coordinator", "Devi", "Meera", "Ravi"].flat_map(name => {
+    reminders_to(name, since).map(call => "{call.body.cut(' ').0} to {name}")
+  })
+}
+
+fn count_in(week: Week, someone: Person) -> Int {
+  someone.client.send(Server.board.mine(week)).load
+}
+
+fn fire_drill(temple: Temple) -> Text {
+  temple.office.client.send(required([temple.kitchen, temple.garlands], "Fire drill"))
+}
+
+test "case 1: a reminder goes to whoever hasn't acknowledged, and leaves their board as it was" {
+  play(() => {
+    temple = small_temple()
+    id = temple.meera.client.send(required([temple.kitchen], "Aprons"))
+    temple.bala.client.send(Server.board.acknowledge(id))
+    wait(48h)
+    (since, before) = (checkpoint(), temple.anu.client.send(Server.board.mine(none)))
+    expect press(temple.meera, id) == 1
+    expect mailed(since) == ["Meera to Anu"] and since.outgoing_calls("MAIL").size == 1
+    email = copy reminders_to("Anu", since)[0]
+    expect email.body.trim().lines()
+      == ["Meera is waiting for you to acknowledge a notice:", "", "https://app.example"]
+    expect not email.contains("Aprons")
+    expect temple.anu.client.send(Server.board.mine(none)) == before and before.load == 1
+  })
+}
+
+test "case 2: nobody is reminded of a notice again, even after a restart" {
+  play(() => {
+    (temple, since) = (small_temple(), checkpoint())
+    aprons = temple.meera.client.send(required([temple.kitchen], "Aprons"))
+    pots = temple.meera.client.send(required([temple.kitchen], "Pots"))
+    expect press(temple.meera, aprons) == 2
+    expect press(temple.meera, aprons) == 0
+    wait_until(first_week + 1, 57h)
+    kill()
+    start([])
+    expect press(temple.meera, aprons) == 0
+    expect mailed(since) == ["Meera to Anu", "Meera to Bala"]
+
+    later = checkpoint()
+    expect press(temple.meera, pots) == 2
+    expect mailed(later) == ["Meera to Anu", "Meera to Bala"]
+  })
+}
+
+test "case 3: the leader of one of a notice's teams reminds only their own people" {
+  play(() => {
+    (temple, since) = (small_temple(), checkpoint())
+    id = fire_drill(temple)
+    expect press(temple.ravi, id) == 2
+    expect mailed(since) == ["Ravi to Anu", "Ravi to Devi"]
+    expect press(temple.office, id) == 3
+    expect mailed(since) == [
+      "Ravi to Anu",
+      "Coordinator to Bala",
+      "Ravi to Devi",
+      "Coordinator to Meera",
+      "Coordinator to Ravi",
+    ]
+  })
+}
+
+test "case 4: of two leaders who press at once, only one reminds someone on both teams" {
+  play(() => {
+    (temple, since) = (small_temple(), checkpoint())
+    (id, leaders, meera) = (fire_drill(temple), [temple.meera, temple.ravi], each(0, 1))
+    told = simulate(only: [], () => tasks.map_index(2, i => press(leaders[(i + meera) % 2], id)))
+    expect told.sorted() == [1, 2]
+    to_anu: Text = if told[meera] == 2 { "Meera to Anu" } else { "Ravi to Anu" }
+    expect mailed(since) == [to_anu, "Meera to Bala", "Ravi to Devi"]
+  })
+}
+
+test "case 5: anyone else's try is refused" {
+  play(() => {
+    (temple, since) = (small_temple(), checkpoint())
+    id = temple.meera.client.send(required([temple.kitchen], "Aprons"))
+    for outsider in [temple.anu, temple.ravi] {
+      expect press(outsider, id) fails e and e.kind is :not_found
+    }
+
+    expect press(temple.office, "no such notice") fails e and e.kind is :not_found
+    expect mailed(since).is_empty()
+  })
+}
+
+test "case 5: a try on any other notice is refused" {
+  play(() => {
+    (temple, since) = (small_temple(), checkpoint())
+    (meera, kitchen) = (temple.meera.client, [temple.kitchen].list())
+    aprons = meera.send(required(kitchen, "Aprons"))
+    meera.send(withdrawing(meera, aprons))
+    tip = Posting { team_ids: kitchen, title: "Tip", kind: :optional, week: first_week }
+    fill(temple.ravi, [temple.garlands], 2)
+    declined = meera.send(urgent(kitchen, "Knives"))
+    temple.office.client.send(Server.exceptions.decline(first_request(temple), ""))
+    not_out = "That notice hasn't gone out."
+    refusals: List<(Text, Str)> = [
+      (aprons, "That notice has been withdrawn."),
+      (meera.send(Server.posting.post(tip)), "Nobody has to acknowledge that notice."),
+      (meera.send(required(kitchen, "Pots", first_week + 1)), not_out),
+      (meera.send(staggered(kitchen, "Pans", first_week + 1)), not_out),
+      (meera.send(urgent(kitchen, "Gas leak")), not_out),
+      (declined, not_out),
+    ]
+
+    for (id, why) in refusals {
+      expect press(temple.meera, id) fails e and e.message == why
+      expect press(temple.office, id) fails e and e.message == why
+    }
+
+    expect mailed(since).is_empty()
+  })
+}
+
+test "case 6: a reminder that has to wait only goes if it's still needed" {
+  play(() => {
+    temple = small_temple()
+    meera = temple.meera.client
+    aprons = meera.send(required([temple.kitchen], "Aprons"))
+    pots = meera.send(required([temple.kitchen], "Pots"))
+    wait(1m)
+    set_peer("smtp", :down)
+    expect press(temple.meera, aprons) == 2 and press(temple.meera, pots) == 2
+    wait(5s)
+    temple.bala.client.send(Server.board.acknowledge(aprons))
+    meera.send(withdrawing(meera, pots))
+    kill()
+    start([])
+    since = checkpoint()
+    set_peer("smtp", :ok)
+    wait(1h)
+    expect mailed(since) == ["Meera to Anu"] and since.outgoing_calls("MAIL").size == 1
+  })
+}
+
+test "case 7: someone who has left and is past three is reminded, but a disabled account isn't" {
+  play(() => {
+    (temple, since) = (small_temple(), checkpoint())
+    office = temple.office.client
+    fill(temple.ravi, [temple.garlands], 3)
+    id = temple.meera.client.send(urgent([temple.kitchen], "Gas leak"))
+    office.send(Server.exceptions.grant(first_request(temple), ""))
+    temple.anu.client.send(Server.roster.leave(temple.kitchen))
+    office.send(Server.people.set_disabled(temple.bala.id, true))
+    wait_until(first_week + 1, 57h)
+    expect press(temple.meera, id) == 1
+    expect mailed(since) == ["Meera to Anu"]
+    expect (count_in(first_week, temple.anu), count_in(first_week + 1, temple.anu)) == (4, 0)
+
+    // Being skipped didn't use up Bala's reminder.
+    office.send(Server.people.set_disabled(temple.bala.id, false))
+    expect press(temple.meera, id) == 1
+    expect mailed(since) == ["Meera to Anu", "Meera to Bala"]
+  })
+}
+
+test "nobody is reminded of a staggered notice before their own week" {
+  play(() => {
+    (temple, since) = (small_temple(), checkpoint())
+    fill(temple.ravi, [temple.garlands], 3)
+    id = temple.meera.client.send(staggered([temple.kitchen], "Aprons"))
+    expect press(temple.meera, id) == 1
+    wait_until(first_week, 7 * 24h - 1m)
+    expect press(temple.meera, id) == 0
+    expect mailed(since) == ["Meera to Bala"]
+    wait(2m)
+    expect press(temple.meera, id) == 1
+    expect mailed(since) == ["Meera to Anu", "Meera to Bala"]
+  })
+}
+
+test "someone whose invitation has been withdrawn isn't counted as reminded" {
+  play(() => {
+    temple = small_temple()
+    office = temple.office.client
+    office.send(Server.people.invite("Gita", address_of("Gita"), :volunteer))
+    gita = office.send(Server.people.list()).first_where(it => it.name == "Gita")?.id else never
+    office.send(Server.roster.add(temple.kitchen, [gita]))
+    id = temple.meera.client.send(required([temple.kitchen], "Aprons"))
+    office.send(Server.people.withdraw(gita))
+    expect press(temple.meera, id) == 2
+  })
+}
