@@ -6,11 +6,12 @@ import smtp
 import server/backend { Tx }
 import server/jobs
 import server/mail
+import server/rules
 import ../share/weeks { Week }
 import ./account
 import ./account_mail
 import ./mail_settings { Mailer }
-import ./notice { Notice }
+import ./notice { DutyKey, Notice, Reminder }
 import ./roles
 import ./state { database, State }
 
@@ -130,7 +131,34 @@ fn send(mailer: Mailer, site_url: Href, letter: Letter) {
     text,
   }
 
-  jobs.require_sent(mail.try_send_smtp(mailer.relay, "", message))
+  if letter.topic is :reminder {
+    send_reminder(mailer, (letter.notice_id, letter.person_id), message)
+  } else {
+    jobs.require_sent(mail.try_send_smtp(mailer.relay, "", message))
+  }
+}
+
+// Any other letter is sent again if the relay's answer is lost, but a reminder goes once at most.
+// So it's marked as mailed just before the relay takes it.
+fn send_reminder(mailer: Mailer, key: DutyKey, take message: smtp.Mail) {
+  var has_marked = false
+  verdict = mail.try_send_smtp_if(mailer.relay, "", message, confirm: () => {
+    has_marked = set_mailed(key, true)
+    has_marked
+  })
+
+  // The relay has answered that it didn't take it after all.
+  if has_marked and verdict is :retry(_) | :busy(_) { _ = set_mailed(key, false) }
+  jobs.require_sent(verdict)
+}
+
+// Returns false if the reminder was marked that way already.
+fn set_mailed(key: DutyKey, is_mailed: Bool) -> Bool {
+  database.change(rules.no_caller(), (db, _) => {
+    reminder = db.reminders.get(key) else return false
+    db.reminders.put(key, Reminder { ..reminder, is_mailed })
+    reminder.is_mailed != is_mailed
+  })
 }
 
 // A letter may wait for days if the relay is down. `rank` is its reader's role now.
@@ -165,6 +193,7 @@ fn compose(db: State, site_url: Href, letter: Letter, rank: Int) -> (Text, Text)
     }
     :reminder => {
       reminder = try db.reminders.get((letter.notice_id, letter.person_id))
+      if reminder.is_mailed { return none }
       sender = account.name_of(db, reminder.sender_id)
       ("A reminder", "{sender} is waiting for you to acknowledge a notice:\n\n{site_url}\n")
     }

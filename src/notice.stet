@@ -116,4 +116,8 @@ pub DutyIndexes is store.Indexes<DutyKey, Duty> {
 }
 
 // That someone has been reminded of a notice. It has their duty's key, so there can only be one.
-pub data Reminder { sender_id: Text, at: Moment }
+pub data Reminder {
+  sender_id: Text,
+  at: Moment,
+  is_mailed: Bool = false,  // The mail relay has taken its email, or may have.
+}

@@ -1,6 +1,9 @@
 // Reminders, from the press to the email. The numbered cases are the owner's.
 import tasks
-import server/scenarios { Checkpoint, OutgoingCall, checkpoint, kill, set_peer, start, wait }
+import server/scenarios {
+  Checkpoint, OutgoingCall, checkpoint, close, kill, listen_at, mail_relay_address, set_peer, start,
+  wait, write, write_bytes_until,
+}
 import ../share/weeks { Week }
 import ./account { address_of }
 import ./board
@@ -212,5 +215,75 @@ test "someone whose invitation has been withdrawn isn't counted as reminded" {
     id = temple.meera.client.send(required([temple.kitchen], "Aprons"))
     office.send(Server.people.withdraw(gita))
     expect press(temple.meera, id) == 2
+  })
+}
+
+// ## Once at most, whatever fails
+
+test "a crash or a lost reply never sends a reminder twice" {
+  set_time_limit(5m)
+  play(() => {
+    temple = small_temple()
+    id = temple.meera.client.send(required([temple.kitchen], "Aprons"))
+    temple.bala.client.send(Server.board.acknowledge(id))
+    wait(1m)
+    since = checkpoint()
+    simulate(() => {
+      _ = temple.meera.client.post_call(Server.reminding.remind(id))
+      wait(1s)
+    })
+
+    _ = press(temple.office, id)
+    wait(1h)
+    expect mailed(since).size <= 1
+  })
+}
+
+test "a reminder is tried again if the relay put it off, but not if the relay may have taken it" {
+  play(() => {
+    temple = small_temple()
+    id = temple.meera.client.send(required([temple.kitchen], "Aprons"))
+    wait(1m)
+    since = checkpoint()
+
+    // With `drop` and `stall`, the relay takes each email and never says so.
+    set_peer("smtp", each(:status(451), :down, :drop, :stall))
+    expect press(temple.meera, id) == 2
+    wait(20m)
+    set_peer("smtp", :ok)
+    wait(1h)
+    expect mailed(since) == ["Meera to Anu", "Meera to Bala"]
+  })
+}
+
+// Plays a relay that reads the whole of one email, and then gives this answer. Returns the email.
+fn read_email_and_answer(answer: Str) -> Text {
+  listen_at("relay", 2525)
+
+  // These answer the connection, and then EHLO, MAIL, RCPT and DATA.
+  for line in ["220 relay", "250 relay", "250 ok", "250 ok"] {
+    _ = write_bytes_until("relay", "{line}\r\n", 20m, reply => reply.contains("\r\n"))
+  }
+
+  email = write_bytes_until("relay", "354 go on\r\n", 1m, reply => reply.contains("\r\n.\r\n"))
+  _ = write("relay", "{answer}\r\n", 1s)
+  close("relay")
+  email.body
+}
+
+test "a reminder is tried again if the relay puts it off after reading it all" {
+  play(() => {
+    temple = small_temple()
+    id = temple.meera.client.send(required([temple.kitchen], "Aprons"))
+    temple.bala.client.send(Server.board.acknowledge(id))
+    wait(1m)
+    start(["SMTP=127.0.0.1:2525"])
+    expect press(temple.meera, id) == 1
+    expect read_email_and_answer(each("451 try later", "421 closing")).contains("A reminder")
+
+    since = checkpoint()
+    start(["SMTP={mail_relay_address("smtp")}"])
+    wait(1h)
+    expect mailed(since) == ["Meera to Anu"]
   })
 }

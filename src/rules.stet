@@ -259,7 +259,11 @@ pub State is saved_state.Stored {
 
     // ## Reminders
 
-    only_once = reminders.all_changes(before.reminders, (_, was, _) => was is none)
+    only_once = reminders.all_changes(before.reminders, (_, was, now) => {
+      first = was else return true
+      now?.sender_id == first.sender_id and now?.at == first.at
+    })
+
     kept_once = tx.keeps_rule("I'm reminded of a notice once at most", only_once)
     proved require kept_once
 
