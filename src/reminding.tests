@@ -1,12 +1,15 @@
 // Reminders, from the press to the email. The numbered cases are the owner's.
+import calls { Edit }
 import tasks
+import test_tabs { css }
 import server/scenarios {
-  Checkpoint, OutgoingCall, checkpoint, close, kill, listen_at, mail_relay_address, set_peer, start,
-  wait, write, write_bytes_until,
+  Checkpoint, OutgoingCall, becomes_true, checkpoint, close, kill, listen_at, mail_relay_address,
+  set_peer, start, wait, write, write_bytes_until,
 }
 import ../share/weeks { Week }
 import ./account { address_of }
 import ./board
+import ./clock
 import ./exceptions { first_request }
 import ./main { play }
 import ./people
@@ -215,6 +218,98 @@ test "someone whose invitation has been withdrawn isn't counted as reminded" {
     id = temple.meera.client.send(required([temple.kitchen], "Aprons"))
     office.send(Server.people.withdraw(gita))
     expect press(temple.meera, id) == 2
+  })
+}
+
+// ## The notice's page
+
+test "case 1: the page says how many were reminded, and each one's line says when" with test_tabs {
+  play(() => {
+    temple = small_temple()
+    id = temple.meera.client.send(required([temple.kitchen], "Aprons"))
+    temple.bala.client.send(Server.board.acknowledge(id))
+    wait(48h)
+    tab = temple.meera.client.open_tab("/notices/{id}")
+    expect tab.texts(css("td .status")) == ["Not yet", "2 days ago"]
+    tab.click("Remind")
+    expect tab.is_visible("Reminded 1 person.")
+    expect tab.texts(css("td .name")) == ["Anu", "Bala"]
+    expect tab.texts(css("td .status")) == ["Not yet, reminded 3 Mar", "2 days ago"]
+
+    temple.anu.client.send(Server.board.acknowledge(id))
+    wait(10m)
+    expect tab.texts(css("td .status.success")) == ["10 minutes ago", "2 days ago"]
+    expect not tab.screen().contains("reminded")
+  })
+}
+
+test "case 2: a second press has nobody to remind, and a lost reply isn't a second press"
+    with test_tabs {
+  play(() => {
+    (temple, since) = (small_temple(), checkpoint())
+    id = temple.meera.client.send(required([temple.kitchen], "Aprons"))
+    tab = temple.meera.client.open_tab("/notices/{id}")
+    tab.set_network(each(:ok, :lost_reply(1)))
+    tab.click("Remind")
+    expect becomes_true(30s, () => tab.is_visible("Reminded 2 people."))
+    tab.click("Remind")
+    expect tab.is_visible("There's nobody to remind.")
+    expect mailed(since) == ["Meera to Anu", "Meera to Bala"]
+  })
+}
+
+test "case 3: the leader of one of a notice's teams has the button, and sees another's reminders"
+    with test_tabs {
+  play(() => {
+    temple = small_temple()
+    id = fire_drill(temple)
+    temple.ravi.client.open_tab("/notices/{id}").click("Remind")
+    tab = temple.meera.client.open_tab("/notices/{id}")
+    expect tab.texts(css("td .name")) == ["Anu", "Bala", "Meera"]
+    expect tab.texts(css("td .status")) == ["Not yet, reminded 1 Mar", "Not yet", "Not yet"]
+  })
+}
+
+test "case 5: only a required notice that's out and isn't withdrawn has the button" with test_tabs {
+  play(() => {
+    temple = small_temple()
+    (meera, kitchen) = (temple.meera.client, [temple.kitchen].list())
+    tip = Posting { team_ids: kitchen, title: "Tip", kind: :optional, week: first_week }
+    aprons = meera.send(required(kitchen, "Aprons"))
+    fill(temple.ravi, [temple.garlands], 2)
+    granted = meera.send(urgent(kitchen, "Gas leak"))
+    temple.office.client.send(Server.exceptions.grant(first_request(temple), ""))
+    tab = meera.open_tab("/notices")
+    for (id, has_button) in [
+      (meera.send(Server.posting.post(tip)), false),
+      (meera.send(required(kitchen, "Pots", first_week + 1)), false),
+      (meera.send(urgent(kitchen, "Knives")), false),
+      (meera.send(staggered(kitchen, "Pans")), true),
+      (granted, true),
+      (aprons, true),
+    ] {
+      tab.visit("/notices/{id}")
+      expect tab.is_visible("Withdraw") and tab.is_visible("Remind") == has_button
+    }
+
+    tab.click("Remind")
+    meera.send(withdrawing(meera, aprons))
+    wait(10s)
+    expect not tab.is_visible("Remind") and not tab.screen().contains("Not yet")
+  })
+}
+
+test "the day of a reminder is by the temple's clock" with test_tabs {
+  play(() => {
+    temple = small_temple()
+    (zone_name, day) = each(("UTC", "3 Mar"), ("Asia/Kolkata", "4 Mar"))
+    _ = temple.office.client.send(Server.clock.set_zone(Edit.of("UTC", zone_name)))
+    id = temple.meera.client.send(required([temple.kitchen], "Aprons"))
+    wait_until(first_week, 2 * 24h + 20h)
+    _ = press(temple.meera, id)
+    wait(48h)
+    tab = temple.meera.client.open_tab("/notices/{id}")
+    expect tab.texts(css("td .status")) == ["Not yet, reminded {day}", "Not yet, reminded {day}"]
   })
 }
 

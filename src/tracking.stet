@@ -1,6 +1,7 @@
 // What leaders see of the notices to their teams: where each stands, and who has acknowledged it.
 import calls
 import fields
+import time
 import server/backend { Now, User }
 import ../share/weeks { Week }
 import ./access
@@ -95,7 +96,13 @@ fn week_to_come(notice: Notice, duty: Duty, this_week: Week) -> Week? {
   if notice.status is :staggered(_) and duty.is_to_come(this_week) { duty.week } else { none }
 }
 
-pub data Receipt { key id: Text, name: Text, acknowledged_at: Moment?, week_to_come: Week? }
+pub data Receipt {
+  key id: Text,
+  name: Text,
+  acknowledged_at: Moment?,
+  week_to_come: Week?,
+  reminded_on: time.Date?,  // by the temple's clock, which may not be the reader's
+}
 
 pub Receipt is fields.Fields
 
@@ -133,12 +140,14 @@ export query one(user: User, db: State, now: Now, id: Text) -> NoticePage {
 // Those who still have to acknowledge it come first, and then those who will be asked, soonest
 // first.
 fn receipts(db: State, viewer: Viewer, id: Str, notice: Notice) -> List<Receipt> {
+  zone = db.calendar.zone()
   access.duties_to_follow(db, viewer, id, notice)
     .map(((person_id, duty)) => Receipt {
       id: person_id,
       name: account.name_of(db, person_id),
       acknowledged_at: duty.acknowledged_at,
       week_to_come: week_to_come(notice, duty, viewer.this_week),
+      reminded_on: db.reminders.get((id, person_id)).map(it => zone.to_local(it.at).date),
     })
     .sorted_by(
       receipt => (

@@ -5,7 +5,9 @@ import router
 import extra/data_table
 import widgets/dialog
 import widgets/relative_time { RelativeTime }
+import widgets/toasts
 import ../../share/weeks
+import ../../src/reminding
 import ../../src/revising { Withdrawal }
 import ../../src/tracking { Exchange, NoticePage, Stage, Summary }
 import ./layout { PersonName, Shell }
@@ -106,6 +108,9 @@ view Receipts(page: NoticePage) {
         if page.may_manage { "Who it's for" } else { "On your teams" }
       </h2>
       <span class="end"><Progress notice={page.summary}/></span>
+      if page.summary.stage is :out {
+        <button on.click={await remind(page.summary.id)}>"Remind"</button>
+      }
     </div>
     <data_table.Table
       table={@table}
@@ -121,7 +126,10 @@ view Receipts(page: NoticePage) {
         } else if receipt.week_to_come is some(week) {
           <span class="status to-come">"To be asked {weeks.dates(week)}"</span>
         } else if page.summary.stage is :out {
-          <span class="status warning">"Not yet"</span>
+          <span class="status warning">
+            "Not yet"
+            if receipt.reminded_on is some(day) { ", reminded {weeks.day_label(day)}" }
+          </span>
         }
       }
     </data_table.Table>
@@ -132,4 +140,13 @@ view Receipts(page: NoticePage) {
       </p>
     }
   </div>
+}
+
+fn remind(id: Str) {
+  count = await Server.reminding.remind(id)
+  if count == 0 {
+    toasts.show("There's nobody to remind.")
+  } else {
+    toasts.show("Reminded {count.with_noun("person", "people")}.", kind: :success)
+  }
 }
