@@ -16,7 +16,7 @@ import ./people
 import ./posting { Posting }
 import ./roster
 import ./temple {
-  Person, Temple, fill, first_week, required, small_temple, staggered, urgent, wait_until,
+  Person, Temple, fill, first_week, person, required, small_temple, staggered, urgent, wait_until,
   withdrawing,
 }
 
@@ -310,6 +310,29 @@ test "the day of a reminder is by the temple's clock" with test_tabs {
     wait(48h)
     tab = temple.meera.client.open_tab("/notices/{id}")
     expect tab.texts(css("td .status")) == ["Not yet, reminded {day}", "Not yet, reminded {day}"]
+  })
+}
+
+test "on a phone, the list fits the screen and keeps its dates on one line" with test_tabs {
+  set_time_limit(2m)
+  play(() => {
+    temple = small_temple()
+    temple.office.client.send(Server.roster.add(temple.kitchen, [person("Venkatanarasimha").id]))
+    week: Week = first_week + 3
+    wait_until(week, 50h)
+    fill(temple.ravi, [temple.garlands], 3, week)
+    id = temple.meera.client.send(staggered([temple.kitchen], "Aprons", week))
+    _ = press(temple.meera, id)
+    tab = temple.meera.client.open_tab("/notices/{id}")
+    expect tab.texts(css("td .date")) == ["24 Mar", "24 Mar", "29 Mar – 4 Apr"]
+    one_line = tab.bounding_boxes(css("td .date"))[0].height
+    for width in [320, 360, 390] {
+      tab.resize(width, 900)
+      card = tab.bounding_box(css(".card", showing: "Remind"))
+      expect tab.bounding_boxes(css("td .date")).all(date => date.height == one_line)
+      expect tab.bounding_boxes(css("td")).all(cell => cell.x + cell.width <= card.x + card.width)
+      expect not tab.overflows_horizontally(css("html"))
+    }
   })
 }
 

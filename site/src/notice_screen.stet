@@ -97,7 +97,7 @@ view ExceptionExchange(exchange: Exchange, stage: Stage) {
 
 view Receipts(page: NoticePage) {
   live columns = [
-    data_table.column("name", "Name", cell_class: "wrap"),
+    data_table.column("name", "Name"),
     data_table.column("acknowledged_at", "When"),
   ]
   live table = data_table.table(page.receipts, receipt => receipt.id, @columns)
@@ -120,16 +120,21 @@ view Receipts(page: NoticePage) {
     >
       view cell(receipt, field) {
         if field == "name" {
-          <PersonName name={receipt.name}/>
+          <div class="who"><PersonName name={receipt.name}/></div>
         } else if receipt.acknowledged_at is some(at) {
           <span class="status success"><RelativeTime at={at} is_past={true}/></span>
         } else if receipt.week_to_come is some(week) {
-          <span class="status to-come">"To be asked {weeks.dates(week)}"</span>
-        } else if page.summary.stage is :out {
-          <span class="status warning">
-            "Not yet"
-            if receipt.reminded_on is some(day) { ", reminded {weeks.day_label(day)}" }
+          <span class="status dated">
+            <span>"To be asked " <span class="date">{weeks.dates(week)}</span></span>
           </span>
+        } else if page.summary.stage is :out {
+          if receipt.reminded_on is some(day) {
+            <span class="status warning dated">
+              <span>"Not yet, reminded " <span class="date">{weeks.day_label(day)}</span></span>
+            </span>
+          } else {
+            <span class="status warning">"Not yet"</span>
+          }
         }
       }
     </data_table.Table>
