@@ -12,6 +12,7 @@ import ./posting { Posting }
 import ./temple {
   add_team, fill, first_week, person, required, small_temple, staggered, urgent, withdrawing,
 }
+import ./reminding
 import ./revising { Withdrawal }
 import ./roster
 import ./tracking
@@ -208,6 +209,28 @@ test "only my own leaders can tell whether I've acknowledged a notice" with scen
       outsiders: [temple.ravi.client, temple.anu.client],
       () => temple.bala.client.post_call(Server.board.acknowledge(id)),
     )
+  })
+}
+
+test "only my own leaders can tell whether I've been reminded" with scenarios {
+  set_time_limit(5m)
+  two_worlds.run(play, worlds => {
+    temple = small_temple()
+    (meera, gita) = (temple.meera.client, person("Gita"))
+    sweets = add_team("Sweets", gita, [temple.devi])
+    id = temple.office.client.send(required([temple.kitchen, sweets], "Fire drill"))
+    outsiders = [gita.client, temple.devi.client, temple.anu.client]
+    _ = worlds.secretly(
+      owner: meera,
+      outsiders: outsiders,
+      () => meera.post_call(Server.reminding.remind(id)),
+    )
+
+    // The test can't make up this call by itself.
+    for outsider in outsiders {
+      name = outsider.send(Server.account.me()).name
+      _ = outsider.send(Server.account.rename(Edit.of(name, "Bala")))
+    }
   })
 }
 

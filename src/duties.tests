@@ -8,11 +8,13 @@ import ./exceptions { first_request }
 import ./main { play }
 import ./outlook
 import ./posting { Kind, Posting }
+import ./reminding
 import ./revising
 import ./roster
 import ./temple {
   Person, Temple, first_week, required, scene_time, small_temple, staggered, urgent, withdrawing,
 }
+import ./tracking
 
 type Audience = kitchen | garlands | both
 type Volunteer = anu | bala | devi
@@ -24,6 +26,7 @@ type Step =
   | revise(which: Int, to: Audience, weeks_ahead: Int, kind: Kind)
   | withdraw(which: Int)
   | acknowledge(who: Volunteer, which: Int)
+  | remind(leader_of: Audience, which: Int)
   | join_or_leave(who: Volunteer, is_kitchen: Bool)
   | next_week
 
@@ -31,9 +34,9 @@ type Step =
 fn steps_from(seed: u64) -> List<Step> {
   var rng = random.new(seed), steps = List<Step>()
   kinds: [Kind] = [:required, :required, :required, :optional, :staggered, :staggered]
-  for _ in 0..100 {
+  for _ in 0..116 {
     to = Audience.all[rng.below(3)]
-    steps.push(match rng.below(31) {
+    steps.push(match rng.below(36) {
       0..=9 => :post(to, rng.below(2))
       10..=11 => :grant(to)
       12..=14 => :withdraw(rng.below(100))
@@ -41,6 +44,7 @@ fn steps_from(seed: u64) -> List<Step> {
       19..=22 => :revise(rng.below(100), to, rng.below(3), kinds[rng.below(kinds.size)])
       23..=24 => :acknowledge(Volunteer.all[rng.below(3)], rng.below(100))
       25..=29 => :stagger(to, rng.below(3))
+      30..=34 => :remind(to, rng.below(100))
       else => :next_week
     })
   }
@@ -57,6 +61,7 @@ data Posted {
   posted_at: Moment,
   people: Map<Text, Int>,
   done: Set<Text> = Set(),
+  reminded: Set<Text> = Set(),
   kind: Kind = :required,
   is_withdrawn: Bool = false,
 }
@@ -192,6 +197,36 @@ fn Model.acknowledge(edit self, someone: Person, which: Int) {
   }
 }
 
+// Each leader leads just one team, and the coordinator stands for both.
+fn Model.remind(edit self, temple: Temple, leader_of: Audience, which: Int) {
+  if @posted.is_empty() { return }
+  (leader, led) = sender(temple, leader_of)
+  (this_week, on_their_teams) = (@this_week, @reach(led, leader.id))
+  edit notice = @posted[which % @posted.size]
+  reminding = Server.reminding.remind(notice.id)
+  if not notice.teams.any(team => led.has(team)) {
+    expect leader.client.send(reminding) fails e and e.kind is :not_found
+  } else if notice.kind is :optional or notice.week > this_week or notice.is_withdrawn {
+    expect leader.client.send(reminding) fails e and e.kind is :invalid
+  } else {
+    sees_everyone = notice.teams.all(team => led.has(team))
+    due = notice.people.keys().filter(id => {
+      (sees_everyone or on_their_teams.has(id))
+        and id != leader.id
+        and notice.has_asked(id, this_week)
+        and not notice.done.has(id)
+        and not notice.reminded.has(id)
+    })
+
+    expect leader.client.send(reminding) == due.size
+    for id in due { notice.reminded.add(id) }
+  }
+
+  receipts = temple.office.client.send(Server.tracking.one(notice.id)).receipts
+  expect receipts.filter(it => it.reminded_on is not none).map(it => it.id).sorted()
+    == notice.reminded.keys().sorted()
+}
+
 fn Model.withdraw(edit self, temple: Temple, which: Int) {
   if @posted.is_empty() { return }
   position = which % @posted.size
@@ -244,6 +279,7 @@ fn Model.apply(edit self, temple: Temple, step: Step) {
     :revise(which, to, ahead, kind) => @revise(temple, which, to, @this_week + ahead, kind)
     :withdraw(which) => @withdraw(temple, which)
     :acknowledge(who, which) => @acknowledge(volunteer(temple, who), which)
+    :remind(leader_of, which) => @remind(temple, leader_of, which)
     :join_or_leave(who, is_kitchen) => {
       id = volunteer(temple, who).id
       team = if is_kitchen { temple.kitchen } else { temple.garlands }
