@@ -96,10 +96,7 @@ view ExceptionExchange(exchange: Exchange, stage: Stage) {
 }
 
 view Receipts(page: NoticePage) {
-  live columns = [
-    data_table.column("name", "Name"),
-    data_table.column("acknowledged_at", "When"),
-  ]
+  live columns = [data_table.column("name", "Name"), data_table.column("acknowledged_at", "When")]
   live table = data_table.table(page.receipts, receipt => receipt.id, @columns)
 
   <div class="card stack">
