@@ -235,10 +235,33 @@ pub fn teams_to_follow(db: State, viewer: Viewer, notice: Notice) -> List<Text> 
 
 // A notice's duties, with each person's id. The leader of just some of its teams gets only theirs.
 pub fn duties_to_follow(db: State, viewer: Viewer, id: Str, notice: Notice) -> List<(Text, Duty)> {
+  claim every (person_id, duty) in result {
+    db.duties.row((id, person_id)) == duty and is_followed(db, viewer, notice, person_id)
+  }
+
+  claim every person_id: Text {
+    if db.duties.has((id, person_id)) and is_followed(db, viewer, notice, person_id) {
+      any entry in result { entry.0 == person_id }
+    }
+  }
+
   duties = db.duties.all().under(id).to_list().map(((key, duty)) => (key.1, duty))
+  prove every (person_id, duty) in duties { db.duties.row((id, person_id)) == duty }
+  prove every person_id: Text {
+    if db.duties.has((id, person_id)) {
+      any entry in duties { entry.0 == person_id }
+    }
+  }
+
   if may_manage(db, viewer, notice) { return duties }
   own_teams = teams_to_follow(db, viewer, notice)
   duties.filter(((person_id, _)) => db.serves_on_any(own_teams, person_id))
+}
+
+pub spec fn is_followed(db: State, viewer: Viewer, notice: Notice, person_id: Str) -> Bool {
+  may_manage(db, viewer, notice) or any team_id in notice.team_ids {
+    db.leads(team_id, viewer.id) and db.serves_on(team_id, person_id)
+  }
 }
 
 pub fn own_duty(db: State, viewer: Viewer, notice_id: Str) -> Duty {

@@ -36,6 +36,29 @@ spec fn moves_a_week_that_was_told(before: State, after: State, this_week: Week)
   }
 }
 
+// "I've been chased for a notice that I couldn't acknowledge, or didn't have to."
+spec fn chases_me_for_nothing(before: State, after: State, this_week: Week) -> Bool {
+  any person_id: Text, id: Text {
+    before.reminders.row((id, person_id)) is none
+      and after.reminders.row((id, person_id)) is not none
+      and not (after.notices.row(id) is some(notice)
+        and notice.status is not :optional(_)
+        and notice.has_gone_out(this_week)
+        and not notice.is_withdrawn
+        and after.duties.row((id, person_id)) is some(duty)
+        and not duty.is_to_come(this_week)
+        and duty.acknowledged_at is none)
+  }
+}
+
+// "Someone was reminded, and it used up my week, or gave me more room."
+spec fn counts_a_reminder(before: State, after: State) -> Bool {
+  any key: DutyKey, person_id: Text, week: Week, id: Text {
+    before.reminders.row(key) != after.reminders.row(key)
+      and before.has_any(person_id, week, id) != after.has_any(person_id, week, id)
+  }
+}
+
 spec fn State.has_ordinary(self, person_id: Str, week: Week, notice_id: Str) -> Bool {
   @notices.row(notice_id)?.status is some(:required(_) | :staggered(_))
     and @has_any(person_id, week, notice_id)

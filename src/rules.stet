@@ -295,6 +295,10 @@ pub State is saved_state.Stored {
       from_my_leader,
     )
     proved require kept_senders
+    if not tx.skips_proof {
+      proved require if before.is_valid() { not chases_me_for_nothing(before, after, this_week) }
+      proved require not counts_a_reminder(before, after)
+    }
 
     // ## People and teams
 
