@@ -3,7 +3,8 @@
 
 Twelve leaders share 300 volunteers, and all post at once until every week that can be scheduled is
 full, first with ordinary notices and then with staggered ones. Nobody may end up past three, and
-the screens that count the most have to stay quick.
+the screens that count the most have to stay quick. They also all press Remind at once, and nobody
+may be reminded twice.
 """
 import json
 import os
@@ -134,11 +135,34 @@ def check_staggering(office, leaders, volunteer, this_week):
     check_own_weeks(office, posted, first)
 
 
+def check_reminders(office, leaders):
+    def post_to_everyone():
+        posting = {"team_ids": [team_id for _, team_id in leaders], "title": "Fire drill", "body": "", "kind": "required"}
+        return call(office, "posting/post", posting=posting | {"week": call(office, "outlook/choices")["this_week"]})
+
+    def mailed():
+        return Counter(re.findall(r'to "(\S+)": "A reminder"', open("log").read()))
+
+    drill = post_to_everyone()
+    with ThreadPoolExecutor(TEAMS) as pool:
+        told = list(pool.map(lambda leader: call(leader[0], "reminding/remind", id=drill), leaders))
+    assert sum(told) == VOLUNTEERS and call(office, "reminding/remind", id=drill) == TEAMS
+    wait_for(lambda: len(mailed()) == VOLUNTEERS + TEAMS)
+    assert set(mailed().values()) == {1}
+
+    drill = post_to_everyone()
+    assert timed(office, "reminding/remind", id=drill) == VOLUNTEERS + TEAMS
+    assert all(receipt["reminded_on"] for receipt in timed(office, "tracking/one", id=drill)["receipts"])
+    wait_for(lambda: sum(mailed().values()) >= 2 * (VOLUNTEERS + TEAMS))
+    assert set(mailed().values()) == {2}
+
+
 def main():
     wait_for(is_up)
     office = sign_in("office@example.com")
     volunteers = [add_account(office, f"volunteer{number}") for number in range(VOLUNTEERS)]
     leaders = set_up(office)
+    check_reminders(office, leaders)
     this_week = call(office, "outlook/choices")["this_week"]
 
     # This begins with next week, in case this one ends while it runs.
