@@ -90,6 +90,6 @@ the notice's teams.
 - It skips the presser, anyone whose account is disabled or gone, anyone whose own week hasn't come, and anyone who has been reminded of that notice by anybody. Being skipped doesn't use up someone's reminder.
 - The page answers "Reminded 1 person.", "Reminded 2 people." or "There's nobody to remind."
 - The email goes at once, even before 7 on a Monday. Its subject is "A reminder", and it says "Meera is waiting for you to acknowledge a notice:", with a link to the board and none of the notice's words. It isn't sent if by then the notice has been acknowledged or withdrawn, or the account disabled.
-- The email waits while the mail relay is down. If the relay may already have taken it, as when the server stops at that moment, it isn't sent again. Someone counts as reminded from the press, whatever becomes of the email.
+- The email waits for up to three days while the mail relay is down. If the relay may already have taken it, as when the server stops at that moment, it isn't sent again. Someone counts as reminded from the press, whatever becomes of the email.
 - A reminded person's line reads as in "Not yet, reminded 3 Mar" in place of "Not yet", so not once they've acknowledged the notice or it's withdrawn. That's the day of the press, by the temple's clock as it's now set. Their board doesn't show it.
 - On a phone, the list keeps a day or a week's dates on one line.

@@ -5,6 +5,7 @@ acknowledge, but nobody gets more than three in a week, however many teams they 
 posting, a leader sees who is already full and the first week when everyone has room. They can
 schedule the notice then, make it optional, or ask the coordinator for an urgent exception. Or they
 can *stagger* it: everyone can read it, and each is asked in their own first week with room.
+Once a notice is out, a leader can *remind* those who haven't acknowledged it, once each, by email.
 
 SPEC.md is the brief. NOTES.md has the rules, and who may see and do what.
 
@@ -18,7 +19,7 @@ add a team, invite some people, and make one of them its leader. `stet run` prin
 place of sending it. The server starts with no settings too, but then has no coordinator.
 
     stet prove --thorough             # the proofs
-    stet test --thorough --scripts    # the tests, whose scripts need Python 3 and Chromium
+    stet test --thorough --scripts    # the tests, which need Python 3 and Chromium
 
 Start reading at src/rules.stet, then src/access.stet, src/room.stet and src/duties.stet. A *duty* is
 one person's obligation to acknowledge one notice, and is what the limit counts. It holds the week
@@ -55,6 +56,13 @@ can't both take someone's last place.
   hasn't come, unless they're for another of their teams.
 - Once a notice has gone out, or anyone has acknowledged it, the only change to it is to withdraw it.
 - Only I can acknowledge my notices, only once my week for them has come, and nobody can undo that.
+- At most one reminder of a notice is ever saved for me, and who sent it and when never change. That
+  each is emailed once at most is only tested.
+- I'm only reminded of a notice that has gone out, that isn't withdrawn, and that I haven't
+  acknowledged though my week for it has come. It's by someone else, in their own name: the
+  coordinator, a leader of all its teams, or a leader of one of them that I'm on.
+- A change that reminds anyone touches no notice and no duty, so it changes nobody's count.
+  src/harm.stet proves that again from the volunteer's side, and that I'm never chased for nothing.
 - Only the coordinator, or a leader of all its teams, posts or changes a notice. It's in the name of
   whoever worded it.
 - Only the coordinator grants or declines a request, and one that's granted goes out that week.
@@ -81,6 +89,10 @@ draws from that reply is only tested.
 - My board asks me to acknowledge just the notices whose week has come for me, and that I haven't
   acknowledged and aren't withdrawn. This week's board lists apart just those that have gone out
   before my week, each with that week. Its count is the one that the limit uses (src/board.stet).
+- Remind is accepted just for a required notice that has gone out and isn't withdrawn, and just from
+  the coordinator or a leader of one of its teams. It saves a reminder for everyone who may be reminded
+  by them, as above, and whose account is there and enabled, and for nobody else (src/reminding.stet).
+  The number that it answers with is only tested.
 - A team isn't closed while anyone is still to be asked for one of its staggered notices
   (src/teams.stet).
 - A team's page lists just the people who are asking to join it, each with their own account's email
@@ -117,17 +129,21 @@ acknowledgment is kept whatever the clock says, even by someone who then leaves 
 - That a request for an exception is accepted just when someone is full, and that only the
   coordinator writes the note on an answer, gives roles and disables accounts.
 - That no reply gives away hidden words, a withdrawn message, an email address, or someone's count,
-  own week, acknowledgments or teams. src/access.tests plays scenes twice, with a different secret, and
-  compares all that outsiders are sent.
+  own week, acknowledgments, reminders or teams. src/access.tests plays scenes twice, with a different
+  secret, and compares all that outsiders are sent.
 - That each rule refuses a change that breaks it (src/rules.tests), and that no time zone's change of
   clocks before 2040 brings back a week.
 - That a time zone is accepted unless it's already a later week there.
 - That a scheduled notice is emailed at 7 in any time zone, that a staggered one is emailed once to
   each person, in their own week, and that an email is only sent while its link has something for its
   reader.
+- That a reminder's email goes at once, says what it should, and isn't sent twice through a crash, a
+  full disk or a lost answer from the relay. The price is that one can be lost, if the server or the
+  relay fails just as it's handed over. src/reminding.tests has these, the owner's cases, the day that
+  the list shows, and that the list fits a phone.
 - The rest of the board and the email, everything on the page, stale screens, lost replies, crashes and restarts.
 - Races for someone's last place, in a few simulated orders, and twelve leaders posting at once to 300
-  volunteers on the built server (test/busy_temple.py).
+  volunteers on the built server (test/busy_temple.py). The same goes for leaders who press Remind at once.
 
 ## Stet's parts
 The page uses Stet's look, data_table, combobox, dialog, drafts, menus, toasts, avatar, relative_time and
@@ -137,8 +153,8 @@ since each line is just a name and its lamps or its week.
 
 ## Putting it online
 Stet's pages are experimental. Run `stet accept` whenever the saved types change, and commit saved/.
-A release from before staggered notices refuses data that has them, so take a backup first if you
-may want to go back.
+A release from before staggered notices or reminders refuses data that has them, so take a backup
+first if you may want to go back.
 
 For a hosting service, run `stet release --verify --target x86_64-linux-gnu` and then `stet deploy docker`, which adds a Dockerfile and out/backup. Ship everything in out/, and give it these settings. `stet doc DEPLOY BACKUPS` has the rest.
 - HOST=0.0.0.0 serves other machines, and PORT is 8080 by default. HOSTS lists the names that people call it by, separated by commas, such as notices.example.com or a router's nas.lan or nas.fritz.box. The server refuses any other, apart from an address or a local name such as localhost.
