@@ -31,6 +31,9 @@ the first setting too, and until then the temple is on UTC. So a temple in India
 on a Monday has to wait until 05:30 there, when UTC's week ends.
 
 ## What's proved
+The proofs are about what the server saves and answers. Every email, and all that the page draws, is
+only tested.
+
 **These hold for every mutation and job,** including any that's added later (src/rules.stet). They're
 also checked on every change as the server runs, and changes are saved one at a time, so two leaders
 can't both take someone's last place.
@@ -39,13 +42,11 @@ can't both take someone's last place.
   that grants a waiting request for that notice. src/harm.stet proves it again from the volunteer's
   side, by the notices and not by the count.
 - A notice counts once for each person. (That's by construction: a duty's key is the notice and the person.)
-- Every duty is for a required notice, and counts in the week that the notice goes out, or no earlier
-  if it's staggered, even if only the notice is changed. A new release also checks that of all the
-  saved rows before it starts.
-- A staggered notice is a required one, so the limit covers it. I'm given it in a week that's at most
-  26 weeks ahead, and only if I'm full in every week from the notice's until that one. That week only
-  moves if the notice is posted afresh before it goes out. src/harm.stet proves again that it never
-  moves once I've been told it.
+- Only a required notice counts. It counts in the week that it goes out, or if it's staggered, in that
+  week or a later one. A new release also checks that of all the saved rows before it starts.
+- A staggered notice is a required one, so the limit covers it. I'm given it in my first week with
+  room, from the notice's week on, and at most 26 weeks ahead. Once the notice has gone out, my week
+  never moves. Before then, it only moves if the notice is changed, or I leave and join again.
 - A notice counts for good once my week for it has come. No notice of any kind is posted in a week
   that has ended, and nobody is given one that had already gone out.
 - A required notice that's posted, changed or granted is given to everyone on its teams but its
@@ -56,48 +57,47 @@ can't both take someone's last place.
   hasn't come, unless they're for another of their teams.
 - Once a notice has gone out, or anyone has acknowledged it, the only change to it is to withdraw it.
 - Only I can acknowledge my notices, only once my week for them has come, and nobody can undo that.
-- At most one reminder of a notice is ever saved for me, and who sent it and when never change. That
-  each is emailed once at most is only tested.
-- I'm only reminded of a notice that has gone out, that isn't withdrawn, and that I haven't
-  acknowledged though my week for it has come. It's by someone else, in their own name: the
-  coordinator, a leader of all its teams, or a leader of one of them that I'm on.
-- A change that reminds anyone touches no notice and no duty, so it changes nobody's count.
-  src/harm.stet proves that again from the volunteer's side, and that I'm never chased for nothing.
+- At most one reminder of a notice is ever saved for me, and who sent it and when never change.
+- A reminder is only saved while the notice is waiting for me: my week for it has come, I haven't
+  acknowledged it, and it isn't withdrawn. It's from someone else, in their own name: the coordinator,
+  a leader of all its teams, or a leader of one of them that I'm on.
+- Reminding someone changes nobody's count.
 - Only the coordinator, or a leader of all its teams, posts or changes a notice. It's in the name of
   whoever worded it.
 - Only the coordinator grants or declines a request, and one that's granted goes out that week.
-- Nobody but the coordinator can put me on a team that I'm not asking to join, and if I am, only they
-  or its leaders can. src/harm.stet proves the first again from the volunteer's side. Nobody can ask
-  to join in my name, even the coordinator.
+- Only the coordinator can put me on a team that I'm not asking to join. If I'm asking, only its
+  leaders and the coordinator can. Nobody can ask to join in my name, even the coordinator.
 - Only the coordinator sets up teams, appoints leaders and sets the clock. Setting the clock never
   changes which week it is at that moment.
 - Only the coordinator changes someone else's name.
 
-**These are proved of one query or mutation each,** up to the reply that it returns. What the page
-draws from that reply is only tested.
+**These are proved of one query or mutation each.** Where one lists people or notices, it's proved
+which are on the list. The names and words that are sent with them are only tested.
 
 - Before posting, a leader is shown just the people who are full in each week, with their true
   counts, leaving out the notice that's being changed. The week that's offered is the first in which
   nobody is full (src/outlook.stet).
-- A new required notice is accepted whenever everyone has room, a staggered one whenever each has room
-  in some week that it could take, and an optional one regardless, if its week can be scheduled, its
-  teams are open and the caller may write to them. A new notice is saved with the words, teams, kind
-  and week that were sent (src/posting.stet).
+- A new notice is accepted if its week can be scheduled, its teams are open, the caller may write to
+  them, and there's room. A required one needs room for everyone that week, a staggered one needs room
+  for each person in some week that it could take, and an optional one needs none (src/posting.stet).
+- A new notice is saved with the words, teams, kind and week that were sent. For a changed notice,
+  that's only tested.
 - Granting a request takes nobody past three who wasn't listed as full on the request that the
-  coordinator's page sent back. It gives out just that notice, with its words and teams unchanged
-  (src/exceptions.stet).
-- My board asks me to acknowledge just the notices whose week has come for me, and that I haven't
-  acknowledged and aren't withdrawn. This week's board lists apart just those that have gone out
-  before my week, each with that week. Its count is the one that the limit uses (src/board.stet).
+  coordinator's page sent back. It gives out just that notice, as it's then saved
+  (src/exceptions.stet). That a grant is refused if the request has been reworded since the
+  coordinator read it is only tested.
+- My board asks me to acknowledge just the notices that are waiting for me. This week's board lists
+  apart the staggered ones that have gone out before my own week, each with that week. A board's count
+  is the one that the limit uses for its week (src/board.stet). That it opens on this week is only tested.
 - Remind is accepted just for a required notice that has gone out and isn't withdrawn, and just from
   the coordinator or a leader of one of its teams. It saves a reminder for everyone who may be reminded
   by them, as above, and whose account is there and enabled, and for nobody else (src/reminding.stet).
   The number that it answers with is only tested.
 - A team isn't closed while anyone is still to be asked for one of its staggered notices
   (src/teams.stet).
-- A team's page lists just the people who are asking to join it, each with their own account's email
-  address, and only for its leaders and the coordinator (`page` in src/teams.stet). That the query
-  passes it the real user and data, and that no other reply shows a leader an address, is only tested.
+- A team's page shows who is asking to join it, with their own email addresses, to just its leaders
+  and the coordinator (`page` in src/teams.stet). That `page` is given the real user and data, and
+  that no other reply shows a leader an address, is only tested.
 
 **These are proved of the only two functions that can open** a notice's words, or the reason and
 answer for an exception (src/access.stet). Every caller is proved to pass a notice as it's saved. That
