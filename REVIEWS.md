@@ -1,5 +1,74 @@
 # Reviews
 
+## 9 January 2027, at 2f9b784
+This one looked where the review below didn't. It found one bug, which loses a coordinator's answer,
+and no way past the limit. The code hasn't changed since that review, so its bug and questions stand.
+
+### Bug: saving the Change form erases a decline that the leader was never shown
+**Input.** This was in Chromium, with a good network throughout. Anu is full this week.
+1. Meera asks for an exception for "Gas leak", to the kitchen. She opens it, presses Change, and types a message.
+2. The coordinator declines it, with the note "Do not post this. Ring me first."
+3. Two minutes later, Meera presses "Ask the coordinator".
+
+**The right answer** is to stop her once, and show her that it has been declined, and why. She's
+changing a request that she thinks is still waiting. NOTES.md has a leader look again before a
+withdrawal deletes something newer, and this form stops her if anyone else has changed its words.
+
+**The program** left her form just as it was, and saved it with no warning. The decline and its note
+were gone for both of them, and from "Recent answers", and the request was waiting again. She had been
+emailed "The coordinator has answered your request", but its link now showed "With the coordinator"
+and no answer. If she chooses Optional and "Post now" in step 3, the notice goes out to the kitchen,
+and the note is lost in the same way.
+
+### For the owner to decide
+I tried each of these. They may be meant, but they could hurt someone.
+1. **The coordinator can't tell a stranger from a volunteer in "Add people by name".** A stranger
+   created an account as "Lakshmi", and the real Lakshmi was then invited. Both were offered as
+   "Lakshmi, No team yet", with no address, and the stranger came first. Once added, the stranger
+   could read the kitchen's notices, and the team's page had nothing to show the mistake. Should
+   that list give addresses, as a request to join does?
+2. **A relay whose answers are lost gets a notice's email over and over.** With one that read each
+   email and hung up, each volunteer was sent "A notice for you" eight times in four minutes, each
+   with a new Message-ID. The code means to try again, but NOTES.md says "emailed once", with no
+   exception. Should there be a limit, or should NOTES.md say so?
+3. **A late "Turn down" takes someone off the team.** Meera accepted Uma while the coordinator's
+   "Turn down" was on its way, or was pressed on a screen that was offline. Uma was removed, and
+   neither was warned. A leader's late Accept is refused. Should this be too?
+4. **Nobody is told when an earlier week's notice is withdrawn.** Anu acknowledged "Come on 20 March",
+   and Meera withdrew it the next Monday. Anu got no email, and her board said "There are no notices
+   for you this week." She would have to turn back a week to find out. An optional notice that was
+   posted at 23:00 on the Sunday had left that board too. Should either stay in sight for a while?
+5. **A request to join a team with no leader alerts nobody.** The coordinator got no email, and no
+   count beside Teams, which only covers teams that they're on. Should it count these too?
+6. **A coordinator's invitations outlast them.** One invited a second address as a coordinator, and
+   was then demoted and disabled. The link still worked, and made a new coordinator. The People
+   screen does list the invitation. Should disabling someone end those that they sent?
+
+Three things are too small to hurt. If three or more people have no week for a staggered notice, the
+refusal says "Anu and 4 others", though NOTES.md says that it names them. "Recent answers" goes by when
+a request was made, so it leaves out a new answer if 20 later requests have been answered. And a
+request's Change form that's open over Monday's midnight, with a later week chosen, says that someone
+else has changed the week.
+
+### What I tried, and found right
+- **Upgrades:** data from three earlier builds (c9947cf, bfc6fe3 and 3435c63), each killed with mail
+  waiting. Boards and lists were the same afterwards, the mail went once, and old notices could have
+  reminders. Each old build then refused the new data, and left it whole.
+- **The data folder:** a second server on it, a link to it, a missing one with DATA_THERE, and its
+  journal cut in half, which was refused.
+- **Accounts:** links and sessions after disabling, demoting, withdrawing an invitation and changing a
+  password, an expired invitation, ADMIN_EMAIL set to a volunteer or a disabled coordinator, addresses
+  in capitals and in Devanagari, a call from another site, and someone else's idempotency key.
+- **Mail:** a relay that was down for 1 to 71 hours got each email once, and after 80 hours got none.
+  Mail that was queued while SITE_URL was missing went once it was set.
+- **Pages:** double clicks on Acknowledge and Grant, two people changing one notice, a grant or a
+  withdrawal while its Change form was open, Back after posting, two leaders sharing a browser, being
+  demoted or disabled with a screen open, sorting and searching, and four screens at 360 px in the dark.
+- **Size:** 1,000 people on 200 teams, with 2,782 notices. The slowest call that I timed took 1.5
+  seconds, to add everyone to one team, and the notices outlasted a kill.
+
+I couldn't try out/backup, since this toolchain lacks the tool that `stet deploy docker` needs.
+
 ## 9 January 2027, at fc4be7f
 One bug, and a small one. I found no way past the limit, no lost data and no leak.
 
