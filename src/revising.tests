@@ -1,8 +1,9 @@
-import test_tabs { css }
+import test_tabs { BrowserTab, css }
 import server/scenarios { checkpoint, move_clock, set_peer, wait }
 import ./board
 import ./exceptions { first_request }
 import ./main { play }
+import ./notice { Remark }
 import ./outlook { with_anu_full }
 import ./roster
 import ./temple {
@@ -228,6 +229,69 @@ test "a notice that's withdrawn at once is neither shown nor mailed to volunteer
     wait(1h)
     expect since.outgoing_calls("MAIL").is_empty()
     expect temple.anu.client.send(Server.board.mine(none)).settled.map(it => it.body) == [""]
+  })
+}
+
+// ## A decline that comes while the form is open
+
+const ring_me = "Do not post this. Ring me first."
+
+// Meera has asked for an exception for "Gas leak", pressed Change and typed a message.
+fn changing_a_request() -> (Temple, Text, BrowserTab) {
+  temple = with_anu_full()
+  id = temple.meera.client.send(urgent([temple.kitchen], "Gas leak"))
+  tab = temple.meera.client.open_tab("/notices/{id}")
+  tab.click("Change")
+  tab.type("Message", "Stay out.")
+  (temple, id, tab)
+}
+
+fn decline(temple: Temple, note: Remark) {
+  temple.office.client.send(Server.exceptions.decline(first_request(temple), note))
+}
+
+fn shows_decline(tab: BrowserTab, note: Str) -> Bool {
+  tab.is_visible("Coordinator declined it") and tab.is_visible(note)
+}
+
+test "the first press after a decline saves nothing and shows it, and the second goes ahead"
+    with test_tabs {
+  play(() => {
+    (temple, id, tab) = changing_a_request()
+    office = temple.office.client
+    decline(temple, ring_me)
+    wait(2m)
+    tab.click("Ask the coordinator")
+    expect office.send(Server.exceptions.list()).answered.map(it => (it.id, it.stage))
+      == [(id, :declined)]
+    expect shows_decline(tab, ring_me) and tab.value("Message") == "Stay out."
+
+    tab.click("Ask the coordinator")
+    expect tab.is_visible("With the coordinator")
+    expect office.send(Server.exceptions.list()).waiting.map(it => it.body) == ["Stay out."]
+  })
+}
+
+test "a decline that overtakes the press stops it, but doesn't stop a form that's opened later"
+    with test_tabs {
+  play(() => {
+    (temple, _, tab) = changing_a_request()
+    tab.click("Optional")
+    tab.set_network(:late_request(5s))
+    tab.click("Post now")
+    decline(temple, ring_me)
+    tab.set_network(:ok)
+    wait(10s)
+    expect temple.bala.client.send(Server.board.mine(none)).optional.is_empty()
+    expect shows_decline(tab, ring_me)
+
+    tab.click("Cancel")
+    tab.click("Change")
+    expect shows_decline(tab, ring_me)
+    tab.click("Optional")
+    tab.click("Post now")
+    expect temple.bala.client.send(Server.board.mine(none)).optional.map(it => it.title)
+      == ["Gas leak"]
   })
 }
 
