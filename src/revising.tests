@@ -1,3 +1,4 @@
+import random
 import test_tabs { BrowserTab, css }
 import server/scenarios { checkpoint, move_clock, set_peer, wait }
 import ./board
@@ -292,6 +293,64 @@ test "a decline that overtakes the press stops it, but doesn't stop a form that'
     tab.click("Post now")
     expect temple.bala.client.send(Server.board.mine(none)).optional.map(it => it.title)
       == ["Gas leak"]
+  })
+}
+
+// Declines the request afresh, and returns the note. If it's declined already, Meera first asks
+// again from another device, in the same words. So two declines may differ in nothing that's shown.
+fn decline_afresh(temple: Temple, id: Str, edit rng: random.Rng) -> Remark {
+  if temple.office.client.send(Server.tracking.one(id)).summary.stage is :declined {
+    change(temple.meera, id, _ => {})
+  }
+
+  note: Remark = if rng.below(2) == 0 { ring_me } else { "It can wait." }
+  decline(temple, note)
+  note
+}
+
+test "whenever declines come, a press saves just if I've been shown the latest" (seed: u64)
+    with test_tabs {
+  set_time_limit(5m)
+  play(() => {
+    var rng = random.new(seed)
+    temple = with_anu_full()
+    id = temple.meera.client.send(urgent([temple.kitchen], "Gas leak"))
+    var note: Remark? = none
+    if rng.below(2) == 0 { note = decline_afresh(temple, id, edit rng) }
+    tab = temple.meera.client.open_tab("/notices/{id}/change")
+    has_typed = rng.below(2) == 0
+    if has_typed { tab.type("Message", "Stay out.") }
+    if note is some(words) { expect shows_decline(tab, words) }
+
+    // Each press but the last has a new decline, which comes before it or overtakes it.
+    for presses_left in reverse 0..=rng.below(4) {
+      timing = if presses_left == 0 { "never" } else { ["before", "overtakes"][rng.below(2)] }
+      if timing == "before" { note = decline_afresh(temple, id, edit rng) }
+
+      // The page hasn't heard of it yet, has just heard, or heard long ago.
+      wait([0s, 10s, 11m][rng.below(3)])
+      kind = ["Required", "Staggered", "Optional", "Urgent exception"][rng.below(4)]
+      tab.click(kind)
+      if kind == "Required" { tab.click("15–21 Mar") }
+      if timing == "overtakes" { tab.set_network(:late_request(5s)) }
+      send = css(".composer footer .primary")
+      if rng.below(2) == 0 { tab.click(send) } else { tab.double_click(send) }
+      if timing == "overtakes" {
+        note = decline_afresh(temple, id, edit rng)
+        tab.set_network(:ok)
+      }
+
+      wait(10s)
+      saved = temple.office.client.send(Server.tracking.one(id))
+      if timing == "never" {
+        expect saved.summary.stage is not :declined and tab.address() == "/notices/{id}"
+        expect saved.body == if has_typed { "Stay out." } else { "" }
+      } else {
+        expect saved.summary.stage is :declined and saved.exchange?.note == note
+        expect shows_decline(tab, note else never)
+        expect saved.body == "" and tab.is_checked(kind)
+      }
+    }
   })
 }
 
