@@ -33,6 +33,7 @@
     given it once, in the first week in which I then have room: *my own week*.
 15. I'm reminded of a notice once at most, even when two leaders press at once.
 16. A reminder isn't a notice, and changes nobody's count.
+17. Saving a change never erases a decline that I haven't been shown.
 
 | Who | May see | May do |
 |-|-|-|
@@ -59,6 +60,7 @@ the notice's teams.
 - An exception uses up one of the three for those who had room, since it's still a required notice.
 - If who would go past three changes while the coordinator is deciding, they have to look again.
 - Changing a notice posts it afresh, in the name of whoever changed it, so everyone on its teams needs room again.
+- The Change form shows a request's decline, with its note. If that came after the form was opened, the next press to reach the server saves nothing, whichever kind is chosen, and keeps what was typed. Pressing again goes ahead, unless there's a newer decline. One that someone else has since replaced, by asking again, stops nothing.
 - Withdrawing a notice gives its room back only if it hadn't gone out, or to those whose own week for a staggered notice hasn't come.
 - A withdrawn notice that had gone out shows volunteers only its title. One that hadn't is deleted. If it was changed while the leader was deciding, they have to look again.
 - A leader can only accept someone who is asking to join that team at that moment. Otherwise the whole call is refused, with "They aren't asking to join this team." Someone who has left, been taken off or been turned down has to ask again. Accepting someone who is already on the team changes nothing.

@@ -11,7 +11,7 @@ import ./main { play }
 import ./outlook { with_anu_full }
 import ./people
 import ./posting { Kind, Posting }
-import ./revising
+import ./revising { change }
 import ./roster
 import ./temple {
   Temple, first_week, required, scene_time, small_temple, staggered, urgent, wait_until,
@@ -256,12 +256,9 @@ fn happen(temple: Temple, request_id: Str, event: Event) {
       )
     }
     :ask_again | :make_optional => {
-      was = temple.meera.client.send(Server.revising.as_posted(request_id)) catch _ { return }
+      _ = temple.meera.client.send(Server.revising.as_posted(request_id)) catch _ { return }
       kind = if event is :ask_again { Kind.exception } else { :optional }
-      _ = temple.meera.client.send(Server.revising.revise(request_id, Edit.of(was, Posting {
-        ..was,
-        kind,
-      })))
+      change(temple.meera, request_id, it => it.kind = kind)
     }
     :acknowledge => {
       card = temple.bala.client.send(Server.board.mine(none)).waiting.first() else return

@@ -3,6 +3,7 @@ import calls { Edit, Seen }
 import server/backend { Now, Tx, User }
 import ./access
 import ./access { Viewer }
+import ./account
 import ./duties
 import ./notice { Notice, TeamIds }
 import ./posting
@@ -16,10 +17,39 @@ export query as_posted(user: User, db: State, now: Now, id: Text) -> Posting {
   posting_for(db, access.viewer(db, user, now), id)
 }
 
+// Asking again posts a request afresh, so `asked_at` tells one decline from the next.
+pub data Decline { asked_at: Moment, coordinator: Text, note: Text }
+
+// The decline that saving a change would erase, if there is one.
+export query decline_of(user: User, db: State, now: Now, id: Text) -> Decline? {
+  viewer = access.viewer(db, user, now)
+  notice = access.notice_to_change(db, viewer, id)
+  answer = try access.appeal(db, viewer, notice)?.answer
+  coordinator = account.name_of(db, answer.coordinator_id)
+  Decline { asked_at: notice.posted_at, coordinator, note: answer.note }
+}
+
 // The notice is posted afresh, in the name of whoever changed it, so it needs room as a new one
-// would.
-export mutation revise(edit db: State, edit tx: Tx, id: Text, change: Edit<Posting>) -> Posting {
+// would. `decline_shown` is the `asked_at` of the last decline that they were shown.
+export mutation revise(
+  edit db: State,
+  edit tx: Tx,
+  id: Text,
+  change: Edit<Posting>,
+  decline_shown: Moment? = none,
+) -> Posting {
+  // It never erases any other decline.
+  claim if succeeds and (old db).notices.row(id) is some(was) and was.status is :declined {
+    decline_shown == was.posted_at
+  }
+
   viewer = access.actor(db, tx)
+  notice = access.notice_to_change(db, viewer, id)
+  if notice.status is :declined and decline_shown != notice.posted_at {
+    fail calls.invalid("Not saved: this request has been declined. To go ahead, press again.")
+      .with_code("declined")
+  }
+
   revised = change.over(posting_for(db, viewer, id))
   erase(edit db, viewer, id)
   posting.save(edit db, viewer, id, revised, tx.now)

@@ -15,9 +15,10 @@ with scenarios
 
 pub fn change(leader: Person, id: Str, make_edit: fn(edit Posting)) {
   was = leader.client.send(Server.revising.as_posted(id))
+  shown = leader.client.send(Server.revising.decline_of(id))?.asked_at
   var now = copy was
   make_edit(edit now)
-  _ = leader.client.send(Server.revising.revise(id, Edit.of(was, now)))
+  _ = leader.client.send(Server.revising.revise(id, Edit.of(was, now), shown))
 }
 
 test "a scheduled notice can be reworded, and isn't in its own way" with test_tabs {
@@ -204,6 +205,7 @@ test "only a leader of all its teams can change or withdraw a notice" {
     ] {
       expect other.client.send(Server.revising.revise(id, taking_over)) fails e and e.kind == kind
       expect other.client.send(withdrawing(temple.office.client, id)) fails e and e.kind == kind
+      expect other.client.send(Server.revising.decline_of(id)) fails e and e.kind == kind
     }
 
     expect not temple.meera.client.send(Server.tracking.one(id)).may_manage
@@ -293,6 +295,40 @@ test "a decline that overtakes the press stops it, but doesn't stop a form that'
     tab.click("Post now")
     expect temple.bala.client.send(Server.board.mine(none)).optional.map(it => it.title)
       == ["Gas leak"]
+  })
+}
+
+test "a press that fails for another reason doesn't count as being shown the decline"
+    with test_tabs {
+  play(() => {
+    (temple, id, tab) = changing_a_request()
+    decline(temple, ring_me)
+    wait(10s)
+    if each(true, false) { tab.type("Title", "") } else { tab.set_network(:offline) }
+
+    tab.click("Ask the coordinator")
+    wait(1m)
+    tab.set_network(:ok)
+    tab.type("Title", "Gas leak")
+    wait(10s)
+    tab.click("Ask the coordinator")
+    expect tab.is_visible("Not saved: this request has been declined. To go ahead, press again.")
+    expect temple.office.client.send(Server.tracking.one(id)).summary.stage is :declined
+  })
+}
+
+test "a decline that has since been replaced stops nothing, since there's none to erase"
+    with test_tabs {
+  play(() => {
+    (temple, id, tab) = changing_a_request()
+    decline(temple, ring_me)
+    wait(10s)
+    change(temple.office, id, _ => {})
+    wait(10s)
+    expect not tab.is_visible(ring_me)
+    tab.click("Ask the coordinator")
+    expect temple.office.client.send(Server.exceptions.list()).waiting.map(it => it.body)
+      == ["Stay out."]
   })
 }
 

@@ -6,7 +6,7 @@ import router
 import ../../share/weeks
 import ../../src/outlook { Choices, Outlook }
 import ../../src/posting { Posting }
-import ../../src/revising
+import ../../src/revising { Decline }
 import ./layout { Field, Shell }
 import ./room_panel { RoomPanel, delays }
 
@@ -38,7 +38,12 @@ view NewNoticeScreen(team: Text? = none) at "/notices/new" in Shell {
 view ChangeNoticeScreen(id: Text) at "/notices/{id}/change" in Shell {
   live choices = await Server.outlook.choices()
   live posted = await Server.revising.as_posted(id)
+  live decline = await Server.revising.decline_of(id)
   var draft = Draft.of(@posted)
+
+  // A decline that comes while they're typing is easy to miss. So it only counts as shown once it
+  // has stopped a press.
+  var decline_shown = @decline?.asked_at
 
   <title>"Change a notice"</title>
   <h1>"Change a notice"</h1>
@@ -46,7 +51,10 @@ view ChangeNoticeScreen(id: Text) at "/notices/{id}/change" in Shell {
     edits={edit @draft}
     key={id}
     on.submit={
-      await Server.revising.revise(id, form)
+      await Server.revising.revise(id, form, decline_shown: @decline_shown) catch refusal {
+        if refusal.code == "declined" { @decline_shown = @decline?.asked_at }
+        fail refusal
+      }
       go_on(id, @draft, @choices)
     }
   >
@@ -54,6 +62,7 @@ view ChangeNoticeScreen(id: Text) at "/notices/{id}/change" in Shell {
       draft={edit @draft}
       choices={@choices}
       changing={id}
+      decline={@decline}
       on.cancel={router.push("/notices/{id}")}
     />
   </form>
@@ -73,7 +82,13 @@ fn first_teams(choices: Choices, wanted_id: Text?) -> List<Text> {
   if ids.size == 1 { ids } else { ids.filter(id => id == wanted_id) }
 }
 
-view Composer(edit draft: Draft<Posting>, choices: Choices, changing: Text? = none, on.cancel) {
+view Composer(
+  edit draft: Draft<Posting>,
+  choices: Choices,
+  changing: Text? = none,
+  decline: Decline? = none,
+  on.cancel,
+) {
   live team_ids = @draft.team_ids.value() else []
   live latest = Server.outlook.for_teams(@team_ids, changing)
   live kept = calls.keep_previous(@latest)
@@ -113,6 +128,12 @@ view Composer(edit draft: Draft<Posting>, choices: Choices, changing: Text? = no
       <RoomPanel draft={edit @draft} outlook={@outlook} this_week={choices.this_week}/>
       if @team_ids.is_empty() { <p class="alert">"Choose a team to see who has room."</p> }
       if @latest.failure is some(refusal) { <p class="alert danger">{refusal.message}</p> }
+      if decline is some(answer) {
+        <div class="remark declined" role="status">
+          <small>"{answer.coordinator} declined it"</small>
+          if not answer.note.is_blank() { <p class="message">{answer.note}</p> }
+        </div>
+      }
       <footer>
         <button
           type="button"
