@@ -1,6 +1,7 @@
-import test_tabs { css, role }
+import test_tabs { BrowserTab, css, role }
 import server/scenarios { wait }
-import ./account { joined, signed_in }
+import ./account { joined, joining_as, signed_in }
+import ./people
 import ./roster
 import ./main { play }
 import ./temple { fill, first_week, person, required, small_temple, urgent }
@@ -112,6 +113,44 @@ test "the coordinator adds someone by name, makes them a leader, and removes ano
     expect tab.texts(css(".summary"))
       == ["3 people, led by Ravi", "3 people, led by Meera and Devi"]
   })
+}
+
+test "the coordinator tells two Lakshmis apart by their addresses, which a leader isn't shown"
+    with test_tabs {
+  set_time_limit(2m)
+  play(() => {
+    temple = small_temple()
+    (office, meera) = (temple.office.client, temple.meera.client)
+    (stranger, invited) = ("stranger@example.com", "lakshmi.venkataraman.iyer@example.com")
+    _ = joining_as("Lakshmi", "stranger")
+    office.send(Server.people.invite("Lakshmi", invited, :volunteer))
+    tab = office.open_tab("/teams/{temple.kitchen}")
+    tab.resize(360, 800)
+    tab.type("People to add", "lak")
+    expect tab.count(css("[role=option]")) == 2
+    expect is_offered_legibly(tab, stranger) and is_offered_legibly(tab, invited)
+    expect meera.send(Server.roster.candidates(temple.kitchen)) fails e and e.kind is :forbidden
+
+    tab.click(offer_of(invited))
+    tab.click("Add to team")
+    expect office.send(Server.people.list())
+        .filter(it => it.name == "Lakshmi")
+        .map(it => (it.email, it.teams))
+      == [(stranger, ""), (invited, "Kitchen")]
+    her_tab = meera.open_tab("/teams/{temple.kitchen}")
+    expect her_tab.is_visible("Lakshmi") and not her_tab.received_text().contains("@example.com")
+  })
+}
+
+fn offer_of(address: Str) -> Text { css("[role=option] .address", text: address) }
+
+// Whether "Add people by name" shows the whole of this address, on a screen that's 360 px wide.
+fn is_offered_legibly(tab: BrowserTab, address: Str) -> Bool {
+  if not tab.is_visible(offer_of(address)) { return false }
+  box = tab.bounding_box(offer_of(address))
+  0.0 <= box.x
+    and box.x + box.width <= 360.0
+    and not tab.overflows_horizontally(css("html, [role=listbox], [role=option], [role=option] *"))
 }
 
 test "a leader sees how full each volunteer's coming weeks are, and a volunteer doesn't"
