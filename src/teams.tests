@@ -1,10 +1,11 @@
+import random
 import test_tabs { BrowserTab, css, role }
 import server/scenarios { wait }
-import ./account { joined, joining_as, signed_in }
+import ./account { UserName, joined, joining_as, signed_in }
 import ./people
 import ./roster
 import ./main { play }
-import ./temple { fill, first_week, person, required, small_temple, urgent }
+import ./temple { add_team, fill, first_week, person, required, small_temple, urgent }
 
 with scenarios
 
@@ -151,6 +152,46 @@ fn is_offered_legibly(tab: BrowserTab, address: Str) -> Bool {
   0.0 <= box.x
     and box.x + box.width <= 360.0
     and not tab.overflows_horizontally(css("html, [role=listbox], [role=option], [role=option] *"))
+}
+
+test "whatever their names and teams, each offer has its own address in full, and adds its owner" (
+  seed: u64,
+) with test_tabs {
+  set_time_limit(5m)
+  play(() => {
+    var rng = random.new(seed)
+    (office, meera) = (signed_in("coordinator"), person("Meera"))
+    kitchen = add_team("Kitchen", meera, [])
+    others = ["Garlands", "W".repeat(40)].map(name => add_team(name, meera, []))
+
+    // The addresses differ only near their ends, and have nowhere to break.
+    (mailbox, host) = ("w".repeat(1 + rng.below(64)), "w".repeat(1 + rng.below(60)))
+    addresses = [1, 2, 3].map(number => "{mailbox}@{host}.{host}{number}.example")
+    for address in addresses {
+      name: UserName = if rng.below(3) == 0 { "Lak" + "w".repeat(97) } else { "Lakshmi" }
+      office.send(Server.people.invite(name, address, :volunteer))
+      id = office.send(Server.people.list()).first_where(it => it.email == address)?.id else never
+      for team in others[..rng.below(3)] { office.send(Server.roster.add(team, [id])) }
+    }
+
+    tab = office.open_tab("/teams/{kitchen}")
+    tab.resize(360, 800)
+    tab.type("People to add", "lak")
+    for someone in office.send(Server.people.list()).filter(it => addresses.has(it.email)) {
+      expect is_offered_legibly(tab, someone.email)
+      offer = css("[role=option]", showing: someone.email)
+      expect tab.has_text(offer, someone.name)
+      expect tab.has_text(offer, if someone.teams == "" { "No team yet" } else { someone.teams })
+    }
+
+    chosen = addresses[rng.below(3)]
+    tab.click(offer_of(chosen))
+    tab.click("Add to team")
+    expect office.send(Server.people.list())
+        .filter(it => it.teams.contains("Kitchen"))
+        .map(it => it.email)
+      == ["meera@example.com", chosen]
+  })
 }
 
 test "a leader sees how full each volunteer's coming weeks are, and a volunteer doesn't"
