@@ -64,7 +64,7 @@ the notice's teams.
 - Withdrawing a notice gives its room back only if it hadn't gone out, or to those whose own week for a staggered notice hasn't come.
 - A withdrawn notice that had gone out shows volunteers only its title. One that hadn't is deleted. If it was changed while the leader was deciding, they have to look again.
 - A leader can only accept someone who is asking to join that team at that moment. Otherwise the whole call is refused, with "They aren't asking to join this team." Someone who has left, been taken off or been turned down has to ask again. Accepting someone who is already on the team changes nothing.
-- Anyone can choose and change their own name, and two people may share one. So a request to join shows its sender's email address under their name, and the Teams screen says so before they ask.
+- Anyone can choose and change their own name, and two people may share one. So a request to join shows its sender's email address under their name, and the Teams screen says so before they ask. The coordinator's "Add people by name" shows each person's address too, in full.
 - The coordinator's Accept adds someone even if they've just taken their request back, since the coordinator can add anyone.
 - Someone who joins a team is given its scheduled notices as far as they have room. The rest, and all that have gone out already, are theirs to read but not to acknowledge.
 - A newcomer is given those only as they join, and not if room appears later. The notice's leader is shown their name, and saving it again gives it to them.

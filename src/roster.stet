@@ -7,8 +7,8 @@ import ./account
 import ./duties
 import ./state { database, State }
 
-// `teams` names those that they're on already, which tells apart two people with the same name.
-pub data Candidate { key id: Text, name: Text, teams: List<Text> }
+// Anyone can take any name, so it's the address that tells two people apart.
+pub data Candidate { key id: Text, name: Text, email: Text, teams: List<Text> }
 
 // The people who could be added to a team. Accounts aren't in State, so this can't just take `db`.
 export query candidates(user: User, now: Now, team_id: Text) -> List<Candidate> {
@@ -21,6 +21,7 @@ export query candidates(user: User, now: Now, team_id: Text) -> List<Candidate> 
     .map(member => Candidate {
       id: member.id,
       name: account.name_of(db, member.id),
+      email: member.name,
       teams: db.team_names(db.teams_of(member.id)),
     })
 }

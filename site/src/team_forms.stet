@@ -71,12 +71,22 @@ pub view AddPeopleForm(team_id: Str) {
       on.change={@chosen = value}
     >
       view row(option) {
-        {option.label}
-        <small class="muted end">{teams_of(@candidates else [], option.value)}</small>
+        person = (@candidates else []).first_where(it => it.id == option.value) else return
+        <Offer person={person}/>
       }
     </MultiSelect>
     <button>"Add to team"</button>
   </form>
+}
+
+view Offer(person: Candidate) {
+  <div class="offer">
+    <span>{person.name}</span>
+    <small class="muted">
+      if person.teams.is_empty() { "No team yet" } else { {person.teams.join(", ")} }
+    </small>
+    <small class="address">{person.email}</small>
+  </div>
 }
 
 const most_options = 100
@@ -86,9 +96,4 @@ fn matches(everyone: [Candidate], typed: Str) -> List<Option> {
   found.sort_by(person => person.name.lower_ascii())
   found.truncate(most_options)
   found.map(person => Option { value: person.id, label: person.name })
-}
-
-fn teams_of(everyone: [Candidate], person_id: Str) -> Text {
-  teams = everyone.first_where(person => person.id == person_id)?.teams else []
-  if teams.is_empty() { "No team yet" } else { teams.join(", ") }
 }
