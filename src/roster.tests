@@ -194,6 +194,33 @@ test "a leader is told how people join, in place of the box for adding them" wit
   })
 }
 
+// ## Turning down a request
+
+const already_on = "They're already on this team."
+
+test "a Turn down that an Accept overtakes is refused, and Take off the team still removes her"
+    with test_tabs {
+  play(() => {
+    temple = small_temple()
+    (refuser, accepter) = each((temple.meera, temple.office), (temple.office, temple.meera))
+    (devi, next_week) = (temple.devi.client, Server.board.mine(first_week + 1))
+    _ = temple.meera.client.send(required([temple.kitchen], "Pots", first_week + 1))
+    devi.send(Server.roster.ask_to_join(temple.kitchen))
+    tab = refuser.client.open_tab("/teams/{temple.kitchen}")
+    tab.set_network(:late_request(5s))
+    tab.click("Turn down Devi")
+    accepter.client.send(Server.roster.add(temple.kitchen, [temple.devi.id]))
+    tab.set_network(:ok)
+    wait(10s)
+    expect standing_on(temple.kitchen, temple.devi) == :volunteer and devi.send(next_week).load == 1
+    expect tab.is_visible(already_on)
+
+    tab.click("Actions for Devi")
+    tab.click("Take off the team")
+    expect standing_on(temple.kitchen, temple.devi) is none and devi.send(next_week).load == 0
+  })
+}
+
 // ## Generated comings and goings
 
 // Each has a team's id and a person's, as the key of a place.
