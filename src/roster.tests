@@ -9,7 +9,7 @@ import ./main { play }
 import ./people
 import ./posting { Posting }
 import ./revising
-import ./teams { Standing }
+import ./teams { Standing, TeamPage }
 import ./temple {
   Person, Temple, add_team, fill, first_week, person, required, small_temple, take_on,
 }
@@ -282,6 +282,38 @@ test "a team's page has an address just while its owner is asking, and just for 
         }
       }
     }
+  })
+}
+
+test "whatever overtakes a Turn down, it ends a waiting request and changes nothing else"
+    with test_tabs {
+  set_time_limit(5m)
+  (by_coordinator, standing) = (each(false, true), each(none, some(each(Standing.all))))
+  play(() => {
+    temple = small_temple()
+    (office, devi, kitchen) = (temple.office.client, temple.devi, temple.kitchen)
+    _ = temple.meera.client.send(required([kitchen], "Pots", first_week + 1))
+    devi.client.send(Server.roster.ask_to_join(kitchen))
+    temple.ravi.client.send(Server.roster.ask_to_join(kitchen))
+    tab = (if by_coordinator { office } else { temple.meera.client }).open_tab("/teams/{kitchen}")
+    tab.set_network(:late_request(5s))
+    tab.click("Turn down Devi")
+
+    // She's accepted, and then comes to stand in each way that there is.
+    office.send(Server.roster.add(kitchen, [devi.id]))
+    is_on_team = standing is some(:volunteer | :leader)
+    if not is_on_team { devi.client.send(Server.roster.leave(kitchen)) }
+    if standing == :asking { devi.client.send(Server.roster.ask_to_join(kitchen)) }
+    if standing == :leader {
+      office.send(Server.roster.set_leader(kitchen, devi.id, true))
+    }
+
+    before = office.send(Server.teams.one(kitchen))
+    tab.set_network(:ok)
+    wait(10s)
+    expect office.send(Server.teams.one(kitchen))
+      == TeamPage { ..before, asking: before.asking.filter(it => it.name == "Ravi") }
+    expect tab.is_visible(already_on) == is_on_team
   })
 }
 
