@@ -34,6 +34,7 @@
 15. I'm reminded of a notice once at most, even when two leaders press at once.
 16. A reminder isn't a notice, and changes nobody's count.
 17. Saving a change never erases a decline that I haven't been shown.
+18. Turning down a request never takes anyone off a team.
 
 | Who | May see | May do |
 |-|-|-|
@@ -64,6 +65,7 @@ the notice's teams.
 - Withdrawing a notice gives its room back only if it hadn't gone out, or to those whose own week for a staggered notice hasn't come.
 - A withdrawn notice that had gone out shows volunteers only its title. One that hadn't is deleted. If it was changed while the leader was deciding, they have to look again.
 - A leader can only accept someone who is asking to join that team at that moment. Otherwise the whole call is refused, with "They aren't asking to join this team." Someone who has left, been taken off or been turned down has to ask again. Accepting someone who is already on the team changes nothing.
+- Turn down only ends a request that's waiting, whoever presses it. If the person is on the team by then, it's refused with "They're already on this team." If they're neither asking nor on it, it changes nothing.
 - Anyone can choose and change their own name, and two people may share one. So a request to join shows its sender's email address under their name, and the Teams screen says so before they ask. The coordinator's "Add people by name" shows each person's address too, in full.
 - The coordinator's Accept adds someone even if they've just taken their request back, since the coordinator can add anyone.
 - Someone who joins a team is given its scheduled notices as far as they have room. The rest, and all that have gone out already, are theirs to read but not to acknowledge.

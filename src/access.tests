@@ -91,7 +91,7 @@ test "my address is hidden from other teams, and from this one's leader once I'v
       match outcome {
         :waiting => {}
         :accepted => meera.client.send(Server.roster.add(kitchen, [devi_id]))
-        :turned_down => meera.client.send(Server.roster.remove(kitchen, devi_id))
+        :turned_down => meera.client.send(Server.roster.turn_down(kitchen, devi_id))
       }
 
       // The test can't make up these calls by itself.

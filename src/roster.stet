@@ -67,7 +67,22 @@ export mutation leave(edit db: State, edit tx: Tx, team_id: Text) {
   take_off(edit db, team_id, viewer.id, viewer.this_week)
 }
 
-// This also turns down a request to join.
+export mutation turn_down(edit db: State, edit tx: Tx, team_id: Text, person_id: Text) {
+  // It never takes anyone off a team, or changes what anyone has to acknowledge.
+  claim every place: (Text, Text) {
+    was = (old db).places.row(place)
+    is_ended = succeeds and place == (team_id, person_id) and was == :asking
+    db.places.row(place) == if is_ended { none } else { was }
+  }
+
+  claim identical(db.duties, (old db).duties)
+
+  _ = access.team_to_run(db, access.actor(db, tx), team_id)
+  if db.serves_on(team_id, person_id) { fail calls.invalid("They're already on this team.") }
+  db.places.remove((team_id, person_id))
+}
+
+// Takes someone off a team. If they've since left and asked again, it ends that request.
 export mutation remove(edit db: State, edit tx: Tx, team_id: Text, person_id: Text) {
   viewer = access.actor(db, tx)
   _ = access.team_to_run(db, viewer, team_id)

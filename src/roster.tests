@@ -3,7 +3,7 @@ import random
 import tasks
 import test_tabs { css }
 import server/scenarios { TestClient, wait }
-import ./account { address_of }
+import ./account { address_of, signed_in }
 import ./board
 import ./main { play }
 import ./people
@@ -35,6 +35,11 @@ test "a leader accepts and removes their own team's volunteers, and nobody else'
         and e.message == "Only this team's leaders and the coordinator can do that."
       expect outsider.send(Server.roster.remove(temple.garlands, temple.devi.id)) fails e
         and e.kind is :forbidden
+      for someone in [temple.bala, temple.devi] {
+        expect outsider.send(Server.roster.turn_down(temple.garlands, someone.id)) fails e
+          and e.kind is :forbidden
+      }
+
       expect outsider.send(Server.roster.candidates(temple.garlands)) fails e
         and e.kind is :forbidden
     }
@@ -143,7 +148,8 @@ test "someone who has been taken off or turned down has to ask again" {
     temple = small_temple()
     (meera, someone) = (temple.meera.client, each(temple.bala, temple.devi))
     temple.devi.client.send(Server.roster.ask_to_join(temple.kitchen))
-    meera.send(Server.roster.remove(temple.kitchen, someone.id))
+    meera.send(Server.roster.remove(temple.kitchen, temple.bala.id))
+    meera.send(Server.roster.turn_down(temple.kitchen, temple.devi.id))
     expect meera.send(Server.roster.add(temple.kitchen, [someone.id])) fails e
       and e.message == not_asking
     take_on(temple.meera, temple.kitchen, someone)
@@ -198,26 +204,50 @@ test "a leader is told how people join, in place of the box for adding them" wit
 
 const already_on = "They're already on this team."
 
+// How many required notices Devi has next week, as her other team's leader sees it.
+fn devis_next_week(temple: Temple) -> Int? {
+  members = temple.ravi.client.send(Server.teams.one(temple.garlands)).members
+  members.first_where(it => it.name == "Devi")?.loads[1]
+}
+
 test "a Turn down that an Accept overtakes is refused, and Take off the team still removes her"
     with test_tabs {
   play(() => {
     temple = small_temple()
     (refuser, accepter) = each((temple.meera, temple.office), (temple.office, temple.meera))
-    (devi, next_week) = (temple.devi.client, Server.board.mine(first_week + 1))
     _ = temple.meera.client.send(required([temple.kitchen], "Pots", first_week + 1))
-    devi.send(Server.roster.ask_to_join(temple.kitchen))
+    temple.devi.client.send(Server.roster.ask_to_join(temple.kitchen))
     tab = refuser.client.open_tab("/teams/{temple.kitchen}")
     tab.set_network(:late_request(5s))
     tab.click("Turn down Devi")
     accepter.client.send(Server.roster.add(temple.kitchen, [temple.devi.id]))
     tab.set_network(:ok)
     wait(10s)
-    expect standing_on(temple.kitchen, temple.devi) == :volunteer and devi.send(next_week).load == 1
+    expect standing_on(temple.kitchen, temple.devi) == :volunteer and devis_next_week(temple) == 1
     expect tab.is_visible(already_on)
 
     tab.click("Actions for Devi")
     tab.click("Take off the team")
-    expect standing_on(temple.kitchen, temple.devi) is none and devi.send(next_week).load == 0
+    expect standing_on(temple.kitchen, temple.devi) is none and devis_next_week(temple) == 0
+  })
+}
+
+test "if Accept and Turn down are pressed at once, one is refused and the other stands" {
+  play(() => {
+    (meera, ravi, devi) = (person("Meera"), person("Ravi"), person("Devi"))
+    kitchen = add_team("Kitchen", meera, [ravi])
+    signed_in("coordinator").send(Server.roster.set_leader(kitchen, ravi.id, true))
+    devi.client.send(Server.roster.ask_to_join(kitchen))
+    simulate(only: [], () => {
+      replies = tasks.map_index(2, i => match i {
+        0 => ravi.client.post_call(Server.roster.add(kitchen, [devi.id]))
+        else => meera.client.post_call(Server.roster.turn_down(kitchen, devi.id))
+      })
+
+      is_on_team = standing_on(kitchen, devi) == :volunteer
+      expect replies[1].contains(already_on) == is_on_team
+      expect replies[0].contains(not_asking) == not is_on_team
+    })
   })
 }
 

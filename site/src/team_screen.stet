@@ -88,7 +88,7 @@ view AskerRow(team_id: Str, asker: Asker) {
       class="ghost"
       aria-label="Turn down {asker.name}"
       aria-describedby="address-{asker.id}"
-      on.click={await Server.roster.remove(team_id, asker.id)}
+      on.click={await Server.roster.turn_down(team_id, asker.id)}
     >
       "Turn down"
     </button>
