@@ -11,6 +11,8 @@ import ./main { play }
 import ./outlook { with_anu_full }
 import ./people
 import ./posting { Kind, Posting }
+import ./relay
+import ./reminding
 import ./revising { change }
 import ./roster
 import ./temple {
@@ -297,5 +299,39 @@ test "whatever happens while the mail is down, people get a letter just if its l
     }
 
     expect mail_to("Meera", since).has("The coordinator has answered your request:") == has_answer
+  })
+}
+
+// ## A relay that hangs
+
+test "after the relay has hung, only the reminder that's still needed goes" {
+  play(() => {
+    temple = small_temple()
+    meera = temple.meera.client
+    aprons = meera.send(required([temple.kitchen], "Aprons"))
+    pots = meera.send(required([temple.kitchen], "Pots"))
+    wait(1m)
+    relay.hang()
+    for id in [aprons, pots] { _ = meera.send(Server.reminding.remind(id)) }
+    wait(5s)
+    temple.bala.client.send(Server.board.acknowledge(aprons))
+    meera.send(withdrawing(meera, pots))
+    wait(20s)
+    expect relay.recover(() => {}) == ["anu: A reminder"]
+  })
+}
+
+test "after the relay has hung, nobody is mailed for a withdrawn notice or a disabled account" {
+  play(() => {
+    temple = small_temple()
+    meera = temple.meera.client
+    relay.hang()
+    _ = meera.send(required([temple.kitchen], "Aprons"))
+    pots = meera.send(required([temple.kitchen], "Pots"))
+    wait(5s)
+    meera.send(withdrawing(meera, pots))
+    temple.office.client.send(Server.people.set_disabled(temple.bala.id, true))
+    wait(20s)
+    expect relay.recover(() => {}) == ["anu: A notice for you"]
   })
 }
