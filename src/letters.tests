@@ -4,7 +4,7 @@ import server/scenarios { Checkpoint, checkpoint, kill, set_peer, start, wait }
 import ../share/weeks
 import ../share/weeks { Week }
 import ./account { address_of }
-import ./board
+import ./board { Card }
 import ./clock
 import ./exceptions { first_request }
 import ./main { play }
@@ -16,7 +16,7 @@ import ./reminding
 import ./revising { change }
 import ./roster
 import ./temple {
-  Temple, first_week, required, scene_time, small_temple, staggered, urgent, wait_until,
+  Person, Temple, first_week, required, scene_time, small_temple, staggered, urgent, wait_until,
   withdrawing,
 }
 import ./tracking
@@ -241,7 +241,16 @@ test "the mail for someone's own week follows the temple's clock" {
 
 // ## Letters that have to wait
 
-type Event = grant | decline | ask_again | make_optional | acknowledge | demote_bala | demote_meera
+type Event =
+  | grant
+  | decline
+  | ask_again
+  | make_optional
+  | withdraw
+  | acknowledge
+  | demote_bala
+  | demote_meera
+  | disable_bala
 
 // One that no longer makes sense, such as a second answer, does nothing.
 fn happen(temple: Temple, request_id: Str, event: Event) {
@@ -262,13 +271,32 @@ fn happen(temple: Temple, request_id: Str, event: Event) {
       kind = if event is :ask_again { Kind.exception } else { :optional }
       change(temple.meera, request_id, it => it.kind = kind)
     }
+    :withdraw => {
+      _ = office.send(Server.tracking.one(request_id)) catch _ { return }
+      office.send(withdrawing(office, request_id))
+    }
     :acknowledge => {
-      card = temple.bala.client.send(Server.board.mine(none)).waiting.first() else return
+      card = waiting_for(temple.bala).first() else return
       temple.bala.client.send(Server.board.acknowledge(card.id))
     }
     :demote_bala => office.send(Server.people.set_role(temple.bala.id, :volunteer))
     :demote_meera => office.send(Server.roster.set_leader(temple.kitchen, temple.meera.id, false))
+    :disable_bala => office.send(Server.people.set_disabled(temple.bala.id, true))
   }
+}
+
+// These three say what someone would find at an email's link. A refusal shows them nothing.
+fn waiting_for(someone: Person) -> List<Card> {
+  (someone.client.send(Server.board.mine(none)).waiting) catch _ { [] }
+}
+
+fn sees_a_request(someone: Person) -> Bool {
+  (not someone.client.send(Server.exceptions.list()).waiting.is_empty()) catch _ { false }
+}
+
+fn sees_an_answer(someone: Person, id: Str) -> Bool {
+  page = someone.client.send(Server.tracking.one(id)) catch _ { return false }
+  page.exchange?.answered_by is not none and page.summary.stage is not :withdrawn
 }
 
 test "whatever happens while the mail is down, people get a letter just if its link has something for them" {
@@ -276,11 +304,10 @@ test "whatever happens while the mail is down, people get a letter just if its l
   events = [each(Event.all), each(Event.all)]
   play(() => {
     temple = with_anu_full()
-    (bala, meera) = (temple.bala.client, temple.meera.client)
     temple.office.client.send(Server.people.set_role(temple.bala.id, :coordinator))
     wait(1m)
     set_peer("smtp", :down)
-    id = meera.send(urgent([temple.kitchen], "Gas leak"))
+    id = temple.meera.client.send(urgent([temple.kitchen], "Gas leak"))
     for event in events {
       wait(5s)
       happen(temple, id, event)
@@ -290,15 +317,11 @@ test "whatever happens while the mail is down, people get a letter just if its l
     set_peer("smtp", :ok)
     wait(1h)
 
-    to_acknowledge = bala.send(Server.board.mine(none)).waiting.size
-    expect mail_to("Bala", since).count(line => line == from_meera) == to_acknowledge
-    has_request = (not bala.send(Server.exceptions.list()).waiting.is_empty()) catch _ { false }
-    expect mail_to("Bala", since).has("Meera has asked for an urgent exception:") == has_request
-    has_answer = (meera.send(Server.tracking.one(id)).exchange?.answered_by is not none) catch _ {
-      false
-    }
-
-    expect mail_to("Meera", since).has("The coordinator has answered your request:") == has_answer
+    to_bala = mail_to("Bala", since)
+    expect to_bala.count(line => line == from_meera) == waiting_for(temple.bala).size
+    expect to_bala.has("Meera has asked for an urgent exception:") == sees_a_request(temple.bala)
+    expect mail_to("Meera", since).has("The coordinator has answered your request:")
+      == sees_an_answer(temple.meera, id)
   })
 }
 
@@ -333,5 +356,29 @@ test "after the relay has hung, nobody is mailed for a withdrawn notice or a dis
     temple.office.client.send(Server.people.set_disabled(temple.bala.id, true))
     wait(20s)
     expect relay.recover(() => {}) == ["anu: A notice for you"]
+  })
+}
+
+test "whatever happens at the relay's last moment, a letter goes just if its link still has something" {
+  set_time_limit(5m)
+  (answer, event) = (each(none, some(Event.grant), some(Event.decline)), each(Event.all))
+  play(() => {
+    temple = with_anu_full()
+    temple.office.client.send(Server.people.set_role(temple.bala.id, :coordinator))
+    wait(1m)
+    relay.hang()
+    id = temple.meera.client.send(urgent([temple.kitchen], "Gas leak"))
+    wait(1s)
+    if answer is some(given) { happen(temple, id, given) }
+    if answer == :grant { _ = temple.meera.client.send(Server.reminding.remind(id)) }
+    wait(5s)
+    taken = relay.recover(() => happen(temple, id, event))
+
+    to_acknowledge = waiting_for(temple.bala).size
+    expect taken.count(it => it == "bala: An urgent notice for you") == to_acknowledge
+    expect taken.count(it => it == "bala: A reminder")
+      == if answer == :grant { to_acknowledge } else { 0 }
+    expect taken.has("bala: A request for an exception") == sees_a_request(temple.bala)
+    expect taken.has("meera: Your request for an exception") == sees_an_answer(temple.meera, id)
   })
 }
