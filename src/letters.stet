@@ -6,12 +6,13 @@ import smtp
 import server/backend { Tx }
 import server/jobs
 import server/mail
+import server/members { Member }
 import server/rules
 import ../share/weeks { Week }
 import ./account
 import ./account_mail
 import ./mail_settings { Mailer }
-import ./notice { DutyKey, Notice, Reminder }
+import ./notice { DutyKey, Notice }
 import ./roles
 import ./state { database, State }
 
@@ -120,8 +121,8 @@ pub fn send_queued() {
 // If this fails, it's called again later.
 fn send(mailer: Mailer, site_url: Href, letter: Letter) {
   member = database.members().get(letter.person_id) else return
-  if member.disabled { return }
-  (subject, text) = compose(database.state(), site_url, letter, member.role) else return
+  if not is_still_needed(database.state(), letter, member) { return }
+  (subject, text) = compose(database.state(), site_url, letter) else return
   address = smtp.Address.parse_international(member.name)
     else fail jobs.give_up(error.other("a member's address can't be mailed"))
   message = smtp.Mail {
@@ -131,52 +132,55 @@ fn send(mailer: Mailer, site_url: Href, letter: Letter) {
     text,
   }
 
-  if letter.topic is :reminder {
-    send_reminder(mailer, (letter.notice_id, letter.person_id), message)
-  } else {
-    jobs.require_sent(mail.try_send_smtp(mailer.relay, "", message))
-  }
-}
-
-// Any other letter is sent again if the relay's answer is lost, but a reminder goes once at most.
-// So it's marked as mailed just before the relay takes it.
-fn send_reminder(mailer: Mailer, key: DutyKey, take message: smtp.Mail) {
-  var has_marked = false
+  // The relay may hang, so it's decided again once that has all but the email's last line.
+  var is_handed_over: Bool? = none
   verdict = mail.try_send_smtp_if(mailer.relay, "", message, confirm: () => {
-    has_marked = set_mailed(key, true)
-    has_marked
+    is_handed_over = database.change(rules.no_caller(), (db, tx) => hand_over(edit db, tx, letter))
+    is_handed_over == true
   })
 
+  if is_handed_over == false { return }
+
   // The relay has answered that it didn't take it after all.
-  if has_marked and verdict is :retry(_) | :busy(_) { _ = set_mailed(key, false) }
+  if is_handed_over == true and verdict is :retry(_) | :busy(_) {
+    database.change(rules.no_caller(), (db, _) => set_mailed(edit db, letter, false))
+  }
+
   jobs.require_sent(verdict)
 }
 
-// Returns false if the reminder was marked that way already.
-fn set_mailed(key: DutyKey, is_mailed: Bool) -> Bool {
-  database.change(rules.no_caller(), (db, _) => {
-    reminder = db.reminders.get(key) else return false
-    db.reminders.put(key, Reminder { ..reminder, is_mailed })
-    reminder.is_mailed != is_mailed
-  })
+// Returns false if the relay mustn't have the letter.
+fn hand_over(edit db: State, tx: Tx, letter: Letter) -> Bool {
+  member = tx.members.get(letter.person_id) else return false
+  if not is_still_needed(db, letter, member) { return false }
+  set_mailed(edit db, letter, true)
+  true
 }
 
-// A letter may wait for days if the relay is down. `rank` is its reader's role now.
-fn is_still_needed(db: State, letter: Letter, notice: Notice, rank: Int) -> Bool {
-  if notice.is_withdrawn { return false }
+// Any other letter is sent again if the relay's answer is lost, but a reminder goes once at most.
+fn set_mailed(edit db: State, letter: Letter, is_mailed: Bool) {
+  if letter.topic is not :reminder { return }
+  _ = db.reminders.update((letter.notice_id, letter.person_id), it => it.is_mailed = is_mailed)
+}
+
+// A letter may wait for days if the relay is down.
+fn is_still_needed(db: State, letter: Letter, reader: Member) -> Bool {
+  notice = db.notices.get(letter.notice_id) else return false
+  if notice.is_withdrawn or reader.disabled { return false }
+  key: DutyKey = (letter.notice_id, letter.person_id)
+  is_waiting = db.duties.get(key) is some(duty) and duty.acknowledged_at is none
   match letter.topic {
-    :to_acknowledge | :reminder => db.duties.get((letter.notice_id, letter.person_id)) is some(duty)
-      and duty.acknowledged_at is none
-    :to_answer => notice.status is :awaiting and roles.is_coordinator(rank)
+    :to_acknowledge => is_waiting
+    :reminder => is_waiting and db.reminders.get(key)?.is_mailed == false
+    :to_answer => notice.status is :awaiting and roles.is_coordinator(reader.role)
     :answered => notice.status is :granted(_) | :declined
-      and (roles.is_coordinator(rank) or db.leads_all(notice.team_ids, letter.person_id))
+      and (roles.is_coordinator(reader.role) or db.leads_all(notice.team_ids, letter.person_id))
   }
 }
 
-// Returns the subject and the text, or none if there's no longer anything to tell its reader.
-fn compose(db: State, site_url: Href, letter: Letter, rank: Int) -> (Text, Text)? {
+// Returns the subject and the text, or none if the notice has gone.
+fn compose(db: State, site_url: Href, letter: Letter) -> (Text, Text)? {
   notice = try db.notices.get(letter.notice_id)
-  if not is_still_needed(db, letter, notice, rank) { return none }
   author = account.name_of(db, notice.author_id)
   match letter.topic {
     :to_acknowledge => (
@@ -193,7 +197,6 @@ fn compose(db: State, site_url: Href, letter: Letter, rank: Int) -> (Text, Text)
     }
     :reminder => {
       reminder = try db.reminders.get((letter.notice_id, letter.person_id))
-      if reminder.is_mailed { return none }
       sender = account.name_of(db, reminder.sender_id)
       ("A reminder", "{sender} is waiting for you to acknowledge a notice:\n\n{site_url}\n")
     }
