@@ -382,3 +382,35 @@ test "whatever happens at the relay's last moment, a letter goes just if its lin
     expect taken.has("meera: Your request for an exception") == sees_an_answer(temple.meera, id)
   })
 }
+
+// ## A relay whose answers are lost
+
+test "a relay that hangs up without answering is handed an email twice, even across a restart" {
+  play(() => {
+    (temple, since) = (small_temple(), checkpoint())
+    set_peer("smtp", :drop)
+    _ = temple.meera.client.send(required([temple.kitchen], "Aprons"))
+    wait(2m)
+    kill()
+    start([])
+    wait(2m)
+    set_peer("smtp", :ok)
+    wait(24h)
+    expect from_meera_to_anu_and_bala(since) == (2, 2)
+  })
+}
+
+test "an email waits out a day's outage and a restart, and then goes once" {
+  play(() => {
+    (temple, since) = (small_temple(), checkpoint())
+    set_peer("smtp", :down)
+    _ = temple.meera.client.send(required([temple.kitchen], "Aprons"))
+    wait(12h)
+    kill()
+    start([])
+    wait(12h)
+    set_peer("smtp", :ok)
+    wait(24h)
+    expect from_meera_to_anu_and_bala(since) == (1, 1)
+  })
+}
