@@ -1,6 +1,9 @@
 import calls { Edit, Seen }
+import random
 import tzdata
-import server/scenarios { Checkpoint, checkpoint, kill, set_peer, start, wait }
+import server/scenarios {
+  Checkpoint, PeerResponse, checkpoint, kill, power_loss, set_peer, start, wait,
+}
 import ../share/weeks
 import ../share/weeks { Week }
 import ./account { address_of }
@@ -16,8 +19,8 @@ import ./reminding
 import ./revising { change }
 import ./roster
 import ./temple {
-  Person, Temple, first_week, required, scene_time, small_temple, staggered, urgent, wait_until,
-  withdrawing,
+  Person, Temple, add_team, first_week, required, scene_time, small_temple, staggered, urgent,
+  wait_until, withdrawing,
 }
 import ./tracking
 
@@ -412,5 +415,62 @@ test "an email waits out a day's outage and a restart, and then goes once" {
     set_peer("smtp", :ok)
     wait(24h)
     expect from_meera_to_anu_and_bala(since) == (1, 1)
+  })
+}
+
+// How many times the relay has read each kind of letter to its end. The reminder comes last.
+fn times_handed_over(since: Checkpoint) -> List<Int> {
+  [
+    ("Coordinator", "A request for an exception"),
+    ("Meera", "Your request for an exception"),
+    ("Bala", "An urgent notice for you"),
+    ("Ravi", "A notice for you"),
+    ("Bala", "A reminder"),
+  ].map(((name, subject)) => {
+    since.outgoing_calls("MAIL {address_of(name)}").count(it => it.header("subject") == subject)
+  })
+}
+
+// With `drop` and `stall`, the relay reads each email and never answers.
+const troubles: List<PeerResponse> = [:drop, :stall, :down, :status(451)]
+
+test "whatever the relay does, a letter goes again just once, and just if its answer was lost" (
+  seed: u64,
+) {
+  set_time_limit(5m)
+  play(() => {
+    var rng = random.new(seed)
+    temple = with_anu_full()
+    meera = temple.meera.client
+    lamps = add_team("Lamps", temple.meera, [temple.ravi])
+    granted = meera.send(urgent([temple.kitchen], "Gas leak"))
+    wait(1m)
+    since = checkpoint()
+    set_peer("smtp", :down)
+    temple.office.client.send(Server.exceptions.grant(first_request(temple), ""))
+    _ = meera.send(Server.reminding.remind(granted))
+    _ = meera.send(urgent([temple.kitchen], "Knives"))
+    _ = meera.send(required([lamps], "Wicks"))
+
+    // Each letter's fate is settled by the spell in which the relay first reads it.
+    var expected = [0; 5]
+    for spells_left in reverse 0..8 {
+      spell: PeerResponse = if spells_left == 0 { :ok } else { troubles[rng.below(4)] }
+      set_peer("smtp", spell, optional: true)
+      wait(if spell is :ok { 24h } else { [3s, 2m, 1h][rng.below(3)] })
+      for kind, times in times_handed_over(since) {
+        is_repeated = spell is not :ok and kind != 4
+        if times > 0 and expected[kind] == 0 {
+          expected[kind] = if is_repeated { 2 } else { 1 }
+        }
+      }
+
+      if rng.below(3) == 0 {
+        power_loss()
+        start([])
+      }
+    }
+
+    expect times_handed_over(since) == expected and not expected.has(0)
   })
 }
