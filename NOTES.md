@@ -35,7 +35,8 @@
 16. A reminder isn't a notice, and changes nobody's count.
 17. Saving a change never erases a decline that I haven't been shown.
 18. Turning down a request never takes anyone off a team.
-19. An email about a notice or an exception is only handed to the mail relay while it's still needed.
+19. An email about a notice or an exception is handed to the mail relay twice at most, even across
+    restarts, and only while it's still needed. A try that the relay certainly didn't take isn't counted.
 
 | Who | May see | May do |
 |-|-|-|
@@ -77,6 +78,7 @@ the notice's teams.
 - The temple's clock is on UTC until the coordinator sets it. A zone in which it's already a later week than the temple's is refused, even the first time, with "It's already Monday there. Choose it again once this week has ended at the temple." Any other takes effect at once, so this week then ends at that zone's midnight.
 - The server's own clock is trusted. If its date is ahead when a zone is chosen, the temple stays in that week until it really ends.
 - Each required notice is emailed once to each person who has to acknowledge it, and a scheduled one at 7 on its Monday morning. The coordinator is emailed each request, and its author the answer. An email has a link, and never the notice's words. It isn't sent if the link has nothing for its reader by the time that the mail relay is ready to take it, as when they've already acknowledged the notice.
+- If the relay may have taken such an email but didn't say so, it's handed over once more, so it can arrive twice, or be lost. It waits for up to three days while the relay is down. A request that's made again has a new email, and so does its answer.
 
 ## Staggered notices
 - A staggered notice is a required one that goes out in the week that's chosen, even if everyone is full. Each person's own week is their first with room, from the notice's week up to 26 weeks from this one. It takes one of that week's three at once.

@@ -4,7 +4,7 @@ import error
 import json { Json }
 import smtp
 import server/backend { Tx }
-import server/jobs
+import server/jobs { Job }
 import server/mail
 import server/members { Member }
 import server/rules
@@ -12,7 +12,7 @@ import ../share/weeks { Week }
 import ./account
 import ./account_mail
 import ./mail_settings { Mailer }
-import ./notice { DutyKey, Notice }
+import ./notice { Notice }
 import ./roles
 import ./state { database, State }
 
@@ -115,14 +115,22 @@ fn readers(db: State, tx: Tx, notice_id: Str, notice: Notice) -> List<(Text, Top
 // settings.
 pub fn send_queued() {
   (mailer, site_url) = account_mail.read_settings() catch _ { return }
-  Letters {}.run_calls(database, :one_peer, job => send(mailer, site_url, job.value))
+  Letters {}.run(
+    database,
+    :one_peer,
+    job => {
+      send(mailer, site_url, job)
+      copy job.idempotency_key
+    },
+    (db, _, _, finished) => { db.hand_overs.remove(finished) },
+  )
 }
 
 // If this fails, it's called again later.
-fn send(mailer: Mailer, site_url: Href, letter: Letter) {
-  member = database.members().get(letter.person_id) else return
-  if not is_still_needed(database.state(), letter, member) { return }
-  (subject, text) = compose(database.state(), site_url, letter) else return
+fn send(mailer: Mailer, site_url: Href, job: Job<Letter>) {
+  member = database.members().get(job.value.person_id) else return
+  if not may_go(database.state(), job, member) { return }
+  (subject, text) = compose(database.state(), site_url, job.value) else return
   address = smtp.Address.parse_international(member.name)
     else fail jobs.give_up(error.other("a member's address can't be mailed"))
   message = smtp.Mail {
@@ -135,7 +143,7 @@ fn send(mailer: Mailer, site_url: Href, letter: Letter) {
   // The relay may hang, so it's decided again once that has all but the email's last line.
   var is_handed_over: Bool? = none
   verdict = mail.try_send_smtp_if(mailer.relay, "", message, confirm: () => {
-    is_handed_over = database.change(rules.no_caller(), (db, tx) => hand_over(edit db, tx, letter))
+    is_handed_over = database.change(rules.no_caller(), (db, tx) => hand_over(edit db, tx, job))
     is_handed_over == true
   })
 
@@ -143,35 +151,50 @@ fn send(mailer: Mailer, site_url: Href, letter: Letter) {
 
   // The relay has answered that it didn't take it after all.
   if is_handed_over == true and verdict is :retry(_) | :busy(_) {
-    database.change(rules.no_caller(), (db, _) => set_mailed(edit db, letter, false))
+    database.change(rules.no_caller(), (db, _) => add_to_count(edit db, job, -1))
   }
 
   jobs.require_sent(verdict)
 }
 
-// Returns false if the relay mustn't have the letter.
-fn hand_over(edit db: State, tx: Tx, letter: Letter) -> Bool {
-  member = tx.members.get(letter.person_id) else return false
-  if not is_still_needed(db, letter, member) { return false }
-  set_mailed(edit db, letter, true)
+// Returns false if the relay mustn't have the letter. Otherwise it's counted first, so that a crash
+// can't lose the count.
+fn hand_over(edit db: State, tx: Tx, job: Job<Letter>) -> Bool {
+  member = tx.members.get(job.value.person_id) else return false
+  if not may_go(db, job, member) { return false }
+  add_to_count(edit db, job, 1)
   true
 }
 
-// Any other letter is sent again if the relay's answer is lost, but a reminder goes once at most.
-fn set_mailed(edit db: State, letter: Letter, is_mailed: Bool) {
-  if letter.topic is not :reminder { return }
-  _ = db.reminders.update((letter.notice_id, letter.person_id), it => it.is_mailed = is_mailed)
+// Nobody can know whether a letter arrived if the relay's answer is lost. It then goes once more,
+// unless it's a reminder.
+fn may_go(db: State, job: Job<Letter>, reader: Member) -> Bool {
+  letter = job.value
+  is_still_needed(db, letter, reader)
+    and if letter.topic is :reminder {
+      db.reminders.get((letter.notice_id, letter.person_id))?.is_mailed == false
+    } else {
+      (db.hand_overs.get(job.idempotency_key) else 0) < 2
+    }
+}
+
+// Counts the times that the relay may have taken a letter. A reminder has its own mark for that.
+fn add_to_count(edit db: State, job: Job<Letter>, step: Int) {
+  letter = job.value
+  if letter.topic is :reminder {
+    _ = db.reminders.update((letter.notice_id, letter.person_id), it => it.is_mailed = step > 0)
+  } else {
+    db.hand_overs.put(job.idempotency_key, (db.hand_overs.get(job.idempotency_key) else 0) + step)
+  }
 }
 
 // A letter may wait for days if the relay is down.
 fn is_still_needed(db: State, letter: Letter, reader: Member) -> Bool {
   notice = db.notices.get(letter.notice_id) else return false
   if notice.is_withdrawn or reader.disabled { return false }
-  key: DutyKey = (letter.notice_id, letter.person_id)
-  is_waiting = db.duties.get(key) is some(duty) and duty.acknowledged_at is none
   match letter.topic {
-    :to_acknowledge => is_waiting
-    :reminder => is_waiting and db.reminders.get(key)?.is_mailed == false
+    :to_acknowledge | :reminder => db.duties.get((letter.notice_id, letter.person_id)) is some(duty)
+      and duty.acknowledged_at is none
     :to_answer => notice.status is :awaiting and roles.is_coordinator(reader.role)
     :answered => notice.status is :granted(_) | :declined
       and (roles.is_coordinator(reader.role) or db.leads_all(notice.team_ids, letter.person_id))

@@ -2,7 +2,8 @@ import calls { Edit, Seen }
 import random
 import tzdata
 import server/scenarios {
-  Checkpoint, PeerResponse, checkpoint, kill, power_loss, set_peer, start, wait,
+  Checkpoint, PeerResponse, checkpoint, kill, power_loss, set_peer, start, stored_rows,
+  mail_relay_address, wait,
 }
 import ../share/weeks
 import ../share/weeks { Week }
@@ -19,8 +20,8 @@ import ./reminding
 import ./revising { change }
 import ./roster
 import ./temple {
-  Person, Temple, add_team, first_week, required, scene_time, small_temple, staggered, urgent,
-  wait_until, withdrawing,
+  Person, Temple, add_team, first_week, person, required, scene_time, small_temple, staggered,
+  urgent, wait_until, withdrawing,
 }
 import ./tracking
 
@@ -400,6 +401,7 @@ test "a relay that hangs up without answering is handed an email twice, even acr
     set_peer("smtp", :ok)
     wait(24h)
     expect from_meera_to_anu_and_bala(since) == (2, 2)
+    expect stored_rows("hand_overs").is_empty()
   })
 }
 
@@ -415,6 +417,55 @@ test "an email waits out a day's outage and a restart, and then goes once" {
     set_peer("smtp", :ok)
     wait(24h)
     expect from_meera_to_anu_and_bala(since) == (1, 1)
+  })
+}
+
+test "a try doesn't count if the relay puts the email off after reading it all" {
+  play(() => {
+    (meera, anu) = (person("Meera"), person("Anu"))
+    kitchen = add_team("Kitchen", meera, [anu])
+    start(["SMTP=127.0.0.1:2525"])
+    _ = meera.client.send(required([kitchen], "Aprons"))
+    for answer in ["451 try later", "421 closing", "", "451 try later"] {
+      expect relay.read_email_and_answer(answer).contains("A notice for you")
+    }
+
+    expect stored_rows("hand_overs").size == 1
+    since = checkpoint()
+    set_peer("smtp", :drop)
+    start(["SMTP={mail_relay_address("smtp")}"])
+    wait(24h)
+    expect mail_to("Anu", since) == [from_meera]
+  })
+}
+
+test "a request that's made again has a new email, with its own two tries" {
+  play(() => {
+    temple = with_anu_full()
+    wait(1m)
+    since = checkpoint()
+    set_peer("smtp", :drop)
+    id = temple.meera.client.send(urgent([temple.kitchen], "Gas leak"))
+    wait(each(100ms, 1h))
+    change(temple.meera, id, it => it.body = "Stay out.")
+    wait(24h)
+    expect mail_to("Coordinator", since).size == 4
+  })
+}
+
+test "a crash or a full disk never has a letter handed over three times" {
+  set_time_limit(5m)
+  play(() => {
+    (meera, anu) = (person("Meera"), person("Anu"))
+    (kitchen, since) = (add_team("Kitchen", meera, [anu]), checkpoint())
+    set_peer("smtp", :drop)
+    simulate(() => {
+      _ = meera.client.post_call(required([kitchen], "Aprons"))
+      wait(10s)
+    })
+
+    wait(1h)
+    expect mail_to("Anu", since).size <= 2 * waiting_for(anu).size
   })
 }
 

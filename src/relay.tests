@@ -1,4 +1,4 @@
-// A mail relay that a scene plays by hand, so that it can hang before it has taken an email.
+// A mail relay that a scene plays by hand, so that it can hang at first or give any answer at last.
 import server/scenarios {
   checkpoint, close, listen_at, mail_relay_address, start, wait, write_bytes_until,
 }
@@ -52,7 +52,21 @@ pub fn recover(at_last_moment: fn()) -> List<Text> {
   (taken + since.outgoing_calls("MAIL").map(call => summary(call.text))).sorted()
 }
 
-fn summary(email: Str) -> Text { "{header(email, "To").cut('@').0}: {header(email, "Subject")}" }
+// Plays a relay that reads the whole of one email, and then gives this answer, or none if it's "".
+// Returns the email.
+pub fn read_email_and_answer(answer: Str) -> Text {
+  listen_at("relay", 2525)
+  _ = write_bytes_until("relay", "{replies[0]}\r\n", 20m, reply => reply.contains("\r\n"))
+  for line in replies[1..4] { _ = say("relay", line) }
+  email = say("relay", replies[4])
+  if answer != "" { _ = say("relay", answer) }
+  close("relay")
+  email
+}
+
+fn summary(email: Str) -> Text {
+  "{header(email, "To").cut('@').0}: {header(email, "Subject")}"
+}
 
 fn header(email: Str, name: Str) -> Text {
   email.lines().filter_map(line => line.strip_prefix("{name}: ").map(it => Text(it))).first()

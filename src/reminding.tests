@@ -14,6 +14,7 @@ import ./exceptions { first_request }
 import ./main { play }
 import ./people
 import ./posting { Posting }
+import ./relay
 import ./roster
 import ./temple {
   Person, Temple, fill, first_week, person, required, small_temple, staggered, urgent, wait_until,
@@ -374,21 +375,6 @@ test "a reminder is tried again if the relay put it off, but not if the relay ma
   })
 }
 
-// Plays a relay that reads the whole of one email, and then gives this answer. Returns the email.
-fn read_email_and_answer(answer: Str) -> Text {
-  listen_at("relay", 2525)
-
-  // These answer the connection, and then EHLO, MAIL, RCPT and DATA.
-  for line in ["220 relay", "250 relay", "250 ok", "250 ok"] {
-    _ = write_bytes_until("relay", "{line}\r\n", 20m, reply => reply.contains("\r\n"))
-  }
-
-  email = write_bytes_until("relay", "354 go on\r\n", 1m, reply => reply.contains("\r\n.\r\n"))
-  _ = write("relay", "{answer}\r\n", 1s)
-  close("relay")
-  email.body
-}
-
 test "a reminder is tried again if the relay puts it off after reading it all" {
   play(() => {
     temple = small_temple()
@@ -397,7 +383,7 @@ test "a reminder is tried again if the relay puts it off after reading it all" {
     wait(1m)
     start(["SMTP=127.0.0.1:2525"])
     expect press(temple.meera, id) == 1
-    expect read_email_and_answer(each("451 try later", "421 closing")).contains("A reminder")
+    expect relay.read_email_and_answer(each("451 try later", "421 closing")).contains("A reminder")
 
     since = checkpoint()
     start(["SMTP={mail_relay_address("smtp")}"])

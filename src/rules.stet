@@ -19,6 +19,7 @@ pub State is saved_state.Stored {
       reminders,
       announcements: _,
       later_mailings: _,
+      hand_overs: _,
     } = after
 
     by_coordinator = roles.is_coordinator(tx.role)

@@ -87,6 +87,10 @@ pub type State {
   // week.
   pub later_mailings: store.Table<(Text, Week), Moment, store.InMemory, LaterMailingIndexes> =
     store.Table(),
+
+  // How many times the mail relay may have taken a letter, by its job's key. A row goes when its
+  // job is done, but stays if that's given up.
+  pub hand_overs: store.Table<Text, Int> = store.Table(),
 }
 
 pub State is store.Tables
