@@ -5,7 +5,7 @@ import ./access
 import ./access { Viewer }
 import ./account
 import ./duties
-import ./notice { Notice, TeamIds }
+import ./notice { DutyKey, Notice, TeamIds }
 import ./posting
 import ./posting { Kind, Posting }
 import ./state { State }
@@ -53,6 +53,16 @@ export mutation revise(
   revised = change.over(posting_for(db, viewer, id))
   erase(edit db, viewer, id)
   posting.save(edit db, viewer, id, revised, tx.now)
+
+  // Everyone who now has it was given it afresh, and had room. No other notice's duties changed.
+  prove every key: DutyKey {
+    if key.0 != id {
+      db.duties.row(key) == (old db).duties.row(key)
+    } else if (old db).is_valid() and db.duties.row(key) is some(duty) {
+      db.duty_count(key.1, duty.week) <= 3
+    }
+  }
+
   revised
 }
 
