@@ -140,8 +140,8 @@ def check_reminders(office, leaders):
         posting = {"team_ids": [team_id for _, team_id in leaders], "title": "Fire drill", "body": "", "kind": "required"}
         return call(office, "posting/post", posting=posting | {"week": call(office, "outlook/choices")["this_week"]})
 
-    def mailed():
-        return Counter(re.findall(r'to "(\S+)": "A reminder"', open("log").read()))
+    def mailed(subject="A reminder"):
+        return Counter(re.findall(rf'to "(\S+)": "{subject}"', open("log").read()))
 
     drill = post_to_everyone()
     with ThreadPoolExecutor(TEAMS) as pool:
@@ -155,6 +155,25 @@ def check_reminders(office, leaders):
     assert all(receipt["reminded_on"] for receipt in timed(office, "tracking/one", id=drill)["receipts"])
     wait_for(lambda: sum(mailed().values()) >= 2 * (VOLUNTEERS + TEAMS))
     assert set(mailed().values()) == {2}
+    wait_for(lambda: sum(mailed("A notice for you").values()) >= 2 * (VOLUNTEERS + TEAMS))
+    assert set(mailed("A notice for you").values()) == {2}
+
+
+def check_decline(office, leaders, week):
+    """The longest request to everyone, with the longest note, is changed just once it has been shown."""
+    was = {"team_ids": [team_id for _, team_id in leaders], "title": "x" * 100, "body": "x" * 4000}
+    call(office, "posting/post", posting=was | {"kind": "required", "week": week})
+    id = call(office, "posting/post", posting=was | {"kind": "exception", "week": week, "reason": "x" * 500})
+    call(office, "exceptions/decline", seen=call(office, "exceptions/list")["waiting"][0], note="x" * 500)
+    was = call(office, "revising/as_posted", id=id)
+    change = {"was": was, "now": was | {"kind": "optional"}}
+    try:
+        call(office, "revising/revise", id=id, change=change)
+        raise AssertionError("a decline was erased")
+    except urllib.error.HTTPError as refusal:
+        assert json.load(refusal)["code"] == "declined"
+    shown = timed(office, "revising/decline_of", id=id)["asked_at"]
+    timed(office, "revising/revise", id=id, change=change, decline_shown=shown)
 
 
 def main():
@@ -164,6 +183,7 @@ def main():
     leaders = set_up(office)
     check_reminders(office, leaders)
     this_week = call(office, "outlook/choices")["this_week"]
+    check_decline(office, leaders, this_week)
 
     # This begins with next week, in case this one ends while it runs.
     for week in range(this_week + 1, this_week + 27):
@@ -181,14 +201,17 @@ def main():
     outlook = call(office, "outlook/for_teams", team_ids=[leaders[0][1]], changing=None)
     assert max(person["load"] for week in outlook["weeks"] for person in week["full"]) == 3
 
-    # Every volunteer asks to join one team, and its leader accepts them all at once.
+    # Every volunteer asks to join one team, and its leader accepts all but one at once.
     leader, team_id = leaders[1]
     for volunteer in volunteers:
         call(volunteer, "roster/ask_to_join", team_id=team_id)
     asking = timed(leader, "teams/one", id=team_id)["asking"]
     assert len(asking) == VOLUNTEERS * 3 // 4 and all(it["email"] == f"{it['name']}@example.com" for it in asking)
+    offered = timed(office, "roster/candidates", team_id=team_id)
+    assert {it["email"] for it in asking} <= {it["email"] for it in offered}
+    timed(leader, "roster/turn_down", team_id=team_id, person_id=asking.pop()["id"])
     timed(leader, "roster/add", team_id=team_id, person_ids=[it["id"] for it in asking])
-    assert len(call(leader, "teams/one", id=team_id)["members"]) == VOLUNTEERS + 1
+    assert len(call(leader, "teams/one", id=team_id)["members"]) == VOLUNTEERS
 
     check_staggering(office, leaders, volunteers[0], this_week)
 
