@@ -1,9 +1,9 @@
 # Notes
 
 ## Open questions
-- Should Remind email someone whose own week for a staggered notice hasn't come? They're on the list
-  and haven't acknowledged it, and the ticket doesn't skip them. But rule 6 says that they're never
-  asked before that week, so for now they're skipped, and can be reminded once it has come.
+- While I have a request open to change it, it may be declined and then asked for again by someone
+  else, who has been shown the decline. Should my next press still be stopped? The decline and its
+  note are gone by then, so there's nothing to show me or to erase, and for now it goes ahead.
 
 ## Rules that always hold
 1. Only the coordinator can take anyone past three required notices in a week, even when two
@@ -63,7 +63,7 @@ the notice's teams.
 - An exception uses up one of the three for those who had room, since it's still a required notice.
 - If who would go past three changes while the coordinator is deciding, they have to look again.
 - Changing a notice posts it afresh, in the name of whoever changed it, so everyone on its teams needs room again.
-- The Change form shows a request's decline, with its note. If that came after the form was opened, the next press to reach the server saves nothing, whichever kind is chosen, and keeps what was typed. Pressing again goes ahead, unless there's a newer decline. One that someone else has since replaced, by asking again, stops nothing.
+- The Change form shows a request's decline, with its note. If that came after the form was opened, the next press to reach the server saves nothing, whichever kind is chosen, and keeps what was typed. Pressing again goes ahead, unless there's a newer decline.
 - Withdrawing a notice gives its room back only if it hadn't gone out, or to those whose own week for a staggered notice hasn't come.
 - A withdrawn notice that had gone out shows volunteers only its title. One that hadn't is deleted. If it was changed while the leader was deciding, they have to look again.
 - A leader can only accept someone who is asking to join that team at that moment. Otherwise the whole call is refused, with "They aren't asking to join this team." Someone who has left, been taken off or been turned down has to ask again. Accepting someone who is already on the team changes nothing.
@@ -82,7 +82,7 @@ the notice's teams.
 
 ## Staggered notices
 - A staggered notice is a required one that goes out in the week that's chosen, even if everyone is full. Each person's own week is their first with room, from the notice's week up to 26 weeks from this one. It takes one of that week's three at once.
-- If anyone has no such week, nothing is posted, and the refusal names them. The form shows them, and can't be sent.
+- If anyone has no such week, nothing is posted. The refusal names one or two people, and gives more as in "Anu and 4 others". The form shows them all, and can't be sent.
 - The form shows who would be asked later, and in which week. The weeks are settled at the moment of posting, with no second look, and don't move if room appears earlier.
 - Until my week comes, a notice that has gone out is on my current board to read, apart from those to acknowledge, marked as in "You'll be asked to acknowledge this in the week of 8 Mar." At midnight on my Monday it's mine to acknowledge, and my one email goes at 7. From then on it belongs to that week on my board.
 - Its leaders see the week of each person who is still to be asked, in place of "Not yet". Progress counts them apart, as in "1 of 1, and 1 to be asked later", or just "2 to be asked later" if nobody has been asked yet.
@@ -94,9 +94,9 @@ the notice's teams.
 ## Reminders
 - A required notice that has gone out and isn't withdrawn has a Remind button beside its list, for whoever can see that list. That includes urgent and staggered notices, and those from earlier weeks. Any other try is refused.
 - It reminds those on the presser's own list who haven't acknowledged the notice. So the leader of just one of its teams reaches only their own people, and only someone who could withdraw it reaches those who have left.
-- It skips the presser, anyone whose account is disabled or gone, anyone whose own week hasn't come, and anyone who has been reminded of that notice by anybody. Being skipped doesn't use up someone's reminder.
+- It skips the presser, anyone whose account is disabled or gone, anyone whose own week hasn't come yet, and anyone who has been reminded of that notice by anybody. Being skipped doesn't use up someone's reminder.
 - The page answers "Reminded 1 person.", "Reminded 2 people." or "There's nobody to remind."
-- The email goes at once, even before 7 on a Monday. Its subject is "A reminder", and it says "Meera is waiting for you to acknowledge a notice:", with a link to the board and none of the notice's words. It isn't sent if by then the notice has been acknowledged or withdrawn, or the account disabled.
+- The email goes at once, even before 7 on a Monday. Its subject is "A reminder", and it says "Meera is waiting for you to acknowledge a notice:", with a link to the board and none of the notice's words. It isn't sent if the notice has been acknowledged or withdrawn, or the account disabled, by the time that the mail relay is ready to take it.
 - The email waits for up to three days while the mail relay is down. If the relay may already have taken it, as when the server stops at that moment, it isn't sent again. Someone counts as reminded from the press, whatever becomes of the email.
 - A reminded person's line reads as in "Not yet, reminded 3 Mar" in place of "Not yet", so not once they've acknowledged the notice or it's withdrawn. That's the day of the press, by the temple's clock as it's now set. Their board doesn't show it.
 - On a phone, the list keeps a day or a week's dates on one line.

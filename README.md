@@ -30,6 +30,12 @@ The clock can't be set to a zone in which it's already a later week than the tem
 the first setting too, and until then the temple is on UTC. So a temple in India that's set up early
 on a Monday has to wait until 05:30 there, when UTC's week ends.
 
+## Email
+An email can arrive twice, or be lost. If the mail relay may have taken one about a notice or an
+exception, but didn't say so, nobody can know whether it arrived. It's then handed over once more at
+most, even across restarts, and a reminder isn't handed over again at all. Tries that the relay
+certainly didn't take don't count, so mail waits out an outage of up to three days.
+
 ## What's proved
 The proofs are about what the server saves and answers. Every email, and all that the page draws, is
 only tested.
@@ -82,6 +88,8 @@ which are on the list. The names and words that are sent with them are only test
   for each person in some week that it could take, and an optional one needs none (src/posting.stet).
 - A new notice is saved with the words, teams, kind and week that were sent. For a changed notice,
   that's only tested.
+- A change to a declined request is only saved if it names that decline, by the time at which the
+  request was made (src/revising.stet). That the form only names one that it has shown is only tested.
 - Granting a request takes nobody past three who wasn't listed as full on the request that the
   coordinator's page sent back. It gives out just that notice, as it's then saved
   (src/exceptions.stet). That a grant is refused if the request has been reworded since the
@@ -93,6 +101,8 @@ which are on the list. The names and words that are sent with them are only test
   the coordinator or a leader of one of its teams. It saves a reminder for everyone who may be reminded
   by them, as above, and whose account is there and enabled, and for nobody else (src/reminding.stet).
   The number that it answers with is only tested.
+- Turning down a request ends that request, if it's waiting. It takes nobody off a team, and changes
+  nobody's notices (src/roster.stet). That the button does this, and when it's refused, is only tested.
 - A team isn't closed while anyone is still to be asked for one of its staggered notices
   (src/teams.stet).
 - A team's page shows who is asking to join it, with their own email addresses, to just its leaders
@@ -135,8 +145,12 @@ acknowledgment is kept whatever the clock says, even by someone who then leaves 
   clocks before 2040 brings back a week.
 - That a time zone is accepted unless it's already a later week there.
 - That a scheduled notice is emailed at 7 in any time zone, that a staggered one is emailed once to
-  each person, in their own week, and that an email is only sent while its link has something for its
-  reader.
+  each person, in their own week, and that an email is only handed to the relay while its link has
+  something for its reader, even if the relay hangs first.
+- That such an email is handed over twice at most, through lost answers, crashes and a full disk, and
+  that outages and refusals don't count (src/letters.tests).
+- That "Add people by name" is only for the coordinator, and shows each person's own address in full
+  on a phone.
 - That a reminder's email goes at once, says what it should, and isn't sent twice through a crash, a
   full disk or a lost answer from the relay. The price is that one can be lost, if the server or the
   relay fails just as it's handed over. src/reminding.tests has these, the owner's cases, the day that
@@ -153,8 +167,8 @@ since each line is just a name and its lamps or its week.
 
 ## Putting it online
 Stet's pages are experimental. Run `stet accept` whenever the saved types change, and commit saved/.
-A release from before staggered notices or reminders refuses data that has them, so take a backup
-first if you may want to go back.
+A release from before staggered notices, reminders or the count of each email's tries refuses data
+that has them, so take a backup first if you may want to go back.
 
 For a hosting service, run `stet release --verify --target x86_64-linux-gnu` and then `stet deploy docker`, which adds a Dockerfile and out/backup. Ship everything in out/, and give it these settings. `stet doc DEPLOY BACKUPS` has the rest.
 - HOST=0.0.0.0 serves other machines, and PORT is 8080 by default. HOSTS lists the names that people call it by, separated by commas, such as notices.example.com or a router's nas.lan or nas.fritz.box. The server refuses any other, apart from an address or a local name such as localhost.
