@@ -154,10 +154,10 @@ fn is_offered_legibly(tab: BrowserTab, address: Str) -> Bool {
     and not tab.overflows_horizontally(css("html, [role=listbox], [role=option], [role=option] *"))
 }
 
-test "whatever their names and teams, each offer has its own address in full, and adds its owner" (
-  seed: u64,
-) with test_tabs {
+test "whatever their names and teams, each offer has its own address in full, and adds its owner"
+    with test_tabs {
   set_time_limit(5m)
+  seed = u64(each(0..20))  // Each run needs Chromium.
   play(() => {
     var rng = random.new(seed)
     (office, meera) = (signed_in("coordinator"), person("Meera"))
