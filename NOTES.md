@@ -94,7 +94,7 @@ the notice's teams.
 ## Reminders
 - A required notice that has gone out and isn't withdrawn has a Remind button beside its list, for whoever can see that list. That includes urgent and staggered notices, and those from earlier weeks. Any other try is refused.
 - It reminds those on the presser's own list who haven't acknowledged the notice. So the leader of just one of its teams reaches only their own people, and only someone who could withdraw it reaches those who have left.
-- It skips the presser, anyone whose account is disabled or gone, anyone whose own week hasn't come yet, and anyone who has been reminded of that notice by anybody. Being skipped doesn't use up someone's reminder.
+- It skips the presser, anyone whose account is disabled or gone, anyone whose own week hasn't come, and anyone who has been reminded of that notice by anybody. Being skipped doesn't use up someone's reminder, so they can be reminded once their week has come.
 - The page answers "Reminded 1 person.", "Reminded 2 people." or "There's nobody to remind."
 - The email goes at once, even before 7 on a Monday. Its subject is "A reminder", and it says "Meera is waiting for you to acknowledge a notice:", with a link to the board and none of the notice's words. It isn't sent if the notice has been acknowledged or withdrawn, or the account disabled, by the time that the mail relay is ready to take it.
 - The email waits for up to three days while the mail relay is down. If the relay may already have taken it, as when the server stops at that moment, it isn't sent again. Someone counts as reminded from the press, whatever becomes of the email.

@@ -3,8 +3,8 @@ import calls { Edit }
 import tasks
 import test_tabs { css }
 import server/scenarios {
-  Checkpoint, OutgoingCall, becomes_true, checkpoint, close, kill, listen_at, mail_relay_address,
-  set_peer, start, wait, write, write_bytes_until,
+  Checkpoint, OutgoingCall, becomes_true, checkpoint, kill, mail_relay_address, set_peer, start,
+  wait,
 }
 import ../share/weeks { Week }
 import ./account { address_of }
