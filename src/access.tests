@@ -1,16 +1,16 @@
 import calls { Edit, Seen }
 import server/access_test { Customer }
-import server/scenarios { Reply, TestClient, anonymous, as_user }
+import server/scenarios { TestClient, anonymous, as_user }
 import server/two_worlds
 import ./account { joined, joining_as, signed_in }
-import ./exceptions { first_request }
+import ./exceptions
 import ./main { play }
-import ./outlook { with_anu_full }
 import ./board
 import ./people
 import ./posting { Posting }
 import ./temple {
-  add_team, fill, first_week, person, required, small_temple, staggered, urgent, withdrawing,
+  add_team, fill, first_request, first_week, person, required, small_temple, staggered, urgent,
+  with_anu_full, withdrawing,
 }
 import ./reminding
 import ./revising { Withdrawal }

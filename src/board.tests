@@ -1,8 +1,7 @@
 import test_tabs { css }
 import server/scenarios { becomes_true, wait }
 import ./main { play }
-import ./posting { Posting }
-import ./temple { fill, first_week, person, required, small_temple }
+import ./temple { fill, first_week, load_of, optional, person, required, small_temple }
 
 with scenarios
 
@@ -15,8 +14,7 @@ test "a volunteer sees each notice once, acknowledges it, and counts their week"
     _ = temple.office.client.send(required([temple.kitchen, temple.garlands], "Fire drill"))
     _ = temple.ravi.client.send(required([temple.garlands], "Jasmine"))
     _ = temple.ravi.client.send(required([temple.garlands], "Not yet", first_week + 1))
-    tip = Posting { team_ids: [temple.kitchen], title: "Recipe", kind: :optional, week: first_week }
-    _ = temple.meera.client.send(Server.posting.post(tip))
+    _ = temple.meera.client.send(optional([temple.kitchen], "Recipe"))
     wait(5s)
     expect tab.texts(css(".waiting h3")) == ["Fire drill", "Jasmine"]
     expect tab.texts(css(".waiting .byline"))
@@ -77,7 +75,7 @@ test "nobody acknowledges a notice that wasn't asked of them, and its author isn
     id = temple.meera.client.send(required([temple.kitchen], "Aprons"))
     for other in [temple.meera, temple.devi, temple.office] {
       expect other.client.send(Server.board.acknowledge(id)) fails e and e.kind is :not_found
-      expect other.client.send(Server.board.mine(none)).load == 0
+      expect load_of(other) == 0
     }
 
     expect temple.meera.client.send(Server.board.mine(none)).optional[0].asked is :own

@@ -1,10 +1,10 @@
 // Plays generated weeks at the temple, on the real server and on a plain model of the brief.
-import calls { Edit, Seen }
+import calls { Edit }
 import random
 import server/scenarios { wait }
 import ../share/weeks { Week }
 import ./board
-import ./exceptions { first_request }
+import ./exceptions
 import ./main { play }
 import ./outlook
 import ./posting { Kind, Posting }
@@ -12,7 +12,8 @@ import ./reminding
 import ./revising
 import ./roster
 import ./temple {
-  Person, Temple, first_week, required, scene_time, small_temple, staggered, urgent, withdrawing,
+  Person, Temple, first_request, first_week, required, scene_time, small_temple, staggered, urgent,
+  withdrawing,
 }
 import ./tracking
 

@@ -3,16 +3,12 @@ import test_tabs { css }
 import server/scenarios { wait }
 import ./board
 import ./main { play }
-import ./outlook { start_notice, with_anu_full }
-import ./temple { Person, Temple, fill, first_week, required, small_temple, take_on, urgent }
-
-with scenarios
-
-pub fn first_request(temple: Temple) -> Seen<Request> {
-  Seen.of(temple.office.client.send(Server.exceptions.list()).waiting[0])
+import ./temple {
+  fill, first_request, first_week, load_of, required, small_temple, start_notice, take_on, urgent,
+  with_anu_full,
 }
 
-fn load_of(someone: Person) -> Int { someone.client.send(Server.board.mine(none)).load }
+with scenarios
 
 test "a leader asks, the coordinator sees who it takes past three, and grants it" with test_tabs {
   play(() => {
@@ -134,7 +130,7 @@ test "a request that waits into the next week goes out then" {
       and e.code == "changed_elsewhere"
     temple.office.client.send(Server.exceptions.grant(first_request(temple), ""))
     expect load_of(temple.anu) == 1
-    expect temple.anu.client.send(Server.board.mine(first_week)).load == 3
+    expect load_of(temple.anu, first_week) == 3
   })
 }
 

@@ -7,30 +7,23 @@ import server/scenarios {
 }
 import ../share/weeks
 import ../share/weeks { Week }
-import ./account { address_of }
-import ./board { Card }
+import ./board
 import ./clock
-import ./exceptions { first_request }
+import ./exceptions
 import ./main { play }
-import ./outlook { with_anu_full }
 import ./people
-import ./posting { Kind, Posting }
+import ./posting { Kind }
 import ./relay
 import ./reminding
-import ./revising { change }
+import ./revising
 import ./roster
 import ./temple {
-  Person, Temple, add_team, first_week, person, required, scene_time, small_temple, staggered,
-  urgent, wait_until, withdrawing,
+  Person, Temple, add_team, change, first_request, first_week, mail_to, optional, person, required,
+  scene_time, small_temple, staggered, urgent, wait_until, waiting_for, with_anu_full, withdrawing,
 }
 import ./tracking
 
 with scenarios
-
-// The first line of each mail to someone.
-fn mail_to(name: Str, since: Checkpoint) -> List<Text> {
-  since.outgoing_calls("MAIL {address_of(name)}").map(call => call.body.lines()[0])
-}
 
 const from_meera = "Meera has posted a notice. Please read and acknowledge it:"
 
@@ -38,8 +31,7 @@ test "a required notice is mailed once to each person, and an optional one isn't
   play(() => {
     (temple, since) = (small_temple(), checkpoint())
     _ = temple.office.client.send(required([temple.kitchen, temple.garlands], "Fire drill"))
-    tip = Posting { team_ids: [temple.kitchen], title: "Tip", kind: :optional, week: first_week }
-    _ = temple.meera.client.send(Server.posting.post(tip))
+    _ = temple.meera.client.send(optional([temple.kitchen], "Tip"))
     wait(1h)
     names = ["Anu", "Bala", "Devi", "Meera", "Ravi", "Coordinator"]
     expect names.map(name => mail_to(name, since).size) == [1, 1, 1, 1, 1, 0]
@@ -289,11 +281,7 @@ fn happen(temple: Temple, request_id: Str, event: Event) {
   }
 }
 
-// These three say what someone would find at an email's link. A refusal shows them nothing.
-fn waiting_for(someone: Person) -> List<Card> {
-  (someone.client.send(Server.board.mine(none)).waiting) catch _ { [] }
-}
-
+// These two say what someone would find at an email's link. A refusal shows them nothing.
 fn sees_a_request(someone: Person) -> Bool {
   (not someone.client.send(Server.exceptions.list()).waiting.is_empty()) catch _ { false }
 }
@@ -477,9 +465,7 @@ fn times_handed_over(since: Checkpoint) -> List<Int> {
     ("Bala", "An urgent notice for you"),
     ("Ravi", "A notice for you"),
     ("Bala", "A reminder"),
-  ].map(((name, subject)) => {
-    since.outgoing_calls("MAIL {address_of(name)}").count(it => it.header("subject") == subject)
-  })
+  ].map(((name, subject)) => mail_to(name, since, subject: subject).size)
 }
 
 // With `drop` and `stall`, the relay reads each email and never answers.

@@ -1,29 +1,18 @@
 // The form for a notice, as leaders use it.
 import calls { Seen }
-import test_tabs { BrowserTab, css }
+import test_tabs { css }
 import server/scenarios { wait }
 import ./board
-import ./exceptions { first_request }
+import ./exceptions
 import ./main { play }
 import ./roster
 import ./teams { TeamDetails }
-import ./temple { Person, Temple, add_team, fill, first_week, small_temple, urgent }
+import ./temple {
+  add_team, fill, first_request, first_week, load_of, small_temple, start_notice, urgent,
+  with_anu_full,
+}
 
 with scenarios, test_tabs
-
-pub fn start_notice(leader: Person, title: Str) -> BrowserTab {
-  tab = leader.client.open_tab("/notices")
-  tab.click("New notice")
-  tab.type("Title", title)
-  tab
-}
-
-// Ravi has filled Anu's first two weeks, and Bala has room throughout.
-pub fn with_anu_full() -> Temple {
-  temple = small_temple()
-  for week in first_week..first_week + 2 { fill(temple.ravi, [temple.garlands], 3, week) }
-  temple
-}
 
 test "a leader posts a notice when everyone has room" {
   play(() => {
@@ -147,7 +136,7 @@ test "a notice is posted once, whatever the network does" {
     tab.set_network(each(:lost_request(1), :lost_reply(1), :repeat(5s)))
     tab.click("Post now")
     wait(45s)
-    expect temple.anu.client.send(Server.board.mine(none)).load == 1
+    expect load_of(temple.anu) == 1
   })
 }
 

@@ -2,7 +2,7 @@ import tasks
 import server/scenarios { anonymous, kill, start, wait }
 import ./main { play }
 import ./outlook
-import ./temple { Person, fill, first_week, person, required, small_temple }
+import ./temple { Person, fill, first_week, optional, person, required, small_temple }
 import ./roster
 
 with scenarios
@@ -74,13 +74,12 @@ test "a leader is told if no week has room" {
 test "an optional notice needs no room, and takes none" {
   play(() => {
     temple = small_temple()
-    tip = Posting { team_ids: [temple.kitchen], title: "Tip", kind: :optional, week: first_week }
     for _ in 0..3 {
-      _ = temple.meera.client.send(Server.posting.post(tip))
+      _ = temple.meera.client.send(optional([temple.kitchen], "Tip"))
       fill(temple.meera, [temple.kitchen], 1)
     }
 
-    _ = temple.meera.client.send(Server.posting.post(tip))
+    _ = temple.meera.client.send(optional([temple.kitchen], "Tip"))
   })
 }
 

@@ -3,43 +3,32 @@ import calls { Edit }
 import tasks
 import test_tabs { css }
 import server/scenarios {
-  Checkpoint, OutgoingCall, becomes_true, checkpoint, kill, mail_relay_address, set_peer, start,
-  wait,
+  Checkpoint, becomes_true, checkpoint, kill, mail_relay_address, set_peer, start, wait,
 }
 import ../share/weeks { Week }
 import ./account { address_of }
 import ./board
 import ./clock
-import ./exceptions { first_request }
+import ./exceptions
 import ./main { play }
 import ./people
-import ./posting { Posting }
 import ./relay
 import ./roster
 import ./temple {
-  Person, Temple, fill, first_week, person, required, small_temple, staggered, urgent, wait_until,
-  withdrawing,
+  Person, Temple, fill, first_request, first_week, load_of, mail_to, optional, person, required,
+  small_temple, staggered, urgent, wait_until, withdrawing,
 }
 
 with scenarios
 
 fn press(someone: Person, id: Str) -> Int { someone.client.send(Server.reminding.remind(id)) }
 
-fn reminders_to(name: Str, since: Checkpoint) -> List<OutgoingCall> {
-  since.outgoing_calls("MAIL {address_of(name)}")
-    .filter(call => call.header("subject") == "A reminder")
-}
-
 // Each reminder that has been mailed, as in "Meera to Anu", in the order of their readers' names.
 fn mailed(since: Checkpoint) -> List<Text> {
   wait(5s)
   ["Anu", "Bala", "Coordinator", "Devi", "Meera", "Ravi"].flat_map(name => {
-    reminders_to(name, since).map(call => "{call.body.cut(' ').0} to {name}")
+    mail_to(name, since, subject: "A reminder").map(line => "{line.cut(' ').0} to {name}")
   })
-}
-
-fn count_in(week: Week, someone: Person) -> Int {
-  someone.client.send(Server.board.mine(week)).load
 }
 
 fn fire_drill(temple: Temple) -> Text {
@@ -55,7 +44,7 @@ test "case 1: a reminder goes to whoever hasn't acknowledged, and leaves their b
     (since, before) = (checkpoint(), temple.anu.client.send(Server.board.mine(none)))
     expect press(temple.meera, id) == 1
     expect mailed(since) == ["Meera to Anu"] and since.outgoing_calls("MAIL").size == 1
-    email = copy reminders_to("Anu", since)[0]
+    email = copy since.outgoing_calls("MAIL")[0]
     expect email.body.trim().lines()
       == ["Meera is waiting for you to acknowledge a notice:", "", "https://app.example"]
     expect not email.contains("Aprons")
@@ -129,14 +118,13 @@ test "case 5: a try on any other notice is refused" {
     (meera, kitchen) = (temple.meera.client, [temple.kitchen].list())
     aprons = meera.send(required(kitchen, "Aprons"))
     meera.send(withdrawing(meera, aprons))
-    tip = Posting { team_ids: kitchen, title: "Tip", kind: :optional, week: first_week }
     fill(temple.ravi, [temple.garlands], 2)
     declined = meera.send(urgent(kitchen, "Knives"))
     temple.office.client.send(Server.exceptions.decline(first_request(temple), ""))
     not_out = "That notice hasn't gone out."
     refusals: List<(Text, Str)> = [
       (aprons, "That notice has been withdrawn."),
-      (meera.send(Server.posting.post(tip)), "Nobody has to acknowledge that notice."),
+      (meera.send(optional(kitchen, "Tip")), "Nobody has to acknowledge that notice."),
       (meera.send(required(kitchen, "Pots", first_week + 1)), not_out),
       (meera.send(staggered(kitchen, "Pans", first_week + 1)), not_out),
       (meera.send(urgent(kitchen, "Gas leak")), not_out),
@@ -185,7 +173,7 @@ test "case 7: someone who has left and is past three is reminded, but a disabled
     wait_until(first_week + 1, 57h)
     expect press(temple.meera, id) == 1
     expect mailed(since) == ["Meera to Anu"]
-    expect (count_in(first_week, temple.anu), count_in(first_week + 1, temple.anu)) == (4, 0)
+    expect (load_of(temple.anu, first_week), load_of(temple.anu, first_week + 1)) == (4, 0)
 
     // Being skipped didn't use up Bala's reminder.
     office.send(Server.people.set_disabled(temple.bala.id, false))
@@ -275,14 +263,13 @@ test "case 5: only a required notice that's out and isn't withdrawn has the butt
   play(() => {
     temple = small_temple()
     (meera, kitchen) = (temple.meera.client, [temple.kitchen].list())
-    tip = Posting { team_ids: kitchen, title: "Tip", kind: :optional, week: first_week }
     aprons = meera.send(required(kitchen, "Aprons"))
     fill(temple.ravi, [temple.garlands], 2)
     granted = meera.send(urgent(kitchen, "Gas leak"))
     temple.office.client.send(Server.exceptions.grant(first_request(temple), ""))
     tab = meera.open_tab("/notices")
     for (id, has_button) in [
-      (meera.send(Server.posting.post(tip)), false),
+      (meera.send(optional(kitchen, "Tip")), false),
       (meera.send(required(kitchen, "Pots", first_week + 1)), false),
       (meera.send(urgent(kitchen, "Knives")), false),
       (meera.send(staggered(kitchen, "Pans")), true),

@@ -2,24 +2,17 @@ import random
 import test_tabs { BrowserTab, css }
 import server/scenarios { checkpoint, move_clock, set_peer, wait }
 import ./board
-import ./exceptions { first_request }
+import ./exceptions
 import ./main { play }
 import ./notice { Remark }
-import ./outlook { with_anu_full }
+import ./outlook
 import ./roster
 import ./temple {
-  Person, Temple, add_team, fill, first_week, required, small_temple, urgent, withdrawing,
+  Temple, add_team, change, fill, first_request, first_week, load_of, required, small_temple,
+  urgent, with_anu_full, withdrawing,
 }
 
 with scenarios
-
-pub fn change(leader: Person, id: Str, make_edit: fn(edit Posting)) {
-  was = leader.client.send(Server.revising.as_posted(id))
-  shown = leader.client.send(Server.revising.decline_of(id))?.asked_at
-  var now = copy was
-  make_edit(edit now)
-  _ = leader.client.send(Server.revising.revise(id, Edit.of(was, now), shown))
-}
 
 test "a scheduled notice can be reworded, and isn't in its own way" with test_tabs {
   play(() => {
@@ -425,6 +418,6 @@ test "a notice that someone has acknowledged stays on record when it's withdrawn
     tab.click("Withdraw it")
     expect tab.texts(css("main .badge")) == ["Withdrawn"] and tab.texts(css(".count")) == ["1 of 2"]
     wait(10m)
-    expect temple.anu.client.send(Server.board.mine(none)).load == 1
+    expect load_of(temple.anu) == 1
   })
 }

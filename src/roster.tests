@@ -11,7 +11,8 @@ import ./posting { Posting }
 import ./revising
 import ./teams { Standing, TeamPage }
 import ./temple {
-  Person, Temple, add_team, fill, first_week, person, required, small_temple, take_on,
+  Person, Temple, add_team, fill, first_week, load_of, loads_on, person, required, small_temple,
+  take_on, waiting_for,
 }
 import ./tracking
 
@@ -101,7 +102,7 @@ test "a leader can't take another team's volunteer and use up his week, but the 
     expect ravi.send(adding_bala) fails e and e.message == not_asking
     expect ravi.send(Server.roster.candidates(temple.garlands)) fails e and e.kind is :forbidden
     fill(temple.ravi, [temple.garlands], 3)
-    expect temple.bala.client.send(Server.board.mine(none)).load == 0
+    expect load_of(temple.bala) == 0
 
     temple.office.client.send(adding_bala)
     expect standing_on(temple.garlands, temple.bala) == :volunteer
@@ -204,12 +205,6 @@ test "a leader is told how people join, in place of the box for adding them" wit
 
 const already_on = "They're already on this team."
 
-// How many required notices Devi has next week, as her other team's leader sees it.
-fn devis_next_week(temple: Temple) -> Int? {
-  members = temple.ravi.client.send(Server.teams.one(temple.garlands)).members
-  members.first_where(it => it.name == "Devi")?.loads[1]
-}
-
 test "a Turn down that an Accept overtakes is refused, and Take off the team still removes her"
     with test_tabs {
   play(() => {
@@ -223,12 +218,14 @@ test "a Turn down that an Accept overtakes is refused, and Take off the team sti
     accepter.client.send(Server.roster.add(temple.kitchen, [temple.devi.id]))
     tab.set_network(:ok)
     wait(10s)
-    expect standing_on(temple.kitchen, temple.devi) == :volunteer and devis_next_week(temple) == 1
+    expect standing_on(temple.kitchen, temple.devi) == :volunteer
+      and loads_on(temple.ravi, temple.garlands, temple.devi)[1] == 1
     expect tab.is_visible(already_on)
 
     tab.click("Actions for Devi")
     tab.click("Take off the team")
-    expect standing_on(temple.kitchen, temple.devi) is none and devis_next_week(temple) == 0
+    expect standing_on(temple.kitchen, temple.devi) is none
+      and loads_on(temple.ravi, temple.garlands, temple.devi)[1] == 0
   })
 }
 
@@ -349,10 +346,6 @@ test "whatever overtakes a Turn down, it ends a waiting request and changes noth
 
 // ## Notices that were posted before someone joined or left
 
-fn titles_waiting_for(someone: Person) -> List<Text> {
-  someone.client.send(Server.board.mine(none)).waiting.map(it => it.title)
-}
-
 test "a newcomer is given their team's scheduled notices, as far as they have room" with test_tabs {
   play(() => {
     temple = small_temple()
@@ -382,7 +375,7 @@ test "joining a team never takes someone past three, even if the coordinator add
 
     temple.office.client.send(Server.roster.add(temple.kitchen, [temple.devi.id]))
     wait(7 * 24h)
-    expect titles_waiting_for(temple.devi) == ["Notice 1", "Notice 2", "Pots"]
+    expect waiting_for(temple.devi).map(it => it.title) == ["Notice 1", "Notice 2", "Pots"]
     expect temple.devi.client.send(Server.board.mine(none)).optional.map(it => it.title) == ["Pans"]
   })
 }
@@ -409,7 +402,7 @@ test "a last place goes to one notice, when joining, posting and moving a notice
       expect accepted[0] and not (accepted[1] and accepted[2])
       third = if accepted[1] { "Roses" } else if accepted[2] { "Jasmine" } else { "Pots" }
       wait(7 * 24h)
-      expect titles_waiting_for(temple.devi) == ["Notice 1", "Notice 2", third]
+      expect waiting_for(temple.devi).map(it => it.title) == ["Notice 1", "Notice 2", third]
     })
   })
 }
@@ -423,7 +416,7 @@ test "someone who leaves keeps what has gone out, and what's for another of thei
     _ = temple.office.client.send(required(both, "Fire drill", first_week + 1))
     temple.anu.client.send(Server.roster.leave(temple.kitchen))
     wait(7 * 24h)
-    expect titles_waiting_for(temple.anu) == ["Already out", "Fire drill"]
+    expect waiting_for(temple.anu).map(it => it.title) == ["Already out", "Fire drill"]
   })
 }
 
@@ -435,7 +428,7 @@ test "taking someone off a team and back on doesn't make room for a fourth" {
     meera.send(Server.roster.remove(temple.kitchen, temple.anu.id))
     _ = meera.send(required([temple.kitchen], "Fourth"))
     take_on(temple.meera, temple.kitchen, temple.anu)
-    expect titles_waiting_for(temple.anu) == ["Notice 1", "Notice 2", "Notice 3"]
+    expect waiting_for(temple.anu).map(it => it.title) == ["Notice 1", "Notice 2", "Notice 3"]
   })
 }
 

@@ -3,30 +3,24 @@ import calls { Seen }
 import tasks
 import test_tabs { css }
 import server/scenarios { wait }
-import ../share/weeks { Week }
+import ../share/weeks
 import ./account { signed_in }
 import ./board
-import ./exceptions { first_request }
+import ./exceptions
 import ./main { play }
-import ./revising { change }
-import ./outlook { start_notice, with_anu_full }
+import ./revising
 import ./people
 import ./roster
 import ./teams { TeamDetails }
 import ./temple {
-  Person, Temple, fill, first_week, required, small_temple, staggered, take_on, urgent, wait_until,
+  Person, Temple, change, fill, first_request, first_week, load_of, loads_on, required,
+  small_temple, staggered, start_notice, take_on, urgent, wait_until, waiting_for, with_anu_full,
   withdrawing,
 }
 
 with scenarios, test_tabs
 
 const next_week = first_week + 1
-
-// Someone's counts for this week and the next three, as the coordinator sees them on a team's page.
-fn counts(temple: Temple, team_id: Str, someone: Person) -> List<Int> {
-  members = temple.office.client.send(Server.teams.one(team_id)).members
-  copy (members.first_where(it => it.id == someone.id) else panic("not on the team")).loads
-}
 
 // What someone will be asked to acknowledge later, as in "Aprons 8–14 Mar".
 fn to_come(someone: Person) -> List<Text> {
@@ -63,7 +57,7 @@ test "case 1: someone who is full reads a notice now, and is asked in their own 
     (anu_again, bala_again) = (temple.anu.client.open_tab("/"), temple.bala.client.open_tab("/"))
     expect temple.anu.client.send(Server.board.acknowledge(id)) fails e and e.kind is :not_found
     wait_until(next_week)
-    expect temple.anu.client.send(Server.board.mine(none)).waiting.size == 4
+    expect waiting_for(temple.anu).size == 4
     wait(1m)
     expect anu_again.texts(css(".tally")) == ["1 of 3 required notices this week"]
     expect bala_again.texts(css(".tally")) == ["0 of 3 required notices this week"]
@@ -90,12 +84,12 @@ test "case 2: each notice takes the first week with room, and stays there" {
       _ = temple.meera.client.send(staggered([temple.kitchen], title))
     }
 
-    expect counts(temple, temple.kitchen, temple.bala) == [2, 0, 0, 0]
+    expect loads_on(temple.office, temple.kitchen, temple.bala) == [2, 0, 0, 0]
     expect to_come(temple.anu) == ["A 8–14 Mar", "B 22–28 Mar"]
     expect ravi.send(required([garlands], "Third", next_week)) fails e and e.code == "no_room"
 
     ravi.send(withdrawing(ravi, second))
-    expect counts(temple, garlands, temple.anu) == [3, 2, 3, 1]
+    expect loads_on(temple.office, garlands, temple.anu) == [3, 2, 3, 1]
     wait_until(first_week + 2)
     expect to_come(temple.anu) == ["B 22–28 Mar"]
     for week in first_week..=first_week + 2 {
@@ -129,7 +123,7 @@ test "case 3: a staggered notice and an ordinary one can't both take someone's l
         expect to_come(temple.anu) == ["Aprons 8–14 Mar"]
       }
 
-      expect counts(temple, temple.kitchen, temple.anu)[1] == 3
+      expect loads_on(temple.office, temple.kitchen, temple.anu)[1] == 3
     })
   })
 }
@@ -143,7 +137,7 @@ test "case 4: withdrawing gives room back just to those whose week hasn't come" 
     is_too_late = each(false, true)
     wait_until(if is_too_late { next_week } else { first_week }, if is_too_late { 0s } else { 60h })
     meera.send(withdrawing(meera, id))
-    expect temple.bala.client.send(Server.board.mine(first_week)).load == 1
+    expect load_of(temple.bala, first_week) == 1
     expect to_come(temple.anu).is_empty()
 
     wait(7 * 24h)
@@ -166,18 +160,18 @@ test "case 5: someone who leaves all its teams is let off, and just reads it if 
     (temple, id) = with_fire_drill()
     (anu, kitchen, garlands) = (temple.anu.client, temple.kitchen, temple.garlands)
     for someone in [temple.meera, temple.ravi, temple.bala] {
-      expect someone.client.send(Server.board.mine(none)).waiting.map(it => it.id) == [id]
+      expect waiting_for(someone).map(it => it.id) == [id]
     }
 
     for someone in [temple.anu, temple.devi] {
-      expect counts(temple, garlands, someone) == [3, 1, 0, 0]
+      expect loads_on(temple.office, garlands, someone) == [3, 1, 0, 0]
     }
 
     anu.send(Server.roster.leave(kitchen))
-    expect counts(temple, garlands, temple.anu) == [3, 1, 0, 0]
+    expect loads_on(temple.office, garlands, temple.anu) == [3, 1, 0, 0]
     anu.send(Server.roster.leave(garlands))
     temple.office.client.send(Server.roster.add(kitchen, [temple.anu.id]))
-    expect counts(temple, kitchen, temple.anu) == [3, 0, 0, 0]
+    expect loads_on(temple.office, kitchen, temple.anu) == [3, 0, 0, 0]
     expect anu.send(Server.board.mine(none)).optional.map(it => it.id) == [id]
 
     wait_until(next_week)
@@ -214,14 +208,14 @@ test "case 6: a newcomer gets the ordinary notices first, and a change works out
     s = meera.send(staggered([kitchen], "Ss", next_week))
     r = meera.send(required([kitchen], "R", next_week))
     take_on(temple.meera, kitchen, temple.devi)
-    expect counts(temple, kitchen, temple.devi) == [0, 3, 1, 0]
+    expect loads_on(temple.office, kitchen, temple.devi) == [0, 3, 1, 0]
 
     change(temple.meera, s, it => it.title = "S")
     was = meera.send(Server.revising.as_posted(s))
     expect change(temple.meera, s, it => it.kind = :required) fails e and e.code == "no_room"
     expect meera.send(Server.revising.as_posted(s)) == was and was.kind is :staggered
     change(temple.meera, r, it => it.kind = :staggered)
-    expect counts(temple, kitchen, temple.devi) == [0, 3, 1, 0]
+    expect loads_on(temple.office, kitchen, temple.devi) == [0, 3, 1, 0]
 
     wait_until(next_week, 0s - 1s)
     board = devi.send(Server.board.mine(none))
@@ -280,7 +274,7 @@ fn with_no_week_for_anu() -> Temple {
 test "case 7: nothing is posted if someone has no week" {
   play(() => {
     temple = with_no_week_for_anu()
-    expect temple.bala.client.send(Server.board.mine(none)).waiting.size == 3
+    expect waiting_for(temple.bala).size == 3
     expect to_come(temple.anu) == ["A 30 Aug – 5 Sep", "B 30 Aug – 5 Sep", "C 30 Aug – 5 Sep"]
 
     // The 26 weeks are counted from this one, and not from the notice's.
@@ -289,7 +283,7 @@ test "case 7: nothing is posted if someone has no week" {
       and e.code == "no_room"
       and e.message
         == "Not posted: Anu is already full {when}, and in every later week that can be scheduled."
-    expect counts(temple, temple.kitchen, temple.bala) == [3, 0, 0, 0]
+    expect loads_on(temple.office, temple.kitchen, temple.bala) == [3, 0, 0, 0]
   })
 }
 
@@ -304,7 +298,7 @@ test "case 8: it goes out even if everyone is full, and an exception leaves its 
     temple.office.client.send(Server.exceptions.grant(first_request(temple), ""))
     for someone in [temple.anu, temple.bala] {
       expect to_come(someone) == ["Aprons 8–14 Mar"]
-      expect counts(temple, temple.kitchen, someone) == [4, 1, 0, 0]
+      expect loads_on(temple.office, temple.kitchen, someone) == [4, 1, 0, 0]
     }
   })
 }

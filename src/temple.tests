@@ -1,9 +1,12 @@
-// Helpers with which scenes set up a temple.
-import calls { ExportCall, Seen }
-import server/scenarios { TestClient, checkpoint, wait }
+// The helpers that scenes share: they set up a temple, post to it, and read back what people see.
+import calls { Edit, ExportCall, Seen }
+import test_tabs { BrowserTab }
+import server/scenarios { Checkpoint, TestClient, checkpoint, wait }
 import ../share/weeks
 import ../share/weeks { Week }
-import ./account { signed_in }
+import ./account { address_of, signed_in }
+import ./board { Card }
+import ./exceptions { Request }
 import ./people { id_of, invited }
 import ./notice { Remark, Title }
 import ./posting { Posting }
@@ -11,6 +14,8 @@ import ./revising { Withdrawal }
 import ./roster
 import ./teams { TeamDetails }
 import ./tracking
+
+// ## Time
 
 // Waits until this long after the midnight that begins a week, on UTC.
 pub fn wait_until(week: Week, past_midnight: Duration = 0s) {
@@ -21,6 +26,8 @@ pub fn wait_until(week: Week, past_midnight: Duration = 0s) {
 pub const first_week = 2983
 
 pub fn scene_time() -> Moment { Moment.epoch() + Duration.from_ms(checkpoint().at) }
+
+// ## People and teams
 
 pub data Person { id: Text, client: TestClient }
 
@@ -69,12 +76,25 @@ pub fn small_temple() -> Temple {
   Temple { office: coordinator(), meera, ravi, anu, bala, devi, kitchen, garlands }
 }
 
+// Ravi has filled Anu's first two weeks, and Bala has room throughout.
+pub fn with_anu_full() -> Temple {
+  temple = small_temple()
+  for week in first_week..first_week + 2 { fill(temple.ravi, [temple.garlands], 3, week) }
+  temple
+}
+
+// ## Notices
+
 pub fn required(team_ids: List<Text>, title: Title, week: Week = first_week) -> ExportCall<Text> {
   Server.posting.post(Posting { team_ids, title, kind: :required, week })
 }
 
 pub fn staggered(team_ids: List<Text>, title: Title, week: Week = first_week) -> ExportCall<Text> {
   Server.posting.post(Posting { team_ids, title, kind: :staggered, week })
+}
+
+pub fn optional(team_ids: List<Text>, title: Title) -> ExportCall<Text> {
+  Server.posting.post(Posting { team_ids, title, kind: :optional, week: first_week })
 }
 
 // Posts `count` required notices.
@@ -92,6 +112,28 @@ pub fn urgent(
   Server.posting.post(Posting { team_ids, title, kind: :exception, week: first_week, reason })
 }
 
+// Opens the form for a new notice, and types its title.
+pub fn start_notice(leader: Person, title: Str) -> BrowserTab {
+  tab = leader.client.open_tab("/notices")
+  tab.click("New notice")
+  tab.type("Title", title)
+  tab
+}
+
+// The request that has waited longest, as the coordinator now sees it.
+pub fn first_request(temple: Temple) -> Seen<Request> {
+  Seen.of(temple.office.client.send(Server.exceptions.list()).waiting[0])
+}
+
+// Changes a notice, as from a form that was opened just now.
+pub fn change(leader: Person, id: Str, make_edit: fn(edit Posting)) {
+  was = leader.client.send(Server.revising.as_posted(id))
+  shown = leader.client.send(Server.revising.decline_of(id))?.asked_at
+  var now = copy was
+  make_edit(edit now)
+  _ = leader.client.send(Server.revising.revise(id, Edit.of(was, now), shown))
+}
+
 // The call that would withdraw a notice, from a screen that `viewer` opens now.
 pub fn withdrawing(viewer: TestClient, id: Str) -> ExportCall<()> {
   shown = viewer.send(Server.tracking.one(id)).summary
@@ -100,4 +142,32 @@ pub fn withdrawing(viewer: TestClient, id: Str) -> ExportCall<()> {
     posted_at: shown.posted_at,
     stage: shown.stage,
   }))
+}
+
+// ## What people see
+
+// Someone's count for a week that has begun, as their own board gives it. The default is this week.
+pub fn load_of(someone: Person, week: Week? = none) -> Int {
+  someone.client.send(Server.board.mine(week)).load
+}
+
+// Someone's counts for this week and the next three, as `viewer` sees them on a team's page.
+pub fn loads_on(viewer: Person, team_id: Str, someone: Person) -> List<Int> {
+  members = viewer.client.send(Server.teams.one(team_id)).members
+  copy (members.first_where(it => it.id == someone.id) else panic("not on the team")).loads
+}
+
+// What someone's board asks them to acknowledge. A disabled account has no board, and so has none.
+pub fn waiting_for(someone: Person) -> List<Card> {
+  (someone.client.send(Server.board.mine(none)).waiting) catch refusal {
+    if refusal.kind is not :signed_out { fail refusal }
+    []
+  }
+}
+
+// The first line of each email that the relay has read for someone, or of those with one subject.
+pub fn mail_to(name: Str, since: Checkpoint, subject: Str? = none) -> List<Text> {
+  since.outgoing_calls("MAIL {address_of(name)}")
+    .filter(email => subject is none or email.header("subject") == subject)
+    .map(email => email.body.lines()[0])
 }

@@ -3,9 +3,10 @@ import server/scenarios { wait }
 import ./account { signed_in }
 import ./board
 import ./main { play }
-import ./posting { Posting }
 import ./roster
-import ./temple { fill, first_week, person, required, small_temple, staggered, wait_until }
+import ./temple {
+  fill, first_week, optional, person, required, small_temple, staggered, wait_until,
+}
 
 with scenarios
 
@@ -18,8 +19,7 @@ test "a leader sees where each of their notices stands, and who is still to answ
 
     _ = meera.send(required([kitchen], "Holi", first_week + 2))
     aprons = meera.send(required([kitchen], "Aprons"))
-    tip = Posting { team_ids: [kitchen], title: "Recipe", kind: :optional, week: first_week }
-    _ = meera.send(Server.posting.post(tip))
+    _ = meera.send(optional([kitchen], "Recipe"))
     _ = temple.ravi.client.send(required([temple.garlands], "Jasmine"))
     temple.anu.client.send(Server.board.acknowledge(aprons))
     wait(5s)
