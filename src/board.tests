@@ -1,7 +1,10 @@
 import test_tabs { css }
 import server/scenarios { becomes_true, wait }
 import ./main { play }
-import ./temple { fill, first_week, load_of, optional, person, required, small_temple }
+import ./temple {
+  fill, first_week, load_of, next_week, optional, person, required, small_temple, start_of,
+  wait_until,
+}
 
 with scenarios
 
@@ -40,7 +43,7 @@ test "a scheduled notice goes out on its Monday, and an older one keeps waiting"
     expect bala.send(Server.board.acknowledge(later)) fails e and e.kind is :not_found
     expect bala.send(Server.board.mine(first_week + 1)).week == first_week
 
-    wait(6 * 24h + 14h + 58m)
+    wait_until(start_of(next_week) - 2m)
     tab = bala.open_tab("/")
     expect tab.texts(css("h3")) == ["Notice 1", "Notice 2"]
     expect becomes_true(3m, () => tab.texts(css("h3")) == ["Notice 1", "Notice 2", "Holi"])

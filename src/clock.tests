@@ -1,10 +1,9 @@
 import test_tabs
-import time
-import server/scenarios { TestClient, wait }
+import server/scenarios { TestClient }
 import ./account { joined, signed_in }
 import ./board
 import ./main { play }
-import ./temple { fill, first_week, scene_time, small_temple }
+import ./temple { fill, first_week, moment, small_temple, wait_until }
 import ./tracking
 
 with scenarios
@@ -36,8 +35,6 @@ test "a volunteer can't set the clock, and nobody can choose a made-up zone" {
 const already_monday =
   "It's already Monday there. Choose it again once this week has ended at the temple."
 
-fn wait_until(moment: Str) { wait((time.parse(moment) else never) - scene_time()) }
-
 fn zone_of(office: TestClient) -> Text { office.send(Server.clock.settings()).zone_name }
 
 fn choose(office: TestClient, zone_name: Text) {
@@ -51,7 +48,7 @@ test "a slip in the list of zones on a Sunday doesn't send out next week's notic
     choose(office, "America/New_York")
     fill(temple.meera, [temple.kitchen], 3)
     fill(temple.ravi, [temple.garlands], 3, first_week + 1)
-    wait_until("2027-03-07T10:00:00-05:00")
+    wait_until(moment("2027-03-07T10:00:00-05:00"))
 
     tab = office.open_tab("/clock")
     tab.type("Time zone", "Pacific/Auckland")
@@ -70,7 +67,7 @@ test "a slip in the list of zones on a Sunday doesn't send out next week's notic
 }
 
 test "a zone is refused from its midnight until the temple's" {
-  (moment, is_refused) = each(
+  (when, is_refused) = each(
     ("2027-03-07T05:59:00-05:00", false),
     ("2027-03-07T06:00:00-05:00", true),
     ("2027-03-07T23:59:00-05:00", true),
@@ -80,7 +77,7 @@ test "a zone is refused from its midnight until the temple's" {
   play(() => {
     office = signed_in("coordinator")
     choose(office, "America/New_York")
-    wait_until(moment)
+    wait_until(moment(when))
     if is_refused {
       expect choose(office, "Pacific/Auckland") fails e and e.message == already_monday
     } else {
@@ -94,11 +91,11 @@ test "a zone is refused from its midnight until the temple's" {
 test "the first setting is refused too, and it's the temple's week that counts, not its date" {
   play(() => {
     office = signed_in("coordinator")
-    wait_until("2027-03-07T20:00:00Z")
+    wait_until(moment("2027-03-07T20:00:00Z"))
     expect choose(office, "Asia/Kolkata") fails e and e.message == already_monday
     expect office.send(Server.account.me()).should_set_clock
 
-    wait_until("2027-03-08T01:00:00Z")
+    wait_until(moment("2027-03-08T01:00:00Z"))
     for zone_name in ["America/Los_Angeles", "Asia/Kolkata"] {
       choose(office, zone_name)
       expect zone_of(office) == zone_name

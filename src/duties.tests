@@ -12,8 +12,8 @@ import ./reminding
 import ./revising
 import ./roster
 import ./temple {
-  Person, Temple, first_request, first_week, required, scene_time, small_temple, staggered, urgent,
-  withdrawing,
+  Person, Temple, first_request, first_week, one_week, required, scene_time, small_temple,
+  staggered, urgent, withdrawing,
 }
 import ./tracking
 
@@ -288,7 +288,7 @@ fn Model.apply(edit self, temple: Temple, step: Step) {
     }
     :next_week if @this_week == first_week + 4 => {}  // Everyone's session ends after 30 days.
     :next_week => {
-      wait(7 * 24h)
+      wait(one_week)
       @this_week += 1
     }
   }

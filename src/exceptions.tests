@@ -4,8 +4,8 @@ import server/scenarios { wait }
 import ./board
 import ./main { play }
 import ./temple {
-  fill, first_request, first_week, load_of, required, small_temple, start_notice, take_on, urgent,
-  with_anu_full,
+  fill, first_request, first_week, load_of, one_week, required, small_temple, start_notice, take_on,
+  urgent, with_anu_full,
 }
 
 with scenarios
@@ -125,7 +125,7 @@ test "a request that waits into the next week goes out then" {
     fill(temple.ravi, [temple.garlands], 3)
     _ = temple.meera.client.send(urgent([temple.kitchen], "Gas leak"))
     last_weeks = first_request(temple)
-    wait(7 * 24h)
+    wait(one_week)
     expect temple.office.client.send(Server.exceptions.grant(last_weeks, "")) fails e
       and e.code == "changed_elsewhere"
     temple.office.client.send(Server.exceptions.grant(first_request(temple), ""))

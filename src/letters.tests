@@ -18,8 +18,9 @@ import ./reminding
 import ./revising
 import ./roster
 import ./temple {
-  Person, Temple, add_team, change, first_request, first_week, mail_to, optional, person, required,
-  scene_time, small_temple, staggered, urgent, wait_until, waiting_for, with_anu_full, withdrawing,
+  Person, Temple, add_team, change, first_request, first_week, mail_to, moment, next_week, optional,
+  person, required, scene_time, small_temple, staggered, start_of, urgent, wait_until, waiting_for,
+  with_anu_full, withdrawing,
 }
 import ./tracking
 
@@ -49,7 +50,7 @@ test "a scheduled notice is mailed on its Monday morning, even after a restart, 
     meera.send(withdrawing(meera, id))
     kill()
     start([])
-    wait(5 * 24h + 21h + 50m)
+    wait_until(start_of(next_week) + 7h - 10m)
     expect mail_to("Anu", since).is_empty()
     wait(20m)
     expect mail_to("Anu", since) == [from_meera]
@@ -63,8 +64,7 @@ test "a notice that was scheduled before the clock was set isn't mailed in the n
     wait(1h)
     _ = temple.office.client.send(Server.clock.set_zone(Edit.of("UTC", "America/New_York")))
 
-    // That's 06:50 on Monday in New York.
-    wait(7 * 24h + 1h + 50m)
+    wait_until(moment("2027-03-08T06:50:00-05:00"))
     expect mail_to("Anu", since).is_empty()
     wait(20m)
     expect mail_to("Anu", since) == [from_meera]
@@ -96,7 +96,7 @@ test "a scheduled notice is mailed once, at 7 on its Monday by the temple's cloc
     expect if is_too_soon { reply.contains("already Monday there") } else { reply.status() == 200 }
 
     seven = next_monday_in(if is_too_soon { first } else { second }) + 7h
-    wait(seven - 1m - scene_time())
+    wait_until(seven - 1m)
     expect temple.office.client.send(Server.clock.settings()).local_time
       .starts_with("Monday 8 March, 06:5")
     expect mail_to("Anu", since).is_empty()
@@ -135,7 +135,7 @@ test "someone who has acknowledged a notice before 7 isn't then asked to" {
   play(() => {
     (temple, since) = (small_temple(), checkpoint())
     id = temple.meera.client.send(required([temple.kitchen], "Pots", first_week + 1))
-    wait(6 * 24h + 20h)
+    wait_until(start_of(next_week) + 5h)
     temple.anu.client.send(Server.board.acknowledge(id))
     wait(3h)
     expect mail_to("Anu", since).is_empty() and mail_to("Bala", since) == [from_meera]
@@ -175,14 +175,14 @@ test "a staggered notice is mailed once to each person, at 7 in their own week, 
     _ = temple.meera.client.send(staggered([temple.kitchen], "Aprons", goes_out))
     wait(1m)
     expect from_meera_to_anu_and_bala(since) == (0, if goes_out == first_week { 1 } else { 0 })
-    wait_until(first_week + 2, 1h)
+    wait_until(start_of(first_week + 2) + 1h)
     kill()
     start([])
-    wait_until(first_week + 2, 7h - 1m)
+    wait_until(start_of(first_week + 2) + 7h - 1m)
     expect from_meera_to_anu_and_bala(since) == (0, 1)
     wait(2m)
     expect from_meera_to_anu_and_bala(since) == (1, 1)
-    wait(8 * 24h)
+    wait_until(moment("2027-03-23T08:00:00Z"))
     expect from_meera_to_anu_and_bala(since) == (1, 1)
   })
 }
@@ -193,7 +193,7 @@ test "a server that was down for weeks mails those whose week it missed, and nob
     _ = temple.meera.client.send(staggered([temple.kitchen], "Aprons", first_week + 1))
     wait(1m)
     kill()
-    wait_until(first_week + 2, 3h)
+    wait_until(start_of(first_week + 2) + 3h)
     start([])
     wait(1m)
     expect from_meera_to_anu_and_bala(since) == (0, 1)
@@ -215,7 +215,7 @@ test "someone who is let off a staggered notice before their week is never maile
       temple.office.client.send(Server.roster.add(temple.kitchen, [temple.anu.id]))
     }
 
-    wait_until(first_week + 3)
+    wait_until(start_of(first_week + 3))
     expect from_meera_to_anu_and_bala(since) == (0, 1)
   })
 }
@@ -228,7 +228,7 @@ test "the mail for someone's own week follows the temple's clock" {
     zone_name = each("America/New_York", "Asia/Kolkata")
     _ = temple.office.client.send(Server.clock.set_zone(Edit.of("UTC", zone_name)))
     midnight = (tzdata.load(zone_name) else never).start_of_day(weeks.monday(first_week + 2))
-    wait(midnight + 7h - 1m - scene_time())
+    wait_until(midnight + 7h - 1m)
     expect from_meera_to_anu_and_bala(since) == (0, 1)
     wait(2m)
     expect from_meera_to_anu_and_bala(since) == (1, 1)

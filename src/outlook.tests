@@ -8,8 +8,8 @@ import ./main { play }
 import ./roster
 import ./teams { TeamDetails }
 import ./temple {
-  add_team, fill, first_request, first_week, load_of, small_temple, start_notice, urgent,
-  with_anu_full,
+  add_team, fill, first_request, first_week, load_of, next_week, small_temple, start_notice,
+  start_of, urgent, wait_until, with_anu_full,
 }
 
 with scenarios, test_tabs
@@ -143,7 +143,7 @@ test "a notice is posted once, whatever the network does" {
 test "a form that's left open into a new week moves on to it" {
   play(() => {
     temple = small_temple()
-    wait(6 * 24h + 14h + 58m)
+    wait_until(start_of(next_week) - 2m)
     tab = start_notice(temple.meera, "Aprons")
     wait(3m)
     tab.click("Post now")

@@ -2,7 +2,7 @@ import tasks
 import server/scenarios { anonymous, kill, start, wait }
 import ./main { play }
 import ./outlook
-import ./temple { Person, fill, first_week, optional, person, required, small_temple }
+import ./temple { Person, fill, first_week, one_week, optional, person, required, small_temple }
 import ./roster
 
 with scenarios
@@ -121,7 +121,7 @@ test "a new week has new room, and a week that has ended or is too far off is re
     temple = small_temple()
     (meera, kitchen) = (temple.meera.client, temple.kitchen)
     fill(temple.meera, [kitchen], 3)
-    wait(7 * 24h)
+    wait(one_week)
     fill(temple.meera, [kitchen], 3, first_week + 1)
     expect meera.send(required([kitchen], "Late", first_week)) fails e
       and e.message == "That week has ended. Choose another."

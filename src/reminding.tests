@@ -15,8 +15,8 @@ import ./people
 import ./relay
 import ./roster
 import ./temple {
-  Person, Temple, fill, first_request, first_week, load_of, mail_to, optional, person, required,
-  small_temple, staggered, urgent, wait_until, withdrawing,
+  Person, Temple, fill, first_request, first_week, load_of, mail_to, moment, next_week, optional,
+  person, required, small_temple, staggered, start_of, urgent, wait_until, withdrawing,
 }
 
 with scenarios
@@ -59,7 +59,7 @@ test "case 2: nobody is reminded of a notice again, even after a restart" {
     pots = temple.meera.client.send(required([temple.kitchen], "Pots"))
     expect press(temple.meera, aprons) == 2
     expect press(temple.meera, aprons) == 0
-    wait_until(first_week + 1, 57h)
+    wait_until(moment("2027-03-10T09:00:00Z"))
     kill()
     start([])
     expect press(temple.meera, aprons) == 0
@@ -170,7 +170,7 @@ test "case 7: someone who has left and is past three is reminded, but a disabled
     office.send(Server.exceptions.grant(first_request(temple), ""))
     temple.anu.client.send(Server.roster.leave(temple.kitchen))
     office.send(Server.people.set_disabled(temple.bala.id, true))
-    wait_until(first_week + 1, 57h)
+    wait_until(moment("2027-03-10T09:00:00Z"))
     expect press(temple.meera, id) == 1
     expect mailed(since) == ["Meera to Anu"]
     expect (load_of(temple.anu, first_week), load_of(temple.anu, first_week + 1)) == (4, 0)
@@ -188,7 +188,7 @@ test "nobody is reminded of a staggered notice before their own week" {
     fill(temple.ravi, [temple.garlands], 3)
     id = temple.meera.client.send(staggered([temple.kitchen], "Aprons"))
     expect press(temple.meera, id) == 1
-    wait_until(first_week, 7 * 24h - 1m)
+    wait_until(start_of(next_week) - 1m)
     expect press(temple.meera, id) == 0
     expect mailed(since) == ["Meera to Bala"]
     wait(2m)
@@ -293,7 +293,7 @@ test "the day of a reminder is by the temple's clock" with test_tabs {
     (zone_name, day) = each(("UTC", "3 Mar"), ("Asia/Kolkata", "4 Mar"))
     _ = temple.office.client.send(Server.clock.set_zone(Edit.of("UTC", zone_name)))
     id = temple.meera.client.send(required([temple.kitchen], "Aprons"))
-    wait_until(first_week, 2 * 24h + 20h)
+    wait_until(moment("2027-03-03T20:00:00Z"))
     _ = press(temple.meera, id)
     wait(48h)
     tab = temple.meera.client.open_tab("/notices/{id}")
@@ -307,7 +307,7 @@ test "on a phone, the list fits the screen and keeps its dates on one line" with
     temple = small_temple()
     temple.office.client.send(Server.roster.add(temple.kitchen, [person("Venkatanarasimha").id]))
     week: Week = first_week + 3
-    wait_until(week, 50h)
+    wait_until(moment("2027-03-24T02:00:00Z"))
     fill(temple.ravi, [temple.garlands], 3, week)
     id = temple.meera.client.send(staggered([temple.kitchen], "Aprons", week))
     _ = press(temple.meera, id)

@@ -8,8 +8,8 @@ import ./notice { Remark }
 import ./outlook
 import ./roster
 import ./temple {
-  Temple, add_team, change, fill, first_request, first_week, load_of, required, small_temple,
-  urgent, with_anu_full, withdrawing,
+  Temple, add_team, change, fill, first_request, first_week, load_of, next_week, one_week, required,
+  small_temple, start_of, urgent, wait_until, with_anu_full, withdrawing,
 }
 
 with scenarios
@@ -106,7 +106,7 @@ test "a screen from before a notice went out can't change or erase it" {
     meera = temple.meera.client
     id = meera.send(required([temple.kitchen], "Aprons", first_week + 1))
     (was, erasing) = (meera.send(Server.revising.as_posted(id)), withdrawing(meera, id))
-    wait(7 * 24h)
+    wait(one_week)
     expect meera.send(Server.revising.revise(id, Edit.of(was, Posting {
       ..was,
       title: "Pots",
@@ -389,7 +389,7 @@ test "whenever declines come, a press saves just if I've been shown the latest" 
 fn acknowledged_before_the_clock_went_back() -> (Temple, Text) {
   temple = small_temple()
   id = temple.meera.client.send(required([temple.kitchen], "Pots", first_week + 1))
-  wait(6 * 24h + 15h + 2m)
+  wait_until(start_of(next_week) + 2m)
   temple.anu.client.send(Server.board.acknowledge(id))
   move_clock(0s - 5m)
   (temple, id)

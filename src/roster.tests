@@ -11,8 +11,8 @@ import ./posting { Posting }
 import ./revising
 import ./teams { Standing, TeamPage }
 import ./temple {
-  Person, Temple, add_team, fill, first_week, load_of, loads_on, person, required, small_temple,
-  take_on, waiting_for,
+  Person, Temple, add_team, fill, first_week, load_of, loads_on, next_week, one_week, person,
+  required, small_temple, take_on, waiting_for,
 }
 import ./tracking
 
@@ -374,7 +374,7 @@ test "joining a team never takes someone past three, even if the coordinator add
     }
 
     temple.office.client.send(Server.roster.add(temple.kitchen, [temple.devi.id]))
-    wait(7 * 24h)
+    wait(one_week)
     expect waiting_for(temple.devi).map(it => it.title) == ["Notice 1", "Notice 2", "Pots"]
     expect temple.devi.client.send(Server.board.mine(none)).optional.map(it => it.title) == ["Pans"]
   })
@@ -383,7 +383,7 @@ test "joining a team never takes someone past three, even if the coordinator add
 test "a last place goes to one notice, when joining, posting and moving a notice all race for it" {
   play(() => {
     temple = small_temple()
-    (meera, ravi, next_week) = (temple.meera.client, temple.ravi.client, first_week + 1)
+    (meera, ravi) = (temple.meera.client, temple.ravi.client)
     ravi.send(Server.roster.remove(temple.garlands, temple.anu.id))
     fill(temple.ravi, [temple.garlands], 2, next_week)
     _ = meera.send(required([temple.kitchen], "Pots", next_week))
@@ -401,7 +401,7 @@ test "a last place goes to one notice, when joining, posting and moving a notice
       accepted = replies.map(reply => reply.status() == 200)
       expect accepted[0] and not (accepted[1] and accepted[2])
       third = if accepted[1] { "Roses" } else if accepted[2] { "Jasmine" } else { "Pots" }
-      wait(7 * 24h)
+      wait(one_week)
       expect waiting_for(temple.devi).map(it => it.title) == ["Notice 1", "Notice 2", third]
     })
   })
@@ -415,7 +415,7 @@ test "someone who leaves keeps what has gone out, and what's for another of thei
     _ = temple.meera.client.send(required([temple.kitchen], "Pots", first_week + 1))
     _ = temple.office.client.send(required(both, "Fire drill", first_week + 1))
     temple.anu.client.send(Server.roster.leave(temple.kitchen))
-    wait(7 * 24h)
+    wait(one_week)
     expect waiting_for(temple.anu).map(it => it.title) == ["Already out", "Fire drill"]
   })
 }

@@ -13,14 +13,12 @@ import ./people
 import ./roster
 import ./teams { TeamDetails }
 import ./temple {
-  Person, Temple, change, fill, first_request, first_week, load_of, loads_on, required,
-  small_temple, staggered, start_notice, take_on, urgent, wait_until, waiting_for, with_anu_full,
-  withdrawing,
+  Person, Temple, change, fill, first_request, first_week, load_of, loads_on, moment, next_week,
+  one_week, required, small_temple, staggered, start_notice, start_of, take_on, urgent, wait_until,
+  waiting_for, with_anu_full, withdrawing,
 }
 
 with scenarios, test_tabs
-
-const next_week = first_week + 1
 
 // What someone will be asked to acknowledge later, as in "Aprons 8–14 Mar".
 fn to_come(someone: Person) -> List<Text> {
@@ -53,10 +51,10 @@ test "case 1: someone who is full reads a notice now, and is asked in their own 
     // The test browser takes a week of polling for a loop.
     anu.close()
     bala.close()
-    wait_until(next_week, 0s - 1s)
+    wait_until(start_of(next_week) - 1s)
     (anu_again, bala_again) = (temple.anu.client.open_tab("/"), temple.bala.client.open_tab("/"))
     expect temple.anu.client.send(Server.board.acknowledge(id)) fails e and e.kind is :not_found
-    wait_until(next_week)
+    wait_until(start_of(next_week))
     expect waiting_for(temple.anu).size == 4
     wait(1m)
     expect anu_again.texts(css(".tally")) == ["1 of 3 required notices this week"]
@@ -90,7 +88,7 @@ test "case 2: each notice takes the first week with room, and stays there" {
 
     ravi.send(withdrawing(ravi, second))
     expect loads_on(temple.office, garlands, temple.anu) == [3, 2, 3, 1]
-    wait_until(first_week + 2)
+    wait_until(start_of(first_week + 2))
     expect to_come(temple.anu) == ["B 22–28 Mar"]
     for week in first_week..=first_week + 2 {
       shown = temple.anu.client.send(Server.board.mine(week))
@@ -135,12 +133,12 @@ test "case 4: withdrawing gives room back just to those whose week hasn't come" 
     expect change(temple.meera, id, it => it.title = "Pots") fails e
       and e.message.contains("has gone out")
     is_too_late = each(false, true)
-    wait_until(if is_too_late { next_week } else { first_week }, if is_too_late { 0s } else { 60h })
+    wait_until(if is_too_late { start_of(next_week) } else { moment("2027-03-03T12:00:00Z") })
     meera.send(withdrawing(meera, id))
     expect load_of(temple.bala, first_week) == 1
     expect to_come(temple.anu).is_empty()
 
-    wait(7 * 24h)
+    wait(one_week)
     board = temple.anu.client.send(Server.board.mine(next_week))
     expect board.load == if is_too_late { 1 } else { 0 }
     expect board.waiting.size == 3 and board.settled.size == board.load
@@ -174,7 +172,7 @@ test "case 5: someone who leaves all its teams is let off, and just reads it if 
     expect loads_on(temple.office, kitchen, temple.anu) == [3, 0, 0, 0]
     expect anu.send(Server.board.mine(none)).optional.map(it => it.id) == [id]
 
-    wait_until(next_week)
+    wait_until(start_of(next_week))
     expect anu.send(Server.board.acknowledge(id)) fails e and e.kind is :not_found
   })
 }
@@ -190,7 +188,7 @@ test "case 5: a team isn't closed while anyone is still to be asked for one of i
     closing = Server.teams.close(team_id, Seen.of(TeamDetails { name }))
     expect office.send(closing) fails e and e.message.contains("still to be asked")
     match each("wait", "withdraw", "leave") {
-      "wait" => wait_until(next_week)
+      "wait" => wait_until(start_of(next_week))
       "withdraw" => office.send(withdrawing(office, id))
       else => temple.devi.client.send(Server.roster.leave(temple.garlands))
     }
@@ -217,10 +215,10 @@ test "case 6: a newcomer gets the ordinary notices first, and a change works out
     change(temple.meera, r, it => it.kind = :staggered)
     expect loads_on(temple.office, kitchen, temple.devi) == [0, 3, 1, 0]
 
-    wait_until(next_week, 0s - 1s)
+    wait_until(start_of(next_week) - 1s)
     board = devi.send(Server.board.mine(none))
     expect (board.waiting + board.later + board.settled + board.optional).is_empty()
-    wait_until(next_week)
+    wait_until(start_of(next_week))
     expect devi.send(Server.board.mine(none)).waiting.any(it => it.id == r)
     expect to_come(temple.devi) == ["S 15–21 Mar"]
   })
@@ -239,9 +237,9 @@ test "a newcomer gets staggered notices by earliest week, and then by when they 
     change(temple.meera, b, it => it.title = "B")
     take_on(temple.meera, kitchen, temple.devi)
 
-    wait_until(next_week)
+    wait_until(start_of(next_week))
     expect to_come(temple.devi) == ["B 15–21 Mar"]
-    wait_until(first_week + 2)
+    wait_until(start_of(first_week + 2))
     expect to_come(temple.devi) == ["C 22–28 Mar"]
   })
 }
@@ -254,7 +252,7 @@ test "a newcomer who has no week just reads it" {
     fill(temple.ravi, [temple.garlands], 3, last)
     id = temple.meera.client.send(staggered([temple.kitchen], "Aprons", last))
     take_on(temple.meera, temple.kitchen, temple.devi)
-    wait_until(last)
+    wait_until(start_of(last))
     board = signed_in("Devi").send(Server.board.mine(none))
     expect board.optional.map(it => it.id) == [id] and board.later.is_empty()
   })

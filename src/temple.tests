@@ -1,6 +1,7 @@
 // The helpers that scenes share: they set up a temple, post to it, and read back what people see.
 import calls { Edit, ExportCall, Seen }
 import test_tabs { BrowserTab }
+import time
 import server/scenarios { Checkpoint, TestClient, checkpoint, wait }
 import ../share/weeks
 import ../share/weeks { Week }
@@ -17,15 +18,21 @@ import ./tracking
 
 // ## Time
 
-// Waits until this long after the midnight that begins a week, on UTC.
-pub fn wait_until(week: Week, past_midnight: Duration = 0s) {
-  wait(weeks.monday(week).start_of_day() + past_midnight - scene_time())
-}
-
-// Every scene starts on Monday, March 1, 2027, which is in this week.
+// Every scene starts just after 09:00 UTC on Monday, March 1, 2027, which is in this week.
 pub const first_week = 2983
+pub const next_week = first_week + 1
+
+pub const one_week = 7 * 24h
 
 pub fn scene_time() -> Moment { Moment.epoch() + Duration.from_ms(checkpoint().at) }
+
+pub fn wait_until(later: Moment) { wait(later - scene_time()) }
+
+// The midnight that begins a week, on UTC.
+pub fn start_of(week: Week) -> Moment { weeks.monday(week).start_of_day() }
+
+// Reads a time such as "2027-03-07T10:00:00-05:00".
+pub fn moment(text: Str) -> Moment { time.parse(text) else panic("{text} isn't a time") }
 
 // ## People and teams
 

@@ -5,7 +5,8 @@ import ./board
 import ./main { play }
 import ./roster
 import ./temple {
-  fill, first_week, optional, person, required, small_temple, staggered, wait_until,
+  fill, first_week, next_week, one_week, optional, person, required, small_temple, staggered,
+  start_of, wait_until,
 }
 
 with scenarios
@@ -72,7 +73,7 @@ test "older notices are listed eight weeks at a time, with none missed or repeat
       _ = temple.meera.client.send(required([temple.kitchen], "{ahead}", first_week + ahead))
     }
 
-    wait(17 * 7 * 24h)
+    wait(17 * one_week)
     meera = signed_in("Meera")
     latest = meera.send(Server.tracking.list(none))
     earlier = meera.send(Server.tracking.list(latest.earlier))
@@ -101,7 +102,7 @@ test "a leader sees the week of each person who is still to be asked, and counts
 
     // The test browser takes a week of polling for a loop.
     tab.close()
-    wait_until(first_week + 1)
+    wait_until(start_of(next_week))
     reopened = temple.meera.client.open_tab("/notices/{id}")
     expect reopened.texts(css(".count")) == ["1 of 2"]
     expect reopened.has_text(css("tr", showing: "Anu"), "Not yet")
