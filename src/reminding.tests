@@ -1,4 +1,4 @@
-// Reminders, from the press to the email. The numbered cases are the owner's.
+// Reminders, from the press to the email.
 import calls { Edit }
 import tasks
 import test_tabs { css }
@@ -35,7 +35,7 @@ fn fire_drill(temple: Temple) -> Text {
   temple.office.client.send(required([temple.kitchen, temple.garlands], "Fire drill"))
 }
 
-test "case 1: a reminder goes to whoever hasn't acknowledged, and leaves their board as it was" {
+test "a reminder goes to whoever hasn't acknowledged, and leaves their board as it was" {
   play(() => {
     temple = small_temple()
     id = temple.meera.client.send(required([temple.kitchen], "Aprons"))
@@ -52,7 +52,7 @@ test "case 1: a reminder goes to whoever hasn't acknowledged, and leaves their b
   })
 }
 
-test "case 2: nobody is reminded of a notice again, even after a restart" {
+test "nobody is reminded of a notice again, even after a restart" {
   play(() => {
     (temple, since) = (small_temple(), checkpoint())
     aprons = temple.meera.client.send(required([temple.kitchen], "Aprons"))
@@ -71,7 +71,7 @@ test "case 2: nobody is reminded of a notice again, even after a restart" {
   })
 }
 
-test "case 3: the leader of one of a notice's teams reminds only their own people" {
+test "the leader of one of a notice's teams reminds only their own people" {
   play(() => {
     (temple, since) = (small_temple(), checkpoint())
     id = fire_drill(temple)
@@ -88,7 +88,7 @@ test "case 3: the leader of one of a notice's teams reminds only their own peopl
   })
 }
 
-test "case 4: of two leaders who press at once, only one reminds someone on both teams" {
+test "of two leaders who press at once, only one reminds someone on both teams" {
   play(() => {
     (temple, since) = (small_temple(), checkpoint())
     (id, leaders, meera) = (fire_drill(temple), [temple.meera, temple.ravi], each(0, 1))
@@ -99,7 +99,7 @@ test "case 4: of two leaders who press at once, only one reminds someone on both
   })
 }
 
-test "case 5: anyone else's try is refused" {
+test "Remind is refused to anyone who can't see the notice's list" {
   play(() => {
     (temple, since) = (small_temple(), checkpoint())
     id = temple.meera.client.send(required([temple.kitchen], "Aprons"))
@@ -112,7 +112,7 @@ test "case 5: anyone else's try is refused" {
   })
 }
 
-test "case 5: a try on any other notice is refused" {
+test "Remind is refused for a notice that's optional, withdrawn or not yet out" {
   play(() => {
     (temple, since) = (small_temple(), checkpoint())
     (meera, kitchen) = (temple.meera.client, [temple.kitchen].list())
@@ -140,7 +140,7 @@ test "case 5: a try on any other notice is refused" {
   })
 }
 
-test "case 6: a reminder that has to wait only goes if it's still needed" {
+test "a reminder that has to wait only goes if it's still needed" {
   play(() => {
     temple = small_temple()
     meera = temple.meera.client
@@ -161,7 +161,7 @@ test "case 6: a reminder that has to wait only goes if it's still needed" {
   })
 }
 
-test "case 7: someone who has left and is past three is reminded, but a disabled account isn't" {
+test "someone who has left and is past three is reminded, but a disabled account isn't" {
   play(() => {
     (temple, since) = (small_temple(), checkpoint())
     office = temple.office.client
@@ -212,7 +212,7 @@ test "someone whose invitation has been withdrawn isn't counted as reminded" {
 
 // ## The notice's page
 
-test "case 1: the page says how many were reminded, and each one's line says when" with test_tabs {
+test "the page says how many were reminded, and each one's line says when" with test_tabs {
   play(() => {
     temple = small_temple()
     id = temple.meera.client.send(required([temple.kitchen], "Aprons"))
@@ -232,8 +232,7 @@ test "case 1: the page says how many were reminded, and each one's line says whe
   })
 }
 
-test "case 2: a second press has nobody to remind, and a lost reply isn't a second press"
-    with test_tabs {
+test "a second press has nobody to remind, and a lost reply isn't a second press" with test_tabs {
   play(() => {
     (temple, since) = (small_temple(), checkpoint())
     id = temple.meera.client.send(required([temple.kitchen], "Aprons"))
@@ -247,7 +246,7 @@ test "case 2: a second press has nobody to remind, and a lost reply isn't a seco
   })
 }
 
-test "case 3: the leader of one of a notice's teams has the button, and sees another's reminders"
+test "the leader of one of a notice's teams has the button, and sees another's reminders"
     with test_tabs {
   play(() => {
     temple = small_temple()
@@ -259,7 +258,7 @@ test "case 3: the leader of one of a notice's teams has the button, and sees ano
   })
 }
 
-test "case 5: only a required notice that's out and isn't withdrawn has the button" with test_tabs {
+test "only a required notice that's out and isn't withdrawn has the button" with test_tabs {
   play(() => {
     temple = small_temple()
     (meera, kitchen) = (temple.meera.client, [temple.kitchen].list())

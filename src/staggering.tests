@@ -1,4 +1,4 @@
-// Staggered notices, from posting to acknowledging. The numbered cases are the owner's.
+// Staggered notices, from posting to acknowledging.
 import calls { Seen }
 import tasks
 import test_tabs { css }
@@ -33,7 +33,7 @@ fn with_aprons() -> (Temple, Text) {
   (temple, id)
 }
 
-test "case 1: someone who is full reads a notice now, and is asked in their own week" {
+test "someone who is full reads a notice now, and is asked in their own week" {
   play(() => {
     (temple, id) = with_aprons()
     (anu, bala) = (temple.anu.client.open_tab("/"), temple.bala.client.open_tab("/"))
@@ -69,7 +69,7 @@ test "case 1: someone who is full reads a notice now, and is asked in their own 
   })
 }
 
-test "case 2: each notice takes the first week with room, and stays there" {
+test "each notice takes the first week with room, and stays there" {
   play(() => {
     temple = small_temple()
     (ravi, garlands) = (temple.ravi.client, temple.garlands)
@@ -98,7 +98,7 @@ test "case 2: each notice takes the first week with room, and stays there" {
   })
 }
 
-test "case 3: a staggered notice and an ordinary one can't both take someone's last place" {
+test "a staggered notice and an ordinary one can't both take someone's last place" {
   play(() => {
     temple = small_temple()
     fill(temple.ravi, [temple.garlands], 3)
@@ -126,7 +126,7 @@ test "case 3: a staggered notice and an ordinary one can't both take someone's l
   })
 }
 
-test "case 4: withdrawing gives room back just to those whose week hasn't come" {
+test "withdrawing gives room back just to those whose week hasn't come" {
   play(() => {
     (temple, id) = with_aprons()
     meera = temple.meera.client
@@ -153,7 +153,7 @@ fn with_fire_drill() -> (Temple, Text) {
   (temple, id)
 }
 
-test "case 5: someone who leaves all its teams is let off, and just reads it if they come back" {
+test "someone who leaves all its teams is let off, and just reads it if they come back" {
   play(() => {
     (temple, id) = with_fire_drill()
     (anu, kitchen, garlands) = (temple.anu.client, temple.kitchen, temple.garlands)
@@ -177,7 +177,7 @@ test "case 5: someone who leaves all its teams is let off, and just reads it if 
   })
 }
 
-test "case 5: a team isn't closed while anyone is still to be asked for one of its notices" {
+test "a team isn't closed while anyone is still to be asked for one of its notices" {
   play(() => {
     (temple, id) = with_fire_drill()
     office = temple.office.client
@@ -197,7 +197,7 @@ test "case 5: a team isn't closed while anyone is still to be asked for one of i
   })
 }
 
-test "case 6: a newcomer gets the ordinary notices first, and a change works out the weeks again" {
+test "a newcomer gets the ordinary notices first, and a change works out the weeks again" {
   play(() => {
     temple = small_temple()
     (meera, devi, kitchen) = (temple.meera.client, temple.devi.client, temple.kitchen)
@@ -269,7 +269,7 @@ fn with_no_week_for_anu() -> Temple {
   temple
 }
 
-test "case 7: nothing is posted if someone has no week" {
+test "nothing is posted if someone has no week" {
   play(() => {
     temple = with_no_week_for_anu()
     expect waiting_for(temple.bala).size == 3
@@ -285,7 +285,7 @@ test "case 7: nothing is posted if someone has no week" {
   })
 }
 
-test "case 8: it goes out even if everyone is full, and an exception leaves its weeks alone" {
+test "a staggered notice goes out even if everyone is full, and an exception leaves its weeks alone" {
   play(() => {
     temple = small_temple()
     fill(temple.meera, [temple.kitchen], 3)
@@ -303,7 +303,7 @@ test "case 8: it goes out even if everyone is full, and an exception leaves its 
 
 // ## The form
 
-test "case 1: a leader who is held up sees who would be asked later, and staggers the notice" {
+test "a leader who is held up sees who would be asked later, and staggers the notice" {
   play(() => {
     temple = small_temple()
     fill(temple.ravi, [temple.garlands], 3)
@@ -356,7 +356,7 @@ test "a staggered notice that's being changed isn't in its own way" {
   })
 }
 
-test "case 7: the form shows who has no week" {
+test "the form shows who has no week" {
   play(() => {
     tab = start_notice(with_no_week_for_anu().meera, "D")
     tab.click("Staggered")
