@@ -3,9 +3,10 @@ import test_tabs { css }
 import server/scenarios { wait }
 import ./board
 import ./main { play }
+import ./roster
 import ./temple {
   fill, first_request, first_week, load_of, one_week, required, small_temple, start_notice, take_on,
-  urgent, with_anu_full,
+  urgent, waiting_for, with_anu_full,
 }
 
 with scenarios
@@ -131,6 +132,23 @@ test "a request that waits into the next week goes out then" {
     temple.office.client.send(Server.exceptions.grant(first_request(temple), ""))
     expect load_of(temple.anu) == 1
     expect load_of(temple.anu, first_week) == 3
+  })
+}
+
+test "a request can still be granted once the person who was full has left" with test_tabs {
+  play(() => {
+    temple = small_temple()
+    fill(temple.ravi, [temple.garlands], 3)
+    _ = temple.meera.client.send(urgent([temple.kitchen], "Gas leak"))
+    temple.anu.client.send(Server.roster.leave(temple.kitchen))
+    office = temple.office.client.open_tab("/exceptions")
+    expect office.is_visible("Everyone now has room for it this week")
+    expect office.count(css(".full-people")) == 0
+    office.click("Grant Gas leak")
+
+    expect waiting_for(temple.bala).map(it => (it.title, it.is_urgent)) == [("Gas leak", true)]
+    expect load_of(temple.bala) == 1 and load_of(temple.anu) == 3
+    expect not temple.anu.client.open_tab("/").screen().contains("Gas leak")
   })
 }
 

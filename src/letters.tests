@@ -1,5 +1,6 @@
 import calls { Edit, Seen }
 import random
+import test_tabs { css }
 import tzdata
 import server/scenarios {
   Checkpoint, PeerResponse, checkpoint, kill, power_loss, set_peer, start, stored_rows,
@@ -18,9 +19,9 @@ import ./reminding
 import ./revising
 import ./roster
 import ./temple {
-  Person, Temple, add_team, change, first_request, first_week, mail_to, moment, next_week, optional,
-  person, required, scene_time, small_temple, staggered, start_of, urgent, wait_until, waiting_for,
-  with_anu_full, withdrawing,
+  Person, Temple, add_team, change, fill, first_request, first_week, mail_to, moment, next_week,
+  optional, person, required, scene_time, small_temple, staggered, start_of, urgent, wait_until,
+  waiting_for, with_anu_full, withdrawing,
 }
 import ./tracking
 
@@ -128,6 +129,34 @@ test "the coordinator is told of a request, and its leader of the answer" {
     wait(1m)
     expect mail_to("Meera", since) == ["The coordinator has answered your request:"]
     expect mail_to("Anu", since).join("") == if is_granted { from_meera } else { "" }
+  })
+}
+
+test "one coordinator's request is mailed to the other, whose grant names him" with test_tabs {
+  play(() => {
+    temple = small_temple()
+    (office, bala) = (temple.office.client, temple.bala.client)
+    office.send(Server.people.set_role(temple.bala.id, :coordinator))
+    fill(temple.ravi, [temple.garlands], 3)
+    wait(1m)
+    asked = checkpoint()
+    id = office.send(urgent([temple.garlands], "Frost"))
+    wait(1m)
+    expect asked.outgoing_calls("MAIL").size == 1
+    expect mail_to("Bala", asked, subject: "A request for an exception").size == 1
+
+    granted = checkpoint()
+    bala.send(Server.exceptions.grant(first_request(temple), "Just this once."))
+    wait(1m)
+    expect granted.outgoing_calls("MAIL").size == 4
+    expect mail_to("Coordinator", granted, subject: "Your request for an exception").size == 1
+    for name in ["Anu", "Devi", "Ravi"] {
+      expect mail_to(name, granted, subject: "An urgent notice for you").size == 1
+    }
+
+    tab = temple.ravi.client.open_tab("/notices/{id}")
+    expect tab.texts(css(".remark small")) == ["Why it can't wait", "Bala granted the exception"]
+    expect tab.texts(css(".remark .message")) == ["It's unsafe.", "Just this once."]
   })
 }
 
@@ -405,6 +434,39 @@ test "an email waits out a day's outage and a restart, and then goes once" {
     set_peer("smtp", :ok)
     wait(24h)
     expect from_meera_to_anu_and_bala(since) == (1, 1)
+  })
+}
+
+test "an email is given up after three days' outage, and its notice is still on the board" {
+  set_time_limit(2m)
+  (outage, emails) = each((71h, 1), (80h, 0))
+  play(() => {
+    (temple, since) = (small_temple(), checkpoint())
+    set_peer("smtp", :down)
+    _ = temple.meera.client.send(required([temple.kitchen], "Aprons"))
+    wait(outage)
+    set_peer("smtp", :ok)
+    wait(24h)
+    expect mail_to("Anu", since).size == emails
+    expect waiting_for(temple.anu).map(it => it.title) == ["Aprons"]
+  })
+}
+
+test "the email for someone's own week isn't handed over before 7, and then only twice" {
+  play(() => {
+    temple = small_temple()
+    fill(temple.ravi, [temple.garlands], 3)
+    _ = temple.meera.client.send(staggered([temple.kitchen], "Aprons"))
+    wait_until(start_of(next_week) + 6h)
+    since = checkpoint()
+    set_peer("smtp", :drop)
+    wait_until(start_of(next_week) + 7h - 1s)
+    expect since.outgoing_calls("MAIL").is_empty()
+    wait_until(start_of(next_week) + 9h)
+    set_peer("smtp", :ok)
+    wait(24h)
+    expect since.outgoing_calls("MAIL").size == 2
+    expect mail_to("Anu", since, subject: "A notice for you").size == 2
   })
 }
 

@@ -8,8 +8,8 @@ import ./main { play }
 import ./roster
 import ./teams { TeamDetails }
 import ./temple {
-  add_team, fill, first_request, first_week, load_of, next_week, small_temple, start_notice,
-  start_of, urgent, wait_until, with_anu_full,
+  add_team, fill, first_request, first_week, load_of, next_week, required, small_temple,
+  start_notice, start_of, urgent, wait_until, with_anu_full,
 }
 
 with scenarios, test_tabs
@@ -61,6 +61,43 @@ test "each week counts its own full people, and lamps show an earlier exception"
     tab.click("15–21 Mar")
     expect tab.is_visible("2 of 2 are already full in the week of 15 Mar")
     expect tab.texts(css(".full-people .name")) == ["Anu", "Bala"]
+  })
+}
+
+test "if no week has room for everyone, the form offers only the other ways round" {
+  play(() => {
+    temple = small_temple()
+    fill(temple.meera, [temple.kitchen], 3)
+    expect temple.meera.client.send(required([temple.kitchen], "Fourth")) fails e
+      and e.message
+        == "Not posted: Anu and Bala are already full this week. Everyone has room next week."
+
+    for ahead in 1..=26 { fill(temple.meera, [temple.kitchen], 3, first_week + ahead) }
+    tab = start_notice(temple.meera, "Aprons")
+    expect tab.is_visible("Somebody is full in every week of the next six months.")
+    expect tab.is_visible("Make it optional") and not tab.is_visible("Use that week")
+  })
+}
+
+test "each kind of notice says whether it can be sent, and the button agrees" {
+  (kind, is_anu_full, says, is_blocked) = each(
+    ("Required", false, "Everyone has room this week.", false),
+    ("Required", true, "1 of 2 is already full this week", true),
+    ("Staggered", false, "Everyone has room this week.", false),
+    ("Staggered", true, "1 of 2 would be asked later", false),
+    ("Optional", false, "", false),
+    ("Optional", true, "", false),
+    ("Urgent exception", false, "Everyone has room this week, so it needs no exception.", true),
+    ("Urgent exception", true, "This would take 1 person past 3 this week", false),
+  )
+
+  play(() => {
+    temple = if is_anu_full { with_anu_full() } else { small_temple() }
+    tab = start_notice(temple.meera, "Aprons")
+    tab.click(kind)
+    expect tab.texts(css(".composer .alert, .no-room h3")).join("") == says
+    expect tab.is_disabled(css(".composer footer .primary")) == is_blocked
+    expect tab.count(css(".week")) == if kind == "Urgent exception" { 0 } else { 6 }
   })
 }
 

@@ -1,11 +1,12 @@
 import test_tabs { css }
 import server/scenarios { TestClient, anonymous, checkpoint }
 import ./account { address_of, mailed_code, signed_in }
+import ./board
 import ./main { play }
 import ./people
 import ./reset
 import ./roles { Role }
-import ./temple { fill, small_temple }
+import ./temple { fill, next_week, required, small_temple, start_of, wait_until }
 
 // Returns someone whom the coordinator has invited, and their account's id.
 pub fn invited(name: Str, role: Role = :volunteer) -> (TestClient, Text) {
@@ -75,5 +76,28 @@ test "the coordinator sees everyone's teams, and how full their week is" with sc
     expect tab.has_text(css("tr:nth-child(1) td:nth-child(3)"), "Garlands, Kitchen")
     lit = [1, 2, 3, 4, 5, 6].map(row => tab.count(css("tr:nth-child({row}) .lit")))
     expect lit == [3, 1, 0, 2, 0, 0]
+  })
+}
+
+test "someone who is enabled again is on no team, and keeps only what had gone out"
+    with scenarios, test_tabs {
+  play(() => {
+    temple = small_temple()
+    _ = temple.meera.client.send(required([temple.kitchen], "Aprons"))
+    _ = temple.meera.client.send(required([temple.kitchen], "Pots", next_week))
+    office = temple.office.client.open_tab("/people")
+    for choice in ["Actions for bala@example.com", "Disable account", "Disable"] {
+      office.click(choice)
+    }
+
+    office.click("Actions for bala@example.com")
+    office.click("Enable account")
+    office.close()
+
+    wait_until(start_of(next_week) + 9h)
+    board = signed_in("Bala").send(Server.board.mine(none))
+    expect board.my_teams.is_empty() and board.load == 0
+    expect board.waiting.map(it => it.title) == ["Aprons"]
+    expect (board.later + board.settled + board.optional).is_empty()
   })
 }

@@ -10,8 +10,10 @@ import ./exceptions
 import ./main { play }
 import ./revising
 import ./people
+import ./posting { Posting }
 import ./roster
 import ./teams { TeamDetails }
+import ./tracking
 import ./temple {
   Person, Temple, change, fill, first_request, first_week, load_of, loads_on, moment, next_week,
   one_week, required, small_temple, staggered, start_notice, start_of, take_on, urgent, wait_until,
@@ -142,6 +144,33 @@ test "withdrawing gives room back just to those whose week hasn't come" {
     board = temple.anu.client.send(Server.board.mine(next_week))
     expect board.load == if is_too_late { 1 } else { 0 }
     expect board.waiting.size == 3 and board.settled.size == board.load
+  })
+}
+
+test "someone who is let off by a withdrawal sees just its title, under the week that it went out" {
+  play(() => {
+    temple = small_temple()
+    meera = temple.meera.client
+    fill(temple.ravi, [temple.garlands], 3)
+    id = meera.send(Server.posting.post(Posting {
+      team_ids: [temple.kitchen],
+      title: "Aprons",
+      body: "Bring one.",
+      kind: :staggered,
+      week: first_week,
+    }))
+
+    meera.send(withdrawing(meera, id))
+    anu = temple.anu.client.open_tab("/")
+    expect anu.texts(css(".optional h2, .optional h3, .optional .status"))
+      == ["Optional reading", "Aprons", "This notice has been withdrawn."]
+    expect not anu.screen().contains("Bring one.")
+    anu.close()
+    expect meera.send(Server.tracking.one(id)).receipts.map(it => it.name) == ["Bala"]
+
+    wait_until(start_of(next_week))
+    expect load_of(temple.anu) == 0
+    expect not temple.anu.client.open_tab("/").screen().contains("Aprons")
   })
 }
 

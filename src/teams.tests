@@ -2,10 +2,13 @@ import random
 import test_tabs { BrowserTab, css, role }
 import server/scenarios { wait }
 import ./account { UserName, joined, joining_as, signed_in }
+import ./exceptions
 import ./people
 import ./roster
 import ./main { play }
-import ./temple { add_team, fill, first_week, person, required, small_temple, urgent }
+import ./temple {
+  add_team, fill, first_request, first_week, person, required, small_temple, urgent, withdrawing,
+}
 
 with scenarios
 
@@ -252,5 +255,25 @@ test "a team isn't renamed or closed by its leader, nor closed while it has a no
       each(required([temple.kitchen], "Pots", first_week + 1), urgent([temple.kitchen], "Gas"))
     )
     expect temple.office.client.send(closing) fails e and e.message.contains("haven't gone out")
+  })
+}
+
+test "a declined request keeps a team open until it's withdrawn, and then its name is free" {
+  play(() => {
+    temple = small_temple()
+    (office, meera) = (temple.office.client, temple.meera.client)
+    fill(temple.ravi, [temple.garlands], 3)
+    id = meera.send(urgent([temple.kitchen], "Gas leak"))
+    office.send(Server.exceptions.decline(first_request(temple), ""))
+    details = TeamDetails { name: "Kitchen" }
+    closing = Server.teams.close(temple.kitchen, Seen.of(details))
+    expect office.send(closing) fails e
+      and e.message
+        == "This team has notices that haven't gone out. Withdraw or change those first."
+
+    meera.send(withdrawing(meera, id))
+    office.send(closing)
+    new_kitchen = office.send(Server.teams.add(details))
+    expect office.send(Server.teams.one(new_kitchen)).members.is_empty()
   })
 }
