@@ -3,7 +3,7 @@ import calls { Edit }
 import tzdata
 import server/backend { Now, Tx, User }
 import ./access
-import ./letters
+import ./mailings
 import ./state { State }
 
 pub data TempleClock { zone_name: Text, local_time: Text, zone_names: List<Text> }
@@ -31,7 +31,7 @@ export mutation set_zone(edit db: State, edit tx: Tx, zone_name: Edit<Text>) -> 
   }
 
   db.calendar = moved
-  letters.follow_the_clock(edit db, tx.now)
+  mailings.follow_the_clock(edit db, tx.now)
   chosen
 }
 

@@ -8,7 +8,7 @@ import ./access
 import ./access { Viewer }
 import ./account
 import ./duties
-import ./letters
+import ./mailings
 import ./notice { Answer, Appeal, DutyKey, Notice, Remark }
 import ./outlook
 import ./outlook { FullPerson }
@@ -92,13 +92,13 @@ export mutation grant(edit db: State, edit tx: Tx, seen: Seen<Request>, note: Re
   db.notices.put(id, Notice { ..notice, status: :granted(viewer.this_week) })
   people = room.audience(db, notice.team_ids, notice.author_id)
   duties.give_regardless(edit db, id, people, viewer.this_week)
-  letters.announce(edit db, id, tx.now)
+  mailings.announce(edit db, id, tx.now)
 }
 
 export mutation decline(edit db: State, edit tx: Tx, seen: Seen<Request>, note: Remark) {
   notice = with_answer(db, access.actor(db, tx), seen, note)
   db.notices.put(seen.value.id, Notice { ..notice, status: :declined })
-  letters.announce(edit db, seen.value.id, tx.now)
+  mailings.announce(edit db, seen.value.id, tx.now)
 }
 
 // Returns the notice with the viewer's note on it, if its request is still as they saw it.

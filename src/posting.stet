@@ -9,7 +9,7 @@ import ./access
 import ./access { Viewer }
 import ./account
 import ./duties
-import ./letters
+import ./mailings
 import ./notice { Appeal, Body, DutyKey, Notice, Remark, Status, TeamIds, Title, Words }
 import ./roles
 import ./room
@@ -103,7 +103,7 @@ pub fn save(edit db: State, viewer: Viewer, id: Str, posting: Posting, now: Mome
   }
 
   db.notices.insert(id, notice)
-  letters.announce(edit db, id, now)
+  mailings.announce(edit db, id, now)
   if status is :required(week) and not duties.give_to_all(edit db, id, people, week) {
     fail no_room(db, id, people, week, viewer.this_week)
   }

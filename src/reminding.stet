@@ -3,7 +3,8 @@ import server/backend { Tx }
 import ../share/weeks { Week }
 import ./access
 import ./access { Viewer }
-import ./letters
+import ./delivery
+import ./letters { Letter }
 import ./notice { DutyKey, Notice, Reminder }
 import ./roles
 import ./state { State }
@@ -51,7 +52,7 @@ export mutation remind(edit db: State, edit tx: Tx, id: Text) -> Int {
     }
 
     db.reminders.insert((id, person_id), Reminder { sender_id: viewer.id, at: tx.now })
-    letters.queue_reminder(edit tx, id, person_id)
+    delivery.queue(edit tx, Letter { person_id, notice_id: id, topic: :reminder })
   }
 
   people.size

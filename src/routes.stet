@@ -5,8 +5,9 @@ import ./account
 import ./account_mail
 import ./board
 import ./clock
+import ./delivery
 import ./exceptions
-import ./letters
+import ./mailings
 import ./outlook
 import ./people
 import ./posting
@@ -43,9 +44,9 @@ pub fn add(edit router: backend.Router) {
   backend.add_sign_out(edit router, database)
   router.background(() => account_mail.send_codes(database))
   router.background(() => account_mail.send_links(database))
-  router.background(() => letters.queue_when_due())
-  router.background(() => letters.queue_later_when_due())
-  router.background(() => letters.send_queued())
+  router.background(() => mailings.queue_when_due())
+  router.background(() => mailings.queue_later_when_due())
+  router.background(() => delivery.send_queued())
 }
 
 // Says who sent each request.

@@ -178,3 +178,13 @@ pub fn mail_to(name: Str, since: Checkpoint, subject: Str? = none) -> List<Text>
     .filter(email => subject is none or email.header("subject") == subject)
     .map(email => email.body.lines()[0])
 }
+
+pub const from_meera = "Meera has posted a notice. Please read and acknowledge it:"
+
+// How many letters Anu and Bala have had about Meera's notices.
+pub fn from_meera_to_anu_and_bala(since: Checkpoint) -> (Int, Int) {
+  (
+    mail_to("Anu", since).count(it => it == from_meera),
+    mail_to("Bala", since).count(it => it == from_meera),
+  )
+}
