@@ -8,9 +8,8 @@ import ./main { play }
 import ./relay
 import ./reminding
 import ./temple {
-  add_team, change, fill, first_request, from_meera, from_meera_to_anu_and_bala, mail_to, next_week,
-  person, required, small_temple, staggered, start_of, urgent, wait_until, waiting_for,
-  with_anu_full,
+  add_team, change, fill, first_request, from_meera, from_meera_to, mail_to, next_week, person,
+  required, small_temple, staggered, start_of, urgent, wait_until, waiting_for, with_anu_full,
 }
 
 with scenarios
@@ -26,7 +25,7 @@ test "a relay that hangs up without answering is handed an email twice, even acr
     wait(2m)
     set_peer("smtp", :ok)
     wait(24h)
-    expect from_meera_to_anu_and_bala(since) == (2, 2)
+    expect from_meera_to(["Anu", "Bala"], since) == [2, 2]
     expect stored_rows("hand_overs").is_empty()
   })
 }
@@ -42,7 +41,7 @@ test "an email waits out a day's outage and a restart, and then goes once" {
     wait(12h)
     set_peer("smtp", :ok)
     wait(24h)
-    expect from_meera_to_anu_and_bala(since) == (1, 1)
+    expect from_meera_to(["Anu", "Bala"], since) == [1, 1]
   })
 }
 

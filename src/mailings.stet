@@ -1,86 +1,80 @@
 // When the letters about a notice go, and to whom. A volunteer gets one for each required notice.
+//
+// A notice has at most one mailing waiting. For a staggered notice, each mailing schedules the one
+// for the next week in which anyone is asked.
 import server/backend { Tx }
 import server/jobs
 import ../share/weeks { Week }
 import ./delivery
-import ./letters { Letter, Topic }
+import ./letters { Letter }
 import ./notice { Notice }
 import ./roles
-import ./state { database, State }
+import ./state { database, Mailing, State }
 
 // Call this whenever a notice is posted, changed or answered.
 pub fn announce(edit db: State, notice_id: Str, now: Moment) {
-  db.announcements.put(notice_id, now)
+  db.mailings.put(notice_id, Mailing { at: now })
 }
 
 // Call this whenever the temple's clock is set, since each Monday morning moves with it.
 pub fn follow_the_clock(edit db: State, now: Moment) {
-  for (notice_id, at) in db.announcements.all().to_list() {
-    if at > now and db.notices.get(notice_id)?.status.week() is some(week) {
-      db.announcements.put(notice_id, db.calendar.monday_morning(week))
-    }
-  }
-
-  for (key, at) in db.later_mailings.all().to_list() {
-    if at > now {
-      db.later_mailings.put(key, db.calendar.monday_morning(key.1))
+  for (notice_id, mailing) in db.mailings.all().to_list() {
+    if mailing.at > now and week_of(db, notice_id, mailing) is some(week) {
+      schedule(edit db, notice_id, week)
     }
   }
 }
 
-// Queues each announcement's letters when it's due, until the server stops.
+fn schedule(edit db: State, notice_id: Str, week: Week) {
+  db.mailings.put(notice_id, Mailing { at: db.calendar.monday_morning(week), week })
+}
+
+// Returns none for a request that's waiting or declined, since that has no week.
+fn week_of(db: State, notice_id: Str, mailing: Mailing) -> Week? {
+  if mailing.week is some(week) { week } else { db.notices.get(notice_id)?.status.week() }
+}
+
+// Queues each mailing's letters when it's due, until the server stops.
 pub fn queue_when_due() {
-  jobs.when_due(database, db => db.announcements.times(it => it.due), queue_letters)
+  jobs.when_due(database, db => db.mailings.times(it => it.due), queue_letters)
 }
 
 fn queue_letters(edit db: State, edit tx: Tx, notice_id: Str) {
-  db.announcements.remove(notice_id)
+  mailing = db.mailings.get(notice_id) else panic("a mailing that's due is there")
+  db.mailings.remove(notice_id)
   notice = db.notices.get(notice_id) else return
-  if notice.status.week() is some(week) and not notice.has_gone_out(db.calendar.week_at(tx.now)) {
-    db.announcements.put(notice_id, db.calendar.monday_morning(week))
-    return
+  if week_of(db, notice_id, mailing) is some(week) {
+    if week > db.calendar.week_at(tx.now) { return schedule(edit db, notice_id, week) }
+    ask_volunteers(edit db, edit tx, notice_id, week)
   }
 
-  for (person_id, topic) in readers(db, tx, notice_id, notice) {
-    delivery.queue(edit tx, Letter { person_id, notice_id, topic })
-  }
+  tell_of_request(edit tx, notice_id, notice)
+}
 
-  // It has gone out, so nobody will be given any other week.
-  for week in Set.of(db.duties.all().under(notice_id).values().map(duty => duty.week)) {
-    if week != notice.status.week() {
-      db.later_mailings.put((notice_id, week), db.calendar.monday_morning(week))
+fn ask_volunteers(edit db: State, edit tx: Tx, notice_id: Str, week: Week) {
+  duties = db.duties.all().under(notice_id).to_list()
+  for ((_, person_id), duty) in duties {
+    if duty.week == week {
+      delivery.queue(edit tx, Letter { person_id, notice_id, topic: :to_acknowledge })
     }
   }
+
+  // The notice has gone out, so nobody will be given a week before the next of these.
+  later_weeks = duties.map(((_, duty)) => duty.week).filter(other => other > week)
+  if later_weeks.min() is some(next) { schedule(edit db, notice_id, next) }
 }
 
-// Queues a staggered notice's letters for each later week when it comes, until the server stops.
-pub fn queue_later_when_due() {
-  jobs.when_due(database, db => db.later_mailings.times(it => it.due), queue_later_letters)
-}
-
-fn queue_later_letters(edit db: State, edit tx: Tx, mailing: (Text, Week)) {
-  db.later_mailings.remove(mailing)
-  (notice_id, week) = mailing
-  for person_id in asked_in(db, notice_id, week) {
-    delivery.queue(edit tx, Letter { person_id, notice_id, topic: :to_acknowledge })
+// The other coordinators are told of a request for an exception, and its author of the answer.
+fn tell_of_request(edit tx: Tx, notice_id: Str, notice: Notice) {
+  if notice.status is :granted(_) | :declined {
+    delivery.queue(edit tx, Letter { person_id: notice.author_id, notice_id, topic: :answered })
   }
-}
 
-fn asked_in(db: State, notice_id: Str, week: Week?) -> List<Text> {
-  duties = db.duties.all().under(notice_id).to_list()
-  duties.filter(((_, duty)) => duty.week == week).map(((key, _)) => key.1)
-}
-
-fn readers(db: State, tx: Tx, notice_id: Str, notice: Notice) -> List<(Text, Topic)> {
-  var found = asked_in(db, notice_id, notice.status.week()).map(id => (id, Topic.to_acknowledge))
-  if notice.status is :granted(_) | :declined { found.push((notice.author_id, :answered)) }
   if notice.status is :awaiting {
     for member in tx.members.list().items {
       if roles.is_coordinator(member.role) and member.id != notice.author_id {
-        found.push((member.id, :to_answer))
+        delivery.queue(edit tx, Letter { person_id: member.id, notice_id, topic: :to_answer })
       }
     }
   }
-
-  found
 }

@@ -1,7 +1,7 @@
 import calls { Edit }
 import test_tabs { css }
 import tzdata
-import server/scenarios { checkpoint, kill, start, wait }
+import server/scenarios { checkpoint, kill, start, stored_rows, wait }
 import ../share/weeks
 import ../share/weeks { Week }
 import ./clock
@@ -10,9 +10,9 @@ import ./main { play }
 import ./people
 import ./roster
 import ./temple {
-  fill, first_request, first_week, from_meera, from_meera_to_anu_and_bala, mail_to, moment,
-  next_week, optional, required, scene_time, small_temple, staggered, start_of, urgent, wait_until,
-  with_anu_full, withdrawing,
+  fill, first_request, first_week, from_meera, from_meera_to, mail_to, moment, next_week, optional,
+  required, scene_time, small_temple, staggered, start_of, urgent, wait_until, with_anu_full,
+  with_three_weeks_to_ask, withdrawing,
 }
 
 with scenarios
@@ -156,16 +156,16 @@ test "a staggered notice is mailed once to each person, at 7 in their own week, 
     goes_out: Week = first_week + each(0, 1)
     _ = temple.meera.client.send(staggered([temple.kitchen], "Aprons", goes_out))
     wait(1m)
-    expect from_meera_to_anu_and_bala(since) == (0, if goes_out == first_week { 1 } else { 0 })
+    expect from_meera_to(["Anu", "Bala"], since) == [0, if goes_out == first_week { 1 } else { 0 }]
     wait_until(start_of(first_week + 2) + 1h)
     kill()
     start([])
     wait_until(start_of(first_week + 2) + 7h - 1m)
-    expect from_meera_to_anu_and_bala(since) == (0, 1)
+    expect from_meera_to(["Anu", "Bala"], since) == [0, 1]
     wait(2m)
-    expect from_meera_to_anu_and_bala(since) == (1, 1)
+    expect from_meera_to(["Anu", "Bala"], since) == [1, 1]
     wait_until(moment("2027-03-23T08:00:00Z"))
-    expect from_meera_to_anu_and_bala(since) == (1, 1)
+    expect from_meera_to(["Anu", "Bala"], since) == [1, 1]
   })
 }
 
@@ -178,9 +178,9 @@ test "a server that was down for weeks mails those whose week it missed, and nob
     wait_until(start_of(first_week + 2) + 3h)
     start([])
     wait(1m)
-    expect from_meera_to_anu_and_bala(since) == (0, 1)
+    expect from_meera_to(["Anu", "Bala"], since) == [0, 1]
     wait(4h)
-    expect from_meera_to_anu_and_bala(since) == (1, 1)
+    expect from_meera_to(["Anu", "Bala"], since) == [1, 1]
   })
 }
 
@@ -198,7 +198,7 @@ test "someone who is let off a staggered notice before their week is never maile
     }
 
     wait_until(start_of(first_week + 3))
-    expect from_meera_to_anu_and_bala(since) == (0, 1)
+    expect from_meera_to(["Anu", "Bala"], since) == [0, 1]
   })
 }
 
@@ -211,8 +211,35 @@ test "the mail for someone's own week follows the temple's clock" {
     _ = temple.office.client.send(Server.clock.set_zone(Edit.of("UTC", zone_name)))
     midnight = (tzdata.load(zone_name) else never).start_of_day(weeks.monday(first_week + 2))
     wait_until(midnight + 7h - 1m)
-    expect from_meera_to_anu_and_bala(since) == (0, 1)
+    expect from_meera_to(["Anu", "Bala"], since) == [0, 1]
     wait(2m)
-    expect from_meera_to_anu_and_bala(since) == (1, 1)
+    expect from_meera_to(["Anu", "Bala"], since) == [1, 1]
+  })
+}
+
+test "each later week is mailed in turn, even if the one before it had nobody left to ask" {
+  play(() => {
+    since = checkpoint()
+    temple = with_three_weeks_to_ask()
+    has_left = each(false, true)
+    if has_left { temple.anu.client.send(Server.roster.leave(temple.kitchen)) }
+    to_anu = if has_left { 0 } else { 1 }
+    wait_until(start_of(first_week + 4) + 7h - 1m)
+    expect from_meera_to(["Bala", "Anu", "Devi"], since) == [1, to_anu, 0]
+    wait(2m)
+    expect from_meera_to(["Bala", "Anu", "Devi"], since) == [1, to_anu, 1]
+    expect stored_rows("announcements").is_empty()
+  })
+}
+
+test "a server that missed several of a notice's weeks mails each of them once" {
+  play(() => {
+    since = checkpoint()
+    _ = with_three_weeks_to_ask()
+    kill()
+    wait_until(start_of(first_week + 5))
+    start([])
+    wait(1h)
+    expect from_meera_to(["Bala", "Anu", "Devi"], since) == [1, 1, 1]
   })
 }

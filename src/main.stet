@@ -16,6 +16,7 @@ import ./access
 import ./people
 import ./routes
 import ./state { database }
+import ./upgrade
 
 // Only access.stet can open what a notice says, or why an exception was asked for. This doesn't
 // cover a copy.
@@ -30,6 +31,7 @@ fn main() {
   with saved_state.Store = database.open(state.store_options) {
     // After a deploy, a returning visitor then downloads only what has changed in the scripts.
     earlier_pages.remember(edit page, database.upload_folder().path)
+    upgrade.move_later_mailings()
     people.add_first_coordinator()
 
     // Up to four cores serve requests. They share what's provided above, and each has its own

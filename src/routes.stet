@@ -45,7 +45,6 @@ pub fn add(edit router: backend.Router) {
   router.background(() => account_mail.send_codes(database))
   router.background(() => account_mail.send_links(database))
   router.background(() => mailings.queue_when_due())
-  router.background(() => mailings.queue_later_when_due())
   router.background(() => delivery.send_queued())
 }
 

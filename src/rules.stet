@@ -17,9 +17,9 @@ pub State is saved_state.Stored {
       notices,
       duties,
       reminders,
-      announcements: _,
-      later_mailings: _,
+      mailings: _,
       hand_overs: _,
+      later_mailings: _,
     } = after
 
     by_coordinator = roles.is_coordinator(tx.role)

@@ -50,19 +50,24 @@ pub PlaceIndexes is store.Indexes<(Text, Text), Standing> {
   fn add_keys(edit self, key: (Text, Text), _standing: Standing) { @person.add(key.1) }
 }
 
+// ## Email
+
+// When the next letters about a notice are due. They're for the people whose week for it is `week`,
+// or if that's none, the notice's own week.
+pub data Mailing { at: Moment, week: Week? = none }
+
+pub Mailing is store.Row {
+  version = 2
+  fn upgrade(take at: Moment) -> Mailing { Mailing { at } }
+}
+
+pub data MailingIndexes { due: store.Due }
+
+pub MailingIndexes is store.Indexes<Text, Mailing> {
+  fn add_keys(edit self, _notice_id: Text, mailing: Mailing) { @due.add(mailing.at) }
+}
+
 // ## The whole store
-
-pub data AnnouncementIndexes { due: store.Due }
-
-pub AnnouncementIndexes is store.Indexes<Text, Moment> {
-  fn add_keys(edit self, _notice_id: Text, at: Moment) { @due.add(at) }
-}
-
-pub data LaterMailingIndexes { due: store.Due }
-
-pub LaterMailingIndexes is store.Indexes<(Text, Week), Moment> {
-  fn add_keys(edit self, _key: (Text, Week), at: Moment) { @due.add(at) }
-}
 
 pub type State {
   pub calendar: Calendar = Calendar {},
@@ -80,20 +85,18 @@ pub type State {
   // These are apart from the duties, so that reminding someone never edits what the limit counts.
   pub reminders: store.Table<DutyKey, Reminder> = store.Table(),
 
-  // When to send the email about a notice, by its id.
-  pub announcements: store.Table<Text, Moment, store.InMemory, AnnouncementIndexes> = store.Table(),
-
-  // When to email those who were given a later week for a staggered notice, by its id and that
-  // week.
-  pub later_mailings: store.Table<(Text, Week), Moment, store.InMemory, LaterMailingIndexes> =
-    store.Table(),
+  // By notice.
+  pub mailings: store.Table<Text, Mailing, store.InMemory, MailingIndexes> = store.Table(),
 
   // How many times the mail relay may have taken a letter, by its job's key. A row goes when its
   // job is done, but stays if that's given up.
   pub hand_overs: store.Table<Text, Int> = store.Table(),
+
+  // Only earlier releases wrote this. upgrade.stet empties it into `mailings`.
+  pub later_mailings: store.Table<(Text, Week), Moment> = store.Table(),
 }
 
-pub State is store.Tables
+pub State is store.Tables { mailings as "announcements" }
 
 // How many required notices someone has in a week, whether or not they've gone out yet.
 pub fn State.load(self, person_id: Str, week: Week) -> Int {

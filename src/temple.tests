@@ -90,6 +90,17 @@ pub fn with_anu_full() -> Temple {
   temple
 }
 
+// Meera has staggered "Aprons". Bala is asked at once, Anu in two weeks, and Devi in four.
+pub fn with_three_weeks_to_ask() -> Temple {
+  temple = with_anu_full()
+  lamps = add_team("Lamps", temple.ravi, [temple.devi])
+  for ahead in 2..4 { fill(temple.ravi, [lamps], 3, first_week + ahead) }
+  take_on(temple.meera, temple.kitchen, temple.devi)
+  _ = temple.meera.client.send(staggered([temple.kitchen], "Aprons"))
+  wait(1m)
+  temple
+}
+
 // ## Notices
 
 pub fn required(team_ids: List<Text>, title: Title, week: Week = first_week) -> ExportCall<Text> {
@@ -181,10 +192,7 @@ pub fn mail_to(name: Str, since: Checkpoint, subject: Str? = none) -> List<Text>
 
 pub const from_meera = "Meera has posted a notice. Please read and acknowledge it:"
 
-// How many letters Anu and Bala have had about Meera's notices.
-pub fn from_meera_to_anu_and_bala(since: Checkpoint) -> (Int, Int) {
-  (
-    mail_to("Anu", since).count(it => it == from_meera),
-    mail_to("Bala", since).count(it => it == from_meera),
-  )
+// How many letters each of these people has had about Meera's notices.
+pub fn from_meera_to(names: [Str], since: Checkpoint) -> List<Int> {
+  names.map(name => mail_to(name, since).count(line => line == from_meera))
 }
