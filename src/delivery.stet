@@ -7,9 +7,10 @@ import server/mail
 import server/members { Member }
 import server/rules
 import ./account_mail
-import ./letters { Letter }
+import ./letters { Letter, Topic }
 import ./mail_settings { Mailer }
 import ./state { database, State }
+import ./upgrade
 
 data Letters {}
 
@@ -38,7 +39,7 @@ pub fn send_queued() {
 
 // How one try ended, at the moment when the relay had all but the email's last line.
 type HandOver =
-  | not_reached  // The try failed before then, so the relay doesn't have the letter.
+  | not_reached  // The try failed before that was decided, so the relay doesn't have it.
   | held_back    // The letter was no longer to go, so the relay never got that line.
   | counted      // The relay may have it.
 
@@ -81,24 +82,21 @@ fn hand_over(edit db: State, tx: Tx, job: Job<Letter>) -> HandOver {
   :counted
 }
 
-// Nobody can know whether a letter arrived if the relay's answer is lost. It then goes once more,
-// unless it's a reminder.
 fn may_go(db: State, job: Job<Letter>, reader: Member) -> Bool {
-  letter = job.value
-  letters.is_still_needed(db, letter, reader)
-    and if letter.topic is :reminder {
-      db.reminders.get((letter.notice_id, letter.person_id))?.is_mailed == false
-    } else {
-      (db.hand_overs.get(job.idempotency_key) else 0) < 2
-    }
+  letters.is_still_needed(db, job.value, reader) and count_of(db, job) < most_for(job.value.topic)
 }
 
-// Counts the times that the relay may have taken a letter. A reminder has its own mark for that.
+// Nobody can know whether a letter arrived if the relay's answer is lost. It then goes once more,
+// unless it's a reminder.
+fn most_for(topic: Topic) -> Int {
+  if topic is :reminder { 1 } else { 2 }
+}
+
+// How many times the relay may have taken a letter.
+fn count_of(db: State, job: Job<Letter>) -> Int {
+  db.hand_overs.get(job.idempotency_key) else upgrade.earlier_hand_overs(db, job.value)
+}
+
 fn add_to_count(edit db: State, job: Job<Letter>, step: Int) {
-  letter = job.value
-  if letter.topic is :reminder {
-    _ = db.reminders.update((letter.notice_id, letter.person_id), it => it.is_mailed = step > 0)
-  } else {
-    db.hand_overs.put(job.idempotency_key, (db.hand_overs.get(job.idempotency_key) else 0) + step)
-  }
+  db.hand_overs.put(job.idempotency_key, count_of(db, job) + step)
 }

@@ -119,5 +119,5 @@ pub DutyIndexes is store.Indexes<DutyKey, Duty> {
 pub data Reminder {
   sender_id: Text,
   at: Moment,
-  is_mailed: Bool = false,  // The mail relay has taken its email, or may have.
+  is_mailed: Bool = false,  // Only earlier releases set this, and only upgrade.stet reads it.
 }

@@ -1,9 +1,13 @@
 // Each scene has the saved rows put back into an earlier release's shape, and restarts on them.
 import server/saved_state
-import server/scenarios { checkpoint, kill, start, stored_rows, wait }
+import server/scenarios { checkpoint, kill, set_peer, start, stored_rows, wait }
 import ./main { play_with }
+import ./reminding
 import ./state { State }
-import ./temple { first_week, from_meera_to, start_of, wait_until, with_three_weeks_to_ask }
+import ./temple {
+  first_week, from_meera_to, mail_to, required, small_temple, start_of, wait_until,
+  with_three_weeks_to_ask,
+}
 
 with scenarios
 
@@ -41,5 +45,28 @@ test "the later weeks that an earlier release was to mail are each mailed once, 
       kill()
       start(["OLD_ROWS=0"])
     }
+  })
+}
+
+fn mark_anus_reminder(edit db: State) {
+  for key in db.reminders.all().keys() {
+    if db.names.get(key.1) == "Anu" { _ = db.reminders.update(key, it => it.is_mailed = true) }
+  }
+}
+
+test "a reminder that an earlier release marked isn't handed over again, but other mail is" {
+  play_on_old_rows(mark_anus_reminder, () => {
+    (temple, since) = (small_temple(), checkpoint())
+    set_peer("smtp", :down)
+    id = temple.meera.client.send(required([temple.kitchen], "Aprons"))
+    expect temple.meera.client.send(Server.reminding.remind(id)) == 2
+    wait(1m)
+    kill()
+    start(["OLD_ROWS=1"])
+    set_peer("smtp", :drop)
+    wait(24h)
+    expect ["Anu", "Bala"].map(name => mail_to(name, since, subject: "A reminder").size) == [0, 1]
+    expect from_meera_to(["Anu", "Bala"], since) == [2, 2]
+    expect stored_rows("hand_overs").is_empty()
   })
 }
