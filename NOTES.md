@@ -25,9 +25,9 @@ src/rules.stet goes through these by number, and has each one's check or says wh
    one, and I'm never asked to, before my week for it.
 7. **Reminders.** I'm reminded of a notice once at most, even when two leaders press at once. A
    reminder isn't a notice, and changes nobody's count.
-8. **Teams.** Only the coordinator sets up teams, chooses their leaders, or puts me on a team that I'm
-   not asking to join. If I'm asking, its leaders can put me on it too. Nobody else can ask in my
-   name, and turning down a request never takes anyone off a team.
+8. **People and teams.** Only the coordinator sets up teams, chooses their leaders, names someone else,
+   or puts me on a team that I'm not asking to join. If I'm asking, its leaders can put me on it too.
+   Nobody else can ask in my name, and turning down a request never takes anyone off a team.
 9. **The clock.** Only the coordinator sets the temple's clock, and setting it never changes which
    week it is at that moment.
 10. **Privacy.** Nobody sees more than the table below gives them. So besides the coordinator, only

@@ -1,6 +1,17 @@
-// The harms that the app is there to prevent, as a volunteer would put them. rules.stet proves that
-// no change does either.
+// The harms that the app is there to prevent, as a volunteer would put them. They're worded apart
+// from the rules, so that a slip in a rule isn't repeated here.
 part of state
+
+// `State.rules` calls this, so it's proved of every change. Nothing in it runs.
+inline fn prove_no_harm(before: State, after: State, tx: Tx, this_week: Week) {
+  proof a_fourth_shows_in_the_count(before, after)
+  proved require if before.is_valid() { not brings_an_ordinary_fourth(before, after) }
+  proved require if before.is_valid() { not moves_a_week_that_was_told(before, after, this_week) }
+  proved require if before.is_valid() { not chases_me_for_nothing(before, after, this_week) }
+  proved require not counts_a_reminder(before, after)
+  proved require roles.is_coordinator(tx.role)
+    or not takes_someone_unasked(before, after, tx.user_id)
+}
 
 // "I'm on a team that I wasn't asking to join." Asking in my name would be a way to do it in two
 // changes, so that counts too.
@@ -85,6 +96,21 @@ spec fn State.has_four(self, person_id: Str, week: Week, a: Str, b: Str, c: Str,
     and @has_any(person_id, week, b)
     and @has_any(person_id, week, c)
     and @has_any(person_id, week, d)
+}
+
+// With this, a mutation only has to be shown to keep its counts at three, which the prover finds
+// much easier than ruling out any four notices.
+proof fn a_fourth_shows_in_the_count(before: State, after: State) {
+  claim if after.is_valid() and brings_an_ordinary_fourth(before, after) {
+    any key: DutyKey {
+      after.duties.row(key) is some(duty)
+        and after.has_ordinary(key.1, duty.week, key.0)
+        and not before.has_ordinary(key.1, duty.week, key.0)
+        and after.duty_count(key.1, duty.week) > 3
+    }
+  }
+
+  four_notices_count_as_four(after)
 }
 
 proof fn four_notices_count_as_four(db: State) {

@@ -7,6 +7,7 @@ part rules
 import unicode
 import server/members
 import server/saved_state
+import server/saved_state { Tx }
 import server/store
 import ../share/limit { weekly_limit, weeks_ahead }
 import ../share/weeks { Week }
