@@ -25,17 +25,24 @@ pub data Card {
 
 pub data MyTeam { key id: Text, name: Text }
 
-// `waiting` has every week's unacknowledged notices. `later` has the staggered ones whose week
-// hasn't come, and is empty on an earlier week's board. The other lists are for `week` alone.
 pub data Board {
   my_name: Text,
   my_teams: List<MyTeam>,
   this_week: Week,
   week: Week,
   load: Int,
+
+  // The notices that the viewer has to acknowledge, from every week.
   waiting: List<Card>,
+
+  // The staggered ones whose week hasn't come. This is empty on an earlier week's board.
   later: List<Card>,
+
+  // Those that count in `week`, and have been acknowledged or withdrawn.
   settled: List<Card> = [],
+
+  // Those that went out in `week`, and for which the viewer has no duty. Besides the optional ones,
+  // that's any required notice that they wrote, joined too late or too full for, or were let off.
   optional: List<Card> = [],
 }
 
@@ -53,14 +60,16 @@ export query mine(user: User, db: State, now: Now, asked_week: Week?) -> Board {
 
   viewer = access.viewer(db, user, now)
   week = min(asked_week else viewer.this_week, viewer.this_week)
+  unanswered = unanswered_cards(db, viewer)
+  later = if week == viewer.this_week { later_among(unanswered) } else { [] }
   var board = Board {
     my_name: account.name_of(db, viewer.id),
     my_teams: my_teams(db, viewer),
     this_week: viewer.this_week,
     week,
     load: db.load(viewer.id, week),
-    waiting: waiting_for(db, viewer),
-    later: if week == viewer.this_week { later_for(db, viewer) } else { [] },
+    waiting: waiting_among(unanswered),
+    later,
   }
 
   for (id, _) in db.duties.all_with_key(it => it.load, (viewer.id, week)).keys().reversed() {
@@ -76,46 +85,54 @@ export query mine(user: User, db: State, now: Now, asked_week: Week?) -> Board {
   board
 }
 
-// The urgent ones come first, and then the oldest.
+// What the viewer's board asks them to acknowledge.
 pub fn waiting_for(db: State, viewer: Viewer) -> List<Card> {
   claim if db.is_valid() { lists_the_waiting(result, db, viewer.id, viewer.this_week) }
 
-  keys = db.duties.all_with_key(it => it.unanswered, viewer.id).keys()
-  prove every id: Text {
-    if is_waiting(db, id, viewer.id, viewer.this_week) { keys.has((id, viewer.id)) }
-  }
+  waiting_among(unanswered_cards(db, viewer))
+}
 
-  cards = keys.filter_map(key => card(db, viewer, key.0))
-  prove if db.is_valid() {
-    every key in keys {
-      if is_waiting(db, key.0, viewer.id, viewer.this_week) {
-        any shown in cards { shown.id == key.0 and shown.asked is :waiting }
-      }
-    }
-  }
-
+// The urgent ones come first, and then the oldest.
+fn waiting_among(take cards: List<Card>) -> List<Card> {
   cards
     .filter(shown => shown.asked is :waiting)
     .sorted_by(shown => (not shown.is_urgent, shown.week))
 }
 
 // The soonest come first.
-fn later_for(db: State, viewer: Viewer) -> List<Card> {
-  claim lists_the_later(result, db, viewer.id, viewer.this_week)
+fn later_among(cards: [Card]) -> List<Card> {
+  cards.filter(shown => shown.asked is :later).sorted_by(shown => shown.week)
+}
+
+// A card for each notice on the viewer's board that they've been given, and haven't acknowledged.
+fn unanswered_cards(db: State, viewer: Viewer) -> List<Card> {
+  claim every shown in result {
+    (if db.duties.row((shown.id, viewer.id)) is some(duty) { duty.week == shown.week })
+      and (shown.asked is :later) == is_for_later(db, shown.id, viewer.id, viewer.this_week)
+      and if db.is_valid() {
+        (shown.asked is :waiting) == is_waiting(db, shown.id, viewer.id, viewer.this_week)
+      }
+  }
+
+  claim every id: Text {
+    if is_still_asked(db, id, viewer) {
+      any shown in result { shown.id == id }
+    }
+  }
 
   keys = db.duties.all_with_key(it => it.unanswered, viewer.id).keys()
   prove every id: Text {
-    if is_for_later(db, id, viewer.id, viewer.this_week) { keys.has((id, viewer.id)) }
+    if is_still_asked(db, id, viewer) { keys.has((id, viewer.id)) }
   }
 
   cards = keys.filter_map(key => card(db, viewer, key.0))
   prove every key in keys {
-    if is_for_later(db, key.0, viewer.id, viewer.this_week) {
-      any shown in cards { shown.id == key.0 and shown.asked is :later }
+    if is_still_asked(db, key.0, viewer) {
+      any shown in cards { shown.id == key.0 }
     }
   }
 
-  cards.filter(shown => shown.asked is :later).sorted_by(shown => shown.week)
+  cards
 }
 
 // Returns none unless the notice is on the viewer's board.
@@ -229,4 +246,10 @@ spec fn is_for_later(db: State, id: Str, person_id: Str, this_week: Week) -> Boo
     and notice.has_gone_out(this_week)
     and not notice.is_withdrawn
     and notice.author_id != person_id
+}
+
+// Whether a notice belongs in either of those lists.
+spec fn is_still_asked(db: State, id: Str, viewer: Viewer) -> Bool {
+  (db.is_valid() and is_waiting(db, id, viewer.id, viewer.this_week))
+    or is_for_later(db, id, viewer.id, viewer.this_week)
 }
