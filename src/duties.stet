@@ -131,7 +131,7 @@ pub fn release_all(edit db: State, notice_id: Str, this_week: Week) {
   claim only_releases(old db, db, this_week)
   claim every key: DutyKey {
     if key.0 == notice_id {
-      not is_scheduled(db, key, this_week)
+      not has_duty_to_come(db, key, this_week)
     } else {
       db.duties.row(key) == (old db).duties.row(key)
     }
@@ -140,7 +140,7 @@ pub fn release_all(edit db: State, notice_id: Str, this_week: Week) {
   keys = db.duties.all().under(notice_id).keys()
   for done, key in keys {
     invariant only_releases(old db, db, this_week)
-    invariant every earlier in keys[..done] { not is_scheduled(db, earlier, this_week) }
+    invariant every earlier in keys[..done] { not has_duty_to_come(db, earlier, this_week) }
     invariant every other: DutyKey {
       other.0 == notice_id or db.duties.row(other) == (old db).duties.row(other)
     }
@@ -308,7 +308,8 @@ pub spec fn only_gives_scheduled(before: State, after: State, this_week: Week) -
   }
 }
 
-spec fn is_scheduled(db: State, key: DutyKey, this_week: Week) -> Bool {
+// Whether there's such a duty, and its week hasn't come. A staggered notice may have gone out.
+spec fn has_duty_to_come(db: State, key: DutyKey, this_week: Week) -> Bool {
   db.duties.row(key) is some(duty) and duty.week > this_week and duty.acknowledged_at is none
 }
 
@@ -316,7 +317,7 @@ spec fn is_scheduled(db: State, key: DutyKey, this_week: Week) -> Bool {
 pub spec fn only_releases(before: State, after: State, this_week: Week) -> Bool {
   every key: DutyKey {
     after.duties.row(key) == before.duties.row(key)
-      or (after.duties.row(key) is none and is_scheduled(before, key, this_week))
+      or (after.duties.row(key) is none and has_duty_to_come(before, key, this_week))
   }
 }
 

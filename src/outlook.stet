@@ -53,7 +53,7 @@ export query for_teams(
           and lists_the_full(
             shown.full,
             db,
-            changing else "",
+            changing,
             shown.week,
             id => id != user.id and db.serves_on_any(team_ids, id),
           )
@@ -77,7 +77,6 @@ export query for_teams(
   teams = access.teams_to_write_to(db, viewer, team_ids)
   people = room.audience(db, teams, viewer.id)
   if changing is some(id) { _ = access.notice_to_change(db, viewer, id) }
-  notice_id = changing else ""
   prove every id: Text {
     people.has(id) == (id != user.id and db.serves_on_any(team_ids, id))
   }
@@ -87,14 +86,14 @@ export query for_teams(
     invariant weeks.size == week - this_week
     invariant every ahead, shown in weeks {
       shown.week == this_week + ahead
-        and lists_the_full(shown.full, db, notice_id, shown.week, id => people.has(id))
+        and lists_the_full(shown.full, db, changing, shown.week, id => people.has(id))
     }
 
-    weeks.push(WeekOutlook { week, full: full_people(db, notice_id, people, week) })
+    weeks.push(WeekOutlook { week, full: full_people(db, changing, people, week) })
   }
 
   prove every shown in weeks {
-    shown.full.is_empty() == room.has_room_for_all(db, notice_id, people, shown.week)
+    shown.full.is_empty() == room.has_room_for_all(db, changing, people, shown.week)
   } by {
     prove if not shown.full.is_empty() { people.has(shown.full[0].id) }
   }
@@ -103,12 +102,12 @@ export query for_teams(
     people: people.size,
     on_several_teams: people.count(id => teams.count(team_id => db.serves_on(team_id, id)) > 1),
     weeks,
-    first_with_room: room.first_week_with_room(db, notice_id, people, viewer.this_week),
+    first_with_room: room.first_week_with_room(db, changing, people, viewer.this_week),
   }
 }
 
 // Lists them by name.
-pub fn full_people(db: State, notice_id: Str, people: [Text], week: Week) -> List<FullPerson> {
+pub fn full_people(db: State, notice_id: Str?, people: [Text], week: Week) -> List<FullPerson> {
   claim lists_the_full(result, db, notice_id, week, id => people.has(id))
 
   room.full_in(db, notice_id, people, week)
@@ -127,7 +126,7 @@ pub fn full_people(db: State, notice_id: Str, people: [Text], week: Week) -> Lis
 spec fn lists_the_full(
   full: [FullPerson],
   db: State,
-  notice_id: Str,
+  notice_id: Str?,
   week: Week,
   is_asked: fn(Text) -> Bool,
 ) -> Bool {

@@ -20,16 +20,17 @@ pub fn audience(db: State, team_ids: [Text], author_id: Str) -> List<Text> {
 }
 
 // How many required notices someone has in a week, besides this one. A notice that's being changed
-// mustn't be in its own way.
-pub fn load_besides(db: State, notice_id: Str, person_id: Str, week: Week) -> Int {
+// mustn't be in its own way. Here and below, `notice_id` is none for one that's still to be posted.
+pub fn load_besides(db: State, notice_id: Str?, person_id: Str, week: Week) -> Int {
   claim is_count_of(result, other_duties(db, notice_id, person_id, week))
 
   load = db.load(person_id, week)
-  if db.duties.get((notice_id, person_id))?.week == week { load - 1 } else { load }
+  id = notice_id else return load
+  if db.duties.get((id, person_id))?.week == week { load - 1 } else { load }
 }
 
 // Those of `people` who have no room for this notice in that week.
-pub fn full_in(db: State, notice_id: Str, people: [Text], week: Week) -> List<Text> {
+pub fn full_in(db: State, notice_id: Str?, people: [Text], week: Week) -> List<Text> {
   claim every person_id: Text {
     result.has(person_id)
       == (people.has(person_id) and other_duties(db, notice_id, person_id, week) >= 3)
@@ -39,7 +40,7 @@ pub fn full_in(db: State, notice_id: Str, people: [Text], week: Week) -> List<Te
 }
 
 // Returns none if somebody is full in every week that a notice can be scheduled for.
-pub fn first_week_with_room(db: State, notice_id: Str, people: [Text], this_week: Week) -> Week? {
+pub fn first_week_with_room(db: State, notice_id: Str?, people: [Text], this_week: Week) -> Week? {
   // Everyone has room in the week that's offered, and somebody has none in each week before it.
   claim if result is some(week) {
     this_week <= week <= min(this_week + 26, last_week_to_schedule(this_week))
@@ -80,7 +81,7 @@ pub fn own_week(db: State, person_id: Str, first: Week, this_week: Week) -> Week
   none
 }
 
-pub spec fn has_room_for_all(db: State, notice_id: Str, people: [Text], week: Week) -> Bool {
+pub spec fn has_room_for_all(db: State, notice_id: Str?, people: [Text], week: Week) -> Bool {
   every person_id in people { other_duties(db, notice_id, person_id, week) < 3 }
 }
 
@@ -91,8 +92,9 @@ pub fn last_week_to_schedule(this_week: Week) -> Week {
 }
 
 // Counts the saved duties themselves. `load_counts_every_duty` shows which rows these are.
-pub spec fn other_duties(db: State, notice_id: Str, person_id: Str, week: Week) -> Int {
-  db.duties.rows_with(it => it.load, (person_id, week)).without((notice_id, person_id)).size()
+pub spec fn other_duties(db: State, notice_id: Str?, person_id: Str, week: Week) -> Int {
+  counted = db.duties.rows_with(it => it.load, (person_id, week))
+  if notice_id is some(id) { counted.without((id, person_id)).size() } else { counted.size() }
 }
 
 // The store stops counting at 2^50, so a count is only known to be exact below that.

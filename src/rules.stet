@@ -72,7 +72,10 @@ pub State is saved_state.Stored {
       after.is_valid()
     }
 
-    checks.guard_rule("a duty is in the week of its required notice", duties_fit and notices_fit)
+    checks.guard_rule(
+      "a duty is in its required notice's week, or later if that's staggered",
+      duties_fit and notices_fit,
+    )
     proved require if before.is_valid() and checks.have_passed() { after.is_valid() }
   }
 }
@@ -128,7 +131,7 @@ inline fn check_weeks(before: State, after: State, edit tx: Tx, this_week: Week)
     was?.week == duty.week or after.notices.get(key.0)?.status.may_count_in(duty.week) == true
   })
 
-  kept_weeks = tx.keeps_rule("a notice is counted in the week that it goes out", in_its_week)
+  kept_weeks = tx.keeps_rule("a notice counts in its week, or later if it's staggered", in_its_week)
   proved require kept_weeks
 }
 

@@ -119,11 +119,11 @@ test "nobody is given a notice in a week that has ended" {
     == "nobody is given a notice in a week that has ended"
 }
 
-test "a notice is counted in the week that it goes out" {
+test "a notice counts in its week, or later if it's staggered" {
   expect broken_rule("coordinator", db => add_bala(edit db, "later", this_week + 1)) is none
   id = each("a", "no such notice")
   expect broken_rule("meera", db => add_bala(edit db, id, this_week + 1))
-    == "a notice is counted in the week that it goes out"
+    == "a notice counts in its week, or later if it's staggered"
 }
 
 test "a notice is only given to people on its teams" {
@@ -196,7 +196,7 @@ test "someone who joins is given a team's scheduled notices, as far as they have
 }
 
 test "a notice that's moved, made optional or deleted can't leave its duties behind" {
-  rule = "a duty is in the week of its required notice"
+  rule = "a duty is in its required notice's week, or later if that's staggered"
   who = each("meera", "coordinator")
   expect broken_rule(who, db => give_anu(edit db, "later", :required(this_week + 2))) is none
   expect broken_rule(who, db => db.notices.remove("later")) == rule
@@ -404,7 +404,7 @@ test "a staggered notice goes to everyone, in their first week with room" {
   expect broken_rule(who, db => stagger_for_anu(edit db, this_week, this_week + 2))
     == "a staggered notice is given in my first week with room"
   expect broken_rule(who, db => stagger_for_anu(edit db, this_week + 2, this_week + 1))
-    == "a notice is counted in the week that it goes out"
+    == "a notice counts in its week, or later if it's staggered"
   expect broken_rule(who, db => db.notices.put("s", notice_to(["kitchen"], :staggered(this_week))))
     == "a required notice goes to just the people on its teams, and to all"
 }
