@@ -101,6 +101,19 @@ test "each kind of notice says whether it can be sent, and the button agrees" {
   })
 }
 
+test "a leader who is typing a reason isn't interrupted when someone else fills up" {
+  play(() => {
+    temple = with_anu_full()
+    tab = start_notice(temple.meera, "Gas leak")
+    tab.click("Ask for an exception")
+    tab.type("Why can't it wait?", "The stove")
+    fill(temple.ravi, [add_team("Lamps", temple.ravi, [temple.bala])], 3)
+    wait(5s)
+    expect tab.is_visible("This would take 2 people past 3 this week")
+    expect tab.is_focused("Why can't it wait?") and tab.value("Why can't it wait?") == "The stove"
+  })
+}
+
 test "a leader makes a notice optional instead" {
   play(() => {
     temple = with_anu_full()

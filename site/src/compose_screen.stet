@@ -8,7 +8,8 @@ import ../../src/outlook { Choices, Outlook }
 import ../../src/posting { Posting }
 import ../../src/revising { Decline }
 import ./layout { Field, Shell }
-import ./room_panel { RoomPanel, delays }
+import ./room_panel { RoomPanel }
+import ./verdict { verdict_on }
 
 // `team` is one to start with, as from that team's screen.
 view NewNoticeScreen(team: Text? = none) at "/notices/new" in Shell {
@@ -93,10 +94,13 @@ view Composer(
   live latest = Server.outlook.for_teams(@team_ids, changing)
   live kept = calls.keep_previous(@latest)
   live outlook = if @team_ids.is_empty() { none } else { @kept.value }
+  live kind = @draft.kind.value()
+  live week = @draft.week.value()
+  live verdict = verdict_on(@kind, @week, @outlook)
 
   // The form may have been open since last week, or been brought back from an old draft.
   task leave_ended_week {
-    run while (@draft.week.value() else choices.this_week) < choices.this_week
+    run while (@week else choices.this_week) < choices.this_week
 
     @draft.week.set(choices.this_week)
   }
@@ -125,7 +129,12 @@ view Composer(
       <div><label>"Message" <textarea value={edit @draft.body}></textarea></label></div>
     </div>
     <div class="card stack">
-      <RoomPanel draft={edit @draft} outlook={@outlook} this_week={choices.this_week}/>
+      <RoomPanel
+        draft={edit @draft}
+        outlook={@outlook}
+        verdict={@verdict}
+        this_week={choices.this_week}
+      />
       if @team_ids.is_empty() { <p class="alert">"Choose a team to see who has room."</p> }
       if @latest.failure is some(refusal) { <p class="alert danger">{refusal.message}</p> }
       if decline is some(answer) {
@@ -145,7 +154,7 @@ view Composer(
         >
           "Cancel"
         </button>
-        <button class="primary" disabled={is_blocked(@draft, @outlook)}>
+        <button class="primary" disabled={@verdict.stops_sending()}>
           {send_label(@draft, choices)}
         </button>
       </footer>
@@ -163,20 +172,6 @@ fn reach(outlook: Outlook) -> Text {
     0 => "It will reach {people}."
     1 => "It will reach {people}. One is on several of these teams, and gets it just once."
     else => "It will reach {people}. {outlook.on_several_teams} are on several of these teams, and get it just once."
-  }
-}
-
-// The server decides, since someone may fill up after this is drawn.
-fn is_blocked(draft: Draft<Posting>, outlook: Outlook?) -> Bool {
-  known = outlook else return false
-  match draft.kind.value() {
-    some(:required) =>
-      known.weeks.any(it => it.week == draft.week.value() and not it.full.is_empty())
-    some(:staggered) => known.weeks.any(
-      it => it.week == draft.week.value() and delays(known, it).any(person => person.week is none)
-    )
-    some(:exception) => known.first_with_room == known.weeks.first()?.week
-    else => false
   }
 }
 

@@ -7,6 +7,7 @@ import ../../src/outlook { FullPerson, Outlook, WeekOutlook }
 import ../../src/posting { Kind, Posting }
 import ./lamps { Lamps }
 import ./layout { PersonName }
+import ./verdict { Delay, Verdict }
 
 table describe(kind: Kind) -> (Str, Str) {
   :required  => ("Required", "Everyone has to acknowledge it, and it's one of their three.")
@@ -15,7 +16,12 @@ table describe(kind: Kind) -> (Str, Str) {
   :exception => ("Urgent exception", "Goes past the limit this week, if the coordinator agrees.")
 }
 
-pub view RoomPanel(edit draft: Draft<Posting>, outlook: Outlook?, this_week: Week) {
+pub view RoomPanel(
+  edit draft: Draft<Posting>,
+  outlook: Outlook?,
+  verdict: Verdict,
+  this_week: Week,
+) {
   <fieldset name="kind">
     <legend>"Kind of notice"</legend>
     for kind in Kind.all {
@@ -29,19 +35,29 @@ pub view RoomPanel(edit draft: Draft<Posting>, outlook: Outlook?, this_week: Wee
 
   known = outlook else return
 
-  if @draft.kind.value() == :exception {
-    <ExceptionFields draft={edit @draft} full={known.weeks.first()?.full else []}/>
-    return
+  if @draft.kind.value() != :exception {
+    <WeekPicker draft={edit @draft} outlook={known} this_week={this_week}/>
   }
 
-  <WeekPicker draft={edit @draft} outlook={known} this_week={this_week}/>
-
-  chosen = known.weeks.first_where(it => it.week == @draft.week.value()) else return
-
-  if @draft.kind.value() == :required {
-    <Verdict draft={edit @draft} outlook={known} chosen={chosen} this_week={this_week}/>
-  } else if @draft.kind.value() == :staggered {
-    <OwnWeeks outlook={known} chosen={chosen} this_week={this_week}/>
+  match verdict {
+    :nothing_to_say => {}
+    :all_have_room(week) => <AllHaveRoom when={weeks.phrase(week, this_week)}/>
+    :held_up(chosen) => <HeldUp
+      draft={edit @draft}
+      outlook={known}
+      chosen={chosen}
+      this_week={this_week}
+    />
+    :some_asked_later(later) => <OwnWeeks
+      heading="{later.size} of {known.people} would be asked later"
+      people={later}
+    />
+    :some_have_no_week(weekless, later) => <OwnWeeks
+      heading="It can't be posted, since {weekless.size} of {known.people} would have no week"
+      people={weekless + later}
+    />
+    :needs_no_exception => <AllHaveRoom when="this week, so it needs no exception"/>
+    :goes_past_limit(full) => <ExceptionFields draft={edit @draft} full={full}/>
   }
 }
 
@@ -77,13 +93,12 @@ view WeekPicker(edit draft: Draft<Posting>, outlook: Outlook, this_week: Week) {
   </fieldset>
 }
 
-view Verdict(edit draft: Draft<Posting>, outlook: Outlook, chosen: WeekOutlook, this_week: Week) {
-  when = weeks.phrase(chosen.week, this_week)
+view AllHaveRoom(when: Str) {
+  <p class="alert success" role="status">"Everyone has room {when}."</p>
+}
 
-  if chosen.full.is_empty() {
-    <p class="alert success" role="status">"Everyone has room {when}."</p>
-    return
-  }
+view HeldUp(edit draft: Draft<Posting>, outlook: Outlook, chosen: WeekOutlook, this_week: Week) {
+  when = weeks.phrase(chosen.week, this_week)
 
   <div class="no-room" role="status">
     <h3>
@@ -109,40 +124,11 @@ view Verdict(edit draft: Draft<Posting>, outlook: Outlook, chosen: WeekOutlook, 
   </div>
 }
 
-// `week` is none for someone who is full in every week that's left.
-pub data Delay { key id: Text, name: Text, week: Week? }
-
-// Those who are full in the chosen week, each with their first week with room after it.
-pub fn delays(outlook: Outlook, chosen: WeekOutlook) -> List<Delay> {
-  later = outlook.weeks
-    .filter(it => it.week > chosen.week)
-    .map(it => (it.week, Set.of(it.full.map(person => person.id))))
-  chosen.full.map(person => Delay {
-    id: person.id,
-    name: person.name,
-    week: later.first_where(((_, full)) => not full.has(person.id))?.0,
-  })
-}
-
-view OwnWeeks(outlook: Outlook, chosen: WeekOutlook, this_week: Week) {
-  live delayed = delays(outlook, chosen)
-  live weekless = @delayed.filter(it => it.week is none)
-
-  if @delayed.is_empty() {
-    <p class="alert success" role="status">
-      "Everyone has room {weeks.phrase(chosen.week, this_week)}."
-    </p>
-    return
-  }
-
+view OwnWeeks(heading: Str, people: [Delay]) {
   <div class="no-room" role="status">
-    if @weekless.is_empty() {
-      <h3>"{@delayed.size} of {outlook.people} would be asked later"</h3>
-    } else {
-      <h3>"It can't be posted, since {@weekless.size} of {outlook.people} would have no week"</h3>
-    }
+    <h3>{heading}</h3>
     <ul class="full-people own-weeks">
-      for person in @weekless + @delayed.filter(it => it.week is not none) {
+      for person in people {
         <li>
           <PersonName name={person.name}/>
           <strong>
@@ -156,13 +142,6 @@ view OwnWeeks(outlook: Outlook, chosen: WeekOutlook, this_week: Week) {
 }
 
 view ExceptionFields(edit draft: Draft<Posting>, full: [FullPerson]) {
-  if full.is_empty() {
-    <p class="alert success" role="status">
-      "Everyone has room this week, so it needs no exception."
-    </p>
-    return
-  }
-
   <div class="no-room" role="status">
     <h3>
       "This would take {full.size.with_noun("person", "people")} past {weekly_limit} this week"
