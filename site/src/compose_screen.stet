@@ -8,6 +8,7 @@ import ../../src/outlook { Choices, Outlook }
 import ../../src/posting { Posting }
 import ../../src/revising { Decline }
 import ./layout { Field, Shell }
+import ./remarks { ExceptionAnswer }
 import ./room_panel { RoomPanel }
 import ./verdict { verdict_on }
 
@@ -138,10 +139,13 @@ view Composer(
       if @team_ids.is_empty() { <p class="alert">"Choose a team to see who has room."</p> }
       if @latest.failure is some(refusal) { <p class="alert danger">{refusal.message}</p> }
       if decline is some(answer) {
-        <div class="remark declined" role="status">
-          <small>"{answer.coordinator} declined it"</small>
-          if not answer.note.is_blank() { <p class="message">{answer.note}</p> }
-        </div>
+        <ExceptionAnswer
+          coordinator={answer.coordinator}
+          is_declined={true}
+          note={answer.note}
+          class="declined"
+          role="status"
+        />
       }
       <footer>
         <button

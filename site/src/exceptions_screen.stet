@@ -7,6 +7,7 @@ import ../../share/limit { weekly_limit }
 import ../../src/exceptions { Request }
 import ./layout { Field, Shell }
 import ./notices_screen { StageBadges }
+import ./remarks { ExceptionReason }
 import ./room_panel { FullPeople }
 
 view ExceptionsScreen() at "/exceptions" in Shell {
@@ -51,9 +52,7 @@ view RequestCard(request: Request) {
         </p>
       </hgroup>
       if not request.body.is_blank() { <p class="message">{request.body}</p> }
-      <div class="remark">
-        <small>"Why it can't wait"</small><p class="message">{request.reason}</p>
-      </div>
+      <ExceptionReason reason={request.reason}/>
     </div>
     <div class="stack">
       <h3>{effect(request)}</h3>

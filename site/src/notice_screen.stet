@@ -9,9 +9,10 @@ import widgets/toasts
 import ../../share/weeks
 import ../../src/reminding
 import ../../src/revising { Withdrawal }
-import ../../src/tracking { Exchange, NoticePage, Stage, Summary }
+import ../../src/tracking { NoticePage, Summary }
 import ./layout { PersonName, Shell }
 import ./notices_screen { Progress, StageBadges }
+import ./remarks { ExceptionAnswer, ExceptionReason }
 
 view NoticeScreen(id: Text) at "/notices/{id}" in Shell {
   live page = await Server.tracking.one(id)
@@ -30,7 +31,14 @@ view NoticeScreen(id: Text) at "/notices/{id}" in Shell {
       </div>
       if not @page.body.is_blank() { <p class="message">{@page.body}</p> }
       if @page.exchange is some(exchange) {
-        <ExceptionExchange exchange={exchange} stage={@notice.stage}/>
+        <ExceptionReason reason={exchange.reason}/>
+        if exchange.answered_by is some(name) {
+          <ExceptionAnswer
+            coordinator={name}
+            is_declined={@notice.stage is :declined}
+            note={exchange.note}
+          />
+        }
       }
     </div>
     if @notice.week is not none and not @notice.is_optional { <Receipts page={@page}/> }
@@ -78,20 +86,6 @@ fn timing(page: NoticePage) -> Text {
   match page.summary.stage {
     :scheduled => "It goes out on Monday {weeks.day_label(weeks.monday(week))}."
     else => "It went out {weeks.phrase(week, page.this_week)}."
-  }
-}
-
-view ExceptionExchange(exchange: Exchange, stage: Stage) {
-  <div class="remark">
-    <small>"Why it can't wait"</small><p class="message">{exchange.reason}</p>
-  </div>
-  if exchange.answered_by is some(name) {
-    <div class="remark">
-      <small>
-        if stage is :declined { "{name} declined it" } else { "{name} granted the exception" }
-      </small>
-      if not exchange.note.is_blank() { <p class="message">{exchange.note}</p> }
-    </div>
   }
 }
 
