@@ -91,7 +91,7 @@ src/rules.stet goes through these by number, and has each one's check or says wh
 - If the server's date is ahead when a zone is chosen, the temple stays in that week until it really ends.
 
 ### Email
-- Each person who has to acknowledge a notice is emailed once: at once if it's for this week when it's posted, and otherwise at 7 on the Monday morning of their week.
+- Each person who has to acknowledge a notice is emailed once: at once if their week for it has already come, and otherwise at 7 on that week's Monday morning.
 - The coordinators are emailed each request that isn't their own, and its author the answer. A request that's made again has a new email, and so does its answer.
 - A reminder goes at once, even before 7 on a Monday. Its subject is "A reminder", and it says "Meera is waiting for you to acknowledge a notice:", with a link to the board.
 - An email never has a notice's words. It's needed only while its link has something for its reader, so not once the notice is acknowledged or withdrawn, or their account is disabled.
