@@ -58,7 +58,8 @@ def invite(office, name):
 def add_account(office, name):
     """Invites someone, and accepts with the link that the server prints in place of mailing it."""
     def links():
-        return list(dict.fromkeys(re.findall(r"/reset#([\w-]+)", open("log").read())))
+        # The log may be read in the middle of a write, so a link only counts with its closing quote.
+        return list(dict.fromkeys(re.findall(r'/reset#([\w-]+)"', open("log").read())))
 
     earlier = len(links())
     invite(office, name)
